@@ -1,0 +1,92 @@
+// The settings that the developer controls, and the changes that they can make to them.
+import ./party { Party, Player }
+import ./world { Mode, Region, Seconds, minute, mode_count, region_count }
+
+pub type Amount = Int where 0 <= it <= 3000
+
+// How a limit loosens while someone waits. If `start` is above `most`, then `most` wins.
+pub data Widening { start: Amount, per_minute: Amount, most: Amount }
+
+pub fn Widening.after(self, waited: Seconds) -> Int {
+  claim 0 <= result <= @most
+  claim if waited >= 0 { result == min(@most, @start + @per_minute * waited / 60) }
+
+  min(@most, @start + @per_minute * max(waited, 0) / minute)
+}
+
+pub proof fn waiting_never_tightens_a_limit(widening: Widening, sooner: Seconds, later: Seconds) {
+  require sooner <= later
+  claim widening.after(sooner) <= widening.after(later)
+}
+
+pub type Change =
+  | widen_skill(Widening)
+  | widen_ping(Widening)
+  | close(Region)
+  | reopen(Region)
+  | merge(mode: Mode, into: Mode)
+  | split(Mode)
+  | restore
+
+pub type Policy {
+  // How far anyone else in a player's match may be from their skill, above or below.
+  pub readonly skill: Widening = Widening { start: 100, per_minute: 100, most: 400 },
+  // The longest round trip that a player accepts, in milliseconds.
+  pub readonly ping: Widening = Widening { start: 60, per_minute: 30, most: 150 },
+  open: [Bool; region_count] = [true; region_count],
+  queues: [Mode; mode_count] = [:duos, :arena, :payload, :siege],
+}
+  // Merges never form a chain or a circle, so everyone is sent to a queue that's running.
+  claim every mode: Mode { @queues[Int(@queues[Int(mode)])] == @queues[Int(mode)] }
+
+// The settings that the game launched with.
+pub fn Policy.new() -> Policy { Policy {} }
+
+pub fn Policy.is_open(self, server: Region) -> Bool { @open[Int(server)] }
+
+// The queue that someone who asks for this mode is put in.
+pub fn Policy.queue_for(self, mode: Mode) -> Mode { @queues[Int(mode)] }
+
+pub fn Policy.has_queue(self, mode: Mode) -> Bool { @queue_for(mode) == mode }
+
+pub fn Policy.sends(self, player: Player, queue: Mode) -> Bool {
+  player.modes.any(mode => @queue_for(mode) == queue)
+}
+
+// A party waits in each queue that all of its members asked for.
+pub fn Policy.queues_of(self, party: Party) -> List<Mode> {
+  Mode.all.filter(queue => party.members.all(member => @sends(member, queue)))
+}
+
+pub fn Policy.apply(edit self, change: Change) {
+  claim if change is :close(server) { not @is_open(server) }
+  claim if change is :reopen(server) { @is_open(server) }
+  claim if change is :merge(mode, into) { @queue_for(mode) == @queue_for(into) }
+  claim if change is :split(mode) { @has_queue(mode) }
+
+  match change {
+    :widen_skill(widening) => @skill = widening
+    :widen_ping(widening) => @ping = widening
+    :close(server) => @open[Int(server)] = false
+    :reopen(server) => @open[Int(server)] = true
+    :merge(mode, into) => @queues = merged(@queues, mode, @queue_for(into))
+    :split(mode) => @queues[Int(mode)] = mode
+    :restore => self = Policy()
+  }
+}
+
+// Any modes that were merged into `mode` move with it.
+fn merged(queues: [Mode; mode_count], mode: Mode, target: Mode) -> [Mode; mode_count] {
+  var moved = queues
+  for other in Mode.all {
+    if other == mode or queues[Int(other)] == mode { moved[Int(other)] = target }
+  }
+
+  moved
+}
+
+pub fn Policy.with_change(self, change: Change) -> Policy {
+  var changed = copy self
+  changed.apply(change)
+  changed
+}
