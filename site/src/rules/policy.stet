@@ -7,16 +7,25 @@ pub type Amount = Int where 0 <= it <= 3000
 // How a limit loosens while someone waits. If `start` is above `most`, then `most` wins.
 pub data Widening { start: Amount, per_minute: Amount, most: Amount }
 
-pub fn Widening.after(self, waited: Seconds) -> Int {
-  claim 0 <= result <= @most
-  claim if waited >= 0 { result == min(@most, @start + @per_minute * waited / 60) }
-
-  min(@most, @start + @per_minute * max(waited, 0) / minute)
+// What the claims mean by someone's limit.
+pub spec fn limit_after(widening: Widening, waited: Int) -> Int {
+  if waited <= 0 { return min(widening.most, widening.start) }
+  min(widening.most, widening.start + widening.per_minute * waited / 60)
 }
 
-pub proof fn waiting_never_tightens_a_limit(widening: Widening, sooner: Seconds, later: Seconds) {
+pub proof fn a_limit_only_grows_and_stops_at_its_cap(
+  widening: Widening,
+  sooner: Seconds,
+  later: Seconds,
+) {
   require sooner <= later
-  claim widening.after(sooner) <= widening.after(later)
+  claim limit_after(widening, sooner) <= limit_after(widening, later) <= widening.most
+}
+
+pub fn Widening.after(self, waited: Seconds) -> Int {
+  claim result == limit_after(self, waited)
+
+  min(@most, @start + @per_minute * max(waited, 0) / minute)
 }
 
 pub type Change =

@@ -1,4 +1,5 @@
-// Parties for tests to use.
+// Parties and lobbies for tests to use.
+import ./lobby { Lobby }
 import ./party { Party, Player, Skill }
 import ./world { Mode, Region, Seconds }
 
@@ -14,4 +15,11 @@ pub fn party_of(
   pings[Int(home)] = 20
   members = skills.map(skill => Player { skill, pings, modes })
   Party { id: 0, home, members, joined_at: 0, patience }
+}
+
+// The parties get the ids 1, 2, 3 and so on.
+pub fn lobby_of(parties: [Party]) -> Lobby {
+  var lobby = Lobby(0)
+  for party in parties { _ = lobby.join(party) }
+  lobby
 }

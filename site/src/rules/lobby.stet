@@ -1,0 +1,136 @@
+// Who is waiting and who is playing. Only this file can move anyone from one to the other.
+import ./fairness { Entry, Match, Team }
+import ./party { Party }
+import ./policy { Change, Policy }
+import ./world { Mode, Region, Seconds, minute }
+
+pub const match_length = 10 * minute
+
+pub data Pick { id: Int, team: Team }
+
+// A match that's been proposed, which the lobby may refuse.
+pub data Plan { mode: Mode, server: Region, picks: List<Pick> }
+
+pub type Lobby {
+  pub readonly now: Seconds,
+  pub readonly policy: Policy = Policy(),
+  pub readonly waiting: Map<Int, Party> = Map(),
+  // These are found by their numbers.
+  pub readonly playing: Map<Int, Match> = Map(),
+  pub readonly next_id: Int = 1,
+  next_number: Int = 1,
+}
+  claim every id, party in @waiting { party.id == id and id < @next_id }
+  claim every number, _ in @playing { number < @next_number }
+  // Nobody is both waiting and playing.
+  claim every _, game in @playing {
+    every entry in game.entries {
+      entry.party.id < @next_id and not @waiting.has(entry.party.id)
+    }
+  }
+  // Nobody is in two matches at once.
+  claim every i, first in @playing {
+    every j, second in @playing { i == j or have_nobody_in_common(first, second) }
+  }
+  // Nor is anyone matched again later, since only those who are waiting can be matched, and nobody
+  // who has left the queue ever comes back to it.
+  claim every method { matches_only_the_waiting(old self, self) }
+  claim every method { lets_nobody_back(old self, self) }
+
+spec fn have_nobody_in_common(first: Match, second: Match) -> Bool {
+  every a in first.entries {
+    every b in second.entries { a.party.id != b.party.id }
+  }
+}
+
+spec fn matches_only_the_waiting(before: Lobby, after: Lobby) -> Bool {
+  every number, game in after.playing {
+    before.playing.get(number) == game or is_drawn_from(game, before)
+  }
+}
+
+// The match is judged by the real time and settings, and has the parties just as they joined.
+spec fn is_drawn_from(game: Match, lobby: Lobby) -> Bool {
+  game.formed_at == lobby.now
+    and game.policy == lobby.policy
+    and every entry in game.entries { lobby.waiting.get(entry.party.id) == entry.party }
+}
+
+spec fn lets_nobody_back(before: Lobby, after: Lobby) -> Bool {
+  before.next_id <= after.next_id and every id, party in after.waiting {
+    before.waiting.get(id) == party or (id >= before.next_id and party.joined_at == before.now)
+  }
+}
+
+pub fn Lobby.new(now: Seconds) -> Lobby { Lobby { now } }
+
+pub fn Lobby.change(edit self, change: Change) { @policy.apply(change) }
+
+// Gives the party its id, which is returned, and starts its wait.
+pub fn Lobby.join(edit self, take party: Party) -> Int {
+  claim @waiting.get(result) == Party { ..party, id: result, joined_at: @now }
+  claim every id, other in old @waiting { @waiting.get(id) == other }
+
+  id = @next_id
+  @waiting[id] = Party { ..party, id, joined_at: @now }
+  @next_id += 1
+  id
+}
+
+// Returns the new match's number, or none if the plan is unfair or names a party that isn't
+// waiting.
+pub fn Lobby.start(edit self, plan: Plan) -> Int? {
+  claim if result is none { identical(self, old self) }
+  claim if result is some(number) { @playing.has(number) and not (old @playing).has(number) }
+
+  // Nobody is dropped from the queue without being given their match.
+  claim if result is some(number) {
+    every id, _ in old @waiting { @waiting.has(id) or @playing[number].has(id) }
+  }
+
+  entries = try entries_for(plan.picks, @waiting)
+  game = try fairness.form(entries, plan.mode, plan.server, @policy, @now)
+  number = @next_number
+  @waiting.retain((id, _) => not game.has(id))
+  @playing[number] = game
+  @next_number += 1
+  number
+}
+
+fn entries_for(picks: [Pick], waiting: Map<Int, Party>) -> List<Entry>? {
+  proved require every id, party in waiting { party.id == id }
+  claim if result is some(found) {
+    every entry in found { waiting.get(entry.party.id) == entry.party }
+  }
+
+  var entries = List<Entry>()
+  for pick in picks {
+    entries.push(Entry { party: try waiting.get(pick.id), team: pick.team })
+  }
+
+  entries
+}
+
+// Removes and returns the parties that have run out of patience.
+pub fn Lobby.drop_impatient(edit self) -> List<Party> {
+  claim every id, party in old @waiting {
+    @waiting.has(id) == (@now - party.joined_at < party.patience)
+  }
+
+  now = @now
+  gone = @waiting.values().filter(party => party.waited(now) >= party.patience)
+  @waiting.retain((_, party) => party.waited(now) < party.patience)
+  gone
+}
+
+pub fn Lobby.pass_time(edit self, seconds: Seconds) {
+  now = @now + seconds
+  @now = now
+  @playing.retain((_, game) => now < game.formed_at + match_length)
+}
+
+pub fn Lobby.players_waiting(self) -> Int { @waiting.values().sum(party => party.size()) }
+
+pub fn Lobby.players_in_matches(self) -> Int {
+  @playing.values().sum(game => 2 * game.mode.team_size)
+}

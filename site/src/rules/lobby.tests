@@ -1,0 +1,73 @@
+import ./samples { lobby_of, party_of }
+
+fn duos(gold: [Int], teal: [Int], server: Region = :us_east) -> Plan {
+  picks = gold.map(id => Pick { id, team: :gold }) + teal.map(id => Pick { id, team: :teal })
+  Plan { mode: :duos, server, picks }
+}
+
+fn two_pairs(skill: Int = 1500) -> Lobby {
+  lobby_of([party_of([1500, 1500]), party_of([skill, skill])])
+}
+
+test "a fair plan takes its players from the queue to a match, which later ends" {
+  var lobby = lobby_of([party_of([1500, 1560]), party_of([1480]), party_of([1520]), party_of([9])])
+  expect lobby.start(duos([1], [2, 3])) == 1
+  expect (lobby.players_waiting(), lobby.players_in_matches()) == (1, 4)
+  game = copy lobby.playing[1]
+  expect (game.average_skill(:gold), game.average_skill(:teal)) == (1530, 1500)
+  expect game.skill_spread() == 80
+  lobby.pass_time(599)
+  expect lobby.players_in_matches() == 4
+  lobby.pass_time(1)
+  expect lobby.players_in_matches() == 0
+}
+
+test "a plan can't be used twice, even after its match has ended" {
+  var lobby = two_pairs()
+  expect lobby.start(duos([1], [2])) == 1
+  expect lobby.start(duos([1], [2])) is none
+  lobby.pass_time(match_length)
+  expect lobby.start(duos([1], [2])) is none
+}
+
+test "uneven teams, a party on both teams and a stranger are all refused" {
+  var lobby = lobby_of([party_of([1500, 1500]), party_of([1500]), party_of([1500])])
+  expect lobby.start(each(duos([1], [2]), duos([1, 2], [3]), duos([1], [1]), duos([1], [2, 9])))
+    is none
+}
+
+test "a skill gap is refused until the limit has widened to just that" {
+  var lobby = two_pairs(skill: 1700)
+  lobby.pass_time(59)
+  expect lobby.start(duos([1], [2])) is none
+  lobby.pass_time(1)
+  expect lobby.start(duos([1], [2])) == 1
+}
+
+test "one party's long wait doesn't loosen a newcomer's limit" {
+  var lobby = lobby_of([party_of([1500, 1500])])
+  lobby.pass_time(200)
+  _ = lobby.join(party_of([1700, 1700]))
+  expect lobby.start(duos([1], [2])) is none
+}
+
+test "a distant server is refused until the limit has widened to its ping" {
+  var lobby = two_pairs()
+  lobby.pass_time(79)
+  expect lobby.start(duos([1], [2], server: :europe)) is none
+  lobby.pass_time(1)
+  expect lobby.start(duos([1], [2], server: :europe)) == 1
+}
+
+test "a closed server and a mode that's merged away get no matches" {
+  var lobby = two_pairs()
+  lobby.change(each(Change.close(:us_east), Change.merge(:duos, :arena)))
+  expect lobby.start(duos([1], [2])) is none
+}
+
+test "a party leaves when its patience runs out, and not before" {
+  var lobby = lobby_of([party_of([1500], patience: 90), party_of([1500], patience: 91)])
+  lobby.pass_time(90)
+  expect lobby.drop_impatient().map(party => party.id) == [1]
+  expect lobby.waiting.keys() == [2]
+}
