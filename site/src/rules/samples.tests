@@ -1,6 +1,8 @@
 // Parties and lobbies for tests to use.
+import ./fairness { Entry }
 import ./lobby { Lobby }
 import ./party { Party, Player, Skill }
+import ./policy { Change }
 import ./world { Mode, Region, Seconds }
 
 // Each member is 20 ms from their own region's server, and `away` from all the others.
@@ -22,4 +24,53 @@ pub fn lobby_of(parties: [Party]) -> Lobby {
   var lobby = Lobby(0)
   for party in parties { _ = lobby.join(party) }
   lobby
+}
+
+// A party to generate. There are few choices of each thing, so that parties often go together.
+pub data Sketch { size: u8, skill: u8, gap: u8, modes: u8, is_in_europe: Bool, delay: u8 }
+
+pub fn Sketch.party(self) -> Party {
+  size = [1, 1, 2, 2, 3][@size % 5]
+  skills: List<Skill> =
+    List.filled_by(size, seat => 1400 + Int(@skill % 5) * 50 + seat * Int(@gap % 3) * 50)
+  modes: List<List<Mode>> = [[:duos], [:duos, :arena], [:arena], [:arena, :payload]]
+  party_of(skills, modes: modes[@modes % 4], home: if @is_in_europe { :europe } else { :us_east })
+}
+
+// The parties join one after another, and no matches are made.
+pub fn sketched_lobby(sketches: [Sketch], changes: [Change]) -> Lobby {
+  var lobby = Lobby(0)
+  for change in changes { lobby.change(change) }
+  for sketch in sketches {
+    _ = lobby.join(sketch.party())
+    lobby.pass_time(Int(sketch.delay % 4) * 15)
+  }
+
+  lobby
+}
+
+// Tries every way to put each waiting party on a team or leave it out, and returns the ids of the
+// parties that are in some fair match.
+pub fn matchable_by_brute_force(lobby: Lobby) -> Set<Int> {
+  var lineups: List<List<Entry>> = [[]], found = Set<Int>()
+  for _, party in lobby.waiting {
+    lineups = lineups.flat_map(entries => [
+      entries,
+      entries + [Entry { party, team: :gold }],
+      entries + [Entry { party, team: :teal }],
+    ])
+  }
+
+  for entries in lineups {
+    mode = Mode.all.first_where(
+      mode => 2 * mode.team_size == entries.sum(entry => entry.party.size())
+    ) else continue
+    if Region.all.any(
+      server => fairness.form(entries, mode, server, lobby.policy, lobby.now) is not none
+    ) {
+      for entry in entries { found.add(entry.party.id) }
+    }
+  }
+
+  found
 }

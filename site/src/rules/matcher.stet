@@ -1,0 +1,64 @@
+// The search for matches. It only proposes them, and the lobby's proved check decides.
+import ./fairness { Match }
+import ./lobby { Lobby, Plan }
+import ./party { Party }
+import ./teams
+import ./ticket { Ticket, headcount, tickets_in }
+import ./world { Mode, Region }
+
+// The matcher runs once in this many seconds.
+pub const round_length = 5
+
+pub data Round { matches: List<Match>, gave_up: List<Party> }
+
+pub fn play_round(edit lobby: Lobby) -> Round {
+  lobby.pass_time(round_length)
+  matches = form_matches(edit lobby)
+  Round { matches, gave_up: lobby.drop_impatient() }
+}
+
+// Serves the longest wait first, and goes on until no fair match is left among those waiting.
+pub fn form_matches(edit lobby: Lobby) -> List<Match> {
+  var matches = List<Match>(), tickets = tickets_in(lobby)
+  while not tickets.is_empty() {
+    // If there's no match for this party now, there won't be one once others have been taken.
+    first = tickets.remove(0)
+    plan = plan_for(first, tickets, lobby) else continue
+    number = lobby.start(plan) else panic("the matcher proposed an unfair match")
+    matches.push(lobby.playing[number])
+    tickets.retain(ticket => lobby.waiting.has(ticket.id))
+  }
+
+  matches
+}
+
+// Tries the largest mode first, since that's the hardest to fill, and the nearest server first.
+pub fn plan_for(first: Ticket, others: [Ticket], lobby: Lobby) -> Plan? {
+  near = others.filter(other => first.suits(other))
+  var servers = Region.all.filter(server => first.reaches(server))
+  servers.sort_by(server => lobby.waiting[first.id].worst_ping(server))
+  for mode in reverse Mode.all {
+    if not first.wants(mode) { continue }
+    for server in servers {
+      pool = near.filter(other => other.wants(mode) and other.reaches(server))
+      ids = closest_in_skill(first, pool, mode.team_size) else continue
+      picks =
+        teams.balance(ids.map(id => lobby.waiting[id])) else panic("the teams were just filled")
+      return Plan { mode, server, picks }
+    }
+  }
+
+  none
+}
+
+fn closest_in_skill(first: Ticket, pool: [Ticket], team_size: Int) -> List<Int>? {
+  seats_left = 2 * team_size - first.size
+  if headcount(pool) < seats_left { return none }
+  for bracket in first.brackets(pool) {
+    inside = pool.filter(other => other.fits(bracket))
+    if headcount(inside) < seats_left { continue }
+    if teams.fill(first, inside, team_size) is some(ids) { return ids }
+  }
+
+  none
+}

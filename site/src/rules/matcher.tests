@@ -1,0 +1,67 @@
+import ./policy { Change }
+import ./samples { Sketch, lobby_of, matchable_by_brute_force, party_of, sketched_lobby }
+
+fn teams_of(game: Match) -> (List<Int>, List<Int>) {
+  (
+    game.parties(:gold).map(party => party.id).sorted(),
+    game.parties(:teal).map(party => party.id).sorted(),
+  )
+}
+
+fn solos(skills: [Int]) -> Lobby { lobby_of(skills.map(skill => party_of([skill]))) }
+
+test "the teams are as even in skill as they can be" {
+  var lobby = solos([1500, 1510, 1590, 1600])
+  expect form_matches(edit lobby).map(teams_of) == [([1, 4], [2, 3])]
+}
+
+test "the longest wait is served first, with the players closest in skill" {
+  var lobby = solos([1500, 1590, 1580, 1510, 1520, 1530])
+  expect form_matches(edit lobby).map(teams_of) == [([1, 6], [4, 5])]
+}
+
+test "three pairs can't make two teams of three, until two solo players come" {
+  var lobby = lobby_of(List.filled(3, party_of([1500, 1500], modes: [:arena])))
+  expect form_matches(edit lobby).is_empty()
+  for _ in 0..2 { _ = lobby.join(party_of([1500], modes: [:arena])) }
+  expect form_matches(edit lobby).map(teams_of) == [([1, 4], [2, 5])]
+  expect lobby.waiting.keys() == [3]
+}
+
+test "the largest mode is tried first, on the nearest server" {
+  var lobby =
+    lobby_of(List.filled(6, party_of([1500], modes: [:duos, :arena], home: :asia, away: 40)))
+  expect form_matches(edit lobby).map(game => (game.mode, game.server)) == [(:arena, :asia)]
+}
+
+test "a party gets a last try in the round where its patience runs out" {
+  var lobby = lobby_of([
+    party_of([1500, 1500], patience: 5),
+    party_of([1500, 1500]),
+    party_of([9], patience: 5),
+  ])
+  round = play_round(edit lobby)
+  expect round.matches.size == 1 and round.gave_up.map(party => party.id) == [3]
+}
+
+test "an empty lobby has no matches" {
+  var lobby = Lobby(0)
+  expect play_round(edit lobby) == Round { matches: [], gave_up: [] }
+}
+
+test "the search finds a match for just the parties that brute force does" (
+  sketches: [Sketch; 6],
+  change: Change?,
+) {
+  var lobby = sketched_lobby(sketches, if change is some(made) { [made] } else { [] })
+  matchable = matchable_by_brute_force(lobby)
+  tickets = tickets_in(lobby)
+  for ticket in tickets {
+    others = tickets.filter(other => other.id != ticket.id)
+    expect (plan_for(ticket, others, lobby) is not none) == matchable.has(ticket.id)
+  }
+
+  matches = form_matches(edit lobby)
+  expect matchable_by_brute_force(lobby).is_empty()
+  if matchable.keys().min() is some(oldest) { expect matches[0].has(oldest) }
+}
