@@ -1,0 +1,127 @@
+// The simulated people: how many come, when, from where and with whom.
+import random { Rng }
+
+import ../rules/party { Party, Player, Skill, top_skill }
+import ../rules/world { Mode, Region, Seconds, day, hour, region_count }
+
+pub const launch_time = 18 * hour
+
+pub const least_patience = 150
+pub const most_patience = 300
+
+pub type DailyPlayers = Int where 0 <= it <= 100_000, "Give a number from 0 to 100,000."
+pub type Percent = Int where 0 <= it <= 100, "Give a number from 0 to 100."
+pub type Seed = Int where 0 <= it <= 999_999, "Give a number from 0 to 999,999."
+
+pub data Audience {
+  // How many times a day someone joins the queue, at launch.
+  daily_players: DailyPlayers = 36_000,
+  // The share of the audience that's lost each day.
+  daily_loss: Percent = 20,
+  // The share of parties that have more than one member.
+  with_friends: Percent = 30,
+  seed: Seed = 1,
+}
+
+table share_of_players(region: Region) -> F64 {
+  :us_west   => 0.18
+  :us_east   => 0.33
+  :brazil    => 0.09
+  :europe    => 0.26
+  :asia      => 0.08
+  :australia => 0.06
+}
+
+// How busy each hour of a region's own day is, from its midnight.
+const busyness: [F64; 24] = [
+  55.0, 34.0, 20.0, 12.0, 8.0, 7.0, 8.0, 12.0, 16.0, 20.0, 25.0, 30.0,
+  36.0, 40.0, 45.0, 52.0, 62.0, 72.0, 84.0, 94.0, 100.0, 100.0, 92.0, 76.0,
+]
+
+const average_busyness = busyness.sum() / 24.0
+
+// These are in the order of Mode.all.
+const mode_popularity: [F64; 4] = [22.0, 42.0, 24.0, 12.0]
+
+// Among friends, how common parties of two, three, four and five are, and their average size.
+const party_sizes: [F64; 4] = [60.0, 24.0, 10.0, 6.0]
+const average_friends = 2.62
+
+// The round trip between two regions, in milliseconds and in the order of Region.all.
+const distances: [[Int; region_count]; region_count] = [
+  [0, 60, 165, 135, 105, 140],
+  [60, 0, 110, 75, 165, 200],
+  [165, 110, 0, 180, 260, 300],
+  [135, 75, 180, 0, 220, 270],
+  [105, 165, 260, 220, 0, 100],
+  [140, 200, 300, 270, 100, 0],
+]
+
+// `local_ping` is a player's round trip to their own region's server.
+pub fn pings_from(home: Region, local_ping: Int) -> [Int; region_count] {
+  var pings = copy distances[Int(home)]
+  for edit ping in pings { ping += local_ping }
+  pings
+}
+
+// The share of the launch audience that's still playing.
+pub fn Audience.remaining(self, now: Seconds) -> F64 {
+  (1.0 - F64(@daily_loss) / 100.0).pow(F64(now - launch_time) / F64(day))
+}
+
+fn activity(region: Region, now: Seconds) -> F64 {
+  time = region.time_of_day(now)
+  (this_hour, next_hour) = (busyness[time / hour], busyness[(time / hour + 1) % 24])
+  blended = this_hour + (next_hour - this_hour) * F64(time % hour) / F64(hour)
+  share_of_players(region) * blended / average_busyness
+}
+
+// The parties that come in a short stretch of time. They never depend on the matchmaking settings,
+// so two sets of settings can be tried on just the same people.
+pub fn Audience.arrivals(self, now: Seconds, length: Seconds, edit rng: Rng) -> List<Party> {
+  activities = Region.all.map(region => activity(region, now))
+  players = F64(@daily_players) * @remaining(now) * activities.sum() * F64(length) / F64(day)
+  average_size = 1.0 + (average_friends - 1.0) * F64(@with_friends) / 100.0
+
+  var parties = List<Party>(), expected = players / average_size
+  loop {
+    // The gaps between independent arrivals are exponential.
+    expected += (1.0 - rng.float()).ln()
+    if expected <= 0.0 { return parties }
+    parties.push(@new_party(Region.all[choose(activities, edit rng)], edit rng))
+  }
+}
+
+// The lobby fills in the party's id and the time that it joins.
+fn Audience.new_party(self, home: Region, edit rng: Rng) -> Party {
+  size = if rng.below(100) < @with_friends { 2 + choose(party_sizes, edit rng) } else { 1 }
+  shared_mode = mode_for(size, edit rng)
+  level = 1500.0 + 330.0 * rng.normal()
+  members = List.filled_by(size, _ => new_player(home, level, shared_mode, edit rng))
+  Party { id: 0, home, members, joined_at: 0, patience: rng.between(least_patience, most_patience) }
+}
+
+fn new_player(home: Region, level: F64, shared_mode: Mode, edit rng: Rng) -> Player {
+  skill = Skill((level + 70.0 * rng.normal()).to_int_clamped(0, top_skill))
+  second_mode = mode_for(1, edit rng)
+  likes_two = second_mode != shared_mode and rng.chance(0.7)
+  modes: List<Mode> = if likes_two { [shared_mode, second_mode] } else { [shared_mode] }
+
+  // Most connections are good, and a few are much worse.
+  local_ping = (26.0 * (0.5 * rng.normal()).exp()).to_int_clamped(5, 200)
+  Player { skill, pings: pings_from(home, local_ping), modes }
+}
+
+fn mode_for(party_size: Int, edit rng: Rng) -> Mode {
+  weights = Mode.all.map(mode => if mode.team_size >= party_size {
+    mode_popularity[Int(mode)]
+  } else {
+    0.0
+  })
+
+  Mode.all[choose(weights, edit rng)]
+}
+
+fn choose(weights: [F64], edit rng: Rng) -> Int {
+  rng.weighted(weights) else panic("some weight is always positive")
+}
