@@ -37,7 +37,7 @@ test "uneven teams, a party on both teams and a stranger are all refused" {
 }
 
 test "a skill gap is refused until the limit has widened to just that" {
-  var lobby = two_pairs(skill: 1700)
+  var lobby = two_pairs(skill: 1800)
   lobby.pass_time(59)
   expect lobby.start(duos([1], [2])) is none
   lobby.pass_time(1)
@@ -53,7 +53,7 @@ test "one party's long wait doesn't loosen a newcomer's limit" {
 
 test "a distant server is refused until the limit has widened to its ping" {
   var lobby = two_pairs()
-  lobby.pass_time(79)
+  lobby.pass_time(39)
   expect lobby.start(duos([1], [2], server: :europe)) is none
   lobby.pass_time(1)
   expect lobby.start(duos([1], [2], server: :europe)) == 1

@@ -39,9 +39,9 @@ pub type Change =
 
 pub type Policy {
   // How far anyone else in a player's match may be from their skill, above or below.
-  pub readonly skill: Widening = Widening { start: 100, per_minute: 100, most: 400 },
+  pub readonly skill: Widening = Widening { start: 150, per_minute: 150, most: 600 },
   // The longest round trip that a player accepts, in milliseconds.
-  pub readonly ping: Widening = Widening { start: 60, per_minute: 30, most: 150 },
+  pub readonly ping: Widening = Widening { start: 60, per_minute: 60, most: 200 },
   open: [Bool; region_count] = [true; region_count],
   queues: [Mode; mode_count] = [:duos, :arena, :payload, :siege],
 }

@@ -32,7 +32,7 @@ pub data Sketch { size: u8, skill: u8, gap: u8, modes: u8, is_in_europe: Bool, d
 pub fn Sketch.party(self) -> Party {
   size = [1, 1, 2, 2, 3][@size % 5]
   skills: List<Skill> =
-    List.filled_by(size, seat => 1400 + Int(@skill % 5) * 50 + seat * Int(@gap % 3) * 50)
+    List.filled_by(size, seat => 1400 + Int(@skill % 5) * 75 + seat * Int(@gap % 3) * 75)
   modes: List<List<Mode>> = [[:duos], [:duos, :arena], [:arena], [:arena, :payload]]
   party_of(skills, modes: modes[@modes % 4], home: if @is_in_europe { :europe } else { :us_east })
 }

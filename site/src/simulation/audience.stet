@@ -15,7 +15,7 @@ pub type Seed = Int where 0 <= it <= 999_999, "Give a number from 0 to 999,999."
 
 pub data Audience {
   // How many times a day someone joins the queue, at launch.
-  daily_players: DailyPlayers = 36_000,
+  daily_players: DailyPlayers = 60_000,
   // The share of the audience that's lost each day.
   daily_loss: Percent = 20,
   // The share of parties that have more than one member.

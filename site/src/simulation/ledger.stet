@@ -1,0 +1,98 @@
+// What has happened to the players so far, added up by the hour and by their home region.
+import ../rules/fairness { Match }
+import ../rules/party { Party }
+import ../rules/world { Region, Seconds, hour, minute, region_count }
+
+// These count players and not parties. The totals are over the players who were matched.
+pub data Tally {
+  joined: Int = 0,
+  matched: Int = 0,
+  gave_up: Int = 0,
+  total_wait: Seconds = 0,
+  total_ping: Int = 0,
+  total_spread: Int = 0,
+}
+
+pub fn Tally.add(edit self, other: Tally) {
+  @joined += other.joined
+  @matched += other.matched
+  @gave_up += other.gave_up
+  @total_wait += other.total_wait
+  @total_ping += other.total_ping
+  @total_spread += other.total_spread
+}
+
+fn sum_of(tallies: [Tally]) -> Tally {
+  var sum = Tally {}
+  for tally in tallies { sum.add(tally) }
+  sum
+}
+
+// Out of those whose wait has ended, one way or the other.
+pub fn Tally.percent_gave_up(self) -> Int? { rounded_ratio(100 * @gave_up, @matched + @gave_up) }
+
+pub fn Tally.average_wait(self) -> Seconds? { rounded_ratio(@total_wait, @matched) }
+
+pub fn Tally.average_ping(self) -> Int? { rounded_ratio(@total_ping, @matched) }
+
+pub fn Tally.average_spread(self) -> Int? { rounded_ratio(@total_spread, @matched) }
+
+fn rounded_ratio(total: Int, count: Int) -> Int? {
+  if count == 0 { none } else { (2 * total + count) / (2 * count) }
+}
+
+pub type Ledger {
+  // A tally for each region, in each hour since the midnight that began launch day.
+  hours: List<[Tally; region_count]> = [],
+  // The latest minutes that had any news, each with its number.
+  minutes: List<(Int, Tally)> = [],
+}
+
+pub fn Ledger.new() -> Ledger { Ledger {} }
+
+pub fn Ledger.note_arrival(edit self, party: Party, now: Seconds) {
+  @note(Tally { joined: party.size() }, party.home, now)
+}
+
+pub fn Ledger.note_giving_up(edit self, party: Party, now: Seconds) {
+  @note(Tally { gave_up: party.size() }, party.home, now)
+}
+
+pub fn Ledger.note_match(edit self, game: Match) {
+  spread = game.skill_spread()
+  for entry in game.entries {
+    party = entry.party
+    tally = Tally {
+      matched: party.size(),
+      total_wait: party.size() * party.waited(game.formed_at),
+      total_ping: party.members.sum(member => member.ping_to(game.server)),
+      total_spread: party.size() * spread,
+    }
+
+    @note(tally, party.home, game.formed_at)
+  }
+}
+
+fn Ledger.note(edit self, tally: Tally, home: Region, now: Seconds) {
+  while @hours.size <= now / hour { @hours.push([Tally {}; region_count]) }
+  @hours[now / hour][Int(home)].add(tally)
+
+  if @minutes.last()?.0 != now / minute { @minutes.push((now / minute, Tally {})) }
+  if @minutes.size > 60 { _ = @minutes.remove(0) }
+  @minutes[@minutes.size - 1].1.add(tally)
+}
+
+// This minute and the 59 before it.
+pub fn Ledger.past_hour(self, now: Seconds) -> Tally {
+  sum_of(@minutes.filter(((number, _)) => number > now / minute - 60).map(((_, tally)) => tally))
+}
+
+// The hours from `first` up to but not including `end`, for one region or for all of them.
+pub fn Ledger.between(self, first: Int, end: Int, home: Region? = none) -> Tally {
+  var sum = Tally {}
+  for by_region in @hours[first.clamp(0, @hours.size)..end.clamp(0, @hours.size)] {
+    sum.add(if home is some(region) { by_region[Int(region)] } else { sum_of(by_region) })
+  }
+
+  sum
+}

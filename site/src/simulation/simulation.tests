@@ -1,0 +1,90 @@
+import ../rules/policy { Policy }
+import ../rules/samples { party_of }
+import ../rules/world { Region, day, hour, minute }
+import ./ledger { Tally }
+
+const nobody = Audience { daily_players: 0 }
+
+test "the ledger counts each player, under their own region and hour" {
+  var simulation = Simulation(nobody)
+  simulation.advance_to(19 * hour - 20)
+  _ = simulation.send_in(party_of([1500, 1540], home: :europe, away: 50))
+  _ = simulation.send_in(party_of([100], patience: 60))
+  simulation.advance_to(19 * hour)
+  for _ in 0..2 { _ = simulation.send_in(party_of([1480])) }
+  simulation.advance_to(19 * hour + minute)
+
+  ledger = simulation.actual.ledger
+  expect ledger.between(18, 19) == Tally { joined: 3 }
+  expect ledger.between(19, 20, home: :europe)
+    == Tally { matched: 2, total_wait: 50, total_ping: 100, total_spread: 120 }
+  all = ledger.past_hour(simulation.now())
+  expect all == ledger.between(0, 99)
+  expect (all.joined, all.percent_gave_up()) == (5, some(20))
+  expect [all.average_wait(), all.average_ping(), all.average_spread()]
+    == [some(15), some(35), some(60)]
+  expect ledger.past_hour(20 * hour - 1).joined == 2
+  expect ledger.past_hour(20 * hour) == Tally {}
+  expect Tally {}.average_wait() is none
+}
+
+test "through any changes, everyone is accounted for and nobody is matched twice" (
+  changes: [Change; 4],
+  seed: u8,
+) {
+  var simulation = Simulation(Audience { seed, with_friends: 50 }), match_of = Map<Int, Int>()
+  for change in changes {
+    simulation.change(change)
+    for _ in 0..20 {
+      simulation.advance()
+      for number, game in simulation.actual.lobby.playing {
+        for entry in game.entries {
+          expect match_of.get_or_insert(entry.party.id, number) == number
+        }
+      }
+    }
+
+    all = simulation.actual.ledger.between(0, 99)
+    expect all.joined == all.matched + all.gave_up + simulation.actual.lobby.players_waiting()
+  }
+}
+
+test "the untouched run is just what would have happened with no changes" {
+  var changed = Simulation(Audience {}), left_alone = Simulation(Audience {})
+  changed.advance_to(launch_time + 10 * minute)
+  left_alone.advance_to(launch_time + 10 * minute)
+  changed.change(:close(:europe))
+  expect changed.send_in(party_of([1500])) == left_alone.send_in(party_of([1500]))
+  changed.advance_to(launch_time + 20 * minute)
+  changed.change(:merge(:siege, :arena))
+  changed.advance_to(launch_time + 30 * minute)
+  left_alone.advance_to(launch_time + 30 * minute)
+  expect changed.untouched == left_alone.actual
+  expect changed.actual.ledger != left_alone.actual.ledger
+}
+
+test "a change that changes nothing isn't a decision, and a slider's moves are one" {
+  var simulation = Simulation(nobody)
+  simulation.change(:reopen(:asia))
+  expect simulation.decisions.is_empty() and simulation.untouched is none
+  for most in [700, 800] {
+    simulation.change(:widen_skill(policy.Widening { ..Policy().skill, most }))
+  }
+
+  expect simulation.decisions.size == 1
+  simulation.advance()
+  simulation.change(:widen_skill(Policy().skill))
+  expect simulation.decisions.map(decision => decision.at - launch_time) == [0, 5]
+}
+
+test "a followed party's fate is remembered" {
+  var simulation = Simulation(nobody)
+  simulation.follow(simulation.send_in(party_of([1500], patience: 30)))
+  simulation.advance_to(launch_time + hour)
+  expect simulation.followed?.fate == Fate.gave_up(launch_time + 30)
+
+  _ = simulation.send_in(party_of([1500, 1500]))
+  simulation.follow(simulation.send_in(party_of([1500, 1500])))
+  simulation.advance_to(launch_time + 2 * hour)
+  expect simulation.followed?.fate is some(:matched(_))
+}
