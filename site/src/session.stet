@@ -1,0 +1,84 @@
+// The page's state: the simulation, and the clock that drives it.
+import ./rules/lobby { Lobby }
+import ./rules/matcher { round_length }
+import ./rules/world { Seconds, day, hour }
+import ./simulation/audience { Audience }
+import ./simulation/simulation { Simulation }
+
+// The page opens late on launch night, when there's already a queue and some history to look at.
+const opening_time = 23 * hour
+
+// A skip is spread over frames, so that the page stays awake and the hours can be seen to pass.
+const skip_per_frame = hour / 4
+
+pub table Speed | label: Str | factor: F64 {
+  slow          | "10×"      | 10.0
+  brisk         | "60×"      | 60.0
+  fast          | "1000×"    | 1000.0
+}
+
+pub var current = opened(Audience {})
+pub var is_playing = true
+pub var speed = Speed.slow
+
+pub live lobby: Lobby = @current.actual.lobby
+pub live now: Seconds = @current.now()
+pub live is_moving = @is_playing or skip_to.running
+
+fn opened(audience: Audience) -> Simulation {
+  var fresh = Simulation(audience)
+  fresh.advance_to(opening_time)
+  fresh
+}
+
+task play {
+  run while @is_playing
+
+  var last_frame = await Window.next_frame(), owed = 0.0
+  loop {
+    frame = await Window.next_frame()
+
+    // A hidden tab gets no frames, so a long gap counts as a short one.
+    owed += min(frame - last_frame, 250.0) / 1000.0 * @speed.factor
+    last_frame = frame
+    while owed >= F64(round_length) {
+      @current.advance()
+      owed -= F64(round_length)
+    }
+  }
+}
+
+pub fn pause() {
+  @is_playing = false
+  skip_to.stop()
+}
+
+pub fn play_or_pause() {
+  if @is_moving { pause() } else { @is_playing = true }
+}
+
+pub fn play_at(chosen: Speed) {
+  skip_to.stop()
+  @speed = chosen
+  @is_playing = true
+}
+
+pub fn step() {
+  pause()
+  @current.advance()
+}
+
+pub fn skip_an_hour() { skip_to(@now + hour) }
+
+pub fn skip_to_midnight() { skip_to((@now / day + 1) * day) }
+
+// The clock is left paused, so that there's time to see where it has landed.
+pub action skip_to(time: Seconds) {
+  skip if running
+
+  @is_playing = false
+  while @now < time {
+    @current.advance_to(min(time, @now + skip_per_frame))
+    _ = await Window.next_frame()
+  }
+}

@@ -1,0 +1,7 @@
+.clock { display: flex; align-items: baseline; margin: 0; font-variant-numeric: tabular-nums; white-space: nowrap }
+.day { margin-inline-end: 0.6rem; color: var(--muted-foreground) }
+.time { font-size: 1.9rem; font-weight: 650; line-height: 1; color: var(--moonlight) }
+.seconds { color: var(--muted-foreground) }
+
+.transport { display: flex; flex-wrap: wrap; align-items: center; gap: 0.35rem }
+.play { min-width: 6rem }

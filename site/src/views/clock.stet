@@ -1,0 +1,44 @@
+// The time, and the buttons that move it.
+import icons { Icon }
+
+import ../rules/world { minute }
+import ../session { Speed }
+import ../words
+
+pub view Clock() {
+  <p class="clock" role="timer">
+    <span class="day">"Day {words.day_number(session.now)}"</span>
+    <span class="time">{words.clock(session.now)}</span>
+    <span class="seconds">":{(session.now % minute).zero_pad(2)}"</span>
+  </p>
+}
+
+pub view Transport() {
+  live is_skipping = session.skip_to.running
+
+  <div class="transport">
+    <button class="primary play" on.click={session.play_or_pause()}>
+      if session.is_moving {
+        <Icon name={icons.pause}/>"Pause"
+      } else {
+        <Icon name={icons.play}/>"Play"
+      }
+    </button>
+    <div class="segmented" role="group" aria-label="Speed">
+      for speed in Speed.all {
+        <button aria-pressed={session.speed == speed} on.click={session.play_at(speed)}>
+          {speed.label}
+        </button>
+      }
+    </div>
+    <button class="ghost" on.click={session.step()}>
+      <Icon name={icons.step_forward}/>"5 seconds"
+    </button>
+    <button class="ghost" disabled={@is_skipping} on.click={session.skip_an_hour()}>
+      <Icon name={icons.fast_forward}/>"1 hour"
+    </button>
+    <button class="ghost" disabled={@is_skipping} on.click={session.skip_to_midnight()}>
+      <Icon name={icons.moon}/>"Next midnight"
+    </button>
+  </div>
+}

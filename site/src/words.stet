@@ -1,0 +1,52 @@
+// How times, names and other values are written on the page.
+import ./rules/party { Party }
+import ./rules/world { Seconds, day, hour, minute }
+
+// Launch day is day 1.
+pub fn day_number(time: Seconds) -> Int { time / day + 1 }
+
+pub fn clock(time: Seconds) -> Text {
+  "{(time % day / hour).zero_pad(2)}:{(time % hour / minute).zero_pad(2)}"
+}
+
+pub fn day_and_clock(time: Seconds) -> Text { "Day {day_number(time)}, {clock(time)}" }
+
+pub fn duration(length: Seconds) -> Text { "{length / minute}:{(length % minute).zero_pad(2)}" }
+
+pub fn players(count: Int) -> Text { count.with_noun("player", "players") }
+
+// Joins words as in "Duos, Arena or Siege".
+pub fn either(choices: [Text]) -> Text {
+  last = choices.last() else return ""
+  if choices.size == 1 { last } else { "{choices[..choices.size - 1].join(", ")} or {last}" }
+}
+
+const first_halves: List<Text> = [
+  "Amber", "Brisk", "Cosmic", "Dusty", "Eager", "Feral", "Glum", "Hasty", "Idle", "Jolly", "Keen",
+  "Lunar", "Misty", "Neon", "Odd", "Pixel", "Quiet", "Rusty", "Sleepy", "Tiny", "Umber", "Velvet",
+  "Wry", "Young", "Zesty", "Salty", "Frosty", "Mellow", "Turbo",
+]
+
+const second_halves: List<Text> = [
+  "Otter", "Moth", "Badger", "Comet", "Finch", "Gecko", "Heron", "Ibis", "Jackal", "Koala", "Lynx",
+  "Mango", "Newt", "Owl", "Pickle", "Quail", "Raven", "Sloth", "Toast", "Urchin", "Viper", "Waffle",
+  "Yak", "Zebra", "Noodle", "Bat", "Fox", "Wombat", "Goblin", "Kettle", "Panda",
+]
+
+// The two lists' sizes and 97 have no common factor, so names repeat only after 17,000 parties.
+pub fn player_name(party_id: Int, seat: Int) -> Text {
+  number = party_id * 5 + seat
+  first = first_halves[number % first_halves.size]
+  "{first}{second_halves[number % second_halves.size]}{number % 97 + 2}"
+}
+
+pub fn party_name(party: Party) -> Text {
+  leader = player_name(party.id, 0)
+  if party.size() == 1 { leader } else { "{leader} +{party.size() - 1}" }
+}
+
+expect day_and_clock(day + 3 * hour + 7 * minute + 59) == "Day 2, 03:07"
+expect [0, 65, 600].map(duration) == ["0:00", "1:05", "10:00"]
+expect [either(["a"]), either(["a", "b"]), either(["a", "b", "c"])] == ["a", "a or b", "a, b or c"]
+expect player_name(1, 0) == "FeralGecko7"
+expect Set.of(List.filled_by(5000, n => player_name(n / 5, n % 5))).size == 5000
