@@ -33,6 +33,8 @@ body { background: var(--night) }
 .bar h1 { display: flex; align-items: center; gap: 0.5rem; margin: 0; font-size: 1.15rem }
 .bar h1 svg { color: var(--moonlight) }
 
+.extras { display: flex; gap: 0.35rem; margin-inline-start: auto }
+
 .deck { display: grid; gap: 0.75rem; padding: 0.75rem 1rem 1.5rem }
 
 .panel {

@@ -3,6 +3,11 @@ import icons { Icon }
 
 import ./views/clock { Clock, Transport }
 import ./views/figures { Figures }
+import ./views/forms { AudienceForm, PartyForm }
+
+type Popup = audience | party
+
+var popup: Popup? = none
 
 view Page() {
   <div class="console dark">
@@ -10,9 +15,20 @@ view Page() {
       <h1><Icon name={icons.moon_star}/>"Matchmaking After Midnight"</h1>
       <Clock/>
       <Transport/>
+      <div class="extras">
+        <button on.click={@popup = :party}><Icon name={icons.user_plus}/>"Test party"</button>
+        <button on.click={@popup = :audience}>
+          <Icon name={icons.rotate_ccw}/>"New simulation"
+        </button>
+      </div>
     </header>
     <main class="deck">
       <section class="panel" aria-label="Figures"><Figures/></section>
     </main>
+    match @popup {
+      some(:audience) => <AudienceForm on.close={@popup = none}/>
+      some(:party) => <PartyForm on.close={@popup = none}/>
+      none => {}
+    }
   </div>
 }

@@ -1,6 +1,7 @@
 // The page's state: the simulation, and the clock that drives it.
 import ./rules/lobby { Lobby }
 import ./rules/matcher { round_length }
+import ./rules/party { Party }
 import ./rules/world { Seconds, day, hour }
 import ./simulation/audience { Audience }
 import ./simulation/simulation { Simulation }
@@ -82,3 +83,16 @@ pub action skip_to(time: Seconds) {
     _ = await Window.next_frame()
   }
 }
+
+pub fn start_over(audience: Audience) {
+  pause()
+  @current = opened(audience)
+}
+
+// Asking about a party stops the clock, or it would be gone before the answer could be read.
+pub fn ask_about(id: Int) {
+  pause()
+  @current.follow(id)
+}
+
+pub fn send_in(party: Party) { ask_about(@current.send_in(party)) }

@@ -1,6 +1,6 @@
 // How times, names and other values are written on the page.
 import ./rules/party { Party }
-import ./rules/world { Seconds, day, hour, minute }
+import ./rules/world { Mode, Seconds, day, hour, minute }
 
 // Launch day is day 1.
 pub fn day_number(time: Seconds) -> Int { time / day + 1 }
@@ -14,6 +14,8 @@ pub fn day_and_clock(time: Seconds) -> Text { "Day {day_number(time)}, {clock(ti
 pub fn duration(length: Seconds) -> Text { "{length / minute}:{(length % minute).zero_pad(2)}" }
 
 pub fn players(count: Int) -> Text { count.with_noun("player", "players") }
+
+pub fn mode_title(mode: Mode) -> Text { "{mode.label} {mode.team_size}v{mode.team_size}" }
 
 // Joins words as in "Duos, Arena or Siege".
 pub fn either(choices: [Text]) -> Text {

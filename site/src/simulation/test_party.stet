@@ -1,0 +1,24 @@
+// A party that the developer makes up, to reproduce a complaint or try a hard case.
+import ../rules/party { Party, Player, Skill }
+import ../rules/world { Mode, Region, largest_team }
+import ./audience { most_patience, pings_from }
+
+pub type LocalPing = Int where 1 <= it <= 500, "Give a number from 1 to 500."
+
+// Reads one skill for each member, as in "1500, 1620".
+pub fn parse_skills(text: Str) -> List<Skill>? {
+  var skills = List<Skill>()
+  spaced = text.replace(",", " ")
+  for word in spaced.words() { skills.push(try Skill.of(try word.to_int())) }
+  if 1 <= skills.size <= largest_team { skills } else { none }
+}
+
+pub fn build(skills: [Skill], home: Region, modes: [Mode], local_ping: LocalPing) -> Party {
+  require 1 <= skills.size <= largest_team
+
+  members = skills.map(skill => Player { skill, pings: pings_from(home, local_ping), modes })
+  Party { id: 0, home, members, joined_at: 0, patience: most_patience }
+}
+
+expect parse_skills(" 1500,1620  0, 3000,") == [1500, 1620, 0, 3000]
+expect ["", " , ", "3001", "-1", "15x", "1 2 3 4 5 6"].all(text => parse_skills(text) is none)

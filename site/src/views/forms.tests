@@ -1,0 +1,44 @@
+import test_tabs { css, open_tab }
+
+import ./steps { open_empty_console, send_party, step }
+
+with test_tabs
+
+test "a party can't be sent until its skills and its ping make sense" {
+  tab = open_empty_console()
+  tab.click("Test party")
+  for skills in ["", "1 2 3 4 5 6", "3001", "good"] {
+    tab.type("Skills", skills)
+    expect tab.is_disabled("Join the queue") and tab.count(css("small.danger")) == 1
+  }
+
+  tab.type("Skills", "1, 2, 3")
+  tab.type("Ping to their own server, ms", "0")
+  expect tab.is_disabled("Join the queue")
+  tab.type("Ping to their own server, ms", "40")
+  tab.click("Join the queue")
+  expect tab.texts(css(".figures .value"))[0] == "3"
+}
+
+test "a new simulation that's half filled in or canceled changes nothing" {
+  tab = open_empty_console()
+  send_party(tab, "1500")
+  tab.click("New simulation")
+  tab.type("Audience lost each day, %", "101")
+  expect tab.is_disabled("Start over")
+  tab.click("Cancel")
+  expect tab.texts(css(".figures .value"))[0] == "1"
+  tab.click("New simulation")
+  expect tab.value("Audience lost each day, %") == "20"
+    and tab.value("Players a day at launch") == "0"
+}
+
+test "starting over clears the queue and turns the clock back" {
+  tab = open_empty_console()
+  send_party(tab, "1500")
+  step(tab, 10)
+  tab.click("New simulation")
+  tab.click("Start over")
+  expect tab.texts(css(".clock span")) == ["Day 1", "23:00", ":00"]
+  expect tab.texts(css(".figures .value"))[0] == "0"
+}

@@ -1,0 +1,30 @@
+// Steps that the page tests share.
+import test_tabs { BrowserTab, css, open_tab, wait }
+
+// A paused page at 23:00 with no simulated audience, so that every figure can be worked out by
+// hand.
+pub fn open_empty_console() -> BrowserTab {
+  tab = open_tab("/")
+  tab.click("New simulation")
+  tab.type("Players a day at launch", "0")
+  tab.click("Start over")
+  tab
+}
+
+// The party is 25 ms from its own server.
+pub fn send_party(tab: BrowserTab, skills: Str, home: Str = "US East", mode: Str = "Duos 2v2") {
+  tab.click("Test party")
+  tab.type("Skills", skills)
+  tab.type("Home", home)
+  tab.type("Mode", mode)
+  tab.click("Join the queue")
+}
+
+pub fn step(tab: BrowserTab, seconds: Int) {
+  for _ in 0..seconds / 5 { tab.click("5 seconds") }
+}
+
+pub fn skip(tab: BrowserTab, button: Str) {
+  tab.click(button)
+  wait(3s)
+}
