@@ -47,3 +47,19 @@ body { background: var(--night) }
   border-radius: 12px;
   background: var(--panel);
 }
+
+.panel > header { display: flex; flex-wrap: wrap; align-items: baseline; gap: 0.15rem 0.75rem }
+.panel h2 { margin: 0; font-size: 1rem }
+.panel > header p { margin: 0; font-size: 0.82rem; color: var(--muted-foreground) }
+
+.legend { display: flex; flex-wrap: wrap; gap: 0.2rem 0.85rem; margin: 0; padding: 0; list-style: none }
+.legend li { display: flex; align-items: center; gap: 0.35rem; margin: 0; font-size: 0.76rem; color: var(--muted-foreground) }
+
+/* Each region has one color all over the page. */
+.home-us_west { --home: #ffab5e }
+.home-us_east { --home: #6fb7ff }
+.home-brazil { --home: #7fe08a }
+.home-europe { --home: #c79bff }
+.home-asia { --home: #ff86c2 }
+.home-australia { --home: #f4e66a }
+.dot { display: inline-block; flex: none; width: 0.55rem; height: 0.55rem; border-radius: 50%; background: var(--home) }

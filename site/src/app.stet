@@ -1,9 +1,11 @@
 // A console over an online game's waiting players.
 import icons { Icon }
+import widgets/tooltips
 
 import ./views/clock { Clock, Transport }
 import ./views/figures { Figures }
 import ./views/forms { AudienceForm, PartyForm }
+import ./views/sky { Sky }
 
 type Popup = audience | party
 
@@ -24,7 +26,9 @@ view Page() {
     </header>
     <main class="deck">
       <section class="panel" aria-label="Figures"><Figures/></section>
+      <Sky/>
     </main>
+    <tooltips.Tooltips/>
     match @popup {
       some(:audience) => <AudienceForm on.close={@popup = none}/>
       some(:party) => <PartyForm on.close={@popup = none}/>

@@ -26,6 +26,13 @@ pub live lobby: Lobby = @current.actual.lobby
 pub live now: Seconds = @current.now()
 pub live is_moving = @is_playing or skip_to.running
 
+pub live followed_while_waiting: Party? = if @current.followed is some(followed)
+    and followed.fate is :waiting {
+  followed.party
+} else {
+  none
+}
+
 fn opened(audience: Audience) -> Simulation {
   var fresh = Simulation(audience)
   fresh.advance_to(opening_time)

@@ -28,6 +28,11 @@ fn Run.advance(edit self, arrivals: [Party]) -> Round {
 
 pub data Decision { at: Seconds, change: Change }
 
+// How long a party that has given up is remembered, and a new match is marked.
+pub const afterglow = 30
+
+pub data Loss { party: Party, at: Seconds }
+
 pub type Fate = waiting | matched(Match) | gave_up(at: Seconds)
 
 // The party that the developer has asked about, which is remembered after it leaves the queue.
@@ -41,6 +46,7 @@ pub type Simulation {
   pub readonly untouched: Run? = none,
   pub readonly decisions: List<Decision> = [],
   pub readonly followed: Followed? = none,
+  pub readonly recent_losses: List<Loss> = [],
 }
 
 pub fn Simulation.new(audience: Audience) -> Simulation {
@@ -56,6 +62,8 @@ pub fn Simulation.advance(edit self) {
   if edit @untouched is some(run) { _ = run.advance(arrivals) }
   now = @now()
   if edit @followed is some(followed) { followed.notice(round, now) }
+  @recent_losses.retain(loss => now - loss.at < afterglow)
+  for party in round.gave_up { @recent_losses.push(Loss { party, at: now }) }
 }
 
 pub fn Simulation.advance_to(edit self, time: Seconds) {

@@ -1,0 +1,169 @@
+// The queue, drawn as a night sky. Skill runs across, and parties rise as they wait.
+import ../rules/fairness { Match }
+import ../rules/party { Party }
+import ../rules/policy { Widening }
+import ../rules/world { Region, Seconds, minute }
+import ../session
+import ../simulation/audience { most_patience }
+import ../simulation/simulation { afterglow }
+import ../words
+
+// Nearly everyone is between these skills. Anyone beyond them is drawn at the edge.
+const leftmost = 500
+const rightmost = 2500
+const middle = 1500
+
+// Both give a percentage of the sky, from its top left corner.
+fn across(skill: Int) -> F64 {
+  100.0 * F64(skill.clamp(leftmost, rightmost) - leftmost) / F64(rightmost - leftmost)
+}
+
+fn down(waited: Seconds) -> F64 { 100.0 - 100.0 * F64(waited) / F64(most_patience) }
+
+fn point(skill: Int, waited: Seconds) -> Text {
+  "{across(skill).to_fixed(1)},{down(waited).to_fixed(1)}"
+}
+
+pub view Sky() {
+  live parties = session.lobby.waiting.values().sorted_by(party => party.id)
+  live fresh_matches =
+    session.lobby.playing.filter((_, game) => session.now - game.formed_at < afterglow)
+
+  <section class="panel" aria-label="The queue">
+    <header>
+      <h2>"The queue"</h2>
+      <p>"Each star is a player, who rises while they wait. Click one to ask why."</p>
+    </header>
+    <div class="frame">
+      <div class="sky" class.gliding={session.is_playing and session.speed == :slow}>
+        <Axes/>
+        <svg viewBox="0 0 100 100" preserveAspectRatio="none" aria-hidden="true">
+          <Cone/>
+          for number, game in @fresh_matches key number { <Constellation game={game}/> }
+        </svg>
+        for loss in session.current.recent_losses key loss.party.id {
+          <span
+            class="loss"
+            style.left="{across(loss.party.average_skill())}%"
+            style.top="{down(loss.party.waited(loss.at))}%"
+            style.opacity={glow(loss.at)}
+          >
+            "×"
+          </span>
+        }
+        for party in @parties { <Stars party={party}/> }
+        if @parties.is_empty() { <p class="nobody">"Nobody is waiting."</p> }
+      </div>
+    </div>
+    <Legend/>
+  </section>
+}
+
+view Axes() {
+  for minutes in 0..=most_patience / minute {
+    <span class="level" style.top="{down(minutes * minute)}%">
+      <span>{words.duration(minutes * minute)}</span>
+    </span>
+  }
+  for skill in leftmost..=rightmost by 500 {
+    <span class="mark" style.left="{across(skill)}%">
+      if skill == middle { "skill " }"{skill}"
+    </span>
+  }
+}
+
+// The skills that the followed party accepts as it waits, or else those that a middling player
+// does.
+view Cone() {
+  live party = session.followed_while_waiting
+  live lowest = @party?.lowest_skill() else middle
+  live highest = @party?.highest_skill() else middle
+
+  <polygon
+    class="cone"
+    class.followed={@party is not none}
+    points={cone_points(session.lobby.policy.skill, @lowest, @highest)}
+  />
+}
+
+// Every member has to accept everyone else, so friends who are far apart have a narrower cone.
+fn cone_points(widening: Widening, lowest: Int, highest: Int) -> Text {
+  var left = List<Text>(), right = List<Text>()
+  for waited in 0..=most_patience by 5 {
+    limit = widening.after(waited)
+    if limit < highest - lowest { continue }
+    left.push(point(highest - limit, waited))
+    right.push(point(lowest + limit, waited))
+  }
+
+  (left + right.reversed()).join(" ")
+}
+
+// From 1 as something happens, down to 0 when it's no longer drawn.
+fn glow(since: Seconds) -> F64 { 1.0 - F64(session.now - since) / F64(afterglow) }
+
+// A new match joins its players up, where they were when it formed.
+view Constellation(game: Match) {
+  live points = star_points(game)
+
+  <g class="constellation" style.opacity={glow(game.formed_at)}>
+    <polyline points={@points.join(" ")}/>
+    <path d={@points.map(at => "M{at}h0").join("")}/>
+  </g>
+}
+
+fn star_points(game: Match) -> List<Text> {
+  var stars = List<(Seconds, Int)>()
+  for entry in game.entries {
+    for member in entry.party.members {
+      stars.push((entry.party.waited(game.formed_at), member.skill))
+    }
+  }
+
+  stars.sorted().map(((waited, skill)) => point(skill, waited))
+}
+
+// The queue's table has the same buttons, so these are left out of the keyboard's path.
+view Stars(party: Party) {
+  live left = across(party.lowest_skill())
+  live width = across(party.highest_skill()) - @left
+  live name = words.party_name(party)
+
+  <button
+    class="plain party home-{party.home.name}"
+    tabindex="-1"
+    aria-label={@name}
+    aria-pressed={session.followed_while_waiting?.id == party.id}
+    data-tip="{@name} · {party.home.label}"
+    style.left="{@left}%"
+    style.width="{@width}%"
+    style.top="{down(party.waited(session.now))}%"
+    on.click={session.ask_about(party.id)}
+  >
+    for seat, member in party.members key seat {
+      <span
+        class="star"
+        style.left="{100.0 * (across(member.skill) - @left) / max(@width, 0.01)}%"
+      ></span>
+    }
+  </button>
+}
+
+view Legend() {
+  <ul class="legend">
+    for region in Region.all {
+      <li><span class="dot home-{region.name}"></span>{region.label}</li>
+    }
+    <li><span class="key-friends"></span>"friends"</li>
+    <li><span class="key-match"></span>"new match"</li>
+    <li><span class="key-loss">"×"</span>"gave up"</li>
+    <li>
+      <span class="key-cone"></span>
+      if session.followed_while_waiting is some(party) {
+        "skills that {words.party_name(party)} will accept"
+      } else {
+        "skills that a {middle} player accepts"
+      }
+    </li>
+  </ul>
+}

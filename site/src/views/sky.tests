@@ -1,0 +1,52 @@
+import test_tabs { css }
+
+import ./steps { open_empty_console, send_party, step }
+
+with test_tabs
+
+test "a party is drawn across its members' skills, and rises as it waits" {
+  tab = open_empty_console()
+  expect tab.is_visible("Nobody is waiting.")
+  send_party(tab, "1000, 1100, 1400", mode: "Arena 3v3")
+  step(tab, 60)
+  expect tab.attribute(css(".party"), "style") == "left: 25%; width: 20%; top: 80%;"
+  expect tab.attribute(css(".star:nth-child(2)"), "style") == "left: 25%;"
+}
+
+test "the cone shows what all of a party's members accept" {
+  widening = Widening { start: 100, per_minute: 100, most: 300 }
+  solo = cone_points(widening, 1500, 1500)
+  expect solo.starts_with("45.0,100.0 ")
+    and solo.contains(" 35.0,0.0 65.0,0.0 ")
+    and solo.ends_with(" 55.0,100.0")
+
+  // Friends who are 200 apart accept nobody for the first minute.
+  expect cone_points(widening, 1400, 1600).starts_with("45.0,80.0 ")
+  expect cone_points(widening, 1000, 1400) == ""
+}
+
+test "a new match and a party that gave up are marked for half a minute" {
+  tab = open_empty_console()
+  send_party(tab, "100")
+  send_party(tab, "1500, 1540")
+  step(tab, 25)
+  send_party(tab, "1480, 1520")
+  step(tab, 5)
+  expect tab.attribute(css(".constellation polyline"), "points")
+    == "49.0,98.3 51.0,98.3 50.0,90.0 52.0,90.0"
+  step(tab, 30)
+  expect tab.count(css(".constellation")) == 0
+  step(tab, 240)
+  expect tab.count(css(".loss")) == 1 and tab.count(css(".party")) == 0
+  step(tab, 30)
+  expect tab.count(css(".loss")) == 0
+}
+
+test "clicking a star pauses the clock and follows that party" {
+  tab = open_empty_console()
+  send_party(tab, "1000")
+  send_party(tab, "2000")
+  tab.click("Play")
+  tab.click("FeralGecko7")
+  expect tab.is_visible("Play") and tab.is_visible("skills that FeralGecko7 will accept")
+}
