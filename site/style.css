@@ -35,7 +35,16 @@ body { background: var(--night) }
 
 .extras { display: flex; gap: 0.35rem; margin-inline-start: auto }
 
-.deck { display: grid; gap: 0.75rem; padding: 0.75rem 1rem 1.5rem }
+.deck {
+  display: grid;
+  grid-template: "control watch" / 20rem minmax(0, 1fr);
+  gap: 0.75rem;
+  padding: 0.75rem 1rem 1.5rem;
+}
+
+.column { display: flex; flex-direction: column; gap: 0.75rem; min-width: 0 }
+.control { grid-area: control }
+.watch { grid-area: watch }
 
 .panel {
   display: flex;

@@ -5,6 +5,7 @@ import widgets/tooltips
 import ./views/clock { Clock, Transport }
 import ./views/figures { Figures }
 import ./views/forms { AudienceForm, PartyForm }
+import ./views/settings { Settings }
 import ./views/sky { Sky }
 
 type Popup = audience | party
@@ -25,8 +26,11 @@ view Page() {
       </div>
     </header>
     <main class="deck">
-      <section class="panel" aria-label="Figures"><Figures/></section>
-      <Sky/>
+      <div class="column watch">
+        <section class="panel" aria-label="Figures"><Figures/></section>
+        <Sky/>
+      </div>
+      <div class="column control"><Settings/></div>
     </main>
     <tooltips.Tooltips/>
     match @popup {

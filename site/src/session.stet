@@ -2,6 +2,7 @@
 import ./rules/lobby { Lobby }
 import ./rules/matcher { round_length }
 import ./rules/party { Party }
+import ./rules/policy { Change }
 import ./rules/world { Seconds, day, hour }
 import ./simulation/audience { Audience }
 import ./simulation/simulation { Simulation }
@@ -103,3 +104,5 @@ pub fn ask_about(id: Int) {
 }
 
 pub fn send_in(party: Party) { ask_about(@current.send_in(party)) }
+
+pub fn change(made: Change) { @current.change(made) }

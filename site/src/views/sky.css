@@ -29,7 +29,8 @@ svg * { vector-effect: non-scaling-stroke }
 .party, .party:hover { background: color-mix(in srgb, var(--home) 65%, transparent) }
 .party::before { content: ""; position: absolute; inset: -9px; border: 1.5px solid transparent; border-radius: 12px }
 .party:hover::before { border-color: var(--home) }
-.party[aria-pressed="true"] { z-index: 1 }
+/* A lone player would otherwise be hidden under the line between two friends. */
+.party:has(.star:only-child) { z-index: 1 }
 .party[aria-pressed="true"]::before { inset: -11px; border-color: var(--moonlight) }
 
 .star {

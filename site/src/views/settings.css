@@ -1,0 +1,20 @@
+.settings { gap: 0.9rem }
+.restore { margin-inline-start: auto; font-size: 0.8rem }
+
+fieldset { display: grid; gap: 0.35rem; min-width: 0; margin: 0; padding: 0; border: 0 }
+legend { margin-bottom: 0.35rem; padding: 0; font-size: 0.88rem; font-weight: 600 }
+legend .muted { font-weight: 400 }
+
+label { display: grid; align-items: center; gap: 0.5rem; font-size: 0.88rem; font-weight: 400 }
+.is-off > span { opacity: 0.55 }
+
+.slider { grid-template-columns: 5.4rem 1fr 2.2rem }
+.slider input { width: 100%; min-width: 0 }
+.amount { text-align: end; font-variant-numeric: tabular-nums; color: var(--moonlight) }
+
+.mode { grid-template-columns: 5.4rem 1fr }
+.mode select { width: 100%; min-width: 0; min-height: 2rem; padding-block: 0; font-size: 0.85rem }
+
+.server { grid-template-columns: auto 1fr auto auto }
+.server small { font-variant-numeric: tabular-nums }
+.server.is-off .name { text-decoration: line-through }

@@ -1,0 +1,135 @@
+// The developer's controls: the widening, the modes and the servers.
+import ../rules/policy { Amount, Policy, Widening }
+import ../rules/world { Mode, Region }
+import ../session
+import ../words
+
+live in_force: Policy = session.lobby.policy
+
+// How far each of a limit's sliders goes.
+const skill_range = Widening { start: 1000, per_minute: 1000, most: 2000 }
+const ping_range = Widening { start: 400, per_minute: 200, most: 400 }
+
+pub view Settings() {
+  <section class="panel settings" aria-label="Settings">
+    <header>
+      <h2>"Settings"</h2>
+      <button
+        class="link restore"
+        disabled={@in_force == Policy()}
+        on.click={session.change(:restore)}
+      >
+        "Back to launch settings"
+      </button>
+    </header>
+    <WideningSliders
+      title="Skill limit"
+      unit="points"
+      widening={@in_force.skill}
+      range={skill_range}
+      on.widen={session.change(:widen_skill(value))}
+    />
+    <WideningSliders
+      title="Ping limit"
+      unit="ms"
+      widening={@in_force.ping}
+      range={ping_range}
+      on.widen={session.change(:widen_ping(value))}
+    />
+    <fieldset>
+      <legend>"Modes"</legend>
+      for mode in Mode.all { <ModeRow mode={mode}/> }
+    </fieldset>
+    <fieldset>
+      <legend>"Servers"</legend>
+      for server in Region.all { <ServerRow server={server}/> }
+    </fieldset>
+  </section>
+}
+
+view WideningSliders(
+  title: Str,
+  unit: Str,
+  widening: Widening,
+  range: Widening,
+  on.widen: Widening,
+) {
+  <fieldset>
+    <legend>"{title}" <span class="muted">", in {unit}"</span></legend>
+    <Slider
+      group={title}
+      label="starts at"
+      amount={widening.start}
+      most={range.start}
+      on.slide={on.widen(Widening { ..widening, start: value })}
+    />
+    <Slider
+      group={title}
+      label="each minute"
+      amount={widening.per_minute}
+      most={range.per_minute}
+      on.slide={on.widen(Widening { ..widening, per_minute: value })}
+    />
+    <Slider
+      group={title}
+      label="stops at"
+      amount={widening.most}
+      most={range.most}
+      on.slide={on.widen(Widening { ..widening, most: value })}
+    />
+    if widening.most < widening.start {
+      <small class="warning">"It stops below its start, so it stays at {widening.most}."</small>
+    }
+  </fieldset>
+}
+
+view Slider(group: Str, label: Str, amount: Amount, most: Amount, on.slide: Amount) {
+  <label class="slider">
+    <span>{label}</span>
+    <input
+      type="range"
+      aria-label="{group} {label}"
+      min="0"
+      max={most}
+      step="10"
+      value={amount}
+      on.input={on.slide(value)}
+    />
+    <span class="amount">"{amount}"</span>
+  </label>
+}
+
+view ModeRow(mode: Mode) {
+  fn send_to(queue: Mode) {
+    session.change(if queue == mode { :split(mode) } else { :merge(mode, queue) })
+  }
+
+  <label class="mode" class.is-off={not @in_force.has_queue(mode)}>
+    <span>{words.mode_title(mode)}</span>
+    <select
+      aria-label="{mode.label} queue"
+      value={@in_force.queue_for(mode)}
+      on.change={send_to(value)}
+    >
+      <option value={mode.name}>"Its own queue"</option>
+      for other in Mode.all if other != mode and @in_force.has_queue(other) {
+        <option value={other.name}>"Merged into {other.label}"</option>
+      }
+    </select>
+  </label>
+}
+
+view ServerRow(server: Region) {
+  <label class="server" class.is-off={not @in_force.is_open(server)}>
+    <span class="dot home-{server.name}"></span>
+    <span class="name">{server.label}</span>
+    <small>{words.clock(server.time_of_day(session.now))}</small>
+    <input
+      type="checkbox"
+      role="switch"
+      aria-label="{server.label} server"
+      checked={@in_force.is_open(server)}
+      on.change={session.change(if checked { :reopen(server) } else { :close(server) })}
+    />
+  </label>
+}

@@ -1,0 +1,57 @@
+import test_tabs { css }
+
+import ./steps { open_empty_console, send_party, step }
+
+with test_tabs
+
+test "each slider sets its own number, and the launch settings can be brought back" {
+  tab = open_empty_console()
+  expect tab.is_disabled("Back to launch settings")
+  for i, label in ["starts at", "each minute", "stops at"] {
+    tab.type("Skill limit {label}", "{200 + 10 * i}")
+    tab.type("Ping limit {label}", "{100 + 10 * i}")
+  }
+
+  tab.click("Asia server")
+  tab.type("Siege queue", "Merged into Arena")
+  expect tab.texts(css(".amount")) == ["200", "210", "220", "100", "110", "120"]
+  tab.click("Back to launch settings")
+  expect tab.texts(css(".amount")) == ["150", "150", "600", "60", "60", "200"]
+  expect tab.is_checked("Asia server") and tab.value("Siege queue") == "siege"
+}
+
+test "a limit that stops below its start is pointed out" {
+  tab = open_empty_console()
+  tab.type("Ping limit stops at", "40")
+  expect tab.is_visible("It stops below its start, so it stays at 40.")
+}
+
+test "merging two modes lets their players meet, and the figures compare that with leaving them" {
+  tab = open_empty_console()
+  send_party(tab, "1500, 1500")
+  send_party(tab, "1500, 1500", mode: "Siege 5v5")
+  step(tab, 10)
+  tab.type("Siege queue", "Merged into Duos")
+  step(tab, 290)
+  expect tab.texts(css(".figures .value"))[2..] == ["0%", "0:15", "25 ms", "0"]
+  expect tab.texts(css(".figures .note"))[2..4] == ["▼ 100% if left alone", "– if left alone"]
+}
+
+test "a mode follows its host into a merge, and can be given its own queue again" {
+  tab = open_empty_console()
+  tab.type("Siege queue", "Merged into Payload")
+  tab.type("Payload queue", "Merged into Arena")
+  expect tab.value("Siege queue") == "arena"
+  tab.type("Siege queue", "Its own queue")
+  expect tab.value("Siege queue") == "siege" and tab.value("Payload queue") == "arena"
+}
+
+test "closing a server sends its players further away, and makes them wait for that" {
+  tab = open_empty_console()
+  tab.click("US East server")
+  for _ in 0..2 { send_party(tab, "1500, 1500") }
+  step(tab, 25)
+  expect tab.texts(css(".figures .value"))[3..5] == ["0:25", "85 ms"]
+  expect tab.texts(css(".figures .worse")) == ["▲ 0:05 if left alone", "▲ 25 ms if left alone"]
+  expect tab.texts(css(".server small")) == ["20:00", "23:00", "01:00", "05:00", "13:00", "15:00"]
+}
