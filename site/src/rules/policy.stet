@@ -7,6 +7,10 @@ pub type Amount = Int where 0 <= it <= 3000
 // How a limit loosens while someone waits. If `start` is above `most`, then `most` wins.
 pub data Widening { start: Amount, per_minute: Amount, most: Amount }
 
+// The highest numbers that the console offers.
+pub const loosest_skill = Widening { start: 1000, per_minute: 1000, most: 2000 }
+pub const loosest_ping = Widening { start: 400, per_minute: 200, most: 400 }
+
 // What the claims mean by someone's limit.
 pub spec fn limit_after(widening: Widening, waited: Int) -> Int {
   if waited <= 0 { return min(widening.most, widening.start) }

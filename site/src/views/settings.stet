@@ -1,14 +1,10 @@
 // The developer's controls: the widening, the modes and the servers.
-import ../rules/policy { Amount, Policy, Widening }
+import ../rules/policy { Amount, Policy, Widening, loosest_ping, loosest_skill }
 import ../rules/world { Mode, Region }
 import ../session
 import ../words
 
 live in_force: Policy = session.lobby.policy
-
-// How far each of a limit's sliders goes.
-const skill_range = Widening { start: 1000, per_minute: 1000, most: 2000 }
-const ping_range = Widening { start: 400, per_minute: 200, most: 400 }
 
 pub view Settings() {
   <section class="panel settings" aria-label="Settings">
@@ -26,14 +22,14 @@ pub view Settings() {
       title="Skill limit"
       unit="points"
       widening={@in_force.skill}
-      range={skill_range}
+      range={loosest_skill}
       on.widen={session.change(:widen_skill(value))}
     />
     <WideningSliders
       title="Ping limit"
       unit="ms"
       widening={@in_force.ping}
-      range={ping_range}
+      range={loosest_ping}
       on.widen={session.change(:widen_ping(value))}
     />
     <fieldset>

@@ -1,0 +1,82 @@
+// Why a party is still waiting. It asks the matcher's own questions, one at a time.
+import ./lobby { Lobby }
+import ./matcher { plan_for }
+import ./party { Party }
+import ./ticket { Ticket, headcount, tickets_in }
+import ./world { Mode, Region }
+
+// How close a party is to a match in one mode on one server. Each count includes the party itself,
+// and is out of the players in the count before it.
+pub data Prospect {
+  mode: Mode,
+  server: Region,
+  in_queue: Int,
+  on_server: Int,
+  in_range: Int,
+  // The other parties that make up `in_range`.
+  companions: List<Int>,
+}
+
+pub fn Prospect.needed(self) -> Int { 2 * @mode.team_size }
+
+// These are in the order that a prospect has to get past them.
+pub type Shortage = of_players | of_connections | of_skill | of_small_parties
+
+pub fn Prospect.shortage(self) -> Shortage {
+  if @in_queue < @needed() { return :of_players }
+  if @on_server < @needed() { return :of_connections }
+  if @in_range < @needed() { return :of_skill }
+  :of_small_parties
+}
+
+pub type Diagnosis =
+  // They can be matched as soon as the matcher runs, unless a longer wait takes their partners.
+  | ready
+  | too_large
+  | no_open_server
+  | too_far(nearest: Region)
+  | friends_apart
+  | short(best: Prospect)
+
+pub fn diagnose(lobby: Lobby, party: Party) -> Diagnosis {
+  own = Ticket(party, lobby.policy, lobby.now)
+  others = tickets_in(lobby).filter(other => other.id != party.id)
+  if plan_for(own, others, lobby) is not none { return :ready }
+
+  modes = Mode.all.filter(mode => own.wants(mode))
+  if modes.is_empty() { return :too_large }
+  open = Region.all.filter(server => lobby.policy.is_open(server))
+  nearest = open.min_by(server => party.worst_ping(server)) else return :no_open_server
+  if not own.reaches(nearest) { return :too_far(nearest) }
+  if not own.fits(own.skills) { return :friends_apart }
+
+  servers = open.filter(server => own.reaches(server)).sorted_by(server => party.worst_ping(server))
+  prospects = modes.flat_map(mode => servers.map(server => prospect(own, others, mode, server)))
+  :short(prospects.min_by(remoteness) else panic("they have a mode and a server"))
+}
+
+// The best prospect gets past the most shortages, and then lacks the fewest players.
+fn remoteness(prospect: Prospect) -> (Int, Int, Int) {
+  needed = prospect.needed()
+  (-Int(prospect.shortage()), needed - prospect.in_range, needed - prospect.on_server)
+}
+
+fn prospect(own: Ticket, others: [Ticket], mode: Mode, server: Region) -> Prospect {
+  in_queue = others.filter(other => other.wants(mode))
+  on_server = in_queue.filter(other => other.reaches(server))
+  in_range = largest_group(own, on_server)
+  Prospect {
+    mode,
+    server,
+    in_queue: own.size + headcount(in_queue),
+    on_server: own.size + headcount(on_server),
+    in_range: own.size + headcount(in_range),
+    companions: in_range.map(other => other.id),
+  }
+}
+
+// The most players who all accept each other's skill, and this party's.
+fn largest_group(own: Ticket, others: [Ticket]) -> List<Ticket> {
+  groups = own.brackets(others).map(bracket => others.filter(other => other.fits(bracket)))
+  groups.max_by(group => headcount(group)) else panic("a party's own bracket fits it")
+}

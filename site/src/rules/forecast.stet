@@ -1,0 +1,67 @@
+// What will become of a party if nobody else joins, and which changes would bring its match sooner.
+import ./lobby { Lobby }
+import ./matcher { play_round }
+import ./party { Party }
+import ./policy { Change, Policy, Widening, loosest_ping, loosest_skill }
+import ./world { Mode, Region, Seconds }
+
+pub type Outlook = matched(after: Seconds) | gives_up(after: Seconds)
+
+// Plays the real matcher forward on a copy of the lobby.
+pub fn outlook(take lobby: Lobby, id: Int) -> Outlook {
+  require lobby.waiting.has(id)
+
+  start = lobby.now
+  loop {
+    round = play_round(edit lobby)
+    if round.matches.any(game => game.has(id)) { return :matched(lobby.now - start) }
+    if not lobby.waiting.has(id) { return :gives_up(lobby.now - start) }
+  }
+}
+
+pub data Remedy { change: Change, matched_after: Seconds }
+
+// The changes that would each get this party a match sooner, with the soonest first.
+pub fn remedies(lobby: Lobby, party: Party) -> List<Remedy> {
+  to_beat = if outlook(lobby, party.id) is :matched(after) { after } else { Int.max_value() }
+  var found = List<Remedy>()
+  for change in worth_trying(lobby.policy, party) {
+    var changed = copy lobby
+    changed.change(change)
+    if outlook(changed, party.id) is :matched(after) and after < to_beat {
+      found.push(Remedy { change, matched_after: after })
+    }
+  }
+
+  found.sorted_by(remedy => remedy.matched_after)
+}
+
+fn worth_trying(current: Policy, party: Party) -> List<Change> {
+  var changes = List<Change>()
+  for server in Region.all.filter(server => not current.is_open(server)) {
+    changes.push(:reopen(server))
+  }
+
+  for mode in Mode.all.filter(mode => not current.has_queue(mode)) { changes.push(:split(mode)) }
+  changes.push(:widen_skill(doubled(current.skill, Policy().skill, loosest_skill)))
+  changes.push(:widen_ping(doubled(current.ping, Policy().ping, loosest_ping)))
+
+  own = current.queues_of(party)
+  running = Mode.all.filter(mode => current.has_queue(mode))
+  for mode in running {
+    for into in running {
+      if into != mode and (own.has(mode) or own.has(into)) { changes.push(:merge(mode, into)) }
+    }
+  }
+
+  changes
+}
+
+// Doubling would do little for a number that's been turned right down, so each has a floor.
+fn doubled(widening: Widening, floor: Widening, ceiling: Widening) -> Widening {
+  Widening {
+    start: min(max(2 * widening.start, floor.start), ceiling.start),
+    per_minute: min(max(2 * widening.per_minute, floor.per_minute), ceiling.per_minute),
+    most: min(max(2 * widening.most, floor.most), ceiling.most),
+  }
+}
