@@ -15,7 +15,18 @@
 
 body { background: var(--night) }
 
-.console { min-height: 100dvh; background: var(--night) }
+.console {
+  --background: #0b1024;
+  --card: var(--panel);
+  --popover: #171d3b;
+  --secondary: #222a52;
+  --muted: #1a2142;
+  --accent: #283160;
+  --border: var(--hairline);
+  --muted-foreground: #9da6cc;
+  min-height: 100dvh;
+  background: var(--night);
+}
 
 .bar {
   position: sticky;
@@ -37,13 +48,14 @@ body { background: var(--night) }
 
 .deck {
   display: grid;
-  grid-template: "control watch" / 20rem minmax(0, 1fr);
+  grid-template: "control watch ask" / 20rem minmax(0, 1fr) 25rem;
   gap: 0.75rem;
   padding: 0.75rem 1rem 1.5rem;
 }
 
 .column { display: flex; flex-direction: column; gap: 0.75rem; min-width: 0 }
 .control { grid-area: control }
+.ask { grid-area: ask }
 .watch { grid-area: watch }
 
 .panel {

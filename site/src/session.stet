@@ -1,4 +1,5 @@
 // The page's state: the simulation, and the clock that drives it.
+import ./rules/diagnosis { Diagnosis, diagnose }
 import ./rules/lobby { Lobby }
 import ./rules/matcher { round_length }
 import ./rules/party { Party }
@@ -33,6 +34,9 @@ pub live followed_while_waiting: Party? = if @current.followed is some(followed)
 } else {
   none
 }
+
+pub live diagnosis_of_followed: Diagnosis? =
+  @followed_while_waiting.map(party => diagnose(@lobby, party))
 
 fn opened(audience: Audience) -> Simulation {
   var fresh = Simulation(audience)
@@ -102,6 +106,8 @@ pub fn ask_about(id: Int) {
   pause()
   @current.follow(id)
 }
+
+pub fn stop_asking() { @current.stop_following() }
 
 pub fn send_in(party: Party) { ask_about(@current.send_in(party)) }
 

@@ -143,9 +143,16 @@ pub fn Match.average_skill(self, team: Team) -> Int {
   @parties(team).sum(party => party.members.sum(member => member.skill)) / @mode.team_size
 }
 
+fn Match.skills(self) -> List<Int> {
+  @entries.flat_map(entry => entry.party.members.map(member => Int(member.skill)))
+}
+
+// The distance from this skill to the player who's furthest from it.
+pub fn Match.widest_gap_from(self, skill: Int) -> Int {
+  @skills().map(other => (other - skill).abs()).max() else panic("a match has players")
+}
+
 // The distance from its weakest player to its strongest.
 pub fn Match.skill_spread(self) -> Int {
-  highest = @entries.map(entry => entry.party.highest_skill()).max() else panic("no players")
-  lowest = @entries.map(entry => entry.party.lowest_skill()).min() else panic("no players")
-  highest - lowest
+  @widest_gap_from(@skills().min() else panic("a match has players"))
 }

@@ -32,6 +32,22 @@ pub fn Widening.after(self, waited: Seconds) -> Int {
   min(@most, @start + @per_minute * max(waited, 0) / minute)
 }
 
+// The shortest wait after which the limit is at least `needed`, if it ever gets there.
+pub fn Widening.time_to_reach(self, needed: Int) -> Seconds? {
+  claim if result is some(time) {
+    limit_after(self, time) >= needed and (time == 0 or limit_after(self, time - 1) < needed)
+  }
+
+  claim if result is none {
+    every time: Int { limit_after(self, time) < needed }
+  }
+
+  if needed > @most { return none }
+  if needed <= @start { return 0 }
+  if @per_minute == 0 { return none }
+  ((needed - @start) * minute).ceil_div(@per_minute)
+}
+
 pub type Change =
   | widen_skill(Widening)
   | widen_ping(Widening)

@@ -43,7 +43,7 @@ pub view Figures() {
     <div>
       <dt>"Audience left"</dt>
       <dd class="value">"{(100.0 * @remaining).to_fixed(0)}%"</dd>
-      <dd class="note">"{@actual.joined.with_commas()} came this past hour"</dd>
+      <dd class="note">"{@actual.joined.with_commas()} joins an hour"</dd>
     </div>
     for measure in Measure.all {
       <div>

@@ -6,10 +6,11 @@ legend { margin-bottom: 0.35rem; padding: 0; font-size: 0.88rem; font-weight: 60
 legend .muted { font-weight: 400 }
 
 label { display: grid; align-items: center; gap: 0.5rem; font-size: 0.88rem; font-weight: 400 }
+label > * { grid-area: auto; order: 0 }
 .is-off > span { opacity: 0.55 }
 
 .slider { grid-template-columns: 5.4rem 1fr 2.2rem }
-.slider input { width: 100%; min-width: 0 }
+.slider input { width: 100%; min-width: 0; height: 1.5rem; min-height: 0 }
 .amount { text-align: end; font-variant-numeric: tabular-nums; color: var(--moonlight) }
 
 .mode { grid-template-columns: 5.4rem 1fr }

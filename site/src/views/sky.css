@@ -28,6 +28,7 @@ svg * { vector-effect: non-scaling-stroke }
 .party { height: 2px; min-width: 0; min-height: 0; margin-top: -1px; padding: 0; cursor: pointer }
 .party, .party:hover { background: color-mix(in srgb, var(--home) 65%, transparent) }
 .party::before { content: ""; position: absolute; inset: -9px; border: 1.5px solid transparent; border-radius: 12px }
+.party.faded:not(:hover) { opacity: 0.3 }
 .party:hover::before { border-color: var(--home) }
 /* A lone player would otherwise be hidden under the line between two friends. */
 .party:has(.star:only-child) { z-index: 1 }

@@ -32,7 +32,11 @@ pub view Sky() {
   <section class="panel" aria-label="The queue">
     <header>
       <h2>"The queue"</h2>
-      <p>"Each star is a player, who rises while they wait. Click one to ask why."</p>
+      if session.diagnosis_of_followed is some(:short(_)) {
+        <p>"The stars that are still bright are their best chance of a match."</p>
+      } else {
+        <p>"Each star is a player, who rises while they wait. Click one to ask why."</p>
+      }
     </header>
     <div class="frame">
       <div class="sky" class.gliding={session.is_playing and session.speed == :slow}>
@@ -128,12 +132,16 @@ view Stars(party: Party) {
   live left = across(party.lowest_skill())
   live width = across(party.highest_skill()) - @left
   live name = words.party_name(party)
+  live is_followed = session.followed_while_waiting?.id == party.id
+  live is_no_help =
+    session.diagnosis_of_followed is some(:short(best)) and not best.companions.has(party.id)
 
   <button
     class="plain party home-{party.home.name}"
     tabindex="-1"
     aria-label={@name}
-    aria-pressed={session.followed_while_waiting?.id == party.id}
+    aria-pressed={@is_followed}
+    class.faded={@is_no_help and not @is_followed}
     data-tip="{@name} · {party.home.label}"
     style.left="{@left}%"
     style.width="{@width}%"

@@ -1,0 +1,83 @@
+// The console's answers, in sentences.
+import ./rules/diagnosis { Diagnosis, Prospect }
+import ./rules/forecast { Outlook }
+import ./rules/party { Party }
+import ./rules/policy { Change, Policy, Widening }
+import ./rules/world { Seconds }
+import ./words
+
+pub fn headline(diagnosis: Diagnosis) -> Text {
+  match diagnosis {
+    :ready => "A match is ready"
+    :too_large => "Too many friends for a team"
+    :no_open_server => "Every server is closed"
+    :too_far(_) => "No server is near enough"
+    :friends_apart => "Friends too far apart in skill"
+    :short(best) => match best.shortage() {
+      :of_players => "Too few want {best.mode.label}"
+      :of_connections => "Too few share a server"
+      :of_skill => "Too few are close in skill"
+      :of_small_parties => "The parties don't add up"
+    }
+  }
+}
+
+pub fn detail(diagnosis: Diagnosis, party: Party, policy: Policy, waited: Seconds) -> Text {
+  match diagnosis {
+    :ready => "There are enough players within everyone's limits. The matcher runs every five seconds, and serves the longest wait first."
+    :too_large => {
+      queues = words.either(policy.queues_of(party).map(words.mode_title))
+      "Friends are never split up, and {party.size()} of them won't fit on a team in {queues}."
+    }
+    :no_open_server => "Nobody can play until one is reopened."
+    :too_far(nearest) => {
+      ping = party.worst_ping(nearest)
+      "The nearest open server is {nearest.label}, at {ping} ms. {prospect_of(policy.ping, ping, waited)}"
+    }
+    :friends_apart => {
+      gap = party.highest_skill() - party.lowest_skill()
+      "They're {gap} points apart, and the limit covers friends too. {prospect_of(policy.skill, gap, waited)}"
+    }
+    :short(best) => shortage_detail(best)
+  }
+}
+
+// Says when a limit that's too tight now will have widened to `needed`.
+fn prospect_of(widening: Widening, needed: Int, waited: Seconds) -> Text {
+  current = "Their limit is {widening.after(waited)}"
+  when = widening.time_to_reach(needed) else return "{current}, and will never widen that far."
+  "{current}, and gets there after a wait of {words.duration(when)}."
+}
+
+fn shortage_detail(best: Prospect) -> Text {
+  (mode, needed) = (best.mode.label, best.needed())
+  match best.shortage() {
+    :of_players => "{mode} needs {needed} players, and its whole queue has {best.in_queue}."
+    :of_connections => "{best.in_queue} are queued for {mode}, but the {best.server.label} server is within the ping limit of only {best.on_server}. It takes {needed}."
+    :of_skill => "{best.on_server} could play {mode} on the {best.server.label} server, but the largest group around them within each other's skill limits is {best.in_range}. It takes {needed}."
+    :of_small_parties => "{best.in_range} players suit each other, but can't make two teams of {best.mode.team_size} without splitting up friends."
+  }
+}
+
+pub fn outlook_sentence(outlook: Outlook) -> Text {
+  match outlook {
+    :matched(after) => "They get a match in {words.duration(after)}."
+    :gives_up(after) => "They give up in {words.duration(after)}."
+  }
+}
+
+pub fn change_title(change: Change) -> Text {
+  match change {
+    :widen_skill(widening) => "Set the skill limit to {widening_summary(widening)}"
+    :widen_ping(widening) => "Set the ping limit to {widening_summary(widening)} ms"
+    :close(server) => "Close {server.label}"
+    :reopen(server) => "Reopen {server.label}"
+    :merge(mode, into) => "Merge {mode.label} into {into.label}"
+    :split(mode) => "Give {mode.label} its own queue"
+    :restore => "Go back to the launch settings"
+  }
+}
+
+fn widening_summary(widening: Widening) -> Text {
+  "{widening.start}, +{widening.per_minute} a minute, up to {widening.most}"
+}

@@ -1,0 +1,146 @@
+// The answer to "Why is this player still waiting?"
+import icons { Icon }
+
+import ../explanations
+import ../rules/diagnosis { Diagnosis, Prospect, diagnose }
+import ../rules/forecast { outlook, remedies }
+import ../rules/party { Party }
+import ../session
+import ../simulation/simulation { Followed }
+import ../words
+import ./match_card { MatchCard }
+
+const most_listed = 5
+const most_remedies = 3
+
+pub view Why() {
+  <section class="panel why" id="why" tabindex="-1" aria-label="Why they're waiting">
+    if session.current.followed is some(followed) {
+      <Answer followed={followed}/>
+    } else {
+      <LongestWaits/>
+    }
+  </section>
+}
+
+view LongestWaits() {
+  live parties = session.lobby.waiting.values().sorted_by(party => party.id)
+
+  <header>
+    <h2>"Why are they still waiting?"</h2>
+    <p>
+      if @parties.is_empty() {
+        "Nobody is. Press Play, or send in a test party."
+      } else {
+        "These have waited longest. Pick one, or any star."
+      }
+    </p>
+  </header>
+  <ul class="longest">
+    for party in @parties[..min(most_listed, @parties.size)] {
+      <li>
+        <button class="plain" on.click={session.ask_about(party.id)}>
+          <span class="dot home-{party.home.name}"></span>
+          <strong>{words.party_name(party)}</strong>
+          <span class="waited">{words.duration(party.waited(session.now))}</span>
+          <small>{explanations.headline(diagnose(session.lobby, party))}</small>
+        </button>
+      </li>
+    }
+  </ul>
+}
+
+view Answer(followed: Followed) {
+  live party = followed.party
+
+  <header class="who">
+    <h2><span class="dot home-{@party.home.name}"></span>{words.party_name(@party)}</h2>
+    <button class="ghost icon small" aria-label="Close" on.click={session.stop_asking()}>
+      <Icon name={icons.x}/>
+    </button>
+  </header>
+  match followed.fate {
+    :waiting => if session.diagnosis_of_followed is some(diagnosis) {
+      <StillWaiting party={@party} diagnosis={diagnosis}/>
+    }
+    :matched(game) => {
+      <div class="verdict good">
+        <h3>"Matched after {words.duration(@party.waited(game.formed_at))}"</h3>
+        <p>
+          "{words.mode_title(game.mode)} on the {game.server.label} server, at {words.clock(game.formed_at)}."
+        </p>
+      </div>
+      <MatchCard game={game}/>
+    }
+    :gave_up(at) => <div class="verdict bad">
+      <h3>"Gave up after {words.duration(@party.waited(at))}"</h3>
+      <p>"They left at {words.clock(at)}, with no match."</p>
+    </div>
+  }
+}
+
+view StillWaiting(party: Party, diagnosis: Diagnosis) {
+  live policy = session.lobby.policy
+  live waited = party.waited(session.now)
+  live queues = @policy.queues_of(party).map(mode => "{mode.label}")
+
+  <dl class="facts">
+    <dt>"From"</dt><dd>"{party.home.label}, for {words.either(@queues)}"</dd>
+    <dt>"Skill"</dt><dd>{party.members.map(member => "{member.skill}").join(", ")}</dd>
+    <dt>"Waited"</dt>
+    <dd>"{words.duration(@waited)}, and will wait {words.duration(party.patience)}"</dd>
+    <dt>"Accepts"</dt>
+    <dd>"±{@policy.skill.after(@waited)} skill and {@policy.ping.after(@waited)} ms"</dd>
+  </dl>
+  <div class="verdict" class.good={diagnosis is :ready}>
+    <h3>{explanations.headline(diagnosis)}</h3>
+    <p>{explanations.detail(diagnosis, party, @policy, @waited)}</p>
+  </div>
+  if diagnosis is :short(best) { <Funnel best={best}/> }
+  if session.is_moving {
+    <p class="muted">"Pause to see what would help."</p>
+  } else {
+    <Forecast party={party}/>
+  }
+}
+
+view Funnel(best: Prospect) {
+  <div class="funnel">
+    <h3>"Their best chance needs {best.needed()} players"</h3>
+    <Seats label="Queued for {best.mode.label}" count={best.in_queue} needed={best.needed()}/>
+    <Seats label="…near {best.server.label}" count={best.on_server} needed={best.needed()}/>
+    <Seats label="…close in skill" count={best.in_range} needed={best.needed()}/>
+  </div>
+}
+
+view Seats(label: Str, count: Int, needed: Int) {
+  <p class="seats" class.lacking={count < needed}>
+    <span>{label}</span>
+    <span class="pips" aria-hidden="true">
+      for seat in 0..needed { <i class.taken={seat < count}></i> }
+    </span>
+    <span class="count">"{count}"</span>
+  </p>
+}
+
+// This plays the matcher forward a dozen times, so it's only drawn while the clock is stopped.
+view Forecast(party: Party) {
+  live found = remedies(session.lobby, party)
+  live expected = outlook(session.lobby, party.id)
+
+  <div class="forecast">
+    <h3>"If nobody else joins"</h3>
+    <p class="outlook">
+      {explanations.outlook_sentence(@expected)}
+      if @found.is_empty() and @expected is :gives_up(_) {
+        " No merge, reopened server or doubled limit would be enough by itself."
+      }
+    </p>
+    for i, remedy in @found[..min(most_remedies, @found.size)] key i {
+      <button class="remedy" on.click={session.change(remedy.change)}>
+        <span>{explanations.change_title(remedy.change)}</span>
+        <small>"match in {words.duration(remedy.matched_after)}"</small>
+      </button>
+    }
+  </div>
+}

@@ -1,0 +1,107 @@
+import test_tabs { BrowserTab, css, open_tab, wait }
+
+import ./steps { open_empty_console, send_party, step }
+
+with test_tabs
+
+fn verdict(tab: BrowserTab) -> List<Text> { tab.texts(css(".verdict > *")) }
+
+test "the answer follows a party from one shortage to the next, and into its match" {
+  tab = open_empty_console()
+  send_party(tab, "1500, 1540")
+  expect verdict(tab) == ["Too few want Duos", "Duos needs 4 players, and its whole queue has 2."]
+  send_party(tab, "1750", home: "Europe")
+  send_party(tab, "1520")
+  expect verdict(tab) == [
+    "Too few share a server",
+    "4 are queued for Duos, but the US East server is within the ping limit of only 3. It takes 4.",
+  ]
+  expect tab.texts(css(".count")) == ["4", "3", "3"] and tab.count(css(".pips .taken")) == 10
+  expect tab.count(css(".party.faded")) == 1
+
+  // Europe is 100 ms from US East, and the skills are 250 apart. Both limits get there at 0:40.
+  expect tab.texts(css(".outlook")) == ["They get a match in 0:40."]
+  step(tab, 20)
+  expect tab.texts(css(".facts dd"))
+    == ["US East, for Duos", "1520", "0:20, and will wait 5:00", "±200 skill and 80 ms"]
+  step(tab, 20)
+  expect verdict(tab) == ["Matched after 0:40", "Duos 2v2 on the US East server, at 23:00."]
+  expect tab.texts(css(".why .team-gold li span")) == [
+    "FeralGecko7", "1500", "250 / 250", "25 / 100", "GlumHeron8", "1540", "210 / 250", "25 / 100",
+  ]
+  expect tab.texts(css(".why .team-teal li span:last-child")) == ["100 / 100", "25 / 100"]
+  expect tab.texts(css(".why .heading span:first-of-type")) == ["1520", "1635"]
+}
+
+test "a remedy that's pressed is applied, and keeps its promise" {
+  tab = open_empty_console()
+  send_party(tab, "1500, 1500")
+  send_party(tab, "2400, 2400")
+  expect verdict(tab)[0] == "Too few are close in skill"
+  expect tab.texts(css(".outlook")) == ["They give up in 5:00."]
+  expect tab.texts(css(".remedy > *"))
+    == ["Set the skill limit to 300, +300 a minute, up to 1200", "match in 2:00"]
+  tab.click(css(".remedy"))
+  expect tab.value("Skill limit stops at") == "1200"
+  step(tab, 120)
+  expect verdict(tab)[0] == "Matched after 2:00"
+}
+
+test "a party's own troubles are explained" {
+  tab = open_empty_console()
+  send_party(tab, "1500, 1500, 1500")
+  expect verdict(tab)[1]
+    == "Friends are never split up, and 3 of them won't fit on a team in Duos 2v2."
+  send_party(tab, "1000, 1400", home: "Brazil")
+  expect verdict(tab)[1]
+    == "They're 400 points apart, and the limit covers friends too. Their limit is 150, and gets there after a wait of 1:40."
+  tab.click("Brazil server")
+  tab.type("Ping limit stops at", "130")
+  expect verdict(tab)[1]
+    == "The nearest open server is US East, at 135 ms. Their limit is 60, and will never widen that far."
+  for region in ["US West", "US East", "Europe", "Asia", "Australia"] {
+    tab.click("{region} server")
+  }
+
+  expect verdict(tab)[0] == "Every server is closed"
+}
+
+test "friends who can't be split into teams are told so, and in the end give up" {
+  tab = open_empty_console()
+  for _ in 0..3 { send_party(tab, "1500, 1500", mode: "Arena 3v3") }
+  expect verdict(tab)[1]
+    == "6 players suit each other, but can't make two teams of 3 without splitting up friends."
+  tab.click("60×")
+  expect tab.is_visible("Pause to see what would help.")
+  wait(6s)
+  expect verdict(tab) == ["Gave up after 5:00", "They left at 23:05, with no match."]
+}
+
+test "the longest waits are listed first, and can be asked about" {
+  tab = open_empty_console()
+  send_party(tab, "1500", mode: "Siege 5v5")
+  step(tab, 10)
+  send_party(tab, "1500, 1900")
+  tab.click("Close")
+  expect tab.texts(css(".longest :is(strong, .waited, small)")) == [
+    "FeralGecko7",
+    "0:10",
+    "Too few want Siege",
+    "KeenLynx12 +1",
+    "0:00",
+    "Friends too far apart in skill",
+  ]
+  tab.click(css(".longest li:first-child button"))
+  expect tab.texts(css(".who h2")) == ["FeralGecko7"]
+  expect tab.texts(css(".outlook")) == [
+    "They give up in 4:50. No merge, reopened server or doubled limit would be enough by itself.",
+  ]
+}
+
+test "starting over forgets who was asked about" {
+  tab = open_tab("/")
+  tab.click(css(".longest li:first-child button"))
+  tab.click("New simulation")
+  tab.click("Start over")
+  expect tab.is_visible("Why are they still waiting?")
+}
