@@ -7,6 +7,7 @@ import ./views/figures { Figures }
 import ./views/forms { AudienceForm, PartyForm }
 import ./views/settings { Settings }
 import ./views/sky { Sky }
+import ./views/timeline { Timeline }
 import ./views/why { Why }
 
 type Popup = audience | party
@@ -30,6 +31,7 @@ view Page() {
       <div class="column watch">
         <section class="panel" aria-label="Figures"><Figures/></section>
         <Sky/>
+        <Timeline/>
       </div>
       <div class="column ask"><Why/></div>
       <div class="column control"><Settings/></div>

@@ -1,32 +1,6 @@
 // The main figures, each beside what it would have been with the launch settings.
+import ../measure { Measure }
 import ../session
-import ../simulation/ledger { Tally }
-import ../words
-
-// What the ledger can say about the players' experience. Less is better in each.
-pub table Measure | label: Str {
-  gave_up         | "Gave up"
-  wait            | "Average wait"
-  ping            | "Average ping"
-  spread          | "Skill spread"
-}
-
-pub table Measure.of(self, tally: Tally) -> Int? {
-  :gave_up | _ => tally.percent_gave_up()
-  :wait    | _ => tally.average_wait()
-  :ping    | _ => tally.average_ping()
-  :spread  | _ => tally.average_spread()
-}
-
-pub fn Measure.written(self, value: Int?) -> Text {
-  number = value else return "–"
-  match self {
-    :gave_up => "{number}%"
-    :wait => words.duration(number)
-    :ping => "{number} ms"
-    :spread => "{number}"
-  }
-}
 
 pub view Figures() {
   live now = session.now
@@ -43,7 +17,7 @@ pub view Figures() {
     <div>
       <dt>"Audience left"</dt>
       <dd class="value">"{(100.0 * @remaining).to_fixed(0)}%"</dd>
-      <dd class="note">"{@actual.joined.with_commas()} joins an hour"</dd>
+      <dd class="note">"{@actual.joined.with_commas()} an hour"</dd>
     </div>
     for measure in Measure.all {
       <div>
@@ -52,11 +26,14 @@ pub view Figures() {
         if @untouched is some(other) {
           <Comparison measure={measure} actual={measure.of(@actual)} untouched={measure.of(other)}/>
         } else {
-          <dd class="note">"this past hour"</dd>
+          <dd class="note">"past hour"</dd>
         }
       </div>
     }
   </dl>
+  if @untouched is not none {
+    <p class="caption">"The past hour, vs the same players with the launch settings left alone."</p>
+  }
 }
 
 view Comparison(measure: Measure, actual: Int?, untouched: Int?) {
@@ -64,6 +41,6 @@ view Comparison(measure: Measure, actual: Int?, untouched: Int?) {
 
   <dd class="note" class.better={@lead > 0} class.worse={@lead < 0}>
     if @lead > 0 { "▼ " } else if @lead < 0 { "▲ " }
-    "{measure.written(untouched)} if left alone"
+    "vs {measure.written(untouched)}"
   </dd>
 }

@@ -34,7 +34,7 @@ test "merging two modes lets their players meet, and the figures compare that wi
   tab.type("Siege queue", "Merged into Duos")
   step(tab, 290)
   expect tab.texts(css(".figures .value"))[2..] == ["0%", "0:15", "25 ms", "0"]
-  expect tab.texts(css(".figures .note"))[2..4] == ["▼ 100% if left alone", "– if left alone"]
+  expect tab.texts(css(".figures .note"))[2..4] == ["▼ vs 100%", "vs –"]
 }
 
 test "a mode follows its host into a merge, and can be given its own queue again" {
@@ -52,6 +52,6 @@ test "closing a server sends its players further away, and makes them wait for t
   for _ in 0..2 { send_party(tab, "1500, 1500") }
   step(tab, 25)
   expect tab.texts(css(".figures .value"))[3..5] == ["0:25", "85 ms"]
-  expect tab.texts(css(".figures .worse")) == ["▲ 0:05 if left alone", "▲ 25 ms if left alone"]
+  expect tab.texts(css(".figures .worse")) == ["▲ vs 0:05", "▲ vs 25 ms"]
   expect tab.texts(css(".server small")) == ["20:00", "23:00", "01:00", "05:00", "13:00", "15:00"]
 }

@@ -1,0 +1,25 @@
+import test_tabs { css }
+
+import ./steps { open_empty_console, send_party, skip }
+
+with test_tabs
+
+test "the chart draws the chosen measure for both runs, and marks the change" {
+  tab = open_empty_console()
+  tab.click("US East server")
+  for _ in 0..2 { send_party(tab, "1500, 1500") }
+  send_party(tab, "100")
+  skip(tab, "Next midnight")
+  expect tab.texts(css(".plot .level")) == ["0%", "10%", "20%"]
+  expect tab.attribute(css("path.actual"), "d") == "M17.7,0.0h0"
+
+  // The sixth of 31 hours has 85 ms, or 25 ms if left alone, on a scale of 120.
+  tab.click("Average ping")
+  expect tab.texts(css(".plot .level")) == ["0 ms", "60 ms", "120 ms"]
+  expect tab.attribute(css("path.actual"), "d") == "M17.7,29.2h0"
+  expect tab.attribute(css("path.untouched"), "d") == "M17.7,79.2h0"
+  expect tab.attribute(css(".hour:has(+ svg)"), "data-tip")
+    == "Day 1, 23:00 · 5 joined · Average ping 85 ms, or 25 ms if left alone"
+  expect tab.attribute(css(".decision"), "data-tip") == "Day 1, 23:00 · Close US East"
+  expect tab.texts(css(".night")) == ["Day 2", "Day 3"]
+}
