@@ -9,6 +9,7 @@ import ./views/settings { Settings }
 import ./views/sky { Sky }
 import ./views/timeline { Timeline }
 import ./views/why { Why }
+import ./views/world_map { WorldMap }
 
 type Popup = audience | party
 
@@ -33,7 +34,7 @@ view Page() {
         <Sky/>
         <Timeline/>
       </div>
-      <div class="column ask"><Why/></div>
+      <div class="column ask"><Why/><WorldMap/></div>
       <div class="column control"><Settings/></div>
     </main>
     <tooltips.Tooltips/>
