@@ -48,13 +48,15 @@ body { background: var(--night) }
 
 .deck {
   display: grid;
-  grid-template: "control watch ask" / 20rem minmax(0, 1fr) 25rem;
+  grid-template: "control watch ask" "details details details" / 20rem minmax(0, 1fr) 25rem;
   gap: 0.75rem;
   padding: 0.75rem 1rem 1.5rem;
 }
 
 .column { display: flex; flex-direction: column; gap: 0.75rem; min-width: 0 }
 .control { grid-area: control }
+.details { grid-area: details }
+.tall { height: 26rem }
 .ask { grid-area: ask }
 .watch { grid-area: watch }
 

@@ -3,6 +3,7 @@ import icons { Icon }
 import widgets/tooltips
 
 import ./views/clock { Clock, Transport }
+import ./views/details { Details }
 import ./views/figures { Figures }
 import ./views/forms { AudienceForm, PartyForm }
 import ./views/settings { Settings }
@@ -36,6 +37,7 @@ view Page() {
       </div>
       <div class="column ask"><Why/><WorldMap/></div>
       <div class="column control"><Settings/></div>
+      <Details/>
     </main>
     <tooltips.Tooltips/>
     match @popup {

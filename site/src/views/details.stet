@@ -1,0 +1,32 @@
+// The tables under the pictures.
+import widgets/tabs
+
+import ./match_table { MatchTable }
+import ./queue_table { QueueTable }
+
+table Sheet | label: Str {
+  waiting   | "Waiting"
+  matches   | "Matches"
+}
+
+pub view Details() {
+  var sheet = Sheet.waiting
+
+  <section class="panel details" aria-label="Details">
+    <tabs.Tabs
+      id="details"
+      aria-label="Tables"
+      items={Sheet.all}
+      selected={@sheet}
+      on.select={@sheet = value}
+    >
+      view label(item) { {item.label} }
+    </tabs.Tabs>
+    <tabs.Panel id="details" class="stack">
+      match @sheet {
+        :waiting => <QueueTable/>
+        :matches => <MatchTable/>
+      }
+    </tabs.Panel>
+  </section>
+}

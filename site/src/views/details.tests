@@ -1,0 +1,41 @@
+import test_tabs { css, wait }
+
+import ./steps { open_empty_console, send_party, skip, step }
+
+with test_tabs
+
+test "the queue's table lists each party, and any member can be found and asked about" {
+  tab = open_empty_console()
+  send_party(tab, "1500, 1600", home: "Asia", mode: "Siege 5v5")
+  step(tab, 65)
+  send_party(tab, "900")
+  expect tab.texts(css("tbody td")) == [
+    "FeralGecko7, GlumHeron8", "Asia", "Siege", "1550", "1:05", "Too few want Siege",
+    "KeenLynx12", "US East", "Duos", "900", "0:00", "Too few want Duos",
+  ]
+  tab.type(css("input[type=search]"), "glumheron")
+  wait(1s)
+  tab.click(css("tbody button"))
+  expect tab.texts(css(".who h2")) == ["FeralGecko7 +1"] and tab.is_focused(css("#why"))
+}
+
+test "a match shows the limits that it formed under, even after the settings change" {
+  tab = open_empty_console()
+  tab.click("Matches")
+  expect tab.is_visible("No match is being played.")
+  send_party(tab, "1500, 1540")
+  step(tab, 10)
+  send_party(tab, "1400, 1440", home: "US West")
+
+  // US West's server comes within the first party's limit before US East's comes within the
+  // second's.
+  step(tab, 15)
+  expect tab.texts(css("tbody td"))
+    == ["Match 1", "23:00", "Duos 2v2", "US West", "0:25", "140", "100", "85 ms"]
+  tab.type("Ping limit stops at", "10")
+  tab.click("Match 1")
+  expect tab.texts(css("dialog li span:last-child")) == ["85 / 85", "85 / 85", "25 / 75", "25 / 75"]
+  tab.click("Done")
+  skip(tab, "1 hour")
+  expect tab.is_visible("No match is being played.")
+}

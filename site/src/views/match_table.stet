@@ -1,0 +1,87 @@
+// The matches that are being played, each of which can be opened to check its limits.
+import fields
+import extra/data_table
+import widgets/dialog
+
+import ../rules/fairness { Match }
+import ../rules/world { Seconds }
+import ../session
+import ../words
+import ./match_card { MatchCard }
+
+data Row {
+  number: Int,
+  formed_at: Seconds,
+  mode: Text,
+  server: Text,
+  longest_wait: Seconds,
+  spread: Int,
+  lead: Int,
+  worst_ping: Int,
+}
+
+Row is fields.Fields
+
+fn row_for(number: Int, game: Match) -> Row {
+  parties = game.entries.map(entry => entry.party)
+  Row {
+    number,
+    formed_at: game.formed_at,
+    mode: words.mode_title(game.mode),
+    server: game.server.label,
+    longest_wait: parties.map(party => party.waited(game.formed_at)).max()
+      else panic("a match has players"),
+    spread: game.skill_spread(),
+    lead: (game.average_skill(:gold) - game.average_skill(:teal)).abs(),
+    worst_ping: parties.map(party => party.worst_ping(game.server)).max()
+      else panic("a match has players"),
+  }
+}
+
+pub view MatchTable() {
+  // This is a copy, so that it stays open after the match has ended.
+  var opened: Match? = none
+
+  live rows = session.lobby.playing.map(row_for).sorted_by(row => -row.number)
+  live columns = [
+    data_table.column("number", "Match"),
+    data_table.column("formed_at", "Formed", searchable: false),
+    data_table.column("mode", "Mode", filter: true),
+    data_table.column("server", "Server", filter: true),
+    data_table.column("longest_wait", "Longest wait", numeric: true, searchable: false),
+    data_table.column("spread", "Skill spread", numeric: true),
+    data_table.column("lead", "Gap between teams", numeric: true),
+    data_table.column("worst_ping", "Worst ping", numeric: true),
+  ]
+  live table = data_table.table(@rows, row => "{row.number}", @columns, is_paged: false)
+
+  <data_table.Toolbar table={@table}/>
+  <data_table.Table
+    table={@table}
+    label="Matches being played"
+    empty="No match is being played."
+    class="tall"
+  >
+    view cell(row, field) {
+      match field {
+        "number" => <button class="link" on.click={@opened = session.lobby.playing.get(row.number)}>
+          "Match {row.number}"
+        </button>
+        "formed_at" => "{words.clock(row.formed_at)}"
+        "longest_wait" => "{words.duration(row.longest_wait)}"
+        "worst_ping" => "{row.worst_ping} ms"
+        else => "{@table.cell_text(row, field)}"
+      }
+    }
+  </data_table.Table>
+  if @opened is some(game) {
+    <dialog.Dialog aria-label="A match" class="stack" on.close={@opened = none}>
+      <h2>"{words.mode_title(game.mode)} on the {game.server.label} server"</h2>
+      <p class="muted">
+        "Each player's ping, and the widest skill gap that they face, beside their limits when it formed."
+      </p>
+      <MatchCard game={game}/>
+      <button on.click={@opened = none}>"Done"</button>
+    </dialog.Dialog>
+  }
+}

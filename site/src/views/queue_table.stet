@@ -1,0 +1,65 @@
+// Everyone who's waiting, to sort, search and ask about.
+import fields
+import extra/data_table
+
+import ../explanations
+import ../rules/diagnosis { diagnose }
+import ../rules/lobby { Lobby }
+import ../rules/party { Party }
+import ../rules/world { Seconds }
+import ../session
+import ../words
+
+data Row {
+  id: Int,
+  players: Text,
+  home: Text,
+  modes: Text,
+  skill: Int,
+  waited: Seconds,
+  reason: Text,
+}
+
+Row is fields.Fields
+
+fn row_for(party: Party, lobby: Lobby) -> Row {
+  Row {
+    id: party.id,
+    players: List.filled_by(party.size(), seat => words.player_name(party.id, seat)).join(", "),
+    home: party.home.label,
+    modes: lobby.policy.queues_of(party).map(mode => "{mode.label}").join(", "),
+    skill: party.average_skill(),
+    waited: party.waited(lobby.now),
+    reason: explanations.headline(diagnose(lobby, party)),
+  }
+}
+
+pub view QueueTable() {
+  live rows =
+    session.lobby.waiting.map((_, party) => row_for(party, session.lobby)).sorted_by(row => row.id)
+  live columns = [
+    data_table.column("players", "Players"),
+    data_table.column("home", "From", filter: true),
+    data_table.column("modes", "Queued for"),
+    data_table.column("skill", "Skill", numeric: true, searchable: false),
+    data_table.column("waited", "Waited", numeric: true, searchable: false),
+    data_table.column("reason", "Why", filter: true),
+  ]
+  live table = data_table.table(@rows, row => "{row.id}", @columns, is_paged: false)
+
+  fn ask_about(id: Int) {
+    session.ask_about(id)
+    Window.focus("why")
+  }
+
+  <data_table.Toolbar table={@table}/>
+  <data_table.Table table={@table} label="Waiting parties" empty="Nobody is waiting." class="tall">
+    view cell(row, field) {
+      match field {
+        "players" => <button class="link" on.click={ask_about(row.id)}>{row.players}</button>
+        "waited" => "{words.duration(row.waited)}"
+        else => "{@table.cell_text(row, field)}"
+      }
+    }
+  </data_table.Table>
+}
