@@ -13,10 +13,9 @@
   --bad: #ff8f9e;
 }
 
-body { background: var(--night) }
-
-.console {
-  --background: #0b1024;
+/* The page is always at night, so the palette's grays give way to its blues. */
+:root, .console {
+  --background: var(--panel);
   --card: var(--panel);
   --popover: #171d3b;
   --secondary: #222a52;
@@ -24,6 +23,11 @@ body { background: var(--night) }
   --accent: #283160;
   --border: var(--hairline);
   --muted-foreground: #9da6cc;
+}
+
+body { background: var(--night) }
+
+.console {
   min-height: 100dvh;
   background: var(--night);
 }
@@ -54,9 +58,9 @@ body { background: var(--night) }
 }
 
 .column { display: flex; flex-direction: column; gap: 0.75rem; min-width: 0 }
+.fill { flex: 1 }
 .control { grid-area: control }
 .details { grid-area: details }
-.tall { height: 26rem }
 .ask { grid-area: ask }
 .watch { grid-area: watch }
 

@@ -3,6 +3,7 @@ import icons { Icon }
 import widgets/tooltips
 
 import ./views/clock { Clock, Transport }
+import ./views/decisions { Decisions }
 import ./views/details { Details }
 import ./views/figures { Figures }
 import ./views/forms { AudienceForm, PartyForm }
@@ -36,7 +37,7 @@ view Page() {
         <Timeline/>
       </div>
       <div class="column ask"><Why/><WorldMap/></div>
-      <div class="column control"><Settings/></div>
+      <div class="column control"><Settings/><Decisions/></div>
       <Details/>
     </main>
     <tooltips.Tooltips/>

@@ -42,9 +42,11 @@ pub fn plan_for(first: Ticket, others: [Ticket], lobby: Lobby) -> Plan? {
     for server in servers {
       pool = near.filter(other => other.wants(mode) and other.reaches(server))
       ids = closest_in_skill(first, pool, mode.team_size) else continue
-      picks =
-        teams.balance(ids.map(id => lobby.waiting[id])) else panic("the teams were just filled")
-      return Plan { mode, server, picks }
+      parties = ids.map(id => lobby.waiting[id])
+      picks = teams.balance(parties) else panic("the teams were just filled")
+      chosen = pool.filter(other => ids.has(other.id))
+      shared = servers.filter(choice => chosen.all(other => other.reaches(choice)))
+      return Plan { mode, server: kindest(shared, parties), picks }
     }
   }
 
@@ -61,4 +63,11 @@ fn closest_in_skill(first: Ticket, pool: [Ticket], team_size: Int) -> List<Int>?
   }
 
   none
+}
+
+// The server with the lowest ping for the match as a whole.
+fn kindest(servers: [Region], parties: [Party]) -> Region {
+  players = parties.flat_map(party => party.members)
+  best = servers.min_by(server => players.sum(player => player.ping_to(server)))
+  best else panic("they share a server")
 }

@@ -34,6 +34,14 @@ test "the largest mode is tried first, on the nearest server" {
   expect form_matches(edit lobby).map(game => (game.mode, game.server)) == [(:arena, :asia)]
 }
 
+test "a match goes to the server that's best for most, unless someone can't reach it" {
+  away = each(60, 61)
+  locals = List.filled(3, party_of([1500], away: 50))
+  var lobby = lobby_of([party_of([1500], home: :brazil, away: away)] + locals)
+  expect form_matches(edit lobby)[0].server
+    == if away == 60 { Region.us_east } else { Region.brazil }
+}
+
 test "a party gets a last try in the round where its patience runs out" {
   var lobby = lobby_of([
     party_of([1500, 1500], patience: 5),

@@ -3,10 +3,13 @@ import widgets/tabs
 
 import ./match_table { MatchTable }
 import ./queue_table { QueueTable }
+import ./report { Days, Regions }
 
 table Sheet | label: Str {
   waiting   | "Waiting"
   matches   | "Matches"
+  days      | "Days"
+  regions   | "Regions"
 }
 
 pub view Details() {
@@ -26,6 +29,8 @@ pub view Details() {
       match @sheet {
         :waiting => <QueueTable/>
         :matches => <MatchTable/>
+        :days => <Days/>
+        :regions => <Regions/>
       }
     </tabs.Panel>
   </section>

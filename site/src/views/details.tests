@@ -39,3 +39,24 @@ test "a match shows the limits that it formed under, even after the settings cha
   skip(tab, "1 hour")
   expect tab.is_visible("No match is being played.")
 }
+
+test "the days and the regions each have their own totals, beside the untouched run's" {
+  tab = open_empty_console()
+  for _ in 0..2 { send_party(tab, "1500, 1520", home: "Brazil") }
+  skip(tab, "Next midnight")
+  tab.click("Asia server")
+  for _ in 0..2 { send_party(tab, "1500, 1540", home: "Asia") }
+  send_party(tab, "100", home: "Brazil")
+  skip(tab, "1 hour")
+
+  // With Asia closed they play in Australia, which is 125 ms away, after 65 seconds.
+  tab.click("Days")
+  expect tab.texts(css("tbody td")) == [
+    "Day 2, so far", "5", "20% vs 20%", "1:05 ▲ vs 0:05", "125 ms ▲ vs 25 ms", "40 vs 40",
+    "Day 1", "4", "0% vs 0%", "0:05 vs 0:05", "25 ms vs 25 ms", "20 vs 20",
+  ]
+  tab.click("Regions")
+  expect tab.texts(css("tbody td:nth-child(2)")) == ["0", "0", "5", "0", "4", "0"]
+  expect tab.texts(css("tbody td:nth-child(3)"))[1..5]
+    == ["– vs –", "20% vs 20%", "– vs –", "0% vs 0%"]
+}

@@ -24,7 +24,9 @@ pub view Figures() {
         <dt>{measure.label}</dt>
         <dd class="value">{measure.written(measure.of(@actual))}</dd>
         if @untouched is some(other) {
-          <Comparison measure={measure} actual={measure.of(@actual)} untouched={measure.of(other)}/>
+          <dd class="note">
+            <Versus measure={measure} actual={measure.of(@actual)} untouched={measure.of(other)}/>
+          </dd>
         } else {
           <dd class="note">"past hour"</dd>
         }
@@ -36,11 +38,13 @@ pub view Figures() {
   }
 }
 
-view Comparison(measure: Measure, actual: Int?, untouched: Int?) {
+// What a figure would have been with the launch settings, marked if the real one is better or
+// worse.
+pub view Versus(measure: Measure, actual: Int?, untouched: Int?) {
   live lead = if (actual, untouched) is (some(ours), some(theirs)) { theirs - ours } else { 0 }
 
-  <dd class="note" class.better={@lead > 0} class.worse={@lead < 0}>
+  <span class="versus" class.better={@lead > 0} class.worse={@lead < 0}>
     if @lead > 0 { "▼ " } else if @lead < 0 { "▲ " }
     "vs {measure.written(untouched)}"
-  </dd>
+  </span>
 }

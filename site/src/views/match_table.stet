@@ -53,15 +53,10 @@ pub view MatchTable() {
     data_table.column("lead", "Gap between teams", numeric: true),
     data_table.column("worst_ping", "Worst ping", numeric: true),
   ]
-  live table = data_table.table(@rows, row => "{row.number}", @columns, is_paged: false)
+  live table = data_table.table(@rows, row => "{row.number}", @columns)
 
   <data_table.Toolbar table={@table}/>
-  <data_table.Table
-    table={@table}
-    label="Matches being played"
-    empty="No match is being played."
-    class="tall"
-  >
+  <data_table.Table table={@table} label="Matches being played" empty="No match is being played.">
     view cell(row, field) {
       match field {
         "number" => <button class="link" on.click={@opened = session.lobby.playing.get(row.number)}>
@@ -74,6 +69,7 @@ pub view MatchTable() {
       }
     }
   </data_table.Table>
+  <data_table.Footer table={@table}/>
   if @opened is some(game) {
     <dialog.Dialog aria-label="A match" class="stack" on.close={@opened = none}>
       <h2>"{words.mode_title(game.mode)} on the {game.server.label} server"</h2>

@@ -45,7 +45,7 @@ pub view QueueTable() {
     data_table.column("waited", "Waited", numeric: true, searchable: false),
     data_table.column("reason", "Why", filter: true),
   ]
-  live table = data_table.table(@rows, row => "{row.id}", @columns, is_paged: false)
+  live table = data_table.table(@rows, row => "{row.id}", @columns)
 
   fn ask_about(id: Int) {
     session.ask_about(id)
@@ -53,7 +53,7 @@ pub view QueueTable() {
   }
 
   <data_table.Toolbar table={@table}/>
-  <data_table.Table table={@table} label="Waiting parties" empty="Nobody is waiting." class="tall">
+  <data_table.Table table={@table} label="Waiting parties" empty="Nobody is waiting.">
     view cell(row, field) {
       match field {
         "players" => <button class="link" on.click={ask_about(row.id)}>{row.players}</button>
@@ -62,4 +62,5 @@ pub view QueueTable() {
       }
     }
   </data_table.Table>
+  <data_table.Footer table={@table}/>
 }

@@ -55,3 +55,16 @@ test "closing a server sends its players further away, and makes them wait for t
   expect tab.texts(css(".figures .worse")) == ["▲ vs 0:05", "▲ vs 25 ms"]
   expect tab.texts(css(".server small")) == ["20:00", "23:00", "01:00", "05:00", "13:00", "15:00"]
 }
+
+test "the changes are listed with the latest first, and a slider's moves count as one" {
+  tab = open_empty_console()
+  for most in ["700", "800"] { tab.type("Skill limit stops at", most) }
+  step(tab, 60)
+  tab.type("Duos queue", "Merged into Arena")
+  expect tab.texts(css("ol li > *")) == [
+    "Day 1, 23:01",
+    "Merge Duos into Arena",
+    "Day 1, 23:00",
+    "Set the skill limit to 150, +150 a minute, up to 800",
+  ]
+}

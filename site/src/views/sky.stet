@@ -29,7 +29,7 @@ pub view Sky() {
   live fresh_matches =
     session.lobby.playing.filter((_, game) => session.now - game.formed_at < afterglow)
 
-  <section class="panel" aria-label="The queue">
+  <section class="panel fill" aria-label="The queue">
     <header>
       <h2>"The queue"</h2>
       if session.diagnosis_of_followed is some(:short(_)) {

@@ -47,6 +47,6 @@ test "clicking a star pauses the clock and follows that party" {
   send_party(tab, "1000")
   send_party(tab, "2000")
   tab.click("Play")
-  tab.click("FeralGecko7")
+  tab.click(css(".party[aria-label=FeralGecko7]"))
   expect tab.is_visible("Play") and tab.is_visible("skills that FeralGecko7 will accept")
 }

@@ -14,7 +14,7 @@ const most_listed = 5
 const most_remedies = 3
 
 pub view Why() {
-  <section class="panel why" id="why" tabindex="-1" aria-label="Why they're waiting">
+  <section class="panel fill why" id="why" tabindex="-1" aria-label="Why they're waiting">
     if session.current.followed is some(followed) {
       <Answer followed={followed}/>
     } else {

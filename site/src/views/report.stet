@@ -1,0 +1,87 @@
+// The ledger's totals, by day or by region.
+import fields
+import extra/data_table
+
+import ../measure { Measure }
+import ../rules/world { Region, hour }
+import ../session
+
+import ../words
+import ./figures { Versus }
+
+// The fields that the table sorts by have the names of the Measures.
+data Row {
+  name: Text,
+  joined: Int,
+  gave_up: Int?,
+  wait: Int?,
+  ping: Int?,
+  spread: Int?,
+  untouched: List<Int?>,
+}
+
+Row is fields.Fields
+
+fn row_for(name: Str, first_hour: Int, end_hour: Int, home: Region? = none) -> Row {
+  tally = session.current.actual.ledger.between(first_hour, end_hour, home: home)
+  other = session.current.untouched.map(run => run.ledger.between(first_hour, end_hour, home: home))
+  Row {
+    name,
+    joined: tally.joined,
+    gave_up: tally.percent_gave_up(),
+    wait: tally.average_wait(),
+    ping: tally.average_ping(),
+    spread: tally.average_spread(),
+    untouched: if other is some(theirs) {
+      Measure.all.map(measure => measure.of(theirs))
+    } else {
+      []
+    },
+  }
+}
+
+pub view Days() {
+  live today = words.day_number(session.now)
+  live rows = List.filled_by(@today, ago => day_row(@today - ago, is_over: ago > 0))
+
+  <Report label="Day" rows={@rows}/>
+}
+
+fn day_row(number: Int, is_over: Bool) -> Row {
+  row_for("Day {number}{if is_over { "" } else { ", so far" }}", 24 * (number - 1), 24 * number)
+}
+
+pub view Regions() {
+  live end = session.now / hour + 1
+  live rows = Region.all.map(region => row_for(region.label, @end - 24, @end, home: region))
+
+  <p class="muted">"By where the players live, over this hour and the 23 before it."</p>
+  <Report label="Region" rows={@rows}/>
+}
+
+view Report(label: Str, rows: List<Row>) {
+  live columns = [
+    data_table.column("name", label),
+    data_table.column("joined", "Players", numeric: true),
+  ] + Measure.all.map(measure => data_table.column(measure.name, measure.label, numeric: true))
+  live table = data_table.table(rows, row => row.name, @columns)
+
+  <data_table.Table table={@table} label="Totals by {label}">
+    view cell(row, field) {
+      if Measure.from_name(field) is some(measure) {
+        actual = [row.gave_up, row.wait, row.ping, row.spread][Int(measure)]
+        <span>
+          "{measure.written(actual)}"
+          if row.untouched.get(Int(measure)) is some(untouched) {
+            " " <Versus measure={measure} actual={actual} untouched={untouched}/>
+          }
+        </span>
+      } else if field == "joined" {
+        "{row.joined.with_commas()}"
+      } else {
+        "{row.name}"
+      }
+    }
+  </data_table.Table>
+  <data_table.Footer table={@table}/>
+}
