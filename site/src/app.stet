@@ -1,24 +1,43 @@
 // A console over an online game's waiting players.
 import icons { Icon }
+import widgets/shortcuts
 import widgets/tooltips
 
+import ./session
 import ./views/clock { Clock, Transport }
 import ./views/decisions { Decisions }
 import ./views/details { Details }
 import ./views/figures { Figures }
 import ./views/forms { AudienceForm, PartyForm }
+import ./views/help { Help, Shortcut, commands }
 import ./views/settings { Settings }
 import ./views/sky { Sky }
 import ./views/timeline { Timeline }
 import ./views/why { Why }
 import ./views/world_map { WorldMap }
 
-type Popup = audience | party
+type Popup = audience | party | help
 
 var popup: Popup? = none
+var listener = shortcuts.Listener()
+
+fn run(shortcut: Shortcut) {
+  match shortcut {
+    :play_or_pause => session.play_or_pause()
+    :step => session.step()
+    :skip_an_hour => session.skip_an_hour()
+    :skip_to_midnight => session.skip_to_midnight()
+    :ask => session.ask_about(session.lobby.waiting.keys().min() else return)
+    :stop_asking => session.stop_asking()
+    :help => @popup = :help
+  }
+}
 
 view Page() {
-  <div class="console dark">
+  <div
+    class="console dark"
+    on.keydown={if @listener.press(event, commands) is some(shortcut) { run(shortcut) }}
+  >
     <header class="bar">
       <h1><Icon name={icons.moon_star}/>"Matchmaking After Midnight"</h1>
       <Clock/>
@@ -27,6 +46,9 @@ view Page() {
         <button on.click={@popup = :party}><Icon name={icons.user_plus}/>"Test party"</button>
         <button on.click={@popup = :audience}>
           <Icon name={icons.rotate_ccw}/>"New simulation"
+        </button>
+        <button class="ghost icon" aria-label="Help" on.click={@popup = :help}>
+          <Icon name={icons.circle_question_mark}/>
         </button>
       </div>
     </header>
@@ -44,6 +66,7 @@ view Page() {
     match @popup {
       some(:audience) => <AudienceForm on.close={@popup = none}/>
       some(:party) => <PartyForm on.close={@popup = none}/>
+      some(:help) => <Help on.close={@popup = none}/>
       none => {}
     }
   </div>

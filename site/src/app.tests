@@ -35,3 +35,18 @@ test "Pause interrupts a skip" {
   wait(2s)
   expect tab.texts(css(".clock span")) == stopped_at and stopped_at[0] == "Day 2"
 }
+
+test "the keys run the clock and ask about the longest wait, except in a text field" {
+  tab = open_tab("/")
+  for key in ["p", "s", "s"] { tab.press(key) }
+  expect tab.texts(css(".clock span")) == ["Day 1", "23:00", ":10"]
+  longest = tab.texts(css(".longest strong"))[0]
+  tab.press("w")
+  expect tab.texts(css(".who h2")) == [longest]
+  tab.press("escape")
+  expect tab.is_visible("Why are they still waiting?")
+  tab.press_in(css("input[type=search]"), "p")
+  expect tab.is_visible("Play")
+  tab.click("Help")
+  expect tab.is_visible("Skip to the next midnight")
+}

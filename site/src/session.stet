@@ -105,6 +105,7 @@ pub fn start_over(audience: Audience) {
 pub fn ask_about(id: Int) {
   pause()
   @current.follow(id)
+  Window.focus("why")
 }
 
 pub fn stop_asking() { @current.stop_following() }

@@ -47,16 +47,11 @@ pub view QueueTable() {
   ]
   live table = data_table.table(@rows, row => "{row.id}", @columns)
 
-  fn ask_about(id: Int) {
-    session.ask_about(id)
-    Window.focus("why")
-  }
-
   <data_table.Toolbar table={@table}/>
   <data_table.Table table={@table} label="Waiting parties" empty="Nobody is waiting.">
     view cell(row, field) {
       match field {
-        "players" => <button class="link" on.click={ask_about(row.id)}>{row.players}</button>
+        "players" => <button class="link" on.click={session.ask_about(row.id)}>{row.players}</button>
         "waited" => "{words.duration(row.waited)}"
         else => "{@table.cell_text(row, field)}"
       }
