@@ -33,7 +33,18 @@ pub fn remedies(lobby: Lobby, party: Party) -> List<Remedy> {
     }
   }
 
-  found.sorted_by(remedy => remedy.matched_after)
+  // Merges tend to help alike, and would crowd out the other ideas, so only the best is offered.
+  var offered = found.filter(remedy => not is_merge(remedy))
+  best = found.filter(is_merge).min_by(remedy => (remedy.matched_after, upheaval(remedy.change)))
+  if best is some(merge) { offered.push(merge) }
+  offered.sorted_by(remedy => remedy.matched_after)
+}
+
+fn is_merge(remedy: Remedy) -> Bool { remedy.change is :merge(_, _) }
+
+// How much a merge changes the size of team that its players asked for.
+fn upheaval(change: Change) -> Int {
+  if change is :merge(mode, into) { (mode.team_size - into.team_size).abs() } else { 0 }
 }
 
 fn worth_trying(current: Policy, party: Party) -> List<Change> {

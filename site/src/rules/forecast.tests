@@ -35,3 +35,8 @@ test "a merge that has stranded a party can be undone" {
   lobby.change(:merge(:arena, :duos))
   expect remedies_for_first(lobby) == [(:split(:arena), 5)]
 }
+
+test "of several merges that would do, the one that changes the teams least is offered" {
+  lobby = lobby_of(List.filled(8, party_of([1500], modes: [:siege])))
+  expect remedies_for_first(lobby) == [(:merge(:siege, :payload), 5)]
+}

@@ -137,7 +137,8 @@ view Forecast(party: Party) {
       }
     </p>
     for i, remedy in @found[..min(most_remedies, @found.size)] key i {
-      <button class="remedy" on.click={session.change(remedy.change)}>
+      // Another remedy takes this one's place at once, and a double click mustn't apply that too.
+      <button class="remedy" on.click={if event.click_count <= 1 { session.change(remedy.change) }}>
         <span>{explanations.change_title(remedy.change)}</span>
         <small>"match in {words.duration(remedy.matched_after)}"</small>
       </button>

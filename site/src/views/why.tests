@@ -33,7 +33,7 @@ test "the answer follows a party from one shortage to the next, and into its mat
   expect tab.texts(css(".why .heading span:first-of-type")) == ["1520", "1635"]
 }
 
-test "a remedy that's pressed is applied, and keeps its promise" {
+test "a remedy that's pressed is applied once, even by a double click, and keeps its promise" {
   tab = open_empty_console()
   send_party(tab, "1500, 1500")
   send_party(tab, "2400, 2400")
@@ -41,7 +41,7 @@ test "a remedy that's pressed is applied, and keeps its promise" {
   expect tab.texts(css(".outlook")) == ["They give up in 5:00."]
   expect tab.texts(css(".remedy > *"))
     == ["Set the skill limit to 300, +300 a minute, up to 1200", "match in 2:00"]
-  tab.click(css(".remedy"))
+  tab.double_click(css(".remedy"))
   expect tab.value("Skill limit stops at") == "1200"
   step(tab, 120)
   expect verdict(tab)[0] == "Matched after 2:00"
