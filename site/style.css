@@ -14,7 +14,7 @@
 }
 
 /* The page is always at night, so the palette's grays give way to its blues. */
-:root, .console {
+:root:has(.console), .console {
   --background: var(--panel);
   --card: var(--panel);
   --popover: #171d3b;
@@ -52,7 +52,11 @@ body { background: var(--night) }
 
 .deck {
   display: grid;
-  grid-template: "control watch ask" "details details details" / 20rem minmax(0, 1fr) 25rem;
+  grid-template:
+    "control summary summary" auto
+    "control watch ask" 1fr
+    "details details details" auto
+    / 19rem minmax(0, 1fr) 24rem;
   gap: 0.75rem;
   padding: 0.75rem 1rem 1.5rem;
 }
@@ -60,6 +64,7 @@ body { background: var(--night) }
 .column { display: flex; flex-direction: column; gap: 0.75rem; min-width: 0 }
 .fill { flex: 1 }
 .control { grid-area: control }
+.summary { grid-area: summary }
 .details { grid-area: details }
 .ask { grid-area: ask }
 .watch { grid-area: watch }
@@ -90,3 +95,24 @@ body { background: var(--night) }
 .home-asia { --home: #ff86c2 }
 .home-australia { --home: #f4e66a }
 .dot { display: inline-block; flex: none; width: 0.55rem; height: 0.55rem; border-radius: 50%; background: var(--home) }
+
+@media (max-width: 1340px) {
+  .bar { column-gap: 1rem }
+  .extras .words { position: absolute; clip-path: inset(50%); width: 1px; overflow: hidden; white-space: nowrap }
+}
+
+@media (max-width: 1240px) {
+  .deck { grid-template: "summary summary" "watch ask" "control control" "details details" / minmax(0, 1fr) 23rem }
+}
+
+@media (max-width: 860px) {
+  .bar { position: static; gap: 0.6rem }
+  .bar h1 { flex-basis: 100% }
+  .deck { grid-template: none / minmax(0, 1fr); padding-inline: 0.5rem }
+
+  /* In one column, the answer comes straight after the sky, and the settings after that. */
+  .column { display: contents }
+  .summary, .details { grid-area: auto }
+  .details { order: 3 }
+  .watch > :last-child, .ask > :last-child { order: 2 }
+}

@@ -43,9 +43,11 @@ view Page() {
       <Clock/>
       <Transport/>
       <div class="extras">
-        <button on.click={@popup = :party}><Icon name={icons.user_plus}/>"Test party"</button>
-        <button on.click={@popup = :audience}>
-          <Icon name={icons.rotate_ccw}/>"New simulation"
+        <button data-tip="Send in a party of your own" on.click={@popup = :party}>
+          <Icon name={icons.user_plus}/><span class="words">"Test party"</span>
+        </button>
+        <button data-tip="Start over with another audience" on.click={@popup = :audience}>
+          <Icon name={icons.rotate_ccw}/><span class="words">"New simulation"</span>
         </button>
         <button class="ghost icon" aria-label="Help" on.click={@popup = :help}>
           <Icon name={icons.circle_question_mark}/>
@@ -53,8 +55,8 @@ view Page() {
       </div>
     </header>
     <main class="deck">
+      <section class="panel summary" aria-label="Figures"><Figures/></section>
       <div class="column watch">
-        <section class="panel" aria-label="Figures"><Figures/></section>
         <Sky/>
         <Timeline/>
       </div>

@@ -50,3 +50,12 @@ test "the keys run the clock and ask about the longest wait, except in a text fi
   tab.click("Help")
   expect tab.is_visible("Skip to the next midnight")
 }
+
+test "the page fits a phone, a tablet and a laptop" {
+  tab = open_tab("/")
+  tab.press("w")
+  for width in [360, 900, 1280] {
+    tab.resize(width, 800)
+    expect not tab.overflows_horizontally(css("html"))
+  }
+}

@@ -22,6 +22,19 @@ pub fn headline(diagnosis: Diagnosis) -> Text {
   }
 }
 
+// The headline, and how many players their best chance has.
+pub fn summary(diagnosis: Diagnosis) -> Text {
+  :short(best) = diagnosis else return headline(diagnosis)
+  count = match best.shortage() {
+    :of_players => return "{headline(diagnosis)}: {best.in_queue} of {best.needed()}"
+    :of_connections => best.on_server
+    :of_skill => best.in_range
+    :of_small_parties => return headline(diagnosis)
+  }
+
+  "{headline(diagnosis)}: {count} of {best.needed()} for {best.mode.label}"
+}
+
 pub fn detail(diagnosis: Diagnosis, party: Party, policy: Policy, waited: Seconds) -> Text {
   match diagnosis {
     :ready => "There are enough players within everyone's limits. The matcher runs every five seconds, and serves the longest wait first."

@@ -5,3 +5,8 @@
 
 .transport { display: flex; flex-wrap: wrap; align-items: center; gap: 0.35rem }
 .play { min-width: 6rem }
+
+@media (max-width: 860px) {
+  .transport { order: 1 }
+  .transport .ghost { padding-inline: 0.6rem }
+}

@@ -15,9 +15,9 @@ pub view Figures() {
       <dd class="note">"{session.lobby.players_in_matches()} in matches"</dd>
     </div>
     <div>
-      <dt>"Audience left"</dt>
+      <dt>"Still playing"</dt>
       <dd class="value">"{(100.0 * @remaining).to_fixed(0)}%"</dd>
-      <dd class="note">"{@actual.joined.with_commas()} an hour"</dd>
+      <dd class="note">"{@actual.joined.with_commas()} joins an hour"</dd>
     </div>
     for measure in Measure.all {
       <div>

@@ -17,7 +17,7 @@ test "the figures count players, and average over those who were matched" {
   expect tab.texts(css(".figures .value"))[0] == "5"
   step(tab, 300)
   expect tab.texts(css(".figures .value")) == ["0", "95%", "20%", "0:25", "55 ms", "60"]
-  expect tab.texts(css(".figures .note"))[..2] == ["4 in matches", "5 an hour"]
+  expect tab.texts(css(".figures .note"))[..2] == ["4 in matches", "5 joins an hour"]
   skip(tab, "1 hour")
   expect tab.texts(css(".figures .value")) == ["0", "95%", "–", "–", "–", "–"]
 }

@@ -2,7 +2,14 @@
 import widgets/dialog
 import widgets/shortcuts { Command }
 
-pub type Shortcut = play_or_pause | step | skip_an_hour | skip_to_midnight | ask | stop_asking | help
+pub type Shortcut =
+  | play_or_pause
+  | step
+  | skip_an_hour
+  | skip_to_midnight
+  | ask
+  | stop_asking
+  | help
 
 pub const commands: List<Command<Shortcut>> = [
   Command { id: :play_or_pause, label: "Play or pause", keys: "p" },

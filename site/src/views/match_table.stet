@@ -41,6 +41,7 @@ fn row_for(number: Int, game: Match) -> Row {
 pub view MatchTable() {
   // This is a copy, so that it stays open after the match has ended.
   var opened: Match? = none
+  var query = data_table.Query { page_size: 10 }
 
   live rows = session.lobby.playing.map(row_for).sorted_by(row => -row.number)
   live columns = [
@@ -53,7 +54,8 @@ pub view MatchTable() {
     data_table.column("lead", "Gap between teams", numeric: true),
     data_table.column("worst_ping", "Worst ping", numeric: true),
   ]
-  live table = data_table.table(@rows, row => "{row.number}", @columns)
+  live table =
+    data_table.table(@rows, row => "{row.number}", @columns, @query, on.query: @query = value)
 
   <data_table.Toolbar table={@table}/>
   <data_table.Table table={@table} label="Matches being played" empty="No match is being played.">

@@ -35,6 +35,8 @@ fn row_for(party: Party, lobby: Lobby) -> Row {
 }
 
 pub view QueueTable() {
+  var query = data_table.Query { page_size: 10 }
+
   live rows =
     session.lobby.waiting.map((_, party) => row_for(party, session.lobby)).sorted_by(row => row.id)
   live columns = [
@@ -45,13 +47,16 @@ pub view QueueTable() {
     data_table.column("waited", "Waited", numeric: true, searchable: false),
     data_table.column("reason", "Why", filter: true),
   ]
-  live table = data_table.table(@rows, row => "{row.id}", @columns)
+  live table =
+    data_table.table(@rows, row => "{row.id}", @columns, @query, on.query: @query = value)
 
   <data_table.Toolbar table={@table}/>
   <data_table.Table table={@table} label="Waiting parties" empty="Nobody is waiting.">
     view cell(row, field) {
       match field {
-        "players" => <button class="link" on.click={session.ask_about(row.id)}>{row.players}</button>
+        "players" => <button class="link" on.click={session.ask_about(row.id)}>
+          {row.players}
+        </button>
         "waited" => "{words.duration(row.waited)}"
         else => "{@table.cell_text(row, field)}"
       }

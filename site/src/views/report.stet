@@ -85,6 +85,8 @@ view Report(label: Str, rows: List<Row>) {
   </data_table.Table>
   if @table.page_count > 1 { <data_table.Footer table={@table}/> }
   if session.current.untouched is not none {
-    <small class="muted">"Each “vs” is what the same players would have had with the launch settings left alone."</small>
+    <small class="muted">
+      "Each “vs” is what the same players would have had with the launch settings left alone."
+    </small>
   }
 }

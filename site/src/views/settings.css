@@ -19,3 +19,9 @@ label > * { grid-area: auto; order: 0 }
 .server { grid-template-columns: auto 1fr auto auto }
 .server small { font-variant-numeric: tabular-nums }
 .server.is-off .name { text-decoration: line-through }
+
+/* Here the settings are under the pictures, and have the page's whole width. */
+@media (max-width: 1240px) {
+  .settings { display: grid; grid-template-columns: repeat(auto-fit, minmax(13.5rem, 1fr)); align-items: start; column-gap: 1.5rem }
+  .settings > header { grid-column: 1 / -1 }
+}

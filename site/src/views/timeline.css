@@ -1,4 +1,9 @@
 .panel > header { align-items: center; justify-content: space-between }
+.segmented { display: flex; flex-wrap: wrap; max-width: 100%; height: auto }
+
+@media (max-width: 30rem) {
+  .segmented button { padding-inline: 0.3rem; font-size: 0.78rem }
+}
 
 .plot { position: relative; height: 8.5rem; margin: 0.5rem 0.5rem 1.1rem 2.9rem }
 .plot > * { position: absolute }
@@ -18,6 +23,7 @@ path { fill: none; stroke-linecap: round; stroke-linejoin: round; vector-effect:
 .hour > span { width: 78%; border-radius: 2px 2px 0 0 }
 .hour > span, .key-joined { background: rgb(139 156 255 / 0.27) }
 
+.hint { inset: 30% 5% auto 42%; margin: 0; text-align: center; font-size: 0.84rem; color: var(--muted-foreground) }
 .now { inset-block: 0; border-left: 1px solid var(--muted-foreground); pointer-events: none }
 .decision { top: -0.45rem; translate: -50% 0 }
 .decision, .key-decision { width: 0.7rem; height: 0.7rem; background: var(--good); clip-path: polygon(0 0, 100% 0, 50% 100%) }

@@ -41,6 +41,9 @@ pub view Timeline() {
         <path class="untouched" d={@chart.line(column => column.untouched)}/>
         <path class="actual" d={@chart.line(column => column.actual)}/>
       </svg>
+      if session.now < day + 6 * hour {
+        <p class="hint">"Speed up or skip ahead to see how the night goes."</p>
+      }
       <span class="now" style.left="{@chart.across(session.now)}%"></span>
       for i, decision in session.current.decisions if decision.at >= @chart.start key i {
         <span

@@ -2,7 +2,7 @@
 h3, p, dl, dd { margin: 0 }
 h3 { font-size: 0.88rem }
 
-.longest { display: grid; min-height: 16rem; align-content: start; margin: 0 -0.5rem; padding: 0; list-style: none }
+.longest { display: grid; min-height: 24rem; align-content: start; margin: 0 -0.5rem; padding: 0; list-style: none }
 .longest li { margin: 0 }
 .longest button {
   display: grid;
@@ -36,7 +36,7 @@ h3 { font-size: 0.88rem }
 .verdict.bad { --tone: var(--bad) }
 
 .funnel, .forecast { display: grid; gap: 0.3rem; font-size: 0.86rem }
-.seats { --tone: var(--good); display: grid; grid-template-columns: 9.2rem 1fr auto; align-items: center }
+.seats { --tone: var(--good); display: grid; grid-template-columns: 10.2rem 1fr auto; align-items: center }
 .seats.lacking { --tone: var(--bad) }
 .count { color: var(--tone); font-variant-numeric: tabular-nums }
 .pips { display: flex; gap: 3px }

@@ -10,7 +10,7 @@ import ../simulation/simulation { Followed }
 import ../words
 import ./match_card { MatchCard }
 
-const most_listed = 5
+const most_listed = 8
 const most_remedies = 3
 
 pub view Why() {
@@ -43,7 +43,7 @@ view LongestWaits() {
           <span class="dot home-{party.home.name}"></span>
           <strong>{words.party_name(party)}</strong>
           <span class="waited">{words.duration(party.waited(session.now))}</span>
-          <small>{explanations.headline(diagnose(session.lobby, party))}</small>
+          <small>{explanations.summary(diagnose(session.lobby, party))}</small>
         </button>
       </li>
     }
@@ -77,6 +77,9 @@ view Answer(followed: Followed) {
       <p>"They left at {words.clock(at)}, with no match."</p>
     </div>
   }
+  if followed.fate is not :waiting {
+    <button on.click={session.stop_asking()}>"See who's still waiting"</button>
+  }
 }
 
 view StillWaiting(party: Party, diagnosis: Diagnosis) {
@@ -88,7 +91,7 @@ view StillWaiting(party: Party, diagnosis: Diagnosis) {
     <dt>"From"</dt><dd>"{party.home.label}, for {words.either(@queues)}"</dd>
     <dt>"Skill"</dt><dd>{party.members.map(member => "{member.skill}").join(", ")}</dd>
     <dt>"Waited"</dt>
-    <dd>"{words.duration(@waited)}, and will wait {words.duration(party.patience)}"</dd>
+    <dd>"{words.duration(@waited)}, with patience for {words.duration(party.patience)}"</dd>
     <dt>"Accepts"</dt>
     <dd>"±{@policy.skill.after(@waited)} skill and {@policy.ping.after(@waited)} ms"</dd>
   </dl>
@@ -108,7 +111,7 @@ view Funnel(best: Prospect) {
   <div class="funnel">
     <h3>"Their best chance needs {best.needed()} players"</h3>
     <Seats label="Queued for {best.mode.label}" count={best.in_queue} needed={best.needed()}/>
-    <Seats label="…near {best.server.label}" count={best.on_server} needed={best.needed()}/>
+    <Seats label="…can reach {best.server.label}" count={best.on_server} needed={best.needed()}/>
     <Seats label="…close in skill" count={best.in_range} needed={best.needed()}/>
   </div>
 }

@@ -23,7 +23,7 @@ test "the answer follows a party from one shortage to the next, and into its mat
   expect tab.texts(css(".outlook")) == ["They get a match in 0:40."]
   step(tab, 20)
   expect tab.texts(css(".facts dd"))
-    == ["US East, for Duos", "1520", "0:20, and will wait 5:00", "±200 skill and 80 ms"]
+    == ["US East, for Duos", "1520", "0:20, with patience for 5:00", "±200 skill and 80 ms"]
   step(tab, 20)
   expect verdict(tab) == ["Matched after 0:40", "Duos 2v2 on the US East server, at 23:00."]
   expect tab.texts(css(".why .team-gold li span")) == [
@@ -75,6 +75,8 @@ test "friends who can't be split into teams are told so, and in the end give up"
   expect tab.is_visible("Pause to see what would help.")
   wait(6s)
   expect verdict(tab) == ["Gave up after 5:00", "They left at 23:05, with no match."]
+  tab.click("See who's still waiting")
+  expect tab.is_visible("Nobody is. Press Play, or send in a test party.")
 }
 
 test "the longest waits are listed first, and can be asked about" {
@@ -86,7 +88,7 @@ test "the longest waits are listed first, and can be asked about" {
   expect tab.texts(css(".longest :is(strong, .waited, small)")) == [
     "FeralGecko7",
     "0:10",
-    "Too few want Siege",
+    "Too few want Siege: 1 of 10",
     "KeenLynx12 +1",
     "0:00",
     "Friends too far apart in skill",
@@ -95,6 +97,18 @@ test "the longest waits are listed first, and can be asked about" {
   expect tab.texts(css(".who h2")) == ["FeralGecko7"]
   expect tab.texts(css(".outlook")) == [
     "They give up in 4:50. No merge, reopened server or doubled limit would be enough by itself.",
+  ]
+}
+
+test "the list says how near each party is to a match" {
+  tab = open_empty_console()
+  for skills in ["1500, 1500", "1550", "2500"] { send_party(tab, skills) }
+  send_party(tab, "1500", home: "Asia")
+  tab.click("Close")
+  expect tab.texts(css(".longest small"))[1..] == [
+    "Too few are close in skill: 3 of 4 for Duos",
+    "Too few are close in skill: 1 of 4 for Duos",
+    "Too few share a server: 1 of 4 for Duos",
   ]
 }
 
