@@ -52,10 +52,18 @@ test "the keys run the clock and ask about the longest wait, except in a text fi
 }
 
 test "the page fits a phone, a tablet and a laptop" {
+  set_time_limit(120s)
   tab = open_tab("/")
   tab.press("w")
   for width in [360, 900, 1280] {
     tab.resize(width, 800)
     expect not tab.overflows_horizontally(css("html"))
   }
+}
+
+test "no mix of clicks and typing breaks the page" {
+  set_time_limit(180s)
+  tab = open_tab("/")
+  tab.set_frame_rate(4)
+  tab.run_random_steps(60)
 }

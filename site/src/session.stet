@@ -27,6 +27,7 @@ pub var speed = Speed.slow
 pub live lobby: Lobby = @current.actual.lobby
 pub live now: Seconds = @current.now()
 pub live is_moving = @is_playing or skip_to.running
+pub live is_racing = (@is_playing and @speed == :fast) or skip_to.running
 
 pub live followed_while_waiting: Party? = if @current.followed is some(followed)
     and followed.fate is :waiting {

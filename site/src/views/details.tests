@@ -19,6 +19,15 @@ test "the queue's table lists each party, and any member can be found and asked 
   expect tab.texts(css(".who h2")) == ["FeralGecko7 +1"] and tab.is_focused(css("#why"))
 }
 
+test "the queue's reasons come back as soon as a race is paused" {
+  tab = open_empty_console()
+  send_party(tab, "900")
+  tab.click("1000×")
+  expect tab.texts(css("tbody td:last-child")) == ["…"]
+  tab.click("Pause")
+  expect tab.texts(css("tbody td:last-child")) == ["Too few want Duos"]
+}
+
 test "a match shows the limits that it formed under, even after the settings change" {
   tab = open_empty_console()
   tab.click("Matches")

@@ -30,7 +30,8 @@ fn row_for(party: Party, lobby: Lobby) -> Row {
     modes: lobby.policy.queues_of(party).map(mode => "{mode.label}").join(", "),
     skill: party.average_skill(),
     waited: party.waited(lobby.now),
-    reason: explanations.headline(diagnose(lobby, party)),
+    // Explaining everyone is most of a frame's work, and nobody could read it at that speed.
+    reason: if session.is_racing { "…" } else { explanations.headline(diagnose(lobby, party)) },
   }
 }
 

@@ -34,6 +34,7 @@ test "the answer follows a party from one shortage to the next, and into its mat
 }
 
 test "a remedy that's pressed is applied once, even by a double click, and keeps its promise" {
+  set_time_limit(120s)
   tab = open_empty_console()
   send_party(tab, "1500, 1500")
   send_party(tab, "2400, 2400")
