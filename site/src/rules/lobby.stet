@@ -36,6 +36,8 @@ pub type Lobby {
   // who has left the queue ever comes back to it.
   claim every method { matches_only_the_waiting(old self, self) }
   claim every method { lets_nobody_back(old self, self) }
+  // Nobody is thrown out of the queue while they're still willing to wait.
+  claim every method { loses_nobody(old self, self) }
 
 spec fn have_nobody_in_common(first: Match, second: Match) -> Bool {
   every a in first.entries {
@@ -59,6 +61,14 @@ spec fn is_drawn_from(game: Match, lobby: Lobby) -> Bool {
 spec fn lets_nobody_back(before: Lobby, after: Lobby) -> Bool {
   before.next_id <= after.next_id and every id, party in after.waiting {
     before.waiting.get(id) == party or (id >= before.next_id and party.joined_at == before.now)
+  }
+}
+
+spec fn loses_nobody(before: Lobby, after: Lobby) -> Bool {
+  every id, party in before.waiting {
+    after.waiting.has(id)
+      or after.now - party.joined_at >= party.patience
+      or any _, game in after.playing { game.has(id) }
   }
 }
 
