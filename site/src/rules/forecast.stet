@@ -25,7 +25,7 @@ pub data Remedy { change: Change, matched_after: Seconds }
 pub fn remedies(lobby: Lobby, party: Party) -> List<Remedy> {
   to_beat = if outlook(lobby, party.id) is :matched(after) { after } else { Int.max_value() }
   var found = List<Remedy>()
-  for change in worth_trying(lobby.policy, party) {
+  for change in worth_trying(lobby.policy) {
     var changed = copy lobby
     changed.change(change)
     if outlook(changed, party.id) is :matched(after) and after < to_beat {
@@ -47,7 +47,7 @@ fn upheaval(change: Change) -> Int {
   if change is :merge(mode, into) { (mode.team_size - into.team_size).abs() } else { 0 }
 }
 
-fn worth_trying(current: Policy, party: Party) -> List<Change> {
+fn worth_trying(current: Policy) -> List<Change> {
   var changes = List<Change>()
   for server in Region.all.filter(server => not current.is_open(server)) {
     changes.push(:reopen(server))
@@ -57,11 +57,10 @@ fn worth_trying(current: Policy, party: Party) -> List<Change> {
   changes.push(:widen_skill(doubled(current.skill, Policy().skill, loosest_skill)))
   changes.push(:widen_ping(doubled(current.ping, Policy().ping, loosest_ping)))
 
-  own = current.queues_of(party)
   running = Mode.all.filter(mode => current.has_queue(mode))
   for mode in running {
     for into in running {
-      if into != mode and (own.has(mode) or own.has(into)) { changes.push(:merge(mode, into)) }
+      if into != mode { changes.push(:merge(mode, into)) }
     }
   }
 
