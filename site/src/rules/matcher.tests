@@ -42,6 +42,14 @@ test "a match goes to the server that's best for most, unless someone can't reac
     == if away == 60 { Region.us_east } else { Region.brazil }
 }
 
+test "friends wait for the slowest connection among them" {
+  var friends = party_of([1500, 1500])
+  friends.members[each(0, 1)].pings = [70; 6]
+  var lobby = lobby_of([friends, party_of([1500, 1500])])
+  expect play_round(edit lobby).matches.is_empty()
+  expect play_round(edit lobby).matches.size == 1
+}
+
 test "a party gets a last try in the round where its patience runs out" {
   var lobby = lobby_of([
     party_of([1500, 1500], patience: 5),

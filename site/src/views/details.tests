@@ -69,3 +69,13 @@ test "the days and the regions each have their own totals, beside the untouched 
   expect tab.texts(css("tbody td:nth-child(3)"))[1..5]
     == ["– vs –", "20% vs 20%", "– vs –", "0% vs 0%"]
 }
+
+test "the regions' totals forget what's more than a day old" {
+  tab = open_empty_console()
+  send_party(tab, "1500", home: "US West")
+  skip(tab, "Next midnight")
+  send_party(tab, "1500")
+  tab.click("Regions")
+  for _ in 0..23 { skip(tab, "1 hour") }
+  expect tab.texts(css("tbody td:nth-child(2)"))[..2] == ["0", "1"]
+}

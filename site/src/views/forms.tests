@@ -18,6 +18,8 @@ test "a party can't be sent until its skills and its ping make sense" {
   tab.type("Ping to their own server, ms", "40")
   tab.click("Join the queue")
   expect tab.texts(css(".figures .value"))[0] == "3"
+  tab.type("Ping limit starts at", "0")
+  expect tab.has_text(css(".verdict"), "The nearest open server is Australia, at 40 ms.")
 }
 
 test "a new simulation that's half filled in or canceled changes nothing" {

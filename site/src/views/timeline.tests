@@ -21,5 +21,18 @@ test "the chart draws the chosen measure for both runs, and marks the change" {
   expect tab.attribute(css(".hour:has(+ svg)"), "data-tip")
     == "Day 1, 23:00 · 5 joined · Average ping 85 ms, or 25 ms if left alone"
   expect tab.attribute(css(".decision"), "data-tip") == "Day 1, 23:00 · Close US East"
+  expect (tab.attribute(css(".decision"), "style") else "").starts_with("left: 16.12")
+  expect (tab.attribute(css(".now"), "style") else "").starts_with("left: 19.35")
   expect tab.texts(css(".night")) == ["Day 2", "Day 3"]
+}
+
+test "the bars show each hour's players against the busiest hour's" {
+  tab = open_empty_console()
+  send_party(tab, "1, 2, 3, 4")
+  skip(tab, "1 hour")
+  send_party(tab, "1")
+  skip(tab, "1 hour")
+  expect tab.attribute(css(".hour:has(+ .hour + svg) span"), "style") == "height: 100%;"
+  expect tab.attribute(css(".hour:has(+ svg) span"), "style") == "height: 25%;"
+  expect tab.is_visible("players joining, up to 4 an hour")
 }
