@@ -45,18 +45,18 @@ pub fn detail(diagnosis: Diagnosis, party: Party, policy: Policy, waited: Second
     :no_open_server => "Nobody can play until one is reopened."
     :too_far(nearest) => {
       ping = party.worst_ping(nearest)
-      "The nearest open server is {nearest.label}, at {ping} ms. {prospect_of(policy.ping, ping, waited)}"
+      "The nearest open server is {nearest.label}, at {ping} ms. {when_limit_reaches(policy.ping, ping, waited)}"
     }
     :friends_apart => {
       gap = party.highest_skill() - party.lowest_skill()
-      "They're {gap} points apart, and the limit covers friends too. {prospect_of(policy.skill, gap, waited)}"
+      "They're {gap} points apart, and the limit covers friends too. {when_limit_reaches(policy.skill, gap, waited)}"
     }
     :short(best) => shortage_detail(best)
   }
 }
 
 // Says when a limit that's too tight now will have widened to `needed`.
-fn prospect_of(widening: Widening, needed: Int, waited: Seconds) -> Text {
+fn when_limit_reaches(widening: Widening, needed: Int, waited: Seconds) -> Text {
   current = "Their limit is {widening.after(waited)}"
   when = widening.time_to_reach(needed) else return "{current}, and will never widen that far."
   "{current}, and gets there after a wait of {words.duration(when)}."
@@ -65,8 +65,8 @@ fn prospect_of(widening: Widening, needed: Int, waited: Seconds) -> Text {
 fn shortage_detail(best: Prospect) -> Text {
   (mode, needed) = (best.mode.label, best.needed())
   match best.shortage() {
-    :of_players => "{mode} needs {needed} players, and its whole queue has {best.in_queue}."
-    :of_connections => "{best.in_queue} are queued for {mode}, but the {best.server.label} server is within the ping limit of only {best.on_server}. It takes {needed}."
+    :of_players => "{mode} needs {needed} players, and its queue can supply only {best.in_queue}."
+    :of_connections => "{best.in_queue} could play {mode}, but the {best.server.label} server is within the ping limit of only {best.on_server}. It takes {needed}."
     :of_skill => "{best.on_server} could play {mode} on the {best.server.label} server, but the largest group around them within each other's skill limits is {best.in_range}. It takes {needed}."
     :of_small_parties => "{best.in_range} players suit each other, but can't make two teams of {best.mode.team_size} without splitting up friends."
   }

@@ -110,7 +110,7 @@ view StillWaiting(party: Party, diagnosis: Diagnosis) {
 view Funnel(best: Prospect) {
   <div class="funnel">
     <h3>"Their best chance needs {best.needed()} players"</h3>
-    <Seats label="Queued for {best.mode.label}" count={best.in_queue} needed={best.needed()}/>
+    <Seats label="Could play {best.mode.label}" count={best.in_queue} needed={best.needed()}/>
     <Seats label="…can reach {best.server.label}" count={best.on_server} needed={best.needed()}/>
     <Seats label="…close in skill" count={best.in_range} needed={best.needed()}/>
   </div>

@@ -9,12 +9,13 @@ fn verdict(tab: BrowserTab) -> List<Text> { tab.texts(css(".verdict > *")) }
 test "the answer follows a party from one shortage to the next, and into its match" {
   tab = open_empty_console()
   send_party(tab, "1500, 1540")
-  expect verdict(tab) == ["Too few want Duos", "Duos needs 4 players, and its whole queue has 2."]
+  expect verdict(tab)
+    == ["Too few want Duos", "Duos needs 4 players, and its queue can supply only 2."]
   send_party(tab, "1750", home: "Europe")
   send_party(tab, "1520")
   expect verdict(tab) == [
     "Too few share a server",
-    "4 are queued for Duos, but the US East server is within the ping limit of only 3. It takes 4.",
+    "4 could play Duos, but the US East server is within the ping limit of only 3. It takes 4.",
   ]
   expect tab.texts(css(".count")) == ["4", "3", "3"] and tab.count(css(".pips .taken")) == 10
   expect tab.count(css(".party.faded")) == 1
