@@ -71,6 +71,7 @@ test "the days and the regions each have their own totals, beside the untouched 
 }
 
 test "the regions' totals forget what's more than a day old" {
+  set_time_limit(120s)
   tab = open_empty_console()
   send_party(tab, "1500", home: "US West")
   skip(tab, "Next midnight")

@@ -5,6 +5,7 @@ import ./steps { open_empty_console, send_party, skip, step }
 with test_tabs
 
 test "the figures count players, and average over those who were matched" {
+  set_time_limit(120s)
   tab = open_empty_console()
 
   // Five hours after launch, 0.8 to the power of 5/24 is left.

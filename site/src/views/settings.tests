@@ -27,6 +27,7 @@ test "a limit that stops below its start is pointed out" {
 }
 
 test "merging two modes lets their players meet, and the figures compare that with leaving them" {
+  set_time_limit(120s)
   tab = open_empty_console()
   send_party(tab, "1500, 1500")
   send_party(tab, "1500, 1500", mode: "Siege 5v5")

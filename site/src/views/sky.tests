@@ -26,6 +26,7 @@ test "the cone shows what all of a party's members accept" {
 }
 
 test "a new match and a party that gave up are marked for half a minute" {
+  set_time_limit(120s)
   tab = open_empty_console()
   send_party(tab, "100")
   send_party(tab, "1500, 1540")

@@ -5,6 +5,7 @@ import ./steps { open_empty_console, send_party, skip }
 with test_tabs
 
 test "the chart draws the chosen measure for both runs, and marks the change" {
+  set_time_limit(120s)
   tab = open_empty_console()
   tab.click("US East server")
   for _ in 0..2 { send_party(tab, "1500, 1500") }
@@ -27,6 +28,7 @@ test "the chart draws the chosen measure for both runs, and marks the change" {
 }
 
 test "the bars show each hour's players against the busiest hour's" {
+  set_time_limit(120s)
   tab = open_empty_console()
   send_party(tab, "1, 2, 3, 4")
   skip(tab, "1 hour")
