@@ -121,3 +121,23 @@ test "starting over forgets who was asked about" {
   tab.click("Start over")
   expect tab.is_visible("Why are they still waiting?")
 }
+
+// What the list of longest waits says of each party.
+fn listed_reasons(tab: BrowserTab) -> List<Text> {
+  if tab.is_visible("Close") { tab.click("Close") }
+  tab.texts(css(".longest small"))
+}
+
+const ready = "A match is ready"
+const passed_over = "Others get the next match"
+
+test "of three pairs, the one that the next round leaves out isn't told that a match is ready" {
+  tab = open_empty_console()
+  for _ in 0..3 { send_party(tab, "1500, 1500") }
+  expect verdict(tab)[0] == passed_over and tab.count(css(".verdict.good")) == 0
+  expect tab.texts(css(".outlook"))[0].starts_with("They give up in 5:00.")
+  expect listed_reasons(tab) == [ready, ready, passed_over]
+  step(tab, 5)
+  expect listed_reasons(tab) == ["Too few want Duos: 2 of 4"]
+  expect tab.texts(css(".longest strong")) == ["{words.player_name(3, 0)} +1"]
+}
