@@ -1,0 +1,62 @@
+// These hold what the console says against what then happens.
+import ./rules/diagnosis { diagnose }
+import ./rules/lobby { Lobby }
+import ./rules/matcher { play_round }
+import ./rules/samples { Sketch, matchable_by_brute_force, sketched_lobby }
+import ./simulation/audience { Audience }
+import ./simulation/simulation { Simulation }
+
+const ready = "A match is ready"
+const passed_over = "Others get the next match"
+
+// What each waiting party is told, by its id.
+fn headlines(lobby: Lobby) -> Map<Int, Text> {
+  Map.of(lobby.waiting.values(), party => (party.id, headline(diagnose(lobby, party))))
+}
+
+fn is_playing(lobby: Lobby, id: Int) -> Bool { lobby.playing.any((_, game) => game.has(id)) }
+
+test "just those who have a fair match now are told whether the next round is theirs" (
+  sketches: [Sketch; 6],
+  change: Change?,
+) {
+  var lobby = sketched_lobby(sketches, if change is some(made) { [made] } else { [] })
+  matchable = matchable_by_brute_force(lobby)
+  told = headlines(lobby)
+  _ = play_round(edit lobby)
+  for id, answer in told {
+    expect (answer == ready) == (matchable.has(id) and is_playing(lobby, id))
+    expect (answer == passed_over) == (matchable.has(id) and not is_playing(lobby, id))
+  }
+}
+
+// Goes on five seconds, checks what was said of that round, and returns all that was said.
+fn advance_as_promised(edit simulation: Simulation) -> List<Text> {
+  told = headlines(simulation.actual.lobby)
+  simulation.advance()
+  for id, answer in told {
+    if answer == ready { expect is_playing(simulation.actual.lobby, id) }
+    if answer == passed_over { expect not is_playing(simulation.actual.lobby, id) }
+  }
+
+  told.values()
+}
+
+test "what's said of the next round comes true, as people join and the settings change" (
+  steps: [(Change, Sketch); 3],
+  seed: u8,
+) {
+  var simulation = Simulation(Audience { seed })
+  for (change, sketch) in steps {
+    simulation.change(change)
+    _ = simulation.send_in(sketch.party())
+    for _ in 0..6 { _ = advance_as_promised(edit simulation) }
+  }
+}
+
+test "what's said of the next round comes true for the default audience's first 700 rounds" {
+  var simulation = Simulation(Audience {}), said = List<Text>()
+  for _ in 0..700 { said.append(advance_as_promised(edit simulation)) }
+  expect said.count(answer => answer == ready) == 409 - 73
+  expect said.count(answer => answer == passed_over) == 73
+}
