@@ -23,6 +23,16 @@ been tried only in Chromium. It needs Node 22.15 or later to build.
 - **Try a case.** "Test party" sends in players of your own. "New simulation" sets the size of the
   audience, how fast it shrinks and how many come with friends. Press `?` for the keys.
 
+A party that could be in a fair match at this moment gets one of two answers:
+
+- **"A match is ready"** means that the next round matches them, so they're playing five seconds
+  later if you change nothing.
+- **"Others get the next match"** means that it doesn't. Enough players suit them, but the longest
+  wait is served first, and some of those players go to a match without them.
+
+Any other party is told what it's short of now, even if the limits will have widened enough by the
+next round. Asking never changes what happens to anyone.
+
 Nothing is saved, so a reload starts over. The audience is invented, and isn't data from a real game.
 
 ## The rules
@@ -48,8 +58,10 @@ break a rule. These are **only tested**:
 - The search finds a match whenever one exists, and serves the longest wait first. It's compared
   with brute force on generated queues of six parties.
 - It splits the chosen players as evenly as it can, and picks the server with the lowest total ping.
-- The explanations, forecasts and remedies, the simulated audience, the totals, the run that's left
-  alone, and all that the page draws.
+- "A match is ready" and "Others get the next match" come true. They're held against the real next
+  round, on generated queues, audiences and changes of settings.
+- The other explanations, the forecasts and remedies, the simulated audience, the totals, the run
+  that's left alone, and all that the page draws.
 
 ## What I decided where the brief is silent
 

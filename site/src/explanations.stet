@@ -9,6 +9,7 @@ import ./words
 pub fn headline(diagnosis: Diagnosis) -> Text {
   match diagnosis {
     :ready => "A match is ready"
+    :passed_over => "Others get the next match"
     :too_large => "Too many friends for a team"
     :no_open_server => "Every server is closed"
     :too_far(_) => "No server is near enough"
@@ -38,6 +39,7 @@ pub fn summary(diagnosis: Diagnosis) -> Text {
 pub fn detail(diagnosis: Diagnosis, party: Party, policy: Policy, waited: Seconds) -> Text {
   match diagnosis {
     :ready => "There are enough players within everyone's limits. The matcher runs every five seconds, and serves the longest wait first."
+    :passed_over => "Enough players suit them, but the longest wait is served first, and some of those players go to a match without them."
     :too_large => {
       queues = words.either(policy.queues_of(party).map(words.mode_title))
       "Friends are never split up, and {party.size()} of them won't fit on a team in {queues}."

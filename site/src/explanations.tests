@@ -1,5 +1,5 @@
 // These hold what the console says against what then happens.
-import ./rules/diagnosis { diagnose }
+import ./rules/diagnosis { Survey }
 import ./rules/lobby { Lobby }
 import ./rules/matcher { play_round }
 import ./rules/samples { Sketch, matchable_by_brute_force, sketched_lobby }
@@ -11,7 +11,8 @@ const passed_over = "Others get the next match"
 
 // What each waiting party is told, by its id.
 fn headlines(lobby: Lobby) -> Map<Int, Text> {
-  Map.of(lobby.waiting.values(), party => (party.id, headline(diagnose(lobby, party))))
+  survey = Survey(lobby)
+  Map.of(lobby.waiting.values(), party => (party.id, headline(survey.diagnose(party))))
 }
 
 fn is_playing(lobby: Lobby, id: Int) -> Bool { lobby.playing.any((_, game) => game.has(id)) }

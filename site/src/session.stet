@@ -1,5 +1,5 @@
 // The page's state: the simulation, and the clock that drives it.
-import ./rules/diagnosis { Diagnosis, diagnose }
+import ./rules/diagnosis { Diagnosis, Survey }
 import ./rules/lobby { Lobby }
 import ./rules/matcher { round_length }
 import ./rules/party { Party }
@@ -25,6 +25,7 @@ pub var is_playing = true
 pub var speed = Speed.slow
 
 pub live lobby: Lobby = @current.actual.lobby
+pub live survey = Survey(@lobby)
 pub live now: Seconds = @current.now()
 pub live is_moving = @is_playing or skip_to.running
 pub live is_racing = (@is_playing and @speed == :fast) or skip_to.running
@@ -37,7 +38,7 @@ pub live followed_while_waiting: Party? = if @current.followed is some(followed)
 }
 
 pub live diagnosis_of_followed: Diagnosis? =
-  @followed_while_waiting.map(party => diagnose(@lobby, party))
+  @followed_while_waiting.map(party => @survey.diagnose(party))
 
 fn opened(audience: Audience) -> Simulation {
   var fresh = Simulation(audience)

@@ -1,6 +1,6 @@
 // Why a party is still waiting. It asks the matcher's own questions, one at a time.
 import ./lobby { Lobby }
-import ./matcher { plan_for }
+import ./matcher { plan_for, play_round }
 import ./party { Party }
 import ./ticket { Ticket, headcount, tickets_in }
 import ./world { Mode, Region }
@@ -30,22 +30,38 @@ pub fn Prospect.shortage(self) -> Shortage {
 }
 
 pub type Diagnosis =
-  // They can be matched as soon as the matcher runs, unless a longer wait takes their partners.
+  // They could be in a fair match now, and the next round matches them.
   | ready
+  // They could be in a fair match now, but the next round gives some of its players to others.
+  | passed_over
   | too_large
   | no_open_server
   | too_far(nearest: Region)
   | friends_apart
   | short(best: Prospect)
 
-pub fn diagnose(lobby: Lobby, party: Party) -> Diagnosis {
-  own = Ticket(party, lobby.policy, lobby.now)
-  others = tickets_in(lobby).filter(other => other.id != party.id)
-  if plan_for(own, others, lobby) is not none { return :ready }
+// A lobby at one moment, with the work that's the same for every party done once.
+pub type Survey { lobby: Lobby, tickets: List<Ticket>, matched_next: Set<Int> }
+
+// Plays the real next round on a copy of the lobby. Newcomers join after a round, so they can't
+// change how it goes.
+pub fn Survey.new(lobby: Lobby) -> Survey {
+  var ahead = copy lobby
+  entries = play_round(edit ahead).matches.flat_map(game => game.entries)
+  matched_next = Set.of(entries.map(entry => entry.party.id))
+  Survey { lobby, tickets: tickets_in(lobby), matched_next }
+}
+
+pub fn Survey.diagnose(self, party: Party) -> Diagnosis {
+  own = Ticket(party, @lobby.policy, @lobby.now)
+  others = @tickets.filter(other => other.id != party.id)
+  if plan_for(own, others, @lobby) is not none {
+    return if @matched_next.has(party.id) { :ready } else { :passed_over }
+  }
 
   modes = Mode.all.filter(mode => own.wants(mode))
   if modes.is_empty() { return :too_large }
-  open = Region.all.filter(server => lobby.policy.is_open(server))
+  open = Region.all.filter(server => @lobby.policy.is_open(server))
   nearest = open.min_by(server => party.worst_ping(server)) else return :no_open_server
   if not own.reaches(nearest) { return :too_far(nearest) }
   if not own.fits(own.skills) { return :friends_apart }

@@ -4,7 +4,7 @@ import ./samples { Sketch, lobby_of, matchable_by_brute_force, party_of, sketche
 fn first_of(parties: [Party], changes: [Change] = []) -> Diagnosis {
   var lobby = lobby_of(parties)
   for change in changes { lobby.change(change) }
-  diagnose(lobby, lobby.waiting[1])
+  Survey(lobby).diagnose(lobby.waiting[1])
 }
 
 fn counts(diagnosis: Diagnosis) -> (Shortage, Int, Int, Int) {
@@ -45,13 +45,13 @@ test "the prospect that's shown is the one that got furthest" {
   expect diagnosis is :short(best) and best.mode == :arena and best.shortage() == :of_skill
 }
 
-test "a party is called ready just when brute force finds it a match" (
+test "a party is called ready or passed over just when brute force finds it a match" (
   sketches: [Sketch; 6],
   change: Change,
 ) {
   lobby = sketched_lobby(sketches, [change])
   matchable = matchable_by_brute_force(lobby)
   for id, party in lobby.waiting {
-    expect (diagnose(lobby, party) == :ready) == matchable.has(id)
+    expect (Survey(lobby).diagnose(party) is :ready | :passed_over) == matchable.has(id)
   }
 }

@@ -80,3 +80,12 @@ test "the regions' totals forget what's more than a day old" {
   for _ in 0..23 { skip(tab, "1 hour") }
   expect tab.texts(css("tbody td:nth-child(2)"))[..2] == ["0", "1"]
 }
+
+test "the queue can be filtered to those whom the next round passes over" {
+  tab = open_empty_console()
+  for skill in ["1500", "1600", "1510", "1520", "1530"] { send_party(tab, skill) }
+  tab.click(css(".details button:not(th *)", text: "Why"))
+  tab.click("Others get the next match")
+  expect tab.texts(css("tbody td"))
+    == ["KeenLynx12", "US East", "Duos", "1600", "0:00", "Others get the next match"]
+}

@@ -3,7 +3,6 @@ import fields
 import extra/data_table
 
 import ../explanations
-import ../rules/diagnosis { diagnose }
 import ../rules/lobby { Lobby }
 import ../rules/party { Party }
 import ../rules/world { Seconds }
@@ -31,7 +30,11 @@ fn row_for(party: Party, lobby: Lobby) -> Row {
     skill: party.average_skill(),
     waited: party.waited(lobby.now),
     // Explaining everyone is most of a frame's work, and nobody could read it at that speed.
-    reason: if session.is_racing { "…" } else { explanations.headline(diagnose(lobby, party)) },
+    reason: if session.is_racing {
+      "…"
+    } else {
+      explanations.headline(session.survey.diagnose(party))
+    },
   }
 }
 

@@ -2,7 +2,7 @@
 import icons { Icon }
 
 import ../explanations
-import ../rules/diagnosis { Diagnosis, Prospect, diagnose }
+import ../rules/diagnosis { Diagnosis, Prospect }
 import ../rules/forecast { outlook, remedies }
 import ../rules/party { Party }
 import ../session
@@ -43,7 +43,7 @@ view LongestWaits() {
           <span class="dot home-{party.home.name}"></span>
           <strong>{words.party_name(party)}</strong>
           <span class="waited">{words.duration(party.waited(session.now))}</span>
-          <small>{explanations.summary(diagnose(session.lobby, party))}</small>
+          <small>{explanations.summary(session.survey.diagnose(party))}</small>
         </button>
       </li>
     }
