@@ -11,12 +11,13 @@ pub fn open_empty_console() -> BrowserTab {
   tab
 }
 
-// The party is 25 ms from its own server.
-pub fn send_party(tab: BrowserTab, skills: Str, home: Str = "US East", mode: Str = "Duos 2v2") {
+// `ping` is to the party's own server.
+pub fn send_party(tab: BrowserTab, skills: Str, home: Str = "US East", mode: Str = "Duos 2v2", ping: Int = 25) {
   tab.click("Test party")
   tab.type("Skills", skills)
   tab.type("Home", home)
   tab.type("Mode", mode)
+  tab.type("Ping to their own server, ms", "{ping}")
   tab.click("Join the queue")
 }
 

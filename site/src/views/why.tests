@@ -200,3 +200,25 @@ test "asking about parties changes nothing that happens" {
 
   expect asked.screen() == unasked.screen()
 }
+
+test "a skill limit that would get there too late isn't said to get there" {
+  tab = open_empty_console()
+  tab.type("Skill limit each minute", "10")
+  send_party(tab, "1500, 1800")
+  expect verdict(tab)[1]
+    == "They're 300 points apart, and the limit covers friends too. Their limit is 150, and would get there only after a wait of 15:00, when they'll have given up."
+  tab.type("Skill limit each minute", "30")
+  expect verdict(tab)[1].ends_with(" Their limit is 150, and gets there after a wait of 5:00.")
+  send_party(tab, "1500, 1801")
+  expect verdict(tab)[1].ends_with(
+    " Their limit is 150, and would get there only after a wait of 5:02, when they'll have given up."
+  )
+}
+
+test "a ping limit that would get there too late isn't said to get there" {
+  tab = open_empty_console()
+  tab.type("Ping limit each minute", "10")
+  send_party(tab, "1500", ping: 150)
+  expect verdict(tab)[1]
+    == "The nearest open server is US East, at 150 ms. Their limit is 60, and would get there only after a wait of 9:00, when they'll have given up."
+}
