@@ -1,9 +1,10 @@
 // These hold what the console says against what then happens.
 import ./rules/diagnosis { Survey }
+import ./rules/forecast { outlook }
 import ./rules/lobby { Lobby }
 import ./rules/matcher { play_round }
-import ./rules/samples { Sketch, matchable_by_brute_force, sketched_lobby }
-import ./simulation/audience { Audience }
+import ./rules/samples { Sketch, lobby_of, matchable_by_brute_force, party_of, sketched_lobby }
+import ./simulation/audience { Audience, least_patience, most_patience }
 import ./simulation/simulation { Simulation }
 
 const ready = "A match is ready"
@@ -60,4 +61,36 @@ test "what's said of the next round comes true for the default audience's first 
   for _ in 0..700 { said.append(advance_as_promised(edit simulation)) }
   expect said.count(answer => answer == ready) == 409 - 73
   expect said.count(answer => answer == passed_over) == 73
+}
+
+// Two parties that are just alike play each other as soon as their own limit lets them.
+test "a limit is said to get there just when it does so in a round that the party stays for" (
+  per_minute: u8,
+  more_patience: u8,
+  rounds_waited: u8,
+) {
+  patience = least_patience + Int(more_patience) % (most_patience - least_patience + 1)
+  widening = Widening { start: 150, per_minute, most: 1400 }
+
+  // The limit gets there within a few seconds of the end of their patience, on either side.
+  for late_by in -6..=6 {
+    needed = widening.after(patience + late_by) + 1
+    apart = party_of([0, needed], patience: patience)
+    distant = party_of([1500, 1500], away: needed, patience: patience)
+    for (party, change) in [
+      (apart, Change.widen_skill(widening)),
+      (distant, Change.widen_ping(widening)),
+    ] {
+      var lobby = lobby_of([party, party])
+      lobby.change(change)
+      if change is :widen_ping(_) { lobby.change(:close(party.home)) }
+      for _ in 0..rounds_waited % 20 { _ = play_round(edit lobby) }
+      asked = lobby.waiting[1]
+      said = detail(Survey(lobby).diagnose(asked), asked, lobby.policy, asked.waited(lobby.now))
+      is_in_time = outlook(lobby, asked.id) is :matched(_)
+      expect said.contains("and gets there") == is_in_time
+      expect said.ends_with("when they'll have given up.")
+        == (not is_in_time and per_minute > 0 and needed <= widening.most)
+    }
+  }
 }
