@@ -73,6 +73,8 @@ break a rule. These are **only tested**:
   that's been closed.
 - Each arrival is a new person, who plays one match of ten minutes, or gives up after 2½ to 5
   minutes. Bad nights don't make the audience shrink any faster.
+- A party gets a last try in the round where its patience runs out. A limit that widens enough by
+  that round "gets there", and the page says when one would come too late.
 - The matcher runs every five seconds. For each party it tries the largest mode first, and takes the
   partners who are closest in skill.
 - The clock is the studio's, in US East. The game launches at 18:00, and the page opens at 23:00.

@@ -1,6 +1,7 @@
 // The console's answers, in sentences.
 import ./rules/diagnosis { Diagnosis, Prospect }
 import ./rules/forecast { Outlook }
+import ./rules/matcher { wait_at_last_round }
 import ./rules/party { Party }
 import ./rules/policy { Change, Policy, Widening }
 import ./rules/world { Seconds }
@@ -47,20 +48,24 @@ pub fn detail(diagnosis: Diagnosis, party: Party, policy: Policy, waited: Second
     :no_open_server => "Nobody can play until one is reopened."
     :too_far(nearest) => {
       ping = party.worst_ping(nearest)
-      "The nearest open server is {nearest.label}, at {ping} ms. {when_limit_reaches(policy.ping, ping, waited)}"
+      "The nearest open server is {nearest.label}, at {ping} ms. {when_limit_reaches(policy.ping, ping, party, waited)}"
     }
     :friends_apart => {
       gap = party.highest_skill() - party.lowest_skill()
-      "They're {gap} points apart, and the limit covers friends too. {when_limit_reaches(policy.skill, gap, waited)}"
+      "They're {gap} points apart, and the limit covers friends too. {when_limit_reaches(policy.skill, gap, party, waited)}"
     }
     :short(best) => shortage_detail(best)
   }
 }
 
-// Says when a limit that's too tight now will have widened to `needed`.
-fn when_limit_reaches(widening: Widening, needed: Int, waited: Seconds) -> Text {
+// Says when a limit that's too tight now will have widened to `needed`, and if that's too late.
+fn when_limit_reaches(widening: Widening, needed: Int, party: Party, waited: Seconds) -> Text {
   current = "Their limit is {widening.after(waited)}"
   when = widening.time_to_reach(needed) else return "{current}, and will never widen that far."
+  if when > wait_at_last_round(party) {
+    return "{current}, and would get there only after a wait of {words.duration(when)}, when they'll have given up."
+  }
+
   "{current}, and gets there after a wait of {words.duration(when)}."
 }
 

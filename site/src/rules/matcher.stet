@@ -4,7 +4,7 @@ import ./lobby { Lobby, Plan }
 import ./party { Party }
 import ./teams
 import ./ticket { Ticket, headcount, tickets_in }
-import ./world { Mode, Region }
+import ./world { Mode, Region, Seconds }
 
 // The matcher runs once in this many seconds.
 pub const round_length = 5
@@ -15,6 +15,12 @@ pub fn play_round(edit lobby: Lobby) -> Round {
   lobby.pass_time(round_length)
   matches = form_matches(edit lobby)
   Round { matches, gave_up: lobby.drop_impatient() }
+}
+
+// How long the party will have waited at the last round that it stays for. Parties join just after a
+// round, and get a last try in the one where their patience runs out.
+pub fn wait_at_last_round(party: Party) -> Seconds {
+  party.patience.ceil_div(round_length) * round_length
 }
 
 // Serves the longest wait first, and goes on until no fair match is left among those waiting.
