@@ -51,3 +51,14 @@ test "clicking a star pauses the clock and follows that party" {
   tab.click(css(".party[aria-label=FeralGecko7]"))
   expect tab.is_visible("Play") and tab.is_visible("skills that FeralGecko7 will accept")
 }
+
+test "the marks at the edges say that they stand for the skills beyond them too" {
+  tab = open_empty_console()
+  expect tab.texts(css(".mark")) == ["≤500", "1000", "skill 1500", "2000", "≥2500"]
+  send_party(tab, "100")
+  send_party(tab, "3000")
+  expect tab.attribute(css(".party[aria-label=FeralGecko7]"), "style")
+    == "left: 0%; width: 0%; top: 100%;"
+  expect tab.attribute(css(".party[aria-label=KeenLynx12]"), "style")
+    == "left: 100%; width: 0%; top: 100%;"
+}
