@@ -1,5 +1,6 @@
 import test_tabs { css }
 
+import ../rules/party { top_skill }
 import ./steps { open_empty_console, send_party, step }
 
 with test_tabs
@@ -61,4 +62,23 @@ test "the marks at the edges say that they stand for the skills beyond them too"
     == "left: 0%; width: 0%; top: 100%;"
   expect tab.attribute(css(".party[aria-label=KeenLynx12]"), "style")
     == "left: 100%; width: 0%; top: 100%;"
+}
+
+// Reads a mark's label as a person would.
+fn stands_for(label: Str, skill: Int) -> Bool {
+  if label.strip_prefix("≤")?.to_int() is some(most) { return skill <= most }
+  if label.strip_prefix("≥")?.to_int() is some(least) { return skill >= least }
+  label.replace("skill ", "").to_int() == skill
+}
+
+test "every skill is drawn at a mark just when the mark's label stands for it" {
+  tab = open_empty_console()
+  labels = tab.texts(css(".mark"))
+  expect not labels.is_empty()
+  for label in labels {
+    place = tab.attribute(css(".mark", text: label), "style")
+    for skill in 0..=top_skill {
+      expect (place == "left: {across(skill)}%;") == stands_for(label, skill)
+    }
+  }
 }
