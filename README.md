@@ -14,8 +14,9 @@ been tried only in Chromium. It needs Node 22.15 or later to build.
 
 ## Using it
 
-- **Watch.** Each star is a waiting player, with skill across and time waited upward. Speed the
-  clock up, or skip to the next midnight, and the audience thins.
+- **Watch.** Each star is a waiting player, with skill across and time waited upward. Skills beyond
+  the edges are drawn at the marks "≤500" and "≥2500". Speed the clock up, or skip to the next
+  midnight, and the audience thins.
 - **Ask why.** Click a star or a name. The clock stops, and the page says what they're short of, what
   happens if nobody else joins, and which changes would get them a match sooner.
 - **Change the settings.** From your first change, the same people also go on queuing under the

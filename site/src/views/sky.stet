@@ -63,6 +63,13 @@ pub view Sky() {
   </section>
 }
 
+table mark_prefix(skill: Int) -> Str {
+  sky.leftmost  => "≤"
+  sky.middle    => "skill "
+  sky.rightmost => "≥"
+  else          => ""
+}
+
 view Axes() {
   for minutes in 0..=most_patience / minute {
     <span class="level" style.top="{down(minutes * minute)}%">
@@ -70,9 +77,7 @@ view Axes() {
     </span>
   }
   for skill in leftmost..=rightmost by 500 {
-    <span class="mark" style.left="{across(skill)}%">
-      if skill == middle { "skill " }"{skill}"
-    </span>
+    <span class="mark" style.left="{across(skill)}%">"{mark_prefix(skill)}{skill}"</span>
   }
 }
 
