@@ -17,8 +17,8 @@ pub fn play_round(edit lobby: Lobby) -> Round {
   Round { matches, gave_up: lobby.drop_impatient() }
 }
 
-// How long the party will have waited at the last round that it stays for. Parties join just after a
-// round, and get a last try in the one where their patience runs out.
+// How long the party will have waited at the last round that it stays for. Parties join just after
+// a round, and get a last try in the one where their patience runs out.
 pub fn wait_at_last_round(party: Party) -> Seconds {
   party.patience.ceil_div(round_length) * round_length
 }

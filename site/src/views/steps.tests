@@ -12,7 +12,13 @@ pub fn open_empty_console() -> BrowserTab {
 }
 
 // `ping` is to the party's own server.
-pub fn send_party(tab: BrowserTab, skills: Str, home: Str = "US East", mode: Str = "Duos 2v2", ping: Int = 25) {
+pub fn send_party(
+  tab: BrowserTab,
+  skills: Str,
+  home: Str = "US East",
+  mode: Str = "Duos 2v2",
+  ping: Int = 25,
+) {
   tab.click("Test party")
   tab.type("Skills", skills)
   tab.type("Home", home)
