@@ -1,7 +1,7 @@
 // Who is waiting and who is playing. Only this file can move anyone from one to the other.
 import ./fairness { Entry, Match, Team }
 import ./party { Party }
-import ./policy { Change, Policy }
+import ./policy { Change, Policy, is_changed_by }
 import ./world { Mode, Region, Seconds, minute }
 
 pub const match_length = 10 * minute
@@ -74,7 +74,14 @@ spec fn loses_nobody(before: Lobby, after: Lobby) -> Bool {
 
 pub fn Lobby.new(now: Seconds) -> Lobby { Lobby { now } }
 
-pub fn Lobby.change(edit self, change: Change) { @policy.apply(change) }
+pub fn Lobby.change(edit self, change: Change) {
+  claim is_changed_by(change, old @policy, @policy)
+
+  // It moves nobody, and stops no match.
+  claim identical(self, Lobby { ..old self, policy: @policy })
+
+  @policy.apply(change)
+}
 
 // Gives the party its id, which is returned, and starts its wait.
 pub fn Lobby.join(edit self, take party: Party) -> Int {

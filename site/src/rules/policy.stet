@@ -69,7 +69,12 @@ pub type Policy {
   claim every mode: Mode { @queues[Int(@queues[Int(mode)])] == @queues[Int(mode)] }
 
 // The settings that the game launched with.
-pub fn Policy.new() -> Policy { Policy {} }
+pub fn Policy.new() -> Policy {
+  claim every server: Region { result.is_open(server) }
+  claim every mode: Mode { result.queue_for(mode) == mode }
+
+  Policy {}
+}
 
 pub fn Policy.is_open(self, server: Region) -> Bool { @open[Int(server)] }
 
@@ -82,9 +87,41 @@ pub fn Policy.sends(self, player: Player, queue: Mode) -> Bool {
   player.modes.any(mode => @queue_for(mode) == queue)
 }
 
+pub spec fn all_asked_for(party: Party, queue: Mode, policy: Policy) -> Bool {
+  every member in party.members {
+    any wanted in member.modes { policy.queue_for(wanted) == queue }
+  }
+}
+
 // A party waits in each queue that all of its members asked for.
 pub fn Policy.queues_of(self, party: Party) -> List<Mode> {
+  claim every queue: Mode { result.has(queue) == all_asked_for(party, queue, self) }
+
   Mode.all.filter(queue => party.members.all(member => @sends(member, queue)))
+}
+
+// What each setting is after a change. Any that the change doesn't name is as it was.
+pub spec fn is_changed_by(change: Change, before: Policy, after: Policy) -> Bool {
+  if change is :restore { return after == Policy() }
+  after.skill == (if change is :widen_skill(widening) { widening } else { before.skill })
+    and after.ping == (if change is :widen_ping(widening) { widening } else { before.ping })
+    and (every server: Region {
+      after.is_open(server) == is_open_after(change, before, server)
+    })
+    and (every mode: Mode { after.queue_for(mode) == queue_after(change, before, mode) })
+}
+
+spec fn is_open_after(change: Change, before: Policy, server: Region) -> Bool {
+  change == :reopen(server) or (before.is_open(server) and change != :close(server))
+}
+
+spec fn queue_after(change: Change, before: Policy, mode: Mode) -> Mode {
+  match change {
+    :merge(moved, into) if moved == mode or moved == before.queue_for(mode) =>
+      before.queue_for(into)
+    :split(freed) if freed == mode => mode
+    else => before.queue_for(mode)
+  }
 }
 
 pub fn Policy.apply(edit self, change: Change) {
@@ -92,6 +129,7 @@ pub fn Policy.apply(edit self, change: Change) {
   claim if change is :reopen(server) { @is_open(server) }
   claim if change is :merge(mode, into) { @queue_for(mode) == @queue_for(into) }
   claim if change is :split(mode) { @has_queue(mode) }
+  claim is_changed_by(change, old self, self)
 
   match change {
     :widen_skill(widening) => @skill = widening
