@@ -25,6 +25,21 @@ pub type Match {
   claim keeps_ping_limits(@entries, @server, @policy, @formed_at)
   claim keeps_skill_limits(@entries, @policy, @formed_at)
 
+// The same five rules, for a lineup that isn't a match yet.
+pub spec fn is_fair(
+  entries: [Entry],
+  mode: Mode,
+  server: Region,
+  policy: Policy,
+  now: Seconds,
+) -> Bool {
+  has_full_teams(entries, mode)
+    and has_no_party_twice(entries)
+    and is_what_they_asked_for(entries, mode, policy)
+    and keeps_ping_limits(entries, server, policy, now)
+    and keeps_skill_limits(entries, policy, now)
+}
+
 spec fn has_full_teams(entries: [Entry], mode: Mode) -> Bool {
   every team: Team {
     entries.sum(entry => if entry.team == team { entry.party.members.size } else { 0 })
@@ -77,12 +92,7 @@ pub fn form(
   policy: Policy,
   now: Seconds,
 ) -> Match? {
-  claim (result is not none)
-    == (has_full_teams(entries, mode)
-      and has_no_party_twice(entries)
-      and is_what_they_asked_for(entries, mode, policy)
-      and keeps_ping_limits(entries, server, policy, now)
-      and keeps_skill_limits(entries, policy, now))
+  claim (result is not none) == is_fair(entries, mode, server, policy, now)
   claim if result is some(game) {
     game.entries == entries
       and game.mode == mode
@@ -91,12 +101,12 @@ pub fn form(
       and game.formed_at == now
   }
 
-  is_fair = headcount(entries, :gold) == mode.team_size
+  passes = headcount(entries, :gold) == mode.team_size
     and headcount(entries, :teal) == mode.team_size
     and not repeats_a_party(entries)
     and policy.is_open(server)
     and entries.all(entry => accepts(entry.party, entries, mode, server, policy, now))
-  if not is_fair { return none }
+  if not passes { return none }
   Match { mode, server, entries, formed_at: now, policy }
 }
 

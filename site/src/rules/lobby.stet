@@ -1,5 +1,5 @@
 // Who is waiting and who is playing. Only this file can move anyone from one to the other.
-import ./fairness { Entry, Match, Team }
+import ./fairness { Entry, Match, Team, is_fair }
 import ./party { Party }
 import ./policy { Change, Policy, is_changed_by }
 import ./world { Mode, Region, Seconds, minute }
@@ -72,6 +72,19 @@ spec fn loses_nobody(before: Lobby, after: Lobby) -> Bool {
   }
 }
 
+// The parties that these picks name, each on its team.
+pub spec fn lineup(picks: [Pick], waiting: Map<Int, Party>) -> [Entry] {
+  require every pick in picks { waiting.has(pick.id) }
+
+  picks.map(pick => Entry { party: waiting[pick.id], team: pick.team })
+}
+
+// Everyone in the plan is waiting, and it keeps every rule at this moment.
+pub spec fn is_fair_now(plan: Plan, lobby: Lobby) -> Bool {
+  (every pick in plan.picks { lobby.waiting.has(pick.id) })
+    and is_fair(lineup(plan.picks, lobby.waiting), plan.mode, plan.server, lobby.policy, lobby.now)
+}
+
 pub fn Lobby.new(now: Seconds) -> Lobby { Lobby { now } }
 
 pub fn Lobby.change(edit self, change: Change) {
@@ -97,8 +110,19 @@ pub fn Lobby.join(edit self, take party: Party) -> Int {
 // Returns the new match's number, or none if the plan is unfair or names a party that isn't
 // waiting.
 pub fn Lobby.start(edit self, plan: Plan) -> Int? {
+  claim (result is not none) == is_fair_now(plan, old self)
   claim if result is none { identical(self, old self) }
   claim if result is some(number) { @playing.has(number) and not (old @playing).has(number) }
+
+  // The match is the one that was planned.
+  claim if result is some(number) {
+    @playing[number].mode == plan.mode
+      and @playing[number].server == plan.server
+      and @playing[number].entries == lineup(plan.picks, old @waiting)
+  }
+
+  // It's the only one that starts.
+  claim every number, _ in @playing { result == number or (old @playing).has(number) }
 
   // Nobody is dropped from the queue without being given their match.
   claim if result is some(number) {
@@ -116,6 +140,8 @@ pub fn Lobby.start(edit self, plan: Plan) -> Int? {
 
 fn entries_for(picks: [Pick], waiting: Map<Int, Party>) -> List<Entry>? {
   proved require every id, party in waiting { party.id == id }
+  claim (result is not none) == every pick in picks { waiting.has(pick.id) }
+  claim if result is some(found) { found == lineup(picks, waiting) }
   claim if result is some(found) {
     every entry in found { waiting.get(entry.party.id) == entry.party }
   }
