@@ -38,6 +38,11 @@ pub type Lobby {
   claim every method { lets_nobody_back(old self, self) }
   // Nobody is thrown out of the queue while they're still willing to wait.
   claim every method { loses_nobody(old self, self) }
+  // A match lasts ten minutes, no more and no less, and nothing about it changes on the way.
+  claim every _, game in @playing { 0 <= @now - game.formed_at < 10 * 60 }
+  claim every method { cuts_no_match_short(old self, self) }
+  claim every method except [change] { @policy == old @policy }
+  claim every method except [pass_time] { @now == old @now }
 
 spec fn have_nobody_in_common(first: Match, second: Match) -> Bool {
   every a in first.entries {
@@ -72,6 +77,12 @@ spec fn loses_nobody(before: Lobby, after: Lobby) -> Bool {
   }
 }
 
+spec fn cuts_no_match_short(before: Lobby, after: Lobby) -> Bool {
+  every number, game in before.playing {
+    after.playing.get(number) == game or after.now - game.formed_at >= 10 * 60
+  }
+}
+
 // The parties that these picks name, each on its team.
 pub spec fn lineup(picks: [Pick], waiting: Map<Int, Party>) -> [Entry] {
   require every pick in picks { waiting.has(pick.id) }
@@ -85,7 +96,12 @@ pub spec fn is_fair_now(plan: Plan, lobby: Lobby) -> Bool {
     and is_fair(lineup(plan.picks, lobby.waiting), plan.mode, plan.server, lobby.policy, lobby.now)
 }
 
-pub fn Lobby.new(now: Seconds) -> Lobby { Lobby { now } }
+pub fn Lobby.new(now: Seconds) -> Lobby {
+  claim result.now == now and result.policy == Policy()
+  claim result.waiting.is_empty() and result.playing.is_empty()
+
+  Lobby { now }
+}
 
 pub fn Lobby.change(edit self, change: Change) {
   claim is_changed_by(change, old @policy, @policy)
@@ -160,6 +176,8 @@ pub fn Lobby.drop_impatient(edit self) -> List<Party> {
     @waiting.has(id) == (@now - party.joined_at < party.patience)
   }
 
+  claim result == (old @waiting).values().filter(party => not @waiting.has(party.id))
+
   now = @now
   gone = @waiting.values().filter(party => party.waited(now) >= party.patience)
   @waiting.retain((_, party) => party.waited(now) < party.patience)
@@ -167,6 +185,9 @@ pub fn Lobby.drop_impatient(edit self) -> List<Party> {
 }
 
 pub fn Lobby.pass_time(edit self, seconds: Seconds) {
+  require seconds >= 0
+  claim @now == old @now + seconds and identical(@waiting, old @waiting)
+
   now = @now + seconds
   @now = now
   @playing.retain((_, game) => now < game.formed_at + match_length)
