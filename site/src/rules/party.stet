@@ -29,12 +29,18 @@ pub fn Party.size(self) -> Int { @members.size }
 pub fn Party.waited(self, now: Seconds) -> Seconds { now - @joined_at }
 
 pub fn Party.lowest_skill(self) -> Int {
+  claim every member in @members { result <= member.skill }
+  claim any member in @members { result == member.skill }
+
   var lowest: Int = top_skill
   for member in @members { lowest = min(lowest, member.skill) }
   lowest
 }
 
 pub fn Party.highest_skill(self) -> Int {
+  claim every member in @members { result >= member.skill }
+  claim any member in @members { result == member.skill }
+
   var highest = 0
   for member in @members { highest = max(highest, member.skill) }
   highest
@@ -44,6 +50,9 @@ pub fn Party.average_skill(self) -> Int { @members.sum(member => member.skill) /
 
 // Friends play on one server, so the slowest connection among them decides which they can use.
 pub fn Party.worst_ping(self, server: Region) -> Int {
+  claim every member in @members { result >= member.pings[Int(server)] }
+  claim result == 0 or any member in @members { result == member.pings[Int(server)] }
+
   var worst = 0
   for member in @members { worst = max(worst, member.ping_to(server)) }
   worst

@@ -1,7 +1,7 @@
 // What a waiting party will accept at this moment, worked out once so that searching is quick.
 import ./lobby { Lobby }
 import ./party { Party }
-import ./policy { Policy }
+import ./policy { Policy, all_asked_for, limit_after }
 import ./world { Mode, Region, Seconds, mode_count, region_count }
 
 // The skills of a match's weakest and strongest players.
@@ -16,7 +16,50 @@ pub data Ticket {
   servers: [Bool; region_count],
 }
 
+// The ticket tells the truth about the party, so a search that goes by it neither asks too much of
+// them nor misses what they'd accept.
+pub spec fn is_ticket_of(ticket: Ticket, party: Party, policy: Policy, now: Seconds) -> Bool {
+  ticket.id == party.id
+    and ticket.size == party.members.size
+    and is_span_of(ticket.skills, party)
+    and ticket.skill_limit == limit_after(policy.skill, now - party.joined_at)
+    and (every mode: Mode { ticket.wants(mode) == can_play(party, mode, policy) })
+    and (every server: Region {
+      ticket.reaches(server) == can_use(party, server, policy, now)
+    })
+}
+
+spec fn is_span_of(skills: Bracket, party: Party) -> Bool {
+  (every member in party.members { skills.low <= member.skill <= skills.high })
+    and (any member in party.members { member.skill == skills.low })
+    and (any member in party.members { member.skill == skills.high })
+}
+
+spec fn can_play(party: Party, mode: Mode, policy: Policy) -> Bool {
+  all_asked_for(party, mode, policy) and party.members.size <= mode.team_size
+}
+
+spec fn can_use(party: Party, server: Region, policy: Policy, now: Seconds) -> Bool {
+  policy.is_open(server) and every member in party.members {
+    member.pings[Int(server)] <= limit_after(policy.ping, now - party.joined_at)
+  }
+}
+
+// The ticket's party is waiting in this lobby, and the ticket is up to date.
+pub spec fn is_current(ticket: Ticket, lobby: Lobby) -> Bool {
+  lobby.waiting.get(ticket.id) is some(party)
+    and is_ticket_of(ticket, party, lobby.policy, lobby.now)
+}
+
+pub spec fn are_distinct(tickets: [Ticket]) -> Bool {
+  every later in 0..tickets.size {
+    every earlier in 0..later { tickets[earlier].id != tickets[later].id }
+  }
+}
+
 pub fn Ticket.new(party: Party, policy: Policy, now: Seconds) -> Ticket {
+  claim is_ticket_of(result, party, policy, now)
+
   var queues = [false; mode_count], servers = [false; region_count]
   for queue in policy.queues_of(party) { queues[Int(queue)] = party.size() <= queue.team_size }
   ping_limit = policy.ping.after(party.waited(now))
@@ -36,6 +79,13 @@ pub fn Ticket.new(party: Party, policy: Policy, now: Seconds) -> Ticket {
 
 // Everyone's tickets, with the longest wait first.
 pub fn tickets_in(lobby: Lobby) -> List<Ticket> {
+  claim every ticket in result { is_current(ticket, lobby) }
+  claim every id, _ in lobby.waiting {
+    any ticket in result { ticket.id == id }
+  }
+
+  claim are_distinct(result)
+
   var tickets = lobby.waiting.map((_, party) => Ticket(party, lobby.policy, lobby.now))
   tickets.sort_by(ticket => ticket.id)
   tickets
