@@ -47,10 +47,9 @@ pub fn plan_for(first: Ticket, others: [Ticket], lobby: Lobby) -> Plan? {
     if not first.wants(mode) { continue }
     for server in servers {
       pool = near.filter(other => other.wants(mode) and other.reaches(server))
-      ids = closest_in_skill(first, pool, mode.team_size) else continue
-      parties = ids.map(id => lobby.waiting[id])
+      chosen = closest_in_skill(first, pool, mode.team_size) else continue
+      parties = chosen.map(ticket => lobby.waiting[ticket.id])
       picks = teams.balance(parties) else panic("the teams were just filled")
-      chosen = pool.filter(other => ids.has(other.id))
       shared = servers.filter(choice => chosen.all(other => other.reaches(choice)))
       return Plan { mode, server: kindest(shared, parties), picks }
     }
@@ -59,13 +58,13 @@ pub fn plan_for(first: Ticket, others: [Ticket], lobby: Lobby) -> Plan? {
   none
 }
 
-fn closest_in_skill(first: Ticket, pool: [Ticket], team_size: Int) -> List<Int>? {
+fn closest_in_skill(first: Ticket, pool: [Ticket], team_size: Int) -> List<Ticket>? {
   seats_left = 2 * team_size - first.size
   if headcount(pool) < seats_left { return none }
   for bracket in first.brackets(pool) {
     inside = pool.filter(other => other.fits(bracket))
     if headcount(inside) < seats_left { continue }
-    if teams.fill(first, inside, team_size) is some(ids) { return ids }
+    if teams.fill(first, inside, team_size) is some(chosen) { return chosen }
   }
 
   none
