@@ -2,7 +2,7 @@
 import ./lobby { Lobby }
 import ./matcher { plan_for, play_round }
 import ./party { Party }
-import ./ticket { Ticket, headcount, tickets_in }
+import ./ticket { Ticket, are_distinct, headcount, is_current, tickets_in }
 import ./world { Mode, Region }
 
 // How close a party is to a match in one mode on one server. Each count includes the party itself,
@@ -42,6 +42,7 @@ pub type Diagnosis =
 
 // A lobby at one moment, with the work that's the same for every party done once.
 pub type Survey { lobby: Lobby, tickets: List<Ticket>, matched_next: Set<Int> }
+  claim are_distinct(@tickets) and every ticket in @tickets { is_current(ticket, @lobby) }
 
 // Plays the real next round on a copy of the lobby. Newcomers join after a round, so they can't
 // change how it goes.
@@ -53,6 +54,8 @@ pub fn Survey.new(lobby: Lobby) -> Survey {
 }
 
 pub fn Survey.diagnose(self, party: Party) -> Diagnosis {
+  require @lobby.waiting.get(party.id) == party
+
   own = Ticket(party, @lobby.policy, @lobby.now)
   others = @tickets.filter(other => other.id != party.id)
   if plan_for(own, others, @lobby) is not none {

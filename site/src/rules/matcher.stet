@@ -1,10 +1,13 @@
 // The search for matches. It only proposes them, and the lobby's proved check decides.
-import ./fairness { Match }
-import ./lobby { Lobby, Plan }
-import ./party { Party }
-import ./teams
-import ./ticket { Ticket, headcount, tickets_in }
+import ./fairness { Match, Team }
+import ./lobby { Lobby, Pick, Plan, is_fair_now, lineup }
+import ./party { Headcount, Party }
+import ./policy { Widening }
+import ./teams { can_seat, is_choice, is_split_of, seats }
+import ./ticket { Bracket, Ticket, are_distinct, headcount, is_current, tickets_in }
 import ./world { Mode, Region, Seconds }
+
+part proofs/matcher
 
 // The matcher runs once in this many seconds.
 pub const round_length = 5
@@ -25,8 +28,14 @@ pub fn wait_at_last_round(party: Party) -> Seconds {
 
 // Serves the longest wait first, and goes on until no fair match is left among those waiting.
 pub fn form_matches(edit lobby: Lobby) -> List<Match> {
+  // So the lobby never refuses a plan. These four panic only if a time, a count or a sum overflows.
+  claim never panics except [Party.waited, Widening.after, Lobby.start, prelude.Slice.sum]
+  claim terminates
+
   var matches = List<Match>(), tickets = tickets_in(lobby)
   while not tickets.is_empty() {
+    invariant are_distinct(tickets) and every ticket in tickets { is_current(ticket, lobby) }
+
     // If there's no match for this party now, there won't be one once others have been taken.
     first = tickets.remove(0)
     plan = plan_for(first, tickets, lobby) else continue
@@ -38,27 +47,68 @@ pub fn form_matches(edit lobby: Lobby) -> List<Match> {
   matches
 }
 
+// These are up-to-date tickets of different parties.
+pub spec fn are_candidates(first: Ticket, others: [Ticket], lobby: Lobby) -> Bool {
+  is_current(first, lobby)
+    and are_distinct(others)
+    and every other in others { is_current(other, lobby) and other.id != first.id }
+}
+
 // Tries the largest mode first, since that's the hardest to fill, and the nearest server first.
 pub fn plan_for(first: Ticket, others: [Ticket], lobby: Lobby) -> Plan? {
+  proved require are_candidates(first, others, lobby)
+  claim if result is some(plan) {
+    is_fair_now(plan, lobby) and any pick in plan.picks { pick.id == first.id }
+  }
+
   near = others.filter(other => first.suits(other))
+  prove are_distinct(near)
   var servers = Region.all.filter(server => first.reaches(server))
   servers.sort_by(server => lobby.waiting[first.id].worst_ping(server))
   for mode in reverse Mode.all {
     if not first.wants(mode) { continue }
     for server in servers {
       pool = near.filter(other => other.wants(mode) and other.reaches(server))
+      prove are_candidates(first, pool, lobby)
       chosen = closest_in_skill(first, pool, mode.team_size) else continue
-      parties = chosen.map(ticket => lobby.waiting[ticket.id])
+      proof a_choice_is_current(chosen, first, pool, lobby)
+      parties = holders_of(chosen, lobby)
       picks = teams.balance(parties) else panic("the teams were just filled")
       shared = servers.filter(choice => chosen.all(other => other.reaches(choice)))
-      return Plan { mode, server: kindest(shared, parties), picks }
+      plan = Plan { mode, server: kindest(shared, parties), picks }
+      proof is_fair_by_its_tickets(plan, chosen, parties, lobby)
+      return plan
     }
   }
 
   none
 }
 
-fn closest_in_skill(first: Ticket, pool: [Ticket], team_size: Int) -> List<Ticket>? {
+fn holders_of(tickets: [Ticket], lobby: Lobby) -> List<Party> {
+  proved require every ticket in tickets { is_current(ticket, lobby) }
+  claim result == tickets.map(ticket => lobby.waiting[ticket.id])
+  claim result.map(party => party.members.size) == tickets.map(ticket => ticket.size)
+
+  var parties = List<Party>()
+  for ticket in tickets { parties.push(lobby.waiting[ticket.id]) }
+  parties
+}
+
+// Every member of each party accepts the skill of everyone in them all.
+spec fn all_suit(tickets: [Ticket]) -> Bool {
+  every mine in tickets {
+    every theirs in tickets {
+      mine.skills.high - mine.skill_limit <= theirs.skills.low
+        and theirs.skills.high <= mine.skills.low + mine.skill_limit
+    }
+  }
+}
+
+fn closest_in_skill(first: Ticket, pool: [Ticket], team_size: Headcount) -> List<Ticket>? {
+  claim if result is some(chosen) {
+    is_choice(chosen, first, pool) and can_seat(chosen, team_size, team_size) and all_suit(chosen)
+  }
+
   seats_left = 2 * team_size - first.size
   if headcount(pool) < seats_left { return none }
   for bracket in first.brackets(pool) {
@@ -72,6 +122,9 @@ fn closest_in_skill(first: Ticket, pool: [Ticket], team_size: Int) -> List<Ticke
 
 // The server with the lowest ping for the match as a whole.
 fn kindest(servers: [Region], parties: [Party]) -> Region {
+  require not servers.is_empty()
+  claim servers.has(result)
+
   players = parties.flat_map(party => party.members)
   best = servers.min_by(server => players.sum(player => player.ping_to(server)))
   best else panic("they share a server")

@@ -5,6 +5,9 @@ pub const top_skill = 3000
 
 pub type Skill = Int where 0 <= it <= top_skill, "Skill runs from 0 to 3000."
 
+// How many players there are in a party or on a team.
+pub type Headcount = Int where 1 <= it <= largest_team
+
 pub data Player {
   skill: Skill,
   // The round trip to each region's server, in milliseconds.

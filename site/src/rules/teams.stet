@@ -1,7 +1,7 @@
 // Fitting whole parties into two teams of an exact size.
 import ./fairness { Team }
 import ./lobby { Pick }
-import ./party { Party }
+import ./party { Headcount, Party, top_skill }
 import ./ticket { Ticket, are_distinct }
 import ./world { largest_team }
 
@@ -39,7 +39,7 @@ data Partial { gold: Int, teal: Int, chosen: List<Ticket> }
 
 // Finds parties that fill both teams along with `first`, and favors those earlier in `others`.
 // Two ways to fill the same numbers of seats are as good as each other, so only the first is kept.
-pub fn fill(first: Ticket, others: [Ticket], team_size: Int) -> List<Ticket>? {
+pub fn fill(first: Ticket, others: [Ticket], team_size: Headcount) -> List<Ticket>? {
   claim if result is some(chosen) {
     is_choice(chosen, first, others) and can_seat(chosen, team_size, team_size)
   }
@@ -90,6 +90,7 @@ pub spec fn seats(team: Team, picks: [Pick], parties: [Party]) -> Int {
 
 // Of all the ways to split these parties into two equal teams, returns the closest in total skill.
 pub fn balance(parties: [Party]) -> List<Pick>? {
+  require parties.size <= 2 * largest_team
   claim if can_lead_by(0, parties.map(party => party.members.size)) { result is not none }
   claim if result is some(picks) { is_split_of(picks, parties, 0) }
 
@@ -102,6 +103,8 @@ pub fn balance(parties: [Party]) -> List<Pick>? {
 data Split { picks: List<Pick> = [], size_lead: Int = 0, skill_lead: Int = 0 }
 
 fn splits_of(parties: [Party]) -> List<Split> {
+  require parties.size <= 2 * largest_team
+  claim has_small_leads(result, parties.size)
   claim every split in result { is_split_of(split.picks, parties, split.size_lead) }
   claim has_every_lead(result, parties)
 
@@ -109,6 +112,7 @@ fn splits_of(parties: [Party]) -> List<Split> {
   var splits: List<Split> = [Split {}.adding(first, :gold)]
   for at, party in parties[1..] {
     invariant every split in splits { is_split_of(split.picks, parties[..at + 1], split.size_lead) }
+    invariant has_small_leads(splits, at + 1)
     invariant has_every_lead(splits, parties[..at + 1])
 
     spec before = splits

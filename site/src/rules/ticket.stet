@@ -1,17 +1,17 @@
 // What a waiting party will accept at this moment, worked out once so that searching is quick.
 import ./lobby { Lobby }
-import ./party { Party }
-import ./policy { Policy, all_asked_for, limit_after }
+import ./party { Headcount, Party, Skill }
+import ./policy { Amount, Policy, all_asked_for, limit_after }
 import ./world { Mode, Region, Seconds, mode_count, region_count }
 
 // The skills of a match's weakest and strongest players.
-pub data Bracket { low: Int, high: Int }
+pub data Bracket { low: Skill, high: Skill }
 
 pub data Ticket {
   id: Int,
-  size: Int,
+  size: Headcount,
   skills: Bracket,
-  skill_limit: Int,
+  skill_limit: Amount,
   queues: [Bool; mode_count],
   servers: [Bool; region_count],
 }
@@ -115,6 +115,8 @@ pub fn headcount(tickets: [Ticket]) -> Int { tickets.sum(ticket => ticket.size) 
 
 // Every bracket that a match between this party and some of the others could have, narrowest first.
 pub fn Ticket.brackets(self, others: [Ticket]) -> List<Bracket> {
+  claim every bracket in result { @fits(bracket) }
+
   lows = [@skills.low] + others.map(other => other.skills.low).filter(low => low < @skills.low)
   highs =
     [@skills.high] + others.map(other => other.skills.high).filter(high => high > @skills.high)

@@ -56,3 +56,11 @@ proof fn both_teams_give_every_lead(
     prove any split in before { (split.size_lead - lead).abs() == next.members.size }
   }
 }
+
+// This keeps the sums from overflowing.
+spec fn has_small_leads(splits: [Split], party_count: Int) -> Bool {
+  every split in splits {
+    split.skill_lead.abs() <= party_count * largest_team * top_skill
+      and split.size_lead.abs() <= party_count * largest_team
+  }
+}
