@@ -15,6 +15,23 @@ pub const round_length = 5
 pub data Round { matches: List<Match>, gave_up: List<Party> }
 
 pub fn play_round(edit lobby: Lobby) -> Round {
+  claim lobby.now == old lobby.now + 5 and lobby.policy == old lobby.policy
+
+  // The round reports on everyone who has left the queue, and on nobody who's still in it.
+  claim every id, party in old lobby.waiting {
+    if is_in(result.matches, id) or result.gave_up.has(party) {
+      not lobby.waiting.has(id)
+    } else {
+      lobby.waiting.get(id) == party
+    }
+  }
+
+  claim every party in result.gave_up {
+    old lobby.waiting.get(party.id) == party and not is_in(result.matches, party.id)
+  }
+
+  claim every _, party in lobby.waiting { lobby.now - party.joined_at < party.patience }
+
   lobby.pass_time(round_length)
   matches = form_matches(edit lobby)
   Round { matches, gave_up: lobby.drop_impatient() }
@@ -26,15 +43,29 @@ pub fn wait_at_last_round(party: Party) -> Seconds {
   party.patience.ceil_div(round_length) * round_length
 }
 
+pub spec fn is_in(matches: [Match], id: Int) -> Bool {
+  any game in matches { game.has(id) }
+}
+
+// All that has happened to the queue is that the parties in these matches have left it.
+spec fn has_only_matched(before: Lobby, after: Lobby, matches: [Match]) -> Bool {
+  after.now == before.now
+    and after.policy == before.policy
+    and (every id, party in after.waiting { before.waiting.get(id) == party })
+    and (every id, _ in before.waiting { after.waiting.has(id) != is_in(matches, id) })
+}
+
 // Serves the longest wait first, and goes on until no fair match is left among those waiting.
 pub fn form_matches(edit lobby: Lobby) -> List<Match> {
   // So the lobby never refuses a plan. These four panic only if a time, a count or a sum overflows.
   claim never panics except [Party.waited, Widening.after, Lobby.start, prelude.Slice.sum]
   claim terminates
+  claim has_only_matched(old lobby, lobby, result)
 
   var matches = List<Match>(), tickets = tickets_in(lobby)
   while not tickets.is_empty() {
     invariant are_distinct(tickets) and every ticket in tickets { is_current(ticket, lobby) }
+    invariant has_only_matched(old lobby, lobby, matches)
 
     // If there's no match for this party now, there won't be one once others have been taken.
     first = tickets.remove(0)
