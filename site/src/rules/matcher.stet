@@ -14,22 +14,31 @@ pub const round_length = 5
 
 pub data Round { matches: List<Match>, gave_up: List<Party> }
 
+// Everyone who left the queue is reported, either in a match or as out of patience, and the rest
+// are still in it.
+pub spec fn is_report_of(round: Round, before: Lobby, after: Lobby) -> Bool {
+  (every id, party in before.waiting {
+    if is_in(round.matches, id) or round.gave_up.has(party) {
+      not after.waiting.has(id)
+    } else {
+      after.waiting.get(id) == party
+    }
+  })
+    and every party in round.gave_up {
+      before.waiting.get(party.id) == party
+        and not is_in(round.matches, party.id)
+        and after.now - party.joined_at >= party.patience
+    }
+}
+
 pub fn play_round(edit lobby: Lobby) -> Round {
   claim lobby.now == old lobby.now + 5 and lobby.policy == old lobby.policy
 
-  // The round reports on everyone who has left the queue, and on nobody who's still in it.
-  claim every id, party in old lobby.waiting {
-    if is_in(result.matches, id) or result.gave_up.has(party) {
-      not lobby.waiting.has(id)
-    } else {
-      lobby.waiting.get(id) == party
-    }
-  }
+  claim lobby.next_id == old lobby.next_id
+  claim every id, _ in lobby.waiting { (old lobby.waiting).has(id) }
+  claim is_report_of(result, old lobby, lobby)
 
-  claim every party in result.gave_up {
-    old lobby.waiting.get(party.id) == party and not is_in(result.matches, party.id)
-  }
-
+  // Nobody stays beyond the round in which their patience runs out.
   claim every _, party in lobby.waiting { lobby.now - party.joined_at < party.patience }
 
   lobby.pass_time(round_length)
@@ -51,6 +60,7 @@ pub spec fn is_in(matches: [Match], id: Int) -> Bool {
 spec fn has_only_matched(before: Lobby, after: Lobby, matches: [Match]) -> Bool {
   after.now == before.now
     and after.policy == before.policy
+    and after.next_id == before.next_id
     and (every id, party in after.waiting { before.waiting.get(id) == party })
     and (every id, _ in before.waiting { after.waiting.has(id) != is_in(matches, id) })
 }

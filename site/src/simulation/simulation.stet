@@ -3,9 +3,9 @@ import random { Rng }
 
 import ../rules/fairness { Match }
 import ../rules/lobby { Lobby }
-import ../rules/matcher { Round, play_round, round_length }
+import ../rules/matcher { Round, is_report_of, play_round, round_length }
 import ../rules/party { Party }
-import ../rules/policy { Change }
+import ../rules/policy { Change, Policy, is_changed_by }
 import ../rules/world { Seconds }
 import ./audience { Audience, launch_time }
 import ./ledger { Ledger }
@@ -18,11 +18,26 @@ fn Run.join(edit self, party: Party) -> Int {
   @lobby.join(party)
 }
 
+spec fn adds_only_newcomers(before: Lobby, after: Lobby) -> Bool {
+  before.next_id <= after.next_id
+    and every id, _ in after.waiting { before.waiting.has(id) or id >= before.next_id }
+}
+
 fn Run.advance(edit self, arrivals: [Party]) -> Round {
+  claim @lobby.now == old @lobby.now + round_length and @lobby.policy == old @lobby.policy
+  claim is_report_of(result, old @lobby, @lobby)
+  claim adds_only_newcomers(old @lobby, @lobby)
+
   round = play_round(edit @lobby)
   for game in round.matches { @ledger.note_match(game) }
   for party in round.gave_up { @ledger.note_giving_up(party, @lobby.now) }
-  for party in arrivals { _ = @join(party) }
+  for party in arrivals {
+    invariant @lobby.now == old @lobby.now + round_length and @lobby.policy == old @lobby.policy
+    invariant is_report_of(round, old @lobby, @lobby) and adds_only_newcomers(old @lobby, @lobby)
+
+    _ = @join(party)
+  }
+
   round
 }
 
@@ -48,6 +63,26 @@ pub type Simulation {
   pub readonly followed: Followed? = none,
   pub readonly recent_losses: List<Loss> = [],
 }
+  // The run that's left alone keeps the launch settings and the same clock. Until there is one, the
+  // real run has those settings.
+  claim if @untouched is some(run) {
+    run.lobby.policy == Policy() and run.lobby.now == @actual.lobby.now
+  } else {
+    @actual.lobby.policy == Policy()
+  }
+  // What the page says has become of the party that was asked about is true.
+  claim if @followed is some(followed) { is_true_of(followed, @actual.lobby) }
+  // Only the developer changes the settings.
+  claim every method except [change] { @actual.lobby.policy == old @actual.lobby.policy }
+
+spec fn is_true_of(followed: Followed, lobby: Lobby) -> Bool {
+  party = followed.party
+  party.id < lobby.next_id and match followed.fate {
+    :waiting => lobby.waiting.get(party.id) == party
+    :matched(game) => game.has(party.id) and not lobby.waiting.has(party.id)
+    :gave_up(at) => at - party.joined_at >= party.patience and not lobby.waiting.has(party.id)
+  }
+}
 
 pub fn Simulation.new(audience: Audience) -> Simulation {
   actual = Run { lobby: Lobby(launch_time), ledger: Ledger() }
@@ -60,7 +95,7 @@ pub fn Simulation.advance(edit self) {
   arrivals = @audience.arrivals(@now(), round_length, edit @rng)
   round = @actual.advance(arrivals)
   if edit @untouched is some(run) { _ = run.advance(arrivals) }
-  now = @now()
+  now = @actual.lobby.now
   if edit @followed is some(followed) { followed.notice(round, now) }
   @recent_losses.retain(loss => now - loss.at < afterglow)
   for party in round.gave_up { @recent_losses.push(Loss { party, at: now }) }
@@ -77,6 +112,10 @@ fn Followed.notice(edit self, round: Round, now: Seconds) {
 }
 
 pub fn Simulation.change(edit self, change: Change) {
+  claim is_changed_by(change, old @actual.lobby.policy, @actual.lobby.policy)
+  claim @actual.lobby.waiting == old @actual.lobby.waiting
+  claim @actual.lobby.playing == old @actual.lobby.playing
+
   if @actual.lobby.policy.with_change(change) == @actual.lobby.policy { return }
   if @untouched is none { @untouched = @actual }
   @actual.lobby.change(change)
@@ -104,8 +143,14 @@ pub fn Simulation.send_in(edit self, party: Party) -> Int {
 
 // Nothing changes if that party isn't waiting.
 pub fn Simulation.follow(edit self, id: Int) {
+  claim identical(self, Simulation { ..old self, followed: @followed })
+
   party = @actual.lobby.waiting.get(id) else return
   @followed = Followed { party, fate: :waiting }
 }
 
-pub fn Simulation.stop_following(edit self) { @followed = none }
+pub fn Simulation.stop_following(edit self) {
+  claim identical(self, Simulation { ..old self, followed: none })
+
+  @followed = none
+}
