@@ -1,3 +1,6 @@
+import ./fairness { Team }
+import ./crowds { crowd }
+import ./model { Lineup, fair_lineups, players, slowest_ping }
 import ./policy { Change }
 import ./samples { Sketch, lobby_of, matchable_by_brute_force, party_of, sketched_lobby }
 
@@ -80,4 +83,63 @@ test "the search finds a match for just the parties that brute force does" (
   matches = form_matches(edit lobby)
   expect matchable_by_brute_force(lobby).is_empty()
   if matchable.keys().min() is some(oldest) { expect matches[0].has(oldest) }
+}
+
+// `left` is every fair lineup among those who were still waiting when this match formed.
+fn expect_the_best_of(left: [Lineup], game: Match, lobby: Lobby) {
+  ids = game.entries.map(entry => entry.party.id).sorted()
+  played = left.first_where(lineup => lineup.ids == ids) else panic("{ids} isn't a fair lineup")
+  expect played.mode == game.mode and played.servers.has(game.server)
+
+  // The longest wait is served first, in the largest mode that they can have.
+  first = left.flat_map(lineup => lineup.ids).min_by(id => (lobby.waiting[id].joined_at, id))
+    else panic("there's a lineup")
+  expect ids.has(first)
+  theirs = left.filter(lineup => lineup.ids.has(first))
+  expect theirs.map(lineup => lineup.mode.team_size).max() == game.mode.team_size
+
+  // Their partners are the closest in skill, on the nearest server that has a match for them.
+  in_mode = theirs.filter(lineup => lineup.mode == game.mode)
+  nearest = Region.all
+      .filter(server => in_mode.any(lineup => lineup.servers.has(server)))
+      .min_by(server => slowest_ping(lobby.waiting[first], server))
+    else panic("a lineup has a server")
+  expect played.servers.has(nearest)
+  expect in_mode.filter(lineup => lineup.servers.has(nearest)).map(lineup => lineup.spread).min()
+    == game.skill_spread()
+
+  // No other split of these players is more even, and no other server has a lower total ping.
+  totals = Team.all.map(team => players(game.parties(team)).sum(player => player.skill))
+  expect (totals[0] - totals[1]).abs() == played.least_gap
+  everyone = players(game.entries.map(entry => entry.party))
+  pings = Region.all.map(server => everyone.sum(player => player.pings[Int(server)]))
+  expect played.servers.map(server => pings[Int(server)]).min() == pings[Int(game.server)]
+}
+
+fn matches_checked_by_brute_force(lobby: Lobby) -> List<Match> {
+  var after = copy lobby, left = fair_lineups(lobby)
+  matches = form_matches(edit after)
+  for game in matches {
+    expect_the_best_of(left, game, lobby)
+    left.retain(lineup => not lineup.ids.any(id => game.has(id)))
+  }
+
+  expect left.is_empty()
+  matches
+}
+
+test "in any crowd, each match is the one that brute force would choose, and none is missed" (
+  seed: u32,
+) {
+  _ = matches_checked_by_brute_force(crowd(seed))
+}
+
+test "that holds of matches in every mode, on every server and with parties of every size" {
+  set_time_limit(120s)
+  matches = List.filled_by(400, seed => crowd(seed)).flat_map(matches_checked_by_brute_force)
+  parties = matches.flat_map(game => game.entries.map(entry => entry.party))
+  for mode in Mode.all { expect matches.count(game => game.mode == mode) >= 30 }
+  for server in Region.all { expect matches.count(game => game.server == server) >= 30 }
+  for size in 1..=5 { expect parties.count(party => party.size() == size) >= 10 }
+  expect matches.any(game => game.entries.size == 10)
 }
