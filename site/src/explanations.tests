@@ -94,3 +94,26 @@ test "a limit is said to get there just when it does so in a round that the part
     }
   }
 }
+
+// The counts all differ, so that a sentence with the wrong one reads differently.
+fn arena_wording(in_queue: Int, on_server: Int, in_range: Int) -> List<Text> {
+  best = Prospect { mode: :arena, server: :brazil, in_queue, on_server, in_range, companions: [] }
+  [summary(:short(best)), shortage_detail(best)]
+}
+
+test "each shortage is worded with its own count" {
+  expect arena_wording(5, 4, 3)
+    == ["Too few want Arena: 5 of 6", "Arena needs 6 players, and its queue can supply only 5."]
+  expect arena_wording(9, 4, 3) == [
+    "Too few share a server: 4 of 6 for Arena",
+    "9 could play Arena, but the Brazil server is within the ping limit of only 4. It takes 6.",
+  ]
+  expect arena_wording(9, 8, 3) == [
+    "Too few are close in skill: 3 of 6 for Arena",
+    "8 could play Arena on the Brazil server, but the largest group around them within each other's skill limits is 3. It takes 6.",
+  ]
+  expect arena_wording(10, 9, 8) == [
+    "The parties don't add up",
+    "8 players suit each other, but can't make two teams of 3 without splitting up friends.",
+  ]
+}

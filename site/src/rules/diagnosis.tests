@@ -1,3 +1,5 @@
+import ./crowds { crowd }
+import ./model { can_play, can_reach, fair_lineups, groups_close_in_skill, slowest_ping }
 import ./policy { Change }
 import ./samples { Sketch, lobby_of, matchable_by_brute_force, party_of, sketched_lobby }
 
@@ -53,5 +55,90 @@ test "a party is called ready or passed over just when brute force finds it a ma
   matchable = matchable_by_brute_force(lobby)
   for id, party in lobby.waiting {
     expect (Survey(lobby).diagnose(party) is :ready | :passed_over) == matchable.has(id)
+  }
+}
+
+// The players who could play this mode, those of them who can reach the server, and the most of
+// those who all suit each other and the party.
+fn counted_by_hand(party: Party, mode: Mode, server: Region, lobby: Lobby) -> [Int; 3] {
+  in_queue = lobby.waiting.values().filter(other => can_play(other, mode, lobby))
+  on_server = in_queue.filter(other => can_reach(other, server, lobby))
+  groups = groups_close_in_skill(on_server, lobby).filter(ids => ids.has(party.id))
+  in_range = groups.map(ids => model.headcount(ids, lobby)).max() else panic("they suit themselves")
+  [model.players(in_queue).size, model.players(on_server).size, in_range]
+}
+
+fn expect_the_best_prospect(best: Prospect, party: Party, lobby: Lobby) {
+  expect can_play(party, best.mode, lobby) and can_reach(party, best.server, lobby)
+  shown = counted_by_hand(party, best.mode, best.server, lobby)
+  expect [best.in_queue, best.on_server, best.in_range] == shown
+
+  // The shortage that's named is the first count that falls short.
+  needed = 2 * best.mode.team_size
+  passed = shown.count(count => count >= needed)
+  expect best.shortage()
+    == [Shortage.of_players, :of_connections, :of_skill, :of_small_parties][passed]
+
+  // The companions are the very players who were counted.
+  group = (best.companions + [party.id]).sorted().map(id => lobby.waiting[id])
+  expect group.all(
+    other => can_play(other, best.mode, lobby) and can_reach(other, best.server, lobby)
+  )
+  expect groups_close_in_skill(group, lobby).any(ids => ids.size == group.size)
+  expect Set.of(group.map(other => other.id)).size == group.size
+  expect model.players(group).size == best.in_range
+
+  // No other mode and server gets further, or as far with fewer players missing.
+  for mode in Mode.all.filter(mode => can_play(party, mode, lobby)) {
+    for server in Region.all.filter(server => can_reach(party, server, lobby)) {
+      other = counted_by_hand(party, mode, server, lobby)
+      seats = 2 * mode.team_size
+      expect (other.count(count => count >= seats), other[2] - seats, other[1] - seats)
+        <= (passed, shown[2] - needed, shown[1] - needed)
+    }
+  }
+}
+
+fn diagnoses_checked_by_brute_force(lobby: Lobby) -> List<Diagnosis> {
+  var after = copy lobby, diagnoses = List<Diagnosis>()
+  _ = play_round(edit after)
+  (survey, lineups) = (Survey(lobby), fair_lineups(lobby))
+  open = Region.all.filter(server => lobby.policy.is_open(server))
+  for id, party in lobby.waiting {
+    diagnosis = survey.diagnose(party)
+    diagnoses.push(diagnosis)
+    if lineups.any(lineup => lineup.ids.has(id)) {
+      is_playing = after.playing.any((_, game) => game.has(id))
+      expect diagnosis == if is_playing { Diagnosis.ready } else { Diagnosis.passed_over }
+    } else if not Mode.all.any(mode => can_play(party, mode, lobby)) {
+      expect diagnosis == :too_large
+    } else if not open.any(server => can_reach(party, server, lobby)) {
+      nearest = open.min_by(server => slowest_ping(party, server))
+      expect diagnosis == (nearest.map(server => Diagnosis.too_far(server)) else :no_open_server)
+    } else if not groups_close_in_skill([party], lobby).any(ids => ids.has(id)) {
+      expect diagnosis == :friends_apart
+    } else {
+      :short(best) = diagnosis else panic("party {id} lacks only other players")
+      expect_the_best_prospect(best, party, lobby)
+    }
+  }
+
+  diagnoses
+}
+
+test "in any crowd, each reason and each of its counts is what brute force finds" (seed: u32) {
+  _ = diagnoses_checked_by_brute_force(crowd(seed))
+}
+
+test "that holds of every kind of reason that a crowd has" {
+  set_time_limit(120s)
+  found = List.filled_by(300, seed => crowd(seed)).flat_map(diagnoses_checked_by_brute_force)
+  for plain in [Diagnosis.ready, :passed_over, :too_large, :friends_apart] {
+    expect found.count(diagnosis => diagnosis == plain) >= 30
+  }
+
+  expect found.count(diagnosis => diagnosis is :too_far(_)) >= 30
+  for shortage in Shortage.all {
+    expect found.count(diagnosis => diagnosis is :short(best) and best.shortage() == shortage) >= 30
   }
 }

@@ -222,3 +222,14 @@ test "a ping limit that would get there too late isn't said to get there" {
   expect verdict(tab)[1]
     == "The nearest open server is US East, at 150 ms. Their limit is 60, and would get there only after a wait of 9:00, when they'll have given up."
 }
+
+test "the funnel shows each count beside its own label" {
+  tab = open_empty_console()
+  send_party(tab, "1500, 1500", home: "Asia")
+  send_party(tab, "2500")
+  send_party(tab, "1500, 1500")
+  expect tab.texts(css(".funnel h3")) == ["Their best chance needs 4 players"]
+  expect tab.texts(css(".seats span:not(.pips)"))
+    == ["Could play Duos", "5", "…can reach US East", "3", "…close in skill", "2"]
+  expect tab.texts(css(".lacking .count")) == ["3", "2"]
+}
