@@ -1,3 +1,4 @@
+import ./crowds { crowd }
 import ./samples { lobby_of, party_of }
 
 fn remedies_for_first(lobby: Lobby) -> List<(Change, Seconds)> {
@@ -39,4 +40,87 @@ test "a merge that has stranded a party can be undone" {
 test "of several merges that would do, the one that changes the teams least is offered" {
   lobby = lobby_of(List.filled(8, party_of([1500], modes: [:siege])))
   expect remedies_for_first(lobby) == [(:merge(:siege, :payload), 5)]
+}
+
+// Makes the change, if there is one, and watches the queue until the party has left it.
+fn what_happens(take lobby: Lobby, id: Int, change: Change?) -> Outlook {
+  if change is some(made) { lobby.change(made) }
+  var waited = 0
+  while lobby.waiting.has(id) {
+    _ = play_round(edit lobby)
+    waited += 5
+  }
+
+  if lobby.playing.any((_, game) => game.has(id)) { :matched(waited) } else { :gives_up(waited) }
+}
+
+// Everything that one use of the Modes or Servers controls can open up, and each limit doubled.
+fn every_loosening(current: Policy) -> List<Change> {
+  var changes = Region.all.map(server => Change.reopen(server))
+  for mode in Mode.all {
+    changes.push(:split(mode))
+    for into in Mode.all { changes.push(:merge(mode, into)) }
+  }
+
+  changes.push(:widen_skill(twice(current.skill, [150, 150, 600], [1000, 1000, 2000])))
+  changes.push(:widen_ping(twice(current.ping, [60, 60, 200], [400, 200, 400])))
+  changes.filter(change => current.with_change(change) != current)
+}
+
+// Twice each number, but at least what it was at launch, and at most what its slider allows.
+fn twice(widening: Widening, launch: [Int; 3], slider: [Int; 3]) -> Widening {
+  Widening {
+    start: (2 * widening.start).clamp(launch[0], slider[0]),
+    per_minute: (2 * widening.per_minute).clamp(launch[1], slider[1]),
+    most: (2 * widening.most).clamp(launch[2], slider[2]),
+  }
+}
+
+// Asks about one party of a crowd, and tries every change on it.
+fn remedies_checked_by_trying(seed: Int) -> List<Remedy> {
+  lobby = crowd(seed, parties: 8)
+  party = lobby.waiting.values()[seed % lobby.waiting.size]
+  left_alone = what_happens(lobby, party.id, none)
+  expect outlook(lobby, party.id) == left_alone
+
+  var helpful = List<Remedy>()
+  for change in every_loosening(lobby.policy) {
+    :matched(after) = what_happens(lobby, party.id, change) else continue
+    if left_alone is :matched(anyway) and anyway <= after { continue }
+    helpful.push(Remedy { change, matched_after: after })
+  }
+
+  // Each remedy keeps its promise. None is left out, but for merges that are no quicker.
+  offered = remedies(lobby, party)
+  expect offered.all(remedy => helpful.has(remedy))
+  for remedy in helpful {
+    expect offered.has(remedy)
+      or (remedy.change is :merge(_, _)
+        and offered.any(
+          other => other.change is :merge(_, _) and other.matched_after <= remedy.matched_after
+        ))
+  }
+
+  expect offered.count(remedy => remedy.change is :merge(_, _)) <= 1
+  times = offered.map(remedy => remedy.matched_after)
+  expect times == times.sorted()
+  offered
+}
+
+test "in any crowd, the outlook comes true, and the remedies are the changes that help" (
+  seed: u32,
+) {
+  _ = remedies_checked_by_trying(seed)
+}
+
+test "that holds of every kind of remedy" {
+  set_time_limit(120s)
+  changes = List
+    .filled_by(300, seed => seed)
+    .flat_map(remedies_checked_by_trying)
+    .map(remedy => remedy.change)
+  expect changes.any(change => change is :reopen(_)) and changes.any(change => change is :split(_))
+  expect changes.any(change => change is :merge(_, _))
+  expect changes.any(change => change is :widen_skill(_))
+  expect changes.any(change => change is :widen_ping(_))
 }
