@@ -78,8 +78,11 @@ fn twice(widening: Widening, launch: [Int; 3], slider: [Int; 3]) -> Widening {
 
 // Asks about one party of a crowd, and tries every change on it.
 fn remedies_checked_by_trying(seed: Int) -> List<Remedy> {
-  lobby = crowd(seed, parties: 8)
-  party = lobby.waiting.values()[seed % lobby.waiting.size]
+  var lobby = crowd(seed, parties: 8)
+
+  // Three times in four, a mode is merged already, and could be moved again.
+  lobby.change(:merge(Mode.all[seed % 4], Mode.all[seed / 4 % 4]))
+  party = lobby.waiting.values()[seed / 16 % lobby.waiting.size]
   left_alone = what_happens(lobby, party.id, none)
   expect outlook(lobby, party.id) == left_alone
 
@@ -116,7 +119,7 @@ test "in any crowd, the outlook comes true, and the remedies are the changes tha
 test "that holds of every kind of remedy" {
   set_time_limit(120s)
   changes = List
-    .filled_by(300, seed => seed)
+    .filled_by(1000, seed => seed)
     .flat_map(remedies_checked_by_trying)
     .map(remedy => remedy.change)
   expect changes.any(change => change is :reopen(_)) and changes.any(change => change is :split(_))

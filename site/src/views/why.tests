@@ -233,3 +233,18 @@ test "the funnel shows each count beside its own label" {
     == ["Could play Duos", "5", "…can reach US East", "3", "…close in skill", "2"]
   expect tab.texts(css(".lacking .count")) == ["3", "2"]
 }
+
+// Merging all of Duos into Arena is no use to the last party, as the first two would take their
+// place.
+test "moving a merged mode to another queue is offered, when no other merge would do" {
+  tab = open_empty_console()
+  tab.type("Siege queue", "Merged into Duos")
+  for skills in ["1500, 1500", "1500"] { send_party(tab, skills) }
+  send_party(tab, "1500, 1500, 1500", mode: "Arena 3v3")
+  send_party(tab, "1500, 1500, 1500", mode: "Siege 5v5")
+  expect tab.texts(css(".outlook")) == ["They give up in 5:00."]
+  expect tab.texts(css(".remedy > *")) == ["Merge Siege into Arena", "match in 0:05"]
+  tab.click(css(".remedy"))
+  step(tab, 5)
+  expect verdict(tab) == ["Matched after 0:05", "Arena 3v3 on the US East server, at 23:00."]
+}
