@@ -35,12 +35,19 @@ pub fn remedies(lobby: Lobby, party: Party) -> List<Remedy> {
 
   // Merges tend to help alike, and would crowd out the other ideas, so only the best is offered.
   var offered = found.filter(remedy => not is_merge(remedy))
-  best = found.filter(is_merge).min_by(remedy => (remedy.matched_after, upheaval(remedy.change)))
+  merges = found.filter(remedy => is_merge(remedy) and not is_needless(remedy, found))
+  best = merges.min_by(remedy => (remedy.matched_after, upheaval(remedy.change)))
   if best is some(merge) { offered.push(merge) }
   offered.sorted_by(remedy => remedy.matched_after)
 }
 
 fn is_merge(remedy: Remedy) -> Bool { remedy.change is :merge(_, _) }
+
+// There's no need to move a merged mode to another queue if its own would be as quick.
+fn is_needless(remedy: Remedy, found: [Remedy]) -> Bool {
+  :merge(mode, _) = remedy.change else return false
+  found.any(other => other.change == :split(mode) and other.matched_after <= remedy.matched_after)
+}
 
 // How much a merge changes the size of team that its players asked for.
 fn upheaval(change: Change) -> Int {
@@ -57,10 +64,11 @@ fn worth_trying(current: Policy) -> List<Change> {
   changes.push(:widen_skill(doubled(current.skill, Policy().skill, loosest_skill)))
   changes.push(:widen_ping(doubled(current.ping, Policy().ping, loosest_ping)))
 
+  // A mode that's merged already can be moved to another queue, without its host.
   running = Mode.all.filter(mode => current.has_queue(mode))
-  for mode in running {
+  for mode in Mode.all {
     for into in running {
-      if into != mode { changes.push(:merge(mode, into)) }
+      if into != current.queue_for(mode) { changes.push(:merge(mode, into)) }
     }
   }
 

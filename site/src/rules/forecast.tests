@@ -93,15 +93,14 @@ fn remedies_checked_by_trying(seed: Int) -> List<Remedy> {
     helpful.push(Remedy { change, matched_after: after })
   }
 
-  // Each remedy keeps its promise. None is left out, but for merges that are no quicker.
+  // Each remedy keeps its promise. None is left out, but for a merge that's no quicker than another
+  // merge, or than giving its mode its own queue.
   offered = remedies(lobby, party)
   expect offered.all(remedy => helpful.has(remedy))
-  for remedy in helpful {
-    expect offered.has(remedy)
-      or (remedy.change is :merge(_, _)
-        and offered.any(
-          other => other.change is :merge(_, _) and other.matched_after <= remedy.matched_after
-        ))
+  for remedy in helpful.filter(remedy => not offered.has(remedy)) {
+    :merge(mode, _) = remedy.change else panic("a change that helps was left out")
+    rivals = offered.filter(other => other.change is :merge(_, _) or other.change == :split(mode))
+    expect rivals.any(other => other.matched_after <= remedy.matched_after)
   }
 
   expect offered.count(remedy => remedy.change is :merge(_, _)) <= 1
