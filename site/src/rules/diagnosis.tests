@@ -47,6 +47,11 @@ test "the prospect that's shown is the one that got furthest" {
   expect diagnosis is :short(best) and best.mode == :arena and best.shortage() == :of_skill
 }
 
+test "of two servers that are as good as each other, the nearer one is shown" {
+  expect first_of([party_of([1500], home: :asia, away: 50)]) is :short(best)
+    and best.server == :asia
+}
+
 test "a party is called ready or passed over just when brute force finds it a match" (
   sketches: [Sketch; 6],
   change: Change,

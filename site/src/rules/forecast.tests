@@ -42,6 +42,14 @@ test "of several merges that would do, the one that changes the teams least is o
   expect remedies_for_first(lobby) == [(:merge(:siege, :payload), 5)]
 }
 
+test "a doubled limit stops at the ends of its sliders" {
+  var lobby = lobby_of(List.filled(2, party_of([1500, 1500], away: 390)))
+  lobby.change(:close(:us_east))
+  lobby.change(:widen_ping(Widening { start: 250, per_minute: 150, most: 300 }))
+  expect remedies_for_first(lobby)
+    .has((:widen_ping(Widening { start: 400, per_minute: 200, most: 400 }), 5))
+}
+
 // Makes the change, if there is one, and watches the queue until the party has left it.
 fn what_happens(take lobby: Lobby, id: Int, change: Change?) -> Outlook {
   if change is some(made) { lobby.change(made) }

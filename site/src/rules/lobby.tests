@@ -22,6 +22,20 @@ test "a fair plan takes its players from the queue to a match, which later ends"
   expect lobby.players_in_matches() == 0
 }
 
+test "a match of five a side counts and averages all ten players" {
+  var lobby = lobby_of([
+    party_of([1500, 1510, 1520, 1530, 1590], modes: [:siege]),
+    party_of([1460, 1500, 1540], modes: [:siege]),
+    party_of([1550, 1550], modes: [:siege]),
+  ])
+  expect lobby.waiting.values().map(party => party.average_skill()) == [1530, 1500, 1550]
+  expect lobby.start(Plan { ..duos([1], [2, 3]), mode: :siege }) == 1
+  expect lobby.players_in_matches() == 10
+  game = lobby.playing[1]
+  expect (game.average_skill(:gold), game.average_skill(:teal)) == (1530, 1520)
+  expect [1460, 1500, 1550, 1590].map(skill => game.widest_gap_from(skill)) == [130, 90, 90, 130]
+}
+
 test "a plan can't be used twice, even after its match has ended" {
   var lobby = two_pairs()
   expect lobby.start(duos([1], [2])) == 1

@@ -37,6 +37,12 @@ test "the largest mode is tried first, on the nearest server" {
   expect form_matches(edit lobby).map(game => (game.mode, game.server)) == [(:arena, :asia)]
 }
 
+test "players who'd play anything get the largest mode that they can fill" {
+  mode = Mode.all[each(0..4)]
+  var lobby = lobby_of(List.filled(2 * mode.team_size + 1, party_of([1500], modes: Mode.all)))
+  expect form_matches(edit lobby).map(game => game.mode) == [mode]
+}
+
 test "a match goes to the server that's best for most, unless someone can't reach it" {
   away = each(60, 61)
   locals = List.filled(3, party_of([1500], away: 50))

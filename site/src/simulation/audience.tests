@@ -35,6 +35,11 @@ test "every party shares a mode that it fits in, and is nearest to its own serve
   }
 }
 
+test "patience runs from two and a half minutes to five" {
+  patiences = arrivals_between(Audience {}, day, day + 2 * hour).map(party => party.patience)
+  expect patiences.min() == 150 and patiences.max() == 300
+}
+
 test "a distance is the same in both directions" {
   (a, b) = (each(0..region_count), each(0..region_count))
   expect distances[a][b] == distances[b][a]

@@ -88,3 +88,39 @@ test "a followed party's fate is remembered" {
   simulation.advance_to(launch_time + 2 * hour)
   expect simulation.followed?.fate is some(:matched(_))
 }
+
+test "only moves of the same limit are one decision" {
+  var simulation = Simulation(nobody)
+  (tight, loose) = (policy.Widening { start: 10, per_minute: 10, most: 10 }, policy.loosest_ping)
+  changes: List<Change> = [
+    :widen_ping(tight),
+    :widen_ping(loose),
+    :close(:asia),
+    :widen_skill(tight),
+    :widen_ping(tight),
+  ]
+  for change in changes { simulation.change(change) }
+  expect simulation.decisions.map(decision => decision.change) == changes[1..]
+}
+
+test "a party that has given up is remembered for half a minute" {
+  var simulation = Simulation(nobody)
+  id = simulation.send_in(party_of([1500], patience: 10))
+  simulation.advance_to(launch_time + 35)
+  expect simulation.recent_losses.map(loss => (loss.party.id, loss.at - launch_time)) == [(id, 10)]
+  simulation.advance()
+  expect simulation.recent_losses.is_empty()
+}
+
+test "everyone who arrives joins the queue, as they came" {
+  audience = Audience { with_friends: 80 }
+  var simulation = Simulation(audience), rng = random.new(audience.seed)
+  for _ in 0..100 {
+    arrivals = audience.arrivals(simulation.now(), 5, edit rng)
+    simulation.advance()
+    joined = simulation.actual.lobby.waiting.values()
+      .filter(party => party.joined_at == simulation.now())
+      .sorted_by(party => party.id)
+    expect joined.map(party => Party { ..party, id: 0, joined_at: 0 }) == arrivals
+  }
+}
