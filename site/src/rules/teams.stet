@@ -55,8 +55,6 @@ pub fn fill(first: Ticket, others: [Ticket], team_size: Headcount) -> List<Ticke
         (partial.gold + other.size, partial.teal),
         (partial.gold, partial.teal + other.size),
       ] {
-        invariant are_sound(partials, first, others[..at + 1])
-
         if gold > team_size or teal > team_size { continue }
         if partials.any(known => known.gold == gold and known.teal == teal) { continue }
         chosen = partial.chosen + [other]

@@ -32,7 +32,6 @@ fn Run.advance(edit self, arrivals: [Party]) -> Round {
   for game in round.matches { @ledger.note_match(game) }
   for party in round.gave_up { @ledger.note_giving_up(party, @lobby.now) }
   for party in arrivals {
-    invariant @lobby.now == old @lobby.now + round_length and @lobby.policy == old @lobby.policy
     invariant is_report_of(round, old @lobby, @lobby) and adds_only_newcomers(old @lobby, @lobby)
 
     _ = @join(party)

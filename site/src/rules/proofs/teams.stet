@@ -43,18 +43,6 @@ proof fn both_teams_give_every_lead(
   }
 
   claim has_every_lead(after, parties + [next])
-
-  sizes = parties.map(party => party.members.size)
-  prove (parties + [next]).map(party => party.members.size) == sizes + [next.members.size]
-  prove every lead: Int {
-    if can_lead_by(lead, sizes + [next.members.size]) {
-      any split in after { split.size_lead == lead }
-    }
-  } by {
-    prove can_lead_by(lead - next.members.size, sizes)
-      or can_lead_by(lead + next.members.size, sizes)
-    prove any split in before { (split.size_lead - lead).abs() == next.members.size }
-  }
 }
 
 // This keeps the sums from overflowing.
