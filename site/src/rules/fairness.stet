@@ -106,6 +106,10 @@ pub fn form(
     and not repeats_a_party(entries)
     and policy.is_open(server)
     and entries.all(entry => accepts(entry.party, entries, mode, server, policy, now))
+
+  // A step for each direction, without which the proof needs a long search.
+  prove if passes { keeps_skill_limits(entries, policy, now) }
+  prove if is_fair(entries, mode, server, policy, now) { passes }
   if not passes { return none }
   Match { mode, server, entries, formed_at: now, policy }
 }
@@ -115,6 +119,8 @@ fn headcount(entries: [Entry], team: Team) -> Int {
 }
 
 fn repeats_a_party(entries: [Entry]) -> Bool {
+  claim result != has_no_party_twice(entries)
+
   for later, entry in entries {
     if entries[..later].any(earlier => earlier.party.id == entry.party.id) { return true }
   }
@@ -130,6 +136,16 @@ fn accepts(
   policy: Policy,
   now: Seconds,
 ) -> Bool {
+  claim result == every me in party.members {
+    (any wanted in me.modes { policy.queue_for(wanted) == mode })
+      and me.pings[Int(server)] <= limit_after(policy.ping, now - party.joined_at)
+      and every theirs in entries {
+        every them in theirs.party.members {
+          (me.skill - them.skill).abs() <= limit_after(policy.skill, now - party.joined_at)
+        }
+      }
+  }
+
   ping_limit = policy.ping.after(party.waited(now))
   skill_limit = policy.skill.after(party.waited(now))
   party.members.all(member => {

@@ -43,6 +43,22 @@ proof fn both_teams_give_every_lead(
   }
 
   claim has_every_lead(after, parties + [next])
+
+  sizes = parties.map(party => party.members.size)
+
+  // This keeps the search short.
+  prove (parties + [next]).map(party => party.members.size) == sizes + [next.members.size]
+
+  // Without the last party, the lead was larger or smaller by its size, and some split had that.
+  prove every lead: Int {
+    if can_lead_by(lead, sizes + [next.members.size]) {
+      any split in after { split.size_lead == lead }
+    }
+  } by {
+    prove can_lead_by(lead - next.members.size, sizes)
+      or can_lead_by(lead + next.members.size, sizes)
+    prove any split in before { (split.size_lead - lead).abs() == next.members.size }
+  }
 }
 
 // This keeps the sums from overflowing.
