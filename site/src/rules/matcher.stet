@@ -1,4 +1,4 @@
-// The search for matches. It only proposes them, and the lobby's proved check decides.
+// The search for matches. It proposes them to the lobby, and is proved to propose only fair ones.
 import ./fairness { Match, Team }
 import ./lobby { Lobby, Pick, Plan, is_fair_now, lineup }
 import ./party { Headcount, Party }

@@ -69,7 +69,7 @@ pub type Simulation {
   } else {
     @actual.lobby.policy == Policy()
   }
-  // What the page says has become of the party that was asked about is true.
+  // The party that was asked about is said to be waiting just while it is, and any other fate fits.
   claim if @followed is some(followed) { is_true_of(followed, @actual.lobby) }
   // Only the developer changes the settings.
   claim every method except [change] { @actual.lobby.policy == old @actual.lobby.policy }
@@ -143,6 +143,9 @@ pub fn Simulation.send_in(edit self, party: Party) -> Int {
 // Nothing changes if that party isn't waiting.
 pub fn Simulation.follow(edit self, id: Int) {
   claim identical(self, Simulation { ..old self, followed: @followed })
+  claim if @actual.lobby.waiting.get(id) is some(party) {
+    @followed == Followed { party, fate: :waiting }
+  }
 
   party = @actual.lobby.waiting.get(id) else return
   @followed = Followed { party, fate: :waiting }
