@@ -50,19 +50,42 @@ starts:
   settings in force then.
 - Everyone in it asked for its mode, or for one that's merged into it.
 
-It's also proved that nobody leaves the queue except for a match or when their patience has run out,
-and that under one setting a limit only grows, and never passes its cap.
+These are **proved** too:
 
-The search for matches isn't proved. It proposes, and a proved check refuses just those lineups that
-break a rule. These are **only tested**:
+| | In site/src |
+|-|-|
+| The lobby accepts every plan that keeps those rules, and starts it with the plan's mode, server and teams. A refused plan changes nothing. | rules/lobby.stet |
+| The matcher proposes only plans that the lobby accepts. Its search always ends, and can't panic unless a time, a count or a sum overflows. | rules/matcher.stet |
+| A match lasts exactly ten minutes, and no change of settings stops or alters it. | rules/lobby.stet |
+| Nobody leaves the queue except for a match or when their patience has run out. Nobody stays past the round in which it does, and each round reports everyone who left. | rules/lobby.stet, matcher.stet |
+| A change sets what it names, leaves the other settings alone, and takes nobody out of the queue. Nothing else in a simulation changes the settings. | rules/policy.stet, simulation/simulation.stet |
+| Under one setting a limit only grows, and never passes its cap. | rules/policy.stet |
+| The run that's left alone keeps the launch settings, and the same clock as the real one. | simulation/simulation.stet |
+| Choosing a party to ask about changes nothing else in the simulation, and that party counts as waiting just while it's in the queue. | simulation/simulation.stet |
 
-- The search finds a match whenever one exists, and serves the longest wait first. It's compared
-  with brute force on generated queues of six parties.
+The proofs stop at the simulation, so none covers the page's controls, its clock or what it draws.
+They take the team sizes and the launch settings as given. And they'd all hold of a matcher that
+never found a match.
+
+So these are **only tested**. Each is held against a slow, plain answer, on generated queues of up to
+twelve parties. Those have every size of party, mode and region, and friends whose pings and modes
+differ.
+
+- The search finds a match whenever one exists, serves the longest wait first, and chooses the mode
+  and the partners as described below.
 - It splits the chosen players as evenly as it can, and picks the server with the lowest total ping.
-- "A match is ready" and "Others get the next match" come true. They're held against the real next
-  round, on generated queues, audiences and changes of settings.
-- The other explanations, the forecasts and remedies, the simulated audience, the totals, the run
-  that's left alone, and all that the page draws.
+- The reason for a wait is the right one, and so are its counts, such as "2 of 4".
+- "A match is ready" and "Others get the next match" come true in the real next round. That's also
+  tried on simulated audiences, through changes of settings.
+- The forecast comes true and each remedy keeps its promise, if nobody else joins. When none is
+  offered, no merge, split, reopened server or doubled limit would help. These queues have up to
+  eight parties, and the real matcher plays them out.
+
+The totals are tested against a list of what happened to each player. Only chosen examples test the
+simulated audience, that the run that's left alone gets the same people, and all that the page draws.
+
+Two things are **checked at run time**, and would panic: that a party is really waiting when it's
+explained, and that arithmetic doesn't overflow where that isn't proved.
 
 ## What I decided where the brief is silent
 
@@ -76,8 +99,11 @@ break a rule. These are **only tested**:
   minutes. Bad nights don't make the audience shrink any faster.
 - A party gets a last try in the round where its patience runs out. A limit that widens enough by
   that round "gets there", and the page says when one would come too late.
-- The matcher runs every five seconds. For each party it tries the largest mode first, and takes the
-  partners who are closest in skill.
+- The matcher runs every five seconds. For each party it tries the largest mode first. On the nearest
+  server that has a match for them, it takes the partners who are closest in skill. They then play
+  on whichever server they can all reach with the lowest total ping.
+- Of the merges that would help a party, only the quickest is offered. Moving a merged mode to another
+  queue counts as one, if that's quicker than giving the mode its own.
 - The clock is the studio's, in US East. The game launches at 18:00, and the page opens at 23:00.
 - "Gave up" is out of the players whose wait has ended. The wait, the ping and the skill spread, which
   is a match's best player less its worst, are averaged over those who were matched.
@@ -87,6 +113,7 @@ break a rule. These are **only tested**:
 | In site/src | |
 |-|-|
 | rules/ | The lobby, the matcher and the reasons for a wait, with no page in them |
+| rules/proofs/ | The lemmas that the matcher's proof uses |
 | simulation/ | The audience, the totals, and the two runs side by side |
 | session.stet | The page's state and its clock |
 | views/ | The panels, each with its styles and its page tests |
