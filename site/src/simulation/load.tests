@@ -1,5 +1,5 @@
 // The longest queues that the console allows. The page does nothing else while the matcher runs, so
-// these fail by running out of time. Each takes a second or two, so don't raise their limits.
+// these fail by running out of time. Each run takes under a second, so don't raise the limit.
 import ../rules/diagnosis { Survey }
 import ../rules/policy { loosest_ping, loosest_skill }
 import ../rules/world { Mode, minute }
@@ -23,4 +23,22 @@ test "a long queue of pairs, who can never make teams of three, doesn't freeze t
   (survey, pairs) = (Survey(lobby), lobby.waiting.values().filter(party => party.size() == 2))
   expect pairs.size > 50
   expect survey.diagnose(pairs[0]) is :short(best) and best.shortage() == :of_small_parties
+}
+
+test "no queue is slow to match or to explain, whatever sizes of party are left in it" {
+  var simulation = crowded_into(Mode.all[each(0..4)], each(30, 95, 100))
+  if each(false, true) {
+    // Everyone is kept waiting, and then let in at once.
+    simulation.change(:widen_ping(policy.Widening { start: 0, per_minute: 0, most: 0 }))
+  }
+
+  simulation.advance_to(launch_time + 5 * minute)
+  simulation.change(:widen_ping(loosest_ping))
+  for _ in 0..2 {
+    survey = Survey(simulation.actual.lobby)
+    ready =
+      simulation.actual.lobby.waiting.values().filter(party => survey.diagnose(party) == :ready)
+    simulation.advance()
+    expect ready.all(party => simulation.actual.lobby.playing.any((_, game) => game.has(party.id)))
+  }
 }
