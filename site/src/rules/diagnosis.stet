@@ -2,7 +2,7 @@
 import ./lobby { Lobby }
 import ./matcher { plan_for, play_round }
 import ./party { Party }
-import ./ticket { Ticket, are_distinct, headcount, is_current, tickets_in }
+import ./ticket { Bracket, Ticket, are_distinct, headcount, is_current, tickets_in }
 import ./world { Mode, Region }
 
 // How close a party is to a match in one mode on one server. Each count includes the party itself,
@@ -96,6 +96,11 @@ fn prospect(own: Ticket, others: [Ticket], mode: Mode, server: Region) -> Prospe
 
 // The most players who all accept each other's skill, and this party's.
 fn largest_group(own: Ticket, others: [Ticket]) -> List<Ticket> {
-  groups = own.brackets(others).map(bracket => others.filter(other => other.fits(bracket)))
-  groups.max_by(group => headcount(group)) else panic("a party's own bracket fits it")
+  fullest = own.brackets(others).max_by(bracket => headcount_in(bracket, others))
+    else panic("a party's own bracket fits it")
+  others.filter(other => other.fits(fullest))
+}
+
+fn headcount_in(bracket: Bracket, tickets: [Ticket]) -> Int {
+  tickets.sum(ticket => if ticket.fits(bracket) { ticket.size } else { 0 })
 }

@@ -152,6 +152,9 @@ fn closest_in_skill(first: Ticket, pool: [Ticket], team_size: Headcount) -> List
 
   seats_left = 2 * team_size - first.size
   if headcount(pool) < seats_left { return none }
+
+  // There can be thousands of brackets, and none can fill the teams if the whole pool can't.
+  if teams.fill(first, pool, team_size) is none { return none }
   for bracket in first.brackets(pool) {
     inside = pool.filter(other => other.fits(bracket))
     if headcount(inside) < seats_left { continue }

@@ -45,9 +45,14 @@ pub fn fill(first: Ticket, others: [Ticket], team_size: Headcount) -> List<Ticke
   }
 
   var partials: List<Partial> = [Partial { gold: first.size, teal: 0, chosen: [first] }]
+
+  // Once a party has given no new way to fill the seats, no later party of its size can.
+  var is_spent = [false; largest_team + 1]
   for at, other in others {
     invariant are_sound(partials, first, others[..at])
 
+    if is_spent[other.size] { continue }
+    ways = partials.size
     for partial in copy partials {
       invariant are_sound(partials, first, others[..at + 1])
 
@@ -64,6 +69,8 @@ pub fn fill(first: Ticket, others: [Ticket], team_size: Headcount) -> List<Ticke
         partials.push(Partial { gold, teal, chosen })
       }
     }
+
+    is_spent[other.size] = partials.size == ways
   }
 
   none
