@@ -89,3 +89,13 @@ test "the queue can be filtered to those whom the next round passes over" {
   expect tab.texts(css("tbody td"))
     == ["KeenLynx12", "US East", "Duos", "1600", "0:00", "Others get the next match"]
 }
+
+test "Escape closes a table's filter, and leaves the answer open" {
+  tab = open_empty_console()
+  send_party(tab, "1500")
+  tab.click("Filter by From")
+  expect tab.is_visible(css("[popover] input[aria-label='US East']"))
+  tab.press("escape")
+  expect not tab.is_visible(css("[popover] input[aria-label='US East']"))
+  expect tab.texts(css(".who h2")) == ["FeralGecko7"]
+}
