@@ -99,3 +99,34 @@ test "Escape closes a table's filter, and leaves the answer open" {
   expect not tab.is_visible(css("[popover] input[aria-label='US East']"))
   expect tab.texts(css(".who h2")) == ["FeralGecko7"]
 }
+
+test "whichever popup is open, Escape closes it first, and only then the answer" {
+  set_time_limit(120s)
+  tab = open_empty_console()
+  send_party(tab, "1500")
+  for sheet in ["Waiting", "Matches"] {
+    tab.click(sheet)
+    openers = tab.texts(css("button[popovertarget]"))
+    expect openers.size == 3
+    for label in openers {
+      for has_moved_on in [false, true] {
+        tab.press("w")
+        tab.click(css("button[popovertarget]", text: label))
+        if has_moved_on { tab.focus("5 seconds") }
+        expect tab.count(css(":popover-open")) == 1
+        tab.press("escape")
+        expect tab.count(css(":popover-open")) == 0 and tab.count(css(".who")) == 1
+        tab.press("escape")
+        expect tab.count(css(".who")) == 0
+      }
+    }
+  }
+}
+
+test "Escape in the search box is left to the box" {
+  tab = open_empty_console()
+  send_party(tab, "1500")
+  tab.type(css("input[type=search]"), "gecko")
+  tab.press_in(css("input[type=search]"), "escape")
+  expect tab.count(css(".who")) == 1
+}
