@@ -33,11 +33,20 @@ fn run(shortcut: Shortcut) {
   }
 }
 
+fn press(key: KeyEvent) {
+  // The browser ignores a key that runs a shortcut, and needs this one to close a table's popup or
+  // to clear its search.
+  if key.key == "Escape" and (key.in_text_field or is_a_popup_open()) { return }
+  if @listener.press(key, commands) is some(shortcut) { run(shortcut) }
+}
+
+// Tooltips are manual popovers, which the browser doesn't close.
+fn is_a_popup_open() -> Bool {
+  not Window.find(":popover-open:not([popover=manual])", "id").is_empty()
+}
+
 view Page() {
-  <div
-    class="console dark"
-    on.keydown={if @listener.press(event, commands) is some(shortcut) { run(shortcut) }}
-  >
+  <div class="console dark" on.keydown={press(event)}>
     <header class="bar">
       <h1><Icon name={icons.moon_star}/>"Matchmaking After Midnight"</h1>
       <Clock/>
