@@ -130,3 +130,17 @@ test "Escape in the search box is left to the box" {
   tab.press_in(css("input[type=search]"), "escape")
   expect tab.count(css(".who")) == 1
 }
+
+test "each hour's figures can be read with only a keyboard" {
+  tab = open_empty_console()
+  tab.click("US East server")
+  for _ in 0..2 { send_party(tab, "1500, 1540") }
+  send_party(tab, "100")
+  skip(tab, "1 hour")
+  tab.focus("Waiting")
+  for _ in 0..2 { tab.press("right") }
+  expect tab.texts(css("tbody td:first-child"))
+    == [23, 22, 21, 20, 19, 18].map(hour => "Day 1, {hour}:00")
+  expect tab.texts(css("tbody tr:first-child td"))[1..]
+    == ["5", "20% vs 20%", "0:25 ▲ vs 0:05", "85 ms ▲ vs 25 ms", "40 vs 40"]
+}
