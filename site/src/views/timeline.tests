@@ -38,3 +38,36 @@ test "the bars show each hour's players against the busiest hour's" {
   expect tab.attribute(css(".hour:has(+ svg) span"), "style") == "height: 25%;"
   expect tab.is_visible("players joining, up to 4 an hour")
 }
+
+// The tooltips that only a pointer can bring up.
+const pointer_tips = "[data-tip]:is(:not(button), [tabindex='-1'])"
+
+test "all that a pointer's tooltip says is also in a table or a list" {
+  set_time_limit(120s)
+  tab = open_empty_console()
+  tab.click("US East server")
+  for _ in 0..2 { send_party(tab, "1500, 1540") }
+  skip(tab, "1 hour")
+  send_party(tab, "100", home: "Asia")
+
+  // A star, a change and six hours. A new kind of tooltip needs its own place below.
+  expect tab.count(css(pointer_tips)) == 8
+  expect tab.attribute(css(".party"), "data-tip") == tab.texts(css("tbody td"))[..2].join(" · ")
+  expect tab.attribute(css(".decision"), "data-tip") == tab.texts(css("ol li > *")).join(" · ")
+  tab.click("Hours")
+  for column, measure in Measure.all {
+    tab.click(css(".segmented button", text: measure.label))
+    for row in 1..=6 {
+      cells = tab.texts(css("tbody tr:nth-child({row}) td"))
+      (actual, untouched) = cells[2 + column].replace(" ▲", "").cut_text(" vs ")
+      other = if untouched is some(value) and value != "–" {
+        ", or {value} if left alone"
+      } else {
+        ""
+      }
+
+      expect tab.attribute(css(".hour[data-tip^='{cells[0]}']"), "data-tip")
+        == "{cells[0]} · {cells[1]} joined · {measure.label} {actual}{other}"
+    }
+  }
+}
