@@ -20,7 +20,7 @@ been tried only in Chromium. It needs Node 22.15 or later to build.
 - **Ask why.** Click a star or a name. The clock stops, and the page says what they're short of, what
   happens if nobody else joins, and which changes would get them a match sooner.
 - **Change the settings.** From your first change, the same people also go on queuing under the
-  launch settings. The figures, the chart and the Days and Regions tables show both.
+  launch settings. The figures, the chart and the Hours, Days and Regions tables show both.
 - **Try a case.** "Test party" sends in players of your own. "New simulation" sets the size of the
   audience, how fast it shrinks and how many come with friends. Press `?` for the keys.
 

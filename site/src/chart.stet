@@ -20,9 +20,12 @@ pub data Chart {
   most_joined: Int,
 }
 
+// The number of the earliest hour that's shown.
+pub fn first_hour(now: Seconds) -> Int { max(launch_time / hour, now / hour + 1 - most_hours) }
+
 pub fn Chart.new(simulation: Simulation, measure: Measure) -> Chart {
   this_hour = simulation.now() / hour
-  first = max(launch_time / hour, this_hour + 1 - most_hours)
+  first = first_hour(simulation.now())
   var columns = List<Column>(), highest = 0, most_joined = 1
   for number in first..this_hour {
     tally = simulation.actual.ledger.between(number, number + 1)

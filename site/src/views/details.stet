@@ -3,11 +3,12 @@ import widgets/tabs
 
 import ./match_table { MatchTable }
 import ./queue_table { QueueTable }
-import ./report { Days, Regions }
+import ./report { Days, Hours, Regions }
 
 table Sheet | label: Str {
   waiting   | "Waiting"
   matches   | "Matches"
+  hours     | "Hours"
   days      | "Days"
   regions   | "Regions"
 }
@@ -29,6 +30,7 @@ pub view Details() {
       match @sheet {
         :waiting => <QueueTable/>
         :matches => <MatchTable/>
+        :hours => <Hours/>
         :days => <Days/>
         :regions => <Regions/>
       }

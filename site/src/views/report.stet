@@ -1,11 +1,11 @@
-// The ledger's totals, by day or by region.
+// The ledger's totals, by hour, by day or by region.
 import fields
 import extra/data_table
 
+import ../chart
 import ../measure { Measure }
 import ../rules/world { Region, hour }
 import ../session
-
 import ../words
 import ./figures { Versus }
 
@@ -39,6 +39,16 @@ fn row_for(name: Str, first_hour: Int, end_hour: Int, home: Region? = none) -> R
     },
   }
 }
+
+// The hours that the chart shows, with the latest first.
+pub view Hours() {
+  live this_hour = session.now / hour
+  live rows = List.filled_by(@this_hour - chart.first_hour(session.now), ago => hour_row(@this_hour - 1 - ago))
+
+  <Report label="Hour" rows={@rows}/>
+}
+
+fn hour_row(number: Int) -> Row { row_for(words.day_and_clock(number * hour), number, number + 1) }
 
 pub view Days() {
   live today = words.day_number(session.now)
