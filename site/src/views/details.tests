@@ -144,3 +144,13 @@ test "each hour's figures can be read with only a keyboard" {
   expect tab.texts(css("tbody tr:first-child td"))[1..]
     == ["5", "20% vs 20%", "0:25 ▲ vs 0:05", "85 ms ▲ vs 25 ms", "40 vs 40"]
 }
+
+test "a match can be found by its name" {
+  tab = open_empty_console()
+  for _ in 0..4 { send_party(tab, "1500, 1500", ping: 40) }
+  step(tab, 5)
+  tab.click("Matches")
+  tab.type(css("input[type=search]"), "Match 1")
+  wait(1s)
+  expect tab.texts(css("tbody button")) == ["Match 1"]
+}
