@@ -1,4 +1,4 @@
-import test_tabs { css, wait }
+import test_tabs { css, open_tab, wait }
 
 import ./steps { open_empty_console, send_party, skip, step }
 
@@ -153,4 +153,23 @@ test "a match can be found by its name" {
   tab.type(css("input[type=search]"), "Match 1")
   wait(1s)
   expect tab.texts(css("tbody button")) == ["Match 1"]
+}
+
+test "in each table that has a search, a row is found by the name that it shows" {
+  set_time_limit(120s)
+  tab = open_tab("/")
+  tab.click("Pause")
+  var searched = 0
+  for sheet in Sheet.all {
+    tab.click(sheet.label)
+    if tab.count(css("input[type=search]")) == 0 { continue }
+    for name in tab.texts(css("tbody td:first-child")) {
+      tab.type(css("input[type=search]"), name)
+      wait(1s)
+      expect tab.texts(css("tbody td:first-child")).has(name)
+      searched += 1
+    }
+  }
+
+  expect searched == 20
 }
