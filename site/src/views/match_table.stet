@@ -11,6 +11,7 @@ import ./match_card { MatchCard }
 
 data Row {
   number: Int,
+  name: Text,
   formed_at: Seconds,
   mode: Text,
   server: Text,
@@ -26,6 +27,7 @@ fn row_for(number: Int, game: Match) -> Row {
   parties = game.entries.map(entry => entry.party)
   Row {
     number,
+    name: "Match {number}",
     formed_at: game.formed_at,
     mode: words.mode_title(game.mode),
     server: game.server.label,
@@ -45,7 +47,7 @@ pub view MatchTable() {
 
   live rows = session.lobby.playing.map(row_for).sorted_by(row => -row.number)
   live columns = [
-    data_table.column("number", "Match"),
+    data_table.column("name", "Match"),
     data_table.column("formed_at", "Formed", searchable: false),
     data_table.column("mode", "Mode", filter: true),
     data_table.column("server", "Server", filter: true),
@@ -61,8 +63,8 @@ pub view MatchTable() {
   <data_table.Table table={@table} label="Matches being played" empty="No match is being played.">
     view cell(row, field) {
       match field {
-        "number" => <button class="link" on.click={@opened = session.lobby.playing.get(row.number)}>
-          "Match {row.number}"
+        "name" => <button class="link" on.click={@opened = session.lobby.playing.get(row.number)}>
+          {row.name}
         </button>
         "formed_at" => "{words.clock(row.formed_at)}"
         "longest_wait" => "{words.duration(row.longest_wait)}"
