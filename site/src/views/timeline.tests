@@ -71,3 +71,8 @@ test "all that a pointer's tooltip says is also in a table or a list" {
     }
   }
 }
+
+test "when nobody has joined, the chart doesn't say that somebody has" {
+  tab = open_empty_console()
+  expect tab.texts(css("li:has(.key-joined)")) == ["players joining, up to 0 an hour"]
+}
