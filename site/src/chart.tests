@@ -22,3 +22,14 @@ test "a long run shows its latest week" {
   chart = Chart(simulation, :wait)
   expect (chart.start, chart.end) == (day + hour, 8 * day + hour) and chart.columns.size == 167
 }
+
+test "the busiest hour is one that really happened" {
+  var simulation = Simulation(Audience { daily_players: 0 })
+  joins = [each(0..3), each(0..3)]
+  for count in joins {
+    for _ in 0..count { _ = simulation.send_in(party_of([1500])) }
+    simulation.advance_to(simulation.now() + hour)
+  }
+
+  expect Chart(simulation, :wait).most_joined == joins.max()
+}
