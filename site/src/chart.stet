@@ -26,7 +26,7 @@ pub fn first_hour(now: Seconds) -> Int { max(launch_time / hour, now / hour + 1 
 pub fn Chart.new(simulation: Simulation, measure: Measure) -> Chart {
   this_hour = simulation.now() / hour
   first = first_hour(simulation.now())
-  var columns = List<Column>(), highest = 0, most_joined = 1
+  var columns = List<Column>(), highest = 0, most_joined = 0
   for number in first..this_hour {
     tally = simulation.actual.ledger.between(number, number + 1)
     column = Column {

@@ -83,7 +83,7 @@ view Bar(column: Column, chart: Chart, measure: Measure) {
     style.width="{chart.across(chart.start + hour)}%"
     data-tip={summary(column, measure)}
   >
-    <span style.height="{100 * column.joined / chart.most_joined}%"></span>
+    <span style.height="{100 * column.joined / max(chart.most_joined, 1)}%"></span>
   </span>
 }
 
