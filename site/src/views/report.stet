@@ -43,12 +43,17 @@ fn row_for(name: Str, first_hour: Int, end_hour: Int, home: Region? = none) -> R
 // The hours that the chart shows, with the latest first.
 pub view Hours() {
   live this_hour = session.now / hour
-  live rows = List.filled_by(@this_hour - chart.first_hour(session.now), ago => hour_row(@this_hour - 1 - ago))
+  live rows = List.filled_by(
+    @this_hour - chart.first_hour(session.now),
+    ago => hour_row(@this_hour - 1 - ago),
+  )
 
   <Report label="Hour" rows={@rows}/>
 }
 
-fn hour_row(number: Int) -> Row { row_for(words.day_and_clock(number * hour), number, number + 1) }
+fn hour_row(number: Int) -> Row {
+  row_for(words.day_and_clock(number * hour), number, number + 1)
+}
 
 pub view Days() {
   live today = words.day_number(session.now)
