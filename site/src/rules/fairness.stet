@@ -159,7 +159,12 @@ fn is_near(party: Party, skill: Int, limit: Int) -> Bool {
   party.members.all(member => skill - limit <= member.skill <= skill + limit)
 }
 
-pub fn Match.has(self, id: Int) -> Bool { @entries.any(entry => entry.party.id == id) }
+pub fn Match.has(self, id: Int) -> Bool {
+  // The claims about who may leave the queue rely on this.
+  claim result == any entry in @entries { entry.party.id == id }
+
+  @entries.any(entry => entry.party.id == id)
+}
 
 pub fn Match.parties(self, team: Team) -> List<Party> {
   @entries.filter(entry => entry.team == team).map(entry => entry.party)

@@ -117,6 +117,10 @@ pub fn Lobby.join(edit self, take party: Party) -> Int {
   claim @waiting.get(result) == Party { ..party, id: result, joined_at: @now }
   claim every id, other in old @waiting { @waiting.get(id) == other }
 
+  // They get one place. With a second id, the same people could be in two matches.
+  claim result == old @next_id and @next_id == result + 1
+  claim every id, _ in @waiting { id == result or (old @waiting).has(id) }
+
   id = @next_id
   @waiting[id] = Party { ..party, id, joined_at: @now }
   @next_id += 1
@@ -150,9 +154,12 @@ pub fn Lobby.start(edit self, plan: Plan) -> Int? {
   number = @next_number
   @waiting.retain((id, _) => not game.has(id))
   @playing[number] = game
-  @next_number += 1
+  @next_number = number_after(number)
   number
 }
+
+// This stands alone, so that the matcher's claim can allow its overflow and no other panic here.
+fn number_after(number: Int) -> Int { number + 1 }
 
 fn entries_for(picks: [Pick], waiting: Map<Int, Party>) -> List<Entry>? {
   proved require every id, party in waiting { party.id == id }

@@ -37,6 +37,7 @@ pub fn play_round(edit lobby: Lobby) -> Round {
   claim lobby.next_id == old lobby.next_id
   claim every id, _ in lobby.waiting { (old lobby.waiting).has(id) }
   claim is_report_of(result, old lobby, lobby)
+  claim are_being_played(result.matches, lobby) and are_apart(result.matches)
 
   // Nobody stays beyond the round in which their patience runs out.
   claim every _, party in lobby.waiting { lobby.now - party.joined_at < party.patience }
@@ -56,6 +57,19 @@ pub spec fn is_in(matches: [Match], id: Int) -> Bool {
   any game in matches { game.has(id) }
 }
 
+spec fn are_being_played(matches: [Match], lobby: Lobby) -> Bool {
+  every game in matches {
+    game.formed_at == lobby.now and any _, real in lobby.playing { real == game }
+  }
+}
+
+// Nobody is reported twice, so the totals can't count them twice.
+spec fn are_apart(matches: [Match]) -> Bool {
+  every later in 0..matches.size {
+    every entry in matches[later].entries { not is_in(matches[..later], entry.party.id) }
+  }
+}
+
 // All that has happened to the queue is that the parties in these matches have left it.
 spec fn has_only_matched(before: Lobby, after: Lobby, matches: [Match]) -> Bool {
   after.now == before.now
@@ -68,14 +82,16 @@ spec fn has_only_matched(before: Lobby, after: Lobby, matches: [Match]) -> Bool 
 // Serves the longest wait first, and goes on until no fair match is left among those waiting.
 pub fn form_matches(edit lobby: Lobby) -> List<Match> {
   // So the lobby never refuses a plan. These four panic only if a time, a count or a sum overflows.
-  claim never panics except [Party.waited, Widening.after, Lobby.start, prelude.Slice.sum]
+  claim never panics except [Party.waited, Widening.after, lobby.number_after, prelude.Slice.sum]
   claim terminates
   claim has_only_matched(old lobby, lobby, result)
+  claim are_being_played(result, lobby) and are_apart(result)
 
   var matches = List<Match>(), tickets = tickets_in(lobby)
   while not tickets.is_empty() {
     invariant are_distinct(tickets) and every ticket in tickets { is_current(ticket, lobby) }
     invariant has_only_matched(old lobby, lobby, matches)
+    invariant are_being_played(matches, lobby) and are_apart(matches)
 
     // If there's no match for this party now, there won't be one once others have been taken.
     first = tickets.remove(0)

@@ -28,10 +28,14 @@ fn Run.advance(edit self, arrivals: [Party]) -> Round {
   claim is_report_of(result, old @lobby, @lobby)
   claim adds_only_newcomers(old @lobby, @lobby)
 
+  // No arrival is given a second id.
+  claim @lobby.next_id == old @lobby.next_id + arrivals.size
+
   round = play_round(edit @lobby)
   for game in round.matches { @ledger.note_match(game) }
   for party in round.gave_up { @ledger.note_giving_up(party, @lobby.now) }
-  for party in arrivals {
+  for at, party in arrivals {
+    invariant @lobby.next_id == old @lobby.next_id + at
     invariant is_report_of(round, old @lobby, @lobby) and adds_only_newcomers(old @lobby, @lobby)
 
     _ = @join(party)
@@ -69,6 +73,8 @@ pub type Simulation {
   } else {
     @actual.lobby.policy == Policy()
   }
+  // The two runs have let in as many parties as each other.
+  claim if @untouched is some(run) { run.lobby.next_id == @actual.lobby.next_id }
   // The party that was asked about is said to be waiting just while it is, and any other fate fits.
   claim if @followed is some(followed) { is_true_of(followed, @actual.lobby) }
   // Only the developer changes the settings.
@@ -136,6 +142,8 @@ table replaces(later: Change, earlier: Change) -> Bool {
 
 // Adds a party that the developer has made up, and returns its id.
 pub fn Simulation.send_in(edit self, party: Party) -> Int {
+  claim result == old @actual.lobby.next_id and @actual.lobby.next_id == result + 1
+
   if edit @untouched is some(run) { _ = run.join(party) }
   @actual.join(party)
 }
