@@ -1,3 +1,4 @@
+import ../rules/model { fair_lineups }
 import ../rules/policy { Policy }
 import ../rules/samples { party_of }
 import ../rules/world { Region, day, hour, minute }
@@ -123,4 +124,21 @@ test "everyone who arrives joins the queue, as they came" {
       .sorted_by(party => party.id)
     expect joined.map(party => Party { ..party, id: 0, joined_at: 0 }) == arrivals
   }
+}
+
+// These queues are several times as long as the generated crowds.
+test "no round leaves a fair match unplayed, in the queues that a real audience makes" (seed: u8) {
+  var simulation = Simulation(Audience { seed, with_friends: 50 }), longest = 0
+  for change in [Change.close(:us_east), :merge(:siege, :payload), :merge(:duos, :arena)] {
+    simulation.change(change)
+    for _ in 0..4 {
+      simulation.advance_to(simulation.now() + minute)
+      var lobby = copy simulation.actual.lobby
+      longest = max(longest, lobby.waiting.size)
+      _ = play_round(edit lobby)
+      expect fair_lineups(lobby).is_empty()
+    }
+  }
+
+  expect longest > 24
 }
