@@ -12,6 +12,29 @@ been tried only in Chromium. It needs Node 22.15 or later to build.
     stet prove          # proves the claims
     stet release        # writes the site to site/dist
 
+## Questions for the owner
+
+The brief doesn't settle these. Each says what the page does today. The counts are from the default
+audience's first twelve hours.
+
+1. **Should a run survive a reload?** Nothing is saved, and there's no warning, so a reload loses
+   the settings, the changes and the history. The page could keep them in the browser.
+2. **Should a party be told that it's about to be matched?** It's told what it's short of now. So of
+   the parties that are matched, 85% read something like "Too few are close in skill" five seconds
+   before, and only the paused answer adds "They get a match in 0:05". They could all read "A match
+   is ready".
+3. **Should a merge strand large parties?** Merging Siege into Duos leaves 11% of all players in
+   parties too large for any of their queues, and a remedy that suggests a merge doesn't say whom
+   it hurts. The page could warn of that, or keep the larger mode open for those parties.
+4. **Should a skill limit cover a player's own friends?** It does. No party gave up for that reason
+   under the launch settings, but friends more than 600 apart never get a match under them. The limit
+   could cover only strangers.
+5. **What's a party's "best chance"?** It's the mode and server that get past the most shortages, so
+   "1 of 6 close in skill" in Arena is shown ahead of "3 of 4" in Duos. It could be the one that lacks
+   the fewest players.
+6. **Is "1,500" one skill or two?** "Test party" reads it as two friends, of 1 and 500, although "New
+   simulation" reads "60,000" as one number. It could refuse a comma that has no space after it.
+
 ## Using it
 
 - **Watch.** Each star is a waiting player, with skill across and time waited upward. Skills beyond
@@ -43,8 +66,9 @@ starts:
 
 - Friends who join together are in the match together, on one team.
 - Both teams have exactly the mode's size.
-- Nobody is in two matches, or waiting while they play. Only someone who's waiting can be matched,
-  and nobody comes back once they've left the queue, so nobody is matched again later.
+- Nobody is in two matches, or waiting while they play. A party that joins gets just one place in the
+  queue, only someone who's waiting can be matched, and nobody comes back once they've left the
+  queue, so nobody is matched again later.
 - At the moment it forms, everyone in the match is within each member's skill limit, and the server
   is open and within each member's ping limit. Each limit comes from that member's own wait, and the
   settings in force then.
@@ -58,21 +82,23 @@ These are **proved** too:
 | The matcher proposes only plans that the lobby accepts. Its search always ends, and can't panic unless a time, a count or a sum overflows. | rules/matcher.stet |
 | A match lasts exactly ten minutes, and no change of settings stops or alters it. | rules/lobby.stet |
 | Nobody leaves the queue except for a match or when their patience has run out. Nobody stays past the round in which it does, and each round reports everyone who left. | rules/lobby.stet, matcher.stet |
+| A round reports only matches that have just begun, and puts nobody in two of them. | rules/matcher.stet |
 | A change sets what it names, leaves the other settings alone, and takes nobody out of the queue. Nothing else in a simulation changes the settings. | rules/policy.stet, simulation/simulation.stet |
 | Under one setting a limit only grows, and never passes its cap. | rules/policy.stet |
-| The run that's left alone keeps the launch settings, and the same clock as the real one. | simulation/simulation.stet |
+| The run that's left alone keeps the launch settings and the same clock as the real one, and lets in as many parties. | simulation/simulation.stet |
 | Choosing a party to ask about changes nothing else in the simulation, and that party counts as waiting just while it's in the queue. | simulation/simulation.stet |
 
 The proofs stop at the simulation, so none covers the page's controls, its clock or what it draws.
-They take the team sizes and the launch settings as given. And they'd all hold of a matcher that
-never found a match.
+They take the team sizes and the launch settings as given, and each party that arrives as new people.
+And they'd all hold of a matcher that never found a match, or took an hour to.
 
 So these are **only tested**. Each is held against a slow, plain answer, on generated queues of up to
 twelve parties. Those have every size of party, mode and region, and friends whose pings and modes
 differ.
 
 - The search finds a match whenever one exists, serves the longest wait first, and chooses the mode
-  and the partners as described below.
+  and the partners as described below. That it leaves no match unplayed is also tried on the longer
+  queues of simulated audiences.
 - It splits the chosen players as evenly as it can, and picks the server with the lowest total ping.
 - The reason for a wait is the right one, and so are its counts, such as "2 of 4".
 - "A match is ready" and "Others get the next match" come true in the real next round. That's also
@@ -84,8 +110,12 @@ differ.
 The totals are tested against a list of what happened to each player. Only chosen examples test the
 simulated audience, that the run that's left alone gets the same people, and all that the page draws.
 
-Two things are **checked at run time**, and would panic: that a party is really waiting when it's
-explained, and that arithmetic doesn't overflow where that isn't proved.
+The matcher's speed is tested only against a time limit, on the longest queue of each mode. The slowest
+case known is 100,000 players a day, all with friends and all in Siege, under the loosest limits.
+Skipping an hour of that takes about eight seconds in Chromium, and Pause can take two to answer.
+
+Some things are **checked at run time**, and would panic: that a party is really waiting when it's
+explained, and the indexes, ranges and sums that aren't proved. `stet review --guards` lists them.
 
 ## What I decided where the brief is silent
 
@@ -106,7 +136,9 @@ explained, and that arithmetic doesn't overflow where that isn't proved.
   queue counts as one, if that's quicker than giving the mode its own.
 - The clock is the studio's, in US East. The game launches at 18:00, and the page opens at 23:00.
 - "Gave up" is out of the players whose wait has ended. The wait, the ping and the skill spread, which
-  is a match's best player less its worst, are averaged over those who were matched.
+  is a match's best player less its worst, are averaged over those who were matched. "The past hour" is
+  this minute and the 59 before it.
+- Escape closes the answer, unless a table's popup is open or the focus is in a text field or a list.
 
 ## The code
 
