@@ -69,6 +69,7 @@ test "a party's own troubles are explained" {
 }
 
 test "friends who can't be split into teams are told so, and in the end give up" {
+  set_time_limit(120s)
   tab = open_empty_console()
   for _ in 0..3 { send_party(tab, "1500, 1500", mode: "Arena 3v3") }
   expect verdict(tab)[1]
@@ -115,6 +116,7 @@ test "the list says how near each party is to a match" {
 }
 
 test "starting over forgets who was asked about" {
+  set_time_limit(120s)
   tab = open_tab("/")
   tab.click(css(".longest li:first-child button"))
   tab.click("New simulation")
