@@ -22,6 +22,31 @@ test "a party can't be sent until its skills and its ping make sense" {
   expect tab.has_text(css(".verdict"), "The nearest open server is Australia, at 40 ms.")
 }
 
+test "a skill with a thousands comma is refused, and the hint says how to write it" {
+  tab = open_empty_console()
+  tab.click("Test party")
+  for skills in ["1,500", "1,500, 1,620", "1500 2,100"] {
+    tab.type("Skills", skills)
+    expect tab.is_disabled("Join the queue")
+    expect tab.texts(css("small.danger")) == ["Write 1500, not 1,500."]
+  }
+
+  tab.type("Skills", "1,5000")
+  expect tab.texts(css("small.danger")) == ["A number from 0 to 3000 for each member, up to five."]
+}
+
+test "any other comma stands between two friends" {
+  tab = open_empty_console()
+  for (typed, shown) in [
+    ("1500,1620", "1500, 1620"), ("900,950", "900, 950"), ("1, 500", "1, 500"),
+  ] {
+    send_party(tab, typed)
+    expect tab.texts(css(".facts dd"))[1] == shown
+  }
+
+  expect tab.texts(css(".figures .value"))[0] == "6"
+}
+
 test "a new simulation that's half filled in or canceled changes nothing" {
   tab = open_empty_console()
   send_party(tab, "1500")
