@@ -32,8 +32,6 @@ audience's first twelve hours.
 5. **What's a party's "best chance"?** It's the mode and server that get past the most shortages, so
    "1 of 6 close in skill" in Arena is shown ahead of "3 of 4" in Duos. It could be the one that lacks
    the fewest players.
-6. **Is "1,500" one skill or two?** "Test party" reads it as two friends, of 1 and 500, although "New
-   simulation" reads "60,000" as one number. It could refuse a comma that has no space after it.
 
 ## Using it
 
@@ -138,6 +136,9 @@ explained, and the indexes, ranges and sums that aren't proved. `stet review --g
 - "Gave up" is out of the players whose wait has ended. The wait, the ping and the skill spread, which
   is a match's best player less its worst, are averaged over those who were matched. "The past hour" is
   this minute and the 59 before it.
+- A test party's skills are separated by commas or spaces. They're refused wherever a number of one
+  digit is followed directly by a comma and a number of three digits, and the hint then reads "Write
+  1500, not 1,500." So "1500,1620", "900,950" and "1, 500" are each two friends.
 - Escape closes the answer, unless a table's popup is open or the focus is in a text field or a list.
 
 ## The code

@@ -7,10 +7,28 @@ pub type LocalPing = Int where 1 <= it <= 500, "Give a number from 1 to 500."
 
 // Reads one skill for each member, as in "1500, 1620".
 pub fn parse_skills(text: Str) -> List<Skill>? {
+  if has_thousands_comma(text) { return none }
   var skills = List<Skill>()
   spaced = text.replace(",", " ")
   for word in spaced.words() { skills.push(try Skill.of(try word.to_int())) }
   if 1 <= skills.size <= largest_team { skills } else { none }
+}
+
+const digits = ascii_set("0123456789")
+
+// Whether a comma has one digit before it and three after. "1,500" could be one skill or two.
+pub fn has_thousands_comma(text: Str) -> Bool {
+  var digits_before = 0
+  for at, byte in text.bytes {
+    if byte == ',' and digits_before == 1 {
+      digits_after = text.bytes.skip(at + 1, digits) - (at + 1)
+      if digits_after == 3 { return true }
+    }
+
+    digits_before = if digits.has(byte) { digits_before + 1 } else { 0 }
+  }
+
+  false
 }
 
 pub fn build(skills: [Skill], home: Region, modes: [Mode], local_ping: LocalPing) -> Party {
@@ -22,3 +40,5 @@ pub fn build(skills: [Skill], home: Region, modes: [Mode], local_ping: LocalPing
 
 expect parse_skills(" 1500,1620  0, 3000,") == [1500, 1620, 0, 3000]
 expect ["", " , ", "3001", "-1", "15x", "1 2 3 4 5 6"].all(text => parse_skills(text) is none)
+expect ["1,000", "0,050", "+1,500", "1,2,300", "900,1,500,", "1,500;"].all(has_thousands_comma)
+expect not ["1,50", "1,1500", "11,500", "1 ,500", "1,,500", ",500", "1,"].any(has_thousands_comma)

@@ -4,7 +4,7 @@ import widgets/dialog
 import ../rules/world { Mode, Region }
 import ../session
 import ../simulation/audience { Audience, DailyPlayers, Percent, Seed }
-import ../simulation/test_party { LocalPing, parse_skills }
+import ../simulation/test_party { LocalPing, has_thousands_comma, parse_skills }
 import ../words
 
 pub view AudienceForm(on.close) {
@@ -72,6 +72,11 @@ pub view PartyForm(on.close) {
   var local_ping: LocalPing? = 25
 
   live parsed_skills = parse_skills(@skills)
+  live skills_hint = if has_thousands_comma(@skills) {
+    "Write 1500, not 1,500."
+  } else {
+    "A number from 0 to 3000 for each member, up to five."
+  }
 
   fn send() {
     party = test_party.build(@parsed_skills else return, @home, [@mode], @local_ping else return)
@@ -83,11 +88,7 @@ pub view PartyForm(on.close) {
     <form on.submit={send()}>
       <h2>"A test party"</h2>
       <p class="muted">"They join the queue now, and will wait for five minutes."</p>
-      <Field
-        label="Skills"
-        hint="A number from 0 to 3000 for each member, up to five."
-        is_wrong={@parsed_skills is none}
-      >
+      <Field label="Skills" hint={@skills_hint} is_wrong={@parsed_skills is none}>
         <input value={edit @skills}/>
       </Field>
       <label>
