@@ -3,6 +3,7 @@ import ./rules/diagnosis { Survey }
 import ./rules/forecast { outlook }
 import ./rules/lobby { Lobby }
 import ./rules/matcher { play_round }
+import ./rules/party { Skill }
 import ./rules/samples { Sketch, lobby_of, matchable_by_brute_force, party_of, sketched_lobby }
 import ./simulation/audience { Audience, least_patience, most_patience }
 import ./simulation/simulation { Simulation }
@@ -116,4 +117,21 @@ test "each shortage is worded with its own count" {
     "The parties don't add up",
     "8 players suit each other, but can't make two teams of 3 without splitting up friends.",
   ]
+}
+
+// The first player asked for both modes. Two more wait for Duos, and these wait for Arena.
+fn told_with_two_modes(arena_skills: [Skill]) -> Text {
+  for_duos = List.filled(2, party_of([1500]))
+  for_arena = arena_skills.map(skill => party_of([skill], modes: [:arena]))
+  lobby = lobby_of([party_of([1500], modes: [:duos, :arena])] + for_duos + for_arena)
+  summary(Survey(lobby).diagnose(lobby.waiting[1]))
+}
+
+test "the best chance is in the mode that lacks the fewest players" {
+  expect told_with_two_modes([2500, 2500, 2500, 2500, 2500]) == "Too few want Duos: 3 of 4"
+}
+
+test "of two modes that lack as many, the best chance is the one that gets past more shortages" {
+  expect told_with_two_modes([1500, 1500, 1500, 1500, 2500])
+    == "Too few are close in skill: 5 of 6 for Arena"
 }
