@@ -69,9 +69,36 @@ pub fn Survey.diagnose(self, party: Party) -> Diagnosis {
   if not own.reaches(nearest) { return :too_far(nearest) }
   if not own.fits(own.skills) { return :friends_apart }
 
-  servers = open.filter(server => own.reaches(server)).sorted_by(server => party.worst_ping(server))
+  servers =
+    Region.all.filter(server => own.reaches(server)).sorted_by(server => party.worst_ping(server))
+  :short(best_prospect(own, others, modes, servers))
+}
+
+fn best_prospect(own: Ticket, others: [Ticket], modes: [Mode], servers: [Region]) -> Prospect {
+  proved require every mode: Mode { modes.has(mode) == own.wants(mode) }
+  proved require every server: Region { servers.has(server) == own.reaches(server) }
+  claim own.wants(result.mode) and own.reaches(result.server)
+  claim result == prospect(own, others, result.mode, result.server)
+
+  // No mode that they can play, on any server that they can reach, lacks fewer players.
+  claim every mode in modes {
+    every server in servers {
+      2 * result.mode.team_size - result.in_range
+        <= 2 * mode.team_size - prospect(own, others, mode, server).in_range
+    }
+  }
+
   prospects = modes.flat_map(mode => servers.map(server => prospect(own, others, mode, server)))
-  :short(prospects.min_by(remoteness) else panic("they have a mode and a server"))
+  prove every mode in modes {
+    every server in servers { prospects.has(prospect(own, others, mode, server)) }
+  }
+
+  best = prospects.min_by(remoteness) else panic("they have a mode and a server")
+  prove every other in prospects {
+    best.needed() - best.in_range <= other.needed() - other.in_range
+  }
+
+  best
 }
 
 // The best prospect gets past the most shortages, and then lacks the fewest players.
@@ -81,6 +108,8 @@ fn remoteness(prospect: Prospect) -> (Int, Int, Int) {
 }
 
 fn prospect(own: Ticket, others: [Ticket], mode: Mode, server: Region) -> Prospect {
+  claim result.mode == mode and result.server == server
+
   in_queue = others.filter(other => other.wants(mode))
   on_server = in_queue.filter(other => other.reaches(server))
   in_range = largest_group(own, on_server)

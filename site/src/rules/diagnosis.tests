@@ -41,10 +41,16 @@ test "players who each suit the party, but not one another, don't count together
   expect diagnosis is :short(best) and best.companions == [3, 4]
 }
 
-test "the prospect that's shown is the one that got furthest" {
+test "the prospect that's shown is the one that lacks the fewest players" {
   others = List.filled(5, party_of([100], modes: [:arena]))
   diagnosis = first_of([party_of([1500], modes: [:duos, :arena]), party_of([1500, 1500])] + others)
-  expect diagnosis is :short(best) and best.mode == :arena and best.shortage() == :of_skill
+  expect diagnosis is :short(best) and best.mode == :duos and best.shortage() == :of_players
+}
+
+test "a prospect with enough players, whose parties don't add up, comes before one that lacks any" {
+  pairs = List.filled(2, party_of([1500, 1500], modes: [:arena]))
+  diagnosis = first_of([party_of([1500, 1500], modes: [:duos, :arena]), party_of([1500])] + pairs)
+  expect diagnosis is :short(best) and best.mode == :arena and best.shortage() == :of_small_parties
 }
 
 test "of two servers that are as good as each other, the nearer one is shown" {
@@ -93,11 +99,15 @@ fn expect_the_best_prospect(best: Prospect, party: Party, lobby: Lobby) {
   expect Set.of(group.map(other => other.id)).size == group.size
   expect model.players(group).size == best.in_range
 
-  // No other mode and server gets further, or as far with fewer players missing.
+  // No other mode and server lacks fewer players. Of those that lack as many, none gets further, or
+  // as far with more players close in skill, or then on the server.
+  lacking = max(0, needed - shown[2])
   for mode in Mode.all.filter(mode => can_play(party, mode, lobby)) {
     for server in Region.all.filter(server => can_reach(party, server, lobby)) {
       other = counted_by_hand(party, mode, server, lobby)
       seats = 2 * mode.team_size
+      expect max(0, seats - other[2]) >= lacking
+      if seats - other[2] > lacking { continue }
       expect (other.count(count => count >= seats), other[2] - seats, other[1] - seats)
         <= (passed, shown[2] - needed, shown[1] - needed)
     }
