@@ -29,9 +29,6 @@ audience's first twelve hours.
 4. **Should a skill limit cover a player's own friends?** It does. No party gave up for that reason
    under the launch settings, but friends more than 600 apart never get a match under them. The limit
    could cover only strangers.
-5. **What's a party's "best chance"?** It's the mode and server that get past the most shortages, so
-   "1 of 6 close in skill" in Arena is shown ahead of "3 of 4" in Duos. It could be the one that lacks
-   the fewest players.
 
 ## Using it
 
@@ -81,6 +78,7 @@ These are **proved** too:
 | A match lasts exactly ten minutes, and no change of settings stops or alters it. | rules/lobby.stet |
 | Nobody leaves the queue except for a match or when their patience has run out. Nobody stays past the round in which it does, and each round reports everyone who left. | rules/lobby.stet, matcher.stet |
 | A round reports only matches that have just begun, and puts nobody in two of them. | rules/matcher.stet |
+| A party's best chance is in a mode that it can play, on a server that it can reach, and no other such pair lacks fewer players by the "…close in skill" count. That the count is right, and how ties are broken, are only tested. | rules/diagnosis.stet |
 | A change sets what it names, leaves the other settings alone, and takes nobody out of the queue. Nothing else in a simulation changes the settings. | rules/policy.stet, simulation/simulation.stet |
 | Under one setting a limit only grows, and never passes its cap. | rules/policy.stet |
 | The run that's left alone keeps the launch settings and the same clock as the real one, and lets in as many parties. | simulation/simulation.stet |
@@ -130,6 +128,11 @@ explained, and the indexes, ranges and sums that aren't proved. `stet review --g
 - The matcher runs every five seconds. For each party it tries the largest mode first. On the nearest
   server that has a match for them, it takes the partners who are closest in skill. They then play
   on whichever server they can all reach with the lowest total ping.
+- A party's "best chance" is the mode, and the server in reach, that lack the fewest players by the
+  "…close in skill" count. So one that has enough players, whose parties don't add up, comes first.
+  A tie goes to the one that gets past the most shortages. After that it goes by the players to spare,
+  close in skill and then on the server, and last to the smaller mode and the nearer server. The
+  headline, the explanation, the three counts, the lists and the bright stars all describe that chance.
 - Of the merges that would help a party, only the quickest is offered. Moving a merged mode to another
   queue counts as one, if that's quicker than giving the mode its own.
 - The clock is the studio's, in US East. The game launches at 18:00, and the page opens at 23:00.

@@ -101,10 +101,10 @@ fn best_prospect(own: Ticket, others: [Ticket], modes: [Mode], servers: [Region]
   best
 }
 
-// The best prospect gets past the most shortages, and then lacks the fewest players.
+// The best prospect lacks the fewest players, and then gets past the most shortages.
 fn remoteness(prospect: Prospect) -> (Int, Int, Int) {
   needed = prospect.needed()
-  (-Int(prospect.shortage()), needed - prospect.in_range, needed - prospect.on_server)
+  (needed - prospect.in_range, -Int(prospect.shortage()), needed - prospect.on_server)
 }
 
 fn prospect(own: Ticket, others: [Ticket], mode: Mode, server: Region) -> Prospect {
