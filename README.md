@@ -12,24 +12,6 @@ been tried only in Chromium. It needs Node 22.15 or later to build.
     stet prove          # proves the claims
     stet release        # writes the site to site/dist
 
-## Questions for the owner
-
-The brief doesn't settle these. Each says what the page does today. The counts are from the default
-audience's first twelve hours.
-
-1. **Should a run survive a reload?** Nothing is saved, and there's no warning, so a reload loses
-   the settings, the changes and the history. The page could keep them in the browser.
-2. **Should a party be told that it's about to be matched?** It's told what it's short of now. So of
-   the parties that are matched, 85% read something like "Too few are close in skill" five seconds
-   before, and only the paused answer adds "They get a match in 0:05". They could all read "A match
-   is ready".
-3. **Should a merge strand large parties?** Merging Siege into Duos leaves 11% of all players in
-   parties too large for any of their queues, and a remedy that suggests a merge doesn't say whom
-   it hurts. The page could warn of that, or keep the larger mode open for those parties.
-4. **Should a skill limit cover a player's own friends?** It does. No party gave up for that reason
-   under the launch settings, but friends more than 600 apart never get a match under them. The limit
-   could cover only strangers.
-
 ## Using it
 
 - **Watch.** Each star is a waiting player, with skill across and time waited upward. Skills beyond
@@ -49,10 +31,9 @@ A party that could be in a fair match at this moment gets one of two answers:
 - **"Others get the next match"** means that it doesn't. Enough players suit them, but the longest
   wait is served first, and some of those players go to a match without them.
 
-Any other party is told what it's short of now, even if the limits will have widened enough by the
-next round. Asking never changes what happens to anyone.
+Asking never changes what happens to anyone.
 
-Nothing is saved, so a reload starts over. The audience is invented, and isn't data from a real game.
+The audience is invented, and isn't data from a real game.
 
 ## The rules
 
@@ -113,12 +94,22 @@ Skipping an hour of that takes about eight seconds in Chromium, and Pause can ta
 Some things are **checked at run time**, and would panic: that a party is really waiting when it's
 explained, and the indexes, ranges and sums that aren't proved. `stet review --guards` lists them.
 
-## What I decided where the brief is silent
+## The rules where the brief is silent
 
+- Nothing is saved, so a reload starts over.
 - A skill limit covers everyone in the match, including a player's own friends. So friends who are
   far apart wait until their limit covers the gap, and may never be matched.
 - A party queues for the modes that all its members asked for. A merged mode is played at its host's
-  team size, so a merge can strand a large party. The page says so when asked.
+  team size, so a merge can strand a large party.
+- The page warns of that. Each warning is read out with its control by a screen reader. None blocks
+  anything, or alters which changes are suggested or their order.
+  - Settings says "Parties of 3 or more won't fit." under each mode that's merged into a queue with
+    smaller teams than its own, for as long as it is. The number is the host's team size plus one.
+  - A suggested merge says the same if any mode that it moves has larger teams than the new host's.
+    That includes modes that move along with the one that's named.
+  - Any suggested change says "Strands 4 waiting players." if that many fit one of their queues now,
+    and would fit none afterwards. Giving a mode its own queue back can do that too. The sentence is
+    left out if there are none.
 - A change applies at once to those who are waiting. Matches that have begun go on, even on a server
   that's been closed.
 - Each arrival is a new person, who plays one match of ten minutes, or gives up after 2½ to 5
@@ -128,6 +119,8 @@ explained, and the indexes, ranges and sums that aren't proved. `stet review --g
 - The matcher runs every five seconds. For each party it tries the largest mode first. On the nearest
   server that has a match for them, it takes the partners who are closest in skill. They then play
   on whichever server they can all reach with the lowest total ping.
+- A party that has no fair match at this moment is told what it's short of now, even if the next round
+  will match it.
 - A party's "best chance" is the mode, and the server in reach, that lack the fewest players by the
   "…close in skill" count. So one that has enough players, whose parties don't add up, comes first.
   A tie goes to the one that gets past the most shortages. After that it goes by the players to spare,
