@@ -4,7 +4,7 @@ import ./rules/forecast { Outlook }
 import ./rules/matcher { wait_at_last_round }
 import ./rules/party { Party }
 import ./rules/policy { Change, Policy, Widening }
-import ./rules/world { Seconds }
+import ./rules/world { Mode, Seconds }
 import ./words
 
 pub fn headline(diagnosis: Diagnosis) -> Text {
@@ -97,6 +97,8 @@ pub fn change_title(change: Change) -> Text {
     :restore => "Go back to the launch settings"
   }
 }
+
+pub fn size_warning(host: Mode) -> Text { "Parties of {host.team_size + 1} or more won't fit." }
 
 fn widening_summary(widening: Widening) -> Text {
   "{widening.start}, +{widening.per_minute} a minute, up to {widening.most}"

@@ -83,6 +83,9 @@ pub fn Policy.queue_for(self, mode: Mode) -> Mode { @queues[Int(mode)] }
 
 pub fn Policy.has_queue(self, mode: Mode) -> Bool { @queue_for(mode) == mode }
 
+// Whether the mode is played in smaller teams than its own, so that its largest parties won't fit.
+pub fn Policy.shrinks(self, mode: Mode) -> Bool { @queue_for(mode).team_size < mode.team_size }
+
 pub fn Policy.sends(self, player: Player, queue: Mode) -> Bool {
   player.modes.any(mode => @queue_for(mode) == queue)
 }

@@ -1,8 +1,10 @@
 // The developer's controls: the widening, the modes and the servers.
+import ../explanations
 import ../rules/policy { Amount, Policy, Widening, loosest_ping, loosest_skill }
 import ../rules/world { Mode, Region }
 import ../session
 import ../words
+import ./caution { Caution }
 
 live in_force: Policy = session.lobby.policy
 
@@ -96,6 +98,8 @@ view Slider(group: Str, label: Str, amount: Amount, most: Amount, on.slide: Amou
 }
 
 view ModeRow(mode: Mode) {
+  live warning_id: HtmlName? = if @in_force.shrinks(mode) { "warning-{mode.name}" } else { none }
+
   fn send_to(queue: Mode) {
     session.change(if queue == mode { :split(mode) } else { :merge(mode, queue) })
   }
@@ -104,6 +108,7 @@ view ModeRow(mode: Mode) {
     <span>{words.mode_title(mode)}</span>
     <select
       aria-label="{mode.label} queue"
+      aria-describedby={@warning_id}
       value={@in_force.queue_for(mode)}
       on.change={send_to(value)}
     >
@@ -113,6 +118,9 @@ view ModeRow(mode: Mode) {
       }
     </select>
   </label>
+  if @warning_id is some(id) {
+    <Caution id={id} text={explanations.size_warning(@in_force.queue_for(mode))}/>
+  }
 }
 
 view ServerRow(server: Region) {

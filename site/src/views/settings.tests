@@ -1,6 +1,6 @@
 import test_tabs { css }
 
-import ./steps { open_empty_console, send_party, step }
+import ./steps { mode_warnings, open_empty_console, send_party, step }
 
 with test_tabs
 
@@ -45,6 +45,28 @@ test "a mode follows its host into a merge, and can be given its own queue again
   expect tab.value("Siege queue") == "arena"
   tab.type("Siege queue", "Its own queue")
   expect tab.value("Siege queue") == "siege" and tab.value("Payload queue") == "arena"
+}
+
+test "a mode that's merged into smaller teams says who won't fit, for as long as it is" {
+  set_time_limit(120s)
+  tab = open_empty_console()
+  expect mode_warnings(tab).is_empty()
+  tab.type("Siege queue", "Merged into Payload")
+  expect mode_warnings(tab) == ["Siege: Parties of 5 or more won't fit."]
+  tab.type("Payload queue", "Merged into Duos")
+  step(tab, 10)
+  expect mode_warnings(tab)
+    == ["Payload: Parties of 3 or more won't fit.", "Siege: Parties of 3 or more won't fit."]
+  tab.type("Siege queue", "Its own queue")
+  expect mode_warnings(tab) == ["Payload: Parties of 3 or more won't fit."]
+  tab.click("Back to launch settings")
+  expect mode_warnings(tab).is_empty()
+}
+
+test "of two modes that share a host, only the one with larger teams than the host's has a warning" {
+  tab = open_empty_console()
+  for mode in ["Duos", "Siege"] { tab.type("{mode} queue", "Merged into Arena") }
+  expect mode_warnings(tab) == ["Siege: Parties of 4 or more won't fit."]
 }
 
 test "closing a server sends its players further away, and makes them wait for that" {

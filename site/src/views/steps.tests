@@ -35,3 +35,16 @@ pub fn skip(tab: BrowserTab, button: Str) {
   tab.click(button)
   wait(3s)
 }
+
+// What Settings warns of under each mode, found as a screen reader finds it.
+pub fn mode_warnings(tab: BrowserTab) -> List<Text> {
+  var warnings = List<Text>()
+  for mode in ["Duos", "Arena", "Payload", "Siege"] {
+    id = tab.attribute("{mode} queue", "aria-describedby") else continue
+    under_it = css(".mode:has([aria-label='{mode} queue']) + #{id}")
+    warnings.push("{mode}: {tab.texts(under_it).join("")}")
+  }
+
+  expect tab.count(css(".settings .caution")) == warnings.size
+  warnings
+}
