@@ -1,6 +1,7 @@
 // The console's answers, in sentences.
 import ./rules/diagnosis { Diagnosis, Prospect }
-import ./rules/forecast { Outlook }
+import ./rules/forecast { Outlook, cramped_host, players_stranded }
+import ./rules/lobby { Lobby }
 import ./rules/matcher { wait_at_last_round }
 import ./rules/party { Party }
 import ./rules/policy { Change, Policy, Widening }
@@ -99,6 +100,18 @@ pub fn change_title(change: Change) -> Text {
 }
 
 pub fn size_warning(host: Mode) -> Text { "Parties of {host.team_size + 1} or more won't fit." }
+
+// Whom a suggested change would hurt.
+pub fn warnings(change: Change, lobby: Lobby) -> List<Text> {
+  var sentences = List<Text>()
+  if cramped_host(lobby.policy, change) is some(host) { sentences.push(size_warning(host)) }
+  stranded = players_stranded(lobby, change)
+  if stranded > 0 {
+    sentences.push("Strands {stranded.with_noun("waiting player")}.")
+  }
+
+  sentences
+}
 
 fn widening_summary(widening: Widening) -> Text {
   "{widening.start}, +{widening.per_minute} a minute, up to {widening.most}"

@@ -1,4 +1,5 @@
 // These hold what the console says against what then happens.
+import ./rules/crowds { crowd }
 import ./rules/diagnosis { Survey }
 import ./rules/forecast { outlook }
 import ./rules/lobby { Lobby }
@@ -134,4 +135,85 @@ test "the best chance is in the mode that lacks the fewest players" {
 test "of two modes that lack as many, the best chance is the one that gets past more shortages" {
   expect told_with_two_modes([1500, 1500, 1500, 1500, 2500])
     == "Too few are close in skill: 5 of 6 for Arena"
+}
+
+// The sentence about size, worked out from the merge as it's named and not from the settings after
+// it.
+fn size_warning_by_hand(change: Change, policy: Policy) -> List<Text> {
+  :merge(named, host) = change else return []
+  moved = Mode.all.filter(mode => mode == named or policy.queue_for(mode) == named)
+  if moved.all(mode => mode.team_size <= host.team_size) { return [] }
+  ["Parties of {host.team_size + 1} or more won't fit."]
+}
+
+const too_large = "Too many friends for a team"
+
+// Makes the change, and returns how many players read that they're too many who didn't before.
+fn newly_too_large(take lobby: Lobby, change: Change) -> Int {
+  before = headlines(lobby)
+  lobby.change(change)
+  after = headlines(lobby)
+  lobby.waiting.values()
+    .filter(party => before[party.id] != too_large and after[party.id] == too_large)
+    .sum(party => party.members.size)
+}
+
+// Tries every merge and split that could be suggested, and a change of each other kind. Returns
+// those that strand someone.
+fn warnings_checked_by_trying(seed: Int) -> List<Change> {
+  var lobby = crowd(seed, parties: 8)
+  lobby.change(:merge(Mode.all[seed % 4], Mode.all[seed / 4 % 4]))
+  var changes: List<Change> = [
+    :reopen(:us_east),
+    :widen_skill(policy.loosest_skill),
+    :widen_ping(policy.loosest_ping),
+  ]
+  for mode in Mode.all {
+    changes.push(:split(mode))
+    for host in Mode.all {
+      if lobby.policy.has_queue(host) and host != lobby.policy.queue_for(mode) {
+        changes.push(:merge(mode, host))
+      }
+    }
+  }
+
+  var stranding = List<Change>()
+  for change in changes {
+    var expected = size_warning_by_hand(change, lobby.policy)
+    stranded = newly_too_large(lobby, change)
+    if stranded > 0 {
+      expected.push("Strands {stranded} waiting players.")
+      stranding.push(change)
+    }
+
+    expect warnings(change, lobby) == expected
+  }
+
+  stranding
+}
+
+test "in any crowd, a change warns of the sizes that won't fit, and of just those whom it strands" (
+  seed: u32,
+) {
+  _ = warnings_checked_by_trying(seed)
+}
+
+test "that holds of both merges and splits that strand players" {
+  set_time_limit(120s)
+  stranding = List.filled_by(100, seed => seed).flat_map(warnings_checked_by_trying)
+  expect stranding.count(change => change is :merge(_, _)) >= 10
+  expect stranding.count(change => change is :split(_)) >= 10
+}
+
+test "friends who still fit another of their queues aren't stranded" {
+  lobby = lobby_of([party_of([1500, 1500, 1500], modes: [:arena, :siege])])
+  expect warnings(:merge(:arena, :duos), lobby) == ["Parties of 3 or more won't fit."]
+}
+
+test "a merge warns of a larger mode that moves along, but not of one that's there already" {
+  var lobby = lobby_of([])
+  lobby.change(:merge(:siege, :duos))
+  expect warnings(:merge(:duos, :arena), lobby) == ["Parties of 4 or more won't fit."]
+  lobby.change(:merge(:siege, :arena))
+  expect warnings(:merge(:duos, :arena), lobby).is_empty()
 }

@@ -41,6 +41,24 @@ pub fn remedies(lobby: Lobby, party: Party) -> List<Remedy> {
   offered.sorted_by(remedy => remedy.matched_after)
 }
 
+// How many waiting players fit one of their queues now, and would fit none after the change.
+pub fn players_stranded(lobby: Lobby, change: Change) -> Int {
+  after = lobby.policy.with_change(change)
+  lobby.waiting.values()
+    .sum(party => if lobby.policy.has_room_for(party) and not after.has_room_for(party) {
+      party.size()
+    } else {
+      0
+    })
+}
+
+// The queue that a change moves a mode into, if its teams are smaller than that mode's own.
+pub fn cramped_host(current: Policy, change: Change) -> Mode? {
+  after = current.with_change(change)
+  moved = Mode.all.filter(mode => after.queue_for(mode) != current.queue_for(mode))
+  moved.first_where(mode => after.shrinks(mode)).map(mode => after.queue_for(mode))
+}
+
 fn is_merge(remedy: Remedy) -> Bool { remedy.change is :merge(_, _) }
 
 // There's no need to move a merged mode to another queue if its own would be as quick.

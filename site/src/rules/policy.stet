@@ -103,6 +103,15 @@ pub fn Policy.queues_of(self, party: Party) -> List<Mode> {
   Mode.all.filter(queue => party.members.all(member => @sends(member, queue)))
 }
 
+// Whether the party is small enough for a team in at least one of its queues.
+pub fn Policy.has_room_for(self, party: Party) -> Bool {
+  claim result == any queue: Mode {
+    all_asked_for(party, queue, self) and party.members.size <= queue.team_size
+  }
+
+  @queues_of(party).any(queue => party.size() <= queue.team_size)
+}
+
 // What each setting is after a change. Any that the change doesn't name is as it was.
 pub spec fn is_changed_by(change: Change, before: Policy, after: Policy) -> Bool {
   if change is :restore { return after == Policy() }
