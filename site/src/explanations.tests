@@ -137,8 +137,7 @@ test "of two modes that lack as many, the best chance is the one that gets past 
     == "Too few are close in skill: 5 of 6 for Arena"
 }
 
-// The sentence about size, worked out from the merge as it's named and not from the settings after
-// it.
+// The sentence about size, worked out from the merge's own words, without making it.
 fn size_warning_by_hand(change: Change, policy: Policy) -> List<Text> {
   :merge(named, host) = change else return []
   moved = Mode.all.filter(mode => mode == named or policy.queue_for(mode) == named)

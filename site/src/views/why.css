@@ -43,5 +43,5 @@ h3 { font-size: 0.88rem }
 .pips i { width: 9px; height: 9px; border: 1px solid var(--tone); border-radius: 50% }
 .pips .taken { background: var(--tone) }
 
-.remedy { justify-content: space-between; gap: 0.75rem; height: auto; padding-block: 0.35rem; font-size: inherit; text-align: start; white-space: normal }
-.remedy small { flex: none; color: var(--good) }
+.remedy { display: grid; grid-template-columns: 1fr auto; gap: 0.2rem 0.75rem; height: auto; padding-block: 0.35rem; font-size: inherit; text-align: start; white-space: normal }
+.remedy small { color: var(--good) }

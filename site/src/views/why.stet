@@ -8,6 +8,7 @@ import ../rules/party { Party }
 import ../session
 import ../simulation/simulation { Followed }
 import ../words
+import ./caution { Caution }
 import ./match_card { MatchCard }
 
 const most_listed = 8
@@ -144,6 +145,9 @@ view Forecast(party: Party) {
       <button class="remedy" on.click={if event.click_count <= 1 { session.change(remedy.change) }}>
         <span>{explanations.change_title(remedy.change)}</span>
         <small>"match in {words.duration(remedy.matched_after)}"</small>
+        for warning in explanations.warnings(remedy.change, session.lobby) {
+          <Caution text={warning}/>
+        }
       </button>
     }
   </div>
