@@ -18,7 +18,7 @@ been tried only in Chromium. It needs Node 22.15 or later to build.
   the edges are drawn at the marks "≤500" and "≥2500". Speed the clock up, or skip to the next
   midnight, and the audience thins.
 - **Ask why.** Click a star or a name. The clock stops, and the page says what they're short of, what
-  happens if nobody else joins, and which changes would get them a match sooner.
+  happens if nobody else joins, which changes would get them a match sooner, and whom those would hurt.
 - **Change the settings.** From your first change, the same people also go on queuing under the
   launch settings. The figures, the chart and the Hours, Days and Regions tables show both.
 - **Try a case.** "Test party" sends in players of your own. "New simulation" sets the size of the
@@ -60,6 +60,7 @@ These are **proved** too:
 | Nobody leaves the queue except for a match or when their patience has run out. Nobody stays past the round in which it does, and each round reports everyone who left. | rules/lobby.stet, matcher.stet |
 | A round reports only matches that have just begun, and puts nobody in two of them. | rules/matcher.stet |
 | A party's best chance is in a mode that it can play, on a server that it can reach, and no other such pair lacks fewer players by the "…close in skill" count. That the count is right, and how ties are broken, are only tested. | rules/diagnosis.stet |
+| A party is found too large for a team just when it fits none of its queues. The number that a change is said to strand is exactly the waiting players of whom that's true after it, and not before. | rules/diagnosis.stet, forecast.stet |
 | A change sets what it names, leaves the other settings alone, and takes nobody out of the queue. Nothing else in a simulation changes the settings. | rules/policy.stet, simulation/simulation.stet |
 | Under one setting a limit only grows, and never passes its cap. | rules/policy.stet |
 | The run that's left alone keeps the launch settings and the same clock as the real one, and lets in as many parties. | simulation/simulation.stet |
@@ -83,9 +84,13 @@ differ.
 - The forecast comes true and each remedy keeps its promise, if nobody else joins. When none is
   offered, no merge, split, reopened server or doubled limit would help. These queues have up to
   eight parties, and the real matcher plays them out.
+- A change warns of the right size, and says "Strands" just when players then read "Too many friends
+  for a team" who didn't before. Every merge and split is tried, on queues of up to eight parties.
 
-The totals are tested against a list of what happened to each player. Only chosen examples test the
-simulated audience, that the run that's left alone gets the same people, and all that the page draws.
+The totals are tested against a list of what happened to each player, and the reading of a test
+party's skills against generated ways to type them. Only chosen examples test the simulated audience,
+that the run that's left alone gets the same people, and all that the page draws, including the
+warnings in Settings. No real screen reader has been tried.
 
 The matcher's speed is tested only against a time limit, on the longest queue of each mode. The slowest
 case known is 100,000 players a day, all with friends and all in Siege, under the loosest limits.

@@ -55,6 +55,7 @@ pub fn Survey.new(lobby: Lobby) -> Survey {
 
 pub fn Survey.diagnose(self, party: Party) -> Diagnosis {
   require @lobby.waiting.get(party.id) == party
+  claim (result == :too_large) == not @lobby.policy.has_room_for(party)
 
   own = Ticket(party, @lobby.policy, @lobby.now)
   others = @tickets.filter(other => other.id != party.id)

@@ -2,7 +2,7 @@
 import ./lobby { Lobby }
 import ./matcher { play_round }
 import ./party { Party }
-import ./policy { Change, Policy, Widening, loosest_ping, loosest_skill }
+import ./policy { Change, Policy, Widening, is_changed_by, loosest_ping, loosest_skill }
 import ./world { Mode, Region, Seconds }
 
 pub type Outlook = matched(after: Seconds) | gives_up(after: Seconds)
@@ -43,6 +43,20 @@ pub fn remedies(lobby: Lobby, party: Party) -> List<Remedy> {
 
 // How many waiting players fit one of their queues now, and would fit none after the change.
 pub fn players_stranded(lobby: Lobby, change: Change) -> Int {
+  // It holds of the settings that the lobby really has afterwards, and `has_room_for` is just what
+  // decides whether a party is told that it's too large.
+  claim every real: Policy {
+    if is_changed_by(change, lobby.policy, real) {
+      result
+        == lobby.waiting.values()
+          .sum(party => if lobby.policy.has_room_for(party) and not real.has_room_for(party) {
+            party.members.size
+          } else {
+            0
+          })
+    }
+  }
+
   after = lobby.policy.with_change(change)
   lobby.waiting.values()
     .sum(party => if lobby.policy.has_room_for(party) and not after.has_room_for(party) {

@@ -118,6 +118,8 @@ pub fn plan_for(first: Ticket, others: [Ticket], lobby: Lobby) -> Plan? {
     is_fair_now(plan, lobby) and any pick in plan.picks { pick.id == first.id }
   }
 
+  claim if result is some(plan) { first.wants(plan.mode) }
+
   near = others.filter(other => first.suits(other))
   prove are_distinct(near)
   var servers = Region.all.filter(server => first.reaches(server))
