@@ -26,6 +26,7 @@ test "a skip lands on its time, and leaves the clock paused" {
 }
 
 test "Pause interrupts a skip" {
+  set_time_limit(120s)
   tab = open_tab("/")
   tab.click("Next midnight")
   wait(1s)

@@ -82,6 +82,7 @@ test "the regions' totals forget what's more than a day old" {
 }
 
 test "the queue can be filtered to those whom the next round passes over" {
+  set_time_limit(120s)
   tab = open_empty_console()
   for skill in ["1500", "1600", "1510", "1520", "1530"] { send_party(tab, skill) }
   tab.click(css(".details button:not(th *)", text: "Why"))

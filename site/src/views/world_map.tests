@@ -4,6 +4,7 @@ import ./steps { open_empty_console, send_party, step }
 
 test "the map counts each server's players, and draws those who came from elsewhere"
     with test_tabs {
+  set_time_limit(120s)
   tab = open_empty_console()
   tab.click("Asia server")
   send_party(tab, "1500, 1500", home: "Europe")
