@@ -99,9 +99,37 @@ Skipping an hour of that takes about eight seconds in Chromium, and Pause can ta
 Some things are **checked at run time**, and would panic: that a party is really waiting when it's
 explained, and the indexes, ranges and sums that aren't proved. `stet review --guards` lists them.
 
+## A studio's own game
+
+"New simulation" describes the audience and the game, in whole numbers. It opens with the values that
+the running simulation started from, and "Use the sample game" puts every field back to its default.
+
+| | May be | In the sample game |
+|-|-|-|
+| Modes | One to six, each with a name, a team size from 1 to 6 and a popularity from 1 to 100 | Duos 2v2 at 22, Arena 3v3 at 42, Payload 4v4 at 24 and Siege 5v5 at 12 |
+| Regions | A share from 0 to 100 each, not all 0, and a server that's open or closed at launch | 18, 33, 9, 26, 8 and 6, all open |
+| Patience | The least and the most, from 30 to 600 seconds, which may be equal | 150 to 300 |
+| Launch limits | What the sliders offer, in their steps of 10 | Skill 150, +150, up to 600, and ping 60, +60, up to 200 |
+
+- Names are trimmed, have 1 to 16 characters as a reader counts them, and differ by more than case.
+- Popularities and shares are relative, so 1 and 3 mean a quarter and three quarters.
+- Settings, the forms and the tables list the modes in the order entered.
+- Simulated friends come in twos, threes, fours and fives, as 60 to 24 to 10 to 6. Sizes that are larger
+  than the largest team are left out, and the players a day stay as entered. With only 1v1, everyone
+  comes alone.
+- A test party has up to six members, and the game's most patience. The sky reaches up to that wait.
+- The "launch settings" are this game's limits and servers. They're in force from 18:00, and aren't
+  among "Your changes". A suggested limit doubles each number, to at least the sample game's.
+- The page keeps answering while a game runs up to 23:00.
+- "Start over" puts all of the form's values in the page's address, and "Copy link" copies that.
+  Opening or reloading it starts that simulation afresh, at Day 1, 23:00, without any changes or test
+  parties. The plain address opens the sample game.
+- A link gives exactly the game that was entered, or is refused whole. The page then opens the sample
+  game, and says "That link couldn't be read, so this is the sample game."
+
 ## The rules where the brief is silent
 
-- Nothing is saved, so a reload starts over.
+- Only the address is kept, so a reload starts over.
 - A skill limit covers everyone in the match, including a player's own friends. So friends who are
   far apart wait until their limit covers the gap, and may never be matched.
 - A party queues for the modes that all its members asked for. A merged mode is played at its host's
@@ -117,26 +145,30 @@ explained, and the indexes, ranges and sums that aren't proved. `stet review --g
     left out if there are none.
 - A change applies at once to those who are waiting. Matches that have begun go on, even on a server
   that's been closed.
-- Each arrival is a new person, who plays one match of ten minutes, or gives up after 2½ to 5
-  minutes. Bad nights don't make the audience shrink any faster.
+- Each arrival is a new person, who plays one match of ten minutes, or gives up when their patience
+  runs out. Bad nights don't make the audience shrink any faster.
 - A party gets a last try in the round where its patience runs out. A limit that widens enough by
   that round "gets there", and the page says when one would come too late.
-- The matcher runs every five seconds. For each party it tries the largest mode first. On the nearest
-  server that has a match for them, it takes the partners who are closest in skill. They then play
-  on whichever server they can all reach with the lowest total ping.
+- The matcher runs every five seconds. For each party it tries the largest teams first, and of modes
+  of one size the one listed first. On the nearest server that has a match for them, it takes the
+  partners who are closest in skill. They then play on whichever server they can all reach with the
+  lowest total ping.
 - A party that has no fair match at this moment is told what it's short of now, even if the next round
   will match it.
 - A party's "best chance" is the mode, and the server in reach, that lack the fewest players by the
   "…close in skill" count. So one that has enough players, whose parties don't add up, comes first.
   A tie goes to the one that gets past the most shortages. After that it goes by the players to spare,
-  close in skill and then on the server, and last to the smaller mode and the nearer server. The
-  headline, the explanation, the three counts, the lists and the bright stars all describe that chance.
+  close in skill and then on the server, and last to the smaller mode, the one listed first and the
+  nearer server. The headline, the explanation, the three counts, the lists and the bright stars all
+  describe that chance.
 - Of the merges that would help a party, only the quickest is offered. Moving a merged mode to another
   queue counts as one, if that's quicker than giving the mode its own.
 - The clock is the studio's, in US East. The game launches at 18:00, and the page opens at 23:00.
 - "Gave up" is out of the players whose wait has ended. The wait, the ping and the skill spread, which
   is a match's best player less its worst, are averaged over those who were matched. "The past hour" is
   this minute and the 59 before it.
+- The Modes table covers the same hours as Regions. It counts each player once, under the mode that
+  their party chose first, whatever they played. Days lists today only from 01:00.
 - A test party's skills are separated by commas or spaces. They're refused wherever a number of one
   digit is followed directly by a comma and a number of three digits, and the hint then reads "Write
   1500, not 1,500." So "1500,1620", "900,950" and "1, 500" are each two friends.
