@@ -1,4 +1,5 @@
 // The console's answers, in sentences.
+import ./rules/design { Design }
 import ./rules/diagnosis { Diagnosis, Prospect }
 import ./rules/forecast { Outlook, cramped_host, players_stranded }
 import ./rules/lobby { Lobby }
@@ -8,7 +9,7 @@ import ./rules/policy { Change, Policy, Widening }
 import ./rules/world { Mode, Seconds }
 import ./words
 
-pub fn headline(diagnosis: Diagnosis) -> Text {
+pub fn headline(diagnosis: Diagnosis, design: Design) -> Text {
   match diagnosis {
     :ready => "A match is ready"
     :passed_over => "Others get the next match"
@@ -17,7 +18,7 @@ pub fn headline(diagnosis: Diagnosis) -> Text {
     :too_far(_) => "No server is near enough"
     :friends_apart => "Friends too far apart in skill"
     :short(best) => match best.shortage() {
-      :of_players => "Too few want {best.mode.label}"
+      :of_players => "Too few want {design.name_of(best.mode)}"
       :of_connections => "Too few share a server"
       :of_skill => "Too few are close in skill"
       :of_small_parties => "The parties don't add up"
@@ -26,16 +27,16 @@ pub fn headline(diagnosis: Diagnosis) -> Text {
 }
 
 // The headline, and how many players their best chance has.
-pub fn summary(diagnosis: Diagnosis) -> Text {
-  :short(best) = diagnosis else return headline(diagnosis)
+pub fn summary(diagnosis: Diagnosis, design: Design) -> Text {
+  :short(best) = diagnosis else return headline(diagnosis, design)
   count = match best.shortage() {
-    :of_players => return "{headline(diagnosis)}: {best.in_queue} of {best.needed()}"
+    :of_players => return "{headline(diagnosis, design)}: {best.in_queue} of {best.needed()}"
     :of_connections => best.on_server
     :of_skill => best.in_range
-    :of_small_parties => return headline(diagnosis)
+    :of_small_parties => return headline(diagnosis, design)
   }
 
-  "{headline(diagnosis)}: {count} of {best.needed()} for {best.mode.label}"
+  "{headline(diagnosis, design)}: {count} of {best.needed()} for {design.name_of(best.mode)}"
 }
 
 pub fn detail(diagnosis: Diagnosis, party: Party, policy: Policy, waited: Seconds) -> Text {
@@ -43,7 +44,8 @@ pub fn detail(diagnosis: Diagnosis, party: Party, policy: Policy, waited: Second
     :ready => "There are enough players within everyone's limits. The matcher runs every five seconds, and serves the longest wait first."
     :passed_over => "Enough players suit them, but the longest wait is served first, and some of those players go to a match without them."
     :too_large => {
-      queues = words.either(policy.queues_of(party).map(words.mode_title))
+      queues =
+        words.either(policy.queues_of(party).map(queue => words.mode_title(queue, policy.design)))
       "Friends are never split up, and {party.size()} of them won't fit on a team in {queues}."
     }
     :no_open_server => "Nobody can play until one is reopened."
@@ -55,7 +57,7 @@ pub fn detail(diagnosis: Diagnosis, party: Party, policy: Policy, waited: Second
       gap = party.highest_skill() - party.lowest_skill()
       "They're {gap} points apart, and the limit covers friends too. {when_limit_reaches(policy.skill, gap, party, waited)}"
     }
-    :short(best) => shortage_detail(best)
+    :short(best) => shortage_detail(best, policy.design)
   }
 }
 
@@ -70,13 +72,13 @@ fn when_limit_reaches(widening: Widening, needed: Int, party: Party, waited: Sec
   "{current}, and gets there after a wait of {words.duration(when)}."
 }
 
-fn shortage_detail(best: Prospect) -> Text {
-  (mode, needed) = (best.mode.label, best.needed())
+fn shortage_detail(best: Prospect, design: Design) -> Text {
+  (mode, needed) = (design.name_of(best.mode), best.needed())
   match best.shortage() {
     :of_players => "{mode} needs {needed} players, and its queue can supply only {best.in_queue}."
     :of_connections => "{best.in_queue} could play {mode}, but the {best.server.label} server is within the ping limit of only {best.on_server}. It takes {needed}."
     :of_skill => "{best.on_server} could play {mode} on the {best.server.label} server, but the largest group around them within each other's skill limits is {best.in_range}. It takes {needed}."
-    :of_small_parties => "{best.in_range} players suit each other, but can't make two teams of {best.mode.team_size} without splitting up friends."
+    :of_small_parties => "{best.in_range} players suit each other, but can't make two teams of {best.team_size} without splitting up friends."
   }
 }
 
@@ -87,24 +89,29 @@ pub fn outlook_sentence(outlook: Outlook) -> Text {
   }
 }
 
-pub fn change_title(change: Change) -> Text {
+pub fn change_title(change: Change, design: Design) -> Text {
   match change {
     :widen_skill(widening) => "Set the skill limit to {widening_summary(widening)}"
     :widen_ping(widening) => "Set the ping limit to {widening_summary(widening)} ms"
     :close(server) => "Close {server.label}"
     :reopen(server) => "Reopen {server.label}"
-    :merge(mode, into) => "Merge {mode.label} into {into.label}"
-    :split(mode) => "Give {mode.label} its own queue"
+    :merge(mode, into) => "Merge {design.name_of(mode)} into {design.name_of(into)}"
+    :split(mode) => "Give {design.name_of(mode)} its own queue"
     :restore => "Go back to the launch settings"
   }
 }
 
-pub fn size_warning(host: Mode) -> Text { "Parties of {host.team_size + 1} or more won't fit." }
+pub fn size_warning(host: Mode, design: Design) -> Text {
+  "Parties of {design.team_size(host) + 1} or more won't fit."
+}
 
 // Whom a suggested change would hurt.
 pub fn warnings(change: Change, lobby: Lobby) -> List<Text> {
   var sentences = List<Text>()
-  if cramped_host(lobby.policy, change) is some(host) { sentences.push(size_warning(host)) }
+  if cramped_host(lobby.policy, change) is some(host) {
+    sentences.push(size_warning(host, lobby.policy.design))
+  }
+
   stranded = players_stranded(lobby, change)
   if stranded > 0 {
     sentences.push("Strands {stranded.with_noun("waiting player")}.")

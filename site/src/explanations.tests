@@ -1,11 +1,14 @@
 // These hold what the console says against what then happens.
 import ./rules/crowds { crowd }
+import ./rules/design { sample_game }
 import ./rules/diagnosis { Survey }
 import ./rules/forecast { outlook }
 import ./rules/lobby { Lobby }
 import ./rules/matcher { play_round }
 import ./rules/party { Skill }
-import ./rules/samples { Sketch, lobby_of, matchable_by_brute_force, party_of, sketched_lobby }
+import ./rules/samples {
+  offered, Sketch, arena, duos, lobby_of, matchable_by_brute_force, party_of, siege, sketched_lobby,
+}
 import ./simulation/audience { Audience, least_patience, most_patience }
 import ./simulation/simulation { Simulation }
 
@@ -15,7 +18,10 @@ const passed_over = "Others get the next match"
 // What each waiting party is told, by its id.
 fn headlines(lobby: Lobby) -> Map<Int, Text> {
   survey = Survey(lobby)
-  Map.of(lobby.waiting.values(), party => (party.id, headline(survey.diagnose(party))))
+  Map.of(
+    lobby.waiting.values(),
+    party => (party.id, headline(survey.diagnose(party), lobby.policy.design)),
+  )
 }
 
 fn is_playing(lobby: Lobby, id: Int) -> Bool { lobby.playing.any((_, game) => game.has(id)) }
@@ -52,7 +58,7 @@ test "what's said of the next round comes true, as people join and the settings 
 ) {
   var simulation = Simulation(Audience { seed })
   for (change, sketch) in steps {
-    simulation.change(change)
+    simulation.change(offered(change))
     _ = simulation.send_in(sketch.party())
     for _ in 0..6 { _ = advance_as_promised(edit simulation) }
   }
@@ -99,8 +105,17 @@ test "a limit is said to get there just when it does so in a round that the part
 
 // The counts all differ, so that a sentence with the wrong one reads differently.
 fn arena_wording(in_queue: Int, on_server: Int, in_range: Int) -> List<Text> {
-  best = Prospect { mode: :arena, server: :brazil, in_queue, on_server, in_range, companions: [] }
-  [summary(:short(best)), shortage_detail(best)]
+  best = Prospect {
+    mode: arena,
+    team_size: 3,
+    server: :brazil,
+    in_queue,
+    on_server,
+    in_range,
+    companions: [],
+  }
+
+  [summary(:short(best), sample_game()), shortage_detail(best, sample_game())]
 }
 
 test "each shortage is worded with its own count" {
@@ -123,9 +138,9 @@ test "each shortage is worded with its own count" {
 // The first player asked for both modes. Two more wait for Duos, and these wait for Arena.
 fn told_with_two_modes(arena_skills: [Skill]) -> Text {
   for_duos = List.filled(2, party_of([1500]))
-  for_arena = arena_skills.map(skill => party_of([skill], modes: [:arena]))
-  lobby = lobby_of([party_of([1500], modes: [:duos, :arena])] + for_duos + for_arena)
-  summary(Survey(lobby).diagnose(lobby.waiting[1]))
+  for_arena = arena_skills.map(skill => party_of([skill], modes: [arena]))
+  lobby = lobby_of([party_of([1500], modes: [duos, arena])] + for_duos + for_arena)
+  summary(Survey(lobby).diagnose(lobby.waiting[1]), sample_game())
 }
 
 test "the best chance is in the mode that lacks the fewest players" {
@@ -140,9 +155,10 @@ test "of two modes that lack as many, the best chance is the one that gets past 
 // The sentence about size, worked out from the merge's own words, without making it.
 fn size_warning_by_hand(change: Change, policy: Policy) -> List<Text> {
   :merge(named, host) = change else return []
-  moved = Mode.all.filter(mode => mode == named or policy.queue_for(mode) == named)
-  if moved.all(mode => mode.team_size <= host.team_size) { return [] }
-  ["Parties of {host.team_size + 1} or more won't fit."]
+  design = policy.design
+  moved = design.modes().filter(mode => mode == named or policy.queue_for(mode) == named)
+  if moved.all(mode => design.team_size(mode) <= design.team_size(host)) { return [] }
+  ["Parties of {design.team_size(host) + 1} or more won't fit."]
 }
 
 const too_large = "Too many friends for a team"
@@ -167,9 +183,9 @@ fn warnings_checked_by_trying(seed: Int) -> List<Change> {
     :widen_skill(policy.loosest_skill),
     :widen_ping(policy.loosest_ping),
   ]
-  for mode in Mode.all {
+  for mode in lobby.policy.design.modes() {
     changes.push(:split(mode))
-    for host in Mode.all {
+    for host in lobby.policy.design.modes() {
       if lobby.policy.has_queue(host) and host != lobby.policy.queue_for(mode) {
         changes.push(:merge(mode, host))
       }
@@ -205,14 +221,14 @@ test "that holds of both merges and splits that strand players" {
 }
 
 test "friends who still fit another of their queues aren't stranded" {
-  lobby = lobby_of([party_of([1500, 1500, 1500], modes: [:arena, :siege])])
-  expect warnings(:merge(:arena, :duos), lobby) == ["Parties of 3 or more won't fit."]
+  lobby = lobby_of([party_of([1500, 1500, 1500], modes: [arena, siege])])
+  expect warnings(:merge(arena, duos), lobby) == ["Parties of 3 or more won't fit."]
 }
 
 test "a merge warns of a larger mode that moves along, but not of one that's there already" {
   var lobby = lobby_of([])
-  lobby.change(:merge(:siege, :duos))
-  expect warnings(:merge(:duos, :arena), lobby) == ["Parties of 4 or more won't fit."]
-  lobby.change(:merge(:siege, :arena))
-  expect warnings(:merge(:duos, :arena), lobby).is_empty()
+  lobby.change(:merge(siege, duos))
+  expect warnings(:merge(duos, arena), lobby) == ["Parties of 4 or more won't fit."]
+  lobby.change(:merge(siege, arena))
+  expect warnings(:merge(duos, arena), lobby).is_empty()
 }

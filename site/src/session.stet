@@ -1,4 +1,5 @@
 // The page's state: the simulation, and the clock that drives it.
+import ./rules/design { Design }
 import ./rules/diagnosis { Diagnosis, Survey }
 import ./rules/lobby { Lobby }
 import ./rules/matcher { round_length }
@@ -25,6 +26,7 @@ pub var is_playing = true
 pub var speed = Speed.slow
 
 pub live lobby: Lobby = @current.actual.lobby
+pub live design: Design = @lobby.policy.design
 pub live survey = Survey(@lobby)
 pub live now: Seconds = @current.now()
 pub live is_moving = @is_playing or skip_to.running

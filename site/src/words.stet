@@ -1,4 +1,5 @@
 // How times, names and other values are written on the page.
+import ./rules/design { Design }
 import ./rules/party { Party }
 import ./rules/world { Mode, Seconds, day, hour, minute }
 
@@ -15,7 +16,10 @@ pub fn duration(length: Seconds) -> Text { "{length / minute}:{(length % minute)
 
 pub fn players(count: Int) -> Text { count.with_noun("player", "players") }
 
-pub fn mode_title(mode: Mode) -> Text { "{mode.label} {mode.team_size}v{mode.team_size}" }
+pub fn mode_title(mode: Mode, design: Design) -> Text {
+  size = design.team_size(mode)
+  "{design.name_of(mode)} {size}v{size}"
+}
 
 // Joins words as in "Duos, Arena or Siege".
 pub fn either(choices: [Text]) -> Text {

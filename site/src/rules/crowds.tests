@@ -2,57 +2,67 @@
 // mode, whose members differ in skill, in ping and in the modes that they asked for.
 import random { Rng }
 
+import ./design { Design, sample_game }
 import ./lobby { Lobby }
 import ./party { Party, Player, Skill }
 import ./policy { Amount, Change, Widening }
-import ./world { Mode, Region, largest_team }
+import ./world { Mode, Region }
 
 // What most of one crowd have in common. Without that, ten players would hardly ever go together.
 data Leaning { mode: Mode, home: Region, skill_steps: Int, largest_party: Int, strays: F64 }
 
 // The parties join one after another as the settings change, and no matches are made.
-pub fn crowd(seed: Int, parties: Int = 12) -> Lobby {
-  var rng = random.new(seed), lobby = Lobby(0)
+pub fn crowd(seed: Int, parties: Int = 12, design: Design = sample_game()) -> Lobby {
+  var rng = random.new(seed), lobby = Lobby(0, design)
   leaning = Leaning {
-    mode: any_mode(edit rng),
+    mode: any_mode(design, edit rng),
     home: any_region(edit rng),
     skill_steps: [2, 8, 16, 40][rng.below(4)],
-    largest_party: rng.between(1, largest_team),
+    largest_party: rng.between(
+      1,
+      design.listed.map(mode => mode.team_size).max() else panic("it has a mode"),
+    ),
     strays: [0.05, 0.2, 0.6][rng.below(3)],
   }
 
   for _ in 0..parties {
     lobby.pass_time(5 * rng.below(4))
-    if rng.chance(0.25) { lobby.change(any_change(edit rng)) }
-    _ = lobby.join(any_party(leaning, edit rng))
+    if rng.chance(0.25) { lobby.change(any_change(design, edit rng)) }
+    _ = lobby.join(any_party(design, leaning, edit rng))
   }
 
   _ = lobby.drop_impatient()
   lobby
 }
 
-fn any_mode(edit rng: Rng) -> Mode { Mode.all[rng.below(Mode.all.size)] }
+fn any_mode(design: Design, edit rng: Rng) -> Mode { Mode.all[rng.below(design.listed.size)] }
 
 fn any_region(edit rng: Rng) -> Region { Region.all[rng.below(Region.all.size)] }
 
-fn any_party(leaning: Leaning, edit rng: Rng) -> Party {
-  mode = if rng.chance(leaning.strays) { any_mode(edit rng) } else { leaning.mode }
+fn any_party(design: Design, leaning: Leaning, edit rng: Rng) -> Party {
+  mode = if rng.chance(leaning.strays) { any_mode(design, edit rng) } else { leaning.mode }
   home = if rng.chance(leaning.strays) { any_region(edit rng) } else { leaning.home }
   level = 1000 + 25 * rng.below(leaning.skill_steps)
   size = rng.between(1, leaning.largest_party)
-  members = List.filled_by(size, _ => any_player(mode, home, level, edit rng))
+  members = List.filled_by(size, _ => any_player(design, mode, home, level, edit rng))
   Party { id: 0, home, members, joined_at: 0, patience: rng.between(150, 300) }
 }
 
 // Skills and pings come in steps, so that they often tie, or fall just on a limit.
-fn any_player(shared_mode: Mode, home: Region, level: Int, edit rng: Rng) -> Player {
+fn any_player(
+  design: Design,
+  shared_mode: Mode,
+  home: Region,
+  level: Int,
+  edit rng: Rng,
+) -> Player {
   var pings = [0; 6]
   for server in Region.all {
     pings[Int(server)] = 20 + 5 * rng.below(9) + 20 * (Int(server) - Int(home)).abs()
   }
 
   var modes: List<Mode> = [shared_mode]
-  for _ in 0..rng.below(3) { modes.push(any_mode(edit rng)) }
+  for _ in 0..rng.below(3) { modes.push(any_mode(design, edit rng)) }
   Player {
     skill: Skill(level + 25 * rng.below(if rng.chance(0.1) { 12 } else { 3 })),
     pings,
@@ -60,14 +70,14 @@ fn any_player(shared_mode: Mode, home: Region, level: Int, edit rng: Rng) -> Pla
   }
 }
 
-pub fn any_change(edit rng: Rng) -> Change {
+pub fn any_change(design: Design, edit rng: Rng) -> Change {
   match rng.below(10) {
     0 => :widen_skill(any_widening(50, edit rng))
     1 => :widen_ping(any_widening(20, edit rng))
     2 | 3 => :close(any_region(edit rng))
     4 => :reopen(any_region(edit rng))
-    5..=7 => :merge(any_mode(edit rng), any_mode(edit rng))
-    8 => :split(any_mode(edit rng))
+    5..=7 => :merge(any_mode(design, edit rng), any_mode(design, edit rng))
+    8 => :split(any_mode(design, edit rng))
     else => :restore
   }
 }

@@ -1,4 +1,5 @@
 // Why a party is still waiting. It asks the matcher's own questions, one at a time.
+import ./design { Design }
 import ./lobby { Lobby }
 import ./matcher { plan_for, play_round }
 import ./party { Party }
@@ -9,6 +10,7 @@ import ./world { Mode, Region }
 // and is out of the players in the count before it.
 pub data Prospect {
   mode: Mode,
+  team_size: Int,
   server: Region,
   in_queue: Int,
   on_server: Int,
@@ -17,7 +19,7 @@ pub data Prospect {
   companions: List<Int>,
 }
 
-pub fn Prospect.needed(self) -> Int { 2 * @mode.team_size }
+pub fn Prospect.needed(self) -> Int { 2 * @team_size }
 
 // These are in the order that a prospect has to get past them.
 pub type Shortage = of_players | of_connections | of_skill | of_small_parties
@@ -70,28 +72,39 @@ pub fn Survey.diagnose(self, party: Party) -> Diagnosis {
   if not own.reaches(nearest) { return :too_far(nearest) }
   if not own.fits(own.skills) { return :friends_apart }
 
+  // Of prospects that tie the first is shown, so these are in the order that breaks a tie.
+  design = @lobby.policy.design
+  smallest_first = modes.sorted_by(mode => design.team_size(mode))
   servers =
     Region.all.filter(server => own.reaches(server)).sorted_by(server => party.worst_ping(server))
-  :short(best_prospect(own, others, modes, servers))
+  :short(best_prospect(own, others, smallest_first, servers, design))
 }
 
-fn best_prospect(own: Ticket, others: [Ticket], modes: [Mode], servers: [Region]) -> Prospect {
+fn best_prospect(
+  own: Ticket,
+  others: [Ticket],
+  modes: [Mode],
+  servers: [Region],
+  design: Design,
+) -> Prospect {
+  proved require every mode in modes { design.has(mode) }
   proved require every mode: Mode { modes.has(mode) == own.wants(mode) }
   proved require every server: Region { servers.has(server) == own.reaches(server) }
   claim own.wants(result.mode) and own.reaches(result.server)
-  claim result == prospect(own, others, result.mode, result.server)
+  claim result == prospect(own, others, result.mode, result.server, design)
 
   // No mode that they can play, on any server that they can reach, lacks fewer players.
   claim every mode in modes {
     every server in servers {
-      2 * result.mode.team_size - result.in_range
-        <= 2 * mode.team_size - prospect(own, others, mode, server).in_range
+      2 * design.team_size(result.mode) - result.in_range
+        <= 2 * design.team_size(mode) - prospect(own, others, mode, server, design).in_range
     }
   }
 
-  prospects = modes.flat_map(mode => servers.map(server => prospect(own, others, mode, server)))
+  prospects =
+    modes.flat_map(mode => servers.map(server => prospect(own, others, mode, server, design)))
   prove every mode in modes {
-    every server in servers { prospects.has(prospect(own, others, mode, server)) }
+    every server in servers { prospects.has(prospect(own, others, mode, server, design)) }
   }
 
   best = prospects.min_by(remoteness) else panic("they have a mode and a server")
@@ -108,14 +121,17 @@ fn remoteness(prospect: Prospect) -> (Int, Int, Int) {
   (needed - prospect.in_range, -Int(prospect.shortage()), needed - prospect.on_server)
 }
 
-fn prospect(own: Ticket, others: [Ticket], mode: Mode, server: Region) -> Prospect {
+fn prospect(own: Ticket, others: [Ticket], mode: Mode, server: Region, design: Design) -> Prospect {
+  require design.has(mode)
   claim result.mode == mode and result.server == server
+  claim result.team_size == design.team_size(mode)
 
   in_queue = others.filter(other => other.wants(mode))
   on_server = in_queue.filter(other => other.reaches(server))
   in_range = largest_group(own, on_server)
   Prospect {
     mode,
+    team_size: design.team_size(mode),
     server,
     in_queue: own.size + headcount(in_queue),
     on_server: own.size + headcount(on_server),

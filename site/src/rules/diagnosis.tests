@@ -1,7 +1,9 @@
 import ./crowds { crowd }
 import ./model { can_play, can_reach, fair_lineups, groups_close_in_skill, slowest_ping }
 import ./policy { Change }
-import ./samples { Sketch, lobby_of, matchable_by_brute_force, party_of, sketched_lobby }
+import ./samples {
+  Sketch, arena, duos, lobby_of, matchable_by_brute_force, party_of, sketched_lobby,
+}
 
 fn first_of(parties: [Party], changes: [Change] = []) -> Diagnosis {
   var lobby = lobby_of(parties)
@@ -15,8 +17,8 @@ fn counts(diagnosis: Diagnosis) -> (Shortage, Int, Int, Int) {
 }
 
 test "a party can be held up by nobody but itself" {
-  trio = party_of([1500, 1500, 1500], modes: [:arena], away: 61)
-  expect first_of([trio], changes: [:merge(:arena, :duos)]) == :too_large
+  trio = party_of([1500, 1500, 1500], modes: [arena], away: 61)
+  expect first_of([trio], changes: [:merge(arena, duos)]) == :too_large
   expect first_of([trio], changes: Region.all.map(server => Change.close(server)))
     == :no_open_server
   expect first_of([trio], changes: [:close(:us_east)]) == :too_far(:us_west)
@@ -27,11 +29,11 @@ test "a party can be held up by nobody but itself" {
 test "each shortage is named, with the counts that show it" {
   pair = party_of([1500, 1500])
   expect first_of([pair, pair]) == :ready
-  expect counts(first_of([pair, party_of([1500]), party_of([1500], modes: [:arena])]))
+  expect counts(first_of([pair, party_of([1500]), party_of([1500], modes: [arena])]))
     == (:of_players, 3, 3, 3)
   expect counts(first_of([pair, party_of([1500, 1500], home: :asia)])) == (:of_connections, 4, 2, 2)
   expect counts(first_of([pair, party_of([1500]), party_of([1700])])) == (:of_skill, 4, 4, 3)
-  expect counts(first_of(List.filled(3, party_of([1500, 1500], modes: [:arena]))))
+  expect counts(first_of(List.filled(3, party_of([1500, 1500], modes: [arena]))))
     == (:of_small_parties, 6, 6, 6)
 }
 
@@ -42,15 +44,15 @@ test "players who each suit the party, but not one another, don't count together
 }
 
 test "the prospect that's shown is the one that lacks the fewest players" {
-  others = List.filled(5, party_of([100], modes: [:arena]))
-  diagnosis = first_of([party_of([1500], modes: [:duos, :arena]), party_of([1500, 1500])] + others)
-  expect diagnosis is :short(best) and best.mode == :duos and best.shortage() == :of_players
+  others = List.filled(5, party_of([100], modes: [arena]))
+  diagnosis = first_of([party_of([1500], modes: [duos, arena]), party_of([1500, 1500])] + others)
+  expect diagnosis is :short(best) and best.mode == duos and best.shortage() == :of_players
 }
 
 test "a prospect with enough players, whose parties don't add up, comes before one that lacks any" {
-  pairs = List.filled(2, party_of([1500, 1500], modes: [:arena]))
-  diagnosis = first_of([party_of([1500, 1500], modes: [:duos, :arena]), party_of([1500])] + pairs)
-  expect diagnosis is :short(best) and best.mode == :arena and best.shortage() == :of_small_parties
+  pairs = List.filled(2, party_of([1500, 1500], modes: [arena]))
+  diagnosis = first_of([party_of([1500, 1500], modes: [duos, arena]), party_of([1500])] + pairs)
+  expect diagnosis is :short(best) and best.mode == arena and best.shortage() == :of_small_parties
 }
 
 test "of two servers that are as good as each other, the nearer one is shown" {
@@ -85,7 +87,7 @@ fn expect_the_best_prospect(best: Prospect, party: Party, lobby: Lobby) {
   expect [best.in_queue, best.on_server, best.in_range] == shown
 
   // The shortage that's named is the first count that falls short.
-  needed = 2 * best.mode.team_size
+  needed = 2 * model.team_size(best.mode, lobby)
   passed = shown.count(count => count >= needed)
   expect best.shortage()
     == [Shortage.of_players, :of_connections, :of_skill, :of_small_parties][passed]
@@ -102,10 +104,10 @@ fn expect_the_best_prospect(best: Prospect, party: Party, lobby: Lobby) {
   // No other mode and server lacks fewer players. Of those that lack as many, none gets further, or
   // as far with more players close in skill, or then on the server.
   lacking = max(0, needed - shown[2])
-  for mode in Mode.all.filter(mode => can_play(party, mode, lobby)) {
+  for mode in model.modes(lobby).filter(mode => can_play(party, mode, lobby)) {
     for server in Region.all.filter(server => can_reach(party, server, lobby)) {
       other = counted_by_hand(party, mode, server, lobby)
-      seats = 2 * mode.team_size
+      seats = 2 * model.team_size(mode, lobby)
       expect max(0, seats - other[2]) >= lacking
       if seats - other[2] > lacking { continue }
       expect (other.count(count => count >= seats), other[2] - seats, other[1] - seats)
@@ -125,7 +127,7 @@ fn diagnoses_checked_by_brute_force(lobby: Lobby) -> List<Diagnosis> {
     if lineups.any(lineup => lineup.ids.has(id)) {
       is_playing = after.playing.any((_, game) => game.has(id))
       expect diagnosis == if is_playing { Diagnosis.ready } else { Diagnosis.passed_over }
-    } else if not Mode.all.any(mode => can_play(party, mode, lobby)) {
+    } else if not model.modes(lobby).any(mode => can_play(party, mode, lobby)) {
       expect diagnosis == :too_large
     } else if not open.any(server => can_reach(party, server, lobby)) {
       nearest = open.min_by(server => slowest_ping(party, server))

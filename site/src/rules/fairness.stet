@@ -1,4 +1,5 @@
 // What makes a match fair. A Match that isn't fair can't be built anywhere in the program.
+import ./design { Design }
 import ./party { Party }
 import ./policy { Policy, limit_after }
 import ./world { Mode, Region, Seconds }
@@ -19,7 +20,7 @@ pub type Match {
   // The settings that were in force when it formed.
   pub readonly policy: Policy,
 }
-  claim has_full_teams(@entries, @mode)
+  claim has_full_teams(@entries, @mode, @policy.design)
   claim has_no_party_twice(@entries)
   claim is_what_they_asked_for(@entries, @mode, @policy)
   claim keeps_ping_limits(@entries, @server, @policy, @formed_at)
@@ -33,17 +34,17 @@ pub spec fn is_fair(
   policy: Policy,
   now: Seconds,
 ) -> Bool {
-  has_full_teams(entries, mode)
+  has_full_teams(entries, mode, policy.design)
     and has_no_party_twice(entries)
     and is_what_they_asked_for(entries, mode, policy)
     and keeps_ping_limits(entries, server, policy, now)
     and keeps_skill_limits(entries, policy, now)
 }
 
-spec fn has_full_teams(entries: [Entry], mode: Mode) -> Bool {
-  every team: Team {
+spec fn has_full_teams(entries: [Entry], mode: Mode, design: Design) -> Bool {
+  design.has(mode) and every team: Team {
     entries.sum(entry => if entry.team == team { entry.party.members.size } else { 0 })
-      == mode.team_size
+      == design.team_size(mode)
   }
 }
 
@@ -101,8 +102,9 @@ pub fn form(
       and game.formed_at == now
   }
 
-  passes = headcount(entries, :gold) == mode.team_size
-    and headcount(entries, :teal) == mode.team_size
+  passes = policy.design.has(mode)
+    and headcount(entries, :gold) == policy.design.team_size(mode)
+    and headcount(entries, :teal) == policy.design.team_size(mode)
     and not repeats_a_party(entries)
     and policy.is_open(server)
     and entries.all(entry => accepts(entry.party, entries, mode, server, policy, now))
@@ -166,12 +168,14 @@ pub fn Match.has(self, id: Int) -> Bool {
   @entries.any(entry => entry.party.id == id)
 }
 
+pub fn Match.team_size(self) -> Int { @policy.design.team_size(@mode) }
+
 pub fn Match.parties(self, team: Team) -> List<Party> {
   @entries.filter(entry => entry.team == team).map(entry => entry.party)
 }
 
 pub fn Match.average_skill(self, team: Team) -> Int {
-  @parties(team).sum(party => party.members.sum(member => member.skill)) / @mode.team_size
+  @parties(team).sum(party => party.members.sum(member => member.skill)) / @team_size()
 }
 
 fn Match.skills(self) -> List<Int> {

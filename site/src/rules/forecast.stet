@@ -1,4 +1,5 @@
 // What will become of a party if nobody else joins, and which changes would bring its match sooner.
+import ./design { Design, sample_game }
 import ./lobby { Lobby }
 import ./matcher { play_round }
 import ./party { Party }
@@ -36,7 +37,8 @@ pub fn remedies(lobby: Lobby, party: Party) -> List<Remedy> {
   // Merges tend to help alike, and would crowd out the other ideas, so only the best is offered.
   var offered = found.filter(remedy => not is_merge(remedy))
   merges = found.filter(remedy => is_merge(remedy) and not is_needless(remedy, found))
-  best = merges.min_by(remedy => (remedy.matched_after, upheaval(remedy.change)))
+  best =
+    merges.min_by(remedy => (remedy.matched_after, upheaval(remedy.change, lobby.policy.design)))
   if best is some(merge) { offered.push(merge) }
   offered.sorted_by(remedy => remedy.matched_after)
 }
@@ -69,7 +71,7 @@ pub fn players_stranded(lobby: Lobby, change: Change) -> Int {
 // The queue that a change moves a mode into, if its teams are smaller than that mode's own.
 pub fn cramped_host(current: Policy, change: Change) -> Mode? {
   after = current.with_change(change)
-  moved = Mode.all.filter(mode => after.queue_for(mode) != current.queue_for(mode))
+  moved = current.design.modes().filter(mode => after.queue_for(mode) != current.queue_for(mode))
   moved.first_where(mode => after.shrinks(mode)).map(mode => after.queue_for(mode))
 }
 
@@ -82,8 +84,9 @@ fn is_needless(remedy: Remedy, found: [Remedy]) -> Bool {
 }
 
 // How much a merge changes the size of team that its players asked for.
-fn upheaval(change: Change) -> Int {
-  if change is :merge(mode, into) { (mode.team_size - into.team_size).abs() } else { 0 }
+fn upheaval(change: Change, design: Design) -> Int {
+  :merge(mode, into) = change else return 0
+  (design.team_size(mode) - design.team_size(into)).abs()
 }
 
 fn worth_trying(current: Policy) -> List<Change> {
@@ -92,13 +95,16 @@ fn worth_trying(current: Policy) -> List<Change> {
     changes.push(:reopen(server))
   }
 
-  for mode in Mode.all.filter(mode => not current.has_queue(mode)) { changes.push(:split(mode)) }
-  changes.push(:widen_skill(doubled(current.skill, Policy().skill, loosest_skill)))
-  changes.push(:widen_ping(doubled(current.ping, Policy().ping, loosest_ping)))
+  for mode in current.design.modes().filter(mode => not current.has_queue(mode)) {
+    changes.push(:split(mode))
+  }
+
+  changes.push(:widen_skill(doubled(current.skill, sample_game().skill, loosest_skill)))
+  changes.push(:widen_ping(doubled(current.ping, sample_game().ping, loosest_ping)))
 
   // A mode that's merged already can be moved to another queue, without its host.
-  running = Mode.all.filter(mode => current.has_queue(mode))
-  for mode in Mode.all {
+  running = current.design.modes().filter(mode => current.has_queue(mode))
+  for mode in current.design.modes() {
     for into in running {
       if into != current.queue_for(mode) { changes.push(:merge(mode, into)) }
     }
@@ -107,7 +113,8 @@ fn worth_trying(current: Policy) -> List<Change> {
   changes
 }
 
-// Doubling would do little for a number that's been turned right down, so each has a floor.
+// Doubling would do little for a number that's been turned right down, so each has a floor. It's
+// the same in every game, since one may launch with its numbers turned right down.
 fn doubled(widening: Widening, floor: Widening, ceiling: Widening) -> Widening {
   Widening {
     start: min(max(2 * widening.start, floor.start), ceiling.start),

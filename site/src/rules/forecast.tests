@@ -1,5 +1,5 @@
 import ./crowds { crowd }
-import ./samples { lobby_of, party_of }
+import ./samples { arena, duos, lobby_of, party_of, payload, siege }
 
 fn remedies_for_first(lobby: Lobby) -> List<(Change, Seconds)> {
   remedies(lobby, lobby.waiting[1]).map(remedy => (remedy.change, remedy.matched_after))
@@ -27,19 +27,19 @@ test "only changes that bring the match sooner are offered, with the soonest fir
 }
 
 test "a merge is offered in the direction that fills a match" {
-  lobby = lobby_of([party_of([1500, 1500], modes: [:siege]), party_of([1500, 1500])])
-  expect remedies_for_first(lobby) == [(:merge(:siege, :duos), 5)]
+  lobby = lobby_of([party_of([1500, 1500], modes: [siege]), party_of([1500, 1500])])
+  expect remedies_for_first(lobby) == [(:merge(siege, duos), 5)]
 }
 
 test "a merge that has stranded a party can be undone" {
-  var lobby = lobby_of(List.filled(2, party_of([1500, 1500, 1500], modes: [:arena])))
-  lobby.change(:merge(:arena, :duos))
-  expect remedies_for_first(lobby) == [(:split(:arena), 5)]
+  var lobby = lobby_of(List.filled(2, party_of([1500, 1500, 1500], modes: [arena])))
+  lobby.change(:merge(arena, duos))
+  expect remedies_for_first(lobby) == [(:split(arena), 5)]
 }
 
 test "of several merges that would do, the one that changes the teams least is offered" {
-  lobby = lobby_of(List.filled(8, party_of([1500], modes: [:siege])))
-  expect remedies_for_first(lobby) == [(:merge(:siege, :payload), 5)]
+  lobby = lobby_of(List.filled(8, party_of([1500], modes: [siege])))
+  expect remedies_for_first(lobby) == [(:merge(siege, payload), 5)]
 }
 
 test "a doubled limit stops at the ends of its sliders" {
@@ -65,9 +65,9 @@ fn what_happens(take lobby: Lobby, id: Int, change: Change?) -> Outlook {
 // Everything that one use of the Modes or Servers controls can open up, and each limit doubled.
 fn every_loosening(current: Policy) -> List<Change> {
   var changes = Region.all.map(server => Change.reopen(server))
-  for mode in Mode.all {
+  for mode in current.design.modes() {
     changes.push(:split(mode))
-    for into in Mode.all { changes.push(:merge(mode, into)) }
+    for into in current.design.modes() { changes.push(:merge(mode, into)) }
   }
 
   changes.push(:widen_skill(twice(current.skill, [150, 150, 600], [1000, 1000, 2000])))

@@ -1,4 +1,5 @@
 // Who is waiting and who is playing. Only this file can move anyone from one to the other.
+import ./design { Design }
 import ./fairness { Entry, Match, Team, is_fair }
 import ./party { Party }
 import ./policy { Change, Policy, is_changed_by }
@@ -13,7 +14,7 @@ pub data Plan { mode: Mode, server: Region, picks: List<Pick> }
 
 pub type Lobby {
   pub readonly now: Seconds,
-  pub readonly policy: Policy = Policy(),
+  pub readonly policy: Policy,
   pub readonly waiting: Map<Int, Party> = Map(),
   // These are found by their numbers.
   pub readonly playing: Map<Int, Match> = Map(),
@@ -96,11 +97,11 @@ pub spec fn is_fair_now(plan: Plan, lobby: Lobby) -> Bool {
     and is_fair(lineup(plan.picks, lobby.waiting), plan.mode, plan.server, lobby.policy, lobby.now)
 }
 
-pub fn Lobby.new(now: Seconds) -> Lobby {
-  claim result.now == now and result.policy == Policy()
+pub fn Lobby.new(now: Seconds, design: Design) -> Lobby {
+  claim result.now == now and result.policy == Policy(design)
   claim result.waiting.is_empty() and result.playing.is_empty()
 
-  Lobby { now }
+  Lobby { now, policy: Policy(design) }
 }
 
 pub fn Lobby.change(edit self, change: Change) {
@@ -202,6 +203,4 @@ pub fn Lobby.pass_time(edit self, seconds: Seconds) {
 
 pub fn Lobby.players_waiting(self) -> Int { @waiting.values().sum(party => party.size()) }
 
-pub fn Lobby.players_in_matches(self) -> Int {
-  @playing.values().sum(game => 2 * game.mode.team_size)
-}
+pub fn Lobby.players_in_matches(self) -> Int { @playing.values().sum(game => 2 * game.team_size()) }

@@ -1,8 +1,8 @@
-import ./samples { lobby_of, party_of }
+import ./samples { arena, duos, lobby_of, party_of, siege }
 
-fn duos(gold: [Int], teal: [Int], server: Region = :us_east) -> Plan {
+fn duos_plan(gold: [Int], teal: [Int], server: Region = :us_east) -> Plan {
   picks = gold.map(id => Pick { id, team: :gold }) + teal.map(id => Pick { id, team: :teal })
-  Plan { mode: :duos, server, picks }
+  Plan { mode: duos, server, picks }
 }
 
 fn two_pairs(skill: Int = 1500) -> Lobby {
@@ -11,7 +11,7 @@ fn two_pairs(skill: Int = 1500) -> Lobby {
 
 test "a fair plan takes its players from the queue to a match, which later ends" {
   var lobby = lobby_of([party_of([1500, 1560]), party_of([1480]), party_of([1520]), party_of([9])])
-  expect lobby.start(duos([1], [2, 3])) == 1
+  expect lobby.start(duos_plan([1], [2, 3])) == 1
   expect (lobby.players_waiting(), lobby.players_in_matches()) == (1, 4)
   game = copy lobby.playing[1]
   expect (game.average_skill(:gold), game.average_skill(:teal)) == (1530, 1500)
@@ -24,12 +24,12 @@ test "a fair plan takes its players from the queue to a match, which later ends"
 
 test "a match of five a side counts and averages all ten players" {
   var lobby = lobby_of([
-    party_of([1500, 1510, 1520, 1530, 1590], modes: [:siege]),
-    party_of([1460, 1500, 1540], modes: [:siege]),
-    party_of([1550, 1550], modes: [:siege]),
+    party_of([1500, 1510, 1520, 1530, 1590], modes: [siege]),
+    party_of([1460, 1500, 1540], modes: [siege]),
+    party_of([1550, 1550], modes: [siege]),
   ])
   expect lobby.waiting.values().map(party => party.average_skill()) == [1530, 1500, 1550]
-  expect lobby.start(Plan { ..duos([1], [2, 3]), mode: :siege }) == 1
+  expect lobby.start(Plan { ..duos_plan([1], [2, 3]), mode: siege }) == 1
   expect lobby.players_in_matches() == 10
   game = lobby.playing[1]
   expect (game.average_skill(:gold), game.average_skill(:teal)) == (1530, 1520)
@@ -38,45 +38,46 @@ test "a match of five a side counts and averages all ten players" {
 
 test "a plan can't be used twice, even after its match has ended" {
   var lobby = two_pairs()
-  expect lobby.start(duos([1], [2])) == 1
-  expect lobby.start(duos([1], [2])) is none
+  expect lobby.start(duos_plan([1], [2])) == 1
+  expect lobby.start(duos_plan([1], [2])) is none
   lobby.pass_time(match_length)
-  expect lobby.start(duos([1], [2])) is none
+  expect lobby.start(duos_plan([1], [2])) is none
 }
 
 test "uneven teams, a party on both teams and a stranger are all refused" {
   var lobby = lobby_of([party_of([1500, 1500]), party_of([1500]), party_of([1500])])
-  expect lobby.start(each(duos([1], [2]), duos([1, 2], [3]), duos([1], [1]), duos([1], [2, 9])))
-    is none
+  expect lobby.start(
+    each(duos_plan([1], [2]), duos_plan([1, 2], [3]), duos_plan([1], [1]), duos_plan([1], [2, 9]))
+  ) is none
 }
 
 test "a skill gap is refused until the limit has widened to just that" {
   var lobby = two_pairs(skill: 1800)
   lobby.pass_time(59)
-  expect lobby.start(duos([1], [2])) is none
+  expect lobby.start(duos_plan([1], [2])) is none
   lobby.pass_time(1)
-  expect lobby.start(duos([1], [2])) == 1
+  expect lobby.start(duos_plan([1], [2])) == 1
 }
 
 test "one party's long wait doesn't loosen a newcomer's limit" {
   var lobby = lobby_of([party_of([1500, 1500])])
   lobby.pass_time(200)
   _ = lobby.join(party_of([1700, 1700]))
-  expect lobby.start(duos([1], [2])) is none
+  expect lobby.start(duos_plan([1], [2])) is none
 }
 
 test "a distant server is refused until the limit has widened to its ping" {
   var lobby = two_pairs()
   lobby.pass_time(39)
-  expect lobby.start(duos([1], [2], server: :europe)) is none
+  expect lobby.start(duos_plan([1], [2], server: :europe)) is none
   lobby.pass_time(1)
-  expect lobby.start(duos([1], [2], server: :europe)) == 1
+  expect lobby.start(duos_plan([1], [2], server: :europe)) == 1
 }
 
 test "a closed server and a mode that's merged away get no matches" {
   var lobby = two_pairs()
-  lobby.change(each(Change.close(:us_east), Change.merge(:duos, :arena)))
-  expect lobby.start(duos([1], [2])) is none
+  lobby.change(each(Change.close(:us_east), Change.merge(duos, arena)))
+  expect lobby.start(duos_plan([1], [2])) is none
 }
 
 test "a party leaves when its patience runs out, and not before" {

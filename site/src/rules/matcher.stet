@@ -111,7 +111,8 @@ pub spec fn are_candidates(first: Ticket, others: [Ticket], lobby: Lobby) -> Boo
     and every other in others { is_current(other, lobby) and other.id != first.id }
 }
 
-// Tries the largest mode first, since that's the hardest to fill, and the nearest server first.
+// Tries the largest teams first, since they're the hardest to fill, and the nearest server first.
+// Modes of one size stay in the order that they're listed.
 pub fn plan_for(first: Ticket, others: [Ticket], lobby: Lobby) -> Plan? {
   proved require are_candidates(first, others, lobby)
   claim if result is some(plan) {
@@ -124,12 +125,13 @@ pub fn plan_for(first: Ticket, others: [Ticket], lobby: Lobby) -> Plan? {
   prove are_distinct(near)
   var servers = Region.all.filter(server => first.reaches(server))
   servers.sort_by(server => lobby.waiting[first.id].worst_ping(server))
-  for mode in reverse Mode.all {
-    if not first.wants(mode) { continue }
+  design = lobby.policy.design
+  modes = Mode.all.filter(mode => first.wants(mode)).sorted_by(mode => -design.team_size(mode))
+  for mode in modes {
     for server in servers {
       pool = near.filter(other => other.wants(mode) and other.reaches(server))
       prove are_candidates(first, pool, lobby)
-      chosen = closest_in_skill(first, pool, mode.team_size) else continue
+      chosen = closest_in_skill(first, pool, design.team_size(mode)) else continue
       proof a_choice_is_current(chosen, first, pool, lobby)
       parties = holders_of(chosen, lobby)
       picks = teams.balance(parties) else panic("the teams were just filled")

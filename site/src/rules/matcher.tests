@@ -1,8 +1,11 @@
+import ./design { sample_game }
 import ./fairness { Team }
 import ./crowds { crowd }
 import ./model { Lineup, fair_lineups, players, slowest_ping }
 import ./policy { Change }
-import ./samples { Sketch, lobby_of, matchable_by_brute_force, party_of, sketched_lobby }
+import ./samples {
+  Sketch, arena, duos, lobby_of, matchable_by_brute_force, party_of, sketched_lobby,
+}
 
 fn teams_of(game: Match) -> (List<Int>, List<Int>) {
   (
@@ -24,22 +27,27 @@ test "the longest wait is served first, with the players closest in skill" {
 }
 
 test "three pairs can't make two teams of three, until two solo players come" {
-  var lobby = lobby_of(List.filled(3, party_of([1500, 1500], modes: [:arena])))
+  var lobby = lobby_of(List.filled(3, party_of([1500, 1500], modes: [arena])))
   expect form_matches(edit lobby).is_empty()
-  for _ in 0..2 { _ = lobby.join(party_of([1500], modes: [:arena])) }
+  for _ in 0..2 { _ = lobby.join(party_of([1500], modes: [arena])) }
   expect form_matches(edit lobby).map(teams_of) == [([1, 4], [2, 5])]
   expect lobby.waiting.keys() == [3]
 }
 
 test "the largest mode is tried first, on the nearest server" {
   var lobby =
-    lobby_of(List.filled(6, party_of([1500], modes: [:duos, :arena], home: :asia, away: 40)))
-  expect form_matches(edit lobby).map(game => (game.mode, game.server)) == [(:arena, :asia)]
+    lobby_of(List.filled(6, party_of([1500], modes: [duos, arena], home: :asia, away: 40)))
+  expect form_matches(edit lobby).map(game => (game.mode, game.server)) == [(arena, :asia)]
 }
 
 test "players who'd play anything get the largest mode that they can fill" {
   mode = Mode.all[each(0..4)]
-  var lobby = lobby_of(List.filled(2 * mode.team_size + 1, party_of([1500], modes: Mode.all)))
+  var lobby = lobby_of(
+    List.filled(
+      2 * sample_game().team_size(mode) + 1,
+      party_of([1500], modes: sample_game().modes()),
+    )
+  )
   expect form_matches(edit lobby).map(game => game.mode) == [mode]
 }
 
@@ -70,7 +78,7 @@ test "a party gets a last try in the round where its patience runs out" {
 }
 
 test "an empty lobby has no matches" {
-  var lobby = Lobby(0)
+  var lobby = lobby_of([])
   expect play_round(edit lobby) == Round { matches: [], gave_up: [] }
 }
 
@@ -102,7 +110,7 @@ fn expect_the_best_of(left: [Lineup], game: Match, lobby: Lobby) {
     else panic("there's a lineup")
   expect ids.has(first)
   theirs = left.filter(lineup => lineup.ids.has(first))
-  expect theirs.map(lineup => lineup.mode.team_size).max() == game.mode.team_size
+  expect theirs.map(lineup => model.team_size(lineup.mode, lobby)).max() == game.team_size()
 
   // Their partners are the closest in skill, on the nearest server that has a match for them.
   in_mode = theirs.filter(lineup => lineup.mode == game.mode)
@@ -144,7 +152,7 @@ test "that holds of matches in every mode, on every server and with parties of e
   set_time_limit(120s)
   matches = List.filled_by(400, seed => crowd(seed)).flat_map(matches_checked_by_brute_force)
   parties = matches.flat_map(game => game.entries.map(entry => entry.party))
-  for mode in Mode.all { expect matches.count(game => game.mode == mode) >= 30 }
+  for mode in sample_game().modes() { expect matches.count(game => game.mode == mode) >= 30 }
   for server in Region.all { expect matches.count(game => game.server == server) >= 30 }
   for size in 1..=5 { expect parties.count(party => party.size() == size) >= 10 }
   expect matches.any(game => game.entries.size == 10)

@@ -12,8 +12,14 @@ fn limit(widening: Widening, party: Party, lobby: Lobby) -> Int {
 
 pub fn players(parties: [Party]) -> List<Player> { parties.flat_map(party => party.members) }
 
+pub fn modes(lobby: Lobby) -> List<Mode> { Mode.all[..lobby.policy.design.listed.size] }
+
+pub fn team_size(mode: Mode, lobby: Lobby) -> Int {
+  lobby.policy.design.listed[Int(mode)].team_size
+}
+
 pub fn can_play(party: Party, mode: Mode, lobby: Lobby) -> Bool {
-  party.members.size <= mode.team_size
+  party.members.size <= team_size(mode, lobby)
     and party.members.all(
       member => member.modes.any(asked => lobby.policy.queue_for(asked) == mode)
     )
@@ -51,7 +57,7 @@ pub fn groups_close_in_skill(parties: [Party], lobby: Lobby) -> List<List<Int>> 
 pub fn headcount(ids: [Int], lobby: Lobby) -> Int { ids.sum(id => lobby.waiting[id].members.size) }
 
 // The least that the totals of two full teams can differ by, if these parties can make them.
-fn least_skill_gap(parties: [Party], team_size: Int) -> Int? {
+fn least_skill_gap(parties: [Party], seats: Int) -> Int? {
   var teams: List<(Int, Int)> = [(0, 0)]
   for party in parties {
     skill = party.members.sum(member => member.skill)
@@ -59,10 +65,7 @@ fn least_skill_gap(parties: [Party], team_size: Int) -> Int? {
   }
 
   everyone = players(parties).sum(player => player.skill)
-  teams
-    .filter(((size, _)) => size == team_size)
-    .map(((_, total)) => (everyone - 2 * total).abs())
-    .min()
+  teams.filter(((size, _)) => size == seats).map(((_, total)) => (everyone - 2 * total).abs()).min()
 }
 
 // Some parties that could play a fair match, on any of these servers.
@@ -70,14 +73,14 @@ pub data Lineup { ids: List<Int>, mode: Mode, servers: List<Region>, spread: Int
 
 pub fn fair_lineups(lobby: Lobby) -> List<Lineup> {
   var lineups = List<Lineup>()
-  for mode in Mode.all {
+  for mode in modes(lobby) {
     queue = lobby.waiting.values().filter(party => can_play(party, mode, lobby))
     for ids in groups_close_in_skill(queue, lobby) {
-      if headcount(ids, lobby) != 2 * mode.team_size { continue }
+      if headcount(ids, lobby) != 2 * team_size(mode, lobby) { continue }
       parties = ids.map(id => lobby.waiting[id])
       servers = Region.all.filter(server => parties.all(party => can_reach(party, server, lobby)))
       if servers.is_empty() { continue }
-      least_gap = least_skill_gap(parties, mode.team_size) else continue
+      least_gap = least_skill_gap(parties, team_size(mode, lobby)) else continue
       skills = players(parties).map(player => Int(player.skill)).sorted()
       spread = skills[skills.size - 1] - skills[0]
       lineups.push(Lineup { ids: ids.sorted(), mode, servers, spread, least_gap })

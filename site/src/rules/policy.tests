@@ -1,4 +1,5 @@
-import ./samples { party_of }
+import ./design { sample_game }
+import ./samples { offered, arena, duos, party_of, payload, siege }
 
 test "a limit widens steadily until it reaches its cap" {
   widening = Widening { start: 100, per_minute: 90, most: 250 }
@@ -11,37 +12,37 @@ test "a cap below the start wins" {
 }
 
 fn queues_after(changes: [Change]) -> List<Mode> {
-  var policy = Policy()
+  var policy = Policy(sample_game())
   for change in changes { policy.apply(change) }
-  Mode.all.map(mode => policy.queue_for(mode))
+  sample_game().modes().map(mode => policy.queue_for(mode))
 }
 
 test "a merged mode follows its host through a second merge" {
-  expect queues_after([:merge(:siege, :payload), :merge(:payload, :arena)])
-    == [:duos, :arena, :arena, :arena]
+  expect queues_after([:merge(siege, payload), :merge(payload, arena)])
+    == [duos, arena, arena, arena]
 }
 
 test "merging into a merged mode joins its host, and can't make a circle" {
-  expect queues_after([:merge(:siege, :payload), :merge(:duos, :siege)])
-    == [:payload, :arena, :payload, :payload]
-  expect queues_after([:merge(:siege, :payload), :merge(:payload, :siege)])
-    == [:duos, :arena, :payload, :payload]
+  expect queues_after([:merge(siege, payload), :merge(duos, siege)])
+    == [payload, arena, payload, payload]
+  expect queues_after([:merge(siege, payload), :merge(payload, siege)])
+    == [duos, arena, payload, payload]
 }
 
 test "splitting a mode off leaves the other merges" {
-  expect queues_after([:merge(:siege, :arena), :merge(:duos, :arena), :split(:siege)])
-    == [:arena, :arena, :payload, :siege]
+  expect queues_after([:merge(siege, arena), :merge(duos, arena), :split(siege)])
+    == [arena, arena, payload, siege]
 }
 
 test "restoring undoes any changes" (changes: List<Change>) {
-  var policy = Policy()
-  for change in changes { policy.apply(change) }
-  expect policy.with_change(:restore) == Policy()
+  var policy = Policy(sample_game())
+  for change in changes { policy.apply(offered(change)) }
+  expect policy.with_change(:restore) == Policy(sample_game())
 }
 
 test "friends wait only in the queues that they share, which a merge can add to" {
-  var friends = party_of([1500, 1500], modes: [:duos, :siege])
-  friends.members[1].modes = [:duos, :arena]
-  expect Policy().queues_of(friends) == [:duos]
-  expect Policy().with_change(:merge(:siege, :arena)).queues_of(friends) == [:duos, :arena]
+  var friends = party_of([1500, 1500], modes: [duos, siege])
+  friends.members[1].modes = [duos, arena]
+  expect Policy(sample_game()).queues_of(friends) == [duos]
+  expect Policy(sample_game()).with_change(:merge(siege, arena)).queues_of(friends) == [duos, arena]
 }

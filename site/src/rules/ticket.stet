@@ -2,7 +2,7 @@
 import ./lobby { Lobby }
 import ./party { Headcount, Party, Skill }
 import ./policy { Amount, Policy, all_asked_for, limit_after }
-import ./world { Mode, Region, Seconds, mode_count, region_count }
+import ./world { Mode, Region, Seconds, most_modes, region_count }
 
 // The skills of a match's weakest and strongest players.
 pub data Bracket { low: Skill, high: Skill }
@@ -12,7 +12,7 @@ pub data Ticket {
   size: Headcount,
   skills: Bracket,
   skill_limit: Amount,
-  queues: [Bool; mode_count],
+  queues: [Bool; most_modes],
   servers: [Bool; region_count],
 }
 
@@ -36,7 +36,7 @@ spec fn is_span_of(skills: Bracket, party: Party) -> Bool {
 }
 
 spec fn can_play(party: Party, mode: Mode, policy: Policy) -> Bool {
-  all_asked_for(party, mode, policy) and party.members.size <= mode.team_size
+  all_asked_for(party, mode, policy) and party.members.size <= policy.design.team_size(mode)
 }
 
 spec fn can_use(party: Party, server: Region, policy: Policy, now: Seconds) -> Bool {
@@ -60,8 +60,11 @@ pub spec fn are_distinct(tickets: [Ticket]) -> Bool {
 pub fn Ticket.new(party: Party, policy: Policy, now: Seconds) -> Ticket {
   claim is_ticket_of(result, party, policy, now)
 
-  var queues = [false; mode_count], servers = [false; region_count]
-  for queue in policy.queues_of(party) { queues[Int(queue)] = party.size() <= queue.team_size }
+  var queues = [false; most_modes], servers = [false; region_count]
+  for queue in policy.queues_of(party) {
+    queues[Int(queue)] = party.size() <= policy.design.team_size(queue)
+  }
+
   ping_limit = policy.ping.after(party.waited(now))
   for server in Region.all {
     servers[Int(server)] = policy.is_open(server) and party.worst_ping(server) <= ping_limit

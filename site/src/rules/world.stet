@@ -7,15 +7,13 @@ pub const minute = 60
 pub const hour = 60 * minute
 pub const day = 24 * hour
 
-pub table Mode | label: Str | team_size: Int {
-  duos         | "Duos"     | 2
-  arena        | "Arena"    | 3
-  payload      | "Payload"  | 4
-  siege        | "Siege"    | 5
-}
+// A mode is known by its place in the game's list, and the game's Design has its name and its size.
+pub type Mode = first | second | third | fourth | fifth | sixth
 
-pub const mode_count = 4
-pub const largest_team = 5
+pub const most_modes = 6
+
+// No game may have larger teams.
+pub const largest_team = 6
 
 // The console's clock is the studio's, which is in US East.
 pub table Region | label: Str  | hours_ahead: Int {
@@ -33,8 +31,6 @@ pub fn Region.time_of_day(self, now: Seconds) -> Seconds {
   (now + @hours_ahead * hour).floor_mod(day)
 }
 
-claim every mode: Mode { 1 <= mode.team_size <= largest_team }
-
-expect Mode.all.size == mode_count and Region.all.size == region_count
+expect Mode.all.size == most_modes and Region.all.size == region_count
 expect Region.us_west.time_of_day(1 * hour) == 22 * hour
 expect Region.australia.time_of_day(23 * hour) == 15 * hour

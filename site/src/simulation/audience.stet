@@ -1,6 +1,7 @@
 // The simulated people: how many come, when, from where and with whom.
 import random { Rng }
 
+import ../rules/design { Design }
 import ../rules/party { Party, Player, Skill, top_skill }
 import ../rules/world { Mode, Region, Seconds, day, hour, region_count }
 
@@ -40,9 +41,6 @@ const busyness: [F64; 24] = [
 
 const average_busyness = busyness.sum() / 24.0
 
-// These are in the order of Mode.all.
-const mode_popularity: [F64; 4] = [22.0, 42.0, 24.0, 12.0]
-
 // Among friends, how common parties of two, three, four and five are, and their average size.
 const party_sizes: [F64; 4] = [60.0, 24.0, 10.0, 6.0]
 const average_friends = 2.62
@@ -78,7 +76,13 @@ fn activity(region: Region, now: Seconds) -> F64 {
 
 // The parties that come in a short stretch of time. They never depend on the matchmaking settings,
 // so two sets of settings can be tried on just the same people.
-pub fn Audience.arrivals(self, now: Seconds, length: Seconds, edit rng: Rng) -> List<Party> {
+pub fn Audience.arrivals(
+  self,
+  design: Design,
+  now: Seconds,
+  length: Seconds,
+  edit rng: Rng,
+) -> List<Party> {
   activities = Region.all.map(region => activity(region, now))
   players = F64(@daily_players) * @remaining(now) * activities.sum() * F64(length) / F64(day)
   average_size = 1.0 + (average_friends - 1.0) * F64(@with_friends) / 100.0
@@ -88,22 +92,28 @@ pub fn Audience.arrivals(self, now: Seconds, length: Seconds, edit rng: Rng) -> 
     // The gaps between independent arrivals are exponential.
     expected += (1.0 - rng.float()).ln()
     if expected <= 0.0 { return parties }
-    parties.push(@new_party(Region.all[choose(activities, edit rng)], edit rng))
+    parties.push(@new_party(design, Region.all[choose(activities, edit rng)], edit rng))
   }
 }
 
 // The lobby fills in the party's id and the time that it joins.
-fn Audience.new_party(self, home: Region, edit rng: Rng) -> Party {
+fn Audience.new_party(self, design: Design, home: Region, edit rng: Rng) -> Party {
   size = if rng.below(100) < @with_friends { 2 + choose(party_sizes, edit rng) } else { 1 }
-  shared_mode = mode_for(size, edit rng)
+  shared_mode = mode_for(size, design, edit rng)
   level = 1500.0 + 330.0 * rng.normal()
-  members = List.filled_by(size, _ => new_player(home, level, shared_mode, edit rng))
+  members = List.filled_by(size, _ => new_player(design, home, level, shared_mode, edit rng))
   Party { id: 0, home, members, joined_at: 0, patience: rng.between(least_patience, most_patience) }
 }
 
-fn new_player(home: Region, level: F64, shared_mode: Mode, edit rng: Rng) -> Player {
+fn new_player(
+  design: Design,
+  home: Region,
+  level: F64,
+  shared_mode: Mode,
+  edit rng: Rng,
+) -> Player {
   skill = Skill((level + 70.0 * rng.normal()).to_int_clamped(0, top_skill))
-  second_mode = mode_for(1, edit rng)
+  second_mode = mode_for(1, design, edit rng)
   likes_two = second_mode != shared_mode and rng.chance(0.7)
   modes: List<Mode> = if likes_two { [shared_mode, second_mode] } else { [shared_mode] }
 
@@ -112,12 +122,9 @@ fn new_player(home: Region, level: F64, shared_mode: Mode, edit rng: Rng) -> Pla
   Player { skill, pings: pings_from(home, local_ping), modes }
 }
 
-fn mode_for(party_size: Int, edit rng: Rng) -> Mode {
-  weights = Mode.all.map(mode => if mode.team_size >= party_size {
-    mode_popularity[Int(mode)]
-  } else {
-    0.0
-  })
+fn mode_for(party_size: Int, design: Design, edit rng: Rng) -> Mode {
+  weights =
+    design.listed.map(mode => if mode.team_size >= party_size { F64(mode.popularity) } else { 0.0 })
 
   Mode.all[choose(weights, edit rng)]
 }

@@ -1,8 +1,12 @@
+import ../rules/design { sample_game }
 import ../rules/policy { Policy }
 
 fn arrivals_between(audience: Audience, from: Seconds, to: Seconds) -> List<Party> {
   var rng = random.new(audience.seed), parties = List<Party>()
-  for now in from..to by 60 { parties.append(audience.arrivals(now, 60, edit rng)) }
+  for now in from..to by 60 {
+    parties.append(audience.arrivals(sample_game(), now, 60, edit rng))
+  }
+
   parties
 }
 
@@ -30,7 +34,9 @@ test "when it's four at night in the studio, the Americas are asleep and Asia is
 
 test "every party shares a mode that it fits in, and is nearest to its own server" {
   for party in arrivals_between(Audience { with_friends: 80 }, day, day + hour) {
-    expect Policy().queues_of(party).any(queue => queue.team_size >= party.size())
+    expect Policy(sample_game())
+      .queues_of(party)
+      .any(queue => sample_game().team_size(queue) >= party.size())
     expect Region.all.min_by(server => party.worst_ping(server)) == party.home
   }
 }

@@ -1,6 +1,7 @@
 import random
 
 import ../rules/crowds { any_change }
+import ../rules/design { sample_game }
 import ../rules/lobby { Lobby }
 import ./audience { Audience, launch_time }
 import ./simulation { Simulation }
@@ -67,7 +68,7 @@ test "the totals agree with a plain list of what happened to each player" {
   var simulation = Simulation(Audience { daily_players }), rng = random.new(daily_players)
   var events = List<Event>()
   while simulation.now() < launch_time + 2 * hour + 30 * minute {
-    if rng.chance(0.005) { simulation.change(any_change(edit rng)) }
+    if rng.chance(0.005) { simulation.change(any_change(sample_game(), edit rng)) }
     before = copy simulation.actual.lobby
     simulation.advance()
     events.append(events_between(before, simulation.actual.lobby))

@@ -1,8 +1,10 @@
 // The longest queues that the console allows. The page does nothing else while the matcher runs, so
 // these fail by running out of time. Each run takes under a second, so don't raise the limit.
+import ../rules/design { sample_game }
 import ../rules/diagnosis { Survey }
 import ../rules/policy { loosest_ping, loosest_skill }
 import ../rules/world { Mode, minute }
+import ../rules/samples { arena }
 import ./audience { Audience, launch_time }
 import ./simulation { Simulation }
 
@@ -12,12 +14,12 @@ fn crowded_into(queue: Mode, with_friends: audience.Percent) -> Simulation {
   var simulation = Simulation(Audience { daily_players: 100_000, with_friends })
   simulation.change(:widen_skill(loosest_skill))
   simulation.change(:widen_ping(loosest_ping))
-  for mode in Mode.all { simulation.change(:merge(mode, queue)) }
+  for mode in sample_game().modes() { simulation.change(:merge(mode, queue)) }
   simulation
 }
 
 test "a long queue of pairs, who can never make teams of three, doesn't freeze the page" {
-  var simulation = crowded_into(:arena, 100)
+  var simulation = crowded_into(arena, 100)
   simulation.advance_to(launch_time + 10 * minute)
   lobby = simulation.actual.lobby
   (survey, pairs) = (Survey(lobby), lobby.waiting.values().filter(party => party.size() == 2))

@@ -14,7 +14,8 @@ fn matches_checksum(audience: Audience) -> u32 {
     simulation.advance()
     for number, game in simulation.actual.lobby.playing {
       if game.formed_at != simulation.now() { continue }
-      var line = "{number} {game.formed_at - launch_time} {game.mode.label} {game.server.label}"
+      mode = game.policy.design.name_of(game.mode)
+      var line = "{number} {game.formed_at - launch_time} {mode} {game.server.label}"
       for entry in game.entries {
         party = entry.party
         line.add(" {entry.team.label} {party.id} {party.home.label} {party.patience}")

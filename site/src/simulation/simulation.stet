@@ -1,6 +1,7 @@
 // The audience and the matcher together, run a round at a time.
 import random { Rng }
 
+import ../rules/design { Design, sample_game }
 import ../rules/fairness { Match }
 import ../rules/lobby { Lobby }
 import ../rules/matcher { Round, is_report_of, play_round, round_length }
@@ -69,15 +70,18 @@ pub type Simulation {
   // The run that's left alone keeps the launch settings and the same clock. Until there is one, the
   // real run has those settings.
   claim if @untouched is some(run) {
-    run.lobby.policy == Policy() and run.lobby.now == @actual.lobby.now
+    run.lobby.policy == Policy(@actual.lobby.policy.design) and run.lobby.now == @actual.lobby.now
   } else {
-    @actual.lobby.policy == Policy()
+    @actual.lobby.policy == Policy(@actual.lobby.policy.design)
   }
   // The two runs have let in as many parties as each other.
   claim if @untouched is some(run) { run.lobby.next_id == @actual.lobby.next_id }
   // The party that was asked about is said to be waiting just while it is, and any other fate fits.
   claim if @followed is some(followed) { is_true_of(followed, @actual.lobby) }
-  // Only the developer changes the settings.
+  // Only the developer changes the settings, and nothing changes the game.
+  claim every method {
+    @actual.lobby.policy.design == old @actual.lobby.policy.design
+  }
   claim every method except [change] { @actual.lobby.policy == old @actual.lobby.policy }
 
 spec fn is_true_of(followed: Followed, lobby: Lobby) -> Bool {
@@ -89,15 +93,18 @@ spec fn is_true_of(followed: Followed, lobby: Lobby) -> Bool {
   }
 }
 
-pub fn Simulation.new(audience: Audience) -> Simulation {
-  actual = Run { lobby: Lobby(launch_time), ledger: Ledger() }
+pub fn Simulation.new(audience: Audience, design: Design = sample_game()) -> Simulation {
+  claim result.audience == audience and result.actual.lobby.policy == Policy(design)
+  claim result.decisions.is_empty() and result.untouched is none
+
+  actual = Run { lobby: Lobby(launch_time, design), ledger: Ledger() }
   Simulation { audience, rng: random.new(audience.seed), actual }
 }
 
 pub fn Simulation.now(self) -> Seconds { @actual.lobby.now }
 
 pub fn Simulation.advance(edit self) {
-  arrivals = @audience.arrivals(@now(), round_length, edit @rng)
+  arrivals = @audience.arrivals(@actual.lobby.policy.design, @now(), round_length, edit @rng)
   round = @actual.advance(arrivals)
   if edit @untouched is some(run) { _ = run.advance(arrivals) }
   now = @actual.lobby.now

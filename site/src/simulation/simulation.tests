@@ -1,6 +1,5 @@
 import ../rules/model { fair_lineups }
-import ../rules/policy { Policy }
-import ../rules/samples { party_of }
+import ../rules/samples { offered, arena, duos, party_of, payload, siege }
 import ../rules/world { Region, day, hour, minute }
 import ./ledger { Tally }
 
@@ -35,7 +34,7 @@ test "through any changes, everyone is accounted for and nobody is matched twice
 ) {
   var simulation = Simulation(Audience { seed, with_friends: 50 }), match_of = Map<Int, Int>()
   for change in changes {
-    simulation.change(change)
+    simulation.change(offered(change))
     for _ in 0..20 {
       simulation.advance()
       for number, game in simulation.actual.lobby.playing {
@@ -57,7 +56,7 @@ test "the untouched run is just what would have happened with no changes" {
   changed.change(:close(:europe))
   expect changed.send_in(party_of([1500])) == left_alone.send_in(party_of([1500]))
   changed.advance_to(launch_time + 20 * minute)
-  changed.change(:merge(:siege, :arena))
+  changed.change(:merge(siege, arena))
   changed.advance_to(launch_time + 30 * minute)
   left_alone.advance_to(launch_time + 30 * minute)
   expect changed.untouched == left_alone.actual
@@ -69,12 +68,12 @@ test "a change that changes nothing isn't a decision, and a slider's moves are o
   simulation.change(:reopen(:asia))
   expect simulation.decisions.is_empty() and simulation.untouched is none
   for most in [700, 800] {
-    simulation.change(:widen_skill(policy.Widening { ..Policy().skill, most }))
+    simulation.change(:widen_skill(policy.Widening { ..sample_game().skill, most }))
   }
 
   expect simulation.decisions.size == 1
   simulation.advance()
-  simulation.change(:widen_skill(Policy().skill))
+  simulation.change(:widen_skill(sample_game().skill))
   expect simulation.decisions.map(decision => decision.at - launch_time) == [0, 5]
 }
 
@@ -117,7 +116,7 @@ test "everyone who arrives joins the queue, as they came" {
   audience = Audience { with_friends: 80 }
   var simulation = Simulation(audience), rng = random.new(audience.seed)
   for _ in 0..100 {
-    arrivals = audience.arrivals(simulation.now(), 5, edit rng)
+    arrivals = audience.arrivals(sample_game(), simulation.now(), 5, edit rng)
     simulation.advance()
     joined = simulation.actual.lobby.waiting.values()
       .filter(party => party.joined_at == simulation.now())
@@ -129,7 +128,7 @@ test "everyone who arrives joins the queue, as they came" {
 // These queues are several times as long as the generated crowds.
 test "no round leaves a fair match unplayed, in the queues that a real audience makes" (seed: u8) {
   var simulation = Simulation(Audience { seed, with_friends: 50 }), longest = 0
-  for change in [Change.close(:us_east), :merge(:siege, :payload), :merge(:duos, :arena)] {
+  for change in [Change.close(:us_east), :merge(siege, payload), :merge(duos, arena)] {
     simulation.change(change)
     for _ in 0..4 {
       simulation.advance_to(simulation.now() + minute)

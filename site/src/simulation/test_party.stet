@@ -39,6 +39,6 @@ pub fn build(skills: [Skill], home: Region, modes: [Mode], local_ping: LocalPing
 }
 
 expect parse_skills(" 1500,1620  0, 3000,") == [1500, 1620, 0, 3000]
-expect ["", " , ", "3001", "-1", "15x", "1 2 3 4 5 6"].all(text => parse_skills(text) is none)
+expect ["", " , ", "3001", "-1", "15x", "1 2 3 4 5 6 7"].all(text => parse_skills(text) is none)
 expect ["1,000", "0,050", "+1,500", "1,2,300", "900,1,500,", "1,500;"].all(has_thousands_comma)
 expect not ["1,50", "1,1500", "11,500", "1 ,500", "1,,500", ",500", "1,"].any(has_thousands_comma)

@@ -11,7 +11,7 @@ fn Typed.digits(self) -> Text {
   if @has_thousands_comma { @skill.with_commas() } else { "{@skill}" }
 }
 
-type Members = List<Typed> where 1 <= it.size <= 5
+type Members = List<Typed> where 1 <= it.size <= 6
 
 // Whether a skill has a thousands comma, or two skills look just like one that has.
 fn could_be_misread(members: [Typed]) -> Bool {

@@ -17,7 +17,7 @@ pub view Decisions() {
         for i, decision in @decisions key i {
           <li>
             <small>{words.day_and_clock(decision.at)}</small>
-            <span>{explanations.change_title(decision.change)}</span>
+            <span>{explanations.change_title(decision.change, session.design)}</span>
           </li>
         }
       </ol>

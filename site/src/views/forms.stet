@@ -1,7 +1,7 @@
 // The dialogs for starting a new simulation, and for sending in a party of one's own.
 import widgets/dialog
 
-import ../rules/world { Mode, Region }
+import ../rules/world { Region }
 import ../session
 import ../simulation/audience { Audience, DailyPlayers, Percent, Seed }
 import ../simulation/test_party { LocalPing, has_thousands_comma, parse_skills }
@@ -68,14 +68,14 @@ pub view AudienceForm(on.close) {
 pub view PartyForm(on.close) {
   var skills = "1500, 1620"
   var home = Region.australia
-  var mode = Mode.arena
+  var mode = session.design.most_popular()
   var local_ping: LocalPing? = 25
 
   live parsed_skills = parse_skills(@skills)
   live skills_hint = if has_thousands_comma(@skills) {
     "Write 1500, not 1,500."
   } else {
-    "A number from 0 to 3000 for each member, up to five."
+    "A number from 0 to 3000 for each member, up to six."
   }
 
   fn send() {
@@ -100,8 +100,8 @@ pub view PartyForm(on.close) {
       <label>
         "Mode"
         <select value={edit @mode}>
-          for choice in Mode.all {
-            <option value={choice.name}>{words.mode_title(choice)}</option>
+          for choice in session.design.modes() {
+            <option value={choice.name}>{words.mode_title(choice, session.design)}</option>
           }
         </select>
       </label>

@@ -7,7 +7,7 @@ with test_tabs
 test "a party can't be sent until its skills and its ping make sense" {
   tab = open_empty_console()
   tab.click("Test party")
-  for skills in ["", "1 2 3 4 5 6", "3001", "good"] {
+  for skills in ["", "1 2 3 4 5 6 7", "3001", "good"] {
     tab.type("Skills", skills)
     expect tab.is_disabled("Join the queue") and tab.count(css("small.danger")) == 1
   }
@@ -32,7 +32,7 @@ test "a skill with a thousands comma is refused, and the hint says how to write 
   }
 
   tab.type("Skills", "1,5000")
-  expect tab.texts(css("small.danger")) == ["A number from 0 to 3000 for each member, up to five."]
+  expect tab.texts(css("small.danger")) == ["A number from 0 to 3000 for each member, up to six."]
 }
 
 test "any other comma stands between two friends" {

@@ -29,7 +29,7 @@ fn row_for(number: Int, game: Match) -> Row {
     number,
     name: "Match {number}",
     formed_at: game.formed_at,
-    mode: words.mode_title(game.mode),
+    mode: words.mode_title(game.mode, game.policy.design),
     server: game.server.label,
     longest_wait: parties.map(party => party.waited(game.formed_at)).max()
       else panic("a match has players"),
@@ -76,7 +76,7 @@ pub view MatchTable() {
   <data_table.Footer table={@table}/>
   if @opened is some(game) {
     <dialog.Dialog aria-label="A match" class="stack" on.close={@opened = none}>
-      <h2>"{words.mode_title(game.mode)} on the {game.server.label} server"</h2>
+      <h2>"{words.mode_title(game.mode, game.policy.design)} on the {game.server.label} server"</h2>
       <p class="muted">
         "Each player's ping, and the widest skill gap that they face, beside their limits when it formed."
       </p>

@@ -26,14 +26,14 @@ fn row_for(party: Party, lobby: Lobby) -> Row {
     id: party.id,
     players: List.filled_by(party.size(), seat => words.player_name(party.id, seat)).join(", "),
     home: party.home.label,
-    modes: lobby.policy.queues_of(party).map(mode => "{mode.label}").join(", "),
+    modes: lobby.policy.queues_of(party).map(mode => lobby.policy.design.name_of(mode)).join(", "),
     skill: party.average_skill(),
     waited: party.waited(lobby.now),
     // Explaining everyone is most of a frame's work, and nobody could read it at that speed.
     reason: if session.is_racing {
       "…"
     } else {
-      explanations.headline(session.survey.diagnose(party))
+      explanations.headline(session.survey.diagnose(party), lobby.policy.design)
     },
   }
 }

@@ -1,6 +1,6 @@
 // The developer's controls: the widening, the modes and the servers.
 import ../explanations
-import ../rules/policy { Amount, Policy, Widening, loosest_ping, loosest_skill }
+import ../rules/policy { Amount, Policy, Widening, loosest_ping, loosest_skill, slider_step }
 import ../rules/world { Mode, Region }
 import ../session
 import ../words
@@ -14,7 +14,7 @@ pub view Settings() {
       <h2>"Settings"</h2>
       <button
         class="link restore"
-        disabled={@in_force == Policy()}
+        disabled={@in_force == Policy(session.design)}
         on.click={session.change(:restore)}
       >
         "Back to launch settings"
@@ -36,7 +36,7 @@ pub view Settings() {
     />
     <fieldset>
       <legend>"Modes"</legend>
-      for mode in Mode.all { <ModeRow mode={mode}/> }
+      for mode in session.design.modes() { <ModeRow mode={mode}/> }
     </fieldset>
     <fieldset>
       <legend>"Servers"</legend>
@@ -89,7 +89,7 @@ view Slider(group: Str, label: Str, amount: Amount, most: Amount, on.slide: Amou
       aria-label="{group} {label}"
       min="0"
       max={most}
-      step="10"
+      step={slider_step}
       value={amount}
       on.input={on.slide(value)}
     />
@@ -105,21 +105,21 @@ view ModeRow(mode: Mode) {
   }
 
   <label class="mode" class.is-off={not @in_force.has_queue(mode)}>
-    <span>{words.mode_title(mode)}</span>
+    <span>{words.mode_title(mode, session.design)}</span>
     <select
-      aria-label="{mode.label} queue"
+      aria-label="{session.design.name_of(mode)} queue"
       aria-describedby={@warning_id}
       value={@in_force.queue_for(mode)}
       on.change={send_to(value)}
     >
       <option value={mode.name}>"Its own queue"</option>
-      for other in Mode.all if other != mode and @in_force.has_queue(other) {
-        <option value={other.name}>"Merged into {other.label}"</option>
+      for other in session.design.modes() if other != mode and @in_force.has_queue(other) {
+        <option value={other.name}>"Merged into {session.design.name_of(other)}"</option>
       }
     </select>
   </label>
   if @warning_id is some(id) {
-    <Caution id={id} text={explanations.size_warning(@in_force.queue_for(mode))}/>
+    <Caution id={id} text={explanations.size_warning(@in_force.queue_for(mode), session.design)}/>
   }
 }
 

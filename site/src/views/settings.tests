@@ -1,5 +1,6 @@
 import test_tabs { css }
 
+import ../rules/samples { arena, siege }
 import ./steps { mode_warnings, open_empty_console, send_party, step }
 
 with test_tabs
@@ -17,7 +18,7 @@ test "each slider sets its own number, and the launch settings can be brought ba
   expect tab.texts(css(".amount")) == ["200", "210", "220", "100", "110", "120"]
   tab.click("Back to launch settings")
   expect tab.texts(css(".amount")) == ["150", "150", "600", "60", "60", "200"]
-  expect tab.is_checked("Asia server") and tab.value("Siege queue") == "siege"
+  expect tab.is_checked("Asia server") and tab.value("Siege queue") == siege.name
 }
 
 test "a limit that stops below its start is pointed out" {
@@ -42,9 +43,9 @@ test "a mode follows its host into a merge, and can be given its own queue again
   tab = open_empty_console()
   tab.type("Siege queue", "Merged into Payload")
   tab.type("Payload queue", "Merged into Arena")
-  expect tab.value("Siege queue") == "arena"
+  expect tab.value("Siege queue") == arena.name
   tab.type("Siege queue", "Its own queue")
-  expect tab.value("Siege queue") == "siege" and tab.value("Payload queue") == "arena"
+  expect tab.value("Siege queue") == siege.name and tab.value("Payload queue") == arena.name
 }
 
 test "a mode that's merged into smaller teams says who won't fit, for as long as it is" {

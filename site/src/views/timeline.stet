@@ -49,7 +49,7 @@ pub view Timeline() {
         <span
           class="decision"
           style.left="{@chart.across(decision.at)}%"
-          data-tip="{words.day_and_clock(decision.at)} · {explanations.change_title(decision.change)}"
+          data-tip="{words.day_and_clock(decision.at)} · {explanations.change_title(decision.change, session.design)}"
         ></span>
       }
     </div>

@@ -44,7 +44,7 @@ view LongestWaits() {
           <span class="dot home-{party.home.name}"></span>
           <strong>{words.party_name(party)}</strong>
           <span class="waited">{words.duration(party.waited(session.now))}</span>
-          <small>{explanations.summary(session.survey.diagnose(party))}</small>
+          <small>{explanations.summary(session.survey.diagnose(party), session.design)}</small>
         </button>
       </li>
     }
@@ -68,7 +68,7 @@ view Answer(followed: Followed) {
       <div class="verdict good">
         <h3>"Matched after {words.duration(@party.waited(game.formed_at))}"</h3>
         <p>
-          "{words.mode_title(game.mode)} on the {game.server.label} server, at {words.clock(game.formed_at)}."
+          "{words.mode_title(game.mode, session.design)} on the {game.server.label} server, at {words.clock(game.formed_at)}."
         </p>
       </div>
       <MatchCard game={game}/>
@@ -86,7 +86,7 @@ view Answer(followed: Followed) {
 view StillWaiting(party: Party, diagnosis: Diagnosis) {
   live policy = session.lobby.policy
   live waited = party.waited(session.now)
-  live queues = @policy.queues_of(party).map(mode => "{mode.label}")
+  live queues = @policy.queues_of(party).map(mode => session.design.name_of(mode))
 
   <dl class="facts">
     <dt>"From"</dt><dd>"{party.home.label}, for {words.either(@queues)}"</dd>
@@ -97,7 +97,7 @@ view StillWaiting(party: Party, diagnosis: Diagnosis) {
     <dd>"±{@policy.skill.after(@waited)} skill and {@policy.ping.after(@waited)} ms"</dd>
   </dl>
   <div class="verdict" class.good={diagnosis is :ready}>
-    <h3>{explanations.headline(diagnosis)}</h3>
+    <h3>{explanations.headline(diagnosis, session.design)}</h3>
     <p>{explanations.detail(diagnosis, party, @policy, @waited)}</p>
   </div>
   if diagnosis is :short(best) { <Funnel best={best}/> }
@@ -111,7 +111,11 @@ view StillWaiting(party: Party, diagnosis: Diagnosis) {
 view Funnel(best: Prospect) {
   <div class="funnel">
     <h3>"Their best chance needs {best.needed()} players"</h3>
-    <Seats label="Could play {best.mode.label}" count={best.in_queue} needed={best.needed()}/>
+    <Seats
+      label="Could play {session.design.name_of(best.mode)}"
+      count={best.in_queue}
+      needed={best.needed()}
+    />
     <Seats label="…can reach {best.server.label}" count={best.on_server} needed={best.needed()}/>
     <Seats label="…close in skill" count={best.in_range} needed={best.needed()}/>
   </div>
@@ -143,7 +147,7 @@ view Forecast(party: Party) {
     for i, remedy in @found[..min(most_remedies, @found.size)] key i {
       // Another remedy takes this one's place at once, and a double click mustn't apply that too.
       <button class="remedy" on.click={if event.click_count <= 1 { session.change(remedy.change) }}>
-        <span>{explanations.change_title(remedy.change)}</span>
+        <span>{explanations.change_title(remedy.change, session.design)}</span>
         <small>"match in {words.duration(remedy.matched_after)}"</small>
         for warning in explanations.warnings(remedy.change, session.lobby) {
           <Caution text={warning}/>

@@ -1,5 +1,6 @@
 import test_tabs { BrowserTab, css, open_tab, wait }
 
+import ../rules/samples { arena }
 import ./steps { mode_warnings, open_empty_console, send_party, step }
 
 with test_tabs
@@ -325,7 +326,7 @@ test "a suggested merge into larger teams has no warning, before or after" {
   send_party(tab, "1500, 1500, 1500", mode: "Arena 3v3")
   expect tab.texts(css(".remedy > *")) == ["Merge Duos into Arena", "match in 0:05"]
   tab.click(css(".remedy"))
-  expect tab.value("Duos queue") == "arena" and mode_warnings(tab).is_empty()
+  expect tab.value("Duos queue") == arena.name and mode_warnings(tab).is_empty()
 }
 
 test "giving a mode its own queue back says whom that strands" {

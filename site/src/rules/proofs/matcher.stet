@@ -5,7 +5,12 @@ proof fn is_fair_by_its_tickets(plan: Plan, chosen: [Ticket], parties: [Party], 
   require every ticket in chosen { is_current(ticket, lobby) }
   require are_distinct(chosen) and all_suit(chosen)
   require every ticket in chosen { ticket.wants(plan.mode) and ticket.reaches(plan.server) }
-  require can_seat(chosen, plan.mode.team_size, plan.mode.team_size)
+  require lobby.policy.design.has(plan.mode)
+  require can_seat(
+    chosen,
+    lobby.policy.design.team_size(plan.mode),
+    lobby.policy.design.team_size(plan.mode),
+  )
   require parties == chosen.map(ticket => lobby.waiting[ticket.id])
   require is_split_of(plan.picks, parties, 0)
   claim is_fair_now(plan, lobby)
