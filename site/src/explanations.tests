@@ -9,7 +9,7 @@ import ./rules/party { Skill }
 import ./rules/samples {
   offered, Sketch, arena, duos, lobby_of, matchable_by_brute_force, party_of, siege, sketched_lobby,
 }
-import ./simulation/audience { Audience, least_patience, most_patience }
+import ./simulation/audience { Audience }
 import ./simulation/simulation { Simulation }
 
 const ready = "A match is ready"
@@ -77,7 +77,7 @@ test "a limit is said to get there just when it does so in a round that the part
   more_patience: u8,
   rounds_waited: u8,
 ) {
-  patience = least_patience + Int(more_patience) % (most_patience - least_patience + 1)
+  patience = 150 + Int(more_patience) % 151
   widening = Widening { start: 150, per_minute, most: 1400 }
 
   // The limit gets there within a few seconds of the end of their patience, on either side.

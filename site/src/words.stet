@@ -40,8 +40,9 @@ const second_halves: List<Text> = [
 ]
 
 // The two lists' sizes and 97 have no common factor, so names repeat only after 17,000 parties.
+// Each party has five names, and a sixth member borrows one from a party that's hours away.
 pub fn player_name(party_id: Int, seat: Int) -> Text {
-  number = party_id * 5 + seat
+  number = (party_id + seat / 5 * 8000) * 5 + seat % 5
   first = first_halves[number % first_halves.size]
   "{first}{second_halves[number % second_halves.size]}{number % 97 + 2}"
 }
@@ -55,4 +56,4 @@ expect day_and_clock(day + 3 * hour + 7 * minute + 59) == "Day 2, 03:07"
 expect [0, 65, 600].map(duration) == ["0:00", "1:05", "10:00"]
 expect [either(["a"]), either(["a", "b"]), either(["a", "b", "c"])] == ["a", "a or b", "a, b or c"]
 expect player_name(1, 0) == "FeralGecko7"
-expect Set.of(List.filled_by(5000, n => player_name(n / 5, n % 5))).size == 5000
+expect Set.of(List.filled_by(24_000, n => player_name(n / 6, n % 6))).size == 24_000

@@ -9,12 +9,19 @@ pub const longest_name = 16
 
 pub type ModeName = Text where is_mode_name(it)
 pub type Popularity = Int where 1 <= it <= 100, "Give a number from 1 to 100."
+pub type Share = Int where 0 <= it <= 100, "Give a number from 0 to 100."
+pub type Patience = Int where 30 <= it <= 600, "Give a number from 30 to 600."
 
 pub data ModeDesign { name: ModeName, team_size: Headcount, popularity: Popularity }
 
 pub data Design {
   // In the order that they were entered.
   listed: List<ModeDesign>,
+  // Each region's players, relative to the others'.
+  shares: [Share; region_count],
+  // In seconds.
+  least_patience: Patience,
+  most_patience: Patience,
   // The launch settings.
   open: [Bool; region_count],
   skill: Widening,
@@ -22,7 +29,9 @@ pub data Design {
 }
   where 1 <= listed.size <= most_modes
     and have_different_names(listed)
-    and skill.is_on_sliders(loosest_skill)
+    and shares.any(share => share > 0)
+  and least_patience <= most_patience
+  and skill.is_on_sliders(loosest_skill)
     and ping.is_on_sliders(loosest_ping)
 
 pub fn sample_game() -> Design {
@@ -33,6 +42,9 @@ pub fn sample_game() -> Design {
       ModeDesign { name: "Payload", team_size: 4, popularity: 24 },
       ModeDesign { name: "Siege", team_size: 5, popularity: 12 },
     ],
+    shares: [18, 33, 9, 26, 8, 6],
+    least_patience: 150,
+    most_patience: 300,
     open: [true; region_count],
     skill: Widening { start: 150, per_minute: 150, most: 600 },
     ping: Widening { start: 60, per_minute: 60, most: 200 },
@@ -58,6 +70,10 @@ pub fn Design.modes(self) -> List<Mode> {
 pub fn Design.name_of(self, mode: Mode) -> Text { @listed[Int(mode)].name }
 
 pub fn Design.team_size(self, mode: Mode) -> Headcount { @listed[Int(mode)].team_size }
+
+pub fn Design.largest_team(self) -> Int {
+  @listed.map(mode => mode.team_size).max() else panic("a game has a mode")
+}
 
 pub fn Design.most_popular(self) -> Mode {
   @modes().max_by(mode => @listed[Int(mode)].popularity) else panic("a game has a mode")

@@ -1,5 +1,5 @@
 // Parties and lobbies for tests to use.
-import ./design { Design, sample_game }
+import ./design { Design, ModeDesign, sample_game }
 import ./fairness { Entry }
 import ./lobby { Lobby }
 import ./party { Party, Player, Skill }
@@ -11,6 +11,12 @@ pub const duos = Mode.first
 pub const arena = Mode.second
 pub const payload = Mode.third
 pub const siege = Mode.fourth
+
+// The sample game with other modes, which are equally popular.
+pub fn game_of(modes: [(Text, Int)]) -> Design {
+  listed = modes.map(((name, team_size)) => ModeDesign { name, team_size, popularity: 10 })
+  Design { ..sample_game(), listed }
+}
 
 // A generated change can name any of six modes, and the page offers only those that the game has.
 pub fn offered(change: Change, design: Design = sample_game()) -> Change {

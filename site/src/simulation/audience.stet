@@ -7,9 +7,6 @@ import ../rules/world { Mode, Region, Seconds, day, hour, region_count }
 
 pub const launch_time = 18 * hour
 
-pub const least_patience = 150
-pub const most_patience = 300
-
 pub type DailyPlayers = Int where 0 <= it <= 100_000, "Give a number from 0 to 100,000."
 pub type Percent = Int where 0 <= it <= 100, "Give a number from 0 to 100."
 pub type Seed = Int where 0 <= it <= 999_999, "Give a number from 0 to 999,999."
@@ -24,15 +21,6 @@ pub data Audience {
   seed: Seed = 1,
 }
 
-table share_of_players(region: Region) -> F64 {
-  :us_west   => 0.18
-  :us_east   => 0.33
-  :brazil    => 0.09
-  :europe    => 0.26
-  :asia      => 0.08
-  :australia => 0.06
-}
-
 // How busy each hour of a region's own day is, from its midnight.
 const busyness: [F64; 24] = [
   55.0, 34.0, 20.0, 12.0, 8.0, 7.0, 8.0, 12.0, 16.0, 20.0, 25.0, 30.0,
@@ -41,9 +29,20 @@ const busyness: [F64; 24] = [
 
 const average_busyness = busyness.sum() / 24.0
 
-// Among friends, how common parties of two, three, four and five are, and their average size.
+// Among friends, how common parties of two, three, four and five are.
 const party_sizes: [F64; 4] = [60.0, 24.0, 10.0, 6.0]
-const average_friends = 2.62
+
+// The part of `party_sizes` that fits on one of this game's teams. With only 1v1 it's empty.
+fn sizes_that_fit(design: Design) -> List<F64> {
+  party_sizes[..min(design.largest_team() - 1, party_sizes.size)]
+}
+
+// The average size of a party that would come with friends.
+fn average_friends(design: Design) -> F64 {
+  weights = sizes_that_fit(design)
+  if weights.is_empty() { return 1.0 }
+  List.filled_by(weights.size, at => F64(2 + at) * weights[at]).sum() / weights.sum()
+}
 
 // The round trip between two regions, in milliseconds and in the order of Region.all.
 const distances: [[Int; region_count]; region_count] = [
@@ -67,11 +66,12 @@ pub fn Audience.remaining(self, now: Seconds) -> F64 {
   (1.0 - F64(@daily_loss) / 100.0).pow(F64(now - launch_time) / F64(day))
 }
 
-fn activity(region: Region, now: Seconds) -> F64 {
+fn activity(design: Design, region: Region, now: Seconds) -> F64 {
   time = region.time_of_day(now)
   (this_hour, next_hour) = (busyness[time / hour], busyness[(time / hour + 1) % 24])
   blended = this_hour + (next_hour - this_hour) * F64(time % hour) / F64(hour)
-  share_of_players(region) * blended / average_busyness
+  share = F64(design.shares[Int(region)]) / F64(design.shares.sum())
+  share * blended / average_busyness
 }
 
 // The parties that come in a short stretch of time. They never depend on the matchmaking settings,
@@ -83,9 +83,9 @@ pub fn Audience.arrivals(
   length: Seconds,
   edit rng: Rng,
 ) -> List<Party> {
-  activities = Region.all.map(region => activity(region, now))
+  activities = Region.all.map(region => activity(design, region, now))
   players = F64(@daily_players) * @remaining(now) * activities.sum() * F64(length) / F64(day)
-  average_size = 1.0 + (average_friends - 1.0) * F64(@with_friends) / 100.0
+  average_size = 1.0 + (average_friends(design) - 1.0) * F64(@with_friends) / 100.0
 
   var parties = List<Party>(), expected = players / average_size
   loop {
@@ -98,11 +98,14 @@ pub fn Audience.arrivals(
 
 // The lobby fills in the party's id and the time that it joins.
 fn Audience.new_party(self, design: Design, home: Region, edit rng: Rng) -> Party {
-  size = if rng.below(100) < @with_friends { 2 + choose(party_sizes, edit rng) } else { 1 }
+  sizes = sizes_that_fit(design)
+  has_friends = rng.below(100) < @with_friends and not sizes.is_empty()
+  size = if has_friends { 2 + choose(sizes, edit rng) } else { 1 }
   shared_mode = mode_for(size, design, edit rng)
   level = 1500.0 + 330.0 * rng.normal()
   members = List.filled_by(size, _ => new_player(design, home, level, shared_mode, edit rng))
-  Party { id: 0, home, members, joined_at: 0, patience: rng.between(least_patience, most_patience) }
+  patience = rng.between(design.least_patience, design.most_patience)
+  Party { id: 0, home, members, joined_at: 0, patience }
 }
 
 fn new_player(

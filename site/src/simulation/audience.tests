@@ -1,11 +1,15 @@
 import ../rules/design { sample_game }
 import ../rules/policy { Policy }
+import ../rules/samples { game_of }
 
-fn arrivals_between(audience: Audience, from: Seconds, to: Seconds) -> List<Party> {
+fn arrivals_between(
+  audience: Audience,
+  from: Seconds,
+  to: Seconds,
+  design: Design = sample_game(),
+) -> List<Party> {
   var rng = random.new(audience.seed), parties = List<Party>()
-  for now in from..to by 60 {
-    parties.append(audience.arrivals(sample_game(), now, 60, edit rng))
-  }
+  for now in from..to by 60 { parties.append(audience.arrivals(design, now, 60, edit rng)) }
 
   parties
 }
@@ -49,4 +53,58 @@ test "patience runs from two and a half minutes to five" {
 test "a distance is the same in both directions" {
   (a, b) = (each(0..region_count), each(0..region_count))
   expect distances[a][b] == distances[b][a]
+}
+
+fn friends_in_europe(team_size: Int) -> List<Party> {
+  audience = Audience { daily_players: 20_000, daily_loss: 0, with_friends: 100 }
+  design = Design { ..game_of([("Only", team_size)]), shares: [0, 0, 0, 1, 0, 0] }
+  parties = arrivals_between(audience, day, 2 * day, design: design)
+  expect 19_000 <= players(parties) <= 21_000
+  expect parties.all(party => party.home == :europe)
+  parties
+}
+
+test "with only 1v1, everyone comes alone, and as many come" {
+  expect friends_in_europe(1).all(party => party.size() == 1)
+}
+
+test "the sizes of party that fit keep their proportions, and as many players come" {
+  team_size = each(2..=6)
+  parties = friends_in_europe(team_size)
+  weights = [0, 0, 60, 24, 10, 6, 0]
+  for size in 1..=6 {
+    count = parties.count(party => party.size() == size)
+    if size > team_size or weights[size] == 0 {
+      expect count == 0
+    } else {
+      expected = 1000 * weights[size] / weights[..team_size + 1].sum()
+      expect (1000 * count / parties.size - expected).abs() <= 15
+    }
+  }
+}
+
+test "shares and popularities are relative, so 1 and 3 are a quarter and three quarters" {
+  var modes = game_of([("Rare", 2), ("Usual", 2)]).listed
+  modes[0].popularity = 1
+  modes[1].popularity = 3
+  design = Design { ..sample_game(), listed: modes, shares: [0, 0, 3, 0, 1, 0] }
+  parties = arrivals_between(
+    Audience { daily_players: 20_000, daily_loss: 0 },
+    day,
+    2 * day,
+    design: design,
+  )
+  expect 240
+    <= 1000 * parties.count(party => party.members[0].modes[0] == :first) / parties.size
+    <= 260
+  expect 240 <= 1000 * parties.count(party => party.home == :asia) / parties.size <= 260
+  expect parties.all(party => party.home is :brazil | :asia)
+}
+
+test "patience runs from the game's least to its most, which may be equal" {
+  (least_patience, most_patience) = each((30, 120), (600, 600))
+  design = Design { ..sample_game(), least_patience, most_patience }
+  patiences =
+    arrivals_between(Audience {}, day, day + hour, design: design).map(party => party.patience)
+  expect patiences.min() == least_patience and patiences.max() == most_patience
 }

@@ -1,5 +1,5 @@
 import ../rules/model { fair_lineups }
-import ../rules/samples { offered, arena, duos, party_of, payload, siege }
+import ../rules/samples { game_of, offered, arena, duos, party_of, payload, siege }
 import ../rules/world { Region, day, hour, minute }
 import ./ledger { Tally }
 
@@ -140,4 +140,12 @@ test "no round leaves a fair match unplayed, in the queues that a real audience 
   }
 
   expect longest > 24
+}
+
+test "a small audience does better with one mode in one region, as the ticket found" {
+  one_mode = Design { ..game_of([("Brawl", 3)]), shares: [0, 0, 0, 100, 0, 0] }
+  (design, gave_up) = each((sample_game(), 88), (one_mode, 46))
+  var simulation = Simulation(Audience { daily_players: 3000 }, design: design)
+  simulation.advance_to(2 * day)
+  expect simulation.actual.ledger.between(24, 48).percent_gave_up() == gave_up
 }

@@ -1,7 +1,7 @@
 // A party that the developer makes up, to reproduce a complaint or try a hard case.
 import ../rules/party { Party, Player, Skill }
-import ../rules/world { Mode, Region, largest_team }
-import ./audience { most_patience, pings_from }
+import ../rules/world { Mode, Region, Seconds, largest_team }
+import ./audience { pings_from }
 
 pub type LocalPing = Int where 1 <= it <= 500, "Give a number from 1 to 500."
 
@@ -31,11 +31,17 @@ pub fn has_thousands_comma(text: Str) -> Bool {
   false
 }
 
-pub fn build(skills: [Skill], home: Region, modes: [Mode], local_ping: LocalPing) -> Party {
+pub fn build(
+  skills: [Skill],
+  home: Region,
+  modes: [Mode],
+  local_ping: LocalPing,
+  patience: Seconds,
+) -> Party {
   require 1 <= skills.size <= largest_team
 
   members = skills.map(skill => Player { skill, pings: pings_from(home, local_ping), modes })
-  Party { id: 0, home, members, joined_at: 0, patience: most_patience }
+  Party { id: 0, home, members, joined_at: 0, patience }
 }
 
 expect parse_skills(" 1500,1620  0, 3000,") == [1500, 1620, 0, 3000]

@@ -79,7 +79,7 @@ pub view PartyForm(on.close) {
   }
 
   fn send() {
-    party = test_party.build(@parsed_skills else return, @home, [@mode], @local_ping else return)
+    party = test_party.build(@parsed_skills else return, @home, [@mode], @local_ping else return, session.design.most_patience)
     session.send_in(party)
     on.close()
   }
@@ -87,7 +87,7 @@ pub view PartyForm(on.close) {
   <dialog.Dialog aria-label="A test party" on.close={on.close()}>
     <form on.submit={send()}>
       <h2>"A test party"</h2>
-      <p class="muted">"They join the queue now, and will wait for five minutes."</p>
+      <p class="muted">"They join the queue now, and will wait for up to {words.duration(session.design.most_patience)}."</p>
       <Field label="Skills" hint={@skills_hint} is_wrong={@parsed_skills is none}>
         <input value={edit @skills}/>
       </Field>

@@ -4,7 +4,6 @@ import ../rules/party { Party }
 import ../rules/policy { Widening }
 import ../rules/world { Region, Seconds, minute }
 import ../session
-import ../simulation/audience { most_patience }
 import ../simulation/simulation { afterglow }
 import ../words
 
@@ -13,15 +12,19 @@ const leftmost = 500
 const rightmost = 2500
 const middle = 1500
 
+// The wait at the top of the sky. A party's last round can be up to four seconds later, and what
+// happens in it is drawn at the top too.
+live top: Seconds = session.design.most_patience
+
 // Both give a percentage of the sky, from its top left corner.
 fn across(skill: Int) -> F64 {
   100.0 * F64(skill.clamp(leftmost, rightmost) - leftmost) / F64(rightmost - leftmost)
 }
 
-fn down(waited: Seconds) -> F64 { 100.0 - 100.0 * F64(waited) / F64(most_patience) }
+fn down(waited: Seconds, top: Seconds) -> F64 { 100.0 - 100.0 * F64(min(waited, top)) / F64(top) }
 
-fn point(skill: Int, waited: Seconds) -> Text {
-  "{across(skill).to_fixed(1)},{down(waited).to_fixed(1)}"
+fn point(skill: Int, waited: Seconds, top: Seconds) -> Text {
+  "{across(skill).to_fixed(1)},{down(waited, top).to_fixed(1)}"
 }
 
 pub view Sky() {
@@ -49,7 +52,7 @@ pub view Sky() {
           <span
             class="loss"
             style.left="{across(loss.party.average_skill())}%"
-            style.top="{down(loss.party.waited(loss.at))}%"
+            style.top="{down(loss.party.waited(loss.at), @top)}%"
             style.opacity={glow(loss.at)}
           >
             "×"
@@ -70,10 +73,16 @@ table mark_prefix(skill: Int) -> Str {
   else          => ""
 }
 
+// The top, and each minute below it whose label has room.
+fn levels(top: Seconds) -> List<Seconds> {
+  minutes = List.filled_by(top / minute + 1, count => count * minute)
+  minutes.filter(waited => down(waited, top) >= 5.0) + [top]
+}
+
 view Axes() {
-  for minutes in 0..=most_patience / minute {
-    <span class="level" style.top="{down(minutes * minute)}%">
-      <span>{words.duration(minutes * minute)}</span>
+  for waited in levels(@top) {
+    <span class="level" style.top="{down(waited, @top)}%">
+      <span>{words.duration(waited)}</span>
     </span>
   }
   for skill in leftmost..=rightmost by 500 {
@@ -91,18 +100,19 @@ view Cone() {
   <polygon
     class="cone"
     class.followed={@party is not none}
-    points={cone_points(session.lobby.policy.skill, @lowest, @highest)}
+    points={cone_points(session.lobby.policy.skill, @lowest, @highest, @top)}
   />
 }
 
 // Every member has to accept everyone else, so friends who are far apart have a narrower cone.
-fn cone_points(widening: Widening, lowest: Int, highest: Int) -> Text {
+fn cone_points(widening: Widening, lowest: Int, highest: Int, top: Seconds) -> Text {
   var left = List<Text>(), right = List<Text>()
-  for waited in 0..=most_patience by 5 {
+  for step in 0..=top.ceil_div(5) {
+    waited = min(5 * step, top)
     limit = widening.after(waited)
     if limit < highest - lowest { continue }
-    left.push(point(highest - limit, waited))
-    right.push(point(lowest + limit, waited))
+    left.push(point(highest - limit, waited, top))
+    right.push(point(lowest + limit, waited, top))
   }
 
   (left + right.reversed()).join(" ")
@@ -129,7 +139,7 @@ fn star_points(game: Match) -> List<Text> {
     }
   }
 
-  stars.sorted().map(((waited, skill)) => point(skill, waited))
+  stars.sorted().map(((waited, skill)) => point(skill, waited, @top))
 }
 
 // The queue's table has the same buttons, so these are left out of the keyboard's path.
@@ -150,7 +160,7 @@ view Stars(party: Party) {
     data-tip="{@name} · {party.home.label}"
     style.left="{@left}%"
     style.width="{@width}%"
-    style.top="{down(party.waited(session.now))}%"
+    style.top="{down(party.waited(session.now), @top)}%"
     on.click={session.ask_about(party.id)}
   >
     for seat, member in party.members key seat {

@@ -16,14 +16,14 @@ test "a party is drawn across its members' skills, and rises as it waits" {
 
 test "the cone shows what all of a party's members accept" {
   widening = Widening { start: 100, per_minute: 100, most: 300 }
-  solo = cone_points(widening, 1500, 1500)
+  solo = cone_points(widening, 1500, 1500, 300)
   expect solo.starts_with("45.0,100.0 ")
     and solo.contains(" 35.0,0.0 65.0,0.0 ")
     and solo.ends_with(" 55.0,100.0")
 
   // Friends who are 200 apart accept nobody for the first minute.
-  expect cone_points(widening, 1400, 1600).starts_with("45.0,80.0 ")
-  expect cone_points(widening, 1000, 1400) == ""
+  expect cone_points(widening, 1400, 1600, 300).starts_with("45.0,80.0 ")
+  expect cone_points(widening, 1000, 1400, 300) == ""
 }
 
 test "a new match and a party that gave up are marked for half a minute" {
@@ -81,4 +81,11 @@ test "every skill is drawn at a mark just when the mark's label stands for it" {
       expect (place == "left: {across(skill)}%;") == stands_for(label, skill)
     }
   }
+}
+
+test levels {
+  30  => [0, 30]
+  115 => [0, 60, 115]
+  121 => [0, 60, 121]
+  300 => [0, 60, 120, 180, 240, 300]
 }
