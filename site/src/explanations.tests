@@ -1,13 +1,14 @@
 // These hold what the console says against what then happens.
-import ./rules/crowds { crowd }
-import ./rules/design { sample_game }
+import ./rules/crowds { any_game, crowd, merge_some_mode }
+import ./rules/design { Patience, sample_game }
 import ./rules/diagnosis { Survey }
 import ./rules/forecast { outlook }
 import ./rules/lobby { Lobby }
 import ./rules/matcher { play_round }
 import ./rules/party { Skill }
 import ./rules/samples {
-  offered, Sketch, arena, duos, lobby_of, matchable_by_brute_force, party_of, siege, sketched_lobby,
+  game_of, offered, Sketch, arena, duos, lobby_of, matchable_by_brute_force, party_of, siege,
+  sketched_lobby,
 }
 import ./simulation/audience { Audience }
 import ./simulation/simulation { Simulation }
@@ -64,6 +65,15 @@ test "what's said of the next round comes true, as people join and the settings 
   }
 }
 
+test "in any game, what's said of the next round comes true" (changes: [Change; 3], seed: u16) {
+  design = any_game(seed)
+  var simulation = Simulation(Audience { seed }, design: design)
+  for change in changes {
+    simulation.change(offered(change, design: design))
+    for _ in 0..6 { _ = advance_as_promised(edit simulation) }
+  }
+}
+
 test "what's said of the next round comes true for the default audience's first 700 rounds" {
   var simulation = Simulation(Audience {}), said = List<Text>()
   for _ in 0..700 { said.append(advance_as_promised(edit simulation)) }
@@ -74,10 +84,9 @@ test "what's said of the next round comes true for the default audience's first 
 // Two parties that are just alike play each other as soon as their own limit lets them.
 test "a limit is said to get there just when it does so in a round that the party stays for" (
   per_minute: u8,
-  more_patience: u8,
+  patience: Patience,
   rounds_waited: u8,
 ) {
-  patience = 150 + Int(more_patience) % 151
   widening = Widening { start: 150, per_minute, most: 1400 }
 
   // The limit gets there within a few seconds of the end of their patience, on either side.
@@ -92,7 +101,7 @@ test "a limit is said to get there just when it does so in a round that the part
       var lobby = lobby_of([party, party])
       lobby.change(change)
       if change is :widen_ping(_) { lobby.change(:close(party.home)) }
-      for _ in 0..rounds_waited % 20 { _ = play_round(edit lobby) }
+      for _ in 0..rounds_waited % min(20, patience / 5 - 1) { _ = play_round(edit lobby) }
       asked = lobby.waiting[1]
       said = detail(Survey(lobby).diagnose(asked), asked, lobby.policy, asked.waited(lobby.now))
       is_in_time = outlook(lobby, asked.id) is :matched(_)
@@ -152,6 +161,12 @@ test "of two modes that lack as many, the best chance is the one that gets past 
     == "Too few are close in skill: 5 of 6 for Arena"
 }
 
+test "of two modes of one size that tie, the best chance is the one that's listed first" {
+  design = game_of([("Raid", 6), ("Duel", 1), ("Brawl", 3), ("Ranked", 3)])
+  lobby = lobby_of([party_of([1500], modes: [:fourth, :third])], design: design)
+  expect summary(Survey(lobby).diagnose(lobby.waiting[1]), design) == "Too few want Brawl: 1 of 6"
+}
+
 // The sentence about size, worked out from the merge's own words, without making it.
 fn size_warning_by_hand(change: Change, policy: Policy) -> List<Text> {
   :merge(named, host) = change else return []
@@ -175,9 +190,9 @@ fn newly_too_large(take lobby: Lobby, change: Change) -> Int {
 
 // Tries every merge and split that could be suggested, and a change of each other kind. Returns
 // those that strand someone.
-fn warnings_checked_by_trying(seed: Int) -> List<Change> {
-  var lobby = crowd(seed, parties: 8)
-  lobby.change(:merge(Mode.all[seed % 4], Mode.all[seed / 4 % 4]))
+fn warnings_checked_by_trying(seed: Int, design: Design = sample_game()) -> List<Change> {
+  var lobby = crowd(seed, parties: 8, design: design)
+  merge_some_mode(edit lobby, seed)
   var changes: List<Change> = [
     :reopen(:us_east),
     :widen_skill(policy.loosest_skill),
@@ -213,9 +228,23 @@ test "in any crowd, a change warns of the sizes that won't fit, and of just thos
   _ = warnings_checked_by_trying(seed)
 }
 
-test "that holds of both merges and splits that strand players" {
+test "in any game, a change warns of the sizes that won't fit, and of just those whom it strands" (
+  seed: u32,
+) {
+  _ = warnings_checked_by_trying(seed, design: any_game(seed))
+}
+
+test "that holds of both merges and splits that strand players, in the sample game and in others" {
   set_time_limit(120s)
-  stranding = List.filled_by(100, seed => seed).flat_map(warnings_checked_by_trying)
+  (is_sample, crowds) = each((true, 100), (false, 300))
+  stranding = List
+    .filled_by(crowds, seed => seed)
+    .flat_map(
+      seed => warnings_checked_by_trying(
+        seed,
+        design: if is_sample { sample_game() } else { any_game(seed) },
+      )
+    )
   expect stranding.count(change => change is :merge(_, _)) >= 10
   expect stranding.count(change => change is :split(_)) >= 10
 }

@@ -2,11 +2,51 @@
 // mode, whose members differ in skill, in ping and in the modes that they asked for.
 import random { Rng }
 
-import ./design { Design, sample_game }
+import ./design { Design, ModeDesign, sample_game }
 import ./lobby { Lobby }
 import ./party { Party, Player, Skill }
 import ./policy { Amount, Change, Widening }
-import ./world { Mode, Region }
+import ./world { Mode, Region, largest_team, most_modes }
+
+// A game that a studio could enter. Its modes are in any order, and often share a size.
+pub fn any_game(seed: Int) -> Design {
+  var rng = random.stream(seed, 1)
+  usual_size = rng.between(1, largest_team)
+  listed = List.filled_by(rng.between(1, most_modes), at => ModeDesign {
+    name: "Mode {at + 1}",
+    team_size: if rng.chance(0.4) { usual_size } else { rng.between(1, largest_team) },
+    popularity: rng.between(1, 100),
+  })
+
+  var shares = sample_game().shares, open = [true; 6]
+  for at in 0..6 {
+    shares[at] = if rng.chance(0.5) { rng.between(0, 100) } else { 0 }
+    open[at] = rng.chance(0.75)
+  }
+
+  shares[rng.below(6)] = rng.between(1, 100)
+  least_patience = rng.between(30, 600)
+  Design {
+    listed,
+    shares,
+    least_patience,
+    most_patience: rng.between(least_patience, 600),
+    open,
+    skill: any_widening(100, edit rng),
+    ping: any_widening(20, edit rng),
+  }
+}
+
+// A crowd in any game. The seed chooses both.
+pub fn crowd_in_any_game(seed: Int, parties: Int = 12) -> Lobby {
+  crowd(seed, parties: parties, design: any_game(seed))
+}
+
+// Makes a merge that the seed chooses, unless it names one mode twice.
+pub fn merge_some_mode(edit lobby: Lobby, seed: Int) {
+  count = lobby.policy.design.listed.size
+  lobby.change(:merge(Mode.all[seed % count], Mode.all[seed / count % count]))
+}
 
 // What most of one crowd have in common. Without that, ten players would hardly ever go together.
 data Leaning { mode: Mode, home: Region, skill_steps: Int, largest_party: Int, strays: F64 }
@@ -20,7 +60,7 @@ pub fn crowd(seed: Int, parties: Int = 12, design: Design = sample_game()) -> Lo
     skill_steps: [2, 8, 16, 40][rng.below(4)],
     largest_party: rng.between(
       1,
-      design.listed.map(mode => mode.team_size).max() else panic("it has a mode"),
+      design.largest_team(),
     ),
     strays: [0.05, 0.2, 0.6][rng.below(3)],
   }
@@ -45,7 +85,8 @@ fn any_party(design: Design, leaning: Leaning, edit rng: Rng) -> Party {
   level = 1000 + 25 * rng.below(leaning.skill_steps)
   size = rng.between(1, leaning.largest_party)
   members = List.filled_by(size, _ => any_player(design, mode, home, level, edit rng))
-  Party { id: 0, home, members, joined_at: 0, patience: rng.between(150, 300) }
+  patience = rng.between(design.least_patience, design.most_patience)
+  Party { id: 0, home, members, joined_at: 0, patience: patience }
 }
 
 // Skills and pings come in steps, so that they often tie, or fall just on a limit.

@@ -1,4 +1,4 @@
-import ./crowds { crowd }
+import ./crowds { crowd, crowd_in_any_game }
 import ./model { can_play, can_reach, fair_lineups, groups_close_in_skill, slowest_ping }
 import ./policy { Change }
 import ./samples {
@@ -110,8 +110,16 @@ fn expect_the_best_prospect(best: Prospect, party: Party, lobby: Lobby) {
       seats = 2 * model.team_size(mode, lobby)
       expect max(0, seats - other[2]) >= lacking
       if seats - other[2] > lacking { continue }
-      expect (other.count(count => count >= seats), other[2] - seats, other[1] - seats)
-        <= (passed, shown[2] - needed, shown[1] - needed)
+      theirs = (other.count(count => count >= seats), other[2] - seats, other[1] - seats)
+      ours = (passed, shown[2] - needed, shown[1] - needed)
+      expect theirs <= ours
+
+      // A tie goes to the smaller mode, then to the one listed first, and then to the nearer
+      // server.
+      if theirs == ours {
+        expect (needed, Int(best.mode), slowest_ping(party, best.server))
+          <= (seats, Int(mode), slowest_ping(party, server))
+      }
     }
   }
 }
@@ -147,9 +155,16 @@ test "in any crowd, each reason and each of its counts is what brute force finds
   _ = diagnoses_checked_by_brute_force(crowd(seed))
 }
 
-test "that holds of every kind of reason that a crowd has" {
+test "in any game, each reason and each of its counts is what brute force finds" (seed: u32) {
+  _ = diagnoses_checked_by_brute_force(crowd_in_any_game(seed))
+}
+
+test "that holds of every kind of reason that a crowd has, in the sample game and in others" {
   set_time_limit(120s)
-  found = List.filled_by(300, seed => crowd(seed)).flat_map(diagnoses_checked_by_brute_force)
+  is_sample = each(true, false)
+  found = List
+    .filled_by(300, seed => if is_sample { crowd(seed) } else { crowd_in_any_game(seed) })
+    .flat_map(diagnoses_checked_by_brute_force)
   for plain in [Diagnosis.ready, :passed_over, :too_large, :friends_apart] {
     expect found.count(diagnosis => diagnosis == plain) >= 30
   }

@@ -1,4 +1,4 @@
-import ./crowds { crowd }
+import ./crowds { any_game, crowd, merge_some_mode }
 import ./samples { arena, duos, lobby_of, party_of, payload, siege }
 
 fn remedies_for_first(lobby: Lobby) -> List<(Change, Seconds)> {
@@ -75,21 +75,22 @@ fn every_loosening(current: Policy) -> List<Change> {
   changes.filter(change => current.with_change(change) != current)
 }
 
-// Twice each number, but at least what it was at launch, and at most what its slider allows.
-fn twice(widening: Widening, launch: [Int; 3], slider: [Int; 3]) -> Widening {
+// Twice each number, but at least what it is in the sample game, and at most what its slider
+// allows.
+fn twice(widening: Widening, least: [Int; 3], slider: [Int; 3]) -> Widening {
   Widening {
-    start: (2 * widening.start).clamp(launch[0], slider[0]),
-    per_minute: (2 * widening.per_minute).clamp(launch[1], slider[1]),
-    most: (2 * widening.most).clamp(launch[2], slider[2]),
+    start: (2 * widening.start).clamp(least[0], slider[0]),
+    per_minute: (2 * widening.per_minute).clamp(least[1], slider[1]),
+    most: (2 * widening.most).clamp(least[2], slider[2]),
   }
 }
 
 // Asks about one party of a crowd, and tries every change on it.
-fn remedies_checked_by_trying(seed: Int) -> List<Remedy> {
-  var lobby = crowd(seed, parties: 8)
+fn remedies_checked_by_trying(seed: Int, design: Design = sample_game()) -> List<Remedy> {
+  var lobby = crowd(seed, parties: 8, design: design)
 
-  // Three times in four, a mode is merged already, and could be moved again.
-  lobby.change(:merge(Mode.all[seed % 4], Mode.all[seed / 4 % 4]))
+  // Most often a mode is merged already, and could be moved again.
+  merge_some_mode(edit lobby, seed)
   party = lobby.waiting.values()[seed / 16 % lobby.waiting.size]
   left_alone = what_happens(lobby, party.id, none)
   expect outlook(lobby, party.id) == left_alone
@@ -123,11 +124,21 @@ test "in any crowd, the outlook comes true, and the remedies are the changes tha
   _ = remedies_checked_by_trying(seed)
 }
 
-test "that holds of every kind of remedy" {
+test "in any game, the outlook comes true, and the remedies are the changes that help" (seed: u32) {
+  _ = remedies_checked_by_trying(seed, design: any_game(seed))
+}
+
+test "that holds of every kind of remedy, in the sample game and in others" {
   set_time_limit(120s)
+  (is_sample, crowds) = each((true, 1000), (false, 400))
   changes = List
-    .filled_by(1000, seed => seed)
-    .flat_map(remedies_checked_by_trying)
+    .filled_by(crowds, seed => seed)
+    .flat_map(
+      seed => remedies_checked_by_trying(
+        seed,
+        design: if is_sample { sample_game() } else { any_game(seed) },
+      )
+    )
     .map(remedy => remedy.change)
   expect changes.any(change => change is :reopen(_)) and changes.any(change => change is :split(_))
   expect changes.any(change => change is :merge(_, _))

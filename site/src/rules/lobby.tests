@@ -86,3 +86,8 @@ test "a party leaves when its patience runs out, and not before" {
   expect lobby.drop_impatient().map(party => party.id) == [1]
   expect lobby.waiting.keys() == [2]
 }
+
+test "a plan for a mode that the game doesn't have is refused" {
+  var lobby = lobby_of(List.filled(2, party_of([1500, 1500], modes: [:fifth])))
+  expect lobby.start(Plan { ..duos_plan([1], [2]), mode: :fifth }) is none
+}

@@ -1,10 +1,10 @@
 import ./design { sample_game }
 import ./fairness { Team }
-import ./crowds { crowd }
+import ./crowds { crowd, crowd_in_any_game }
 import ./model { Lineup, fair_lineups, players, slowest_ping }
 import ./policy { Change }
 import ./samples {
-  Sketch, arena, duos, lobby_of, matchable_by_brute_force, party_of, sketched_lobby,
+  game_of, Sketch, arena, duos, lobby_of, matchable_by_brute_force, party_of, sketched_lobby,
 }
 
 fn teams_of(game: Match) -> (List<Int>, List<Int>) {
@@ -102,15 +102,19 @@ test "the search finds a match for just the parties that brute force does" (
 // `left` is every fair lineup among those who were still waiting when this match formed.
 fn expect_the_best_of(left: [Lineup], game: Match, lobby: Lobby) {
   ids = game.entries.map(entry => entry.party.id).sorted()
-  played = left.first_where(lineup => lineup.ids == ids) else panic("{ids} isn't a fair lineup")
-  expect played.mode == game.mode and played.servers.has(game.server)
+  played = left.first_where(lineup => lineup.ids == ids and lineup.mode == game.mode)
+    else panic("{ids} isn't a fair lineup")
+  expect played.servers.has(game.server)
 
-  // The longest wait is served first, in the largest mode that they can have.
+  // The longest wait is served first, in the largest mode that they can have. Of those that are as
+  // large, it's the one that's listed first.
   first = left.flat_map(lineup => lineup.ids).min_by(id => (lobby.waiting[id].joined_at, id))
     else panic("there's a lineup")
   expect ids.has(first)
   theirs = left.filter(lineup => lineup.ids.has(first))
   expect theirs.map(lineup => model.team_size(lineup.mode, lobby)).max() == game.team_size()
+  as_large = theirs.filter(lineup => model.team_size(lineup.mode, lobby) == game.team_size())
+  expect as_large.all(lineup => Int(lineup.mode) >= Int(game.mode))
 
   // Their partners are the closest in skill, on the nearest server that has a match for them.
   in_mode = theirs.filter(lineup => lineup.mode == game.mode)
@@ -156,4 +160,27 @@ test "that holds of matches in every mode, on every server and with parties of e
   for server in Region.all { expect matches.count(game => game.server == server) >= 30 }
   for size in 1..=5 { expect parties.count(party => party.size() == size) >= 10 }
   expect matches.any(game => game.entries.size == 10)
+}
+
+test "in any game, each match is the one that brute force would choose, and none is missed" (
+  seed: u32,
+) {
+  _ = matches_checked_by_brute_force(crowd_in_any_game(seed))
+}
+
+test "that holds of teams of every size, in every place of a game's list" {
+  set_time_limit(120s)
+  matches =
+    List.filled_by(800, seed => crowd_in_any_game(seed)).flat_map(matches_checked_by_brute_force)
+  for mode in Mode.all { expect matches.count(game => game.mode == mode) >= 10 }
+  for size in 1..=6 { expect matches.count(game => game.team_size() == size) >= 30 }
+  expect matches.count(game => game.entries.any(entry => entry.party.size() == 6)) >= 10
+  expect matches.any(game => game.entries.size == 12)
+}
+
+test "of two modes of one size, the one that's listed first is played" {
+  design = game_of([("Raid", 6), ("Duel", 1), ("Brawl", 3), ("Ranked", 3)])
+  var lobby =
+    lobby_of(List.filled(6, party_of([1500], modes: [:second, :fourth, :third])), design: design)
+  expect form_matches(edit lobby).map(game => design.name_of(game.mode)) == ["Brawl"]
 }

@@ -18,7 +18,7 @@ test "the teams are filled whenever they can be, and as early in a long queue as
   seed: u32,
 ) {
   var rng = random.new(seed)
-  team_size = rng.between(2, largest_team)
+  team_size = rng.between(1, largest_team)
   usual = rng.between(1, team_size)
   sizes = List.filled_by(20, _ => if rng.chance(0.85) { usual } else { rng.between(1, team_size) })
   tickets = tickets_in(lobby_of(sizes.map(size => party_of(List.filled(size, 1500)))))

@@ -1,3 +1,4 @@
+import ../rules/crowds { any_game }
 import ../rules/model { fair_lineups }
 import ../rules/samples { game_of, offered, arena, duos, party_of, payload, siege }
 import ../rules/world { Region, day, hour, minute }
@@ -148,4 +149,28 @@ test "a small audience does better with one mode in one region, as the ticket fo
   var simulation = Simulation(Audience { daily_players: 3000 }, design: design)
   simulation.advance_to(2 * day)
   expect simulation.actual.ledger.between(24, 48).percent_gave_up() == gave_up
+}
+
+test "in any game, no round leaves a fair match unplayed, and the other run keeps its launch settings" (
+  seed: u16,
+  change: Change,
+) {
+  design = any_game(seed)
+  audience = Audience { seed, daily_players: 10_000, with_friends: 50 }
+  var changed = Simulation(audience, design: design)
+  var left_alone = Simulation(audience, design: design)
+  changed.change(offered(change, design: design))
+  for _ in 0..4 {
+    changed.advance_to(changed.now() + 30)
+    var lobby = copy changed.actual.lobby
+    _ = play_round(edit lobby)
+    expect fair_lineups(lobby).is_empty()
+  }
+
+  left_alone.advance_to(changed.now())
+  expect (changed.untouched else changed.actual) == left_alone.actual
+  changed.change(:restore)
+  settings = changed.actual.lobby.policy
+  expect (settings.skill, settings.ping) == (design.skill, design.ping)
+  expect Region.all.map(server => settings.is_open(server)) == design.open
 }
