@@ -12,6 +12,7 @@ pub data Player {
   skill: Skill,
   // The round trip to each region's server, in milliseconds.
   pings: [Int; region_count],
+  // In the order that they chose them.
   modes: List<Mode>,
 }
 
@@ -28,6 +29,9 @@ pub data Party {
 } where 1 <= members.size <= largest_team
 
 pub fn Party.size(self) -> Int { @members.size }
+
+// Friends choose their first mode together.
+pub fn Party.first_choice(self) -> Mode { @members[0].modes[0] }
 
 pub fn Party.waited(self, now: Seconds) -> Seconds { now - @joined_at }
 

@@ -1,7 +1,7 @@
-// What has happened to the players so far, added up by the hour and by their home region.
+// What has happened to the players so far, added up by the hour, the region and the mode.
 import ../rules/fairness { Match }
 import ../rules/party { Party }
-import ../rules/world { Region, Seconds, hour, minute, region_count }
+import ../rules/world { Mode, Region, Seconds, hour, minute, most_modes, region_count }
 
 // These count players and not parties. The totals are over the players who were matched.
 pub data Tally {
@@ -41,9 +41,17 @@ fn rounded_ratio(total: Int, count: Int) -> Int? {
   if count == 0 { none } else { (2 * total + count) / (2 * count) }
 }
 
+// Whom to add up. A party belongs to the mode that it chose first, whatever it played.
+pub type Group = everyone | from(Region) | choosing(Mode)
+
+data Hour {
+  by_region: [Tally; region_count] = [Tally {}; region_count],
+  by_mode: [Tally; most_modes] = [Tally {}; most_modes],
+}
+
 pub type Ledger {
-  // A tally for each region, in each hour since the midnight that began launch day.
-  hours: List<[Tally; region_count]> = [],
+  // Each hour since the midnight that began launch day.
+  hours: List<Hour> = [],
   // The latest minutes that had any news, each with its number.
   minutes: List<(Int, Tally)> = [],
 }
@@ -51,11 +59,11 @@ pub type Ledger {
 pub fn Ledger.new() -> Ledger { Ledger {} }
 
 pub fn Ledger.note_arrival(edit self, party: Party, now: Seconds) {
-  @note(Tally { joined: party.size() }, party.home, now)
+  @note(Tally { joined: party.size() }, party, now)
 }
 
 pub fn Ledger.note_giving_up(edit self, party: Party, now: Seconds) {
-  @note(Tally { gave_up: party.size() }, party.home, now)
+  @note(Tally { gave_up: party.size() }, party, now)
 }
 
 pub fn Ledger.note_match(edit self, game: Match) {
@@ -69,13 +77,14 @@ pub fn Ledger.note_match(edit self, game: Match) {
       total_spread: party.size() * spread,
     }
 
-    @note(tally, party.home, game.formed_at)
+    @note(tally, party, game.formed_at)
   }
 }
 
-fn Ledger.note(edit self, tally: Tally, home: Region, now: Seconds) {
-  while @hours.size <= now / hour { @hours.push([Tally {}; region_count]) }
-  @hours[now / hour][Int(home)].add(tally)
+fn Ledger.note(edit self, tally: Tally, party: Party, now: Seconds) {
+  while @hours.size <= now / hour { @hours.push(Hour {}) }
+  @hours[now / hour].by_region[Int(party.home)].add(tally)
+  @hours[now / hour].by_mode[Int(party.first_choice())].add(tally)
 
   if @minutes.last()?.0 != now / minute { @minutes.push((now / minute, Tally {})) }
   if @minutes.size > 60 { _ = @minutes.remove(0) }
@@ -87,11 +96,15 @@ pub fn Ledger.past_hour(self, now: Seconds) -> Tally {
   sum_of(@minutes.filter(((number, _)) => number > now / minute - 60).map(((_, tally)) => tally))
 }
 
-// The hours from `first` up to but not including `end`, for one region or for all of them.
-pub fn Ledger.between(self, first: Int, end: Int, home: Region? = none) -> Tally {
+// The hours from `first` up to but not including `end`.
+pub fn Ledger.between(self, first: Int, end: Int, group: Group = :everyone) -> Tally {
   var sum = Tally {}
-  for by_region in @hours[first.clamp(0, @hours.size)..end.clamp(0, @hours.size)] {
-    sum.add(if home is some(region) { by_region[Int(region)] } else { sum_of(by_region) })
+  for totals in @hours[first.clamp(0, @hours.size)..end.clamp(0, @hours.size)] {
+    sum.add(match group {
+      :everyone => sum_of(totals.by_region)
+      :from(region) => totals.by_region[Int(region)]
+      :choosing(mode) => totals.by_mode[Int(mode)]
+    })
   }
 
   sum

@@ -9,15 +9,15 @@ import ./simulation { Simulation }
 type News = joined | gave_up | matched(wait: Seconds, ping: Int, spread: Int)
 
 // One thing that happened to one player.
-data Event { at: Seconds, home: Region, news: News }
+data Event { at: Seconds, home: Region, chose: Mode, news: News }
 
 // Works out what a round did from the lobby alone, without the round's own report.
 fn events_between(before: Lobby, after: Lobby) -> List<Event> {
   var events = List<Event>()
   for id, party in after.waiting {
     if before.waiting.has(id) { continue }
-    for _ in party.members {
-      events.push(Event { at: after.now, home: party.home, news: :joined })
+    for member in party.members {
+      events.push(Event { at: after.now, home: party.home, chose: member.modes[0], news: :joined })
     }
   }
 
@@ -31,7 +31,7 @@ fn events_between(before: Lobby, after: Lobby) -> List<Event> {
         News.gave_up
       }
 
-      events.push(Event { at: after.now, home: party.home, news })
+      events.push(Event { at: after.now, home: party.home, chose: member.modes[0], news })
     }
   }
 
@@ -83,8 +83,13 @@ test "the totals agree with a plain list of what happened to each player" {
     within = events.filter(event => first * hour <= event.at < end * hour)
     expect simulation.actual.ledger.between(first, end) == tally_of(within)
     for home in Region.all {
-      expect simulation.actual.ledger.between(first, end, home: home)
+      expect simulation.actual.ledger.between(first, end, group: :from(home))
         == tally_of(within.filter(event => event.home == home))
+    }
+
+    for mode in Mode.all {
+      expect simulation.actual.ledger.between(first, end, group: :choosing(mode))
+        == tally_of(within.filter(event => event.chose == mode))
     }
   }
 

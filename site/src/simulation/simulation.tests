@@ -17,7 +17,7 @@ test "the ledger counts each player, under their own region and hour" {
 
   ledger = simulation.actual.ledger
   expect ledger.between(18, 19) == Tally { joined: 3 }
-  expect ledger.between(19, 20, home: :europe)
+  expect ledger.between(19, 20, group: :from(:europe))
     == Tally { matched: 2, total_wait: 50, total_ping: 100, total_spread: 120 }
   all = ledger.past_hour(simulation.now())
   expect all == ledger.between(0, 99)

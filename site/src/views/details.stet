@@ -3,7 +3,7 @@ import widgets/tabs
 
 import ./match_table { MatchTable }
 import ./queue_table { QueueTable }
-import ./report { Days, Hours, Regions }
+import ./report { Days, Hours, Modes, Regions }
 
 table Sheet | label: Str {
   waiting   | "Waiting"
@@ -11,6 +11,7 @@ table Sheet | label: Str {
   hours     | "Hours"
   days      | "Days"
   regions   | "Regions"
+  modes     | "Modes"
 }
 
 pub view Details() {
@@ -33,6 +34,7 @@ pub view Details() {
         :hours => <Hours/>
         :days => <Days/>
         :regions => <Regions/>
+        :modes => <Modes/>
       }
     </tabs.Panel>
   </section>

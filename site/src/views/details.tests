@@ -1,6 +1,6 @@
 import test_tabs { css, open_tab, wait }
 
-import ./steps { open_empty_console, send_party, skip, step }
+import ./steps { expect_the_sample_figures, open_empty_console, send_party, skip, step }
 
 with test_tabs
 
@@ -70,7 +70,7 @@ test "the days and the regions each have their own totals, beside the untouched 
     == ["– vs –", "20% vs 20%", "– vs –", "0% vs 0%"]
 }
 
-test "the regions' totals forget what's more than a day old" {
+test "the regions' and the modes' totals forget what's more than a day old" {
   set_time_limit(120s)
   tab = open_empty_console()
   send_party(tab, "1500", home: "US West")
@@ -79,6 +79,8 @@ test "the regions' totals forget what's more than a day old" {
   tab.click("Regions")
   for _ in 0..23 { skip(tab, "1 hour") }
   expect tab.texts(css("tbody td:nth-child(2)"))[..2] == ["0", "1"]
+  tab.click("Modes")
+  expect tab.texts(css("tbody td:nth-child(2)")) == ["1", "0", "0", "0"]
 }
 
 test "the queue can be filtered to those whom the next round passes over" {
@@ -173,4 +175,42 @@ test "in each table that has a search, a row is found by the name that it shows"
   }
 
   expect searched == 20
+}
+
+test "the modes' totals go by what each party chose first, whatever it played" {
+  set_time_limit(120s)
+  tab = open_empty_console()
+  tab.type("Siege queue", "Merged into Duos")
+  send_party(tab, "1500, 1500", mode: "Siege 5v5")
+  send_party(tab, "1500, 1500")
+  send_party(tab, "1500, 1500, 1500, 1500, 1500", mode: "Siege 5v5")
+  step(tab, 300)
+  tab.click("Modes")
+  expect tab.texts(css("tbody td")) == [
+    "Duos", "2", "0% ▼ vs 100%", "0:05 vs –", "25 ms vs –", "0 vs –",
+    "Arena", "0", "– vs –", "– vs –", "– vs –", "– vs –",
+    "Payload", "0", "– vs –", "– vs –", "– vs –", "– vs –",
+    "Siege", "7", "71% ▼ vs 100%", "0:05 vs –", "25 ms vs –", "0 vs –",
+  ]
+}
+
+test "with all of the defaults, the days list today only from 01:00, and the modes add up" {
+  set_time_limit(120s)
+  tab = open_tab("/")
+  tab.click("New simulation")
+  tab.click("Start over")
+  expect_the_sample_figures(tab)
+  tab.click("Days")
+  expect tab.texts(css("tbody td:first-child")) == ["Day 1, so far"]
+  skip(tab, "Next midnight")
+  expect tab.texts(css("tbody td")) == ["Day 1", "19,150", "9%", "1:08", "65 ms", "225"]
+  tab.click("Modes")
+  players =
+    tab.texts(css("tbody td:nth-child(2)")).filter_map(cell => cell.replace(",", "").to_int())
+  expect players.size == 4 and players.sum() == 19_150
+  tab.click("Days")
+  step(tab, 5)
+  expect tab.texts(css("tbody td:first-child")) == ["Day 1"]
+  skip(tab, "1 hour")
+  expect tab.texts(css("tbody td:first-child")) == ["Day 2, so far", "Day 1"]
 }

@@ -1,4 +1,4 @@
-// The ledger's totals, by hour, by day or by region.
+// The ledger's totals, by hour, day, region or mode.
 import fields
 import extra/data_table
 
@@ -6,6 +6,7 @@ import ../chart
 import ../measure { Measure }
 import ../rules/world { Region, hour }
 import ../session
+import ../simulation/ledger { Group }
 import ../words
 import ./figures { Versus }
 
@@ -22,9 +23,9 @@ data Row {
 
 Row is fields.Fields
 
-fn row_for(name: Str, first_hour: Int, end_hour: Int, home: Region? = none) -> Row {
-  tally = session.current.actual.ledger.between(first_hour, end_hour, home: home)
-  other = session.current.untouched.map(run => run.ledger.between(first_hour, end_hour, home: home))
+fn row_for(name: Str, first_hour: Int, end_hour: Int, group: Group = :everyone) -> Row {
+  tally = session.current.actual.ledger.between(first_hour, end_hour, group: group)
+  other = session.current.untouched.map(run => run.ledger.between(first_hour, end_hour, group: group))
   Row {
     name,
     joined: tally.joined,
@@ -55,23 +56,38 @@ fn hour_row(number: Int) -> Row {
   row_for(words.day_and_clock(number * hour), number, number + 1)
 }
 
+// Today is listed from 01:00. Before that it has mostly the ends of yesterday's waits.
 pub view Days() {
-  live today = words.day_number(session.now)
-  live rows = List.filled_by(@today, ago => day_row(@today - ago, is_over: ago > 0))
+  live latest = words.day_number(session.now - hour)
+  live rows = List.filled_by(@latest, ago => day_row(@latest - ago))
 
   <Report label="Day" rows={@rows}/>
 }
 
-fn day_row(number: Int, is_over: Bool) -> Row {
+fn day_row(number: Int) -> Row {
+  is_over = number < words.day_number(session.now)
   row_for("Day {number}{if is_over { "" } else { ", so far" }}", 24 * (number - 1), 24 * number)
 }
 
+fn past_day_row(name: Str, group: Group) -> Row {
+  end = session.now / hour + 1
+  row_for(name, end - 24, end, group: group)
+}
+
 pub view Regions() {
-  live end = session.now / hour + 1
-  live rows = Region.all.map(region => row_for(region.label, @end - 24, @end, home: region))
+  live rows = Region.all.map(region => past_day_row(region.label, :from(region)))
 
   <p class="muted">"By where the players live, over this hour and the 23 before it."</p>
   <Report label="Region" rows={@rows}/>
+}
+
+pub view Modes() {
+  live rows = session.design.modes().map(mode => past_day_row(session.design.name_of(mode), :choosing(mode)))
+
+  <p class="muted">
+    "By the mode that each party chose first, whatever they played, over this hour and the 23 before it."
+  </p>
+  <Report label="Mode" rows={@rows}/>
 }
 
 view Report(label: Str, rows: List<Row>) {

@@ -48,3 +48,9 @@ pub fn mode_warnings(tab: BrowserTab) -> List<Text> {
   expect tab.count(css(".settings .caution")) == warnings.size
   warnings
 }
+
+// What the sample game and the default audience show at 23:00.
+pub fn expect_the_sample_figures(tab: BrowserTab) {
+  expect tab.texts(css(".figures .value")) == ["74", "95%", "10%", "1:09", "63 ms", "227"]
+  expect tab.texts(css(".figures .note"))[..2] == ["354 in matches", "2,968 joins an hour"]
+}
