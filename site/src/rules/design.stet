@@ -8,9 +8,9 @@ import ./world { Mode, most_modes, region_count }
 pub const longest_name = 16
 
 pub type ModeName = Text where is_mode_name(it)
-pub type Popularity = Int where 1 <= it <= 100, "Give a number from 1 to 100."
-pub type Share = Int where 0 <= it <= 100, "Give a number from 0 to 100."
-pub type Patience = Int where 30 <= it <= 600, "Give a number from 30 to 600."
+pub type Popularity = Int where 1 <= it <= 100
+pub type Share = Int where 0 <= it <= 100
+pub type Patience = Int where 30 <= it <= 600
 
 pub data ModeDesign { name: ModeName, team_size: Headcount, popularity: Popularity }
 
