@@ -96,6 +96,9 @@ body { background: var(--night) }
 .home-australia { --home: #f4e66a }
 .dot { display: inline-block; flex: none; width: 0.55rem; height: 0.55rem; border-radius: 50%; background: var(--home) }
 
+/* A long form's footer sticks to the dialog's edge, and a field that's focused stays clear of it. */
+dialog.long { width: 38rem; padding-bottom: 0; scroll-padding-bottom: 6rem }
+
 @media (max-width: 1340px) {
   .bar { column-gap: 1rem }
   .extras .words { position: absolute; clip-path: inset(50%); width: 1px; overflow: hidden; white-space: nowrap }
@@ -115,4 +118,8 @@ body { background: var(--night) }
   .summary, .details { grid-area: auto }
   .details { order: 3 }
   .watch > :last-child, .ask > :last-child { order: 2 }
+}
+
+@media (max-width: 520px) {
+  dialog.long { width: 100%; max-width: none; height: 100dvh; max-height: none; margin: 0; padding-inline: 1rem; border: 0; border-radius: 0 }
 }

@@ -8,15 +8,16 @@ import ./views/clock { Clock, Transport }
 import ./views/decisions { Decisions }
 import ./views/details { Details }
 import ./views/figures { Figures }
-import ./views/forms { AudienceForm, PartyForm }
+import ./views/forms { PartyForm }
 import ./views/help { Help, Shortcut, commands }
 import ./views/settings { Settings }
+import ./views/simulation_form { SimulationForm }
 import ./views/sky { Sky }
 import ./views/timeline { Timeline }
 import ./views/why { Why }
 import ./views/world_map { WorldMap }
 
-type Popup = audience | party | help
+type Popup = simulation | party | help
 
 var popup: Popup? = none
 var listener = shortcuts.Listener()
@@ -55,7 +56,10 @@ view Page() {
         <button data-tip="Send in a party of your own" on.click={@popup = :party}>
           <Icon name={icons.user_plus}/><span class="words">"Test party"</span>
         </button>
-        <button data-tip="Start over with another audience" on.click={@popup = :audience}>
+        <button
+          data-tip="Start over with your own game and audience"
+          on.click={@popup = :simulation}
+        >
           <Icon name={icons.rotate_ccw}/><span class="words">"New simulation"</span>
         </button>
         <button class="ghost icon" aria-label="Help" on.click={@popup = :help}>
@@ -75,7 +79,7 @@ view Page() {
     </main>
     <tooltips.Tooltips/>
     match @popup {
-      some(:audience) => <AudienceForm on.close={@popup = none}/>
+      some(:simulation) => <SimulationForm on.close={@popup = none}/>
       some(:party) => <PartyForm on.close={@popup = none}/>
       some(:help) => <Help on.close={@popup = none}/>
       none => {}

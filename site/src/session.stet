@@ -6,7 +6,7 @@ import ./rules/matcher { round_length }
 import ./rules/party { Party }
 import ./rules/policy { Change }
 import ./rules/world { Seconds, day, hour }
-import ./simulation/audience { Audience }
+import ./simulation/setup { Setup, sample_setup }
 import ./simulation/simulation { Simulation }
 
 // The page opens late on launch night, when there's already a queue and some history to look at.
@@ -21,7 +21,7 @@ pub table Speed | label: Str | factor: F64 {
   fast          | "1000×"    | 1000.0
 }
 
-pub var current = opened(Audience {})
+pub var current = opened(sample_setup())
 pub var is_playing = true
 pub var speed = Speed.slow
 
@@ -42,8 +42,8 @@ pub live followed_while_waiting: Party? = if @current.followed is some(followed)
 pub live diagnosis_of_followed: Diagnosis? =
   @followed_while_waiting.map(party => @survey.diagnose(party))
 
-fn opened(audience: Audience) -> Simulation {
-  var fresh = Simulation(audience)
+fn opened(setup: Setup) -> Simulation {
+  var fresh = Simulation(setup.audience, design: setup.design)
   fresh.advance_to(opening_time)
   fresh
 }
@@ -100,9 +100,9 @@ pub action skip_to(time: Seconds) {
   }
 }
 
-pub fn start_over(audience: Audience) {
+pub fn start_over(setup: Setup) {
   pause()
-  @current = opened(audience)
+  @current = opened(setup)
 }
 
 // Asking about a party stops the clock, or it would be gone before the answer could be read.

@@ -58,10 +58,7 @@ pub fn crowd(seed: Int, parties: Int = 12, design: Design = sample_game()) -> Lo
     mode: any_mode(design, edit rng),
     home: any_region(edit rng),
     skill_steps: [2, 8, 16, 40][rng.below(4)],
-    largest_party: rng.between(
-      1,
-      design.largest_team(),
-    ),
+    largest_party: rng.between(1, design.largest_team()),
     strays: [0.05, 0.2, 0.6][rng.below(3)],
   }
 

@@ -30,8 +30,8 @@ pub data Design {
   where 1 <= listed.size <= most_modes
     and have_different_names(listed)
     and shares.any(share => share > 0)
-  and least_patience <= most_patience
-  and skill.is_on_sliders(loosest_skill)
+    and least_patience <= most_patience
+    and skill.is_on_sliders(loosest_skill)
     and ping.is_on_sliders(loosest_ping)
 
 pub fn sample_game() -> Design {

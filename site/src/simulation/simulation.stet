@@ -10,6 +10,7 @@ import ../rules/policy { Change, Policy, is_changed_by }
 import ../rules/world { Seconds }
 import ./audience { Audience, launch_time }
 import ./ledger { Ledger }
+import ./setup { Setup }
 
 // One way that things went.
 pub data Run { lobby: Lobby, ledger: Ledger }
@@ -99,6 +100,10 @@ pub fn Simulation.new(audience: Audience, design: Design = sample_game()) -> Sim
 
   actual = Run { lobby: Lobby(launch_time, design), ledger: Ledger() }
   Simulation { audience, rng: random.new(audience.seed), actual }
+}
+
+pub fn Simulation.setup(self) -> Setup {
+  Setup { audience: @audience, design: @actual.lobby.policy.design }
 }
 
 pub fn Simulation.now(self) -> Seconds { @actual.lobby.now }

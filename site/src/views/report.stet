@@ -25,7 +25,8 @@ Row is fields.Fields
 
 fn row_for(name: Str, first_hour: Int, end_hour: Int, group: Group = :everyone) -> Row {
   tally = session.current.actual.ledger.between(first_hour, end_hour, group: group)
-  other = session.current.untouched.map(run => run.ledger.between(first_hour, end_hour, group: group))
+  other =
+    session.current.untouched.map(run => run.ledger.between(first_hour, end_hour, group: group))
   Row {
     name,
     joined: tally.joined,
@@ -82,7 +83,8 @@ pub view Regions() {
 }
 
 pub view Modes() {
-  live rows = session.design.modes().map(mode => past_day_row(session.design.name_of(mode), :choosing(mode)))
+  live rows =
+    session.design.modes().map(mode => past_day_row(session.design.name_of(mode), :choosing(mode)))
 
   <p class="muted">
     "By the mode that each party chose first, whatever they played, over this hour and the 23 before it."

@@ -4,10 +4,26 @@ import test_tabs { BrowserTab, css, open_tab, wait }
 // A paused page at 23:00 with no simulated audience, so that every figure can be worked out by
 // hand.
 pub fn open_empty_console() -> BrowserTab {
+  tab = open_empty_form()
+  tab.click("Start over")
+  tab
+}
+
+// Replaces the modes in the open form. Each is a name and a team size.
+pub fn enter_modes(tab: BrowserTab, modes: [(Text, Int)]) {
+  while tab.count(css("[id^=mode-name]")) > modes.size { tab.click("Remove mode 1") }
+  while tab.count(css("[id^=mode-name]")) < modes.size { tab.click("Add a mode") }
+  for at, (name, team_size) in modes {
+    tab.type("Mode {at + 1} name", name)
+    tab.type("Mode {at + 1} team size", "{team_size}")
+  }
+}
+
+// The form, with the sample game and no simulated audience.
+pub fn open_empty_form() -> BrowserTab {
   tab = open_tab("/")
   tab.click("New simulation")
   tab.type("Players a day at launch", "0")
-  tab.click("Start over")
   tab
 }
 

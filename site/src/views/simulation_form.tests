@@ -1,0 +1,121 @@
+import test_tabs { BrowserTab, css, open_tab }
+
+import ./steps { enter_modes, expect_the_sample_figures, open_empty_form, send_party }
+
+with test_tabs
+
+fn problems(tab: BrowserTab) -> List<Text> { tab.texts(css("dialog small.danger")) }
+
+const team_size = "A team size is a whole number from 1 to 6."
+
+test "a wrong field says what's wrong, and disables Start over until the sample is put back" {
+  set_time_limit(120s)
+  tab = open_empty_form()
+  for (field, text, problem) in [
+    ("Mode 1 name", "   ", "Give the mode a name."),
+    ("Mode 2 name", "abcdefghijklmnopq", "A name can have up to 16 characters."),
+    ("Mode 3 team size", "0", team_size),
+    ("Mode 3 team size", "7", team_size),
+    ("Mode 3 team size", "2.5", team_size),
+    ("Mode 4 popularity", "0", "A popularity is a whole number from 1 to 100."),
+    ("Asia share", "", "A share is a whole number from 0 to 100."),
+    ("Least patience", "29", "The least patience is a whole number from 30 to 600."),
+    (
+      "Launch skill limit stops at",
+      "2010",
+      "“Stops at” is a number from 0 to 2000, in steps of 10.",
+    ),
+    (
+      "Launch ping limit each minute",
+      "65",
+      "“Each minute” is a number from 0 to 200, in steps of 10.",
+    ),
+  ] {
+    before = tab.value(field)
+    tab.type(field, text)
+    expect tab.is_disabled("Start over") and problems(tab) == [problem]
+    expect tab.attribute(field, "aria-invalid") == "true"
+    expect tab.texts(css("#{tab.attribute(field, "aria-describedby") else ""}")) == [problem]
+    tab.click("Use the sample game")
+    expect not tab.is_disabled("Start over") and problems(tab).is_empty()
+    expect tab.value(field) == before
+  }
+
+  expect tab.value("Players a day at launch") == "60000"
+}
+
+test "fields that don't go together say so" {
+  set_time_limit(120s)
+  tab = open_empty_form()
+  enter_modes(tab, [("Duel", 1), (" duel ", 2)])
+  expect tab.is_disabled("Start over")
+  expect problems(tab) == ["Another mode has this name.", "Another mode has this name."]
+
+  tab.click("Use the sample game")
+  for region in Region.all { tab.type("{region.label} share", "0") }
+  expect tab.is_disabled("Start over")
+    and problems(tab) == ["At least one share has to be above 0."]
+
+  tab.click("Use the sample game")
+  tab.type("Least patience", "200")
+  tab.type("Most patience", "100")
+  expect tab.is_disabled("Start over")
+  expect problems(tab) == ["The most patience can't be less than the least."]
+  tab.type("Most patience", "200")
+  expect not tab.is_disabled("Start over")
+}
+
+test "a game has one to six modes, and what's typed stays with its mode" {
+  set_time_limit(120s)
+  tab = open_empty_form()
+  for _ in 0..2 { tab.click("Add a mode") }
+  expect tab.is_disabled("Add a mode") and tab.is_focused("Mode 6 name")
+  tab.type("Mode 6 name", "Last")
+  tab.type("Mode 6 team size", "many")
+  for _ in 0..5 { tab.click("Remove mode 1") }
+  expect tab.is_disabled("Remove mode 1") and tab.is_focused("Add a mode")
+  expect tab.value("Mode 1 name") == "Last" and problems(tab) == [team_size]
+}
+
+test "the form opens with what the simulation started from, and Cancel changes nothing" {
+  set_time_limit(120s)
+  tab = open_empty_form()
+  enter_modes(tab, [(" Duel ", 1), ("Raid", 6)])
+  tab.click("Start over")
+  send_party(tab, "1500", mode: "Duel 1v1")
+  tab.click("Asia server")
+  tab.type("Skill limit starts at", "300")
+  (screen, address) = (tab.screen(), tab.address())
+  tab.click("New simulation")
+  expect tab.value("Mode 1 name") == "Duel" and tab.value("Mode 2 team size") == "6"
+  expect tab.is_checked("Asia open at launch")
+    and tab.value("Launch skill limit starts at") == "150"
+  tab.click("Use the sample game")
+  tab.click("Cancel")
+  expect tab.screen() == screen and tab.address() == address
+}
+
+test "popularities are relative, so twice the sample's give the same figures" {
+  set_time_limit(120s)
+  tab = open_tab("/")
+  tab.click("New simulation")
+  for at, popularity in [44, 84, 48, 24] { tab.type("Mode {at + 1} popularity", "{popularity}") }
+  tab.click("Start over")
+  expect_the_sample_figures(tab)
+}
+
+test "the form fits a phone, with its buttons always in sight" {
+  set_time_limit(120s)
+  tab = open_empty_form()
+  for _ in 0..2 { tab.click("Add a mode") }
+  for width in [320, 390, 1280] {
+    tab.resize(width, 640)
+    expect not tab.overflows_horizontally(css("dialog"))
+    for field in ["Seed", "Mode 6 name", "Launch ping limit stops at"] {
+      tab.focus(field)
+      (button, box) = (tab.bounding_box("Start over"), tab.bounding_box(field))
+      expect button.y + button.height <= 640.0 and button.x + button.width <= F64(width)
+      expect box.y + box.height <= button.y and box.width >= 80.0
+    }
+  }
+}
