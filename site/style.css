@@ -29,6 +29,8 @@ body { background: var(--night) }
 
 .console {
   min-height: 100dvh;
+  /* A mode's name can be one long word. */
+  overflow-wrap: break-word;
   background: var(--night);
 }
 
@@ -121,5 +123,6 @@ dialog.long { width: 38rem; padding-bottom: 0; scroll-padding-bottom: 6rem }
 }
 
 @media (max-width: 520px) {
+  .details [role="tablist"] { flex-wrap: wrap }
   dialog.long { width: 100%; max-width: none; height: 100dvh; max-height: none; margin: 0; padding-inline: 1rem; border: 0; border-radius: 0 }
 }

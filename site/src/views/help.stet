@@ -2,6 +2,9 @@
 import widgets/dialog
 import widgets/shortcuts { Command }
 
+import ../session
+import ../words
+
 pub type Shortcut =
   | play_or_pause
   | step
@@ -22,11 +25,20 @@ pub const commands: List<Command<Shortcut>> = [
 ]
 
 pub view Help(on.close) {
+  live design = session.design
+  live company = if @design.largest_team() > 1 { "alone or with friends" } else { "each alone" }
+  live patience = if @design.least_patience == @design.most_patience {
+    words.duration(@design.most_patience)
+  } else {
+    "{words.duration(@design.least_patience)} to {words.duration(@design.most_patience)}"
+  }
+  live advice = if @design.listed.size > 1 { "merge a mode or widen a limit" } else { "widen a limit" }
+
   <dialog.Dialog aria-label="How it works" class="stack" on.close={on.close()}>
     <h2>"How it works"</h2>
     <p>
-      "Simulated people queue for an online game, alone or with friends. Fewer come at night, and fewer each day. "
-      "Anyone who's kept waiting gives up, after two and a half to five minutes."
+      "Simulated people queue for an online game, {@company}. Fewer come at night, and fewer each day. "
+      "Anyone who's kept waiting gives up, after a wait of {@patience}."
     </p>
     <p>
       "Every five seconds the matcher starts with the longest wait, and looks for two full teams. Friends stay together. "
@@ -34,9 +46,10 @@ pub view Help(on.close) {
       "Both limits widen as that player waits."
     </p>
     <p>
-      "Try skipping a few midnights, and watch the nights get worse. Then merge a mode or widen a limit, skip another, "
-      "and see in the Regions table who gained and who paid."
+      "Try skipping a few midnights, and watch the nights get worse. Then {@advice}, skip another, "
+      "and see in the Regions and Modes tables who gained and who paid."
     </p>
+    <p>"To try your own game, describe it in “New simulation”."</p>
     <shortcuts.Sheet commands={commands}/>
     <button on.click={on.close()}>"Done"</button>
   </dialog.Dialog>

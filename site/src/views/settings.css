@@ -13,7 +13,7 @@ label > * { grid-area: auto; order: 0 }
 .slider input { width: 100%; min-width: 0; height: 1.5rem; min-height: 0 }
 .amount { text-align: end; font-variant-numeric: tabular-nums; color: var(--moonlight) }
 
-.mode { grid-template-columns: 5.4rem 1fr }
+.mode { grid-template-columns: 5.4rem 1fr; overflow-wrap: anywhere }
 .mode select { width: 100%; min-width: 0; min-height: 2rem; padding-block: 0; font-size: 0.85rem }
 
 .server { grid-template-columns: auto 1fr auto auto }

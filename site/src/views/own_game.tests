@@ -1,0 +1,168 @@
+// The console, in games other than the sample.
+import test_tabs { BrowserTab, css }
+
+import ../rules/world { Region }
+import ./steps { enter_modes, open_empty_form, send_party, step }
+
+with test_tabs
+
+fn verdict(tab: BrowserTab) -> List<Text> { tab.texts(css(".verdict > *")) }
+
+fn open_four_modes() -> BrowserTab {
+  tab = open_empty_form()
+  enter_modes(tab, [("Raid", 6), ("Duel", 1), ("Brawl", 3), ("Ranked", 3)])
+  tab.click("Start over")
+  tab
+}
+
+test "the lists keep the order that the modes were entered in" {
+  set_time_limit(120s)
+  tab = open_four_modes()
+  titles: List<Text> = ["Raid 6v6", "Duel 1v1", "Brawl 3v3", "Ranked 3v3"]
+  expect tab.texts(css(".mode > span")) == titles
+  tab.click("Modes")
+  expect tab.texts(css("tbody td:first-child")) == ["Raid", "Duel", "Brawl", "Ranked"]
+  tab.click("Test party")
+  expect tab.texts(css("dialog select:has([value=first]) option")) == titles
+}
+
+test "a duel takes two players who came alone" {
+  set_time_limit(120s)
+  tab = open_four_modes()
+  send_party(tab, "1500", mode: "Duel 1v1")
+  tab.click("Close")
+  expect tab.texts(css(".longest small")) == ["Too few want Duel: 1 of 2"]
+  send_party(tab, "1500", mode: "Duel 1v1")
+  step(tab, 5)
+  expect verdict(tab) == ["Matched after 0:05", "Duel 1v1 on the US East server, at 23:00."]
+  send_party(tab, "1500, 1500", mode: "Duel 1v1")
+  expect verdict(tab) == [
+    "Too many friends for a team",
+    "Friends are never split up, and 2 of them won't fit on a team in Duel 1v1.",
+  ]
+}
+
+test "two parties of six play each other, and the twelve have different names" {
+  set_time_limit(120s)
+  tab = open_four_modes()
+  for _ in 0..2 { send_party(tab, "1500 ".repeat(6), mode: "Raid 6v6") }
+  step(tab, 5)
+  expect verdict(tab) == ["Matched after 0:05", "Raid 6v6 on the US East server, at 23:00."]
+  expect Set.of(tab.texts(css(".why .members li span:first-child"))).size == 12
+  expect tab.texts(css(".figures .note"))[0] == "12 in matches"
+}
+
+test "a merge warns by the game's own team sizes" {
+  set_time_limit(120s)
+  tab = open_four_modes()
+  tab.type("Brawl queue", "Merged into Ranked")
+  expect tab.count(css(".caution")) == 0
+  tab.type("Raid queue", "Merged into Duel")
+  expect tab.texts(css(".caution")) == ["Parties of 2 or more won't fit."]
+  expect tab.texts(css("ol li > span")) == ["Merge Raid into Duel", "Merge Brawl into Ranked"]
+}
+
+// A duel that launches in Europe alone, with tight limits.
+fn open_european_duel(most_patience: Int = 120) -> BrowserTab {
+  tab = open_empty_form()
+  enter_modes(tab, [("Duel", 1)])
+  for region in Region.all {
+    if region != :europe { tab.click("{region.label} open at launch") }
+  }
+
+  for at, label in ["starts at", "each minute", "stops at"] {
+    tab.type("Launch skill limit {label}", "0")
+    tab.type("Launch ping limit {label}", ["40", "30", "150"][at])
+  }
+
+  tab.type("Least patience", "30")
+  tab.type("Most patience", "{most_patience}")
+  tab.click("Start over")
+  tab
+}
+
+fn send_two_and_wait(tab: BrowserTab) {
+  for _ in 0..2 { send_party(tab, "1500", mode: "Duel 1v1") }
+  step(tab, 120)
+}
+
+test "a game's limits and servers are its launch settings, and aren't changes" {
+  set_time_limit(120s)
+  tab = open_european_duel()
+  expect tab.texts(css(".amount")) == ["0", "0", "0", "40", "30", "150"]
+  expect tab.count(css("ol li")) == 0 and tab.is_disabled("Back to launch settings")
+  send_two_and_wait(tab)
+  expect verdict(tab) == ["Matched after 2:00", "Duel 1v1 on the Europe server, at 23:02."]
+  expect tab.texts(css(".figures .value"))[4] == "100 ms" and tab.count(css(".versus")) == 0
+}
+
+test "a test party has the game's most patience, and the sky reaches up to it" {
+  set_time_limit(120s)
+  tab = open_european_duel(most_patience: 115)
+  expect tab.texts(css(".sky .level")) == ["0:00", "1:00", "1:55"]
+  tab.click("Test party")
+  expect tab.is_visible("They join the queue now, and will wait for up to 1:55.")
+  tab.click("Cancel")
+  send_two_and_wait(tab)
+  expect verdict(tab)[0] == "Gave up after 1:55"
+  expect tab.count(css(".loss[style*='top: 0%']")) == 2
+}
+
+test "each vs, and going back, mean this game's launch settings" {
+  set_time_limit(120s)
+  tab = open_european_duel()
+  tab.click("US East server")
+  send_two_and_wait(tab)
+  expect tab.texts(css(".figures .value"))[3..5] == ["0:05", "25 ms"]
+  expect tab.texts(css(".figures .note"))[3..5] == ["▼ vs 2:00", "▼ vs 100 ms"]
+  tab.click("Back to launch settings")
+  expect not tab.is_checked("US East server") and tab.is_checked("Europe server")
+  expect tab.texts(css(".amount")) == ["0", "0", "0", "40", "30", "150"]
+}
+
+test "a suggested limit has the same numbers in every game" {
+  set_time_limit(120s)
+  tab = open_european_duel()
+  for skill in ["1500", "1600"] { send_party(tab, skill, home: "Europe", mode: "Duel 1v1") }
+  expect tab.texts(css(".remedy > *"))
+    == ["Set the skill limit to 150, +150 a minute, up to 600", "match in 0:05"]
+}
+
+test "the help describes the game that's running" {
+  set_time_limit(120s)
+  tab = open_european_duel()
+  tab.click("Help")
+  for words in [
+    "online game, each alone.",
+    "after a wait of 0:30 to 2:00.",
+    "Then widen a limit,",
+  ] {
+    expect tab.has_text(css("dialog"), words)
+  }
+
+  tab.click("Done")
+  tab.click("New simulation")
+  tab.click("Use the sample game")
+  tab.type("Players a day at launch", "0")
+  tab.type("Least patience", "300")
+  tab.click("Start over")
+  tab.click("Help")
+  for words in ["alone or with friends.", "after a wait of 5:00.", "Then merge a mode or widen"] {
+    expect tab.has_text(css("dialog"), words)
+  }
+}
+
+test "the longest names and the largest teams fit a phone, a tablet and a laptop" {
+  set_time_limit(120s)
+  (wide, wider) = ("M".repeat(16), "W".repeat(16))
+  tab = open_empty_form()
+  enter_modes(tab, [(wide, 1), (wider, 6)])
+  tab.click("Start over")
+  for _ in 0..2 { send_party(tab, "1500", mode: "{wider} 6v6") }
+  for width in [320, 900, 1280] {
+    tab.resize(width, 800)
+    for part in ["html", ".settings", ".why", ".remedy", ".seats:first-of-type"] {
+      expect not tab.overflows_horizontally(css(part))
+    }
+  }
+}
