@@ -52,6 +52,8 @@ body { background: var(--night) }
 
 .extras { display: flex; gap: 0.35rem; margin-inline-start: auto }
 
+.refusal { margin: 0.75rem 1rem 0 }
+
 .deck {
   display: grid;
   grid-template:
@@ -101,8 +103,12 @@ body { background: var(--night) }
 /* A long form's footer sticks to the dialog's edge, and a field that's focused stays clear of it. */
 dialog.long { width: 38rem; padding-bottom: 0; scroll-padding-bottom: 6rem }
 
-@media (max-width: 1340px) {
+@media (max-width: 1540px) {
   .bar { column-gap: 1rem }
+  .copy .words { position: absolute; clip-path: inset(50%); width: 1px; overflow: hidden; white-space: nowrap }
+}
+
+@media (max-width: 1420px) {
   .extras .words { position: absolute; clip-path: inset(50%); width: 1px; overflow: hidden; white-space: nowrap }
 }
 

@@ -1,6 +1,7 @@
 // A console over an online game's waiting players.
 import icons { Icon }
 import widgets/shortcuts
+import widgets/toasts
 import widgets/tooltips
 
 import ./session
@@ -11,6 +12,7 @@ import ./views/figures { Figures }
 import ./views/forms { PartyForm }
 import ./views/help { Help, Shortcut, commands }
 import ./views/settings { Settings }
+import ./views/sharing { CopyLink, RefusedLink }
 import ./views/simulation_form { SimulationForm }
 import ./views/sky { Sky }
 import ./views/timeline { Timeline }
@@ -21,6 +23,13 @@ type Popup = simulation | party | help
 
 var popup: Popup? = none
 var listener = shortcuts.Listener()
+
+// A form that's open belongs to the game that was running.
+task close_the_popup {
+  restart on session.design
+
+  @popup = none
+}
 
 fn run(shortcut: Shortcut) {
   match shortcut {
@@ -62,11 +71,13 @@ view Page() {
         >
           <Icon name={icons.rotate_ccw}/><span class="words">"New simulation"</span>
         </button>
+        <CopyLink/>
         <button class="ghost icon" aria-label="Help" on.click={@popup = :help}>
           <Icon name={icons.circle_question_mark}/>
         </button>
       </div>
     </header>
+    <RefusedLink/>
     <main class="deck">
       <section class="panel summary" aria-label="Figures"><Figures/></section>
       <div class="column watch">
@@ -78,6 +89,7 @@ view Page() {
       <Details/>
     </main>
     <tooltips.Tooltips/>
+    <toasts.ToastList/>
     match @popup {
       some(:simulation) => <SimulationForm on.close={@popup = none}/>
       some(:party) => <PartyForm on.close={@popup = none}/>

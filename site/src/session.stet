@@ -1,4 +1,7 @@
 // The page's state: the simulation, and the clock that drives it.
+import router
+
+import ./link
 import ./rules/design { Design }
 import ./rules/diagnosis { Diagnosis, Survey }
 import ./rules/lobby { Lobby }
@@ -21,7 +24,10 @@ pub table Speed | label: Str | factor: F64 {
   fast          | "1000×"    | 1000.0
 }
 
-pub var current = opened(sample_setup())
+// What follows the "#" in the address that the simulation was started from.
+var started_from = router.fragment()
+
+pub var current = opened(setup_in(router.fragment()))
 pub var is_playing = true
 pub var speed = Speed.slow
 
@@ -32,6 +38,8 @@ pub live now: Seconds = @current.now()
 pub live is_moving = @is_playing or skip_to.running
 pub live is_racing = (@is_playing and @speed == :fast) or skip_to.running
 
+pub live is_link_refused = not @started_from.is_empty() and link.read(@started_from) is none
+
 pub live followed_while_waiting: Party? = if @current.followed is some(followed)
     and followed.fate is :waiting {
   followed.party
@@ -41,6 +49,8 @@ pub live followed_while_waiting: Party? = if @current.followed is some(followed)
 
 pub live diagnosis_of_followed: Diagnosis? =
   @followed_while_waiting.map(party => @survey.diagnose(party))
+
+fn setup_in(fragment: Str) -> Setup { link.read(fragment) else sample_setup() }
 
 fn opened(setup: Setup) -> Simulation {
   var fresh = Simulation(setup.audience, design: setup.design)
@@ -101,8 +111,23 @@ pub action skip_to(time: Seconds) {
 }
 
 pub fn start_over(setup: Setup) {
+  fragment = link.write(setup)
+  router.replace("#{fragment}")
+  start_from(fragment)
+}
+
+// Even the form's values go by way of their link, so it can't give anyone a different game.
+fn start_from(fragment: Str) {
   pause()
-  @current = opened(setup)
+  @started_from = fragment
+  @current = opened(setup_in(fragment))
+}
+
+// A link that's pasted over this page's address doesn't reload the page, and nor does Back from it.
+task follow_the_address {
+  restart on router.fragment()
+
+  if router.fragment() != @started_from { start_from(router.fragment()) }
 }
 
 // Asking about a party stops the clock, or it would be gone before the answer could be read.

@@ -32,7 +32,12 @@ pub view Help(on.close) {
   } else {
     "{words.duration(@design.least_patience)} to {words.duration(@design.most_patience)}"
   }
-  live advice = if @design.listed.size > 1 { "merge a mode or widen a limit" } else { "widen a limit" }
+
+  live advice = if @design.listed.size > 1 {
+    "merge a mode or widen a limit"
+  } else {
+    "widen a limit"
+  }
 
   <dialog.Dialog aria-label="How it works" class="stack" on.close={on.close()}>
     <h2>"How it works"</h2>
@@ -49,7 +54,7 @@ pub view Help(on.close) {
       "Try skipping a few midnights, and watch the nights get worse. Then {@advice}, skip another, "
       "and see in the Regions and Modes tables who gained and who paid."
     </p>
-    <p>"To try your own game, describe it in “New simulation”."</p>
+    <p>"To try your own game, describe it in “New simulation”. “Copy link” lets anyone start the same one."</p>
     <shortcuts.Sheet commands={commands}/>
     <button on.click={on.close()}>"Done"</button>
   </dialog.Dialog>
