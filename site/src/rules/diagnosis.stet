@@ -1,9 +1,10 @@
 // Why a party is still waiting. It asks the matcher's own questions, one at a time.
+import ./brackets
 import ./design { Design }
 import ./lobby { Lobby }
 import ./matcher { plan_for, play_round }
 import ./party { Party }
-import ./ticket { Bracket, Ticket, are_distinct, headcount, is_current, tickets_in }
+import ./ticket { Ticket, are_distinct, headcount, is_current, tickets_in }
 import ./world { Mode, Region }
 
 // How close a party is to a match in one mode on one server. Each count includes the party itself,
@@ -142,11 +143,6 @@ fn prospect(own: Ticket, others: [Ticket], mode: Mode, server: Region, design: D
 
 // The most players who all accept each other's skill, and this party's.
 fn largest_group(own: Ticket, others: [Ticket]) -> List<Ticket> {
-  fullest = own.brackets(others).max_by(bracket => headcount_in(bracket, others))
-    else panic("a party's own bracket fits it")
+  fullest = brackets.fullest(own, others)
   others.filter(other => other.fits(fullest))
-}
-
-fn headcount_in(bracket: Bracket, tickets: [Ticket]) -> Int {
-  tickets.sum(ticket => if ticket.fits(bracket) { ticket.size } else { 0 })
 }

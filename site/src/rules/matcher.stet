@@ -1,10 +1,11 @@
 // The search for matches. It proposes them to the lobby, and is proved to propose only fair ones.
+import ./brackets { is_worth_searching, narrowest }
 import ./fairness { Match, Team }
 import ./lobby { Lobby, Pick, Plan, is_fair_now, lineup }
 import ./party { Headcount, Party }
 import ./policy { Widening }
 import ./teams { can_seat, is_choice, is_split_of, seats }
-import ./ticket { Bracket, Ticket, are_distinct, headcount, is_current, tickets_in }
+import ./ticket { Ticket, are_distinct, is_current, tickets_in }
 import ./world { Mode, Region, Seconds }
 
 part proofs/matcher
@@ -121,17 +122,27 @@ pub fn plan_for(first: Ticket, others: [Ticket], lobby: Lobby) -> Plan? {
 
   claim if result is some(plan) { first.wants(plan.mode) }
 
-  near = others.filter(other => first.suits(other))
-  prove are_distinct(near)
   var servers = Region.all.filter(server => first.reaches(server))
+  if servers.is_empty() { return none }
   servers.sort_by(server => lobby.waiting[first.id].worst_ping(server))
   design = lobby.policy.design
   modes = Mode.all.filter(mode => first.wants(mode)).sorted_by(mode => -design.team_size(mode))
   for mode in modes {
+    team_size = design.team_size(mode)
+    if not is_worth_searching(
+      first,
+      others,
+      team_size,
+      other => other.wants(mode) and first.suits(other),
+    ) {
+      continue
+    }
+
     for server in servers {
-      pool = near.filter(other => other.wants(mode) and other.reaches(server))
+      pool =
+        others.filter(other => other.wants(mode) and other.reaches(server) and first.suits(other))
       prove are_candidates(first, pool, lobby)
-      chosen = closest_in_skill(first, pool, design.team_size(mode)) else continue
+      chosen = closest_in_skill(first, pool, team_size) else continue
       proof a_choice_is_current(chosen, first, pool, lobby)
       parties = holders_of(chosen, lobby)
       picks = teams.balance(parties) else panic("the teams were just filled")
@@ -170,18 +181,9 @@ fn closest_in_skill(first: Ticket, pool: [Ticket], team_size: Headcount) -> List
     is_choice(chosen, first, pool) and can_seat(chosen, team_size, team_size) and all_suit(chosen)
   }
 
-  seats_left = 2 * team_size - first.size
-  if headcount(pool) < seats_left { return none }
-
-  // There can be thousands of brackets, and none can fill the teams if the whole pool can't.
-  if teams.fill(first, pool, team_size) is none { return none }
-  for bracket in first.brackets(pool) {
-    inside = pool.filter(other => other.fits(bracket))
-    if headcount(inside) < seats_left { continue }
-    if teams.fill(first, inside, team_size) is some(chosen) { return chosen }
-  }
-
-  none
+  if not is_worth_searching(first, pool, team_size, _ => true) { return none }
+  bracket = try narrowest(first, pool, team_size)
+  teams.fill(first, pool.filter(other => other.fits(bracket)), team_size)
 }
 
 // The server with the lowest ping for the match as a whole.

@@ -104,6 +104,9 @@ pub fn Ticket.fits(self, bracket: Bracket) -> Bool {
     and @skills.high <= bracket.high <= @skills.low + @skill_limit
 }
 
+// The half of `fits` that's about the bracket's low end.
+pub fn Ticket.fits_from(self, low: Skill) -> Bool { @skills.high - @skill_limit <= low <= @skills.low }
+
 // Whether the two parties are each within the other's skill limit, and their own.
 pub fn Ticket.suits(self, other: Ticket) -> Bool {
   both = Bracket {
@@ -115,16 +118,3 @@ pub fn Ticket.suits(self, other: Ticket) -> Bool {
 }
 
 pub fn headcount(tickets: [Ticket]) -> Int { tickets.sum(ticket => ticket.size) }
-
-// Every bracket that a match between this party and some of the others could have, narrowest first.
-pub fn Ticket.brackets(self, others: [Ticket]) -> List<Bracket> {
-  claim every bracket in result { @fits(bracket) }
-
-  lows = [@skills.low] + others.map(other => other.skills.low).filter(low => low < @skills.low)
-  highs =
-    [@skills.high] + others.map(other => other.skills.high).filter(high => high > @skills.high)
-  var brackets = lows.flat_map(low => highs.map(high => Bracket { low, high }))
-  brackets.retain(bracket => @fits(bracket))
-  brackets.sort_by(bracket => bracket.high - bracket.low)
-  brackets
-}

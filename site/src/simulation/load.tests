@@ -1,10 +1,10 @@
 // The longest queues that the console allows. The page does nothing else while the matcher runs, so
 // these fail by running out of time. Each run takes under a second, so don't raise the limit.
-import ../rules/design { sample_game }
+import ../rules/design { Design, sample_game }
 import ../rules/diagnosis { Survey }
 import ../rules/policy { loosest_ping, loosest_skill }
 import ../rules/world { Mode, minute }
-import ../rules/samples { arena }
+import ../rules/samples { arena, game_of }
 import ./audience { Audience, launch_time }
 import ./simulation { Simulation }
 
@@ -43,4 +43,30 @@ test "no queue is slow to match or to explain, whatever sizes of party are left 
     simulation.advance()
     expect ready.all(party => simulation.actual.lobby.playing.any((_, game) => game.has(party.id)))
   }
+}
+
+// With ten minutes' patience and one region, a studio's own queue can be several times as long.
+test "no game's queue is slow to match or to explain" {
+  (team_size, with_friends) = each((3, 90), (3, 100), (5, 98), (5, 100), (6, 0))
+  design = Design {
+    ..game_of([("Only", team_size)]),
+    shares: [0, 1, 0, 0, 0, 0],
+    least_patience: 600,
+    most_patience: 600,
+    skill: each(loosest_skill, sample_game().skill, policy.Widening {
+      start: 0,
+      per_minute: 0,
+      most: 0,
+    }),
+    ping: loosest_ping,
+  }
+
+  var simulation = Simulation(Audience { daily_players: 100_000, with_friends }, design: design)
+  simulation.advance_to(launch_time + 10 * minute)
+  survey = Survey(simulation.actual.lobby)
+  asked = simulation.actual.lobby.waiting.values()
+  ready = asked[..min(20, asked.size)].filter(party => survey.diagnose(party) == :ready)
+  simulation.advance()
+  expect ready.all(party => simulation.actual.lobby.playing.any((_, game) => game.has(party.id)))
+  if with_friends > 0 { expect asked.size > 200 }
 }
