@@ -5,7 +5,8 @@ import widgets/toasts
 import widgets/tooltips
 
 import ./session
-import ./views/clock { Clock, Transport }
+import ./stopwatch { RealStopwatch, Stopwatch }
+import ./views/clock { Clock, RunUp, Transport }
 import ./views/decisions { Decisions }
 import ./views/details { Details }
 import ./views/figures { Figures }
@@ -18,6 +19,8 @@ import ./views/sky { Sky }
 import ./views/timeline { Timeline }
 import ./views/why { Why }
 import ./views/world_map { WorldMap }
+
+with Stopwatch = RealStopwatch {}
 
 type Popup = simulation | party | help
 
@@ -32,6 +35,7 @@ task close_the_popup {
 }
 
 fn run(shortcut: Shortcut) {
+  if session.is_opening and shortcut is not :play_or_pause | :help { return }
   match shortcut {
     :play_or_pause => session.play_or_pause()
     :step => session.step()
@@ -62,7 +66,11 @@ view Page() {
       <Clock/>
       <Transport/>
       <div class="extras">
-        <button data-tip="Send in a party of your own" on.click={@popup = :party}>
+        <button
+          data-tip="Send in a party of your own"
+          disabled={session.is_opening}
+          on.click={@popup = :party}
+        >
           <Icon name={icons.user_plus}/><span class="words">"Test party"</span>
         </button>
         <button
@@ -78,16 +86,7 @@ view Page() {
       </div>
     </header>
     <RefusedLink/>
-    <main class="deck">
-      <section class="panel summary" aria-label="Figures"><Figures/></section>
-      <div class="column watch">
-        <Sky/>
-        <Timeline/>
-      </div>
-      <div class="column ask"><Why/><WorldMap/></div>
-      <div class="column control"><Settings/><Decisions/></div>
-      <Details/>
-    </main>
+    if session.is_opening { <RunUp/> } else { <Deck/> }
     <tooltips.Tooltips/>
     <toasts.ToastList/>
     match @popup {
@@ -97,4 +96,17 @@ view Page() {
       none => {}
     }
   </div>
+}
+
+view Deck() {
+  <main class="deck">
+    <section class="panel summary" aria-label="Figures"><Figures/></section>
+    <div class="column watch">
+      <Sky/>
+      <Timeline/>
+    </div>
+    <div class="column ask"><Why/><WorldMap/></div>
+    <div class="column control"><Settings/><Decisions/></div>
+    <Details/>
+  </main>
 }

@@ -11,9 +11,10 @@ import ./rules/policy { Change }
 import ./rules/world { Seconds, day, hour }
 import ./simulation/setup { Setup, sample_setup }
 import ./simulation/simulation { Simulation }
+import ./stopwatch { frame_deadline, has_passed }
 
 // The page opens late on launch night, when there's already a queue and some history to look at.
-const opening_time = 23 * hour
+pub const opening_time = 23 * hour
 
 // A skip is spread over frames, so that the page stays awake and the hours can be seen to pass.
 const skip_per_frame = hour / 4
@@ -35,6 +36,7 @@ pub live lobby: Lobby = @current.actual.lobby
 pub live design: Design = @lobby.policy.design
 pub live survey = Survey(@lobby)
 pub live now: Seconds = @current.now()
+pub live is_opening = @now < opening_time
 pub live is_moving = @is_playing or skip_to.running
 pub live is_racing = (@is_playing and @speed == :fast) or skip_to.running
 
@@ -52,14 +54,39 @@ pub live diagnosis_of_followed: Diagnosis? =
 
 fn setup_in(fragment: Str) -> Setup { link.read(fragment) else sample_setup() }
 
+// Goes as far toward `time` as one frame's work takes it, which is at least a round.
+fn advance_for_a_frame(edit simulation: Simulation, time: Seconds) {
+  deadline = frame_deadline()
+  while simulation.now() < time {
+    simulation.advance()
+    if has_passed(deadline) { return }
+  }
+}
+
+// The sample is known to be light, so it opens at once. Any other is left to `run_up` if it's slow.
 fn opened(setup: Setup) -> Simulation {
   var fresh = Simulation(setup.audience, design: setup.design)
-  fresh.advance_to(opening_time)
+  if setup == sample_setup() {
+    fresh.advance_to(opening_time)
+  } else {
+    advance_for_a_frame(edit fresh, opening_time)
+  }
+
   fresh
 }
 
+// Nothing can be changed or sent in until this is over, so a link always gives the same evening.
+task run_up {
+  run while @is_opening
+
+  while @is_opening {
+    _ = await Window.next_frame()
+    advance_for_a_frame(edit @current, opening_time)
+  }
+}
+
 task play {
-  run while @is_playing
+  run while @is_playing and not @is_opening
 
   var last_frame = await Window.next_frame(), owed = 0.0
   loop {
@@ -68,10 +95,15 @@ task play {
     // A hidden tab gets no frames, so a long gap counts as a short one.
     owed += min(frame - last_frame, 250.0) / 1000.0 * @speed.factor
     last_frame = frame
+
+    // Rounds that a frame has no time for aren't made up later, so the clock just runs slower.
+    var due = @now
     while owed >= F64(round_length) {
-      @current.advance()
+      due += round_length
       owed -= F64(round_length)
     }
+
+    if due > @now { advance_for_a_frame(edit @current, due) }
   }
 }
 
@@ -105,7 +137,7 @@ pub action skip_to(time: Seconds) {
 
   @is_playing = false
   while @now < time {
-    @current.advance_to(min(time, @now + skip_per_frame))
+    advance_for_a_frame(edit @current, min(time, @now + skip_per_frame))
     _ = await Window.next_frame()
   }
 }

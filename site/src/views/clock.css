@@ -6,6 +6,10 @@
 .transport { display: flex; flex-wrap: wrap; align-items: center; gap: 0.35rem }
 .play { min-width: 6rem }
 
+.run-up { max-width: min(30rem, 100% - 1rem); margin: 20dvh auto 0 }
+.run-up progress { width: 100% }
+.run-up p { margin: 0 }
+
 @media (max-width: 860px) {
   .transport { order: 1 }
   .transport .ghost { padding-inline: 0.6rem }

@@ -2,7 +2,8 @@
 import icons { Icon }
 
 import ../rules/world { minute }
-import ../session { Speed }
+import ../session { Speed, opening_time }
+import ../simulation/audience { launch_time }
 import ../words
 
 pub view Clock() {
@@ -14,7 +15,7 @@ pub view Clock() {
 }
 
 pub view Transport() {
-  live is_skipping = session.skip_to.running
+  live is_busy = session.skip_to.running or session.is_opening
 
   <div class="transport">
     <button class="primary play" on.click={session.play_or_pause()}>
@@ -31,14 +32,27 @@ pub view Transport() {
         </button>
       }
     </div>
-    <button class="ghost" on.click={session.step()}>
+    <button class="ghost" disabled={session.is_opening} on.click={session.step()}>
       <Icon name={icons.step_forward}/>"5 seconds"
     </button>
-    <button class="ghost" disabled={@is_skipping} on.click={session.skip_an_hour()}>
+    <button class="ghost" disabled={@is_busy} on.click={session.skip_an_hour()}>
       <Icon name={icons.fast_forward}/>"1 hour"
     </button>
-    <button class="ghost" disabled={@is_skipping} on.click={session.skip_to_midnight()}>
+    <button class="ghost" disabled={@is_busy} on.click={session.skip_to_midnight()}>
       <Icon name={icons.moon}/>"Next midnight"
     </button>
   </div>
+}
+
+// This stands in for the panels while a heavy game runs up, since drawing them would slow it down.
+pub view RunUp() {
+  <main class="panel run-up">
+    <h2 role="status">"Running launch night, up to {words.clock(opening_time)}…"</h2>
+    <progress
+      aria-label="Launch night"
+      max={opening_time - launch_time}
+      value={session.now - launch_time}
+    ></progress>
+    <p class="muted">"Long queues take a while. You can start another simulation at any time."</p>
+  </main>
 }

@@ -14,9 +14,10 @@ table Sheet | label: Str {
   modes     | "Modes"
 }
 
-pub view Details() {
-  var sheet = Sheet.waiting
+// This outlasts the panel, which goes while a game runs up.
+var sheet = Sheet.waiting
 
+pub view Details() {
   <section class="panel details" aria-label="Details">
     <tabs.Tabs
       id="details"

@@ -54,7 +54,9 @@ pub view Help(on.close) {
       "Try skipping a few midnights, and watch the nights get worse. Then {@advice}, skip another, "
       "and see in the Regions and Modes tables who gained and who paid."
     </p>
-    <p>"To try your own game, describe it in “New simulation”. “Copy link” lets anyone start the same one."</p>
+    <p>
+      "To try your own game, describe it in “New simulation”. “Copy link” lets anyone start the same one."
+    </p>
     <shortcuts.Sheet commands={commands}/>
     <button on.click={on.close()}>"Done"</button>
   </dialog.Dialog>

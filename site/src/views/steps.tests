@@ -1,6 +1,18 @@
 // Steps that the page tests share.
 import test_tabs { BrowserTab, css, open_tab, wait }
 
+import ../stopwatch { Stopwatch }
+
+// It moves on by `step` each time that it's read, as if the game were heavy.
+pub shared type SlowStopwatch { pub step: Int, pub now: Int = 0 }
+
+pub SlowStopwatch is Stopwatch {
+  fn milliseconds(edit self) -> Int {
+    @now += @step
+    @now
+  }
+}
+
 // A paused page at 23:00 with no simulated audience, so that every figure can be worked out by
 // hand.
 pub fn open_empty_console() -> BrowserTab {

@@ -6,17 +6,18 @@ import ../rules/world { day, hour }
 import ../session
 import ../words
 
-pub view Timeline() {
-  var measure = Measure.gave_up
+// This outlasts the panel, which goes while a game runs up.
+var charted = Measure.gave_up
 
-  live chart = Chart(session.current, @measure)
+pub view Timeline() {
+  live chart = Chart(session.current, @charted)
 
   <section class="panel" aria-label="Hour by hour">
     <header>
       <h2>"Hour by hour"</h2>
       <div class="segmented" role="group" aria-label="What to chart">
         for choice in Measure.all {
-          <button class="small" aria-pressed={@measure == choice} on.click={@measure = choice}>
+          <button class="small" aria-pressed={@charted == choice} on.click={@charted = choice}>
             {choice.label}
           </button>
         }
@@ -26,17 +27,17 @@ pub view Timeline() {
       <Nights chart={@chart}/>
       for halves in 0..=2 {
         <span class="level" style.bottom="{50 * halves}%">
-          <span>{@measure.written(@chart.top * halves / 2)}</span>
+          <span>{@charted.written(@chart.top * halves / 2)}</span>
         </span>
       }
       for column in @chart.columns {
-        <Bar column={column} chart={@chart} measure={@measure}/>
+        <Bar column={column} chart={@chart} measure={@charted}/>
       }
       <svg
         viewBox="0 0 100 100"
         preserveAspectRatio="none"
         role="img"
-        aria-label="{@measure.label}, hour by hour"
+        aria-label="{@charted.label}, hour by hour"
       >
         <path class="untouched" d={@chart.line(column => column.untouched)}/>
         <path class="actual" d={@chart.line(column => column.actual)}/>
