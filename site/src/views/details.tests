@@ -1,6 +1,9 @@
 import test_tabs { css, open_tab, wait }
 
-import ./steps { expect_the_sample_figures, open_empty_console, send_party, skip, step }
+import ../stopwatch { Stopwatch }
+import ./steps {
+  SlowStopwatch, expect_the_sample_figures, open_empty_console, send_party, skip, step,
+}
 
 with test_tabs
 
@@ -116,9 +119,9 @@ test "whichever popup is open, Escape closes it first, and only then the answer"
         tab.press("w")
         tab.click(css("button[popovertarget]", text: label))
         if has_moved_on { tab.focus("5 seconds") }
-        expect tab.count(css(":popover-open")) == 1
+        expect tab.count(css(":popover-open:not(.toasts)")) == 1
         tab.press("escape")
-        expect tab.count(css(":popover-open")) == 0 and tab.count(css(".who")) == 1
+        expect tab.count(css(":popover-open:not(.toasts)")) == 0 and tab.count(css(".who")) == 1
         tab.press("escape")
         expect tab.count(css(".who")) == 0
       }
@@ -213,4 +216,20 @@ test "with all of the defaults, the days list today only from 01:00, and the mod
   expect tab.texts(css("tbody td:first-child")) == ["Day 1"]
   skip(tab, "1 hour")
   expect tab.texts(css("tbody td:first-child")) == ["Day 2, so far", "Day 1"]
+}
+
+test "reasons that take a while are filled in from the longest wait, and are never out of date"
+    with Stopwatch = SlowStopwatch { step: 50 } {
+  set_time_limit(120s)
+  tab = open_tab("/")
+  tab.click("Pause")
+  wait(2s)
+  expect not tab.texts(css("tbody td:last-child")).has("…")
+  tab.set_frame_rate(1)
+  tab.type("Ping limit stops at", "0")
+  reasons = tab.texts(css("tbody td:last-child"))
+  expect reasons[0] == "No server is near enough" and reasons[9] == "…"
+  expect reasons.all(reason => reason == reasons[0] or reason == "…")
+  wait(10s)
+  expect tab.texts(css("tbody td:last-child")) == List.filled(10, reasons[0])
 }

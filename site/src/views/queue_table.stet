@@ -7,6 +7,7 @@ import ../rules/lobby { Lobby }
 import ../rules/party { Party }
 import ../rules/world { Seconds }
 import ../session
+import ../stopwatch { frame_deadline, has_passed }
 import ../words
 
 data Row {
@@ -21,7 +22,7 @@ data Row {
 
 Row is fields.Fields
 
-fn row_for(party: Party, lobby: Lobby) -> Row {
+fn row_for(party: Party, lobby: Lobby, reason: Text?) -> Row {
   Row {
     id: party.id,
     players: List.filled_by(party.size(), seat => words.player_name(party.id, seat)).join(", "),
@@ -29,20 +30,33 @@ fn row_for(party: Party, lobby: Lobby) -> Row {
     modes: lobby.policy.queues_of(party).map(mode => lobby.policy.design.name_of(mode)).join(", "),
     skill: party.average_skill(),
     waited: party.waited(lobby.now),
-    // Explaining everyone is most of a frame's work, and nobody could read it at that speed.
-    reason: if session.is_racing {
-      "…"
-    } else {
-      explanations.headline(session.survey.diagnose(party), lobby.policy.design)
-    },
+    reason: reason else "…",
   }
 }
 
 pub view QueueTable() {
   var query = data_table.Query { page_size: 10 }
+  var reasons = Map<Int, Text>()
+
+  // A long queue takes seconds to explain, so it's done a frame at a time, from the longest wait.
+  task explain {
+    restart on session.lobby, session.is_racing
+
+    // Explaining everyone is most of a frame's work, and nobody could read it at that speed.
+    @reasons = Map()
+    if session.is_racing { return }
+    var deadline = frame_deadline()
+    for party in session.lobby.waiting.values().sorted_by(party => party.id) {
+      @reasons[party.id] = explanations.headline(session.survey.diagnose(party), session.design)
+      if has_passed(deadline) {
+        _ = await Window.next_frame()
+        deadline = frame_deadline()
+      }
+    }
+  }
 
   live rows =
-    session.lobby.waiting.map((_, party) => row_for(party, session.lobby)).sorted_by(row => row.id)
+    session.lobby.waiting.map((id, party) => row_for(party, session.lobby, @reasons.get(id))).sorted_by(row => row.id)
   live columns = [
     data_table.column("players", "Players"),
     data_table.column("home", "From", filter: true),
