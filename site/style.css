@@ -108,7 +108,7 @@ dialog.long { width: 38rem; padding-bottom: 0; scroll-padding-bottom: 6rem }
   .copy .words { position: absolute; clip-path: inset(50%); width: 1px; overflow: hidden; white-space: nowrap }
 }
 
-@media (max-width: 1420px) {
+@media (max-width: 1439px) {
   .extras .words { position: absolute; clip-path: inset(50%); width: 1px; overflow: hidden; white-space: nowrap }
 }
 

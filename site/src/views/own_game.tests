@@ -62,6 +62,19 @@ test "a merge warns by the game's own team sizes" {
   expect tab.texts(css("ol li > span")) == ["Merge Raid into Duel", "Merge Brawl into Ranked"]
 }
 
+test "a game with fewer modes leaves nothing of the last one on the page" {
+  set_time_limit(120s)
+  tab = open_four_modes()
+  tab.type("Brawl queue", "Merged into Ranked")
+  for _ in 0..2 { send_party(tab, "1500", mode: "Ranked 3v3") }
+  tab.click(each("Waiting", "Modes"))
+  expect tab.has_text(css(".why"), "Ranked") and tab.has_text(css("tbody"), "Ranked")
+  tab.click("New simulation")
+  enter_modes(tab, [("Solo", 1)])
+  tab.click("Start over")
+  expect not tab.has_text(css("body"), "Ranked") and tab.has_text(css("body"), "Solo 1v1")
+}
+
 // A duel that launches in Europe alone, with tight limits.
 fn open_european_duel(most_patience: Int = 120) -> BrowserTab {
   tab = open_empty_form()

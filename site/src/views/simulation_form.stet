@@ -40,7 +40,7 @@ pub view SimulationForm(on.close) {
       <LimitFields title="ping" unit="ms" typed={edit @typed.ping} loosest={loosest_ping}/>
       <footer>
         <small class="status-line" role="status">
-          if @entered is none { "Check the red fields." }
+          if @entered is none { "Check what's in red." }
         </small>
         <button type="button" on.click={on.close()}>"Cancel"</button>
         <button class="primary" disabled={@entered is none}>"Start over"</button>

@@ -381,4 +381,7 @@ test "in a long queue the forecast comes a moment later, and follows each change
   expect tab.count(css(".outlook")) == 0
   wait(1s)
   expect tab.texts(css(".outlook")) == ["They get a match in 0:05."]
+  step(tab, 5)
+  wait(1s)
+  expect verdict(tab)[0] == "Matched after 0:05"
 }
