@@ -20,9 +20,10 @@ been tried only in Chromium. It needs Node 22.15 or later to build.
 - **Ask why.** Click a star or a name. The clock stops, and the page says what they're short of, what
   happens if nobody else joins, which changes would get them a match sooner, and whom those would hurt.
 - **Change the settings.** From your first change, the same people also go on queuing under the
-  launch settings. The figures, the chart and the Hours, Days and Regions tables show both.
-- **Try a case.** "Test party" sends in players of your own. "New simulation" sets the size of the
-  audience, how fast it shrinks and how many come with friends. Press `?` for the keys.
+  launch settings. The figures, the chart and the Hours, Days, Regions and Modes tables show both.
+- **Try a case.** "Test party" sends in players of your own. Press `?` for the keys.
+- **Try your own game.** "New simulation" describes its audience, modes, regions and launch settings,
+  and "Copy link" lets anyone else start the same one.
 
 A party that could be in a fair match at this moment gets one of two answers:
 
@@ -38,10 +39,10 @@ The audience is invented, and isn't data from a real game.
 ## The rules
 
 These are **proved**, in site/src/rules/fairness.stet and lobby.stet, of every match that the lobby
-starts:
+starts, in any game that can be entered:
 
 - Friends who join together are in the match together, on one team.
-- Both teams have exactly the mode's size.
+- Its mode is one of the game's, and both teams have exactly that mode's size.
 - Nobody is in two matches, or waiting while they play. A party that joins gets just one place in the
   queue, only someone who's waiting can be matched, and nobody comes back once they've left the
   queue, so nobody is matched again later.
@@ -62,21 +63,24 @@ These are **proved** too:
 | A party's best chance is in a mode that it can play, on a server that it can reach, and no other such pair lacks fewer players by the "…close in skill" count. That the count is right, and how ties are broken, are only tested. | rules/diagnosis.stet |
 | A party is found too large for a team just when it fits none of its queues. The number that a change is said to strand is exactly the waiting players of whom that's true after it, and not before. | rules/diagnosis.stet, forecast.stet |
 | A change sets what it names, leaves the other settings alone, and takes nobody out of the queue. Nothing else in a simulation changes the settings. | rules/policy.stet, simulation/simulation.stet |
+| A simulation begins with its game's limits and servers, and no changes. Going back to the launch settings gives those again. Nothing alters the game, and no merge sends anyone to a mode that it lacks. | rules/policy.stet, simulation/simulation.stet |
 | Under one setting a limit only grows, and never passes its cap. | rules/policy.stet |
 | The run that's left alone keeps the launch settings and the same clock as the real one, and lets in as many parties. | simulation/simulation.stet |
 | Choosing a party to ask about changes nothing else in the simulation, and that party counts as waiting just while it's in the queue. | simulation/simulation.stet |
+| The text of a link reads back as exactly the game and audience that it was written from, and is refused if it's cut short anywhere. Its way through the address is only tested. | link.stet |
 
-The proofs stop at the simulation, so none covers the page's controls, its clock or what it draws.
-They take the team sizes and the launch settings as given, and each party that arrives as new people.
-And they'd all hold of a matcher that never found a match, or took an hour to.
+The proofs stop at the simulation and the link's text, so none covers the page's controls, its clock or
+what it draws. They take the game's design as given, and each party that arrives as new people, and
+some assume that Stet's libraries work as they say. And they'd all hold of a matcher that never found a
+match, or took an hour to.
 
 So these are **only tested**. Each is held against a slow, plain answer, on generated queues of up to
-twelve parties. Those have every size of party, mode and region, and friends whose pings and modes
-differ.
+twelve parties, in the sample game and in generated ones. Those have every size of party and team,
+every region, modes of one size, and friends whose pings and modes differ.
 
 - The search finds a match whenever one exists, serves the longest wait first, and chooses the mode
   and the partners as described below. That it leaves no match unplayed is also tried on the longer
-  queues of simulated audiences.
+  queues of simulated audiences, and its choice of skills on generated queues of up to eighty.
 - It splits the chosen players as evenly as it can, and picks the server with the lowest total ping.
 - The reason for a wait is the right one, and so are its counts, such as "2 of 4".
 - "A match is ready" and "Others get the next match" come true in the real next round. That's also
@@ -88,16 +92,21 @@ differ.
   for a team" who didn't before. Every merge and split is tried, on queues of up to eight parties.
 
 The totals are tested against a list of what happened to each player, and the reading of a test
-party's skills against generated ways to type them. Only chosen examples test the simulated audience,
-that the run that's left alone gets the same people, and all that the page draws, including the
+party's skills against generated ways to type them. The form's numbers are tried on both sides of each
+limit, and a link with typos and with values that the form would refuse. A typo is caught by a 32-bit
+checksum. Four audiences' matches in the sample game are held against those from before games could be
+entered. Only chosen examples test the simulated audience and all that the page draws, including the
 warnings in Settings. No real screen reader has been tried.
 
-The matcher's speed is tested only against a time limit, on the longest queue of each mode. The slowest
-case known is 100,000 players a day, all with friends and all in Siege, under the loosest limits.
-Skipping an hour of that takes about eight seconds in Chromium, and Pause can take two to answer.
+The matcher's speed is tested only against a time limit, on long queues, and test/heavy_games.py times
+the page's stalls in Chromium. The slowest case known is 100,000 players a day from one region, with
+six modes, ten minutes' patience and a skill limit of 0. About 1,200 wait at once, so it takes 45
+seconds to reach 23:00, and ten to work out a forecast. The page stalls for under half a second at a
+time.
 
 Some things are **checked at run time**, and would panic: that a party is really waiting when it's
-explained, and the indexes, ranges and sums that aren't proved. `stet review --guards` lists them.
+explained, that a change names only the game's modes, that a game keeps the form's rules, and the
+indexes, ranges and sums that aren't proved. `stet review --guards` lists them.
 
 ## A studio's own game
 
@@ -118,14 +127,19 @@ the running simulation started from, and "Use the sample game" puts every field 
   than the largest team are left out, and the players a day stay as entered. With only 1v1, everyone
   comes alone.
 - A test party has up to six members, and the game's most patience. The sky reaches up to that wait.
+  Its form begins with the most popular mode.
 - The "launch settings" are this game's limits and servers. They're in force from 18:00, and aren't
   among "Your changes". A suggested limit doubles each number, to at least the sample game's.
-- The page keeps answering while a game runs up to 23:00.
+- The page keeps answering while a heavy game runs up to 23:00, and shows its progress in place of the
+  panels. Nothing can be changed or sent in until then, and Play and Pause only say what happens next.
+- In a long queue, the Waiting table fills in its reasons from the longest wait, and a forecast comes a
+  little later. The clock runs slower than its speed if the matcher can't keep up.
 - "Start over" puts all of the form's values in the page's address, and "Copy link" copies that.
   Opening or reloading it starts that simulation afresh, at Day 1, 23:00, without any changes or test
   parties. The plain address opens the sample game.
 - A link gives exactly the game that was entered, or is refused whole. The page then opens the sample
-  game, and says "That link couldn't be read, so this is the sample game."
+  game, and says "That link couldn't be read, so this is the sample game." The values follow a "#", so
+  they aren't sent to the site's host, and they can't be edited by hand.
 
 ## The rules where the brief is silent
 
@@ -178,16 +192,19 @@ the running simulation started from, and "Use the sample game" puts every field 
 
 | In site/src | |
 |-|-|
-| rules/ | The lobby, the matcher and the reasons for a wait, with no page in them |
+| rules/ | A game's design, the lobby, the matcher and the reasons for a wait, with no page in them |
 | rules/proofs/ | The lemmas that the matcher's proof uses |
 | simulation/ | The audience, the totals, and the two runs side by side |
+| draft.stet | The "New simulation" form's rules |
+| link.stet | The link. Those that were sent have to go on working, so saved/ records its type |
 | session.stet | The page's state and its clock |
 | views/ | The panels, each with its styles and its page tests |
 
-The page uses Stet's look, data tables, tabs, dialogs, tooltips, shortcuts and icons. It leaves out:
+The page uses Stet's look, data tables, tabs, dialogs, toasts, tooltips, shortcuts and icons. It leaves out:
 
 - extra/panes, since the panels rearrange themselves for the screen and the page scrolls.
 - extra/zoomable, since the sky and the map are meant to be seen whole, and stars have to be clicked.
-- Menus and the combobox, since no list has more than six choices, and toasts, since each change
-  shows in "Your changes".
-- A data table for a match's roster, which groups friends under their team and has nothing to sort.
+- Menus and the combobox, since no list has more than six choices.
+- The range slider for patience, since a studio types its exact numbers, and is told if they cross.
+- A data table for a match's roster, which groups friends under their team and has nothing to sort,
+  or for the form's rows of fields.

@@ -105,7 +105,9 @@ pub fn Ticket.fits(self, bracket: Bracket) -> Bool {
 }
 
 // The half of `fits` that's about the bracket's low end.
-pub fn Ticket.fits_from(self, low: Skill) -> Bool { @skills.high - @skill_limit <= low <= @skills.low }
+pub fn Ticket.fits_from(self, low: Skill) -> Bool {
+  @skills.high - @skill_limit <= low <= @skills.low
+}
 
 // Whether the two parties are each within the other's skill limit, and their own.
 pub fn Ticket.suits(self, other: Ticket) -> Bool {

@@ -55,8 +55,9 @@ pub view QueueTable() {
     }
   }
 
-  live rows =
-    session.lobby.waiting.map((id, party) => row_for(party, session.lobby, @reasons.get(id))).sorted_by(row => row.id)
+  live rows = session.lobby.waiting
+    .map((id, party) => row_for(party, session.lobby, @reasons.get(id)))
+    .sorted_by(row => row.id)
   live columns = [
     data_table.column("players", "Players"),
     data_table.column("home", "From", filter: true),
