@@ -95,8 +95,9 @@ The totals are tested against a list of what happened to each player, and the re
 party's skills against generated ways to type them. The form's numbers are tried on both sides of each
 limit, and a link with typos and with values that the form would refuse. A typo is caught by a 32-bit
 checksum. Four audiences' matches in the sample game are held against those from before games could be
-entered. Only chosen examples test the simulated audience and all that the page draws, including the
-warnings in Settings. No real screen reader has been tried.
+entered. The run that's left alone is held against one with no changes, in generated games. Only chosen
+examples test the simulated audience and all that the page draws, including the warnings in Settings.
+No real screen reader has been tried.
 
 The matcher's speed is tested only against a time limit, on long queues, and test/heavy_games.py times
 the page's stalls in Chromium. The slowest case known is 100,000 players a day from one region, with
