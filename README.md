@@ -22,6 +22,7 @@ been tried only in Chromium. It needs Node 22.15 or later to build.
 - **Change the settings.** From your first change, the same people also go on queuing under the
   launch settings. The figures, the chart and the Hours, Days, Regions and Modes tables show both.
 - **Try a case.** "Test party" sends in players of your own. Press `?` for the keys.
+- **Try them again.** Once a party's wait has ended, "Queue again" sends the same people back in.
 - **Try your own game.** "New simulation" describes its audience, modes, regions and launch settings,
   and "Copy link" lets anyone else start the same one.
 
@@ -142,6 +143,25 @@ the running simulation started from, and "Use the sample game" puts every field 
   game, and says "That link couldn't be read, so this is the sample game." The values follow a "#", so
   they aren't sent to the site's host, and they can't be edited by hand.
 
+## Queue again
+
+The answer about a party whose wait has ended, in a match or by giving up, has a "Queue again" button.
+It's the one way back into the queue, and works any number of times.
+
+- Just that party comes back, with the same names, skills, pings, home, modes and patience. It's a new
+  wait from 0:00, under the settings now in force, behind everyone who's already waiting.
+- The clock stops, and the answer follows them. Its "Last time" line says how their previous wait ended.
+- Each try is a new join in the figures, the chart and the tables, and under the launch settings too.
+  It isn't one of "Your changes", and a link doesn't keep it.
+
+Nobody may wait while they play, or be in two matches, and a match lasts ten minutes. Those rules come
+before "at once", in both runs:
+
+- While the party's match is being played, the button is disabled, and the answer says how long is left.
+- Under the launch settings they may still be playing, or waiting, when they're free in the real run.
+  They then join the real queue at once, and the other in the round when they're free there. Each "vs"
+  includes that try from then on.
+
 ## The rules where the brief is silent
 
 - Only the address is kept, so a reload starts over.
@@ -161,7 +181,7 @@ the running simulation started from, and "Use the sample game" puts every field 
 - A change applies at once to those who are waiting. Matches that have begun go on, even on a server
   that's been closed.
 - Each arrival is a new person, who plays one match of ten minutes, or gives up when their patience
-  runs out. Bad nights don't make the audience shrink any faster.
+  runs out. Nobody comes back by themselves. Bad nights don't make the audience shrink any faster.
 - A party gets a last try in the round where its patience runs out. A limit that widens enough by
   that round "gets there", and the page says when one would come too late.
 - The matcher runs every five seconds. For each party it tries the largest teams first, and of modes
