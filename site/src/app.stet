@@ -41,7 +41,7 @@ fn run(shortcut: Shortcut) {
     :step => session.step()
     :skip_an_hour => session.skip_an_hour()
     :skip_to_midnight => session.skip_to_midnight()
-    :ask => session.ask_about(session.lobby.waiting.keys().min() else return)
+    :ask => session.ask_about(session.lobby.waiting.keys().first() else return)
     :stop_asking => session.stop_asking()
     :help => @popup = :help
   }

@@ -15,6 +15,7 @@ pub data Plan { mode: Mode, server: Region, picks: List<Pick> }
 pub type Lobby {
   pub readonly now: Seconds,
   pub readonly policy: Policy,
+  // In the order that they joined, which is the order that they're served in.
   pub readonly waiting: Map<Int, Party> = Map(),
   // These are found by their numbers.
   pub readonly playing: Map<Int, Match> = Map(),
@@ -117,6 +118,7 @@ pub fn Lobby.change(edit self, change: Change) {
 pub fn Lobby.join(edit self, take party: Party) -> Int {
   claim @waiting.get(result) == Party { ..party, id: result, joined_at: @now }
   claim every id, other in old @waiting { @waiting.get(id) == other }
+  claim @waiting.keys() == (old @waiting).keys() + [result]
 
   // They get one place. With a second id, the same people could be in two matches.
   claim result == old @next_id and @next_id == result + 1

@@ -91,3 +91,11 @@ test "a plan for a mode that the game doesn't have is refused" {
   var lobby = lobby_of(List.filled(2, party_of([1500, 1500], modes: [:fifth])))
   expect lobby.start(Plan { ..duos_plan([1], [2]), mode: :fifth }) is none
 }
+
+test "the queue keeps its order as parties leave it" {
+  var lobby = lobby_of(List.filled_by(7, at => party_of([1500, 1500], patience: 10 * at)))
+  expect lobby.start(duos_plan([2], [4])) == 1
+  _ = lobby.drop_impatient()
+  _ = lobby.join(party_of([1500]))
+  expect lobby.waiting.keys() == [3, 5, 6, 7, 8]
+}

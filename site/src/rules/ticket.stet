@@ -88,10 +88,9 @@ pub fn tickets_in(lobby: Lobby) -> List<Ticket> {
   }
 
   claim are_distinct(result)
+  claim result.map(ticket => ticket.id) == lobby.waiting.keys()
 
-  var tickets = lobby.waiting.map((_, party) => Ticket(party, lobby.policy, lobby.now))
-  tickets.sort_by(ticket => ticket.id)
-  tickets
+  lobby.waiting.map((_, party) => Ticket(party, lobby.policy, lobby.now))
 }
 
 pub fn Ticket.wants(self, queue: Mode) -> Bool { @queues[Int(queue)] }

@@ -46,7 +46,7 @@ pub view QueueTable() {
     @reasons = Map()
     if session.is_racing { return }
     var deadline = frame_deadline()
-    for party in session.lobby.waiting.values().sorted_by(party => party.id) {
+    for party in session.lobby.waiting.values() {
       @reasons[party.id] = explanations.headline(session.survey.diagnose(party), session.design)
       if has_passed(deadline) {
         _ = await Window.next_frame()
@@ -55,9 +55,7 @@ pub view QueueTable() {
     }
   }
 
-  live rows = session.lobby.waiting
-    .map((id, party) => row_for(party, session.lobby, @reasons.get(id)))
-    .sorted_by(row => row.id)
+  live rows = session.lobby.waiting.map((id, party) => row_for(party, session.lobby, @reasons.get(id)))
   live columns = [
     data_table.column("players", "Players"),
     data_table.column("home", "From", filter: true),

@@ -28,7 +28,7 @@ fn point(skill: Int, waited: Seconds, top: Seconds) -> Text {
 }
 
 pub view Sky() {
-  live parties = session.lobby.waiting.values().sorted_by(party => party.id)
+  live parties = session.lobby.waiting.values()
   live fresh_matches =
     session.lobby.playing.filter((_, game) => session.now - game.formed_at < afterglow)
 

@@ -30,7 +30,7 @@ pub view Why() {
 }
 
 view LongestWaits() {
-  live parties = session.lobby.waiting.values().sorted_by(party => party.id)
+  live parties = session.lobby.waiting.values()
 
   <header>
     <h2>"Why are they still waiting?"</h2>
