@@ -42,6 +42,21 @@ pub fn crowd_in_any_game(seed: Int, parties: Int = 12) -> Lobby {
   crowd(seed, parties: parties, design: any_game(seed))
 }
 
+// A crowd in any game, who have all given up and come back. So their ids are in any order.
+pub fn returning_crowd(seed: Int) -> Lobby {
+  var rng = random.stream(seed, 2), lobby = crowd_in_any_game(seed)
+  lobby.pass_time(lobby.policy.design.most_patience)
+  var gone = lobby.drop_impatient()
+  rng.shuffle(edit gone)
+  for party in gone {
+    lobby.pass_time(5 * rng.below(2))
+    expect lobby.rejoin(party)
+  }
+
+  expect lobby.waiting.keys() == gone.map(party => party.id)
+  lobby
+}
+
 // Makes a merge that the seed chooses, unless it names one mode twice.
 pub fn merge_some_mode(edit lobby: Lobby, seed: Int) {
   count = lobby.policy.design.listed.size

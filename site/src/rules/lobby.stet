@@ -34,10 +34,10 @@ pub type Lobby {
   claim every i, first in @playing {
     every j, second in @playing { i == j or have_nobody_in_common(first, second) }
   }
-  // Nor is anyone matched again later, since only those who are waiting can be matched, and nobody
-  // who has left the queue ever comes back to it.
+  // Nor is anyone matched twice for one wait, since only those who are waiting can be matched, and
+  // `rejoin` is the one way back into the queue.
   claim every method { matches_only_the_waiting(old self, self) }
-  claim every method { lets_nobody_back(old self, self) }
+  claim every method except [rejoin] { lets_nobody_back(old self, self) }
   // Nobody is thrown out of the queue while they're still willing to wait.
   claim every method { loses_nobody(old self, self) }
   // A match lasts ten minutes, no more and no less, and nothing about it changes on the way.
@@ -128,6 +128,35 @@ pub fn Lobby.join(edit self, take party: Party) -> Int {
   @waiting[id] = Party { ..party, id, joined_at: @now }
   @next_id += 1
   id
+}
+
+// Whether that party is waiting or playing.
+pub fn Lobby.has(self, id: Int) -> Bool {
+  claim result == (@waiting.has(id) or any _, game in @playing { game.has(id) })
+
+  @waiting.has(id) or @playing.any((_, game) => game.has(id))
+}
+
+// Starts a new wait for a party that has been here before, behind everyone who's waiting. It keeps
+// its id, so the rules above are about the people and not just one of their waits. Returns false
+// if they haven't left yet.
+pub fn Lobby.rejoin(edit self, party: Party) -> Bool {
+  proved require party.id < @next_id
+  claim result == not (old self).has(party.id)
+  claim if not result { identical(self, old self) }
+  claim if result {
+    @waiting.get(party.id) == Party { ..party, joined_at: @now }
+      and @waiting.keys() == (old @waiting).keys() + [party.id]
+  }
+
+  // Nobody else comes back with them, and nothing else changes.
+  claim every id, _ in @waiting { id == party.id or (old @waiting).has(id) }
+  claim every id, other in old @waiting { @waiting.get(id) == other }
+  claim identical(self, Lobby { ..old self, waiting: @waiting })
+
+  if @has(party.id) { return false }
+  @waiting[party.id] = Party { ..party, joined_at: @now }
+  true
 }
 
 // Returns the new match's number, or none if the plan is unfair or names a party that isn't

@@ -99,3 +99,26 @@ test "the queue keeps its order as parties leave it" {
   _ = lobby.join(party_of([1500]))
   expect lobby.waiting.keys() == [3, 5, 6, 7, 8]
 }
+
+test "a party that comes back starts a new wait, behind one that joined in the same second" {
+  var lobby = lobby_of([party_of([1500, 1600], patience: 90)])
+  lobby.pass_time(90)
+  gone = lobby.drop_impatient()[0]
+  _ = lobby.join(party_of([1500]))
+  expect lobby.rejoin(gone)
+  _ = lobby.join(party_of([1500]))
+  expect lobby.waiting.keys() == [2, 1, 3]
+  expect lobby.waiting[1] == Party { ..gone, joined_at: 90 }
+}
+
+test "a party can't come back while it's waiting, or until its match has ended" {
+  var lobby = two_pairs()
+  party = copy lobby.waiting[1]
+  lobby.pass_time(5)
+  expect not lobby.rejoin(party) and lobby.waiting[1].joined_at == 0
+  expect lobby.start(duos_plan([1], [2])) == 1
+  lobby.pass_time(599)
+  expect not lobby.rejoin(party) and lobby.waiting.is_empty()
+  lobby.pass_time(1)
+  expect lobby.rejoin(party) and lobby.waiting.keys() == [1]
+}

@@ -1,6 +1,6 @@
 import ./design { sample_game }
 import ./fairness { Team }
-import ./crowds { crowd, crowd_in_any_game }
+import ./crowds { crowd, crowd_in_any_game, returning_crowd }
 import ./model { Lineup, fair_lineups, players, slowest_ping }
 import ./policy { Change }
 import ./samples {
@@ -99,6 +99,10 @@ test "the search finds a match for just the parties that brute force does" (
   if matchable.keys().min() is some(oldest) { expect matches[0].has(oldest) }
 }
 
+fn place_of(id: Int, lobby: Lobby) -> Int {
+  lobby.waiting.keys().find(id) else panic("{id} isn't waiting")
+}
+
 // `left` is every fair lineup among those who were still waiting when this match formed.
 fn expect_the_best_of(left: [Lineup], game: Match, lobby: Lobby) {
   ids = game.entries.map(entry => entry.party.id).sorted()
@@ -107,8 +111,10 @@ fn expect_the_best_of(left: [Lineup], game: Match, lobby: Lobby) {
   expect played.servers.has(game.server)
 
   // The longest wait is served first, in the largest mode that they can have. Of those that are as
-  // large, it's the one that's listed first.
-  first = left.flat_map(lineup => lineup.ids).min_by(id => (lobby.waiting[id].joined_at, id))
+  // large, it's the one that's listed first. Of equal waits, the one that began first is longest.
+  first = left
+      .flat_map(lineup => lineup.ids)
+      .min_by(id => (lobby.waiting[id].joined_at, place_of(id, lobby)))
     else panic("there's a lineup")
   expect ids.has(first)
   theirs = left.filter(lineup => lineup.ids.has(first))
@@ -176,6 +182,10 @@ test "that holds of teams of every size, in every place of a game's list" {
   for size in 1..=6 { expect matches.count(game => game.team_size() == size) >= 30 }
   expect matches.count(game => game.entries.any(entry => entry.party.size() == 6)) >= 10
   expect matches.any(game => game.entries.size == 12)
+}
+
+test "those who have come back are served by their new waits, as brute force would" (seed: u32) {
+  _ = matches_checked_by_brute_force(returning_crowd(seed))
 }
 
 test "of two modes of one size, the one that's listed first is played" {

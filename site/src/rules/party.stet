@@ -18,7 +18,8 @@ pub data Player {
 
 pub fn Player.ping_to(self, server: Region) -> Int { @pings[Int(server)] }
 
-// A player is known by their party's id and their place in it, so each is in just one party.
+// A player is known by their party's id and their place in it, so each is in just one party. A
+// party that queues again keeps its id.
 pub data Party {
   key id: Int,
   home: Region,
