@@ -18,6 +18,9 @@ pub data Player {
 
 pub fn Player.ping_to(self, server: Region) -> Int { @pings[Int(server)] }
 
+// How a wait ended, and how long it had lasted.
+pub type Ending = matched(after: Seconds) | gave_up(after: Seconds)
+
 // A player is known by their party's id and their place in it, so each is in just one party. A
 // party that queues again keeps its id.
 pub data Party {
@@ -27,6 +30,8 @@ pub data Party {
   joined_at: Seconds,
   // How long they'll wait before they give up.
   patience: Seconds,
+  // Their previous wait, if they've queued again.
+  last_time: Ending? = none,
 } where 1 <= members.size <= largest_team
 
 pub fn Party.size(self) -> Int { @members.size }

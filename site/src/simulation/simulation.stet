@@ -5,7 +5,7 @@ import ../rules/design { Design, sample_game }
 import ../rules/fairness { Match }
 import ../rules/lobby { Lobby }
 import ../rules/matcher { Round, is_report_of, play_round, round_length }
-import ../rules/party { Party }
+import ../rules/party { Ending, Party }
 import ../rules/policy { Change, Policy, is_changed_by }
 import ../rules/world { Seconds }
 import ./audience { Audience, launch_time }
@@ -18,6 +18,32 @@ pub data Run { lobby: Lobby, ledger: Ledger }
 fn Run.join(edit self, party: Party) -> Int {
   @ledger.note_arrival(party, @lobby.now)
   @lobby.join(party)
+}
+
+fn Run.rejoin(edit self, party: Party) -> Bool {
+  proved require party.id < @lobby.next_id
+
+  if not @lobby.rejoin(party) { return false }
+  @ledger.note_arrival(party, @lobby.now)
+  true
+}
+
+// Lets each party back in if it's free, and returns those that aren't.
+fn Run.rejoin_the_free(edit self, parties: [Party]) -> List<Party> {
+  proved require every party in parties { party.id < @lobby.next_id }
+  claim identical(@lobby.playing, old @lobby.playing) and @lobby.next_id == old @lobby.next_id
+  claim @lobby.now == old @lobby.now and @lobby.policy == old @lobby.policy
+  claim every party in result { parties.has(party) and @lobby.has(party.id) }
+
+  // None is lost, and none gets two places.
+  claim @lobby.waiting.size + result.size == old @lobby.waiting.size + parties.size
+
+  var busy = List<Party>()
+  for party in parties {
+    if not @rejoin(party) { busy.push(party) }
+  }
+
+  busy
 }
 
 spec fn adds_only_newcomers(before: Lobby, after: Lobby) -> Bool {
@@ -58,12 +84,23 @@ pub type Fate = waiting | matched(Match) | gave_up(at: Seconds)
 // The party that the developer has asked about, which is remembered after it leaves the queue.
 pub data Followed { party: Party, fate: Fate }
 
+pub fn Followed.ending(self) -> Ending? {
+  match @fate {
+    :waiting => none
+    :matched(game) => :matched(@party.waited(game.formed_at))
+    :gave_up(at) => :gave_up(@party.waited(at))
+  }
+}
+
 pub type Simulation {
   pub readonly audience: Audience,
   rng: Rng,
   pub readonly actual: Run,
   // The same people under the launch settings. It branches off at the first change.
   pub readonly untouched: Run? = none,
+  // Tries that the untouched run has yet to let in, since those people are still playing or waiting
+  // there.
+  held_back: List<Party> = [],
   pub readonly decisions: List<Decision> = [],
   pub readonly followed: Followed? = none,
   pub readonly recent_losses: List<Loss> = [],
@@ -75,8 +112,14 @@ pub type Simulation {
   } else {
     @actual.lobby.policy == Policy(@actual.lobby.policy.design)
   }
-  // The two runs have let in as many parties as each other.
+  // The two runs have let in as many new parties as each other.
   claim if @untouched is some(run) { run.lobby.next_id == @actual.lobby.next_id }
+  // A try is held back only for as long as it has to be.
+  claim every party in @held_back {
+    party.id < @actual.lobby.next_id and @untouched is some(run) and run.lobby.has(party.id)
+  }
+  // Nobody comes back by themselves.
+  claim every method except [queue_again] { adds_only_newcomers(old @actual.lobby, @actual.lobby) }
   // The party that was asked about is said to be waiting just while it is, and any other fate fits.
   claim if @followed is some(followed) { is_true_of(followed, @actual.lobby) }
   // Only the developer changes the settings, and nothing changes the game.
@@ -109,9 +152,15 @@ pub fn Simulation.setup(self) -> Setup {
 pub fn Simulation.now(self) -> Seconds { @actual.lobby.now }
 
 pub fn Simulation.advance(edit self) {
+  claim @followed?.party == (old @followed)?.party
+
   arrivals = @audience.arrivals(@actual.lobby.policy.design, @now(), round_length, edit @rng)
   round = @actual.advance(arrivals)
-  if edit @untouched is some(run) { _ = run.advance(arrivals) }
+  if edit @untouched is some(run) {
+    _ = run.advance(arrivals)
+    @held_back = run.rejoin_the_free(@held_back)
+  }
+
   now = @actual.lobby.now
   if edit @followed is some(followed) { followed.notice(round, now) }
   @recent_losses.retain(loss => now - loss.at < afterglow)
@@ -158,6 +207,40 @@ pub fn Simulation.send_in(edit self, party: Party) -> Int {
 
   if edit @untouched is some(run) { _ = run.join(party) }
   @actual.join(party)
+}
+
+// Whether the party that was asked about has left, by giving up or by finishing its match.
+pub fn Simulation.can_queue_again(self) -> Bool {
+  @followed is some(followed) and not @actual.lobby.has(followed.party.id)
+}
+
+// Sends the party that was asked about back in, and goes on following it.
+pub fn Simulation.queue_again(edit self) {
+  claim if not (old self).can_queue_again() { identical(self, old self) }
+  claim if (old self).can_queue_again() and old @followed is some(was) {
+    is_back(was, old self, self)
+  }
+
+  // It isn't a change, and it has no effect on who else comes.
+  claim @decisions == old @decisions and (@untouched is none) == (old @untouched is none)
+  claim identical(@rng, old @rng) and @actual.lobby.next_id == old @actual.lobby.next_id
+
+  followed = @followed else return
+  party = Party { ..followed.party, last_time: followed.ending() }
+  if not @actual.rejoin(party) { return }
+  if edit @untouched is some(run) { @held_back = run.rejoin_the_free(@held_back + [party]) }
+  @followed = Followed { party: @actual.lobby.waiting[party.id], fate: :waiting }
+}
+
+// The very same people have begun a new wait at the back of the queue, and nobody else has moved.
+spec fn is_back(was: Followed, before: Simulation, after: Simulation) -> Bool {
+  party = Party { ..was.party, joined_at: before.actual.lobby.now, last_time: was.ending() }
+  after.followed == Followed { party, fate: :waiting }
+    and after.actual.lobby.waiting.keys() == before.actual.lobby.waiting.keys() + [party.id]
+    and (every id, other in before.actual.lobby.waiting {
+      after.actual.lobby.waiting.get(id) == other
+    })
+    and after.actual.lobby.playing == before.actual.lobby.playing
 }
 
 // Nothing changes if that party isn't waiting.

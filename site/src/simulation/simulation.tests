@@ -1,4 +1,4 @@
-import ../rules/crowds { any_game }
+import ../rules/crowds { any_change, any_game }
 import ../rules/model { fair_lineups }
 import ../rules/samples { game_of, offered, arena, duos, party_of, payload, siege }
 import ../rules/world { Region, day, hour, minute }
@@ -173,4 +173,111 @@ test "in any game, no round leaves a fair match unplayed, and the other run keep
   settings = changed.actual.lobby.policy
   expect (settings.skill, settings.ping) == (design.skill, design.ping)
   expect Region.all.map(server => settings.is_open(server)) == design.open
+}
+
+fn players_joined(run: Run?) -> Int? { run.map(real => real.ledger.between(0, 99).joined) }
+
+test "a party that queues again is the same people, and remembers just its previous wait" {
+  var simulation = Simulation(nobody), friends = party_of([1500, 1540], patience: 32)
+  friends.members[1].pings = [70; 6]
+  friends.members[1].modes = [duos, arena]
+  simulation.follow(simulation.send_in(friends))
+  simulation.advance_to(launch_time + minute)
+  simulation.queue_again()
+  expect simulation.actual.lobby.waiting.values()
+    == [Party { ..friends, id: 1, joined_at: launch_time + minute, last_time: :gave_up(35) }]
+
+  // The slower friend's 70 ms is within their limit after ten seconds.
+  _ = simulation.send_in(party_of([1500, 1500]))
+  simulation.advance_to(launch_time + hour)
+  simulation.queue_again()
+  expect simulation.actual.lobby.waiting.values()
+    == [Party { ..friends, id: 1, joined_at: launch_time + hour, last_time: :matched(10) }]
+  expect players_joined(simulation.actual) == 8
+  expect simulation.decisions.is_empty() and simulation.untouched is none
+}
+
+test "nothing happens if nobody was asked about, or if they're still waiting or playing" {
+  var simulation = Simulation(nobody)
+  simulation.change(:close(:asia))
+  _ = simulation.send_in(party_of([1500, 1500]))
+  id = simulation.send_in(party_of([1500, 1500]))
+  (is_asked_about, seconds) = each((false, 605), (true, 0), (true, 5), (true, 600))
+  if is_asked_about { simulation.follow(id) }
+  simulation.advance_to(launch_time + seconds)
+  before = copy simulation
+  simulation.queue_again()
+  expect not simulation.can_queue_again() and simulation.held_back.is_empty()
+  expect (simulation.actual, simulation.untouched, simulation.followed)
+    == (before.actual, before.untouched, before.followed)
+}
+
+test "tries wait their turn under the launch settings, while the same people are playing there" {
+  var simulation = Simulation(nobody)
+  simulation.change(:close(:us_east))
+  _ = simulation.send_in(party_of([1500, 1500], away: 300, patience: 60))
+  simulation.follow(simulation.send_in(party_of([1500, 1500], away: 300, patience: 60)))
+  for minutes in 1..=2 {
+    simulation.advance_to(launch_time + minutes * minute)
+    simulation.queue_again()
+    expect simulation.actual.lobby.waiting.keys() == [2]
+  }
+
+  // There they play from 0:05 to 10:05, and then wait for a minute, twice over.
+  for (seconds, joined) in [(600, 4), (605, 6), (660, 6), (665, 8), (hour, 8)] {
+    simulation.advance_to(launch_time + seconds)
+    expect players_joined(simulation.untouched) == joined
+  }
+
+  expect players_joined(simulation.actual) == 8
+  expect simulation.untouched?.ledger.between(0, 99).gave_up == 4
+}
+
+fn expect_nobody_in_two_places(run: Run) {
+  playing = run.lobby.playing.values().flat_map(game => game.entries.map(entry => entry.party.id))
+  everyone = run.lobby.waiting.keys() + playing
+  expect Set.of(everyone).size == everyone.size
+  all = run.ledger.between(0, 99)
+  expect all.joined == all.matched + all.gave_up + run.lobby.players_waiting()
+}
+
+// For half an hour the settings change, and parties are sent back whenever they can be. Returns how
+// many tries there were, and how many of them the run that's left alone couldn't take at once.
+fn tries_checked(seed: Int) -> (Int, Int) {
+  design = any_game(seed)
+  audience = Audience { seed, daily_players: 5000, with_friends: 50 }
+  var simulation = Simulation(audience, design: design), rng = random.new(seed)
+  var tries = 0, late = 0, players_sent_back = 0
+  for _ in 0..360 {
+    simulation.advance()
+    if rng.chance(0.05) { simulation.change(any_change(design, edit rng)) }
+    if simulation.followed is none or rng.chance(0.005) {
+      simulation.follow(simulation.actual.lobby.waiting.keys().last() else continue)
+    }
+
+    if simulation.can_queue_again() {
+      tries += 1
+      players_sent_back += simulation.followed?.party.size() else panic("they're followed")
+      simulation.queue_again()
+      if not simulation.held_back.is_empty() { late += 1 }
+    }
+
+    expect_nobody_in_two_places(simulation.actual)
+    if simulation.untouched is some(run) { expect_nobody_in_two_places(run) }
+  }
+
+  // In the end both runs have had every try, and the same newcomers as if there had been none.
+  while not simulation.held_back.is_empty() { simulation.advance() }
+  var left_alone = Simulation(audience, design: design)
+  left_alone.advance_to(simulation.now())
+  expected = left_alone.actual.ledger.between(0, 99).joined + players_sent_back
+  expect players_joined(simulation.actual) == expected
+  expect players_joined(simulation.untouched else simulation.actual) == expected
+  (tries, late)
+}
+
+test "in any game, both runs count every try once, and never have anyone in two places" {
+  set_time_limit(120s)
+  counts = List.filled_by(40, tries_checked)
+  expect counts.sum(((tries, _)) => tries) >= 100 and counts.sum(((_, late)) => late) >= 10
 }
