@@ -173,4 +173,9 @@ pub fn stop_asking() { @current.stop_following() }
 
 pub fn send_in(party: Party) { ask_about(@current.send_in(party)) }
 
+pub fn queue_again() {
+  @current.queue_again()
+  if @current.followed is some(followed) { ask_about(followed.party.id) }
+}
+
 pub fn change(made: Change) { @current.change(made) }

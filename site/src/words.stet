@@ -1,6 +1,6 @@
 // How times, names and other values are written on the page.
 import ./rules/design { Design }
-import ./rules/party { Party }
+import ./rules/party { Ending, Party }
 import ./rules/world { Mode, Seconds, day, hour, minute }
 
 // Launch day is day 1.
@@ -13,6 +13,11 @@ pub fn clock(time: Seconds) -> Text {
 pub fn day_and_clock(time: Seconds) -> Text { "Day {day_number(time)}, {clock(time)}" }
 
 pub fn duration(length: Seconds) -> Text { "{length / minute}:{(length % minute).zero_pad(2)}" }
+
+pub table ending(how: Ending) -> Text {
+  :matched(after) => "Matched after {duration(after)}"
+  :gave_up(after) => "Gave up after {duration(after)}"
+}
 
 pub fn players(count: Int) -> Text { count.with_noun("player", "players") }
 

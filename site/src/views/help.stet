@@ -55,6 +55,10 @@ pub view Help(on.close) {
       "and see in the Regions and Modes tables who gained and who paid."
     </p>
     <p>
+      "When a party has given up or finished its match, “Queue again” in its answer sends the same people back in, "
+      "so you can change a setting and see how they fare now."
+    </p>
+    <p>
       "To try your own game, describe it in “New simulation”. “Copy link” lets anyone start the same one."
     </p>
     <shortcuts.Sheet commands={commands}/>

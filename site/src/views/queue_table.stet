@@ -55,7 +55,8 @@ pub view QueueTable() {
     }
   }
 
-  live rows = session.lobby.waiting.map((id, party) => row_for(party, session.lobby, @reasons.get(id)))
+  live rows =
+    session.lobby.waiting.map((id, party) => row_for(party, session.lobby, @reasons.get(id)))
   live columns = [
     data_table.column("players", "Players"),
     data_table.column("home", "From", filter: true),

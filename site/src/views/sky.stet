@@ -48,7 +48,7 @@ pub view Sky() {
           <Cone/>
           for number, game in @fresh_matches key number { <Constellation game={game}/> }
         </svg>
-        for loss in session.current.recent_losses key loss.party.id {
+        for loss in session.current.recent_losses key (loss.party.id, loss.at) {
           <span
             class="loss"
             style.left="{across(loss.party.average_skill())}%"

@@ -5,10 +5,10 @@ import worker
 import ../explanations
 import ../rules/diagnosis { Diagnosis, Prospect }
 import ../rules/forecast { Outlook, Remedy, outlook, remedies }
-import ../rules/lobby { Lobby }
+import ../rules/lobby { Lobby, match_length }
 import ../rules/party { Party }
 import ../session
-import ../simulation/simulation { Followed }
+import ../simulation/simulation { Fate, Followed }
 import ../words
 import ./caution { Caution }
 import ./match_card { MatchCard }
@@ -65,13 +65,16 @@ view Answer(followed: Followed) {
       <Icon name={icons.x}/>
     </button>
   </header>
+  if followed.fate is not :waiting and @party.last_time is not none {
+    <dl class="facts"><LastTime party={@party}/></dl>
+  }
   match followed.fate {
     :waiting => if session.diagnosis_of_followed is some(diagnosis) {
       <StillWaiting party={@party} diagnosis={diagnosis}/>
     }
     :matched(game) => {
       <div class="verdict good">
-        <h3>"Matched after {words.duration(@party.waited(game.formed_at))}"</h3>
+        <h3>{words.ending(:matched(@party.waited(game.formed_at)))}</h3>
         <p>
           "{words.mode_title(game.mode, session.design)} on the {game.server.label} server, at {words.clock(game.formed_at)}."
         </p>
@@ -79,13 +82,37 @@ view Answer(followed: Followed) {
       <MatchCard game={game}/>
     }
     :gave_up(at) => <div class="verdict bad">
-      <h3>"Gave up after {words.duration(@party.waited(at))}"</h3>
+      <h3>{words.ending(:gave_up(@party.waited(at)))}</h3>
       <p>"They left at {words.clock(at)}, with no match."</p>
     </div>
   }
   if followed.fate is not :waiting {
+    <QueueAgain fate={followed.fate}/>
     <button on.click={session.stop_asking()}>"See who's still waiting"</button>
   }
+}
+
+view LastTime(party: Party) {
+  if party.last_time is some(ending) { <dt>"Last time"</dt><dd>{words.ending(ending)}</dd> }
+}
+
+// Nobody may wait while they play, so after a match this works only once the match is over.
+view QueueAgain(fate: Fate) {
+  live is_playing = not session.current.can_queue_again()
+
+  if @is_playing and fate is :matched(game) {
+    left = game.formed_at + match_length - session.now
+    <p class="muted" id="still-playing">
+      "They can queue again when their match ends, in {words.duration(left)}."
+    </p>
+  }
+  <button
+    disabled={@is_playing}
+    aria-describedby={if @is_playing { "still-playing" } else { none }}
+    on.click={session.queue_again()}
+  >
+    "Queue again"
+  </button>
 }
 
 view StillWaiting(party: Party, diagnosis: Diagnosis) {
@@ -100,6 +127,7 @@ view StillWaiting(party: Party, diagnosis: Diagnosis) {
     <dd>"{words.duration(@waited)}, with patience for {words.duration(party.patience)}"</dd>
     <dt>"Accepts"</dt>
     <dd>"±{@policy.skill.after(@waited)} skill and {@policy.ping.after(@waited)} ms"</dd>
+    <LastTime party={party}/>
   </dl>
   <div class="verdict" class.good={diagnosis is :ready}>
     <h3>{explanations.headline(diagnosis, session.design)}</h3>
