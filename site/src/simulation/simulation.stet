@@ -221,6 +221,13 @@ pub fn Simulation.queue_again(edit self) {
     is_back(was, old self, self)
   }
 
+  // The run that's left alone gets one try too, now or once they're free there.
+  claim if (old self).can_queue_again()
+      and old @untouched is some(was)
+      and @untouched is some(run) {
+    run.lobby.waiting.size + @held_back.size == was.lobby.waiting.size + old @held_back.size + 1
+  }
+
   // It isn't a change, and it has no effect on who else comes.
   claim @decisions == old @decisions and (@untouched is none) == (old @untouched is none)
   claim identical(@rng, old @rng) and @actual.lobby.next_id == old @actual.lobby.next_id
