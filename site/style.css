@@ -100,6 +100,8 @@ body { background: var(--night) }
 .home-australia { --home: #f4e66a }
 .dot { display: inline-block; flex: none; width: 0.55rem; height: 0.55rem; border-radius: 50%; background: var(--home) }
 
+dialog h2:focus { outline: none }
+
 /* A long form's footer sticks to the dialog's edge, and a field that's focused stays clear of it. */
 dialog.long { width: 38rem; padding-bottom: 0; scroll-padding-bottom: 6rem }
 

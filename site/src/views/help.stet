@@ -40,7 +40,8 @@ pub view Help(on.close) {
   }
 
   <dialog.Dialog aria-label="How it works" class="stack" on.close={on.close()}>
-    <h2>"How it works"</h2>
+    // The focus would otherwise start at Done, and a short screen would open scrolled to the end.
+    <h2 tabindex="-1" autofocus>"How it works"</h2>
     <p>
       "Simulated people queue for an online game, {@company}. Fewer come at night, and fewer each day. "
       "Anyone who's kept waiting gives up, after a wait of {@patience}."
