@@ -81,6 +81,12 @@ def play(browser, name, address):
     time.sleep(2)
     browser.click(".party:last-of-type")
     browser.wait_for(".outlook")
+
+    # Once that party has left, it's sent back in.
+    browser.click("[aria-label=Speed] button:last-child")
+    browser.click(".why > button:first-of-type:enabled")
+    browser.wait_for(".outlook")
+    assert browser.run("document.querySelector('.facts dt:last-of-type').textContent") == "Last time"
     stall = browser.run("longestStall")
     print(f"{name}: 23:00 after {run_up:.1f} s, and the longest stall was {stall:.0f} ms")
     assert stall < LONGEST_STALL_MS
