@@ -45,8 +45,8 @@ starts, in any game that can be entered:
 - Friends who join together are in the match together, on one team.
 - Its mode is one of the game's, and both teams have exactly that mode's size.
 - Nobody is in two matches, or waiting while they play. A party that joins gets just one place in the
-  queue, only someone who's waiting can be matched, and nobody comes back once they've left the
-  queue, so nobody is matched again later.
+  queue, and only someone who's waiting can be matched. "Queue again" is the one way back once they've
+  left it, and is refused while they're waiting or playing.
 - At the moment it forms, everyone in the match is within each member's skill limit, and the server
   is open and within each member's ping limit. Each limit comes from that member's own wait, and the
   settings in force then.
@@ -66,7 +66,9 @@ These are **proved** too:
 | A change sets what it names, leaves the other settings alone, and takes nobody out of the queue. Nothing else in a simulation changes the settings. | rules/policy.stet, simulation/simulation.stet |
 | A simulation begins with its game's limits and servers, and no changes. Going back to the launch settings gives those again. Nothing alters the game, and no merge sends anyone to a mode that it lacks. | rules/policy.stet, simulation/simulation.stet |
 | Under one setting a limit only grows, and never passes its cap. | rules/policy.stet |
-| The run that's left alone keeps the launch settings and the same clock as the real one, and lets in as many parties. | simulation/simulation.stet |
+| The run that's left alone keeps the launch settings and the same clock as the real one, and lets in as many new parties. | simulation/simulation.stet |
+| "Queue again" works whenever the party that was asked about is neither waiting nor playing. It puts the same people at the back of the queue with a new wait, follows them, moves nobody else, and isn't a change. What "Last time" says is only tested. | simulation/simulation.stet |
+| The run that's left alone is given one try for each press, and holds it back only while those people are waiting or playing there. That it counts each one in the end is only tested. | simulation/simulation.stet |
 | Choosing a party to ask about changes nothing else in the simulation, and that party counts as waiting just while it's in the queue. | simulation/simulation.stet |
 | The text of a link reads back as exactly the game and audience that it was written from, and is refused if it's cut short anywhere. Its way through the address is only tested. | link.stet |
 
@@ -81,7 +83,8 @@ every region, modes of one size, and friends whose pings and modes differ.
 
 - The search finds a match whenever one exists, serves the longest wait first, and chooses the mode
   and the partners as described below. That it leaves no match unplayed is also tried on the longer
-  queues of simulated audiences, and its choice of skills on generated queues of up to eighty.
+  queues of simulated audiences, and its choice of skills on generated queues of up to eighty. The
+  search is also tried on queues of parties that have all come back, in any order.
 - It splits the chosen players as evenly as it can, and picks the server with the lowest total ping.
 - The reason for a wait is the right one, and so are its counts, such as "2 of 4".
 - "A match is ready" and "Others get the next match" come true in the real next round. That's also
@@ -96,7 +99,8 @@ The totals are tested against a list of what happened to each player, and the re
 party's skills against generated ways to type them. The form's numbers are tried on both sides of each
 limit, and a link with typos and with values that the form would refuse. A typo is caught by a 32-bit
 checksum. Four audiences' matches in the sample game are held against those from before games could be
-entered. The run that's left alone is held against one with no changes, in generated games. Only chosen
+entered. The run that's left alone is held against one with no changes, in generated games. There, through
+changes of settings, both runs count each "Queue again" once, and get as many newcomers. Only chosen
 examples test the simulated audience and all that the page draws, including the warnings in Settings.
 No real screen reader has been tried.
 
