@@ -39,46 +39,52 @@ The audience is invented, and isn't data from a real game.
 
 ## The rules
 
-These are **proved**, in site/src/rules/fairness.stet and lobby.stet, of every match that the lobby
-starts, in any game that can be entered:
+These are **proved** of every match, in any game that can be entered. The claims are in
+site/src/rules/fairness.stet and lobby.stet.
 
 - Friends who join together are in the match together, on one team.
 - Its mode is one of the game's, and both teams have exactly that mode's size.
 - Nobody is in two matches, or waiting while they play. A party that joins gets just one place in the
-  queue, and only someone who's waiting can be matched. "Queue again" is the one way back once they've
-  left it, and is refused while they're waiting or playing.
+  queue, and only someone who's waiting can be matched.
 - At the moment it forms, everyone in the match is within each member's skill limit, and the server
   is open and within each member's ping limit. Each limit comes from that member's own wait, and the
   settings in force then.
 - Everyone in it asked for its mode, or for one that's merged into it.
 
-These are **proved** too:
+These are **proved** too. A *round* is one run of the matcher, every five seconds. The *real run* is the
+one that you watch and change, and the *launch run* is the one behind each "vs".
 
 | | In site/src |
 |-|-|
-| The lobby accepts every plan that keeps those rules, and starts it with the plan's mode, server and teams. A refused plan changes nothing. | rules/lobby.stet |
-| The matcher proposes only plans that the lobby accepts. Its search always ends, and can't panic unless a time, a count or a sum overflows. | rules/matcher.stet |
+| A proposed match starts just when it keeps those rules, with the mode, server and teams that were proposed. One that's refused changes nothing. | rules/lobby.stet |
+| The matcher proposes only matches that keep them. Its search always ends, and can't crash unless a number overflows. | rules/matcher.stet |
 | A match lasts exactly ten minutes, and no change of settings stops or alters it. | rules/lobby.stet |
-| Nobody leaves the queue except for a match or when their patience has run out. Nobody stays past the round in which it does, and each round reports everyone who left. | rules/lobby.stet, matcher.stet |
-| A round reports only matches that have just begun, and puts nobody in two of them. | rules/matcher.stet |
-| A party's best chance is in a mode that it can play, on a server that it can reach, and no other such pair lacks fewer players by the "…close in skill" count. That the count is right, and how ties are broken, are only tested. | rules/diagnosis.stet |
-| A party is found too large for a team just when it fits none of its queues. The number that a change is said to strand is exactly the waiting players of whom that's true after it, and not before. | rules/diagnosis.stet, forecast.stet |
-| A change sets what it names, leaves the other settings alone, and takes nobody out of the queue. Nothing else in a simulation changes the settings. | rules/policy.stet, simulation/simulation.stet |
+| Nobody leaves the queue except for a match or when their patience has run out, and nobody stays past the round in which it runs out. | rules/lobby.stet, matcher.stet |
+| Each round reports everyone who left the queue. It reports only matches that have just begun, with nobody in two of them. | rules/matcher.stet |
+| A party's "best chance" is a mode that it can play, on a server that it can reach. No other mode and server lack fewer players by the "…close in skill" count. That the count is right, and how ties are broken, are only tested. | rules/diagnosis.stet |
+| A party has "Too many friends for a team" just when it fits none of its queues. "Strands" counts exactly the waiting players who fit one before the change, and none after it. | rules/diagnosis.stet, forecast.stet |
+| A change sets what it names, leaves the other settings alone, and takes nobody out of the queue. Nothing else changes the settings. | rules/policy.stet, simulation/simulation.stet |
 | A simulation begins with its game's limits and servers, and no changes. Going back to the launch settings gives those again. Nothing alters the game, and no merge sends anyone to a mode that it lacks. | rules/policy.stet, simulation/simulation.stet |
-| Under one setting a limit only grows, and never passes its cap. | rules/policy.stet |
-| The run that's left alone keeps the launch settings and the same clock as the real one, and lets in as many new parties. | simulation/simulation.stet |
-| "Queue again" works whenever the party that was asked about is neither waiting nor playing. It puts the same people at the back of the queue with a new wait, follows them, moves nobody else, and isn't a change. What "Last time" says is only tested. | simulation/simulation.stet |
-| The run that's left alone is given one try for each press, and holds it back only while those people are waiting or playing there. That it counts each one in the end is only tested. | simulation/simulation.stet |
+| While the settings stay the same, a limit never shrinks during a wait, and never passes where it's set to stop. | rules/policy.stet |
+| "Queue again" is the one way back into the real run's queue. It works just when the party that you asked about is neither waiting nor playing. | rules/lobby.stet, simulation/simulation.stet |
+| It puts the same people at the back of that queue with a new wait, and goes on following them. It moves nobody else, and isn't one of "Your changes". What "Last time" says is only tested. | simulation/simulation.stet |
+| The launch run keeps the launch settings and the real run's clock, and lets in as many new parties. | simulation/simulation.stet |
+| Each "Queue again" hands the launch run one party too, which is held back only while it's still waiting or playing there. | simulation/simulation.stet |
 | Choosing a party to ask about changes nothing else in the simulation, and that party counts as waiting just while it's in the queue. | simulation/simulation.stet |
-| The text of a link reads back as exactly the game and audience that it was written from, and is refused if it's cut short anywhere. Its way through the address is only tested. | link.stet |
+| The text of a link reads back as exactly the game and audience that it was written from, and is refused if it's cut short anywhere. Putting it in the page's address, and reading it from there, are only tested. | link.stet |
 
-The proofs stop at the simulation and the link's text, so none covers the page's controls, its clock or
-what it draws. They take the game's design as given, and each party that arrives as new people, and
-some assume that Stet's libraries work as they say. And they'd all hold of a matcher that never found a
-match, or took an hour to.
+What the proofs leave out:
 
-So these are **only tested**. Each is held against a slow, plain answer, on generated queues of up to
-twelve parties, in the sample game and in generated ones. Those have every size of party and team,
+- **That a "vs" is a fair comparison is only tested.** It isn't proved that the launch run gets the same
+  people as the real one, that it keeps its own history through your changes, or that it counts every
+  "Queue again" in the end.
+- They don't cover the totals, the page's controls, its clock or what it draws.
+- They take the game as it's given, and each party that arrives as new people. Some assume that Stet's
+  libraries work as they say.
+- They'd all hold of a matcher that never found a match, or took an hour to.
+
+The following are **only tested**. Each is held against a slow, plain answer, on generated queues of up
+to twelve parties, in the sample game and in generated ones. Those have every size of party and team,
 every region, modes of one size, and friends whose pings and modes differ.
 
 - The search finds a match whenever one exists, serves the longest wait first, and chooses the mode
@@ -99,7 +105,7 @@ The totals are tested against a list of what happened to each player, and the re
 party's skills against generated ways to type them. The form's numbers are tried on both sides of each
 limit, and a link with typos and with values that the form would refuse. A typo is caught by a 32-bit
 checksum. Four audiences' matches in the sample game are held against those from before games could be
-entered. The run that's left alone is held against one with no changes, in generated games. There, through
+entered. The launch run is held against one with no changes, in generated games. There, through
 changes of settings, both runs count each "Queue again" once, and get as many newcomers. Only chosen
 examples test the simulated audience and all that the page draws, including the warnings in Settings.
 No real screen reader has been tried.
