@@ -1,0 +1,90 @@
+// The share of the players that "New simulation" shows for each mode.
+import test_tabs { BrowserTab, css, open_tab }
+
+import ./steps { enter_modes, expect_the_sample_figures, open_empty_form, skip }
+
+with test_tabs
+
+fn shares(tab: BrowserTab) -> List<Text> { tab.texts(css(".mode-line .share")) }
+
+fn about(percents: [Int]) -> List<Text> { percents.map(percent => "About {percent}% of players") }
+
+fn enter_mix(tab: BrowserTab, popularities: [Int], with_friends: Int) {
+  for at, popularity in popularities { tab.type("Mode {at + 1} popularity", "{popularity}") }
+  tab.type("Parties with friends, %", "{with_friends}")
+}
+
+test "the form gives the rule and the sample game's shares, which follow the typing" {
+  set_time_limit(120s)
+  tab = open_tab("/")
+  tab.click("New simulation")
+  expect shares(tab) == about([16, 38, 27, 20])
+  expect tab.has_text(
+    css("dialog"),
+    "Each party picks by popularity, among the modes whose teams it fits.",
+  )
+  expect not tab.has_text(css("dialog"), "three quarters")
+  tab.type("Parties with friends, %", "0")
+  expect shares(tab) == about([22, 42, 24, 12])
+  tab.click("Remove mode 2")
+  expect shares(tab) == about([38, 41, 21])
+  tab.click("Use the sample game")
+  tab.click("Start over")
+  expect_the_sample_figures(tab)
+}
+
+test "no share is shown while a number that they depend on is wrong" {
+  set_time_limit(120s)
+  tab = open_empty_form()
+  for (field, text) in [
+    ("Mode 1 popularity", "0"),
+    ("Mode 4 popularity", "101"),
+    ("Mode 2 popularity", ""),
+    ("Mode 3 team size", "7"),
+    ("Mode 1 team size", "two"),
+    ("Parties with friends, %", "101"),
+    ("Parties with friends, %", ""),
+  ] {
+    before = tab.value(field)
+    tab.type(field, text)
+    expect shares(tab).is_empty()
+    tab.type(field, before)
+    expect shares(tab) == about([16, 38, 27, 20])
+  }
+
+  for field in ["Mode 1 name", "Players a day at launch", "Seed", "Asia share", "Most patience"] {
+    tab.type(field, "")
+  }
+
+  expect shares(tab) == about([16, 38, 27, 20])
+}
+
+test "a duel at 3 beside a squad at 1 is shown the 35% that it gets" {
+  set_time_limit(120s)
+  tab = open_empty_form()
+  tab.type("Players a day at launch", "20000")
+  tab.type("Audience lost each day, %", "0")
+  enter_modes(tab, [("Duel", 1), ("Squad", 5)])
+  enter_mix(tab, [3, 1], 30)
+  expect shares(tab) == about([35, 65])
+  tab.click("Start over")
+  for _ in 0..2 { skip(tab, "Next midnight") }
+  tab.click("Modes")
+  expect tab.texts(css("tbody td:nth-child(2)")) == ["6,730", "12,392"]
+  tab.click("New simulation")
+  enter_mix(tab, [1, 3], 30)
+  expect shares(tab) == about([12, 88])
+  enter_mix(tab, [1, 3], 100)
+  expect shares(tab) == about([0, 100])
+}
+
+test "only the sizes of party that fit count, and a half is rounded up" {
+  set_time_limit(120s)
+  tab = open_empty_form()
+  enter_modes(tab, [("Duel", 1), ("Trio", 3)])
+  enter_mix(tab, [1, 1], 50)
+  expect shares(tab) == about([15, 85])
+  enter_modes(tab, [("Duel", 1), ("Ranked", 1)])
+  enter_mix(tab, [1, 7], 100)
+  expect shares(tab) == about([13, 88])
+}
