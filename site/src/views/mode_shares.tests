@@ -1,6 +1,12 @@
 // The share of the players that "New simulation" shows for each mode.
+import random
 import test_tabs { BrowserTab, css, open_tab }
 
+import ../link
+import ../rules/crowds { any_game }
+import ../rules/world { day, hour }
+import ../simulation/audience { Audience, Percent }
+import ../simulation/setup { Setup }
 import ./steps { enter_modes, expect_the_sample_figures, open_empty_form, skip }
 
 with test_tabs
@@ -87,4 +93,31 @@ test "only the sizes of party that fit count, and a half is rounded up" {
   enter_modes(tab, [("Duel", 1), ("Ranked", 1)])
   enter_mix(tab, [1, 7], 100)
   expect shares(tab) == about([13, 88])
+}
+
+// Half a point of the margin is for the rounding. The rest is over five standard deviations of what
+// chance does to a day of 100,000 players.
+test "in any game, each mode gets the share that the form shows" (
+  seed: u32,
+  with_friends: Percent,
+) {
+  set_time_limit(120s)
+  design = any_game(seed)
+  audience = Audience { daily_players: 100_000, daily_loss: 0, with_friends }
+  var rng = random.new(seed), choosing = List.filled(design.listed.size, 0)
+  for now in day..2 * day by hour {
+    for party in audience.arrivals(design, now, hour, edit rng) {
+      choosing[Int(party.first_choice())] += party.size()
+    }
+  }
+
+  tab = open_tab(
+    "/#{link.write(Setup { audience: Audience { ..audience, daily_players: 0 }, design })}"
+  )
+  tab.click("New simulation")
+  shown = shares(tab).filter_map(text => text.strip_prefix("About ")?.cut('%').0.to_int())
+  expect shown.size == choosing.size
+  for at, players in choosing {
+    expect (F64(shown[at]) - 100.0 * F64(players) / F64(choosing.sum())).abs() <= 2.0
+  }
 }
