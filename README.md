@@ -133,7 +133,12 @@ the running simulation started from, and "Use the sample game" puts every field 
 | Launch limits | What the sliders offer, in their steps of 10 | Skill 150, +150, up to 600, and ping 60, +60, up to 200 |
 
 - Names are trimmed, have 1 to 16 characters as a reader counts them, and differ by more than case.
-- Popularities and shares are relative, so 1 and 3 mean a quarter and three quarters.
+- Popularities and the regions' shares are relative. Each party picks by popularity, among the modes
+  whose teams it fits. So a mode with small teams can get far fewer players than its popularity.
+- Under each mode, the form shows the share of players who will choose it first, as "About 35% of
+  players". It's the exact average, to the nearest whole percent, with a half rounded up, so the shares
+  needn't add up to 100. They follow the typing, and none is shown while a team size, a popularity or
+  "Parties with friends" is wrong.
 - Settings, the forms and the tables list the modes in the order entered.
 - Simulated friends come in twos, threes, fours and fives, as 60 to 24 to 10 to 6. Sizes that are larger
   than the largest team are left out, and the players a day stay as entered. With only 1v1, everyone

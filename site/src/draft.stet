@@ -6,7 +6,7 @@ import ./rules/design { Design, ModeDesign, ModeName, Patience, Popularity, Shar
 import ./rules/party { Headcount }
 import ./rules/policy { Amount, Widening, is_on_slider, loosest_ping, loosest_skill, slider_step }
 import ./rules/world { region_count }
-import ./simulation/audience { Audience, DailyPlayers, Percent, Seed }
+import ./simulation/audience { Audience, DailyPlayers, Percent, Seed, percents_choosing }
 import ./simulation/setup { Setup }
 
 // The id keeps what's typed with its row, as others are added and removed.
@@ -90,6 +90,17 @@ pub fn Draft.setup(self) -> Setup? {
   }
 
   Setup { audience, design }
+}
+
+// The percentage of players who will choose each mode first. This is none if a field that it depends
+// on is wrong.
+pub fn Draft.mode_shares(self) -> List<Int>? {
+  var modes = List<(Headcount, Popularity)>()
+  for mode in @modes {
+    modes.push((try Headcount.of(try mode.team_size), try Popularity.of(try mode.popularity)))
+  }
+
+  percents_choosing(modes, try @with_friends)
 }
 
 fn WideningDraft.widening(self, loosest: Widening) -> Widening? {

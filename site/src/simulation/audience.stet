@@ -1,8 +1,8 @@
 // The simulated people: how many come, when, from where and with whom.
 import random { Rng }
 
-import ../rules/design { Design }
-import ../rules/party { Party, Player, Skill, top_skill }
+import ../rules/design { Design, Popularity }
+import ../rules/party { Headcount, Party, Player, Skill, top_skill }
 import ../rules/world { Mode, Region, Seconds, day, hour, region_count }
 
 pub const launch_time = 18 * hour
@@ -30,18 +30,18 @@ const busyness: [F64; 24] = [
 const average_busyness = busyness.sum() / 24.0
 
 // Among friends, how common parties of two, three, four and five are.
-const party_sizes: [F64; 4] = [60.0, 24.0, 10.0, 6.0]
+const party_sizes: [Int; 4] = [60, 24, 10, 6]
 
-// The part of `party_sizes` that fits on one of this game's teams. With only 1v1 it's empty.
-fn sizes_that_fit(design: Design) -> List<F64> {
-  party_sizes[..min(design.largest_team() - 1, party_sizes.size)]
+// The part of `party_sizes` that fits on one of a game's teams. With only 1v1 it's empty.
+fn sizes_that_fit(largest_team: Int) -> List<Int> {
+  party_sizes[..min(largest_team - 1, party_sizes.size)]
 }
 
 // The average size of a party that would come with friends.
 fn average_friends(design: Design) -> F64 {
-  weights = sizes_that_fit(design)
+  weights = sizes_that_fit(design.largest_team())
   if weights.is_empty() { return 1.0 }
-  List.filled_by(weights.size, at => F64(2 + at) * weights[at]).sum() / weights.sum()
+  F64(List.filled_by(weights.size, at => (2 + at) * weights[at]).sum()) / F64(weights.sum())
 }
 
 // The round trip between two regions, in milliseconds and in the order of Region.all.
@@ -98,7 +98,7 @@ pub fn Audience.arrivals(
 
 // The lobby fills in the party's id and the time that it joins.
 fn Audience.new_party(self, design: Design, home: Region, edit rng: Rng) -> Party {
-  sizes = sizes_that_fit(design)
+  sizes = sizes_that_fit(design.largest_team()).map(weight => F64(weight))
   has_friends = rng.below(100) < @with_friends and not sizes.is_empty()
   size = if has_friends { 2 + choose(sizes, edit rng) } else { 1 }
   shared_mode = mode_for(size, design, edit rng)
@@ -126,10 +126,39 @@ fn new_player(
 }
 
 fn mode_for(party_size: Int, design: Design, edit rng: Rng) -> Mode {
-  weights =
-    design.listed.map(mode => if mode.team_size >= party_size { F64(mode.popularity) } else { 0.0 })
-
+  weights = design.listed.map(mode => F64(appeal(mode.team_size, mode.popularity, party_size)))
   Mode.all[choose(weights, edit rng)]
+}
+
+// A party picks by popularity, among the modes whose teams it fits.
+fn appeal(team_size: Headcount, popularity: Popularity, party_size: Int) -> Int {
+  if party_size <= team_size { popularity } else { 0 }
+}
+
+// The share of all players who choose each mode first, on average and to the nearest percent. It's
+// worked out in whole numbers, so that an exact half is always rounded up.
+pub fn percents_choosing(modes: [(Headcount, Popularity)], with_friends: Percent) -> List<Int> {
+  largest_team = modes.map(((team_size, _)) => team_size).max() else panic("a game has a mode")
+  friends = sizes_that_fit(largest_team)
+
+  // How common each size of party is, from one up.
+  var parties = friends.map(weight => with_friends * weight)
+  parties.insert(0, if friends.is_empty() { 1 } else { (100 - with_friends) * friends.sum() })
+
+  // Each mode's players, as fractions over one denominator. The sums can pass 2^63.
+  var players = List.filled(modes.size, i128(0)), denominator: i128 = 1
+  for at, count in parties {
+    size = at + 1
+    appeals = modes.map(((team_size, popularity)) => appeal(team_size, popularity, size))
+    for mode, weight in appeals {
+      players[mode] = players[mode] * appeals.sum() + denominator * size * count * weight
+    }
+
+    denominator *= appeals.sum()
+  }
+
+  everyone = players.sum()
+  players.map(choosing => Int((200 * choosing + everyone) / (2 * everyone)))
 }
 
 fn choose(weights: [F64], edit rng: Rng) -> Int {

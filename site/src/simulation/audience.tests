@@ -1,3 +1,4 @@
+import ../rules/crowds { any_game }
 import ../rules/design { sample_game }
 import ../rules/policy { Policy }
 import ../rules/samples { game_of }
@@ -83,7 +84,7 @@ test "the sizes of party that fit keep their proportions, and as many players co
   }
 }
 
-test "shares and popularities are relative, so 1 and 3 are a quarter and three quarters" {
+test "1 and 3 are a quarter and three quarters, for regions and for modes of one size" {
   var modes = game_of([("Rare", 2), ("Usual", 2)]).listed
   modes[0].popularity = 1
   modes[1].popularity = 3
@@ -107,4 +108,52 @@ test "patience runs from the game's least to its most, which may be equal" {
   patiences =
     arrivals_between(Audience {}, day, day + hour, design: design).map(party => party.patience)
   expect patiences.min() == least_patience and patiences.max() == most_patience
+}
+
+// Follows each size of party to the modes that it fits, and returns each mode's unrounded
+// percentage.
+fn plain_percents(modes: [(Headcount, Popularity)], with_friends: Percent) -> List<F64> {
+  sizes = [(2, 60.0), (3, 24.0), (4, 10.0), (5, 6.0)].filter(
+    ((size, _)) => modes.any(mode => mode.0 >= size)
+  )
+  friendly = if sizes.is_empty() { 0.0 } else { F64(with_friends) / 100.0 }
+  var chances = sizes.map(((size, weight)) => (size, friendly * weight / sizes.sum(pair => pair.1)))
+  chances.push((1, 1.0 - friendly))
+
+  var players = List.filled(modes.size, 0.0)
+  for (size, chance) in chances {
+    rivals = modes.filter(mode => mode.0 >= size).sum(mode => Int(mode.1))
+    for at, (team_size, popularity) in modes {
+      if team_size >= size {
+        players[at] += chance * F64(size) * F64(popularity) / F64(rivals)
+      }
+    }
+  }
+
+  players.map(choosing => 100.0 * choosing / players.sum())
+}
+
+test "in any game, a mode's share is the nearest percent to its average" (
+  seed: u32,
+  with_friends: Percent,
+) {
+  modes = any_game(seed).listed.map(mode => (mode.team_size, mode.popularity))
+  shown = percents_choosing(modes, with_friends)
+  expect shown.size == modes.size
+  for at, exact in plain_percents(modes, with_friends) {
+    expect (F64(shown[at]) - exact).abs() < 0.500_000_001
+  }
+}
+
+// Modes of one size share the players as their popularities do, and 25 of 200 is 12.5%.
+test "an exact half is rounded up, with any teams and any share of friends" {
+  (size, with_friends) = (Headcount(each(1..=6)), Percent(each(0, 7, 30, 99, 100)))
+  for odd in 1..100 by 2 {
+    modes: List<(Headcount, Popularity)> = [
+      (size, Popularity(odd)),
+      (size, Popularity(100 - odd)),
+      (size, 100),
+    ]
+    expect percents_choosing(modes, with_friends) == [(odd + 1) / 2, (101 - odd) / 2, 50]
+  }
 }

@@ -121,3 +121,22 @@ test "in any game, each mode gets the share that the form shows" (
     expect (F64(shown[at]) - 100.0 * F64(players) / F64(choosing.sum())).abs() <= 2.0
   }
 }
+
+test "the largest numbers give their shares, each under its own mode and whole on a phone" {
+  set_time_limit(120s)
+  tab = open_empty_form()
+  enter_modes(tab, List.filled_by(6, at => ("Raid {at}", 6)))
+  enter_mix(tab, [100; 6], 100)
+  expect shares(tab) == about([17; 6])
+  for width in [320, 390, 1280] {
+    tab.resize(width, 640)
+    expect not tab.overflows_horizontally(css("dialog"))
+    fields = tab.bounding_boxes(css(".mode-line input"))
+    for at, box in tab.bounding_boxes(css(".mode-line .share")) {
+      above = fields[3 * at]
+      expect 0.0 <= box.y - (above.y + above.height) < 8.0 and 16.0 <= box.height < 24.0
+      expect box.x >= 0.0 and box.x + box.width <= F64(width)
+      expect not fields.any(field => field.overlaps(box))
+    }
+  }
+}

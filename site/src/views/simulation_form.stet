@@ -86,6 +86,8 @@ view AudienceFields(edit typed: Draft) {
 }
 
 view ModeFields(edit typed: Draft) {
+  live shares = @typed.mode_shares()
+
   fn add() {
     @typed.add_mode()
     Window.focus("mode-name-{@typed.modes[@typed.modes.size - 1].id}")
@@ -99,7 +101,7 @@ view ModeFields(edit typed: Draft) {
   <fieldset>
     <legend>"Modes"</legend>
     <small class="muted">
-      "Up to six, with teams of 1 to 6. Popularity is from 1 to 100, and is relative, so 1 and 3 mean a quarter and three quarters."
+      "Up to six, with teams of 1 to 6. Popularity is from 1 to 100, and is relative. Each party picks by popularity, among the modes whose teams it fits. Under each mode is the share who will choose it first."
     </small>
     <div class="line mode-line headings" aria-hidden="true">
       <span>"Name"</span><span>"Team size"</span><span>"Popularity"</span>
@@ -137,6 +139,9 @@ view ModeFields(edit typed: Draft) {
         >
           <Icon name={icons.trash}/>
         </button>
+        if @shares is some(percents) {
+          <span class="share">"About {percents[at]}% of players"</span>
+        }
       </div>
     }
     <button
