@@ -1,0 +1,47 @@
+// Which changes the answer offers, and in what order.
+import test_tabs { BrowserTab, css }
+
+import ../rules/world { Region }
+import ./steps { enter_modes, open_empty_console, open_empty_form, send_party, step }
+
+with test_tabs
+
+fn titles(tab: BrowserTab) -> List<Text> { tab.texts(css(".remedy > span:first-child")) }
+
+fn promises(tab: BrowserTab) -> List<Text> { tab.texts(css(".remedy > small:first-of-type")) }
+
+test "of servers that are equally quick, the nearest is offered first" {
+  set_time_limit(120s)
+  tab = open_empty_form()
+  enter_modes(tab, [("Duel", 1)])
+  for region in Region.all { tab.click("{region.label} open at launch") }
+  for label in ["starts at", "stops at"] { tab.type("Launch ping limit {label}", "400") }
+  tab.click("Start over")
+  for _ in 0..2 { send_party(tab, "1500", home: "Australia", mode: "Duel 1v1") }
+  expect titles(tab)
+    == ["Open Australia", "Open Asia", "Open US West", "Open US East", "Open Europe", "Open Brazil"]
+  expect promises(tab) == List.filled(6, "match in 0:05")
+  expect tab.texts(css(".verdict p")) == ["Nobody can play until one is opened."]
+  tab.click(css(".remedy:first-of-type"))
+  step(tab, 5)
+  expect tab.texts(css(".verdict p")) == ["Duel 1v1 on the Australia server, at 23:00."]
+  expect tab.texts(css(".why .members li span:last-child")) == ["25 / 400", "25 / 400"]
+  expect tab.texts(css("ol li > span")) == ["Open Australia"]
+}
+
+test "five changes that help are all offered, and each can be pressed on a phone" {
+  set_time_limit(120s)
+  tab = open_empty_console()
+  for region in Region.all { tab.click("{region.label} server") }
+  for _ in 0..2 { send_party(tab, "1500, 1500") }
+  tab.resize(320, 568)
+  servers = ["US East", "US West", "Europe", "Brazil", "Asia"]
+  expect titles(tab) == servers.map(server => "Open {server}")
+  expect promises(tab) == ["0:05", "0:25", "0:40", "1:15", "2:10"].map(time => "match in {time}")
+  expect not tab.overflows_horizontally(css("html"))
+  for at, server in servers {
+    tab.click(css(".remedy:nth-of-type({at + 1})"))
+    expect tab.is_checked("{server} server")
+    tab.click("{server} server")
+  }
+}
