@@ -24,6 +24,10 @@ pub data Remedy { change: Change, matched_after: Seconds }
 
 // The changes that would each get this party a match sooner, with the soonest first.
 pub fn remedies(lobby: Lobby, party: Party) -> List<Remedy> {
+  claim every later in 0..result.size {
+    every earlier in 0..later { not is_better(result[later], result[earlier], party) }
+  }
+
   to_beat = if outlook(lobby, party.id) is :matched(after) { after } else { Int.max_value() }
   var found = List<Remedy>()
   for change in worth_trying(lobby.policy) {
@@ -41,6 +45,16 @@ pub fn remedies(lobby: Lobby, party: Party) -> List<Remedy> {
     merges.min_by(remedy => (remedy.matched_after, upheaval(remedy.change, lobby.policy.design)))
   if best is some(merge) { offered.push(merge) }
   offered.sorted_by(remedy => remedy.matched_after)
+}
+
+// It's sooner, or it opens a server that's as quick and gives the party a lower ping.
+spec fn is_better(remedy: Remedy, other: Remedy, party: Party) -> Bool {
+  if remedy.matched_after != other.matched_after {
+    return remedy.matched_after < other.matched_after
+  }
+
+  (remedy.change, other.change) is (:reopen(server), :reopen(rival))
+    and party.worst_ping(server) < party.worst_ping(rival)
 }
 
 // How many waiting players fit one of their queues now, and would fit none after the change.

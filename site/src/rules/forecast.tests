@@ -85,6 +85,19 @@ fn twice(widening: Widening, least: [Int; 3], slider: [Int; 3]) -> Widening {
   }
 }
 
+// Soonest first. In a tie the servers lead, by the party's worst ping and then as they're listed.
+// After them come the splits, the skill limit, the ping limit and the merge.
+fn place_in_list(remedy: Remedy, party: Party) -> (Seconds, Int, Int, Int) {
+  after = remedy.matched_after
+  match remedy.change {
+    :reopen(server) => (after, 0, party.worst_ping(server), Int(server))
+    :split(mode) => (after, 1, 0, Int(mode))
+    :widen_skill(_) => (after, 2, 0, 0)
+    :widen_ping(_) => (after, 3, 0, 0)
+    else => (after, 4, 0, 0)
+  }
+}
+
 // Asks about one party of a crowd, and tries every change on it.
 fn remedies_checked_by_trying(seed: Int, design: Design = sample_game()) -> List<Remedy> {
   var lobby = crowd(seed, parties: 8, design: design)
@@ -113,8 +126,7 @@ fn remedies_checked_by_trying(seed: Int, design: Design = sample_game()) -> List
   }
 
   expect offered.count(remedy => remedy.change is :merge(_, _)) <= 1
-  times = offered.map(remedy => remedy.matched_after)
-  expect times == times.sorted()
+  expect offered == offered.sorted_by(remedy => place_in_list(remedy, party))
   offered
 }
 

@@ -1,7 +1,17 @@
 // Which changes the answer offers, and in what order.
-import test_tabs { BrowserTab, css }
+import test_tabs { BrowserTab, css, open_tab }
 
+import ../explanations
+import ../link
+import ../rules/crowds { any_game }
+import ../rules/forecast { remedies }
+import ../rules/party { Skill }
+import ../rules/samples { lobby_of }
 import ../rules/world { Region }
+import ../simulation/audience { Audience }
+import ../simulation/setup { Setup }
+import ../simulation/test_party
+import ../words
 import ./steps { enter_modes, open_empty_console, open_empty_form, send_party, step }
 
 with test_tabs
@@ -44,4 +54,34 @@ test "five changes that help are all offered, and each can be pressed on a phone
     expect tab.is_checked("{server} server")
     tab.click("{server} server")
   }
+}
+
+// forecast.tests holds the rules' list against trying every change, and this holds the page to it.
+test "in any game, the page offers all that the rules find, in their order" (
+  seed: u32,
+  home: Region,
+  is_open: [Bool; 2],
+) {
+  set_time_limit(120s)
+  var design = any_game(seed)
+  design.open = [is_open[0], false, false, is_open[1], false, false]
+  design.ping.most = 400
+  skills = List.filled(design.team_size(:first), Skill(1500))
+  party = test_party.build(skills, home, [:first], 25, design.most_patience)
+  lobby = lobby_of([party, party], design: design)
+  found = remedies(lobby, lobby.waiting[2])
+
+  tab = open_tab("/#{link.write(Setup { audience: Audience { daily_players: 0 }, design })}")
+  tab.click("Pause")
+  for _ in 0..2 {
+    send_party(
+      tab,
+      "1500 ".repeat(skills.size),
+      home: home.label,
+      mode: words.mode_title(:first, design),
+    )
+  }
+
+  expect titles(tab) == found.map(remedy => explanations.change_title(remedy.change, design))
+  expect promises(tab) == found.map(remedy => "match in {words.duration(remedy.matched_after)}")
 }
