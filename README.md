@@ -96,7 +96,7 @@ every region, modes of one size, and friends whose pings and modes differ.
 - "A match is ready" and "Others get the next match" come true in the real next round. That's also
   tried on simulated audiences, through changes of settings.
 - The forecast comes true and each remedy keeps its promise, if nobody else joins. When none is
-  offered, no merge, split, reopened server or doubled limit would help. These queues have up to
+  offered, no merge, split, opened server or doubled limit would help. These queues have up to
   eight parties, and the real matcher plays them out.
 - A change warns of the right size, and says "Strands" just when players then read "Too many friends
   for a team" who didn't before. Every merge and split is tried, on queues of up to eight parties.
@@ -211,6 +211,9 @@ before "at once", in both runs:
   close in skill and then on the server, and last to the smaller mode, the one listed first and the
   nearer server. The headline, the explanation, the three counts, the lists and the bright stars all
   describe that chance.
+- The answer tries opening each closed server, giving each merged mode its own queue, doubling each
+  limit, and every merge. It offers all that would get the party a match sooner, soonest first. A tie
+  goes in that order, and of servers, to the one where the party's worst ping is lowest.
 - Of the merges that would help a party, only the quickest is offered. Moving a merged mode to another
   queue counts as one, if that's quicker than giving the mode its own.
 - The clock is the studio's, in US East. The game launches at 18:00, and the page opens at 23:00.

@@ -48,7 +48,7 @@ pub fn detail(diagnosis: Diagnosis, party: Party, policy: Policy, waited: Second
         words.either(policy.queues_of(party).map(queue => words.mode_title(queue, policy.design)))
       "Friends are never split up, and {party.size()} of them won't fit on a team in {queues}."
     }
-    :no_open_server => "Nobody can play until one is reopened."
+    :no_open_server => "Nobody can play until one is opened."
     :too_far(nearest) => {
       ping = party.worst_ping(nearest)
       "The nearest open server is {nearest.label}, at {ping} ms. {when_limit_reaches(policy.ping, ping, party, waited)}"
@@ -94,7 +94,7 @@ pub fn change_title(change: Change, design: Design) -> Text {
     :widen_skill(widening) => "Set the skill limit to {widening_summary(widening)}"
     :widen_ping(widening) => "Set the ping limit to {widening_summary(widening)} ms"
     :close(server) => "Close {server.label}"
-    :reopen(server) => "Reopen {server.label}"
+    :reopen(server) => "Open {server.label}"
     :merge(mode, into) => "Merge {design.name_of(mode)} into {design.name_of(into)}"
     :split(mode) => "Give {design.name_of(mode)} its own queue"
     :restore => "Go back to the launch settings"

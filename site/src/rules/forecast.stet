@@ -44,7 +44,12 @@ pub fn remedies(lobby: Lobby, party: Party) -> List<Remedy> {
   best =
     merges.min_by(remedy => (remedy.matched_after, upheaval(remedy.change, lobby.policy.design)))
   if best is some(merge) { offered.push(merge) }
-  offered.sorted_by(remedy => remedy.matched_after)
+  offered.sorted_by(remedy => (remedy.matched_after, tie_break(remedy.change, party)))
+}
+
+// Of changes that are equally quick, the servers come first, from the nearest.
+fn tie_break(change: Change, party: Party) -> Int {
+  if change is :reopen(server) { party.worst_ping(server) } else { Int.max_value() }
 }
 
 // It's sooner, or it opens a server that's as quick and gives the party a lower ping.

@@ -14,7 +14,6 @@ import ./caution { Caution }
 import ./match_card { MatchCard }
 
 const most_listed = 8
-const most_remedies = 3
 
 // With more parties waiting than this, a forecast can take long enough to hold the page up.
 const short_queue = 80
@@ -197,10 +196,10 @@ view Forecast(expected: Outlook, found: List<Remedy>) {
     <p class="outlook">
       {explanations.outlook_sentence(expected)}
       if found.is_empty() and expected is :gives_up(_) {
-        " No merge, reopened server or doubled limit would be enough by itself."
+        " No merge, opened server or doubled limit would be enough by itself."
       }
     </p>
-    for i, remedy in found[..min(most_remedies, found.size)] key i {
+    for i, remedy in found key i {
       // Another remedy takes this one's place at once, and a double click mustn't apply that too.
       <button class="remedy" on.click={if event.click_count <= 1 { session.change(remedy.change) }}>
         <span>{explanations.change_title(remedy.change, session.design)}</span>

@@ -99,9 +99,8 @@ test "the longest waits are listed first, and can be asked about" {
   ]
   tab.click(css(".longest li:first-child button"))
   expect tab.texts(css(".who h2")) == ["FeralGecko7"]
-  expect tab.texts(css(".outlook")) == [
-    "They give up in 4:50. No merge, reopened server or doubled limit would be enough by itself.",
-  ]
+  expect tab.texts(css(".outlook"))
+    == ["They give up in 4:50. No merge, opened server or doubled limit would be enough by itself."]
 }
 
 test "the list says how near each party is to a match" {
@@ -376,7 +375,7 @@ test "in a long queue the forecast comes a moment later, and follows each change
   wait(1s)
   expect tab.texts(css(".outlook")) == ["They give up in 5:00."]
   expect tab.texts(css(".remedy > *"))[..4]
-    == ["Reopen US East", "match in 0:05", "Reopen US West", "match in 0:25"]
+    == ["Open US East", "match in 0:05", "Open US West", "match in 0:25"]
   tab.click(css(".remedy:first-of-type"))
   expect tab.count(css(".outlook")) == 0
   wait(1s)
