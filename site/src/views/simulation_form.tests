@@ -1,4 +1,4 @@
-import test_tabs { BrowserTab, css, open_tab }
+import test_tabs { BrowserTab, css, open_tab, role }
 
 import ./steps { enter_modes, expect_the_sample_figures, open_empty_form, send_party }
 
@@ -118,4 +118,28 @@ test "the form fits a phone, with its buttons always in sight" {
       expect box.y + box.height <= button.y and box.width >= 80.0
     }
   }
+}
+
+fn click_outside(tab: BrowserTab, x: F64 = -40.0, y: F64 = 100.0) {
+  tab.point_at(css("dialog"), x, y)
+  tab.pointer_down()
+  tab.pointer_up()
+}
+
+test "a click outside leaves the form as it was typed, and Escape or Cancel drops it" {
+  set_time_limit(120s)
+  tab = open_tab("/")
+  tab.click("Pause")
+  for is_by_key in [true, false] {
+    tab.click("New simulation")
+    expect tab.value("Mode 1 name") == "Duos"
+    tab.type("Mode 1 name", "Mine")
+    click_outside(tab)
+    expect tab.count(role(:dialog, "New simulation")) == 1 and tab.value("Mode 1 name") == "Mine"
+    if is_by_key { tab.press("escape") } else { tab.click("Cancel") }
+    expect tab.count(css("dialog")) == 0
+  }
+
+  tab.click("New simulation")
+  expect tab.value("Mode 1 name") == "Duos"
 }
