@@ -1,6 +1,9 @@
 import test_tabs { BrowserTab, css, open_tab, role }
 
-import ./steps { enter_modes, expect_the_sample_figures, open_empty_form, send_party }
+import ./help { commands }
+import ./steps {
+  enter_modes, expect_the_sample_figures, open_empty_console, open_empty_form, send_party,
+}
 
 with test_tabs
 
@@ -142,4 +145,38 @@ test "a click outside leaves the form as it was typed, and Escape or Cancel drop
 
   tab.click("New simulation")
   expect tab.value("Mode 1 name") == "Duos"
+}
+
+// Each slip is followed by every shortcut's key, since it may have taken the focus out of its
+// field.
+test "no slip of the hand loses the typing, or reaches the page behind the form" {
+  set_time_limit(120s)
+  tab = open_empty_console()
+  send_party(tab, "1500")
+  behind = tab.screen()
+  tab.click("New simulation")
+  tab.type("Mode 1 name", "Mine")
+  typed = tab.screen()
+  size = tab.bounding_box(css("dialog"))
+  for (x, y) in [
+    (-40.0, 100.0),
+    (size.width + 40.0, 100.0),
+    (100.0, -8.0),
+    (100.0, size.height + 8.0),
+    (8.0, 100.0),
+  ] {
+    for _ in 0..2 { click_outside(tab, x: x, y: y) }
+    for command in commands.filter(command => command.keys != "escape") { tab.press(command.keys) }
+    expect tab.screen() == typed
+  }
+
+  // Selecting a field's text can end outside the form.
+  tab.point_at("Mode 1 name", 40.0, 10.0)
+  tab.pointer_down()
+  tab.point_at(css("dialog"), -40.0, 100.0)
+  tab.pointer_up()
+  expect tab.screen() == typed
+  click_outside(tab)
+  tab.press("escape")
+  expect tab.screen() == behind
 }
