@@ -124,6 +124,7 @@ indexes, ranges and sums that aren't proved. `stet review --guards` lists them.
 
 "New simulation" describes the audience and the game, in whole numbers. It opens with the values that
 the running simulation started from, and "Use the sample game" puts every field back to its default.
+"Cancel" and Escape close it and drop the typing, and a click outside it does nothing.
 
 | | May be | In the sample game |
 |-|-|-|

@@ -92,8 +92,8 @@ pub fn Draft.setup(self) -> Setup? {
   Setup { audience, design }
 }
 
-// The percentage of players who will choose each mode first. This is none if a field that it depends
-// on is wrong.
+// The percentage of players who will choose each mode first. This is none if a field that it
+// depends on is wrong.
 pub fn Draft.mode_shares(self) -> List<Int>? {
   var modes = List<(Headcount, Popularity)>()
   for mode in @modes {

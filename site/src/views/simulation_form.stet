@@ -21,7 +21,8 @@ pub view SimulationForm(on.close) {
     on.close()
   }
 
-  <dialog.Dialog aria-label="New simulation" class="long" on.close={on.close()}>
+  // A plain Dialog would close on a click outside. The role says that this is a form, not an alert.
+  <dialog.AlertDialog role="dialog" aria-label="New simulation" class="long" on.close={on.close()}>
     <form on.submit={start()}>
       <header>
         <h2>"New simulation"</h2>
@@ -46,7 +47,7 @@ pub view SimulationForm(on.close) {
         <button class="primary" disabled={@entered is none}>"Start over"</button>
       </footer>
     </form>
-  </dialog.Dialog>
+  </dialog.AlertDialog>
 }
 
 view AudienceFields(edit typed: Draft) {
