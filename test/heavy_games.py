@@ -1,6 +1,8 @@
 #!/usr/bin/env python3
 """Opens heavy games in Chromium, on a real clock, and times the page's longest stall."""
-import functools, http.server, json, os, shutil, subprocess, sys, tempfile, threading, time
+import time
+
+from browser import chromium
 
 # Each has 100,000 players a day, all from US East, with ten minutes' patience and the loosest limits.
 GAMES = {
@@ -22,56 +24,9 @@ setInterval(() => {
 """
 
 
-class QuietHandler(http.server.SimpleHTTPRequestHandler):
-    def log_message(self, *arguments):
-        pass
-
-
-class Browser:
-    def __init__(self, program, profile):
-        # Chromium reads its commands from descriptor 3, and answers on 4.
-        self.process = subprocess.Popen(
-            ["sh", "-c", 'exec "$@" 3<&0 4>&1 </dev/null >/dev/null 2>&1', "sh", "timeout", "400", program,
-             "--headless", "--no-sandbox", "--remote-debugging-pipe", f"--user-data-dir={profile}"],
-            stdin=subprocess.PIPE, stdout=subprocess.PIPE)
-        self.calls, self.unread, self.session = 0, b"", {}
-
-    def call(self, method, **params):
-        self.calls += 1
-        message = {"id": self.calls, "method": method, "params": params, **self.session}
-        self.process.stdin.write(json.dumps(message).encode() + b"\0")
-        self.process.stdin.flush()
-        while True:
-            while b"\0" not in self.unread:
-                self.unread += self.process.stdout.read1() or sys.exit("Chromium stopped")
-            line, self.unread = self.unread.split(b"\0", 1)
-            answer = json.loads(line)
-            if answer.get("id") == self.calls:
-                return answer["result"]
-
-    def open(self, address):
-        self.session = {}
-        target = self.call("Target.createTarget", url="about:blank")["targetId"]
-        self.session = self.call("Target.attachToTarget", targetId=target, flatten=True)
-        self.call("Page.enable")
-        self.call("Page.addScriptToEvaluateOnNewDocument", source=WATCH)
-        self.call("Page.navigate", url=address)
-
-    def run(self, script):
-        return self.call("Runtime.evaluate", expression=script)["result"].get("value")
-
-    def wait_for(self, selector):
-        while not self.run(f"!!document.querySelector('{selector}')"):
-            time.sleep(0.1)
-
-    def click(self, selector):
-        self.wait_for(selector)
-        self.run(f"document.querySelector('{selector}').click()")
-
-
-def play(browser, name, address):
+def play(browser, name, link):
     began = time.monotonic()
-    browser.open(address)
+    browser.open(link, first_script=WATCH)
     browser.wait_for(".deck")
     run_up = time.monotonic() - began
     assert browser.run("document.querySelector('.clock .time').textContent").startswith("23:0")
@@ -92,24 +47,6 @@ def play(browser, name, address):
     assert stall < LONGEST_STALL_MS
 
 
-def main():
-    program = os.environ.get("CHROME_PATH") or shutil.which("chromium")
-    if not program:
-        with open(os.environ["SKIP_FILE"], "w") as reason:
-            reason.write("Chromium wasn't found")
-        return
-
-    handler = functools.partial(QuietHandler, directory=os.environ["SITE"])
-    server = http.server.ThreadingHTTPServer(("127.0.0.1", 0), handler)
-    threading.Thread(target=server.serve_forever, daemon=True).start()
-    with tempfile.TemporaryDirectory(ignore_cleanup_errors=True) as profile:
-        browser = Browser(program, profile)
-        try:
-            for name, link in GAMES.items():
-                play(browser, name, f"http://127.0.0.1:{server.server_port}/#{link}")
-        finally:
-            browser.process.terminate()
-            browser.process.wait()
-
-
-main()
+with chromium() as browser:
+    for name, link in GAMES.items():
+        play(browser, name, link)
