@@ -41,7 +41,10 @@ class Browser:
         self.call("Page.navigate", url=f"{self.origin}/#{link}")
 
     def run(self, script):
-        return self.call("Runtime.evaluate", expression=script)["result"].get("value")
+        return self.call("Runtime.evaluate", expression=script, returnByValue=True)["result"].get("value")
+
+    def texts(self, selector):
+        return self.run(f"[...document.querySelectorAll('{selector}')].map(each => each.textContent)")
 
     def wait_for(self, selector):
         while not self.run(f"!!document.querySelector('{selector}')"):

@@ -85,6 +85,23 @@ test "a link that's pasted over the address is opened, and Back returns to the l
   expect not tab.is_visible(refusal) and tab.texts(css(".mode > span")) == ["Duel 1v1"]
 }
 
+test "the form closes for another seed too, in a game that opens at once" {
+  set_time_limit(120s)
+  tab = open_empty_form()
+  tab.click("Start over")
+  first = tab.address()
+  tab.click("New simulation")
+  tab.type("Seed", "2")
+  tab.click("Start over")
+  tab.click("Test party")
+  tab.visit(first)
+  expect tab.count(css("dialog")) == 0 and tab.is_visible("Why are they still waiting?")
+  tab.click("Test party")
+  expect tab.count(css("dialog")) == 1
+  tab.back()
+  expect tab.count(css("dialog")) == 0 and tab.address() != first
+}
+
 test "a refused link isn't passed on, and is forgotten at Start over" {
   set_time_limit(120s)
   tab = open_tab("/#nonsense")
