@@ -4,7 +4,8 @@ import widgets/shortcuts
 import widgets/toasts
 import widgets/tooltips
 
-import ./session
+import ./session { opening_time }
+import ./simulation/simulation { Simulation }
 import ./stopwatch { RealStopwatch, Stopwatch }
 import ./views/clock { Clock, RunUp, Transport }
 import ./views/decisions { Decisions }
@@ -21,6 +22,11 @@ import ./views/why { Why }
 import ./views/world_map { WorldMap }
 
 with Stopwatch = RealStopwatch {}
+
+// Whatever is open or pressed, nothing is changed or sent in while a game runs up.
+claim before Simulation.change(changed, _) { changed.now() >= opening_time }
+claim before Simulation.send_in(joined, _) { joined.now() >= opening_time }
+claim before Simulation.queue_again(joined) { joined.now() >= opening_time }
 
 type Popup = simulation | party | help
 
