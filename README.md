@@ -63,6 +63,7 @@ one that you watch and change, and the *launch run* is the one behind each "vs".
 | Each round reports everyone who left the queue. It reports only matches that have just begun, with nobody in two of them. | rules/matcher.stet |
 | A party's "best chance" is a mode that it can play, on a server that it can reach. No other mode and server lack fewer players by the "…close in skill" count. That the count is right, and how ties are broken, are only tested. | rules/diagnosis.stet |
 | A party has "Too many friends for a team" just when it fits none of its queues. "Strands" counts exactly the waiting players who fit one before the change, and none after it. | rules/diagnosis.stet, forecast.stet |
+| Suggested changes are listed soonest first, and servers that are equally quick by the party's worst ping. That each helps, and that none is missing, are only tested. | rules/forecast.stet |
 | A change sets what it names, leaves the other settings alone, and takes nobody out of the queue. Nothing else changes the settings. | rules/policy.stet, simulation/simulation.stet |
 | A simulation begins with its game's limits and servers, and no changes. Going back to the launch settings gives those again. Nothing alters the game, and no merge sends anyone to a mode that it lacks. | rules/policy.stet, simulation/simulation.stet |
 | While the settings stay the same, a limit never shrinks during a wait, and never passes where it's set to stop. | rules/policy.stet |
@@ -71,6 +72,7 @@ one that you watch and change, and the *launch run* is the one behind each "vs".
 | The launch run keeps the launch settings and the real run's clock, and lets in as many new parties. | simulation/simulation.stet |
 | Each "Queue again" hands the launch run one party too, which is held back only while it's still waiting or playing there. | simulation/simulation.stet |
 | Choosing a party to ask about changes nothing else in the simulation, and that party counts as waiting just while it's in the queue. | simulation/simulation.stet |
+| The page makes no change, and sends no party in or back in, before Day 1, 23:00, however the simulation was started. That the forms close is only tested. | app.stet |
 | The text of a link reads back as exactly the game and audience that it was written from, and is refused if it's cut short anywhere. Putting it in the page's address, and reading it from there, are only tested. | link.stet |
 
 What the proofs leave out:
@@ -78,7 +80,8 @@ What the proofs leave out:
 - **That a "vs" is a fair comparison is only tested.** It isn't proved that the launch run gets the same
   people as the real one, that it keeps its own history through your changes, or that it counts every
   "Queue again" in the end.
-- They don't cover the totals, the page's controls, its clock or what it draws.
+- They don't cover the totals, the page's clock or what it draws. Of its controls, they say only what
+  can't be done before 23:00.
 - They take the game as it's given, and each party that arrives as new people. Some assume that Stet's
   libraries work as they say.
 - They'd all hold of a matcher that never found a match, or took an hour to.
@@ -150,6 +153,8 @@ the running simulation started from, and "Use the sample game" puts every field 
   among "Your changes". A suggested limit doubles each number, to at least the sample game's.
 - The page keeps answering while a heavy game runs up to 23:00, and shows its progress in place of the
   panels. Nothing can be changed or sent in until then, and Play and Pause only say what happens next.
+- "Test party", "New simulation" and the help close whenever another simulation starts, as by Back or
+  a pasted link.
 - In a long queue, the Waiting table fills in its reasons from the longest wait, and a forecast comes a
   little later. The clock runs slower than its speed if the matcher can't keep up.
 - "Start over" puts all of the form's values in the page's address, and "Copy link" copies that.

@@ -33,9 +33,9 @@ type Popup = simulation | party | help
 var popup: Popup? = none
 var listener = shortcuts.Listener()
 
-// A form that's open belongs to the game that was running.
+// A form that's open belongs to the simulation that was running.
 task close_the_popup {
-  restart on session.design
+  restart on session.restarts
 
   @popup = none
 }

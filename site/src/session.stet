@@ -28,6 +28,9 @@ pub table Speed | label: Str | factor: F64 {
 // What follows the "#" in the address that the simulation was started from.
 var started_from = router.fragment()
 
+// How many times another simulation has taken the place of the one that was running.
+pub var restarts = 0
+
 pub var current = opened(setup_in(router.fragment()))
 pub var is_playing = true
 pub var speed = Speed.slow
@@ -153,6 +156,7 @@ fn start_from(fragment: Str) {
   pause()
   @started_from = fragment
   @current = opened(setup_in(fragment))
+  @restarts += 1
 }
 
 // A link that's pasted over this page's address doesn't reload the page, and nor does Back from it.
@@ -171,11 +175,18 @@ pub fn ask_about(id: Int) {
 
 pub fn stop_asking() { @current.stop_following() }
 
-pub fn send_in(party: Party) { ask_about(@current.send_in(party)) }
+pub fn send_in(party: Party) {
+  if @is_opening { return }
+  ask_about(@current.send_in(party))
+}
 
 pub fn queue_again() {
+  if @is_opening { return }
   @current.queue_again()
   if @current.followed is some(followed) { ask_about(followed.party.id) }
 }
 
-pub fn change(made: Change) { @current.change(made) }
+pub fn change(made: Change) {
+  if @is_opening { return }
+  @current.change(made)
+}
