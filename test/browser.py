@@ -41,7 +41,9 @@ class Browser:
         self.call("Page.navigate", url=f"{self.origin}/#{link}")
 
     def run(self, script):
-        return self.call("Runtime.evaluate", expression=script, returnByValue=True)["result"].get("value")
+        answer = self.call("Runtime.evaluate", expression=script, returnByValue=True)
+        assert "exceptionDetails" not in answer, answer
+        return answer["result"].get("value")
 
     def texts(self, selector):
         return self.run(f"[...document.querySelectorAll('{selector}')].map(each => each.textContent)")
@@ -53,6 +55,14 @@ class Browser:
     def click(self, selector):
         self.wait_for(selector)
         self.run(f"document.querySelector('{selector}').click()")
+
+    def type(self, selector, text):
+        self.wait_for(selector)
+        self.run(f"""{{
+          const field = document.querySelector('{selector}');
+          field.value = {json.dumps(text)};
+          for (const name of ['input', 'change']) field.dispatchEvent(new Event(name, {{ bubbles: true }}));
+        }}""")
 
 
 @contextlib.contextmanager

@@ -1,6 +1,7 @@
 // The console, in games other than the sample.
 import test_tabs { BrowserTab, css }
 
+import ../link
 import ../rules/world { Region }
 import ./steps { enter_modes, open_empty_form, send_party, step }
 
@@ -178,4 +179,24 @@ test "the longest names and the largest teams fit a phone, a tablet and a laptop
       expect not tab.overflows_horizontally(css(part))
     }
   }
+}
+
+// test/right_to_left.py measures how these names are drawn.
+test "a name in Arabic or Hebrew is still found, and is kept just as it was typed" {
+  set_time_limit(120s)
+  tab = open_empty_form()
+  enter_modes(tab, [("معركة", 3), ("קרב", 5)])
+  tab.click("Start over")
+  tab.click("Test party")
+  tab.type("Mode", "first")
+  tab.click("Join the queue")
+  tab.type(css("input[type=search]"), "קרב")
+  expect tab.count(css("tbody button.link")) == 0
+  tab.type(css("input[type=search]"), "معركة")
+  expect tab.count(css("tbody button.link")) == 1
+
+  linked = link.read(tab.address().cut('#').1 else "") else panic("the link can't be read")
+  expect linked.design.listed.map(mode => "{mode.name}") == ["معركة", "קרב"]
+  tab.click("New simulation")
+  expect tab.value("Mode 1 name") == "معركة" and tab.value("Mode 2 name") == "קרב"
 }
