@@ -137,6 +137,8 @@ the running simulation started from, and "Use the sample game" puts every field 
 | Launch limits | What the sliders offer, in their steps of 10 | Skill 150, +150, up to 600, and ping 60, +60, up to 200 |
 
 - Names are trimmed, have 1 to 16 characters as a reader counts them, and differ by more than case.
+- A name in a script that runs from right to left, such as Arabic or Hebrew, is drawn in one piece, with
+  the words and numbers around it in their usual order. The form and the link hold it as it was typed.
 - Popularities and the regions' shares are relative. Each party picks by popularity, among the modes
   whose teams it fits. So a mode with small teams can get far fewer players than its popularity.
 - Under each mode, the form shows the share of players who will choose it first, as "About 35% of

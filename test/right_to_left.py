@@ -1,6 +1,6 @@
 #!/usr/bin/env python3
 """Measures where Chromium draws each character, in games whose modes are named from right to left."""
-import json, time
+import json
 
 from browser import chromium
 
@@ -115,7 +115,7 @@ def tour(browser, names):
     seen = {}
 
     def look():
-        time.sleep(0.03)
+        browser.run("new Promise(requestAnimationFrame)")
         seen.update(browser.run(f"mentions({json.dumps(names)})"))
 
     def look_at_the_tables():

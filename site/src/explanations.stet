@@ -18,7 +18,7 @@ pub fn headline(diagnosis: Diagnosis, design: Design) -> Text {
     :too_far(_) => "No server is near enough"
     :friends_apart => "Friends too far apart in skill"
     :short(best) => match best.shortage() {
-      :of_players => "Too few want {design.name_of(best.mode)}"
+      :of_players => "Too few want {words.mode_name(best.mode, design)}"
       :of_connections => "Too few share a server"
       :of_skill => "Too few are close in skill"
       :of_small_parties => "The parties don't add up"
@@ -36,7 +36,7 @@ pub fn summary(diagnosis: Diagnosis, design: Design) -> Text {
     :of_small_parties => return headline(diagnosis, design)
   }
 
-  "{headline(diagnosis, design)}: {count} of {best.needed()} for {design.name_of(best.mode)}"
+  "{headline(diagnosis, design)}: {count} of {best.needed()} for {words.mode_name(best.mode, design)}"
 }
 
 pub fn detail(diagnosis: Diagnosis, party: Party, policy: Policy, waited: Seconds) -> Text {
@@ -73,7 +73,7 @@ fn when_limit_reaches(widening: Widening, needed: Int, party: Party, waited: Sec
 }
 
 fn shortage_detail(best: Prospect, design: Design) -> Text {
-  (mode, needed) = (design.name_of(best.mode), best.needed())
+  (mode, needed) = (words.mode_name(best.mode, design), best.needed())
   match best.shortage() {
     :of_players => "{mode} needs {needed} players, and its queue can supply only {best.in_queue}."
     :of_connections => "{best.in_queue} could play {mode}, but the {best.server.label} server is within the ping limit of only {best.on_server}. It takes {needed}."
@@ -95,8 +95,9 @@ pub fn change_title(change: Change, design: Design) -> Text {
     :widen_ping(widening) => "Set the ping limit to {widening_summary(widening)} ms"
     :close(server) => "Close {server.label}"
     :reopen(server) => "Open {server.label}"
-    :merge(mode, into) => "Merge {design.name_of(mode)} into {design.name_of(into)}"
-    :split(mode) => "Give {design.name_of(mode)} its own queue"
+    :merge(mode, into) =>
+      "Merge {words.mode_name(mode, design)} into {words.mode_name(into, design)}"
+    :split(mode) => "Give {words.mode_name(mode, design)} its own queue"
     :restore => "Go back to the launch settings"
   }
 }

@@ -21,9 +21,38 @@ pub table ending(how: Ending) -> Text {
 
 pub fn players(count: Int) -> Text { count.with_noun("player", "players") }
 
+// Use this wherever a mode's name is drawn.
+pub fn mode_name(mode: Mode, design: Design) -> Text { isolated(design.name_of(mode)) }
+
 pub fn mode_title(mode: Mode, design: Design) -> Text {
   size = design.team_size(mode)
-  "{design.name_of(mode)} {size}v{size}"
+  "{mode_name(mode, design)} {size}v{size}"
+}
+
+// Text that runs from right to left draws the numbers beside it into its own order, unless it's
+// between Unicode's isolating marks. They do what <bdi> does, but work in a list's choices too.
+pub fn isolated(name: Str) -> Text {
+  if not name.chars.any(can_reorder) { return name }
+
+  // The name's own isolating marks, or the end of a paragraph, would undo these.
+  var inside = ""
+  for char in name.chars {
+    match char {
+      '\u{2066}'..='\u{2069}' => {}
+      '\n' | '\r' | '\u{1c}'..='\u{1e}' | '\u{85}' | '\u{2029}' => inside.push(' ')
+      else => inside.push_char(char)
+    }
+  }
+
+  "\u{2068}{inside}\u{2069}"
+}
+
+// The blocks that Unicode keeps for scripts that run from right to left, and its marks of
+// direction.
+fn can_reorder(char: Char) -> Bool {
+  char is '\u{590}'..='\u{8ff}' | '\u{fb1d}'..='\u{fdff}' | '\u{fe70}'..='\u{fefe}'
+    or char is '\u{10800}'..='\u{10fff}' | '\u{1e800}'..='\u{1efff}'
+    or char is '\u{200f}' | '\u{202a}'..='\u{202e}' | '\u{2066}'..='\u{2069}'
 }
 
 // Joins words as in "Duos, Arena or Siege".
@@ -60,5 +89,6 @@ pub fn party_name(party: Party) -> Text {
 expect day_and_clock(day + 3 * hour + 7 * minute + 59) == "Day 2, 03:07"
 expect [0, 65, 600].map(duration) == ["0:00", "1:05", "10:00"]
 expect [either(["a"]), either(["a", "b"]), either(["a", "b", "c"])] == ["a", "a or b", "a, b or c"]
+expect ["Duos", "3 + 3!", "Élite", "ダブルス", "Дуэль"].all(name => isolated(name) == name)
 expect player_name(1, 0) == "FeralGecko7"
 expect Set.of(List.filled_by(24_000, n => player_name(n / 6, n % 6))).size == 24_000

@@ -27,7 +27,9 @@ fn row_for(party: Party, lobby: Lobby, reason: Text?) -> Row {
     id: party.id,
     players: List.filled_by(party.size(), seat => words.player_name(party.id, seat)).join(", "),
     home: party.home.label,
-    modes: lobby.policy.queues_of(party).map(mode => lobby.policy.design.name_of(mode)).join(", "),
+    modes: lobby.policy.queues_of(party)
+      .map(mode => words.mode_name(mode, lobby.policy.design))
+      .join(", "),
     skill: party.average_skill(),
     waited: party.waited(lobby.now),
     reason: reason else "…",

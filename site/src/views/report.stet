@@ -112,7 +112,7 @@ view Report(label: Str, rows: List<Row>) {
       } else if field == "joined" {
         "{row.joined.with_commas()}"
       } else {
-        "{row.name}"
+        "{words.isolated(row.name)}"
       }
     }
   </data_table.Table>

@@ -114,7 +114,7 @@ view ModeRow(mode: Mode) {
     >
       <option value={mode.name}>"Its own queue"</option>
       for other in session.design.modes() if other != mode and @in_force.has_queue(other) {
-        <option value={other.name}>"Merged into {session.design.name_of(other)}"</option>
+        <option value={other.name}>"Merged into {words.mode_name(other, session.design)}"</option>
       }
     </select>
   </label>

@@ -114,6 +114,7 @@ view ModeFields(edit typed: Draft) {
           id="mode-name-{mode.id}"
           aria-label="Mode {at + 1} name"
           autocomplete="off"
+          dir="auto"
           aria-invalid={name_problem is not none}
           aria-describedby="name-{mode.id}"
           value={edit @typed.modes[at].name}

@@ -117,7 +117,7 @@ view QueueAgain(fate: Fate) {
 view StillWaiting(party: Party, diagnosis: Diagnosis) {
   live policy = session.lobby.policy
   live waited = party.waited(session.now)
-  live queues = @policy.queues_of(party).map(mode => session.design.name_of(mode))
+  live queues = @policy.queues_of(party).map(mode => words.mode_name(mode, session.design))
 
   <dl class="facts">
     <dt>"From"</dt><dd>"{party.home.label}, for {words.either(@queues)}"</dd>
@@ -148,7 +148,7 @@ view Funnel(best: Prospect) {
   <div class="funnel">
     <h3>"Their best chance needs {best.needed()} players"</h3>
     <Seats
-      label="Could play {session.design.name_of(best.mode)}"
+      label="Could play {words.mode_name(best.mode, session.design)}"
       count={best.in_queue}
       needed={best.needed()}
     />
