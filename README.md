@@ -99,8 +99,8 @@ every region, modes of one size, and friends whose pings and modes differ.
 - "A match is ready" and "Others get the next match" come true in the real next round. That's also
   tried on simulated audiences, through changes of settings.
 - The forecast comes true and each remedy keeps its promise, if nobody else joins. When none is
-  offered, no merge, split, opened server or doubled limit would help. These queues have up to
-  eight parties, and the real matcher plays them out.
+  offered, no merge, split, opened server or doubled limit would help. But for the other merges, none
+  that helps is left out. These queues have up to eight parties, and the real matcher plays them out.
 - A change warns of the right size, and says "Strands" just when players then read "Too many friends
   for a team" who didn't before. Every merge and split is tried, on queues of up to eight parties.
 
@@ -108,10 +108,15 @@ The totals are tested against a list of what happened to each player, and the re
 party's skills against generated ways to type them. The form's numbers are tried on both sides of each
 limit, and a link with typos and with values that the form would refuse. A typo is caught by a 32-bit
 checksum. Four audiences' matches in the sample game are held against those from before games could be
-entered. The launch run is held against one with no changes, in generated games. There, through
-changes of settings, both runs count each "Queue again" once, and get as many newcomers. Only chosen
-examples test the simulated audience and all that the page draws, including the warnings in Settings.
-No real screen reader has been tried.
+entered, and five other games' against those that their links first gave. The launch run is held
+against one with no changes, in generated games. There, through changes of settings, both runs count
+each "Queue again" once, and get as many newcomers.
+
+In generated games, the form's shares are held against a plain sum, and against a day of 100,000
+simulated players. The page's list of suggested changes is held against the rules' list.
+test/right_to_left.py measures where Chromium draws each text that names a mode, with seven pairs of
+names. Only chosen examples test the rest of the simulated audience and of what the page draws, including
+the warnings in Settings. No real screen reader has been tried.
 
 The matcher's speed is tested only against a time limit, on long queues, and test/heavy_games.py times
 the page's stalls in Chromium. The slowest case known is 100,000 players a day from one region, with
