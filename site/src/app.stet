@@ -4,7 +4,8 @@ import widgets/shortcuts
 import widgets/toasts
 import widgets/tooltips
 
-import ./session { opening_time }
+import ./rules/world { hour }
+import ./session
 import ./simulation/simulation { Simulation }
 import ./stopwatch { RealStopwatch, Stopwatch }
 import ./views/clock { Clock, RunUp, Transport }
@@ -23,10 +24,10 @@ import ./views/world_map { WorldMap }
 
 with Stopwatch = RealStopwatch {}
 
-// Whatever is open or pressed, nothing is changed or sent in while a game runs up.
-claim before Simulation.change(changed, _) { changed.now() >= opening_time }
-claim before Simulation.send_in(joined, _) { joined.now() >= opening_time }
-claim before Simulation.queue_again(joined) { joined.now() >= opening_time }
+// Whatever is open or pressed, nothing is changed or sent in before Day 1, 23:00.
+claim before Simulation.change(changed, _) { changed.now() >= 23 * hour }
+claim before Simulation.send_in(joined, _) { joined.now() >= 23 * hour }
+claim before Simulation.queue_again(joined) { joined.now() >= 23 * hour }
 
 type Popup = simulation | party | help
 
