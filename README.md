@@ -99,8 +99,9 @@ every region, modes of one size, and friends whose pings and modes differ.
 - "A match is ready" and "Others get the next match" come true in the real next round. That's also
   tried on simulated audiences, through changes of settings.
 - The forecast comes true and each remedy keeps its promise, if nobody else joins. When none is
-  offered, no merge, split, opened server or doubled limit would help. But for the other merges, none
-  that helps is left out. These queues have up to eight parties, and the real matcher plays them out.
+  offered, no merge, split, opened server or doubled limit would help. None that helps is left out,
+  apart from the other merges. These queues have up to eight parties, and the real matcher plays them
+  out.
 - A change warns of the right size, and says "Strands" just when players then read "Too many friends
   for a team" who didn't before. Every merge and split is tried, on queues of up to eight parties.
 
@@ -115,8 +116,8 @@ each "Queue again" once, and get as many newcomers.
 In generated games, the form's shares are held against a plain sum, and against a day of 100,000
 simulated players. The page's list of suggested changes is held against the rules' list.
 test/right_to_left.py measures where Chromium draws each text that names a mode, with seven pairs of
-names. Only chosen examples test the rest of the simulated audience and of what the page draws, including
-the warnings in Settings. No real screen reader has been tried.
+names. Only chosen examples test the rest of the simulated audience and of what the page draws,
+including the warnings in Settings. No real screen reader has been tried.
 
 The matcher's speed is tested only against a time limit, on long queues, and test/heavy_games.py times
 the page's stalls in Chromium. The slowest case known is 100,000 players a day from one region, with

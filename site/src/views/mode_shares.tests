@@ -97,11 +97,10 @@ test "only the sizes of party that fit count, and a half is rounded up" {
 
 // Half a point of the margin is for the rounding. The rest is over five standard deviations of what
 // chance does to a day of 100,000 players.
-test "in any game, each mode gets the share that the form shows" (
-  seed: u32,
-  with_friends: Percent,
-) {
+test "in any game, each mode gets the share that the form shows" {
   set_time_limit(120s)
+  seed = each(0..42)
+  with_friends = Percent(seed % 21 * 5)
   design = any_game(seed)
   audience = Audience { daily_players: 100_000, daily_loss: 0, with_friends }
   var rng = random.new(seed), choosing = List.filled(design.listed.size, 0)

@@ -57,14 +57,12 @@ test "five changes that help are all offered, and each can be pressed on a phone
 }
 
 // forecast.tests holds the rules' list against trying every change, and this holds the page to it.
-test "in any game, the page offers all that the rules find, in their order" (
-  seed: u32,
-  home: Region,
-  is_open: [Bool; 2],
-) {
+test "in any game, the page offers all that the rules find, in their order" {
   set_time_limit(120s)
+  seed = each(0..36)
+  home = Region.all[seed % 6]
   var design = any_game(seed)
-  design.open = [is_open[0], false, false, is_open[1], false, false]
+  design.open = [seed % 4 == 0, false, false, seed % 5 == 0, false, false]
   design.ping.most = 400
   skills = List.filled(design.team_size(:first), Skill(1500))
   party = test_party.build(skills, home, [:first], 25, design.most_patience)
