@@ -1,28 +1,30 @@
 import test_tabs { css, open_tab, wait }
 
+import ./views/readings { clock }
+
 with test_tabs
 
 test "the clock runs at the chosen speed, pauses and steps" {
   tab = open_tab("/")
-  expect tab.texts(css(".clock span")) == ["Day 1", "23:00", ":00"]
+  expect clock(tab) == ["Day 1", "23:00", ":00"]
   wait(3.2s)
   tab.click("Pause")
   wait(5s)
-  expect tab.texts(css(".clock span")) == ["Day 1", "23:00", ":30"]
+  expect clock(tab) == ["Day 1", "23:00", ":30"]
   tab.click("5 seconds")
   tab.click("60×")
   wait(1.06s)
-  expect tab.texts(css(".clock span")) == ["Day 1", "23:01", ":35"]
+  expect clock(tab) == ["Day 1", "23:01", ":35"]
 }
 
 test "a skip lands on its time, and leaves the clock paused" {
   tab = open_tab("/")
   tab.click("Next midnight")
   wait(2s)
-  expect tab.texts(css(".clock span")) == ["Day 2", "00:00", ":00"]
+  expect clock(tab) == ["Day 2", "00:00", ":00"]
   tab.click("1 hour")
   wait(2s)
-  expect tab.texts(css(".clock span")) == ["Day 2", "01:00", ":00"] and tab.is_visible("Play")
+  expect clock(tab) == ["Day 2", "01:00", ":00"] and tab.is_visible("Play")
 }
 
 test "Pause interrupts a skip" {
@@ -32,15 +34,15 @@ test "Pause interrupts a skip" {
   wait(1s)
   tab.click("Next midnight")
   tab.click("Pause")
-  stopped_at = tab.texts(css(".clock span"))
+  stopped_at = clock(tab)
   wait(2s)
-  expect tab.texts(css(".clock span")) == stopped_at and stopped_at[0] == "Day 2"
+  expect clock(tab) == stopped_at and stopped_at[0] == "Day 2"
 }
 
 test "the keys run the clock and ask about the longest wait, except in a text field" {
   tab = open_tab("/")
   for key in ["p", "s", "s"] { tab.press(key) }
-  expect tab.texts(css(".clock span")) == ["Day 1", "23:00", ":10"]
+  expect clock(tab) == ["Day 1", "23:00", ":10"]
   longest = tab.texts(css(".longest strong"))[0]
   tab.press("w")
   expect tab.texts(css(".who h2")) == [longest]

@@ -1,7 +1,8 @@
-import test_tabs { css, open_tab, wait }
+import test_tabs { open_tab, wait }
 
 import ./simulation/audience { Audience }
 import ./stopwatch { Stopwatch }
+import ./views/readings { clock, note_under }
 import ./views/steps { SlowStopwatch }
 
 with test_tabs, Stopwatch = SlowStopwatch { step: 1 }
@@ -18,7 +19,7 @@ test "the page answers while a game runs up, and nothing can disturb the run" {
   tab.click("Done")
   expect tab.is_visible("Running launch night, up to 23:00…") and tab.is_visible("Play")
   wait(5s)
-  expect tab.texts(css(".clock span")) == ["Day 1", "23:00", ":00"]
+  expect clock(tab) == ["Day 1", "23:00", ":00"]
   expect tab.is_visible("Why are they still waiting?") and not tab.is_disabled("Test party")
 }
 
@@ -31,6 +32,6 @@ test "a run-up gives way to a new simulation" {
   expect tab.is_visible("Running launch night, up to 23:00…")
   tab.click("Start over")
   wait(5s)
-  expect tab.texts(css(".clock span")) == ["Day 1", "23:00", ":00"]
-  expect tab.texts(css(".figures .note"))[1] == "0 joins an hour"
+  expect clock(tab) == ["Day 1", "23:00", ":00"]
+  expect note_under(tab, "Still playing") == "0 joins an hour"
 }

@@ -1,9 +1,8 @@
 import test_tabs { css, open_tab, wait }
 
 import ../stopwatch { Stopwatch }
-import ./steps {
-  SlowStopwatch, expect_the_sample_figures, open_empty_console, send_party, skip, step,
-}
+import ./readings { expect_the_sample_figures }
+import ./steps { SlowStopwatch, open_empty_console, send_party, skip, step }
 
 with test_tabs
 

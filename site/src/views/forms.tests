@@ -1,5 +1,6 @@
-import test_tabs { css, open_tab }
+import test_tabs { css }
 
+import ./readings { clock, figure }
 import ./steps { open_empty_console, send_party, step }
 
 with test_tabs
@@ -17,7 +18,7 @@ test "a party can't be sent until its skills and its ping make sense" {
   expect tab.is_disabled("Join the queue")
   tab.type("Ping to their own server, ms", "40")
   tab.click("Join the queue")
-  expect tab.texts(css(".figures .value"))[0] == "3"
+  expect figure(tab, "Waiting now") == "3"
   tab.type("Ping limit starts at", "0")
   expect tab.has_text(css(".verdict"), "The nearest open server is Australia, at 40 ms.")
 }
@@ -44,7 +45,7 @@ test "any other comma stands between two friends" {
     expect tab.texts(css(".facts dd"))[1] == shown
   }
 
-  expect tab.texts(css(".figures .value"))[0] == "6"
+  expect figure(tab, "Waiting now") == "6"
 }
 
 test "a new simulation that's half filled in or canceled changes nothing" {
@@ -54,7 +55,7 @@ test "a new simulation that's half filled in or canceled changes nothing" {
   tab.type("Audience lost each day, %", "101")
   expect tab.is_disabled("Start over")
   tab.click("Cancel")
-  expect tab.texts(css(".figures .value"))[0] == "1"
+  expect figure(tab, "Waiting now") == "1"
   tab.click("New simulation")
   expect tab.value("Audience lost each day, %") == "20"
     and tab.value("Players a day at launch") == "0"
@@ -66,6 +67,6 @@ test "starting over clears the queue and turns the clock back" {
   step(tab, 10)
   tab.click("New simulation")
   tab.click("Start over")
-  expect tab.texts(css(".clock span")) == ["Day 1", "23:00", ":00"]
-  expect tab.texts(css(".figures .value"))[0] == "0"
+  expect clock(tab) == ["Day 1", "23:00", ":00"]
+  expect figure(tab, "Waiting now") == "0"
 }

@@ -7,7 +7,8 @@ import ../rules/crowds { any_game }
 import ../rules/world { day, hour }
 import ../simulation/audience { Audience, Percent }
 import ../simulation/setup { Setup }
-import ./steps { enter_modes, expect_the_sample_figures, open_empty_form, skip }
+import ./readings { expect_the_sample_figures }
+import ./steps { enter_modes, open_empty_form, skip }
 
 with test_tabs
 

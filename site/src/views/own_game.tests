@@ -3,11 +3,10 @@ import test_tabs { BrowserTab, css }
 
 import ../link
 import ../rules/world { Region }
+import ./readings { figure, note_under, verdict }
 import ./steps { enter_modes, open_empty_form, send_party, step }
 
 with test_tabs
-
-fn verdict(tab: BrowserTab) -> List<Text> { tab.texts(css(".verdict > *")) }
 
 fn open_four_modes() -> BrowserTab {
   tab = open_empty_form()
@@ -50,7 +49,7 @@ test "two parties of six play each other, and the twelve have different names" {
   step(tab, 5)
   expect verdict(tab) == ["Matched after 0:05", "Raid 6v6 on the US East server, at 23:00."]
   expect Set.of(tab.texts(css(".why .members li span:first-child"))).size == 12
-  expect tab.texts(css(".figures .note"))[0] == "12 in matches"
+  expect note_under(tab, "Waiting now") == "12 in matches"
 }
 
 test "a merge warns by the game's own team sizes" {
@@ -107,7 +106,7 @@ test "a game's limits and servers are its launch settings, and aren't changes" {
   expect tab.count(css("ol li")) == 0 and tab.is_disabled("Back to launch settings")
   send_two_and_wait(tab)
   expect verdict(tab) == ["Matched after 2:00", "Duel 1v1 on the Europe server, at 23:02."]
-  expect tab.texts(css(".figures .value"))[4] == "100 ms" and tab.count(css(".versus")) == 0
+  expect figure(tab, "Average ping") == "100 ms" and tab.count(css(".versus")) == 0
 }
 
 test "a test party has the game's most patience, and the sky reaches up to it" {
@@ -127,8 +126,10 @@ test "each vs, and going back, mean this game's launch settings" {
   tab = open_european_duel()
   tab.click("US East server")
   send_two_and_wait(tab)
-  expect tab.texts(css(".figures .value"))[3..5] == ["0:05", "25 ms"]
-  expect tab.texts(css(".figures .note"))[3..5] == ["▼ vs 2:00", "▼ vs 100 ms"]
+  expect figure(tab, "Average wait") == "0:05"
+  expect figure(tab, "Average ping") == "25 ms"
+  expect note_under(tab, "Average wait") == "▼ vs 2:00"
+  expect note_under(tab, "Average ping") == "▼ vs 100 ms"
   tab.click("Back to launch settings")
   expect not tab.is_checked("US East server") and tab.is_checked("Europe server")
   expect tab.texts(css(".amount")) == ["0", "0", "0", "40", "30", "150"]

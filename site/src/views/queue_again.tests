@@ -3,18 +3,12 @@ import test_tabs { BrowserTab, css, open_tab, wait }
 
 import ../rules/world { Region }
 import ../words
-import ./steps {
-  enter_modes, expect_the_sample_figures, open_empty_console, open_empty_form, send_party, skip,
-  step,
-}
+import ./readings { clock, expect_the_sample_figures, figure, note_under, verdict }
+import ./steps { enter_modes, open_empty_console, open_empty_form, send_party, skip, step }
 
 with test_tabs
 
-fn verdict(tab: BrowserTab) -> List<Text> { tab.texts(css(".verdict > *")) }
-
 fn facts(tab: BrowserTab) -> List<Text> { tab.texts(css(".facts > *")) }
-
-fn waiting_now(tab: BrowserTab) -> Text { tab.texts(css(".figures .value"))[0] }
 
 fn open_duel(closed: [Region] = []) -> BrowserTab {
   tab = open_empty_form()
@@ -37,7 +31,7 @@ test "a player who gave up waits afresh, and each try is counted" {
   expect tab.texts(css(".why > button")) == ["Queue again", "See who's still waiting"]
 
   tab.click("Queue again")
-  expect tab.texts(css(".who h2")) == ["FeralGecko7"] and waiting_now(tab) == "1"
+  expect tab.texts(css(".who h2")) == ["FeralGecko7"] and figure(tab, "Waiting now") == "1"
   expect facts(tab)[4..] == [
     "Waited",
     "0:00, with patience for 5:00",
@@ -54,7 +48,7 @@ test "a player who gave up waits afresh, and each try is counted" {
   expect tab.texts(css("tbody tr:nth-child(2) td"))[..3] == ["US East", "2", "100%"]
   expect tab.has_text(css("[aria-label='Your changes']"), "None yet.")
   tab.click("Queue again")
-  expect waiting_now(tab) == "1"
+  expect figure(tab, "Waiting now") == "1"
 }
 
 test "friends who gave up are matched after a merge, and each vs includes their new try" {
@@ -91,7 +85,7 @@ test "a player comes back without his opponent, and keeps his name and his last 
   step(tab, 5)
   skip(tab, "1 hour")
   tab.click("Queue again")
-  expect tab.texts(css(".who h2")) == ["KeenLynx12"] and waiting_now(tab) == "1"
+  expect tab.texts(css(".who h2")) == ["KeenLynx12"] and figure(tab, "Waiting now") == "1"
   expect verdict(tab)[0] == "Too few want Duel"
   expect facts(tab)[8..] == ["Last time", "Matched after 0:05"]
   tab.click("Close")
@@ -125,7 +119,7 @@ test "everyone who's already waiting is served first, and listed first" {
 
   step(tab, 5)
   expect tab.texts(css(".longest strong")) == ["FeralGecko7"]
-  expect tab.texts(css(".figures .note"))[0] == "2 in matches"
+  expect note_under(tab, "Waiting now") == "2 in matches"
 }
 
 test "their limits start afresh" {
@@ -146,16 +140,16 @@ test "simulated friends come back as they were, and a reload forgets it" {
   tab.click(css(".party[aria-label='VelvetOtter9 +1']"))
   step(tab, 30)
   expect verdict(tab)[0] == "Gave up after 4:45"
-  expect waiting_now(tab) == "54" and tab.is_visible("2,981 joins an hour")
+  expect figure(tab, "Waiting now") == "54" and tab.is_visible("2,981 joins an hour")
   tab.click("Queue again")
-  expect waiting_now(tab) == "56" and tab.is_visible("2,983 joins an hour")
+  expect figure(tab, "Waiting now") == "56" and tab.is_visible("2,983 joins an hour")
   expect tab.texts(css(".facts dd"))[..3]
     == ["US West, for Payload", "2263, 2319", "0:00, with patience for 4:41"]
   tab.type(css("input[type=search]"), "WryMoth10")
   wait(1s)
   expect tab.texts(css("tbody button")) == ["VelvetOtter9, WryMoth10"]
   tab.reload()
-  expect tab.texts(css(".clock span")) == ["Day 1", "23:00", ":00"]
+  expect clock(tab) == ["Day 1", "23:00", ":00"]
   expect_the_sample_figures(tab)
 }
 
@@ -173,7 +167,7 @@ test "the button waits for their match to end, and says how long that is" {
   step(tab, 5)
   expect not tab.is_visible(css("#still-playing"))
   tab.click("Queue again")
-  expect waiting_now(tab) == "1" and tab.texts(css(".figures .note"))[0] == "0 in matches"
+  expect figure(tab, "Waiting now") == "1" and note_under(tab, "Waiting now") == "0 in matches"
 
   // The line is about the latest wait that ended before this one.
   step(tab, 300)

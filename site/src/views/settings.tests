@@ -1,7 +1,8 @@
 import test_tabs { css }
 
 import ../rules/samples { arena, siege }
-import ./steps { mode_warnings, open_empty_console, send_party, step }
+import ./readings { figure, mode_warnings, note_under }
+import ./steps { open_empty_console, send_party, step }
 
 with test_tabs
 
@@ -35,8 +36,12 @@ test "merging two modes lets their players meet, and the figures compare that wi
   step(tab, 10)
   tab.type("Siege queue", "Merged into Duos")
   step(tab, 290)
-  expect tab.texts(css(".figures .value"))[2..] == ["0%", "0:15", "25 ms", "0"]
-  expect tab.texts(css(".figures .note"))[2..4] == ["▼ vs 100%", "vs –"]
+  expect figure(tab, "Gave up") == "0%"
+  expect figure(tab, "Average wait") == "0:15"
+  expect figure(tab, "Average ping") == "25 ms"
+  expect figure(tab, "Skill spread") == "0"
+  expect note_under(tab, "Gave up") == "▼ vs 100%"
+  expect note_under(tab, "Average wait") == "vs –"
 }
 
 test "a mode follows its host into a merge, and can be given its own queue again" {
@@ -75,7 +80,8 @@ test "closing a server sends its players further away, and makes them wait for t
   tab.click("US East server")
   for _ in 0..2 { send_party(tab, "1500, 1500") }
   step(tab, 25)
-  expect tab.texts(css(".figures .value"))[3..5] == ["0:25", "85 ms"]
+  expect figure(tab, "Average wait") == "0:25"
+  expect figure(tab, "Average ping") == "85 ms"
   expect tab.texts(css(".figures .worse")) == ["▲ vs 0:05", "▲ vs 25 ms"]
   expect tab.texts(css(".server small")) == ["20:00", "23:00", "01:00", "05:00", "13:00", "15:00"]
 }

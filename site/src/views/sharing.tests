@@ -1,6 +1,7 @@
 import test_tabs { BrowserTab, css, open_tab, wait }
 
-import ./steps { enter_modes, expect_the_sample_figures, open_empty_form, send_party, skip, step }
+import ./readings { clock, expect_the_sample_figures, figure }
+import ./steps { enter_modes, open_empty_form, send_party, skip, step }
 
 with test_tabs
 
@@ -46,7 +47,7 @@ test "a link gives another browser the same game and the same day, and one that'
   expect address == tab.address() and tab.has_text(css(".toast"), "Link copied.")
 
   other = open_tab(address, browser: "studio")
-  expect other.texts(css(".clock span")) == ["Day 1", "23:00", ":00"]
+  expect clock(other) == ["Day 1", "23:00", ":00"]
   expect not other.is_visible(refusal) and other.count(css("ol li")) == 0
   expect first_day(other) == row and row.size == 6
   expect form_values(other) == [
@@ -68,8 +69,8 @@ test "a reload starts the same game afresh, without its changes or test parties"
   tab.click("Asia server")
   step(tab, 10)
   tab.reload()
-  expect tab.texts(css(".clock span")) == ["Day 1", "23:00", ":00"]
-  expect tab.texts(css(".figures .value"))[0] == "0" and tab.is_checked("Asia server")
+  expect clock(tab) == ["Day 1", "23:00", ":00"]
+  expect figure(tab, "Waiting now") == "0" and tab.is_checked("Asia server")
   expect tab.texts(css(".mode > span")) == ["Duel 1v1"]
 }
 
@@ -120,5 +121,5 @@ test "a form stays open while the same game plays on behind it" {
   tab = open_tab("/")
   tab.click("Test party")
   wait(2s)
-  expect tab.count(css("dialog")) == 1 and tab.texts(css(".clock span"))[2] != ":00"
+  expect tab.count(css("dialog")) == 1 and clock(tab)[2] != ":00"
 }

@@ -1,9 +1,8 @@
 import test_tabs { BrowserTab, css, open_tab, role }
 
 import ./help { commands }
-import ./steps {
-  enter_modes, expect_the_sample_figures, open_empty_console, open_empty_form, send_party,
-}
+import ./readings { expect_the_sample_figures }
+import ./steps { enter_modes, open_empty_console, open_empty_form, send_party }
 
 with test_tabs
 

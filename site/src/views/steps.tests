@@ -63,22 +63,3 @@ pub fn skip(tab: BrowserTab, button: Str) {
   tab.click(button)
   wait(3s)
 }
-
-// What Settings warns of under each mode, found as a screen reader finds it.
-pub fn mode_warnings(tab: BrowserTab) -> List<Text> {
-  var warnings = List<Text>()
-  for mode in ["Duos", "Arena", "Payload", "Siege"] {
-    id = tab.attribute("{mode} queue", "aria-describedby") else continue
-    under_it = css(".mode:has([aria-label='{mode} queue']) + #{id}")
-    warnings.push("{mode}: {tab.texts(under_it).join("")}")
-  }
-
-  expect tab.count(css(".settings .caution")) == warnings.size
-  warnings
-}
-
-// What the sample game and the default audience show at 23:00.
-pub fn expect_the_sample_figures(tab: BrowserTab) {
-  expect tab.texts(css(".figures .value")) == ["74", "95%", "10%", "1:09", "63 ms", "227"]
-  expect tab.texts(css(".figures .note"))[..2] == ["354 in matches", "2,968 joins an hour"]
-}

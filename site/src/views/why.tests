@@ -1,11 +1,10 @@
 import test_tabs { BrowserTab, css, open_tab, wait }
 
 import ../rules/samples { arena }
-import ./steps { mode_warnings, open_empty_console, send_party, step }
+import ./readings { mode_warnings, verdict }
+import ./steps { open_empty_console, send_party, step }
 
 with test_tabs
-
-fn verdict(tab: BrowserTab) -> List<Text> { tab.texts(css(".verdict > *")) }
 
 test "the answer follows a party from one shortage to the next, and into its match" {
   tab = open_empty_console()
