@@ -3,11 +3,9 @@ import test_tabs { open_tab, wait }
 import ./simulation/audience { Audience }
 import ./stopwatch { Stopwatch }
 import ./views/readings { clock, note_under }
-import ./views/steps { SlowStopwatch }
+import ./views/steps { SlowStopwatch, link_to }
 
 with test_tabs, Stopwatch = SlowStopwatch { step: 1 }
-
-fn link_to(audience: Audience) -> Text { "/#{link.write(Setup { ..sample_setup(), audience })}" }
 
 test "the page answers while a game runs up, and nothing can disturb the run" {
   set_time_limit(120s)

@@ -2,13 +2,11 @@
 import random
 import test_tabs { BrowserTab, css, open_tab }
 
-import ../link
 import ../rules/crowds { any_game }
 import ../rules/world { day, hour }
 import ../simulation/audience { Audience, Percent }
-import ../simulation/setup { Setup }
 import ./readings { expect_the_sample_figures }
-import ./steps { enter_modes, open_empty_form, skip }
+import ./steps { enter_modes, link_to, open_empty_form, skip }
 
 with test_tabs
 
@@ -111,9 +109,7 @@ test "in any game, each mode gets the share that the form shows" {
     }
   }
 
-  tab = open_tab(
-    "/#{link.write(Setup { audience: Audience { ..audience, daily_players: 0 }, design })}"
-  )
+  tab = open_tab(link_to(Audience { ..audience, daily_players: 0 }, design: design))
   tab.click("New simulation")
   shown = shares(tab).filter_map(text => text.strip_prefix("About ")?.cut('%').0.to_int())
   expect shown.size == choosing.size

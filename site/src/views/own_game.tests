@@ -4,7 +4,7 @@ import test_tabs { BrowserTab, css }
 import ../link
 import ../rules/world { Region }
 import ./readings { figure, note_under, verdict }
-import ./steps { enter_modes, open_empty_form, send_party, step }
+import ./steps { enter_modes, open_duel_form, open_empty_form, send_duelist, send_party, step }
 
 with test_tabs
 
@@ -29,10 +29,10 @@ test "the lists keep the order that the modes were entered in" {
 test "a duel takes two players who came alone" {
   set_time_limit(120s)
   tab = open_four_modes()
-  send_party(tab, "1500", mode: "Duel 1v1")
+  send_duelist(tab)
   tab.click("Close")
   expect tab.texts(css(".longest small")) == ["Too few want Duel: 1 of 2"]
-  send_party(tab, "1500", mode: "Duel 1v1")
+  send_duelist(tab)
   step(tab, 5)
   expect verdict(tab) == ["Matched after 0:05", "Duel 1v1 on the US East server, at 23:00."]
   send_party(tab, "1500, 1500", mode: "Duel 1v1")
@@ -77,12 +77,7 @@ test "a game with fewer modes leaves nothing of the last one on the page" {
 
 // A duel that launches in Europe alone, with tight limits.
 fn open_european_duel(most_patience: Int = 120) -> BrowserTab {
-  tab = open_empty_form()
-  enter_modes(tab, [("Duel", 1)])
-  for region in Region.all {
-    if region != :europe { tab.click("{region.label} open at launch") }
-  }
-
+  tab = open_duel_form(closed: Region.all.filter(region => region != :europe))
   for at, label in ["starts at", "each minute", "stops at"] {
     tab.type("Launch skill limit {label}", "0")
     tab.type("Launch ping limit {label}", ["40", "30", "150"][at])
@@ -95,7 +90,7 @@ fn open_european_duel(most_patience: Int = 120) -> BrowserTab {
 }
 
 fn send_two_and_wait(tab: BrowserTab) {
-  for _ in 0..2 { send_party(tab, "1500", mode: "Duel 1v1") }
+  for _ in 0..2 { send_duelist(tab) }
   step(tab, 120)
 }
 
@@ -138,7 +133,7 @@ test "each vs, and going back, mean this game's launch settings" {
 test "a suggested limit has the same numbers in every game" {
   set_time_limit(120s)
   tab = open_european_duel()
-  for skill in ["1500", "1600"] { send_party(tab, skill, home: "Europe", mode: "Duel 1v1") }
+  for skill in ["1500", "1600"] { send_duelist(tab, skill: skill, home: "Europe") }
   expect tab.texts(css(".remedy > *"))
     == ["Set the skill limit to 150, +150 a minute, up to 600", "match in 0:05"]
 }

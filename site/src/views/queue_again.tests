@@ -4,21 +4,11 @@ import test_tabs { BrowserTab, css, open_tab, wait }
 import ../rules/world { Region }
 import ../words
 import ./readings { clock, expect_the_sample_figures, figure, note_under, verdict }
-import ./steps { enter_modes, open_empty_console, open_empty_form, send_party, skip, step }
+import ./steps { open_duel, open_empty_console, send_duelist, send_party, skip, step }
 
 with test_tabs
 
 fn facts(tab: BrowserTab) -> List<Text> { tab.texts(css(".facts > *")) }
-
-fn open_duel(closed: [Region] = []) -> BrowserTab {
-  tab = open_empty_form()
-  enter_modes(tab, [("Duel", 1)])
-  for server in closed { tab.click("{server.label} open at launch") }
-  tab.click("Start over")
-  tab
-}
-
-fn send_duelist(tab: BrowserTab, skill: Str = "1500") { send_party(tab, skill, mode: "Duel 1v1") }
 
 test "a player who gave up waits afresh, and each try is counted" {
   set_time_limit(120s)

@@ -2,17 +2,15 @@
 import test_tabs { BrowserTab, css, open_tab }
 
 import ../explanations
-import ../link
 import ../rules/crowds { any_game }
 import ../rules/forecast { remedies }
 import ../rules/party { Skill }
 import ../rules/samples { lobby_of }
 import ../rules/world { Region }
 import ../simulation/audience { Audience }
-import ../simulation/setup { Setup }
 import ../simulation/test_party
 import ../words
-import ./steps { enter_modes, open_empty_console, open_empty_form, send_party, step }
+import ./steps { link_to, open_duel_form, open_empty_console, send_duelist, send_party, step }
 
 with test_tabs
 
@@ -22,12 +20,10 @@ fn promises(tab: BrowserTab) -> List<Text> { tab.texts(css(".remedy > small:firs
 
 test "of servers that are equally quick, the nearest is offered first" {
   set_time_limit(120s)
-  tab = open_empty_form()
-  enter_modes(tab, [("Duel", 1)])
-  for region in Region.all { tab.click("{region.label} open at launch") }
+  tab = open_duel_form(closed: Region.all)
   for label in ["starts at", "stops at"] { tab.type("Launch ping limit {label}", "400") }
   tab.click("Start over")
-  for _ in 0..2 { send_party(tab, "1500", home: "Australia", mode: "Duel 1v1") }
+  for _ in 0..2 { send_duelist(tab, home: "Australia") }
   expect titles(tab)
     == ["Open Australia", "Open Asia", "Open US West", "Open US East", "Open Europe", "Open Brazil"]
   expect promises(tab) == List.filled(6, "match in 0:05")
@@ -69,7 +65,7 @@ test "in any game, the page offers all that the rules find, in their order" {
   lobby = lobby_of([party, party], design: design)
   found = remedies(lobby, lobby.waiting[2])
 
-  tab = open_tab("/#{link.write(Setup { audience: Audience { daily_players: 0 }, design })}")
+  tab = open_tab(link_to(Audience { daily_players: 0 }, design: design))
   tab.click("Pause")
   for _ in 0..2 {
     send_party(

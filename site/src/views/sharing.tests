@@ -1,7 +1,7 @@
 import test_tabs { BrowserTab, css, open_tab, wait }
 
 import ./readings { clock, expect_the_sample_figures, figure }
-import ./steps { enter_modes, open_empty_form, send_party, skip, step }
+import ./steps { enter_modes, open_duel, open_empty_form, send_duelist, skip, step }
 
 with test_tabs
 
@@ -62,10 +62,8 @@ test "a link gives another browser the same game and the same day, and one that'
 
 test "a reload starts the same game afresh, without its changes or test parties" {
   set_time_limit(120s)
-  tab = open_empty_form()
-  enter_modes(tab, [("Duel", 1)])
-  tab.click("Start over")
-  send_party(tab, "1500", mode: "Duel 1v1")
+  tab = open_duel()
+  send_duelist(tab)
   tab.click("Asia server")
   step(tab, 10)
   tab.reload()
@@ -76,9 +74,7 @@ test "a reload starts the same game afresh, without its changes or test parties"
 
 test "a link that's pasted over the address is opened, and Back returns to the last one" {
   set_time_limit(120s)
-  tab = open_empty_form()
-  enter_modes(tab, [("Duel", 1)])
-  tab.click("Start over")
+  tab = open_duel()
   tab.click("Test party")
   tab.visit("/#nonsense")
   expect tab.is_visible(refusal) and tab.count(css(".mode")) == 4 and tab.count(css("dialog")) == 0

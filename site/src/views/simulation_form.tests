@@ -2,7 +2,7 @@ import test_tabs { BrowserTab, css, open_tab, role }
 
 import ./help { commands }
 import ./readings { expect_the_sample_figures }
-import ./steps { enter_modes, open_empty_console, open_empty_form, send_party }
+import ./steps { enter_modes, open_empty_console, open_empty_form, send_duelist, send_party }
 
 with test_tabs
 
@@ -84,7 +84,7 @@ test "the form opens with what the simulation started from, and Cancel changes n
   tab = open_empty_form()
   enter_modes(tab, [(" Duel ", 1), ("Raid", 6)])
   tab.click("Start over")
-  send_party(tab, "1500", mode: "Duel 1v1")
+  send_duelist(tab)
   tab.click("Asia server")
   tab.type("Skill limit starts at", "300")
   (screen, address) = (tab.screen(), tab.address())

@@ -1,6 +1,11 @@
-// Steps that the page tests share.
+// Steps that the page tests share. readings.tests reads back what they lead to.
 import test_tabs { BrowserTab, css, open_tab, wait }
 
+import ../link
+import ../rules/design { Design, sample_game }
+import ../rules/world { Region }
+import ../simulation/audience { Audience }
+import ../simulation/setup { Setup }
 import ../stopwatch { Stopwatch }
 
 // It moves on by `step` each time that it's read, as if the game were heavy.
@@ -11,6 +16,10 @@ pub SlowStopwatch is Stopwatch {
     @now += @step
     @now
   }
+}
+
+pub fn link_to(audience: Audience, design: Design = sample_game()) -> Text {
+  "/#{link.write(Setup { audience, design })}"
 }
 
 // A paused page at 23:00 with no simulated audience, so that every figure can be worked out by
@@ -39,6 +48,20 @@ pub fn open_empty_form() -> BrowserTab {
   tab
 }
 
+// The form, with no simulated audience and the one mode Duel 1v1.
+pub fn open_duel_form(closed: [Region] = []) -> BrowserTab {
+  tab = open_empty_form()
+  enter_modes(tab, [("Duel", 1)])
+  for server in closed { tab.click("{server.label} open at launch") }
+  tab
+}
+
+pub fn open_duel(closed: [Region] = []) -> BrowserTab {
+  tab = open_duel_form(closed: closed)
+  tab.click("Start over")
+  tab
+}
+
 // `ping` is to the party's own server.
 pub fn send_party(
   tab: BrowserTab,
@@ -53,6 +76,10 @@ pub fn send_party(
   tab.type("Mode", mode)
   tab.type("Ping to their own server, ms", "{ping}")
   tab.click("Join the queue")
+}
+
+pub fn send_duelist(tab: BrowserTab, skill: Str = "1500", home: Str = "US East") {
+  send_party(tab, skill, home: home, mode: "Duel 1v1")
 }
 
 pub fn step(tab: BrowserTab, seconds: Int) {
