@@ -99,7 +99,7 @@ def send_party(browser, skills, mode):
     browser.wait_for(".verdict")
 
 
-def check_the_ticket(browser):
+def check_an_arabic_and_a_hebrew_name(browser):
     arabic, hebrew = "معركة", "קרב"
     start(browser, [(arabic, 3), (hebrew, 5)], players=0)
     titles = drawn(browser, ".mode > span")
@@ -164,4 +164,4 @@ with chromium() as browser:
     browser.call("Emulation.setDeviceMetricsOverride", width=1500, height=900, deviceScaleFactor=1, mobile=False)
     for names in NAMES:
         tour(browser, names)
-    check_the_ticket(browser)
+    check_an_arabic_and_a_hebrew_name(browser)

@@ -33,7 +33,7 @@ fn has_a_problem(typed: Draft) -> Bool {
   problems.any(problem => problem is not none)
 }
 
-// Each field has the lowest and highest numbers that the ticket allows it, and its step. The
+// Each field has the lowest and highest numbers that README.md allows it, and its step. The
 // sample's patience is 150 to 300.
 test "a number is taken just when it's in range, and otherwise something says what's wrong" {
   number = each(

@@ -5,11 +5,10 @@ import ./rules/diagnosis { Survey }
 import ./rules/forecast { outlook }
 import ./rules/lobby { Lobby }
 import ./rules/matcher { play_round }
+import ./rules/model { is_playing }
 import ./rules/party { Skill }
-import ./rules/samples {
-  game_of, offered, Sketch, arena, duos, lobby_of, matchable_by_brute_force, party_of, siege,
-  sketched_lobby,
-}
+import ./rules/samples { arena, duos, game_of, lobby_of, offered, party_of, siege }
+import ./rules/sketches { Sketch, matchable_by_brute_force, sketched_lobby }
 import ./simulation/audience { Audience }
 import ./simulation/simulation { Simulation }
 
@@ -24,8 +23,6 @@ fn headlines(lobby: Lobby) -> Map<Int, Text> {
     party => (party.id, headline(survey.diagnose(party), lobby.policy.design)),
   )
 }
-
-fn is_playing(lobby: Lobby, id: Int) -> Bool { lobby.playing.any((_, game) => game.has(id)) }
 
 test "just those who have a fair match now are told whether the next round is theirs" (
   sketches: [Sketch; 6],

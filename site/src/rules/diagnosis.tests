@@ -1,9 +1,10 @@
 import ./crowds { crowd, crowd_in_any_game }
-import ./model { can_play, can_reach, fair_lineups, groups_close_in_skill, slowest_ping }
-import ./policy { Change }
-import ./samples {
-  Sketch, arena, duos, lobby_of, matchable_by_brute_force, party_of, sketched_lobby,
+import ./model {
+  can_play, can_reach, fair_lineups, groups_close_in_skill, is_playing, slowest_ping,
 }
+import ./policy { Change }
+import ./samples { arena, duos, lobby_of, party_of }
+import ./sketches { Sketch, matchable_by_brute_force, sketched_lobby }
 
 fn first_of(parties: [Party], changes: [Change] = []) -> Diagnosis {
   var lobby = lobby_of(parties)
@@ -133,8 +134,8 @@ fn diagnoses_checked_by_brute_force(lobby: Lobby) -> List<Diagnosis> {
     diagnosis = survey.diagnose(party)
     diagnoses.push(diagnosis)
     if lineups.any(lineup => lineup.ids.has(id)) {
-      is_playing = after.playing.any((_, game) => game.has(id))
-      expect diagnosis == if is_playing { Diagnosis.ready } else { Diagnosis.passed_over }
+      expect diagnosis
+        == if is_playing(after, id) { Diagnosis.ready } else { Diagnosis.passed_over }
     } else if not model.modes(lobby).any(mode => can_play(party, mode, lobby)) {
       expect diagnosis == :too_large
     } else if not open.any(server => can_reach(party, server, lobby)) {

@@ -1,4 +1,5 @@
 import ./crowds { any_game, crowd, merge_some_mode }
+import ./model { is_playing }
 import ./samples { arena, duos, lobby_of, party_of, payload, siege }
 
 fn remedies_for_first(lobby: Lobby) -> List<(Change, Seconds)> {
@@ -59,7 +60,7 @@ fn what_happens(take lobby: Lobby, id: Int, change: Change?) -> Outlook {
     waited += 5
   }
 
-  if lobby.playing.any((_, game) => game.has(id)) { :matched(waited) } else { :gives_up(waited) }
+  if is_playing(lobby, id) { :matched(waited) } else { :gives_up(waited) }
 }
 
 // Everything that one use of the Modes or Servers controls can open up, and each limit doubled.

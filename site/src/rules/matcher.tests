@@ -3,9 +3,8 @@ import ./fairness { Team }
 import ./crowds { crowd, crowd_in_any_game, returning_crowd }
 import ./model { Lineup, fair_lineups, players, slowest_ping }
 import ./policy { Change }
-import ./samples {
-  game_of, Sketch, arena, duos, lobby_of, matchable_by_brute_force, party_of, sketched_lobby,
-}
+import ./samples { arena, duos, game_of, lobby_of, party_of }
+import ./sketches { Sketch, matchable_by_brute_force, sketched_lobby }
 
 fn teams_of(game: Match) -> (List<Int>, List<Int>) {
   (

@@ -2,6 +2,7 @@
 // these fail by running out of time. Each run takes under a second, so don't raise the limit.
 import ../rules/design { Design, sample_game }
 import ../rules/diagnosis { Survey }
+import ../rules/model { is_playing }
 import ../rules/policy { loosest_ping, loosest_skill }
 import ../rules/world { Mode, minute }
 import ../rules/samples { arena, game_of }
@@ -41,7 +42,7 @@ test "no queue is slow to match or to explain, whatever sizes of party are left 
     ready =
       simulation.actual.lobby.waiting.values().filter(party => survey.diagnose(party) == :ready)
     simulation.advance()
-    expect ready.all(party => simulation.actual.lobby.playing.any((_, game) => game.has(party.id)))
+    expect ready.all(party => is_playing(simulation.actual.lobby, party.id))
   }
 }
 
@@ -67,6 +68,6 @@ test "no game's queue is slow to match or to explain" {
   asked = simulation.actual.lobby.waiting.values()
   ready = asked[..min(20, asked.size)].filter(party => survey.diagnose(party) == :ready)
   simulation.advance()
-  expect ready.all(party => simulation.actual.lobby.playing.any((_, game) => game.has(party.id)))
+  expect ready.all(party => is_playing(simulation.actual.lobby, party.id))
   if with_friends > 0 { expect asked.size > 200 }
 }

@@ -143,7 +143,7 @@ test "no round leaves a fair match unplayed, in the queues that a real audience 
   expect longest > 24
 }
 
-test "a small audience does better with one mode in one region, as the ticket found" {
+test "a small audience does better with one mode in one region" {
   one_mode = Design { ..game_of([("Brawl", 3)]), shares: [0, 0, 0, 100, 0, 0] }
   (design, gave_up) = each((sample_game(), 88), (one_mode, 46))
   var simulation = Simulation(Audience { daily_players: 3000 }, design: design)
