@@ -12,7 +12,7 @@ import ./views/clock { Clock, RunUp, Transport }
 import ./views/decisions { Decisions }
 import ./views/details { Details }
 import ./views/figures { Figures }
-import ./views/forms { PartyForm }
+import ./views/party_form { PartyForm }
 import ./views/help { Help, Shortcut, commands }
 import ./views/settings { Settings }
 import ./views/sharing { CopyLink, RefusedLink }

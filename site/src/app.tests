@@ -1,6 +1,7 @@
 import test_tabs { css, open_tab, wait }
 
 import ./views/readings { clock }
+import ./views/steps { enter_modes, open_empty_form, send_party }
 
 with test_tabs
 
@@ -69,4 +70,43 @@ test "no mix of clicks and typing breaks the page" {
   tab = open_tab("/")
   tab.set_frame_rate(4)
   tab.run_random_steps(60)
+}
+
+test "the longest names and the largest teams fit a phone, a tablet and a laptop" {
+  set_time_limit(120s)
+  (wide, wider) = ("M".repeat(16), "W".repeat(16))
+  tab = open_empty_form()
+  enter_modes(tab, [(wide, 1), (wider, 6)])
+  tab.click("Start over")
+  for _ in 0..2 { send_party(tab, "1500", mode: "{wider} 6v6") }
+  for width in [320, 900, 1280] {
+    tab.resize(width, 800)
+    for part in ["html", ".settings", ".why", ".remedy", ".seats:first-of-type"] {
+      expect not tab.overflows_horizontally(css(part))
+    }
+  }
+}
+
+test "the form closes for another seed too, in a game that opens at once" {
+  set_time_limit(120s)
+  tab = open_empty_form()
+  tab.click("Start over")
+  first = tab.address()
+  tab.click("New simulation")
+  tab.type("Seed", "2")
+  tab.click("Start over")
+  tab.click("Test party")
+  tab.visit(first)
+  expect tab.count(css("dialog")) == 0 and tab.is_visible("Why are they still waiting?")
+  tab.click("Test party")
+  expect tab.count(css("dialog")) == 1
+  tab.back()
+  expect tab.count(css("dialog")) == 0 and tab.address() != first
+}
+
+test "a form stays open while the same game plays on behind it" {
+  tab = open_tab("/")
+  tab.click("Test party")
+  wait(2s)
+  expect tab.count(css("dialog")) == 1 and clock(tab)[2] != ":00"
 }

@@ -176,10 +176,3 @@ test "the button stops the clock, whether it's playing or skipping" {
   wait(2s)
   expect tab.is_visible("Play") and tab.is_visible("0:00, with patience for 5:00")
 }
-
-test "the help opens at its top, and mentions the button" {
-  tab = open_empty_console()
-  tab.click("Help")
-  expect tab.is_focused(css("dialog h2"))
-  expect tab.has_text(css("dialog"), "“Queue again”")
-}

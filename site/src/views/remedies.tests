@@ -10,7 +10,9 @@ import ../rules/world { Region }
 import ../simulation/audience { Audience }
 import ../simulation/test_party
 import ../words
-import ./steps { link_to, open_duel_form, open_empty_console, send_duelist, send_party, step }
+import ./steps {
+  link_to, open_duel_form, open_empty_console, open_european_duel, send_duelist, send_party, step,
+}
 
 with test_tabs
 
@@ -78,4 +80,12 @@ test "in any game, the page offers all that the rules find, in their order" {
 
   expect titles(tab) == found.map(remedy => explanations.change_title(remedy.change, design))
   expect promises(tab) == found.map(remedy => "match in {words.duration(remedy.matched_after)}")
+}
+
+test "a suggested limit has the same numbers in every game" {
+  set_time_limit(120s)
+  tab = open_european_duel()
+  for skill in ["1500", "1600"] { send_duelist(tab, skill: skill, home: "Europe") }
+  expect tab.texts(css(".remedy > *"))
+    == ["Set the skill limit to 150, +150 a minute, up to 600", "match in 0:05"]
 }

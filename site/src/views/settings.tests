@@ -1,8 +1,11 @@
 import test_tabs { css }
 
 import ../rules/samples { arena, siege }
-import ./readings { figure, mode_warnings, note_under }
-import ./steps { open_empty_console, send_party, step }
+import ./readings { figure, mode_warnings, note_under, verdict }
+import ./steps {
+  open_empty_console, open_european_duel, open_four_modes, send_party, send_two_duelists_and_wait,
+  step,
+}
 
 with test_tabs
 
@@ -97,4 +100,38 @@ test "the changes are listed with the latest first, and a slider's moves count a
     "Day 1, 23:00",
     "Set the skill limit to 150, +150 a minute, up to 800",
   ]
+}
+
+test "a merge warns by the game's own team sizes" {
+  set_time_limit(120s)
+  tab = open_four_modes()
+  tab.type("Brawl queue", "Merged into Ranked")
+  expect tab.count(css(".caution")) == 0
+  tab.type("Raid queue", "Merged into Duel")
+  expect tab.texts(css(".caution")) == ["Parties of 2 or more won't fit."]
+  expect tab.texts(css("ol li > span")) == ["Merge Raid into Duel", "Merge Brawl into Ranked"]
+}
+
+test "a game's limits and servers are its launch settings, and aren't changes" {
+  set_time_limit(120s)
+  tab = open_european_duel()
+  expect tab.texts(css(".amount")) == ["0", "0", "0", "40", "30", "150"]
+  expect tab.count(css("ol li")) == 0 and tab.is_disabled("Back to launch settings")
+  send_two_duelists_and_wait(tab)
+  expect verdict(tab) == ["Matched after 2:00", "Duel 1v1 on the Europe server, at 23:02."]
+  expect figure(tab, "Average ping") == "100 ms" and tab.count(css(".versus")) == 0
+}
+
+test "each vs, and going back, mean this game's launch settings" {
+  set_time_limit(120s)
+  tab = open_european_duel()
+  tab.click("US East server")
+  send_two_duelists_and_wait(tab)
+  expect figure(tab, "Average wait") == "0:05"
+  expect figure(tab, "Average ping") == "25 ms"
+  expect note_under(tab, "Average wait") == "▼ vs 2:00"
+  expect note_under(tab, "Average ping") == "▼ vs 100 ms"
+  tab.click("Back to launch settings")
+  expect not tab.is_checked("US East server") and tab.is_checked("Europe server")
+  expect tab.texts(css(".amount")) == ["0", "0", "0", "40", "30", "150"]
 }

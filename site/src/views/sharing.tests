@@ -1,4 +1,4 @@
-import test_tabs { BrowserTab, css, open_tab, wait }
+import test_tabs { BrowserTab, css, open_tab }
 
 import ./readings { clock, expect_the_sample_figures, figure }
 import ./steps { enter_modes, open_duel, open_empty_form, send_duelist, skip, step }
@@ -82,23 +82,6 @@ test "a link that's pasted over the address is opened, and Back returns to the l
   expect not tab.is_visible(refusal) and tab.texts(css(".mode > span")) == ["Duel 1v1"]
 }
 
-test "the form closes for another seed too, in a game that opens at once" {
-  set_time_limit(120s)
-  tab = open_empty_form()
-  tab.click("Start over")
-  first = tab.address()
-  tab.click("New simulation")
-  tab.type("Seed", "2")
-  tab.click("Start over")
-  tab.click("Test party")
-  tab.visit(first)
-  expect tab.count(css("dialog")) == 0 and tab.is_visible("Why are they still waiting?")
-  tab.click("Test party")
-  expect tab.count(css("dialog")) == 1
-  tab.back()
-  expect tab.count(css("dialog")) == 0 and tab.address() != first
-}
-
 test "a refused link isn't passed on, and is forgotten at Start over" {
   set_time_limit(120s)
   tab = open_tab("/#nonsense")
@@ -111,11 +94,4 @@ test "a refused link isn't passed on, and is forgotten at Start over" {
 
 test "the plain address isn't a refused link, even with a mail program's additions" {
   expect not open_tab(each("/", "/?utm_source=mail")).is_visible(refusal)
-}
-
-test "a form stays open while the same game plays on behind it" {
-  tab = open_tab("/")
-  tab.click("Test party")
-  wait(2s)
-  expect tab.count(css("dialog")) == 1 and clock(tab)[2] != ":00"
 }

@@ -9,7 +9,7 @@ import ../rules/policy { Widening, loosest_ping, loosest_skill, slider_step }
 import ../rules/world { Region, most_modes }
 import ../session
 import ../simulation/setup { sample_setup }
-import ./forms { Field }
+import ./party_form { Field }
 
 pub view SimulationForm(on.close) {
   var typed = Draft(session.current.setup())

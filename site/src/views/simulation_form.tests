@@ -1,8 +1,11 @@
 import test_tabs { BrowserTab, css, open_tab, role }
 
+import ../link
 import ./help { commands }
-import ./readings { expect_the_sample_figures }
-import ./steps { enter_modes, open_empty_console, open_empty_form, send_duelist, send_party }
+import ./readings { clock, expect_the_sample_figures, figure }
+import ./steps {
+  enter_modes, open_empty_console, open_empty_form, open_four_modes, send_duelist, send_party, step,
+}
 
 with test_tabs
 
@@ -178,4 +181,80 @@ test "no slip of the hand loses the typing, or reaches the page behind the form"
   click_outside(tab)
   tab.press("escape")
   expect tab.screen() == behind
+}
+
+test "a new simulation that's half filled in or canceled changes nothing" {
+  tab = open_empty_console()
+  send_party(tab, "1500")
+  tab.click("New simulation")
+  tab.type("Audience lost each day, %", "101")
+  expect tab.is_disabled("Start over")
+  tab.click("Cancel")
+  expect figure(tab, "Waiting now") == "1"
+  tab.click("New simulation")
+  expect tab.value("Audience lost each day, %") == "20"
+    and tab.value("Players a day at launch") == "0"
+}
+
+test "starting over clears the queue and turns the clock back" {
+  tab = open_empty_console()
+  send_party(tab, "1500")
+  step(tab, 10)
+  tab.click("New simulation")
+  tab.click("Start over")
+  expect clock(tab) == ["Day 1", "23:00", ":00"]
+  expect figure(tab, "Waiting now") == "0"
+}
+
+test "starting over forgets who was asked about" {
+  set_time_limit(120s)
+  tab = open_tab("/")
+  tab.click(css(".longest li:first-child button"))
+  tab.click("New simulation")
+  tab.click("Start over")
+  expect tab.is_visible("Why are they still waiting?")
+}
+
+test "a game with fewer modes leaves nothing of the last one on the page" {
+  set_time_limit(120s)
+  tab = open_four_modes()
+  tab.type("Brawl queue", "Merged into Ranked")
+  for _ in 0..2 { send_party(tab, "1500", mode: "Ranked 3v3") }
+  tab.click(each("Waiting", "Modes"))
+  expect tab.has_text(css(".why"), "Ranked") and tab.has_text(css("tbody"), "Ranked")
+  tab.click("New simulation")
+  enter_modes(tab, [("Solo", 1)])
+  tab.click("Start over")
+  expect not tab.has_text(css("body"), "Ranked") and tab.has_text(css("body"), "Solo 1v1")
+}
+
+test "the lists keep the order that the modes were entered in" {
+  set_time_limit(120s)
+  tab = open_four_modes()
+  titles: List<Text> = ["Raid 6v6", "Duel 1v1", "Brawl 3v3", "Ranked 3v3"]
+  expect tab.texts(css(".mode > span")) == titles
+  tab.click("Modes")
+  expect tab.texts(css("tbody td:first-child")) == ["Raid", "Duel", "Brawl", "Ranked"]
+  tab.click("Test party")
+  expect tab.texts(css("dialog select:has([value=first]) option")) == titles
+}
+
+// test/right_to_left.py measures how these names are drawn.
+test "a name in Arabic or Hebrew is still found, and is kept just as it was typed" {
+  set_time_limit(120s)
+  tab = open_empty_form()
+  enter_modes(tab, [("معركة", 3), ("קרב", 5)])
+  tab.click("Start over")
+  tab.click("Test party")
+  tab.type("Mode", "first")
+  tab.click("Join the queue")
+  tab.type(css("input[type=search]"), "קרב")
+  expect tab.count(css("tbody button.link")) == 0
+  tab.type(css("input[type=search]"), "معركة")
+  expect tab.count(css("tbody button.link")) == 1
+
+  linked = link.read(tab.address().cut('#').1 else "") else panic("the link can't be read")
+  expect linked.design.listed.map(mode => "{mode.name}") == ["معركة", "קרב"]
+  tab.click("New simulation")
+  expect tab.value("Mode 1 name") == "معركة" and tab.value("Mode 2 name") == "קרב"
 }

@@ -62,6 +62,27 @@ pub fn open_duel(closed: [Region] = []) -> BrowserTab {
   tab
 }
 
+// A duel that launches in Europe alone, with tight limits.
+pub fn open_european_duel(most_patience: Int = 120) -> BrowserTab {
+  tab = open_duel_form(closed: Region.all.filter(region => region != :europe))
+  for at, label in ["starts at", "each minute", "stops at"] {
+    tab.type("Launch skill limit {label}", "0")
+    tab.type("Launch ping limit {label}", ["40", "30", "150"][at])
+  }
+
+  tab.type("Least patience", "30")
+  tab.type("Most patience", "{most_patience}")
+  tab.click("Start over")
+  tab
+}
+
+pub fn open_four_modes() -> BrowserTab {
+  tab = open_empty_form()
+  enter_modes(tab, [("Raid", 6), ("Duel", 1), ("Brawl", 3), ("Ranked", 3)])
+  tab.click("Start over")
+  tab
+}
+
 // `ping` is to the party's own server.
 pub fn send_party(
   tab: BrowserTab,
@@ -80,6 +101,11 @@ pub fn send_party(
 
 pub fn send_duelist(tab: BrowserTab, skill: Str = "1500", home: Str = "US East") {
   send_party(tab, skill, home: home, mode: "Duel 1v1")
+}
+
+pub fn send_two_duelists_and_wait(tab: BrowserTab) {
+  for _ in 0..2 { send_duelist(tab) }
+  step(tab, 120)
 }
 
 pub fn step(tab: BrowserTab, seconds: Int) {

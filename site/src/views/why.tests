@@ -1,8 +1,8 @@
 import test_tabs { BrowserTab, css, open_tab, wait }
 
 import ../rules/samples { arena }
-import ./readings { mode_warnings, verdict }
-import ./steps { open_empty_console, send_party, step }
+import ./readings { mode_warnings, note_under, verdict }
+import ./steps { open_empty_console, open_four_modes, send_duelist, send_party, step }
 
 with test_tabs
 
@@ -112,15 +112,6 @@ test "the list says how near each party is to a match" {
     "Too few are close in skill: 1 of 4 for Duos",
     "Too few share a server: 1 of 4 for Duos",
   ]
-}
-
-test "starting over forgets who was asked about" {
-  set_time_limit(120s)
-  tab = open_tab("/")
-  tab.click(css(".longest li:first-child button"))
-  tab.click("New simulation")
-  tab.click("Start over")
-  expect tab.is_visible("Why are they still waiting?")
 }
 
 // What the list of longest waits says of each party.
@@ -382,4 +373,30 @@ test "in a long queue the forecast comes a moment later, and follows each change
   step(tab, 5)
   wait(1s)
   expect verdict(tab)[0] == "Matched after 0:05"
+}
+
+test "a duel takes two players who came alone" {
+  set_time_limit(120s)
+  tab = open_four_modes()
+  send_duelist(tab)
+  tab.click("Close")
+  expect tab.texts(css(".longest small")) == ["Too few want Duel: 1 of 2"]
+  send_duelist(tab)
+  step(tab, 5)
+  expect verdict(tab) == ["Matched after 0:05", "Duel 1v1 on the US East server, at 23:00."]
+  send_party(tab, "1500, 1500", mode: "Duel 1v1")
+  expect verdict(tab) == [
+    "Too many friends for a team",
+    "Friends are never split up, and 2 of them won't fit on a team in Duel 1v1.",
+  ]
+}
+
+test "two parties of six play each other, and the twelve have different names" {
+  set_time_limit(120s)
+  tab = open_four_modes()
+  for _ in 0..2 { send_party(tab, "1500 ".repeat(6), mode: "Raid 6v6") }
+  step(tab, 5)
+  expect verdict(tab) == ["Matched after 0:05", "Raid 6v6 on the US East server, at 23:00."]
+  expect Set.of(tab.texts(css(".why .members li span:first-child"))).size == 12
+  expect note_under(tab, "Waiting now") == "12 in matches"
 }

@@ -1,7 +1,7 @@
 import test_tabs { css }
 
-import ./readings { clock, figure }
-import ./steps { open_empty_console, send_party, step }
+import ./readings { figure, verdict }
+import ./steps { open_empty_console, open_european_duel, send_party, send_two_duelists_and_wait }
 
 with test_tabs
 
@@ -48,25 +48,14 @@ test "any other comma stands between two friends" {
   expect figure(tab, "Waiting now") == "6"
 }
 
-test "a new simulation that's half filled in or canceled changes nothing" {
-  tab = open_empty_console()
-  send_party(tab, "1500")
-  tab.click("New simulation")
-  tab.type("Audience lost each day, %", "101")
-  expect tab.is_disabled("Start over")
+test "a test party has the game's most patience, and the sky reaches up to it" {
+  set_time_limit(120s)
+  tab = open_european_duel(most_patience: 115)
+  expect tab.texts(css(".sky .level")) == ["0:00", "1:00", "1:55"]
+  tab.click("Test party")
+  expect tab.is_visible("They join the queue now, and will wait for up to 1:55.")
   tab.click("Cancel")
-  expect figure(tab, "Waiting now") == "1"
-  tab.click("New simulation")
-  expect tab.value("Audience lost each day, %") == "20"
-    and tab.value("Players a day at launch") == "0"
-}
-
-test "starting over clears the queue and turns the clock back" {
-  tab = open_empty_console()
-  send_party(tab, "1500")
-  step(tab, 10)
-  tab.click("New simulation")
-  tab.click("Start over")
-  expect clock(tab) == ["Day 1", "23:00", ":00"]
-  expect figure(tab, "Waiting now") == "0"
+  send_two_duelists_and_wait(tab)
+  expect verdict(tab)[0] == "Gave up after 1:55"
+  expect tab.count(css(".loss[style*='top: 0%']")) == 2
 }
