@@ -1,6 +1,11 @@
 // What the page shows, read back for the page tests.
 import test_tabs { BrowserTab, css }
 
+// Headlines that several tests look for.
+pub const ready = "A match is ready"
+pub const passed_over = "Others get the next match"
+pub const too_large = "Too many friends for a team"
+
 pub fn clock(tab: BrowserTab) -> List<Text> { tab.texts(css(".clock span")) }
 
 fn place_of_figure(tab: BrowserTab, label: Str) -> Int {
@@ -48,4 +53,10 @@ pub fn mode_warnings(tab: BrowserTab) -> List<Text> {
 
   expect tab.count(css(".settings .caution")) == warnings.size
   warnings
+}
+
+// What the list of longest waits says of each party. It closes any answer, to get to the list.
+pub fn listed_reasons(tab: BrowserTab) -> List<Text> {
+  if tab.is_visible("Close") { tab.click("Close") }
+  tab.texts(css(".longest small"))
 }

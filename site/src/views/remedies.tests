@@ -1,15 +1,16 @@
-// Which changes the answer offers, and in what order.
+// Which changes the answer offers, in what order, and with what warnings.
 import test_tabs { BrowserTab, css, open_tab }
 
 import ../explanations
 import ../rules/crowds { any_game }
 import ../rules/forecast { remedies }
 import ../rules/party { Skill }
-import ../rules/samples { lobby_of }
+import ../rules/samples { arena, lobby_of }
 import ../rules/world { Region }
 import ../simulation/audience { Audience }
 import ../simulation/test_party
 import ../words
+import ./readings { listed_reasons, mode_warnings, ready, too_large, verdict }
 import ./steps {
   link_to, open_duel_form, open_empty_console, open_european_duel, send_duelist, send_party, step,
 }
@@ -88,4 +89,122 @@ test "a suggested limit has the same numbers in every game" {
   for skill in ["1500", "1600"] { send_duelist(tab, skill: skill, home: "Europe") }
   expect tab.texts(css(".remedy > *"))
     == ["Set the skill limit to 150, +150 a minute, up to 600", "match in 0:05"]
+}
+
+test "a remedy that's pressed is applied once, even by a double click, and keeps its promise" {
+  set_time_limit(120s)
+  tab = open_empty_console()
+  send_party(tab, "1500, 1500")
+  send_party(tab, "2400, 2400")
+  expect verdict(tab)[0] == "Too few are close in skill"
+  expect tab.texts(css(".outlook")) == ["They give up in 5:00."]
+  expect tab.texts(css(".remedy > *"))
+    == ["Set the skill limit to 300, +300 a minute, up to 1200", "match in 2:00"]
+  tab.double_click(css(".remedy"))
+  expect tab.value("Skill limit stops at") == "1200"
+  step(tab, 120)
+  expect verdict(tab)[0] == "Matched after 2:00"
+}
+
+// Merging all of Duos into Arena is no use to the last party, as the first two would take their
+// place.
+test "moving a merged mode to another queue is offered, when no other merge would do" {
+  tab = open_empty_console()
+  tab.type("Siege queue", "Merged into Duos")
+  for skills in ["1500, 1500", "1500"] { send_party(tab, skills) }
+  send_party(tab, "1500, 1500, 1500", mode: "Arena 3v3")
+  send_party(tab, "1500, 1500, 1500", mode: "Siege 5v5")
+  expect tab.texts(css(".outlook")) == ["They give up in 5:00."]
+  expect tab.texts(css(".remedy > *"))
+    == ["Merge Siege into Arena", "match in 0:05", "Parties of 4 or more won't fit."]
+  tab.click(css(".remedy"))
+  step(tab, 5)
+  expect verdict(tab) == ["Matched after 0:05", "Arena 3v3 on the US East server, at 23:00."]
+}
+
+test "a suggested merge says who won't fit and how many it strands, and then strands them" {
+  set_time_limit(120s)
+  tab = open_empty_console()
+  send_party(tab, "1500, 1500, 1500", mode: "Arena 3v3")
+  send_party(tab, "1500, 1500")
+  send_party(tab, "1500, 1500", mode: "Arena 3v3")
+  expect tab.texts(css(".remedy > *")) == [
+    "Merge Arena into Duos",
+    "match in 0:05",
+    "Parties of 3 or more won't fit.",
+    "Strands 3 waiting players.",
+  ]
+  expect tab.name_of(css(".remedy"))
+    == "Merge Arena into Duos match in 0:05 Parties of 3 or more won't fit. Strands 3 waiting players."
+  tab.click(css(".remedy"))
+  expect listed_reasons(tab) == [too_large, ready, ready]
+  expect mode_warnings(tab) == ["Arena: Parties of 3 or more won't fit."]
+}
+
+test "a suggested merge that strands nobody only says who won't fit" {
+  set_time_limit(120s)
+  tab = open_empty_console()
+  send_party(tab, "1500, 1500")
+  send_party(tab, "1500, 1500", mode: "Arena 3v3")
+  expect tab.texts(css(".remedy > *"))
+    == ["Merge Arena into Duos", "match in 0:05", "Parties of 3 or more won't fit."]
+}
+
+test "those who move along with a merge are counted as stranded, unless they didn't fit before" {
+  set_time_limit(120s)
+  tab = open_empty_console()
+  tab.type("Siege queue", "Merged into Payload")
+  send_party(tab, "2500, 2500, 2500, 2500", mode: "Siege 5v5")
+  send_party(tab, "2500, 2500, 2500, 2500, 2500", mode: "Siege 5v5")
+  send_party(tab, "1500, 1500")
+  send_party(tab, "1500, 1500", mode: "Payload 4v4")
+  expect tab.texts(css(".remedy > *")) == [
+    "Merge Payload into Duos",
+    "match in 0:05",
+    "Parties of 3 or more won't fit.",
+    "Strands 4 waiting players.",
+  ]
+}
+
+test "a suggested merge into larger teams has no warning, before or after" {
+  set_time_limit(120s)
+  tab = open_empty_console()
+  send_party(tab, "1500, 1500")
+  send_party(tab, "1500", mode: "Arena 3v3")
+  send_party(tab, "1500, 1500, 1500", mode: "Arena 3v3")
+  expect tab.texts(css(".remedy > *")) == ["Merge Duos into Arena", "match in 0:05"]
+  tab.click(css(".remedy"))
+  expect tab.value("Duos queue") == arena.name and mode_warnings(tab).is_empty()
+}
+
+test "giving a mode its own queue back says whom that strands" {
+  set_time_limit(120s)
+  tab = open_empty_console()
+  tab.type("Duos queue", "Merged into Siege")
+  for skills in ["1500, 1500, 1500", "1500, 1500", "1500, 1500"] { send_party(tab, skills) }
+  expect tab.texts(css(".remedy > *"))
+    == ["Give Duos its own queue", "match in 0:05", "Strands 3 waiting players."]
+  tab.click(css(".remedy"))
+  expect listed_reasons(tab) == [too_large, ready, ready]
+}
+
+test "each warning has a line to itself, on a phone too" {
+  set_time_limit(120s)
+  tab = open_empty_console()
+  tab.type("Siege queue", "Merged into Payload")
+  send_party(tab, "1500, 1500, 1500", mode: "Arena 3v3")
+  send_party(tab, "1500, 1500")
+  send_party(tab, "1500, 1500", mode: "Arena 3v3")
+  for width in [320, 900, 1280] {
+    tab.resize(width, 800)
+    expect not tab.overflows_horizontally(css("html"))
+      and not tab.overflows_horizontally(css(".remedy"))
+    warnings = tab.bounding_boxes(css(".caution"))
+    lines = tab.bounding_boxes(css(".remedy > *, .mode, .settings .caution"))
+    expect warnings.size == 3
+    for box in warnings {
+      expect 0.0 < box.height < 24.0 and box.x >= 0.0 and box.x + box.width <= F64(width)
+      expect lines.count(line => line.overlaps(box)) == 1
+    }
+  }
 }
