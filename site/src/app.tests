@@ -1,7 +1,8 @@
 import test_tabs { css, open_tab, wait }
 
+import ./simulation/audience { Audience }
 import ./views/readings { clock }
-import ./views/steps { enter_modes, open_empty_form, send_party }
+import ./views/steps { enter_modes, link_to, open_empty_form, send_party }
 
 with test_tabs
 
@@ -102,6 +103,24 @@ test "the form closes for another seed too, in a game that opens at once" {
   expect tab.count(css("dialog")) == 1
   tab.back()
   expect tab.count(css("dialog")) == 0 and tab.address() != first
+}
+
+test "another simulation closes New simulation and drops its typing, and closes the help" {
+  set_time_limit(120s)
+  tab = open_empty_form()
+  tab.type("Seed", "2")
+  tab.click("Start over")
+  tab.click("New simulation")
+  tab.type("Mode 1 name", "Mine")
+  tab.visit(link_to(Audience { daily_players: 0, seed: 1 }))
+  expect tab.count(css("dialog")) == 0
+  tab.click("New simulation")
+  expect tab.value("Seed") == "1" and tab.value("Mode 1 name") == "Duos"
+  tab.click("Cancel")
+  tab.click("Help")
+  expect tab.is_visible("How it works")
+  tab.back()
+  expect tab.count(css("dialog")) == 0
 }
 
 test "a form stays open while the same game plays on behind it" {

@@ -1,4 +1,4 @@
-import test_tabs
+import test_tabs { css, open_tab }
 
 import ./readings { all_figures, figure, note_under }
 import ./steps { open_empty_console, send_party, skip, step }
@@ -36,4 +36,16 @@ test "the figures count players, and average over those who were matched" {
     "Waiting now: 0", "Still playing: 95%", "Gave up: –", "Average wait: –", "Average ping: –",
     "Skill spread: –",
   ]
+}
+
+test "a loss of 100% a day empties the game at launch" {
+  set_time_limit(120s)
+  tab = open_tab("/")
+  tab.click("New simulation")
+  tab.type("Audience lost each day, %", "100")
+  tab.click("Start over")
+  expect figure(tab, "Waiting now") == "0" and figure(tab, "Still playing") == "0%"
+  expect note_under(tab, "Still playing") == "0 joins an hour"
+  tab.click("Days")
+  expect tab.texts(css("tbody td"))[..2] == ["Day 1, so far", "1"]
 }

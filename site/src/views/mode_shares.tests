@@ -38,6 +38,16 @@ test "the form gives the rule and the sample game's shares, which follow the typ
   expect_the_sample_figures(tab)
 }
 
+test "a mode that's added has its share at once, though it has yet to be named" {
+  set_time_limit(120s)
+  tab = open_empty_form()
+  tab.click("Add a mode")
+  expect ["name", "team size", "popularity"].map(part => tab.value("Mode 5 {part}"))
+    == ["", "3", "25"]
+  expect tab.is_visible("Give the mode a name.") and tab.is_disabled("Start over")
+  expect shares(tab) == about([13, 30, 22, 17, 18])
+}
+
 test "no share is shown while a number that they depend on is wrong" {
   set_time_limit(120s)
   tab = open_empty_form()

@@ -1,7 +1,11 @@
-import test_tabs { css }
+import test_tabs { BrowserTab, css }
 
+import ../rules/samples { arena }
 import ./readings { figure, verdict }
-import ./steps { open_empty_console, open_european_duel, send_party, send_two_duelists_and_wait }
+import ./steps {
+  click_outside, enter_modes, open_empty_console, open_empty_form, open_european_duel, send_party,
+  send_two_duelists_and_wait,
+}
 
 with test_tabs
 
@@ -58,4 +62,30 @@ test "a test party has the game's most patience, and the sky reaches up to it" {
   send_two_duelists_and_wait(tab)
   expect verdict(tab)[0] == "Gave up after 1:55"
   expect tab.count(css(".loss[style*='top: 0%']")) == 2
+}
+
+fn typed_in(tab: BrowserTab) -> List<Text> {
+  ["Skills", "Home", "Mode", "Ping to their own server, ms"].map(field => tab.value(field))
+}
+
+test "the form opens with the same party each time, and a click outside drops the typing" {
+  set_time_limit(120s)
+  tab = open_empty_console()
+  for _ in 0..2 {
+    tab.click("Test party")
+    expect typed_in(tab) == ["1500, 1620", "australia", arena.name, "25"]
+    tab.type("Skills", "900")
+    click_outside(tab)
+    expect tab.count(css("dialog")) == 0
+  }
+}
+
+test "the form opens with the most popular mode, and of two that tie, the one listed first" {
+  set_time_limit(120s)
+  tab = open_empty_form()
+  enter_modes(tab, [("Duel", 1), ("Raid", 6), ("Brawl", 3)])
+  for at, popularity in [5, 9, 9] { tab.type("Mode {at + 1} popularity", "{popularity}") }
+  tab.click("Start over")
+  tab.click("Test party")
+  expect tab.texts(css("dialog option[value={tab.value("Mode")}]")) == ["Raid 6v6"]
 }

@@ -12,7 +12,8 @@ import ../simulation/test_party
 import ../words
 import ./readings { listed_reasons, mode_warnings, ready, too_large, verdict }
 import ./steps {
-  link_to, open_duel_form, open_empty_console, open_european_duel, send_duelist, send_party, step,
+  link_to, open_duel_form, open_empty_console, open_empty_form, open_european_duel, send_duelist,
+  send_party, step,
 }
 
 with test_tabs
@@ -36,6 +37,17 @@ test "of servers that are equally quick, the nearest is offered first" {
   expect tab.texts(css(".verdict p")) == ["Duel 1v1 on the Australia server, at 23:00."]
   expect tab.texts(css(".why .members li span:last-child")) == ["25 / 400", "25 / 400"]
   expect tab.texts(css("ol li > span")) == ["Open Australia"]
+}
+
+test "a server that was never open is offered, before a limit that's as quick" {
+  set_time_limit(120s)
+  tab = open_empty_form()
+  tab.click("US East open at launch")
+  tab.click("Start over")
+  for _ in 0..2 { send_party(tab, "1500, 1500") }
+  expect tab.texts(css(".outlook")) == ["They get a match in 0:25."]
+  expect titles(tab) == ["Open US East", "Set the ping limit to 120, +120 a minute, up to 400 ms"]
+  expect promises(tab) == ["match in 0:05", "match in 0:05"]
 }
 
 test "five changes that help are all offered, and each can be pressed on a phone" {

@@ -1,4 +1,4 @@
-import test_tabs { css, open_tab }
+import test_tabs { BrowserTab, css, open_tab }
 
 import ./readings { expect_the_sample_figures }
 import ./steps { open_empty_console, send_party, skip, step }
@@ -89,4 +89,32 @@ test "with all of the defaults, the days list today only from 01:00, and the mod
   expect tab.texts(css("tbody td:first-child")) == ["Day 1"]
   skip(tab, "1 hour")
   expect tab.texts(css("tbody td:first-child")) == ["Day 2, so far", "Day 1"]
+}
+
+// Presses a column's heading, and reads each row's name with its cell in that column.
+fn rows_sorted_by(tab: BrowserTab, column: Str) -> List<Text> {
+  tab.click(css("th button", text: column))
+  place = tab.texts(css("thead th")).find(column) else panic("no column is headed {column}")
+  names = tab.texts(css("tbody td:first-child"))
+  cells = tab.texts(css("tbody td:nth-child({place + 1})"))
+  List.filled_by(names.size, at => "{names[at]}: {cells[at]}")
+}
+
+test "a measure sorts by its number, and the regions with no players come last" {
+  set_time_limit(120s)
+  tab = open_empty_console()
+  for (skills, home, ping) in [
+    ("1500, 1500", "US East", 40), ("1500, 1600", "Europe", 9), ("1500, 1520", "Asia", 100),
+  ] {
+    for _ in 0..2 { send_party(tab, skills, home: home, ping: ping) }
+  }
+
+  step(tab, 60)
+  tab.click("Regions")
+  expect rows_sorted_by(tab, "Average ping")
+    == ["Europe: 9 ms", "US East: 40 ms", "Asia: 100 ms", "US West: –", "Brazil: –", "Australia: –"]
+  expect rows_sorted_by(tab, "Average ping")
+    == ["Asia: 100 ms", "US East: 40 ms", "Europe: 9 ms", "US West: –", "Brazil: –", "Australia: –"]
+  expect rows_sorted_by(tab, "Skill spread")
+    == ["US East: 0", "Asia: 20", "Europe: 100", "US West: –", "Brazil: –", "Australia: –"]
 }

@@ -2,9 +2,10 @@ import test_tabs { BrowserTab, css, open_tab, role }
 
 import ../link
 import ./help { commands }
-import ./readings { clock, expect_the_sample_figures, figure }
+import ./readings { clock, expect_the_sample_figures, figure, verdict }
 import ./steps {
-  enter_modes, open_empty_console, open_empty_form, open_four_modes, send_duelist, send_party, step,
+  click_outside, enter_modes, open_empty_console, open_empty_form, open_four_modes, send_duelist,
+  send_party, step,
 }
 
 with test_tabs
@@ -47,6 +48,37 @@ test "a wrong field says what's wrong, and disables Start over until the sample 
   }
 
   expect tab.value("Players a day at launch") == "60000"
+}
+
+test "an audience's number that's too large turns just its own hint red" {
+  set_time_limit(120s)
+  tab = open_empty_form()
+  for (field, highest, hint) in [
+    ("Players a day at launch", 100_000, "From 0 to 100000. With 0, only your test parties join."),
+    ("Audience lost each day, %", 100, "From 0 to 100."),
+    ("Parties with friends, %", 100, "From 0 to 100. The rest join alone."),
+    ("Seed", 999_999, "From 0 to 999999. The same seed brings the same people."),
+  ] {
+    tab.type(field, "{highest + 1}")
+    expect problems(tab) == [hint] and tab.is_disabled("Start over")
+    expect tab.is_visible("Check what's in red.")
+    tab.type(field, "{highest}")
+    expect problems(tab).is_empty() and not tab.is_disabled("Start over")
+    expect not tab.is_visible("Check what's in red.")
+  }
+}
+
+test "a launch limit may stop below its start, and the form, Settings and the answer say so" {
+  set_time_limit(120s)
+  warning = "It stops below its start, so it stays at 40."
+  tab = open_empty_form()
+  tab.type("Launch ping limit stops at", "40")
+  expect tab.texts(css("dialog .warning")) == [warning]
+  tab.click("Start over")
+  expect tab.texts(css(".settings .warning")) == [warning]
+  send_party(tab, "1500", ping: 50)
+  expect verdict(tab)[1]
+    == "The nearest open server is US East, at 50 ms. Their limit is 40, and will never widen that far."
 }
 
 test "fields that don't go together say so" {
@@ -123,12 +155,6 @@ test "the form fits a phone, with its buttons always in sight" {
       expect box.y + box.height <= button.y and box.width >= 80.0
     }
   }
-}
-
-fn click_outside(tab: BrowserTab, x: F64 = -40.0, y: F64 = 100.0) {
-  tab.point_at(css("dialog"), x, y)
-  tab.pointer_down()
-  tab.pointer_up()
 }
 
 test "a click outside leaves the form as it was typed, and Escape or Cancel drops it" {

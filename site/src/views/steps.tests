@@ -116,3 +116,9 @@ pub fn skip(tab: BrowserTab, button: Str) {
   tab.click(button)
   wait(3s)
 }
+
+pub fn click_outside(tab: BrowserTab, x: F64 = -40.0, y: F64 = 100.0) {
+  tab.point_at(css("dialog"), x, y)
+  tab.pointer_down()
+  tab.pointer_up()
+}
