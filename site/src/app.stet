@@ -42,7 +42,7 @@ task close_the_popup {
 }
 
 fn run(shortcut: Shortcut) {
-  if session.is_opening and shortcut is not :play_or_pause | :help { return }
+  if session.is_running_up and shortcut is not :play_or_pause | :help { return }
   match shortcut {
     :play_or_pause => session.play_or_pause()
     :step => session.step()
@@ -75,7 +75,7 @@ view Page() {
       <div class="extras">
         <button
           data-tip="Send in a party of your own"
-          disabled={session.is_opening}
+          disabled={session.is_running_up}
           on.click={@popup = :party}
         >
           <Icon name={icons.user_plus}/><span class="words">"Test party"</span>
@@ -93,7 +93,7 @@ view Page() {
       </div>
     </header>
     <RefusedLink/>
-    if session.is_opening { <RunUp/> } else { <Deck/> }
+    if session.is_running_up { <RunUp/> } else { <Deck/> }
     <tooltips.Tooltips/>
     <toasts.ToastList/>
     match @popup {

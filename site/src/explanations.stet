@@ -94,7 +94,7 @@ pub fn change_title(change: Change, design: Design) -> Text {
     :widen_skill(widening) => "Set the skill limit to {widening_summary(widening)}"
     :widen_ping(widening) => "Set the ping limit to {widening_summary(widening)} ms"
     :close(server) => "Close {server.label}"
-    :reopen(server) => "Open {server.label}"
+    :open(server) => "Open {server.label}"
     :merge(mode, into) =>
       "Merge {words.mode_name(mode, design)} into {words.mode_name(into, design)}"
     :split(mode) => "Give {words.mode_name(mode, design)} its own queue"

@@ -191,7 +191,7 @@ fn warnings_checked_by_trying(seed: Int, design: Design = sample_game()) -> List
   var lobby = crowd(seed, parties: 8, design: design)
   merge_some_mode(edit lobby, seed)
   var changes: List<Change> = [
-    :reopen(:us_east),
+    :open(:us_east),
     :widen_skill(policy.loosest_skill),
     :widen_ping(policy.loosest_ping),
   ]

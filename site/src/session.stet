@@ -13,8 +13,9 @@ import ./simulation/setup { Setup, sample_setup }
 import ./simulation/simulation { Simulation }
 import ./stopwatch { frame_deadline, has_passed }
 
-// The page opens late on launch night, when there's already a queue and some history to look at.
-pub const opening_time = 23 * hour
+// Each simulation first runs up from launch to this time, so that there's already a queue and some
+// history to look at.
+pub const run_up_end = 23 * hour
 
 // A skip is spread over frames, so that the page stays awake and the hours can be seen to pass.
 const skip_per_frame = hour / 4
@@ -31,7 +32,7 @@ var started_from = router.fragment()
 // How many times another simulation has taken the place of the one that was running.
 pub var restarts = 0
 
-pub var current = opened(setup_in(router.fragment()))
+pub var current = started(setup_in(router.fragment()))
 pub var is_playing = true
 pub var speed = Speed.slow
 
@@ -39,7 +40,7 @@ pub live lobby: Lobby = @current.actual.lobby
 pub live design: Design = @lobby.policy.design
 pub live survey = Survey(@lobby)
 pub live now: Seconds = @current.now()
-pub live is_opening = @now < opening_time
+pub live is_running_up = @now < run_up_end
 pub live is_moving = @is_playing or skip_to.running
 pub live is_racing = (@is_playing and @speed == :fast) or skip_to.running
 
@@ -66,13 +67,14 @@ fn advance_for_a_frame(edit simulation: Simulation, time: Seconds) {
   }
 }
 
-// The sample is known to be light, so it opens at once. Any other is left to `run_up` if it's slow.
-fn opened(setup: Setup) -> Simulation {
+// The sample is known to be light, so it runs up at once. Any other is left to `run_up` if it's
+// slow.
+fn started(setup: Setup) -> Simulation {
   var fresh = Simulation(setup.audience, design: setup.design)
   if setup == sample_setup() {
-    fresh.advance_to(opening_time)
+    fresh.advance_to(run_up_end)
   } else {
-    advance_for_a_frame(edit fresh, opening_time)
+    advance_for_a_frame(edit fresh, run_up_end)
   }
 
   fresh
@@ -80,16 +82,16 @@ fn opened(setup: Setup) -> Simulation {
 
 // Nothing can be changed or sent in until this is over, so a link always gives the same evening.
 task run_up {
-  run while @is_opening
+  run while @is_running_up
 
-  while @is_opening {
+  while @is_running_up {
     _ = await Window.next_frame()
-    advance_for_a_frame(edit @current, opening_time)
+    advance_for_a_frame(edit @current, run_up_end)
   }
 }
 
 task play {
-  run while @is_playing and not @is_opening
+  run while @is_playing and not @is_running_up
 
   var last_frame = await Window.next_frame(), owed = 0.0
   loop {
@@ -155,7 +157,7 @@ pub fn start_over(setup: Setup) {
 fn start_from(fragment: Str) {
   pause()
   @started_from = fragment
-  @current = opened(setup_in(fragment))
+  @current = started(setup_in(fragment))
   @restarts += 1
 }
 
@@ -176,17 +178,17 @@ pub fn ask_about(id: Int) {
 pub fn stop_asking() { @current.stop_following() }
 
 pub fn send_in(party: Party) {
-  if @is_opening { return }
+  if @is_running_up { return }
   ask_about(@current.send_in(party))
 }
 
 pub fn queue_again() {
-  if @is_opening { return }
+  if @is_running_up { return }
   @current.queue_again()
   if @current.followed is some(followed) { ask_about(followed.party.id) }
 }
 
 pub fn change(made: Change) {
-  if @is_opening { return }
+  if @is_running_up { return }
   @current.change(made)
 }

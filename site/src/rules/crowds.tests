@@ -128,7 +128,7 @@ pub fn any_change(design: Design, edit rng: Rng) -> Change {
     0 => :widen_skill(any_widening(50, edit rng))
     1 => :widen_ping(any_widening(20, edit rng))
     2 | 3 => :close(any_region(edit rng))
-    4 => :reopen(any_region(edit rng))
+    4 => :open(any_region(edit rng))
     5..=7 => :merge(any_mode(design, edit rng), any_mode(design, edit rng))
     8 => :split(any_mode(design, edit rng))
     else => :restore

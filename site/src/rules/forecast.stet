@@ -49,7 +49,7 @@ pub fn remedies(lobby: Lobby, party: Party) -> List<Remedy> {
 
 // Of changes that are equally quick, the servers come first, from the nearest.
 fn tie_break(change: Change, party: Party) -> Int {
-  if change is :reopen(server) { party.worst_ping(server) } else { Int.max_value() }
+  if change is :open(server) { party.worst_ping(server) } else { Int.max_value() }
 }
 
 // It's sooner, or it opens a server that's as quick and gives the party a lower ping.
@@ -58,7 +58,7 @@ spec fn is_better(remedy: Remedy, other: Remedy, party: Party) -> Bool {
     return remedy.matched_after < other.matched_after
   }
 
-  (remedy.change, other.change) is (:reopen(server), :reopen(rival))
+  (remedy.change, other.change) is (:open(server), :open(rival))
     and party.worst_ping(server) < party.worst_ping(rival)
 }
 
@@ -111,7 +111,7 @@ fn upheaval(change: Change, design: Design) -> Int {
 fn worth_trying(current: Policy) -> List<Change> {
   var changes = List<Change>()
   for server in Region.all.filter(server => not current.is_open(server)) {
-    changes.push(:reopen(server))
+    changes.push(:open(server))
   }
 
   for mode in current.design.modes().filter(mode => not current.has_queue(mode)) {

@@ -21,10 +21,8 @@ test "only changes that bring the match sooner are offered, with the soonest fir
   expect remedies_for_first(lobby).is_empty()
   lobby.change(:close(:us_east))
   lobby.change(:widen_ping(Widening { start: 40, per_minute: 60, most: 300 }))
-  expect remedies_for_first(lobby) == [
-    (:reopen(:us_east), 5),
-    (:widen_ping(Widening { start: 80, per_minute: 120, most: 400 }), 10),
-  ]
+  expect remedies_for_first(lobby)
+    == [(:open(:us_east), 5), (:widen_ping(Widening { start: 80, per_minute: 120, most: 400 }), 10)]
 }
 
 test "a merge is offered in the direction that fills a match" {
@@ -65,7 +63,7 @@ fn what_happens(take lobby: Lobby, id: Int, change: Change?) -> Outlook {
 
 // Everything that one use of the Modes or Servers controls can open up, and each limit doubled.
 fn every_loosening(current: Policy) -> List<Change> {
-  var changes = Region.all.map(server => Change.reopen(server))
+  var changes = Region.all.map(server => Change.open(server))
   for mode in current.design.modes() {
     changes.push(:split(mode))
     for into in current.design.modes() { changes.push(:merge(mode, into)) }
@@ -91,7 +89,7 @@ fn twice(widening: Widening, least: [Int; 3], slider: [Int; 3]) -> Widening {
 fn place_in_list(remedy: Remedy, party: Party) -> (Seconds, Int, Int, Int) {
   after = remedy.matched_after
   match remedy.change {
-    :reopen(server) => (after, 0, party.worst_ping(server), Int(server))
+    :open(server) => (after, 0, party.worst_ping(server), Int(server))
     :split(mode) => (after, 1, 0, Int(mode))
     :widen_skill(_) => (after, 2, 0, 0)
     :widen_ping(_) => (after, 3, 0, 0)
@@ -153,7 +151,7 @@ test "that holds of every kind of remedy, in the sample game and in others" {
       )
     )
     .map(remedy => remedy.change)
-  expect changes.any(change => change is :reopen(_)) and changes.any(change => change is :split(_))
+  expect changes.any(change => change is :open(_)) and changes.any(change => change is :split(_))
   expect changes.any(change => change is :merge(_, _))
   expect changes.any(change => change is :widen_skill(_))
   expect changes.any(change => change is :widen_ping(_))

@@ -65,7 +65,7 @@ pub type Change =
   | widen_skill(Widening)
   | widen_ping(Widening)
   | close(Region)
-  | reopen(Region)
+  | open(Region)
   | merge(mode: Mode, into: Mode)
   | split(Mode)
   | restore
@@ -154,7 +154,7 @@ pub spec fn is_changed_by(change: Change, before: Policy, after: Policy) -> Bool
 }
 
 spec fn is_open_after(change: Change, before: Policy, server: Region) -> Bool {
-  change == :reopen(server) or (before.is_open(server) and change != :close(server))
+  change == :open(server) or (before.is_open(server) and change != :close(server))
 }
 
 spec fn queue_after(change: Change, before: Policy, mode: Mode) -> Mode {
@@ -169,7 +169,7 @@ spec fn queue_after(change: Change, before: Policy, mode: Mode) -> Mode {
 pub fn Policy.apply(edit self, change: Change) {
   require change.is_for(@design)
   claim if change is :close(server) { not @is_open(server) }
-  claim if change is :reopen(server) { @is_open(server) }
+  claim if change is :open(server) { @is_open(server) }
   claim if change is :merge(mode, into) { @queue_for(mode) == @queue_for(into) }
   claim if change is :split(mode) { @has_queue(mode) }
   claim is_changed_by(change, old self, self)
@@ -178,7 +178,7 @@ pub fn Policy.apply(edit self, change: Change) {
     :widen_skill(widening) => @skill = widening
     :widen_ping(widening) => @ping = widening
     :close(server) => @open[Int(server)] = false
-    :reopen(server) => @open[Int(server)] = true
+    :open(server) => @open[Int(server)] = true
     :merge(mode, into) => @queues = merged(@queues, mode, @queue_for(into))
     :split(mode) => @queues[Int(mode)] = mode
     :restore => self = Policy(@design)

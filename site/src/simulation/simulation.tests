@@ -66,7 +66,7 @@ test "the untouched run is just what would have happened with no changes" {
 
 test "a change that changes nothing isn't a decision, and a slider's moves are one" {
   var simulation = Simulation(nobody)
-  simulation.change(:reopen(:asia))
+  simulation.change(:open(:asia))
   expect simulation.decisions.is_empty() and simulation.untouched is none
   for most in [700, 800] {
     simulation.change(:widen_skill(policy.Widening { ..sample_game().skill, most }))

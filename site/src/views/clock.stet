@@ -2,7 +2,7 @@
 import icons { Icon }
 
 import ../rules/world { minute }
-import ../session { Speed, opening_time }
+import ../session { Speed, run_up_end }
 import ../simulation/audience { launch_time }
 import ../words
 
@@ -15,7 +15,7 @@ pub view Clock() {
 }
 
 pub view Transport() {
-  live is_busy = session.skip_to.running or session.is_opening
+  live is_busy = session.skip_to.running or session.is_running_up
 
   <div class="transport">
     <button class="primary play" on.click={session.play_or_pause()}>
@@ -32,7 +32,7 @@ pub view Transport() {
         </button>
       }
     </div>
-    <button class="ghost" disabled={session.is_opening} on.click={session.step()}>
+    <button class="ghost" disabled={session.is_running_up} on.click={session.step()}>
       <Icon name={icons.step_forward}/>"5 seconds"
     </button>
     <button class="ghost" disabled={@is_busy} on.click={session.skip_an_hour()}>
@@ -47,10 +47,10 @@ pub view Transport() {
 // This stands in for the panels while a heavy game runs up, since drawing them would slow it down.
 pub view RunUp() {
   <main class="panel run-up">
-    <h2 role="status">"Running launch night, up to {words.clock(opening_time)}…"</h2>
+    <h2 role="status">"Running launch night, up to {words.clock(run_up_end)}…"</h2>
     <progress
       aria-label="Launch night"
-      max={opening_time - launch_time}
+      max={run_up_end - launch_time}
       value={session.now - launch_time}
     ></progress>
     <p class="muted">"Long queues take a while. You can start another simulation at any time."</p>

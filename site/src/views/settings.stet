@@ -133,7 +133,7 @@ view ServerRow(server: Region) {
       role="switch"
       aria-label="{server.label} server"
       checked={@in_force.is_open(server)}
-      on.change={session.change(if checked { :reopen(server) } else { :close(server) })}
+      on.change={session.change(if checked { :open(server) } else { :close(server) })}
     />
   </label>
 }
