@@ -1,11 +1,11 @@
-import ./rules/crowds { any_game }
+import ./rules/crowds { any_design }
 import ./simulation/setup { sample_setup }
 
 test "a form that's left as it opened gives just what it opened with" (
   audience: Audience,
   seed: u32,
 ) {
-  setup = Setup { audience, design: any_game(seed) }
+  setup = Setup { audience, design: any_design(seed) }
   expect Draft(setup).setup() == setup
 }
 

@@ -1,13 +1,13 @@
 // These hold what the console says against what then happens.
-import ./rules/crowds { any_game, crowd, merge_some_mode }
-import ./rules/design { Patience, sample_game }
+import ./rules/crowds { any_design, crowd, merge_some_mode }
+import ./rules/design { Patience, sample_design }
 import ./rules/diagnosis { Survey }
 import ./rules/forecast { outlook }
 import ./rules/lobby { Lobby }
 import ./rules/matcher { play_round }
 import ./rules/model { is_playing }
 import ./rules/party { Skill }
-import ./rules/samples { arena, duos, game_of, lobby_of, offered, party_of, siege }
+import ./rules/samples { arena, duos, design_of, lobby_of, offered, party_of, siege }
 import ./rules/sketches { Sketch, matchable_by_brute_force, sketched_lobby }
 import ./simulation/audience { Audience }
 import ./simulation/simulation { Simulation }
@@ -63,7 +63,7 @@ test "what's said of the next round comes true, as people join and the settings 
 }
 
 test "in any game, what's said of the next round comes true" (changes: [Change; 3], seed: u16) {
-  design = any_game(seed)
+  design = any_design(seed)
   var simulation = Simulation(Audience { seed }, design: design)
   for change in changes {
     simulation.change(offered(change, design: design))
@@ -121,7 +121,7 @@ fn arena_wording(in_queue: Int, on_server: Int, in_range: Int) -> List<Text> {
     companions: [],
   }
 
-  [summary(:short(best), sample_game()), shortage_detail(best, sample_game())]
+  [summary(:short(best), sample_design()), shortage_detail(best, sample_design())]
 }
 
 test "each shortage is worded with its own count" {
@@ -146,7 +146,7 @@ fn told_with_two_modes(arena_skills: [Skill]) -> Text {
   for_duos = List.filled(2, party_of([1500]))
   for_arena = arena_skills.map(skill => party_of([skill], modes: [arena]))
   lobby = lobby_of([party_of([1500], modes: [duos, arena])] + for_duos + for_arena)
-  summary(Survey(lobby).diagnose(lobby.waiting[1]), sample_game())
+  summary(Survey(lobby).diagnose(lobby.waiting[1]), sample_design())
 }
 
 test "the best chance is in the mode that lacks the fewest players" {
@@ -159,7 +159,7 @@ test "of two modes that lack as many, the best chance is the one that gets past 
 }
 
 test "of two modes of one size that tie, the best chance is the one that's listed first" {
-  design = game_of([("Raid", 6), ("Duel", 1), ("Brawl", 3), ("Ranked", 3)])
+  design = design_of([("Raid", 6), ("Duel", 1), ("Brawl", 3), ("Ranked", 3)])
   lobby = lobby_of([party_of([1500], modes: [:fourth, :third])], design: design)
   expect summary(Survey(lobby).diagnose(lobby.waiting[1]), design) == "Too few want Brawl: 1 of 6"
 }
@@ -187,7 +187,7 @@ fn newly_too_large(take lobby: Lobby, change: Change) -> Int {
 
 // Tries every merge and split that could be suggested, and a change of each other kind. Returns
 // those that strand someone.
-fn warnings_checked_by_trying(seed: Int, design: Design = sample_game()) -> List<Change> {
+fn warnings_checked_by_trying(seed: Int, design: Design = sample_design()) -> List<Change> {
   var lobby = crowd(seed, parties: 8, design: design)
   merge_some_mode(edit lobby, seed)
   var changes: List<Change> = [
@@ -228,7 +228,7 @@ test "in any crowd, a change warns of the sizes that won't fit, and of just thos
 test "in any game, a change warns of the sizes that won't fit, and of just those whom it strands" (
   seed: u32,
 ) {
-  _ = warnings_checked_by_trying(seed, design: any_game(seed))
+  _ = warnings_checked_by_trying(seed, design: any_design(seed))
 }
 
 test "that holds of both merges and splits that strand players, in the sample game and in others" {
@@ -239,7 +239,7 @@ test "that holds of both merges and splits that strand players, in the sample ga
     .flat_map(
       seed => warnings_checked_by_trying(
         seed,
-        design: if is_sample { sample_game() } else { any_game(seed) },
+        design: if is_sample { sample_design() } else { any_design(seed) },
       )
     )
   expect stranding.count(change => change is :merge(_, _)) >= 10

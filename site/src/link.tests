@@ -1,5 +1,5 @@
 import ./draft { Draft }
-import ./rules/crowds { any_game }
+import ./rules/crowds { any_design }
 import ./simulation/audience { Audience }
 import ./simulation/setup { sample_setup }
 
@@ -12,7 +12,7 @@ test "any game's link reads back, and is refused wherever it's cut" (
   audience: Audience,
   seed: u32,
 ) {
-  setup = Setup { audience, design: any_game(seed) }
+  setup = Setup { audience, design: any_design(seed) }
   text = write(setup)
   expect read(text) == setup
   for size in 0..text.size { expect read(text.first_bytes(size)) is none }

@@ -2,14 +2,14 @@
 // mode, whose members differ in skill, in ping and in the modes that they asked for.
 import random { Rng }
 
-import ./design { Design, ModeDesign, sample_game }
+import ./design { Design, ModeDesign, sample_design }
 import ./lobby { Lobby }
 import ./party { Party, Player, Skill }
 import ./policy { Amount, Change, Widening }
 import ./world { Mode, Region, largest_team, most_modes }
 
 // A game that a studio could enter. Its modes are in any order, and often share a size.
-pub fn any_game(seed: Int) -> Design {
+pub fn any_design(seed: Int) -> Design {
   var rng = random.stream(seed, 1)
   usual_size = rng.between(1, largest_team)
   listed = List.filled_by(rng.between(1, most_modes), at => ModeDesign {
@@ -18,7 +18,7 @@ pub fn any_game(seed: Int) -> Design {
     popularity: rng.between(1, 100),
   })
 
-  var shares = sample_game().shares, open = [true; 6]
+  var shares = sample_design().shares, open = [true; 6]
   for at in 0..6 {
     shares[at] = if rng.chance(0.5) { rng.between(0, 100) } else { 0 }
     open[at] = rng.chance(0.75)
@@ -38,13 +38,13 @@ pub fn any_game(seed: Int) -> Design {
 }
 
 // A crowd in any game. The seed chooses both.
-pub fn crowd_in_any_game(seed: Int, parties: Int = 12) -> Lobby {
-  crowd(seed, parties: parties, design: any_game(seed))
+pub fn crowd_in_any_design(seed: Int, parties: Int = 12) -> Lobby {
+  crowd(seed, parties: parties, design: any_design(seed))
 }
 
 // A crowd in any game, who have all given up and come back. So their ids are in any order.
 pub fn returning_crowd(seed: Int) -> Lobby {
-  var rng = random.stream(seed, 2), lobby = crowd_in_any_game(seed)
+  var rng = random.stream(seed, 2), lobby = crowd_in_any_design(seed)
   lobby.pass_time(lobby.policy.design.most_patience)
   var gone = lobby.drop_impatient()
   rng.shuffle(edit gone)
@@ -67,7 +67,7 @@ pub fn merge_some_mode(edit lobby: Lobby, seed: Int) {
 data Leaning { mode: Mode, home: Region, skill_steps: Int, largest_party: Int, strays: F64 }
 
 // The parties join one after another as the settings change, and no matches are made.
-pub fn crowd(seed: Int, parties: Int = 12, design: Design = sample_game()) -> Lobby {
+pub fn crowd(seed: Int, parties: Int = 12, design: Design = sample_design()) -> Lobby {
   var rng = random.new(seed), lobby = Lobby(0, design)
   leaning = Leaning {
     mode: any_mode(design, edit rng),

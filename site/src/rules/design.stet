@@ -34,7 +34,7 @@ pub data Design {
     and skill.is_on_sliders(loosest_skill)
     and ping.is_on_sliders(loosest_ping)
 
-pub fn sample_game() -> Design {
+pub fn sample_design() -> Design {
   Design {
     listed: [
       ModeDesign { name: "Duos", team_size: 2, popularity: 22 },

@@ -51,7 +51,7 @@ pub type Survey { lobby: Lobby, tickets: List<Ticket>, matched_next: Set<Int> }
 // change how it goes.
 pub fn Survey.new(lobby: Lobby) -> Survey {
   var ahead = copy lobby
-  entries = play_round(edit ahead).matches.flat_map(game => game.entries)
+  entries = play_round(edit ahead).matches.flat_map(matchup => matchup.entries)
   matched_next = Set.of(entries.map(entry => entry.party.id))
   Survey { lobby, tickets: tickets_in(lobby), matched_next }
 }

@@ -1,4 +1,4 @@
-import ./crowds { crowd, crowd_in_any_game }
+import ./crowds { crowd, crowd_in_any_design }
 import ./model {
   can_play, can_reach, fair_lineups, groups_close_in_skill, is_playing, slowest_ping,
 }
@@ -157,14 +157,14 @@ test "in any crowd, each reason and each of its counts is what brute force finds
 }
 
 test "in any game, each reason and each of its counts is what brute force finds" (seed: u32) {
-  _ = diagnoses_checked_by_brute_force(crowd_in_any_game(seed))
+  _ = diagnoses_checked_by_brute_force(crowd_in_any_design(seed))
 }
 
 test "that holds of every kind of reason that a crowd has, in the sample game and in others" {
   set_time_limit(120s)
   is_sample = each(true, false)
   found = List
-    .filled_by(300, seed => if is_sample { crowd(seed) } else { crowd_in_any_game(seed) })
+    .filled_by(300, seed => if is_sample { crowd(seed) } else { crowd_in_any_design(seed) })
     .flat_map(diagnoses_checked_by_brute_force)
   for plain in [Diagnosis.ready, :passed_over, :too_large, :friends_apart] {
     expect found.count(diagnosis => diagnosis == plain) >= 30

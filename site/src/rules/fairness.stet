@@ -12,6 +12,7 @@ pub table Team | label: Str {
 // A team is given to a whole party, so there's no way to write down friends who are split up.
 pub data Entry { party: Party, team: Team }
 
+// `match` is a keyword, so a value of this type is called a `matchup`. A "game" is always a Design.
 pub type Match {
   pub readonly mode: Mode,
   pub readonly server: Region,
@@ -94,12 +95,12 @@ pub fn form(
   now: Seconds,
 ) -> Match? {
   claim (result is not none) == is_fair(entries, mode, server, policy, now)
-  claim if result is some(game) {
-    game.entries == entries
-      and game.mode == mode
-      and game.server == server
-      and game.policy == policy
-      and game.formed_at == now
+  claim if result is some(matchup) {
+    matchup.entries == entries
+      and matchup.mode == mode
+      and matchup.server == server
+      and matchup.policy == policy
+      and matchup.formed_at == now
   }
 
   passes = policy.design.has(mode)

@@ -1,5 +1,5 @@
 // What will become of a party if nobody else joins, and which changes would bring its match sooner.
-import ./design { Design, sample_game }
+import ./design { Design, sample_design }
 import ./lobby { Lobby }
 import ./matcher { play_round }
 import ./party { Party }
@@ -15,7 +15,7 @@ pub fn outlook(take lobby: Lobby, id: Int) -> Outlook {
   start = lobby.now
   loop {
     round = play_round(edit lobby)
-    if round.matches.any(game => game.has(id)) { return :matched(lobby.now - start) }
+    if round.matches.any(matchup => matchup.has(id)) { return :matched(lobby.now - start) }
     if not lobby.waiting.has(id) { return :gives_up(lobby.now - start) }
   }
 }
@@ -118,8 +118,8 @@ fn worth_trying(current: Policy) -> List<Change> {
     changes.push(:split(mode))
   }
 
-  changes.push(:widen_skill(doubled(current.skill, sample_game().skill, loosest_skill)))
-  changes.push(:widen_ping(doubled(current.ping, sample_game().ping, loosest_ping)))
+  changes.push(:widen_skill(doubled(current.skill, sample_design().skill, loosest_skill)))
+  changes.push(:widen_ping(doubled(current.ping, sample_design().ping, loosest_ping)))
 
   // A mode that's merged already can be moved to another queue, without its host.
   running = current.design.modes().filter(mode => current.has_queue(mode))

@@ -1,4 +1,4 @@
-import ./crowds { any_game, crowd, merge_some_mode }
+import ./crowds { any_design, crowd, merge_some_mode }
 import ./model { is_playing }
 import ./samples { arena, duos, lobby_of, party_of, payload, siege }
 
@@ -98,7 +98,7 @@ fn place_in_list(remedy: Remedy, party: Party) -> (Seconds, Int, Int, Int) {
 }
 
 // Asks about one party of a crowd, and tries every change on it.
-fn remedies_checked_by_trying(seed: Int, design: Design = sample_game()) -> List<Remedy> {
+fn remedies_checked_by_trying(seed: Int, design: Design = sample_design()) -> List<Remedy> {
   var lobby = crowd(seed, parties: 8, design: design)
 
   // Most often a mode is merged already, and could be moved again.
@@ -136,7 +136,7 @@ test "in any crowd, the outlook comes true, and the remedies are the changes tha
 }
 
 test "in any game, the outlook comes true, and the remedies are the changes that help" (seed: u32) {
-  _ = remedies_checked_by_trying(seed, design: any_game(seed))
+  _ = remedies_checked_by_trying(seed, design: any_design(seed))
 }
 
 test "that holds of every kind of remedy, in the sample game and in others" {
@@ -147,7 +147,7 @@ test "that holds of every kind of remedy, in the sample game and in others" {
     .flat_map(
       seed => remedies_checked_by_trying(
         seed,
-        design: if is_sample { sample_game() } else { any_game(seed) },
+        design: if is_sample { sample_design() } else { any_design(seed) },
       )
     )
     .map(remedy => remedy.change)

@@ -25,8 +25,8 @@ pub type Lobby {
   claim every id, party in @waiting { party.id == id and id < @next_id }
   claim every number, _ in @playing { number < @next_number }
   // Nobody is both waiting and playing.
-  claim every _, game in @playing {
-    every entry in game.entries {
+  claim every _, matchup in @playing {
+    every entry in matchup.entries {
       entry.party.id < @next_id and not @waiting.has(entry.party.id)
     }
   }
@@ -41,7 +41,7 @@ pub type Lobby {
   // Nobody is thrown out of the queue while they're still willing to wait.
   claim every method { loses_nobody(old self, self) }
   // A match lasts ten minutes, no more and no less, and nothing about it changes on the way.
-  claim every _, game in @playing { 0 <= @now - game.formed_at < 10 * 60 }
+  claim every _, matchup in @playing { 0 <= @now - matchup.formed_at < 10 * 60 }
   claim every method { cuts_no_match_short(old self, self) }
   claim every method except [change] { @policy == old @policy }
   claim every method except [pass_time] { @now == old @now }
@@ -53,16 +53,16 @@ spec fn have_nobody_in_common(first: Match, second: Match) -> Bool {
 }
 
 spec fn matches_only_the_waiting(before: Lobby, after: Lobby) -> Bool {
-  every number, game in after.playing {
-    before.playing.get(number) == game or is_drawn_from(game, before)
+  every number, matchup in after.playing {
+    before.playing.get(number) == matchup or is_drawn_from(matchup, before)
   }
 }
 
 // The match is judged by the real time and settings, and has the parties just as they joined.
-spec fn is_drawn_from(game: Match, lobby: Lobby) -> Bool {
-  game.formed_at == lobby.now
-    and game.policy == lobby.policy
-    and every entry in game.entries { lobby.waiting.get(entry.party.id) == entry.party }
+spec fn is_drawn_from(matchup: Match, lobby: Lobby) -> Bool {
+  matchup.formed_at == lobby.now
+    and matchup.policy == lobby.policy
+    and every entry in matchup.entries { lobby.waiting.get(entry.party.id) == entry.party }
 }
 
 spec fn lets_nobody_back(before: Lobby, after: Lobby) -> Bool {
@@ -75,13 +75,13 @@ spec fn loses_nobody(before: Lobby, after: Lobby) -> Bool {
   every id, party in before.waiting {
     after.waiting.has(id)
       or after.now - party.joined_at >= party.patience
-      or any _, game in after.playing { game.has(id) }
+      or any _, matchup in after.playing { matchup.has(id) }
   }
 }
 
 spec fn cuts_no_match_short(before: Lobby, after: Lobby) -> Bool {
-  every number, game in before.playing {
-    after.playing.get(number) == game or after.now - game.formed_at >= 10 * 60
+  every number, matchup in before.playing {
+    after.playing.get(number) == matchup or after.now - matchup.formed_at >= 10 * 60
   }
 }
 
@@ -132,9 +132,9 @@ pub fn Lobby.join(edit self, take party: Party) -> Int {
 
 // Whether that party is waiting or playing.
 pub fn Lobby.has(self, id: Int) -> Bool {
-  claim result == (@waiting.has(id) or any _, game in @playing { game.has(id) })
+  claim result == (@waiting.has(id) or any _, matchup in @playing { matchup.has(id) })
 
-  @waiting.has(id) or @playing.any((_, game) => game.has(id))
+  @waiting.has(id) or @playing.any((_, matchup) => matchup.has(id))
 }
 
 // Starts a new wait for a party that has been here before, behind everyone who's waiting. It keeps
@@ -182,10 +182,10 @@ pub fn Lobby.start(edit self, plan: Plan) -> Int? {
   }
 
   entries = try entries_for(plan.picks, @waiting)
-  game = try fairness.form(entries, plan.mode, plan.server, @policy, @now)
+  matchup = try fairness.form(entries, plan.mode, plan.server, @policy, @now)
   number = @next_number
-  @waiting.retain((id, _) => not game.has(id))
-  @playing[number] = game
+  @waiting.retain((id, _) => not matchup.has(id))
+  @playing[number] = matchup
   @next_number = number_after(number)
   number
 }
@@ -229,9 +229,11 @@ pub fn Lobby.pass_time(edit self, seconds: Seconds) {
 
   now = @now + seconds
   @now = now
-  @playing.retain((_, game) => now < game.formed_at + match_length)
+  @playing.retain((_, matchup) => now < matchup.formed_at + match_length)
 }
 
 pub fn Lobby.players_waiting(self) -> Int { @waiting.values().sum(party => party.size()) }
 
-pub fn Lobby.players_in_matches(self) -> Int { @playing.values().sum(game => 2 * game.team_size()) }
+pub fn Lobby.players_in_matches(self) -> Int {
+  @playing.values().sum(matchup => 2 * matchup.team_size())
+}

@@ -13,9 +13,9 @@ test "a fair plan takes its players from the queue to a match, which later ends"
   var lobby = lobby_of([party_of([1500, 1560]), party_of([1480]), party_of([1520]), party_of([9])])
   expect lobby.start(duos_plan([1], [2, 3])) == 1
   expect (lobby.players_waiting(), lobby.players_in_matches()) == (1, 4)
-  game = copy lobby.playing[1]
-  expect (game.average_skill(:gold), game.average_skill(:teal)) == (1530, 1500)
-  expect game.skill_spread() == 80
+  matchup = copy lobby.playing[1]
+  expect (matchup.average_skill(:gold), matchup.average_skill(:teal)) == (1530, 1500)
+  expect matchup.skill_spread() == 80
   lobby.pass_time(599)
   expect lobby.players_in_matches() == 4
   lobby.pass_time(1)
@@ -31,9 +31,9 @@ test "a match of five a side counts and averages all ten players" {
   expect lobby.waiting.values().map(party => party.average_skill()) == [1530, 1500, 1550]
   expect lobby.start(Plan { ..duos_plan([1], [2, 3]), mode: siege }) == 1
   expect lobby.players_in_matches() == 10
-  game = lobby.playing[1]
-  expect (game.average_skill(:gold), game.average_skill(:teal)) == (1530, 1520)
-  expect [1460, 1500, 1550, 1590].map(skill => game.widest_gap_from(skill)) == [130, 90, 90, 130]
+  matchup = lobby.playing[1]
+  expect (matchup.average_skill(:gold), matchup.average_skill(:teal)) == (1530, 1520)
+  expect [1460, 1500, 1550, 1590].map(skill => matchup.widest_gap_from(skill)) == [130, 90, 90, 130]
 }
 
 test "a plan can't be used twice, even after its match has ended" {

@@ -55,12 +55,12 @@ pub fn wait_at_last_round(party: Party) -> Seconds {
 }
 
 pub spec fn is_in(matches: [Match], id: Int) -> Bool {
-  any game in matches { game.has(id) }
+  any matchup in matches { matchup.has(id) }
 }
 
 spec fn are_being_played(matches: [Match], lobby: Lobby) -> Bool {
-  every game in matches {
-    game.formed_at == lobby.now and any _, real in lobby.playing { real == game }
+  every matchup in matches {
+    matchup.formed_at == lobby.now and any _, real in lobby.playing { real == matchup }
   }
 }
 

@@ -1,15 +1,15 @@
-import ./design { sample_game }
+import ./design { sample_design }
 import ./fairness { Team }
-import ./crowds { crowd, crowd_in_any_game, returning_crowd }
+import ./crowds { crowd, crowd_in_any_design, returning_crowd }
 import ./model { Lineup, fair_lineups, players, slowest_ping }
 import ./policy { Change }
-import ./samples { arena, duos, game_of, lobby_of, party_of }
+import ./samples { arena, duos, design_of, lobby_of, party_of }
 import ./sketches { Sketch, matchable_by_brute_force, sketched_lobby }
 
-fn teams_of(game: Match) -> (List<Int>, List<Int>) {
+fn teams_of(matchup: Match) -> (List<Int>, List<Int>) {
   (
-    game.parties(:gold).map(party => party.id).sorted(),
-    game.parties(:teal).map(party => party.id).sorted(),
+    matchup.parties(:gold).map(party => party.id).sorted(),
+    matchup.parties(:teal).map(party => party.id).sorted(),
   )
 }
 
@@ -36,18 +36,18 @@ test "three pairs can't make two teams of three, until two solo players come" {
 test "the largest mode is tried first, on the nearest server" {
   var lobby =
     lobby_of(List.filled(6, party_of([1500], modes: [duos, arena], home: :asia, away: 40)))
-  expect form_matches(edit lobby).map(game => (game.mode, game.server)) == [(arena, :asia)]
+  expect form_matches(edit lobby).map(matchup => (matchup.mode, matchup.server)) == [(arena, :asia)]
 }
 
 test "players who'd play anything get the largest mode that they can fill" {
   mode = Mode.all[each(0..4)]
   var lobby = lobby_of(
     List.filled(
-      2 * sample_game().team_size(mode) + 1,
-      party_of([1500], modes: sample_game().modes()),
+      2 * sample_design().team_size(mode) + 1,
+      party_of([1500], modes: sample_design().modes()),
     )
   )
-  expect form_matches(edit lobby).map(game => game.mode) == [mode]
+  expect form_matches(edit lobby).map(matchup => matchup.mode) == [mode]
 }
 
 test "a match goes to the server that's best for most, unless someone can't reach it" {
@@ -103,11 +103,11 @@ fn place_of(id: Int, lobby: Lobby) -> Int {
 }
 
 // `left` is every fair lineup among those who were still waiting when this match formed.
-fn expect_the_best_of(left: [Lineup], game: Match, lobby: Lobby) {
-  ids = game.entries.map(entry => entry.party.id).sorted()
-  played = left.first_where(lineup => lineup.ids == ids and lineup.mode == game.mode)
+fn expect_the_best_of(left: [Lineup], matchup: Match, lobby: Lobby) {
+  ids = matchup.entries.map(entry => entry.party.id).sorted()
+  played = left.first_where(lineup => lineup.ids == ids and lineup.mode == matchup.mode)
     else panic("{ids} isn't a fair lineup")
-  expect played.servers.has(game.server)
+  expect played.servers.has(matchup.server)
 
   // The longest wait is served first, in the largest mode that they can have. Of those that are as
   // large, it's the one that's listed first. Of equal waits, the one that began first is longest.
@@ -117,34 +117,34 @@ fn expect_the_best_of(left: [Lineup], game: Match, lobby: Lobby) {
     else panic("there's a lineup")
   expect ids.has(first)
   theirs = left.filter(lineup => lineup.ids.has(first))
-  expect theirs.map(lineup => model.team_size(lineup.mode, lobby)).max() == game.team_size()
-  as_large = theirs.filter(lineup => model.team_size(lineup.mode, lobby) == game.team_size())
-  expect as_large.all(lineup => Int(lineup.mode) >= Int(game.mode))
+  expect theirs.map(lineup => model.team_size(lineup.mode, lobby)).max() == matchup.team_size()
+  as_large = theirs.filter(lineup => model.team_size(lineup.mode, lobby) == matchup.team_size())
+  expect as_large.all(lineup => Int(lineup.mode) >= Int(matchup.mode))
 
   // Their partners are the closest in skill, on the nearest server that has a match for them.
-  in_mode = theirs.filter(lineup => lineup.mode == game.mode)
+  in_mode = theirs.filter(lineup => lineup.mode == matchup.mode)
   nearest = Region.all
       .filter(server => in_mode.any(lineup => lineup.servers.has(server)))
       .min_by(server => slowest_ping(lobby.waiting[first], server))
     else panic("a lineup has a server")
   expect played.servers.has(nearest)
   expect in_mode.filter(lineup => lineup.servers.has(nearest)).map(lineup => lineup.spread).min()
-    == game.skill_spread()
+    == matchup.skill_spread()
 
   // No other split of these players is more even, and no other server has a lower total ping.
-  totals = Team.all.map(team => players(game.parties(team)).sum(player => player.skill))
+  totals = Team.all.map(team => players(matchup.parties(team)).sum(player => player.skill))
   expect (totals[0] - totals[1]).abs() == played.least_gap
-  everyone = players(game.entries.map(entry => entry.party))
+  everyone = players(matchup.entries.map(entry => entry.party))
   pings = Region.all.map(server => everyone.sum(player => player.pings[Int(server)]))
-  expect played.servers.map(server => pings[Int(server)]).min() == pings[Int(game.server)]
+  expect played.servers.map(server => pings[Int(server)]).min() == pings[Int(matchup.server)]
 }
 
 fn matches_checked_by_brute_force(lobby: Lobby) -> List<Match> {
   var after = copy lobby, left = fair_lineups(lobby)
   matches = form_matches(edit after)
-  for game in matches {
-    expect_the_best_of(left, game, lobby)
-    left.retain(lineup => not lineup.ids.any(id => game.has(id)))
+  for matchup in matches {
+    expect_the_best_of(left, matchup, lobby)
+    left.retain(lineup => not lineup.ids.any(id => matchup.has(id)))
   }
 
   expect left.is_empty()
@@ -160,27 +160,36 @@ test "in any crowd, each match is the one that brute force would choose, and non
 test "that holds of matches in every mode, on every server and with parties of every size" {
   set_time_limit(120s)
   matches = List.filled_by(400, seed => crowd(seed)).flat_map(matches_checked_by_brute_force)
-  parties = matches.flat_map(game => game.entries.map(entry => entry.party))
-  for mode in sample_game().modes() { expect matches.count(game => game.mode == mode) >= 30 }
-  for server in Region.all { expect matches.count(game => game.server == server) >= 30 }
+  parties = matches.flat_map(matchup => matchup.entries.map(entry => entry.party))
+  for mode in sample_design().modes() {
+    expect matches.count(matchup => matchup.mode == mode) >= 30
+  }
+
+  for server in Region.all {
+    expect matches.count(matchup => matchup.server == server) >= 30
+  }
+
   for size in 1..=5 { expect parties.count(party => party.size() == size) >= 10 }
-  expect matches.any(game => game.entries.size == 10)
+  expect matches.any(matchup => matchup.entries.size == 10)
 }
 
 test "in any game, each match is the one that brute force would choose, and none is missed" (
   seed: u32,
 ) {
-  _ = matches_checked_by_brute_force(crowd_in_any_game(seed))
+  _ = matches_checked_by_brute_force(crowd_in_any_design(seed))
 }
 
 test "that holds of teams of every size, in every place of a game's list" {
   set_time_limit(120s)
   matches =
-    List.filled_by(800, seed => crowd_in_any_game(seed)).flat_map(matches_checked_by_brute_force)
-  for mode in Mode.all { expect matches.count(game => game.mode == mode) >= 10 }
-  for size in 1..=6 { expect matches.count(game => game.team_size() == size) >= 30 }
-  expect matches.count(game => game.entries.any(entry => entry.party.size() == 6)) >= 10
-  expect matches.any(game => game.entries.size == 12)
+    List.filled_by(800, seed => crowd_in_any_design(seed)).flat_map(matches_checked_by_brute_force)
+  for mode in Mode.all { expect matches.count(matchup => matchup.mode == mode) >= 10 }
+  for size in 1..=6 {
+    expect matches.count(matchup => matchup.team_size() == size) >= 30
+  }
+
+  expect matches.count(matchup => matchup.entries.any(entry => entry.party.size() == 6)) >= 10
+  expect matches.any(matchup => matchup.entries.size == 12)
 }
 
 test "those who have come back are served by their new waits, as brute force would" (seed: u32) {
@@ -188,8 +197,8 @@ test "those who have come back are served by their new waits, as brute force wou
 }
 
 test "of two modes of one size, the one that's listed first is played" {
-  design = game_of([("Raid", 6), ("Duel", 1), ("Brawl", 3), ("Ranked", 3)])
+  design = design_of([("Raid", 6), ("Duel", 1), ("Brawl", 3), ("Ranked", 3)])
   var lobby =
     lobby_of(List.filled(6, party_of([1500], modes: [:second, :fourth, :third])), design: design)
-  expect form_matches(edit lobby).map(game => design.name_of(game.mode)) == ["Brawl"]
+  expect form_matches(edit lobby).map(matchup => design.name_of(matchup.mode)) == ["Brawl"]
 }

@@ -18,7 +18,9 @@ pub fn team_size(mode: Mode, lobby: Lobby) -> Int {
   lobby.policy.design.listed[Int(mode)].team_size
 }
 
-pub fn is_playing(lobby: Lobby, id: Int) -> Bool { lobby.playing.any((_, game) => game.has(id)) }
+pub fn is_playing(lobby: Lobby, id: Int) -> Bool {
+  lobby.playing.any((_, matchup) => matchup.has(id))
+}
 
 pub fn can_play(party: Party, mode: Mode, lobby: Lobby) -> Bool {
   party.members.size <= team_size(mode, lobby)

@@ -1,4 +1,4 @@
-import ./design { sample_game }
+import ./design { sample_design }
 import ./samples { offered, arena, duos, party_of, payload, siege }
 
 test "a limit widens steadily until it reaches its cap" {
@@ -12,9 +12,9 @@ test "a cap below the start wins" {
 }
 
 fn queues_after(changes: [Change]) -> List<Mode> {
-  var policy = Policy(sample_game())
+  var policy = Policy(sample_design())
   for change in changes { policy.apply(change) }
-  sample_game().modes().map(mode => policy.queue_for(mode))
+  sample_design().modes().map(mode => policy.queue_for(mode))
 }
 
 test "a merged mode follows its host through a second merge" {
@@ -35,14 +35,15 @@ test "splitting a mode off leaves the other merges" {
 }
 
 test "restoring undoes any changes" (changes: List<Change>) {
-  var policy = Policy(sample_game())
+  var policy = Policy(sample_design())
   for change in changes { policy.apply(offered(change)) }
-  expect policy.with_change(:restore) == Policy(sample_game())
+  expect policy.with_change(:restore) == Policy(sample_design())
 }
 
 test "friends wait only in the queues that they share, which a merge can add to" {
   var friends = party_of([1500, 1500], modes: [duos, siege])
   friends.members[1].modes = [duos, arena]
-  expect Policy(sample_game()).queues_of(friends) == [duos]
-  expect Policy(sample_game()).with_change(:merge(siege, arena)).queues_of(friends) == [duos, arena]
+  expect Policy(sample_design()).queues_of(friends) == [duos]
+  expect Policy(sample_design()).with_change(:merge(siege, arena)).queues_of(friends)
+    == [duos, arena]
 }

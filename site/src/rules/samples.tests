@@ -1,5 +1,5 @@
 // Parties and lobbies for tests to use.
-import ./design { Design, ModeDesign, sample_game }
+import ./design { Design, ModeDesign, sample_design }
 import ./lobby { Lobby }
 import ./party { Party, Player, Skill }
 import ./policy { Change }
@@ -12,13 +12,13 @@ pub const payload = Mode.third
 pub const siege = Mode.fourth
 
 // The sample game with other modes, which are equally popular.
-pub fn game_of(modes: [(Text, Int)]) -> Design {
+pub fn design_of(modes: [(Text, Int)]) -> Design {
   listed = modes.map(((name, team_size)) => ModeDesign { name, team_size, popularity: 10 })
-  Design { ..sample_game(), listed }
+  Design { ..sample_design(), listed }
 }
 
 // A generated change can name any of six modes, and the page offers only those that the game has.
-pub fn offered(change: Change, design: Design = sample_game()) -> Change {
+pub fn offered(change: Change, design: Design = sample_design()) -> Change {
   count = design.listed.size
   match change {
     :merge(mode, into) => :merge(Mode.all[Int(mode) % count], Mode.all[Int(into) % count])
@@ -42,7 +42,7 @@ pub fn party_of(
 }
 
 // The parties get the ids 1, 2, 3 and so on.
-pub fn lobby_of(parties: [Party], design: Design = sample_game()) -> Lobby {
+pub fn lobby_of(parties: [Party], design: Design = sample_design()) -> Lobby {
   var lobby = Lobby(0, design)
   for party in parties { _ = lobby.join(party) }
   lobby

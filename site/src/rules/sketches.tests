@@ -8,7 +8,7 @@
 // The model restates the rules, and could share a misreading with the search. This brute force asks
 // `fairness.form`, the proved check that decides whether a match may start. So it finds a match
 // that the lobby would take and the search misses. It tries 3^n lineups, so it suits six parties.
-import ./design { sample_game }
+import ./design { sample_design }
 import ./fairness { Entry }
 import ./lobby { Lobby }
 import ./party { Party, Skill }
@@ -29,7 +29,7 @@ pub fn Sketch.party(self) -> Party {
 
 // The parties join one after another, and no matches are made.
 pub fn sketched_lobby(sketches: [Sketch], changes: [Change]) -> Lobby {
-  var lobby = Lobby(0, sample_game())
+  var lobby = Lobby(0, sample_design())
   for change in changes { lobby.change(offered(change)) }
   for sketch in sketches {
     _ = lobby.join(sketch.party())

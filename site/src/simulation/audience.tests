@@ -1,13 +1,13 @@
-import ../rules/crowds { any_game }
-import ../rules/design { sample_game }
+import ../rules/crowds { any_design }
+import ../rules/design { sample_design }
 import ../rules/policy { Policy }
-import ../rules/samples { game_of }
+import ../rules/samples { design_of }
 
 fn arrivals_between(
   audience: Audience,
   from: Seconds,
   to: Seconds,
-  design: Design = sample_game(),
+  design: Design = sample_design(),
 ) -> List<Party> {
   var rng = random.new(audience.seed), parties = List<Party>()
   for now in from..to by 60 { parties.append(audience.arrivals(design, now, 60, edit rng)) }
@@ -39,9 +39,9 @@ test "when it's four at night in the studio, the Americas are asleep and Asia is
 
 test "every party shares a mode that it fits in, and is nearest to its own server" {
   for party in arrivals_between(Audience { with_friends: 80 }, day, day + hour) {
-    expect Policy(sample_game())
+    expect Policy(sample_design())
       .queues_of(party)
-      .any(queue => sample_game().team_size(queue) >= party.size())
+      .any(queue => sample_design().team_size(queue) >= party.size())
     expect Region.all.min_by(server => party.worst_ping(server)) == party.home
   }
 }
@@ -58,7 +58,7 @@ test "a distance is the same in both directions" {
 
 fn friends_in_europe(team_size: Int) -> List<Party> {
   audience = Audience { daily_players: 20_000, daily_loss: 0, with_friends: 100 }
-  design = Design { ..game_of([("Only", team_size)]), shares: [0, 0, 0, 1, 0, 0] }
+  design = Design { ..design_of([("Only", team_size)]), shares: [0, 0, 0, 1, 0, 0] }
   parties = arrivals_between(audience, day, 2 * day, design: design)
   expect 19_000 <= players(parties) <= 21_000
   expect parties.all(party => party.home == :europe)
@@ -85,10 +85,10 @@ test "the sizes of party that fit keep their proportions, and as many players co
 }
 
 test "1 and 3 are a quarter and three quarters, for regions and for modes of one size" {
-  var modes = game_of([("Rare", 2), ("Usual", 2)]).listed
+  var modes = design_of([("Rare", 2), ("Usual", 2)]).listed
   modes[0].popularity = 1
   modes[1].popularity = 3
-  design = Design { ..sample_game(), listed: modes, shares: [0, 0, 3, 0, 1, 0] }
+  design = Design { ..sample_design(), listed: modes, shares: [0, 0, 3, 0, 1, 0] }
   parties = arrivals_between(
     Audience { daily_players: 20_000, daily_loss: 0 },
     day,
@@ -104,7 +104,7 @@ test "1 and 3 are a quarter and three quarters, for regions and for modes of one
 
 test "patience runs from the game's least to its most, which may be equal" {
   (least_patience, most_patience) = each((30, 120), (600, 600))
-  design = Design { ..sample_game(), least_patience, most_patience }
+  design = Design { ..sample_design(), least_patience, most_patience }
   patiences =
     arrivals_between(Audience {}, day, day + hour, design: design).map(party => party.patience)
   expect patiences.min() == least_patience and patiences.max() == most_patience
@@ -137,7 +137,7 @@ test "in any game, a mode's share is the nearest percent to its average" (
   seed: u32,
   with_friends: Percent,
 ) {
-  modes = any_game(seed).listed.map(mode => (mode.team_size, mode.popularity))
+  modes = any_design(seed).listed.map(mode => (mode.team_size, mode.popularity))
   shown = percents_choosing(modes, with_friends)
   expect shown.size == modes.size
   for at, exact in plain_percents(modes, with_friends) {

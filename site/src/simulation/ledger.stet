@@ -66,18 +66,18 @@ pub fn Ledger.note_giving_up(edit self, party: Party, now: Seconds) {
   @note(Tally { gave_up: party.size() }, party, now)
 }
 
-pub fn Ledger.note_match(edit self, game: Match) {
-  spread = game.skill_spread()
-  for entry in game.entries {
+pub fn Ledger.note_match(edit self, matchup: Match) {
+  spread = matchup.skill_spread()
+  for entry in matchup.entries {
     party = entry.party
     tally = Tally {
       matched: party.size(),
-      total_wait: party.size() * party.waited(game.formed_at),
-      total_ping: party.members.sum(member => member.ping_to(game.server)),
+      total_wait: party.size() * party.waited(matchup.formed_at),
+      total_ping: party.members.sum(member => member.ping_to(matchup.server)),
       total_spread: party.size() * spread,
     }
 
-    @note(tally, party, game.formed_at)
+    @note(tally, party, matchup.formed_at)
   }
 }
 

@@ -1,7 +1,7 @@
 import random
 
 import ../rules/crowds { any_change }
-import ../rules/design { sample_game }
+import ../rules/design { sample_design }
 import ../rules/lobby { Lobby }
 import ./audience { Audience, launch_time }
 import ./simulation { Simulation }
@@ -23,10 +23,14 @@ fn events_between(before: Lobby, after: Lobby) -> List<Event> {
 
   for id, party in before.waiting {
     if after.waiting.has(id) { continue }
-    found = after.playing.values().first_where(game => game.has(id))
+    found = after.playing.values().first_where(matchup => matchup.has(id))
     for member in party.members {
-      news = if found is some(game) {
-        News.matched(after.now - party.joined_at, member.pings[Int(game.server)], spread_of(game))
+      news = if found is some(matchup) {
+        News.matched(
+          after.now - party.joined_at,
+          member.pings[Int(matchup.server)],
+          spread_of(matchup),
+        )
       } else {
         News.gave_up
       }
@@ -38,8 +42,9 @@ fn events_between(before: Lobby, after: Lobby) -> List<Event> {
   events
 }
 
-fn spread_of(game: Match) -> Int {
-  skills = game.entries.flat_map(entry => entry.party.members).map(member => member.skill).sorted()
+fn spread_of(matchup: Match) -> Int {
+  skills =
+    matchup.entries.flat_map(entry => entry.party.members).map(member => member.skill).sorted()
   skills[skills.size - 1] - skills[0]
 }
 
@@ -68,7 +73,7 @@ test "the totals agree with a plain list of what happened to each player" {
   var simulation = Simulation(Audience { daily_players }), rng = random.new(daily_players)
   var events = List<Event>()
   while simulation.now() < launch_time + 2 * hour + 30 * minute {
-    if rng.chance(0.005) { simulation.change(any_change(sample_game(), edit rng)) }
+    if rng.chance(0.005) { simulation.change(any_change(sample_design(), edit rng)) }
     before = copy simulation.actual.lobby
     simulation.advance()
     events.append(events_between(before, simulation.actual.lobby))

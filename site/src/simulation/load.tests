@@ -1,11 +1,11 @@
 // The longest queues that the console allows. The page does nothing else while the matcher runs, so
 // these fail by running out of time. Each run takes under a second, so don't raise the limit.
-import ../rules/design { Design, sample_game }
+import ../rules/design { Design, sample_design }
 import ../rules/diagnosis { Survey }
 import ../rules/model { is_playing }
 import ../rules/policy { loosest_ping, loosest_skill }
 import ../rules/world { Mode, minute }
-import ../rules/samples { arena, game_of }
+import ../rules/samples { arena, design_of }
 import ./audience { Audience, launch_time }
 import ./simulation { Simulation }
 
@@ -15,7 +15,7 @@ fn crowded_into(queue: Mode, with_friends: audience.Percent) -> Simulation {
   var simulation = Simulation(Audience { daily_players: 100_000, with_friends })
   simulation.change(:widen_skill(loosest_skill))
   simulation.change(:widen_ping(loosest_ping))
-  for mode in sample_game().modes() { simulation.change(:merge(mode, queue)) }
+  for mode in sample_design().modes() { simulation.change(:merge(mode, queue)) }
   simulation
 }
 
@@ -50,11 +50,11 @@ test "no queue is slow to match or to explain, whatever sizes of party are left 
 test "no game's queue is slow to match or to explain" {
   (team_size, with_friends) = each((3, 90), (3, 100), (5, 98), (5, 100), (6, 0))
   design = Design {
-    ..game_of([("Only", team_size)]),
+    ..design_of([("Only", team_size)]),
     shares: [0, 1, 0, 0, 0, 0],
     least_patience: 600,
     most_patience: 600,
-    skill: each(loosest_skill, sample_game().skill, policy.Widening {
+    skill: each(loosest_skill, sample_design().skill, policy.Widening {
       start: 0,
       per_minute: 0,
       most: 0,

@@ -1,7 +1,7 @@
 // The audience and the matcher together, run a round at a time.
 import random { Rng }
 
-import ../rules/design { Design, sample_game }
+import ../rules/design { Design, sample_design }
 import ../rules/fairness { Match }
 import ../rules/lobby { Lobby }
 import ../rules/matcher { Round, is_report_of, play_round, round_length }
@@ -60,7 +60,7 @@ fn Run.advance(edit self, arrivals: [Party]) -> Round {
   claim @lobby.next_id == old @lobby.next_id + arrivals.size
 
   round = play_round(edit @lobby)
-  for game in round.matches { @ledger.note_match(game) }
+  for matchup in round.matches { @ledger.note_match(matchup) }
   for party in round.gave_up { @ledger.note_giving_up(party, @lobby.now) }
   for at, party in arrivals {
     invariant @lobby.next_id == old @lobby.next_id + at
@@ -87,7 +87,7 @@ pub data Followed { party: Party, fate: Fate }
 pub fn Followed.ending(self) -> Ending? {
   match @fate {
     :waiting => none
-    :matched(game) => :matched(@party.waited(game.formed_at))
+    :matched(matchup) => :matched(@party.waited(matchup.formed_at))
     :gave_up(at) => :gave_up(@party.waited(at))
   }
 }
@@ -132,12 +132,12 @@ spec fn is_true_of(followed: Followed, lobby: Lobby) -> Bool {
   party = followed.party
   party.id < lobby.next_id and match followed.fate {
     :waiting => lobby.waiting.get(party.id) == party
-    :matched(game) => game.has(party.id) and not lobby.waiting.has(party.id)
+    :matched(matchup) => matchup.has(party.id) and not lobby.waiting.has(party.id)
     :gave_up(at) => at - party.joined_at >= party.patience and not lobby.waiting.has(party.id)
   }
 }
 
-pub fn Simulation.new(audience: Audience, design: Design = sample_game()) -> Simulation {
+pub fn Simulation.new(audience: Audience, design: Design = sample_design()) -> Simulation {
   claim result.audience == audience and result.actual.lobby.policy == Policy(design)
   claim result.decisions.is_empty() and result.untouched is none
 
@@ -173,7 +173,10 @@ pub fn Simulation.advance_to(edit self, time: Seconds) {
 
 fn Followed.notice(edit self, round: Round, now: Seconds) {
   id = @party.id
-  if round.matches.first_where(game => game.has(id)) is some(game) { @fate = :matched(game) }
+  if round.matches.first_where(matchup => matchup.has(id)) is some(matchup) {
+    @fate = :matched(matchup)
+  }
+
   if round.gave_up.any(party => party.id == id) { @fate = :gave_up(now) }
 }
 

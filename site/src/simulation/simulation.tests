@@ -1,6 +1,6 @@
-import ../rules/crowds { any_change, any_game }
+import ../rules/crowds { any_change, any_design }
 import ../rules/model { fair_lineups }
-import ../rules/samples { game_of, offered, arena, duos, party_of, payload, siege }
+import ../rules/samples { design_of, offered, arena, duos, party_of, payload, siege }
 import ../rules/world { Region, day, hour, minute }
 import ./ledger { Tally }
 
@@ -38,8 +38,8 @@ test "through any changes, everyone is accounted for and nobody is matched twice
     simulation.change(offered(change))
     for _ in 0..20 {
       simulation.advance()
-      for number, game in simulation.actual.lobby.playing {
-        for entry in game.entries {
+      for number, matchup in simulation.actual.lobby.playing {
+        for entry in matchup.entries {
           expect match_of.get_or_insert(entry.party.id, number) == number
         }
       }
@@ -69,12 +69,12 @@ test "a change that changes nothing isn't a decision, and a slider's moves are o
   simulation.change(:open(:asia))
   expect simulation.decisions.is_empty() and simulation.untouched is none
   for most in [700, 800] {
-    simulation.change(:widen_skill(policy.Widening { ..sample_game().skill, most }))
+    simulation.change(:widen_skill(policy.Widening { ..sample_design().skill, most }))
   }
 
   expect simulation.decisions.size == 1
   simulation.advance()
-  simulation.change(:widen_skill(sample_game().skill))
+  simulation.change(:widen_skill(sample_design().skill))
   expect simulation.decisions.map(decision => decision.at - launch_time) == [0, 5]
 }
 
@@ -117,7 +117,7 @@ test "everyone who arrives joins the queue, as they came" {
   audience = Audience { with_friends: 80 }
   var simulation = Simulation(audience), rng = random.new(audience.seed)
   for _ in 0..100 {
-    arrivals = audience.arrivals(sample_game(), simulation.now(), 5, edit rng)
+    arrivals = audience.arrivals(sample_design(), simulation.now(), 5, edit rng)
     simulation.advance()
     joined = simulation.actual.lobby.waiting.values()
       .filter(party => party.joined_at == simulation.now())
@@ -144,8 +144,8 @@ test "no round leaves a fair match unplayed, in the queues that a real audience 
 }
 
 test "a small audience does better with one mode in one region" {
-  one_mode = Design { ..game_of([("Brawl", 3)]), shares: [0, 0, 0, 100, 0, 0] }
-  (design, gave_up) = each((sample_game(), 88), (one_mode, 46))
+  one_mode = Design { ..design_of([("Brawl", 3)]), shares: [0, 0, 0, 100, 0, 0] }
+  (design, gave_up) = each((sample_design(), 88), (one_mode, 46))
   var simulation = Simulation(Audience { daily_players: 3000 }, design: design)
   simulation.advance_to(2 * day)
   expect simulation.actual.ledger.between(24, 48).percent_gave_up() == gave_up
@@ -155,7 +155,7 @@ test "in any game, no round leaves a fair match unplayed, and the other run keep
   seed: u16,
   change: Change,
 ) {
-  design = any_game(seed)
+  design = any_design(seed)
   audience = Audience { seed, daily_players: 10_000, with_friends: 50 }
   var changed = Simulation(audience, design: design)
   var left_alone = Simulation(audience, design: design)
@@ -234,7 +234,8 @@ test "tries wait their turn under the launch settings, while the same people are
 }
 
 fn expect_nobody_in_two_places(run: Run) {
-  playing = run.lobby.playing.values().flat_map(game => game.entries.map(entry => entry.party.id))
+  playing =
+    run.lobby.playing.values().flat_map(matchup => matchup.entries.map(entry => entry.party.id))
   everyone = run.lobby.waiting.keys() + playing
   expect Set.of(everyone).size == everyone.size
   all = run.ledger.between(0, 99)
@@ -244,7 +245,7 @@ fn expect_nobody_in_two_places(run: Run) {
 // For half an hour the settings change, and parties are sent back whenever they can be. Returns how
 // many tries there were, and how many of them the run that's left alone couldn't take at once.
 fn tries_checked(seed: Int) -> (Int, Int) {
-  design = any_game(seed)
+  design = any_design(seed)
   audience = Audience { seed, daily_players: 5000, with_friends: 50 }
   var simulation = Simulation(audience, design: design), rng = random.new(seed)
   var tries = 0, late = 0, players_sent_back = 0

@@ -23,19 +23,19 @@ data Row {
 
 Row is fields.Fields
 
-fn row_for(number: Int, game: Match) -> Row {
-  parties = game.entries.map(entry => entry.party)
+fn row_for(number: Int, matchup: Match) -> Row {
+  parties = matchup.entries.map(entry => entry.party)
   Row {
     number,
     name: "Match {number}",
-    formed_at: game.formed_at,
-    mode: words.mode_title(game.mode, game.policy.design),
-    server: game.server.label,
-    longest_wait: parties.map(party => party.waited(game.formed_at)).max()
+    formed_at: matchup.formed_at,
+    mode: words.mode_title(matchup.mode, matchup.policy.design),
+    server: matchup.server.label,
+    longest_wait: parties.map(party => party.waited(matchup.formed_at)).max()
       else panic("a match has players"),
-    spread: game.skill_spread(),
-    lead: (game.average_skill(:gold) - game.average_skill(:teal)).abs(),
-    worst_ping: parties.map(party => party.worst_ping(game.server)).max()
+    spread: matchup.skill_spread(),
+    lead: (matchup.average_skill(:gold) - matchup.average_skill(:teal)).abs(),
+    worst_ping: parties.map(party => party.worst_ping(matchup.server)).max()
       else panic("a match has players"),
   }
 }
@@ -74,13 +74,15 @@ pub view MatchTable() {
     }
   </data_table.Table>
   <data_table.Footer table={@table}/>
-  if @opened is some(game) {
+  if @opened is some(matchup) {
     <dialog.Dialog aria-label="A match" class="stack" on.close={@opened = none}>
-      <h2>"{words.mode_title(game.mode, game.policy.design)} on the {game.server.label} server"</h2>
+      <h2>
+        "{words.mode_title(matchup.mode, matchup.policy.design)} on the {matchup.server.label} server"
+      </h2>
       <p class="muted">
         "Each player's ping, and the widest skill gap that they face, beside their limits when it formed."
       </p>
-      <MatchCard game={game}/>
+      <MatchCard matchup={matchup}/>
       <button on.click={@opened = none}>"Done"</button>
     </dialog.Dialog>
   }

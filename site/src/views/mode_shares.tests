@@ -2,7 +2,7 @@
 import random
 import test_tabs { BrowserTab, css, open_tab }
 
-import ../rules/crowds { any_game }
+import ../rules/crowds { any_design }
 import ../rules/world { day, hour }
 import ../simulation/audience { Audience, Percent }
 import ./readings { expect_the_sample_figures }
@@ -110,7 +110,7 @@ test "in any game, each mode gets the share that the form shows" {
   set_time_limit(120s)
   seed = each(0..42)
   with_friends = Percent(seed % 21 * 5)
-  design = any_game(seed)
+  design = any_design(seed)
   audience = Audience { daily_players: 100_000, daily_loss: 0, with_friends }
   var rng = random.new(seed), choosing = List.filled(design.listed.size, 0)
   for now in day..2 * day by hour {

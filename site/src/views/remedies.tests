@@ -2,7 +2,7 @@
 import test_tabs { BrowserTab, css, open_tab }
 
 import ../explanations
-import ../rules/crowds { any_game }
+import ../rules/crowds { any_design }
 import ../rules/forecast { remedies }
 import ../rules/party { Skill }
 import ../rules/samples { arena, lobby_of }
@@ -72,7 +72,7 @@ test "in any game, the page offers all that the rules find, in their order" {
   set_time_limit(120s)
   seed = each(0..36)
   home = Region.all[seed % 6]
-  var design = any_game(seed)
+  var design = any_design(seed)
   design.open = [seed % 4 == 0, false, false, seed % 5 == 0, false, false]
   design.ping.most = 400
   skills = List.filled(design.team_size(:first), Skill(1500))

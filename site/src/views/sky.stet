@@ -30,7 +30,7 @@ fn point(skill: Int, waited: Seconds, top: Seconds) -> Text {
 pub view Sky() {
   live parties = session.lobby.waiting.values()
   live fresh_matches =
-    session.lobby.playing.filter((_, game) => session.now - game.formed_at < afterglow)
+    session.lobby.playing.filter((_, matchup) => session.now - matchup.formed_at < afterglow)
 
   <section class="panel fill" aria-label="The queue">
     <header>
@@ -46,7 +46,7 @@ pub view Sky() {
         <Axes/>
         <svg viewBox="0 0 100 100" preserveAspectRatio="none" aria-hidden="true">
           <Cone/>
-          for number, game in @fresh_matches key number { <Constellation game={game}/> }
+          for number, matchup in @fresh_matches key number { <Constellation matchup={matchup}/> }
         </svg>
         for loss in session.current.recent_losses key (loss.party.id, loss.at) {
           <span
@@ -122,20 +122,20 @@ fn cone_points(widening: Widening, lowest: Int, highest: Int, top: Seconds) -> T
 fn glow(since: Seconds) -> F64 { 1.0 - F64(session.now - since) / F64(afterglow) }
 
 // A new match joins its players up, where they were when it formed.
-view Constellation(game: Match) {
-  live points = star_points(game)
+view Constellation(matchup: Match) {
+  live points = star_points(matchup)
 
-  <g class="constellation" style.opacity={glow(game.formed_at)}>
+  <g class="constellation" style.opacity={glow(matchup.formed_at)}>
     <polyline points={@points.join(" ")}/>
     <path d={@points.map(at => "M{at}h0").join("")}/>
   </g>
 }
 
-fn star_points(game: Match) -> List<Text> {
+fn star_points(matchup: Match) -> List<Text> {
   var stars = List<(Seconds, Int)>()
-  for entry in game.entries {
+  for entry in matchup.entries {
     for member in entry.party.members {
-      stars.push((entry.party.waited(game.formed_at), member.skill))
+      stars.push((entry.party.waited(matchup.formed_at), member.skill))
     }
   }
 

@@ -2,7 +2,7 @@
 import test_tabs { BrowserTab, css, open_tab, wait }
 
 import ../link
-import ../rules/design { Design, sample_game }
+import ../rules/design { Design, sample_design }
 import ../rules/world { Region }
 import ../simulation/audience { Audience }
 import ../simulation/setup { Setup }
@@ -18,7 +18,7 @@ pub SlowStopwatch is Stopwatch {
   }
 }
 
-pub fn link_to(audience: Audience, design: Design = sample_game()) -> Text {
+pub fn link_to(audience: Audience, design: Design = sample_design()) -> Text {
   "/#{link.write(Setup { audience, design })}"
 }
 

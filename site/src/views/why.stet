@@ -71,14 +71,14 @@ view Answer(followed: Followed) {
     :waiting => if session.diagnosis_of_followed is some(diagnosis) {
       <StillWaiting party={@party} diagnosis={diagnosis}/>
     }
-    :matched(game) => {
+    :matched(matchup) => {
       <div class="verdict good">
-        <h3>{words.ending(:matched(@party.waited(game.formed_at)))}</h3>
+        <h3>{words.ending(:matched(@party.waited(matchup.formed_at)))}</h3>
         <p>
-          "{words.mode_title(game.mode, session.design)} on the {game.server.label} server, at {words.clock(game.formed_at)}."
+          "{words.mode_title(matchup.mode, session.design)} on the {matchup.server.label} server, at {words.clock(matchup.formed_at)}."
         </p>
       </div>
-      <MatchCard game={game}/>
+      <MatchCard matchup={matchup}/>
     }
     :gave_up(at) => <div class="verdict bad">
       <h3>{words.ending(:gave_up(@party.waited(at)))}</h3>
@@ -99,8 +99,8 @@ view LastTime(party: Party) {
 view QueueAgain(fate: Fate) {
   live is_playing = not session.current.can_queue_again()
 
-  if @is_playing and fate is :matched(game) {
-    left = game.formed_at + match_length - session.now
+  if @is_playing and fate is :matched(matchup) {
+    left = matchup.formed_at + match_length - session.now
     <p class="muted" id="still-playing">
       "They can queue again when their match ends, in {words.duration(left)}."
     </p>

@@ -40,9 +40,9 @@ data Flow { home: Region, server: Region, players: Int }
 
 fn flows_in(lobby: Lobby) -> List<Flow> {
   var counts = Map<(Region, Region), Int>()
-  for _, game in lobby.playing {
-    for entry in game.entries {
-      counts.get_or_insert((entry.party.home, game.server), 0) += entry.party.size()
+  for _, matchup in lobby.playing {
+    for entry in matchup.entries {
+      counts.get_or_insert((entry.party.home, matchup.server), 0) += entry.party.size()
     }
   }
 
