@@ -7,7 +7,7 @@ import ./simulation/simulation { Simulation }
 const fewest_hours = 31
 const most_hours = 7 * 24
 
-pub data Column { key start: Seconds, joined: Int, actual: Int?, untouched: Int? }
+pub data Column { key start: Seconds, joined: Int, real: Int?, launch: Int? }
 
 pub data Chart {
   // The time that it covers. That's up to a week, and at first some of it is still to come.
@@ -28,19 +28,19 @@ pub fn Chart.new(simulation: Simulation, measure: Measure) -> Chart {
   first = first_hour(simulation.now())
   var columns = List<Column>(), highest = 0, most_joined = 0
   for number in first..this_hour {
-    tally = simulation.actual.ledger.between(number, number + 1)
+    tally = simulation.real_run.ledger.between(number, number + 1)
     column = Column {
       start: number * hour,
       joined: tally.joined,
-      actual: measure.of(tally),
-      untouched: if simulation.untouched is some(run) {
+      real: measure.of(tally),
+      launch: if simulation.launch_run is some(run) {
         measure.of(run.ledger.between(number, number + 1))
       } else {
         none
       },
     }
 
-    highest = max(highest, max(column.actual else 0, column.untouched else 0))
+    highest = max(highest, max(column.real else 0, column.launch else 0))
     most_joined = max(most_joined, column.joined)
     columns.push(column)
   }

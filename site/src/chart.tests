@@ -12,8 +12,8 @@ test "an hour with no matches leaves a gap in the line" {
   simulation.advance_to(22 * hour + 5)
   chart = Chart(simulation, :spread)
   expect chart.columns.map(column => column.joined) == [4, 4, 0, 4]
-  expect chart.line(column => column.actual) == "M1.6,82.0h0L4.8,81.0M11.3,79.0h0"
-  expect chart.line(column => column.untouched) == ""
+  expect chart.line(column => column.real) == "M1.6,82.0h0L4.8,81.0M11.3,79.0h0"
+  expect chart.line(column => column.launch) == ""
 }
 
 test "a long run shows its latest week" {

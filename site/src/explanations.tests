@@ -40,11 +40,11 @@ test "just those who have a fair match now are told whether the next round is th
 
 // Goes on five seconds, checks what was said of that round, and returns all that was said.
 fn advance_as_promised(edit simulation: Simulation) -> List<Text> {
-  told = headlines(simulation.actual.lobby)
+  told = headlines(simulation.real_run.lobby)
   simulation.advance()
   for id, answer in told {
-    if answer == ready { expect is_playing(simulation.actual.lobby, id) }
-    if answer == passed_over { expect not is_playing(simulation.actual.lobby, id) }
+    if answer == ready { expect is_playing(simulation.real_run.lobby, id) }
+    if answer == passed_over { expect not is_playing(simulation.real_run.lobby, id) }
   }
 
   told.values()

@@ -36,7 +36,7 @@ pub var current = started(setup_in(router.fragment()))
 pub var is_playing = true
 pub var speed = Speed.slow
 
-pub live lobby: Lobby = @current.actual.lobby
+pub live lobby: Lobby = @current.real_run.lobby
 pub live design: Design = @lobby.policy.design
 pub live survey = Survey(@lobby)
 pub live now: Seconds = @current.now()

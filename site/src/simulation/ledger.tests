@@ -74,26 +74,26 @@ test "the totals agree with a plain list of what happened to each player" {
   var events = List<Event>()
   while simulation.now() < launch_time + 2 * hour + 30 * minute {
     if rng.chance(0.005) { simulation.change(any_change(sample_design(), edit rng)) }
-    before = copy simulation.actual.lobby
+    before = copy simulation.real_run.lobby
     simulation.advance()
-    events.append(events_between(before, simulation.actual.lobby))
+    events.append(events_between(before, simulation.real_run.lobby))
     now = simulation.now()
     if now % 65 == 0 {
       recent = events.filter(event => now / minute - event.at / minute < 60)
-      expect simulation.actual.ledger.past_hour(now) == tally_of(recent)
+      expect simulation.real_run.ledger.past_hour(now) == tally_of(recent)
     }
   }
 
   for (first, end) in [(-5, 18), (18, 19), (19, 20), (20, 21), (19, 99), (0, 99)] {
     within = events.filter(event => first * hour <= event.at < end * hour)
-    expect simulation.actual.ledger.between(first, end) == tally_of(within)
+    expect simulation.real_run.ledger.between(first, end) == tally_of(within)
     for home in Region.all {
-      expect simulation.actual.ledger.between(first, end, group: :from(home))
+      expect simulation.real_run.ledger.between(first, end, group: :from(home))
         == tally_of(within.filter(event => event.home == home))
     }
 
     for mode in Mode.all {
-      expect simulation.actual.ledger.between(first, end, group: :choosing(mode))
+      expect simulation.real_run.ledger.between(first, end, group: :choosing(mode))
         == tally_of(within.filter(event => event.chose == mode))
     }
   }

@@ -22,7 +22,7 @@ fn crowded_into(queue: Mode, with_friends: audience.Percent) -> Simulation {
 test "a long queue of pairs, who can never make teams of three, doesn't freeze the page" {
   var simulation = crowded_into(arena, 100)
   simulation.advance_to(launch_time + 10 * minute)
-  lobby = simulation.actual.lobby
+  lobby = simulation.real_run.lobby
   (survey, pairs) = (Survey(lobby), lobby.waiting.values().filter(party => party.size() == 2))
   expect pairs.size > 50
   expect survey.diagnose(pairs[0]) is :short(best) and best.shortage() == :of_small_parties
@@ -38,11 +38,11 @@ test "no queue is slow to match or to explain, whatever sizes of party are left 
   simulation.advance_to(launch_time + 5 * minute)
   simulation.change(:widen_ping(loosest_ping))
   for _ in 0..2 {
-    survey = Survey(simulation.actual.lobby)
+    survey = Survey(simulation.real_run.lobby)
     ready =
-      simulation.actual.lobby.waiting.values().filter(party => survey.diagnose(party) == :ready)
+      simulation.real_run.lobby.waiting.values().filter(party => survey.diagnose(party) == :ready)
     simulation.advance()
-    expect ready.all(party => is_playing(simulation.actual.lobby, party.id))
+    expect ready.all(party => is_playing(simulation.real_run.lobby, party.id))
   }
 }
 
@@ -64,10 +64,10 @@ test "no game's queue is slow to match or to explain" {
 
   var simulation = Simulation(Audience { daily_players: 100_000, with_friends }, design: design)
   simulation.advance_to(launch_time + 10 * minute)
-  survey = Survey(simulation.actual.lobby)
-  asked = simulation.actual.lobby.waiting.values()
+  survey = Survey(simulation.real_run.lobby)
+  asked = simulation.real_run.lobby.waiting.values()
   ready = asked[..min(20, asked.size)].filter(party => survey.diagnose(party) == :ready)
   simulation.advance()
-  expect ready.all(party => is_playing(simulation.actual.lobby, party.id))
+  expect ready.all(party => is_playing(simulation.real_run.lobby, party.id))
   if with_friends > 0 { expect asked.size > 200 }
 }

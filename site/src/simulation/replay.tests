@@ -14,7 +14,7 @@ fn matches_checksum(audience: Audience, design: Design = sample_design()) -> u32
   var simulation = Simulation(audience, design: design), checksum: u32 = 0
   for _ in 0..2 * hour / round_length {
     simulation.advance()
-    for number, matchup in simulation.actual.lobby.playing {
+    for number, matchup in simulation.real_run.lobby.playing {
       if matchup.formed_at != simulation.now() { continue }
       mode = matchup.policy.design.name_of(matchup.mode)
       var line = "{number} {matchup.formed_at - launch_time} {mode} {matchup.server.label}"

@@ -95,38 +95,42 @@ pub fn Followed.ending(self) -> Ending? {
 pub type Simulation {
   pub readonly audience: Audience,
   rng: Rng,
-  pub readonly actual: Run,
+  // The one that the developer watches and changes.
+  pub readonly real_run: Run,
   // The same people under the launch settings. It branches off at the first change.
-  pub readonly untouched: Run? = none,
-  // Tries that the untouched run has yet to let in, since those people are still playing or waiting
+  pub readonly launch_run: Run? = none,
+  // Tries that the launch run has yet to let in, since those people are still playing or waiting
   // there.
   held_back: List<Party> = [],
   pub readonly decisions: List<Decision> = [],
   pub readonly followed: Followed? = none,
   pub readonly recent_losses: List<Loss> = [],
 }
-  // The run that's left alone keeps the launch settings and the same clock. Until there is one, the
+  // The launch run keeps the launch settings and the same clock. Until there is one, the
   // real run has those settings.
-  claim if @untouched is some(run) {
-    run.lobby.policy == Policy(@actual.lobby.policy.design) and run.lobby.now == @actual.lobby.now
+  claim if @launch_run is some(run) {
+    run.lobby.policy == Policy(@real_run.lobby.policy.design)
+      and run.lobby.now == @real_run.lobby.now
   } else {
-    @actual.lobby.policy == Policy(@actual.lobby.policy.design)
+    @real_run.lobby.policy == Policy(@real_run.lobby.policy.design)
   }
   // The two runs have let in as many new parties as each other.
-  claim if @untouched is some(run) { run.lobby.next_id == @actual.lobby.next_id }
+  claim if @launch_run is some(run) { run.lobby.next_id == @real_run.lobby.next_id }
   // A try is held back only for as long as it has to be.
   claim every party in @held_back {
-    party.id < @actual.lobby.next_id and @untouched is some(run) and run.lobby.has(party.id)
+    party.id < @real_run.lobby.next_id and @launch_run is some(run) and run.lobby.has(party.id)
   }
   // Nobody comes back by themselves.
-  claim every method except [queue_again] { adds_only_newcomers(old @actual.lobby, @actual.lobby) }
+  claim every method except [queue_again] {
+    adds_only_newcomers(old @real_run.lobby, @real_run.lobby)
+  }
   // The party that was asked about is said to be waiting just while it is, and any other fate fits.
-  claim if @followed is some(followed) { is_true_of(followed, @actual.lobby) }
+  claim if @followed is some(followed) { is_true_of(followed, @real_run.lobby) }
   // Only the developer changes the settings, and nothing changes the game.
   claim every method {
-    @actual.lobby.policy.design == old @actual.lobby.policy.design
+    @real_run.lobby.policy.design == old @real_run.lobby.policy.design
   }
-  claim every method except [change] { @actual.lobby.policy == old @actual.lobby.policy }
+  claim every method except [change] { @real_run.lobby.policy == old @real_run.lobby.policy }
 
 spec fn is_true_of(followed: Followed, lobby: Lobby) -> Bool {
   party = followed.party
@@ -138,30 +142,30 @@ spec fn is_true_of(followed: Followed, lobby: Lobby) -> Bool {
 }
 
 pub fn Simulation.new(audience: Audience, design: Design = sample_design()) -> Simulation {
-  claim result.audience == audience and result.actual.lobby.policy == Policy(design)
-  claim result.decisions.is_empty() and result.untouched is none
+  claim result.audience == audience and result.real_run.lobby.policy == Policy(design)
+  claim result.decisions.is_empty() and result.launch_run is none
 
-  actual = Run { lobby: Lobby(launch_time, design), ledger: Ledger() }
-  Simulation { audience, rng: random.new(audience.seed), actual }
+  real_run = Run { lobby: Lobby(launch_time, design), ledger: Ledger() }
+  Simulation { audience, rng: random.new(audience.seed), real_run }
 }
 
 pub fn Simulation.setup(self) -> Setup {
-  Setup { audience: @audience, design: @actual.lobby.policy.design }
+  Setup { audience: @audience, design: @real_run.lobby.policy.design }
 }
 
-pub fn Simulation.now(self) -> Seconds { @actual.lobby.now }
+pub fn Simulation.now(self) -> Seconds { @real_run.lobby.now }
 
 pub fn Simulation.advance(edit self) {
   claim @followed?.party == (old @followed)?.party
 
-  arrivals = @audience.arrivals(@actual.lobby.policy.design, @now(), round_length, edit @rng)
-  round = @actual.advance(arrivals)
-  if edit @untouched is some(run) {
+  arrivals = @audience.arrivals(@real_run.lobby.policy.design, @now(), round_length, edit @rng)
+  round = @real_run.advance(arrivals)
+  if edit @launch_run is some(run) {
     _ = run.advance(arrivals)
     @held_back = run.rejoin_the_free(@held_back)
   }
 
-  now = @actual.lobby.now
+  now = @real_run.lobby.now
   if edit @followed is some(followed) { followed.notice(round, now) }
   @recent_losses.retain(loss => now - loss.at < afterglow)
   for party in round.gave_up { @recent_losses.push(Loss { party, at: now }) }
@@ -181,13 +185,13 @@ fn Followed.notice(edit self, round: Round, now: Seconds) {
 }
 
 pub fn Simulation.change(edit self, change: Change) {
-  claim is_changed_by(change, old @actual.lobby.policy, @actual.lobby.policy)
-  claim @actual.lobby.waiting == old @actual.lobby.waiting
-  claim @actual.lobby.playing == old @actual.lobby.playing
+  claim is_changed_by(change, old @real_run.lobby.policy, @real_run.lobby.policy)
+  claim @real_run.lobby.waiting == old @real_run.lobby.waiting
+  claim @real_run.lobby.playing == old @real_run.lobby.playing
 
-  if @actual.lobby.policy.with_change(change) == @actual.lobby.policy { return }
-  if @untouched is none { @untouched = @actual }
-  @actual.lobby.change(change)
+  if @real_run.lobby.policy.with_change(change) == @real_run.lobby.policy { return }
+  if @launch_run is none { @launch_run = @real_run }
+  @real_run.lobby.change(change)
 
   // Several moves of one limit's sliders, with no time between them, are one decision.
   now = @now()
@@ -206,15 +210,15 @@ table replaces(later: Change, earlier: Change) -> Bool {
 
 // Adds a party that the developer has made up, and returns its id.
 pub fn Simulation.send_in(edit self, party: Party) -> Int {
-  claim result == old @actual.lobby.next_id and @actual.lobby.next_id == result + 1
+  claim result == old @real_run.lobby.next_id and @real_run.lobby.next_id == result + 1
 
-  if edit @untouched is some(run) { _ = run.join(party) }
-  @actual.join(party)
+  if edit @launch_run is some(run) { _ = run.join(party) }
+  @real_run.join(party)
 }
 
 // Whether the party that was asked about has left, by giving up or by finishing its match.
 pub fn Simulation.can_queue_again(self) -> Bool {
-  @followed is some(followed) and not @actual.lobby.has(followed.party.id)
+  @followed is some(followed) and not @real_run.lobby.has(followed.party.id)
 }
 
 // Sends the party that was asked about back in, and goes on following it.
@@ -224,43 +228,43 @@ pub fn Simulation.queue_again(edit self) {
     is_back(was, old self, self)
   }
 
-  // The run that's left alone gets one try too, now or once they're free there.
+  // The launch run gets one try too, now or once they're free there.
   claim if (old self).can_queue_again()
-      and old @untouched is some(was)
-      and @untouched is some(run) {
+      and old @launch_run is some(was)
+      and @launch_run is some(run) {
     run.lobby.waiting.size + @held_back.size == was.lobby.waiting.size + old @held_back.size + 1
   }
 
   // It isn't a change, and it has no effect on who else comes.
-  claim @decisions == old @decisions and (@untouched is none) == (old @untouched is none)
-  claim identical(@rng, old @rng) and @actual.lobby.next_id == old @actual.lobby.next_id
+  claim @decisions == old @decisions and (@launch_run is none) == (old @launch_run is none)
+  claim identical(@rng, old @rng) and @real_run.lobby.next_id == old @real_run.lobby.next_id
 
   followed = @followed else return
   party = Party { ..followed.party, last_time: followed.ending() }
-  if not @actual.rejoin(party) { return }
-  if edit @untouched is some(run) { @held_back = run.rejoin_the_free(@held_back + [party]) }
-  @followed = Followed { party: @actual.lobby.waiting[party.id], fate: :waiting }
+  if not @real_run.rejoin(party) { return }
+  if edit @launch_run is some(run) { @held_back = run.rejoin_the_free(@held_back + [party]) }
+  @followed = Followed { party: @real_run.lobby.waiting[party.id], fate: :waiting }
 }
 
 // The very same people have begun a new wait at the back of the queue, and nobody else has moved.
 spec fn is_back(was: Followed, before: Simulation, after: Simulation) -> Bool {
-  party = Party { ..was.party, joined_at: before.actual.lobby.now, last_time: was.ending() }
+  party = Party { ..was.party, joined_at: before.real_run.lobby.now, last_time: was.ending() }
   after.followed == Followed { party, fate: :waiting }
-    and after.actual.lobby.waiting.keys() == before.actual.lobby.waiting.keys() + [party.id]
-    and (every id, other in before.actual.lobby.waiting {
-      after.actual.lobby.waiting.get(id) == other
+    and after.real_run.lobby.waiting.keys() == before.real_run.lobby.waiting.keys() + [party.id]
+    and (every id, other in before.real_run.lobby.waiting {
+      after.real_run.lobby.waiting.get(id) == other
     })
-    and after.actual.lobby.playing == before.actual.lobby.playing
+    and after.real_run.lobby.playing == before.real_run.lobby.playing
 }
 
 // Nothing changes if that party isn't waiting.
 pub fn Simulation.follow(edit self, id: Int) {
   claim identical(self, Simulation { ..old self, followed: @followed })
-  claim if @actual.lobby.waiting.get(id) is some(party) {
+  claim if @real_run.lobby.waiting.get(id) is some(party) {
     @followed == Followed { party, fate: :waiting }
   }
 
-  party = @actual.lobby.waiting.get(id) else return
+  party = @real_run.lobby.waiting.get(id) else return
   @followed = Followed { party, fate: :waiting }
 }
 

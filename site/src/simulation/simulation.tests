@@ -15,7 +15,7 @@ test "the ledger counts each player, under their own region and hour" {
   for _ in 0..2 { _ = simulation.send_in(party_of([1480])) }
   simulation.advance_to(19 * hour + minute)
 
-  ledger = simulation.actual.ledger
+  ledger = simulation.real_run.ledger
   expect ledger.between(18, 19) == Tally { joined: 3 }
   expect ledger.between(19, 20, group: :from(:europe))
     == Tally { matched: 2, total_wait: 50, total_ping: 100, total_spread: 120 }
@@ -38,36 +38,36 @@ test "through any changes, everyone is accounted for and nobody is matched twice
     simulation.change(offered(change))
     for _ in 0..20 {
       simulation.advance()
-      for number, matchup in simulation.actual.lobby.playing {
+      for number, matchup in simulation.real_run.lobby.playing {
         for entry in matchup.entries {
           expect match_of.get_or_insert(entry.party.id, number) == number
         }
       }
     }
 
-    all = simulation.actual.ledger.between(0, 99)
-    expect all.joined == all.matched + all.gave_up + simulation.actual.lobby.players_waiting()
+    all = simulation.real_run.ledger.between(0, 99)
+    expect all.joined == all.matched + all.gave_up + simulation.real_run.lobby.players_waiting()
   }
 }
 
-test "the untouched run is just what would have happened with no changes" {
-  var changed = Simulation(Audience {}), left_alone = Simulation(Audience {})
+test "the launch run is just what would have happened with no changes" {
+  var changed = Simulation(Audience {}), unchanged = Simulation(Audience {})
   changed.advance_to(launch_time + 10 * minute)
-  left_alone.advance_to(launch_time + 10 * minute)
+  unchanged.advance_to(launch_time + 10 * minute)
   changed.change(:close(:europe))
-  expect changed.send_in(party_of([1500])) == left_alone.send_in(party_of([1500]))
+  expect changed.send_in(party_of([1500])) == unchanged.send_in(party_of([1500]))
   changed.advance_to(launch_time + 20 * minute)
   changed.change(:merge(siege, arena))
   changed.advance_to(launch_time + 30 * minute)
-  left_alone.advance_to(launch_time + 30 * minute)
-  expect changed.untouched == left_alone.actual
-  expect changed.actual.ledger != left_alone.actual.ledger
+  unchanged.advance_to(launch_time + 30 * minute)
+  expect changed.launch_run == unchanged.real_run
+  expect changed.real_run.ledger != unchanged.real_run.ledger
 }
 
 test "a change that changes nothing isn't a decision, and a slider's moves are one" {
   var simulation = Simulation(nobody)
   simulation.change(:open(:asia))
-  expect simulation.decisions.is_empty() and simulation.untouched is none
+  expect simulation.decisions.is_empty() and simulation.launch_run is none
   for most in [700, 800] {
     simulation.change(:widen_skill(policy.Widening { ..sample_design().skill, most }))
   }
@@ -119,7 +119,7 @@ test "everyone who arrives joins the queue, as they came" {
   for _ in 0..100 {
     arrivals = audience.arrivals(sample_design(), simulation.now(), 5, edit rng)
     simulation.advance()
-    joined = simulation.actual.lobby.waiting.values()
+    joined = simulation.real_run.lobby.waiting.values()
       .filter(party => party.joined_at == simulation.now())
       .sorted_by(party => party.id)
     expect joined.map(party => Party { ..party, id: 0, joined_at: 0 }) == arrivals
@@ -133,7 +133,7 @@ test "no round leaves a fair match unplayed, in the queues that a real audience 
     simulation.change(change)
     for _ in 0..4 {
       simulation.advance_to(simulation.now() + minute)
-      var lobby = copy simulation.actual.lobby
+      var lobby = copy simulation.real_run.lobby
       longest = max(longest, lobby.waiting.size)
       _ = play_round(edit lobby)
       expect fair_lineups(lobby).is_empty()
@@ -148,29 +148,29 @@ test "a small audience does better with one mode in one region" {
   (design, gave_up) = each((sample_design(), 88), (one_mode, 46))
   var simulation = Simulation(Audience { daily_players: 3000 }, design: design)
   simulation.advance_to(2 * day)
-  expect simulation.actual.ledger.between(24, 48).percent_gave_up() == gave_up
+  expect simulation.real_run.ledger.between(24, 48).percent_gave_up() == gave_up
 }
 
-test "in any game, no round leaves a fair match unplayed, and the other run keeps its launch settings" (
+test "in any game, no round leaves a fair match unplayed, and the launch run keeps its launch settings" (
   seed: u16,
   change: Change,
 ) {
   design = any_design(seed)
   audience = Audience { seed, daily_players: 10_000, with_friends: 50 }
   var changed = Simulation(audience, design: design)
-  var left_alone = Simulation(audience, design: design)
+  var unchanged = Simulation(audience, design: design)
   changed.change(offered(change, design: design))
   for _ in 0..4 {
     changed.advance_to(changed.now() + 30)
-    var lobby = copy changed.actual.lobby
+    var lobby = copy changed.real_run.lobby
     _ = play_round(edit lobby)
     expect fair_lineups(lobby).is_empty()
   }
 
-  left_alone.advance_to(changed.now())
-  expect (changed.untouched else changed.actual) == left_alone.actual
+  unchanged.advance_to(changed.now())
+  expect (changed.launch_run else changed.real_run) == unchanged.real_run
   changed.change(:restore)
-  settings = changed.actual.lobby.policy
+  settings = changed.real_run.lobby.policy
   expect (settings.skill, settings.ping) == (design.skill, design.ping)
   expect Region.all.map(server => settings.is_open(server)) == design.open
 }
@@ -184,17 +184,17 @@ test "a party that queues again is the same people, and remembers just its previ
   simulation.follow(simulation.send_in(friends))
   simulation.advance_to(launch_time + minute)
   simulation.queue_again()
-  expect simulation.actual.lobby.waiting.values()
+  expect simulation.real_run.lobby.waiting.values()
     == [Party { ..friends, id: 1, joined_at: launch_time + minute, last_time: :gave_up(35) }]
 
   // The slower friend's 70 ms is within their limit after ten seconds.
   _ = simulation.send_in(party_of([1500, 1500]))
   simulation.advance_to(launch_time + hour)
   simulation.queue_again()
-  expect simulation.actual.lobby.waiting.values()
+  expect simulation.real_run.lobby.waiting.values()
     == [Party { ..friends, id: 1, joined_at: launch_time + hour, last_time: :matched(10) }]
-  expect players_joined(simulation.actual) == 8
-  expect simulation.decisions.is_empty() and simulation.untouched is none
+  expect players_joined(simulation.real_run) == 8
+  expect simulation.decisions.is_empty() and simulation.launch_run is none
 }
 
 test "nothing happens if nobody was asked about, or if they're still waiting or playing" {
@@ -208,8 +208,8 @@ test "nothing happens if nobody was asked about, or if they're still waiting or 
   before = copy simulation
   simulation.queue_again()
   expect not simulation.can_queue_again() and simulation.held_back.is_empty()
-  expect (simulation.actual, simulation.untouched, simulation.followed)
-    == (before.actual, before.untouched, before.followed)
+  expect (simulation.real_run, simulation.launch_run, simulation.followed)
+    == (before.real_run, before.launch_run, before.followed)
 }
 
 test "tries wait their turn under the launch settings, while the same people are playing there" {
@@ -220,17 +220,17 @@ test "tries wait their turn under the launch settings, while the same people are
   for minutes in 1..=2 {
     simulation.advance_to(launch_time + minutes * minute)
     simulation.queue_again()
-    expect simulation.actual.lobby.waiting.keys() == [2]
+    expect simulation.real_run.lobby.waiting.keys() == [2]
   }
 
   // There they play from 0:05 to 10:05, and then wait for a minute, twice over.
   for (seconds, joined) in [(600, 4), (605, 6), (660, 6), (665, 8), (hour, 8)] {
     simulation.advance_to(launch_time + seconds)
-    expect players_joined(simulation.untouched) == joined
+    expect players_joined(simulation.launch_run) == joined
   }
 
-  expect players_joined(simulation.actual) == 8
-  expect simulation.untouched?.ledger.between(0, 99).gave_up == 4
+  expect players_joined(simulation.real_run) == 8
+  expect simulation.launch_run?.ledger.between(0, 99).gave_up == 4
 }
 
 fn expect_nobody_in_two_places(run: Run) {
@@ -243,7 +243,7 @@ fn expect_nobody_in_two_places(run: Run) {
 }
 
 // For half an hour the settings change, and parties are sent back whenever they can be. Returns how
-// many tries there were, and how many of them the run that's left alone couldn't take at once.
+// many tries there were, and how many of them the launch run couldn't take at once.
 fn tries_checked(seed: Int) -> (Int, Int) {
   design = any_design(seed)
   audience = Audience { seed, daily_players: 5000, with_friends: 50 }
@@ -253,7 +253,7 @@ fn tries_checked(seed: Int) -> (Int, Int) {
     simulation.advance()
     if rng.chance(0.05) { simulation.change(any_change(design, edit rng)) }
     if simulation.followed is none or rng.chance(0.005) {
-      simulation.follow(simulation.actual.lobby.waiting.keys().last() else continue)
+      simulation.follow(simulation.real_run.lobby.waiting.keys().last() else continue)
     }
 
     if simulation.can_queue_again() {
@@ -263,17 +263,17 @@ fn tries_checked(seed: Int) -> (Int, Int) {
       if not simulation.held_back.is_empty() { late += 1 }
     }
 
-    expect_nobody_in_two_places(simulation.actual)
-    if simulation.untouched is some(run) { expect_nobody_in_two_places(run) }
+    expect_nobody_in_two_places(simulation.real_run)
+    if simulation.launch_run is some(run) { expect_nobody_in_two_places(run) }
   }
 
   // In the end both runs have had every try, and the same newcomers as if there had been none.
   while not simulation.held_back.is_empty() { simulation.advance() }
-  var left_alone = Simulation(audience, design: design)
-  left_alone.advance_to(simulation.now())
-  expected = left_alone.actual.ledger.between(0, 99).joined + players_sent_back
-  expect players_joined(simulation.actual) == expected
-  expect players_joined(simulation.untouched else simulation.actual) == expected
+  var unchanged = Simulation(audience, design: design)
+  unchanged.advance_to(simulation.now())
+  expected = unchanged.real_run.ledger.between(0, 99).joined + players_sent_back
+  expect players_joined(simulation.real_run) == expected
+  expect players_joined(simulation.launch_run else simulation.real_run) == expected
   (tries, late)
 }
 

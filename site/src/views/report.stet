@@ -18,15 +18,15 @@ data Row {
   wait: Int?,
   ping: Int?,
   spread: Int?,
-  untouched: List<Int?>,
+  launch: List<Int?>,
 }
 
 Row is fields.Fields
 
 fn row_for(name: Str, first_hour: Int, end_hour: Int, group: Group = :everyone) -> Row {
-  tally = session.current.actual.ledger.between(first_hour, end_hour, group: group)
+  tally = session.current.real_run.ledger.between(first_hour, end_hour, group: group)
   other =
-    session.current.untouched.map(run => run.ledger.between(first_hour, end_hour, group: group))
+    session.current.launch_run.map(run => run.ledger.between(first_hour, end_hour, group: group))
   Row {
     name,
     joined: tally.joined,
@@ -34,11 +34,7 @@ fn row_for(name: Str, first_hour: Int, end_hour: Int, group: Group = :everyone) 
     wait: tally.average_wait(),
     ping: tally.average_ping(),
     spread: tally.average_spread(),
-    untouched: if other is some(theirs) {
-      Measure.all.map(measure => measure.of(theirs))
-    } else {
-      []
-    },
+    launch: if other is some(theirs) { Measure.all.map(measure => measure.of(theirs)) } else { [] },
   }
 }
 
@@ -102,11 +98,11 @@ view Report(label: Str, rows: List<Row>) {
   <data_table.Table table={@table} label="Totals by {label}">
     view cell(row, field) {
       if Measure.from_name(field) is some(measure) {
-        actual = [row.gave_up, row.wait, row.ping, row.spread][Int(measure)]
+        real = [row.gave_up, row.wait, row.ping, row.spread][Int(measure)]
         <span>
-          "{measure.written(actual)}"
-          if row.untouched.get(Int(measure)) is some(untouched) {
-            " " <Versus measure={measure} actual={actual} untouched={untouched}/>
+          "{measure.written(real)}"
+          if row.launch.get(Int(measure)) is some(launch) {
+            " " <Versus measure={measure} real={real} launch={launch}/>
           }
         </span>
       } else if field == "joined" {
@@ -117,7 +113,7 @@ view Report(label: Str, rows: List<Row>) {
     }
   </data_table.Table>
   if @table.page_count > 1 { <data_table.Footer table={@table}/> }
-  if session.current.untouched is not none {
+  if session.current.launch_run is not none {
     <small class="muted">
       "Each “vs” is what the same players would have had with the launch settings left alone."
     </small>

@@ -5,7 +5,7 @@ import ./steps { open_empty_console, send_party, skip, step }
 
 with test_tabs
 
-test "the days and the regions each have their own totals, beside the untouched run's" {
+test "the days and the regions each have their own totals, beside the launch run's" {
   tab = open_empty_console()
   for _ in 0..2 { send_party(tab, "1500, 1520", home: "Brazil") }
   skip(tab, "Next midnight")

@@ -9,8 +9,8 @@
 .plot > * { position: absolute }
 svg { inset: 0; width: 100%; height: 100%; overflow: visible; pointer-events: none }
 path { fill: none; stroke-linecap: round; stroke-linejoin: round; vector-effect: non-scaling-stroke }
-.actual { stroke: var(--moonlight); stroke-width: 2.2 }
-.untouched { stroke: var(--bad); stroke-width: 1.5; stroke-dasharray: 3 4 }
+.real { stroke: var(--moonlight); stroke-width: 2.2 }
+.launch { stroke: var(--bad); stroke-width: 1.5; stroke-dasharray: 3 4 }
 
 .level { inset-inline: 0; border-top: 1px solid rgb(255 255 255 / 0.07) }
 .level > span { position: absolute; right: calc(100% + 0.5rem); translate: 0 -50% }
@@ -28,6 +28,6 @@ path { fill: none; stroke-linecap: round; stroke-linejoin: round; vector-effect:
 .decision { top: -0.45rem; translate: -50% 0 }
 .decision, .key-decision { width: 0.7rem; height: 0.7rem; background: var(--good); clip-path: polygon(0 0, 100% 0, 50% 100%) }
 
-.key-actual { width: 1rem; border-top: 2px solid var(--moonlight) }
-.key-untouched { width: 1rem; border-top: 2px dashed var(--bad) }
+.key-real { width: 1rem; border-top: 2px solid var(--moonlight) }
+.key-launch { width: 1rem; border-top: 2px dashed var(--bad) }
 .key-joined { width: 0.5rem; height: 0.8rem }

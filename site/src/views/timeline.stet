@@ -39,8 +39,8 @@ pub view Timeline() {
         role="img"
         aria-label="{@charted.label}, hour by hour"
       >
-        <path class="untouched" d={@chart.line(column => column.untouched)}/>
-        <path class="actual" d={@chart.line(column => column.actual)}/>
+        <path class="launch" d={@chart.line(column => column.launch)}/>
+        <path class="real" d={@chart.line(column => column.real)}/>
       </svg>
       if session.now < day + 6 * hour {
         <p class="hint">"Speed up or skip ahead to see how the night goes."</p>
@@ -55,8 +55,8 @@ pub view Timeline() {
       }
     </div>
     <ul class="legend">
-      <li><span class="key-actual"></span>"your settings"</li>
-      <li><span class="key-untouched"></span>"if left alone"</li>
+      <li><span class="key-real"></span>"your settings"</li>
+      <li><span class="key-launch"></span>"if left alone"</li>
       <li>
         <span class="key-joined"></span>
         "players joining, up to {@chart.most_joined.with_commas()} an hour"
@@ -90,11 +90,11 @@ view Bar(column: Column, chart: Chart, measure: Measure) {
 
 fn summary(column: Column, measure: Measure) -> Text {
   joined = "{words.day_and_clock(column.start)} · {column.joined.with_commas()} joined"
-  other = if column.untouched is none {
+  other = if column.launch is none {
     ""
   } else {
-    ", or {measure.written(column.untouched)} if left alone"
+    ", or {measure.written(column.launch)} if left alone"
   }
 
-  "{joined} · {measure.label} {measure.written(column.actual)}{other}"
+  "{joined} · {measure.label} {measure.written(column.real)}{other}"
 }

@@ -12,13 +12,13 @@ test "the chart draws the chosen measure for both runs, and marks the change" {
   send_party(tab, "100")
   skip(tab, "Next midnight")
   expect tab.texts(css(".plot .level")) == ["0%", "10%", "20%"]
-  expect tab.attribute(css("path.actual"), "d") == "M17.7,0.0h0"
+  expect tab.attribute(css("path.real"), "d") == "M17.7,0.0h0"
 
   // The sixth of 31 hours has 85 ms, or 25 ms if left alone, on a scale of 120.
   tab.click("Average ping")
   expect tab.texts(css(".plot .level")) == ["0 ms", "60 ms", "120 ms"]
-  expect tab.attribute(css("path.actual"), "d") == "M17.7,29.2h0"
-  expect tab.attribute(css("path.untouched"), "d") == "M17.7,79.2h0"
+  expect tab.attribute(css("path.real"), "d") == "M17.7,29.2h0"
+  expect tab.attribute(css("path.launch"), "d") == "M17.7,79.2h0"
   expect tab.attribute(css(".hour:has(+ svg)"), "data-tip")
     == "Day 1, 23:00 · 5 joined · Average ping 85 ms, or 25 ms if left alone"
   expect tab.attribute(css(".decision"), "data-tip") == "Day 1, 23:00 · Close US East"
@@ -59,15 +59,11 @@ test "all that a pointer's tooltip says is also in a table or a list" {
     tab.click(css(".segmented button", text: measure.label))
     for row in 1..=6 {
       cells = tab.texts(css("tbody tr:nth-child({row}) td"))
-      (actual, untouched) = cells[2 + column].replace(" ▲", "").cut_text(" vs ")
-      other = if untouched is some(value) and value != "–" {
-        ", or {value} if left alone"
-      } else {
-        ""
-      }
+      (real, launch) = cells[2 + column].replace(" ▲", "").cut_text(" vs ")
+      other = if launch is some(value) and value != "–" { ", or {value} if left alone" } else { "" }
 
       expect tab.attribute(css(".hour[data-tip^='{cells[0]}']"), "data-tip")
-        == "{cells[0]} · {cells[1]} joined · {measure.label} {actual}{other}"
+        == "{cells[0]} · {cells[1]} joined · {measure.label} {real}{other}"
     }
   }
 }
