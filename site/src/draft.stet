@@ -20,7 +20,7 @@ pub data Draft {
   with_friends: Percent?,
   seed: Seed?,
   modes: List<ModeDraft>,
-  shares: List<Int?>,
+  region_shares: List<Int?>,
   open: [Bool; region_count],
   least_patience: Int?,
   most_patience: Int?,
@@ -36,7 +36,7 @@ pub fn Draft.new(setup: Setup) -> Draft {
     with_friends: audience.with_friends,
     seed: audience.seed,
     modes: List.filled_by(design.listed.size, id => ModeDraft(id, design.listed[id])),
-    shares: design.shares.map(share => some(Int(share))),
+    region_shares: design.shares.map(share => some(Int(share))),
     open: design.open,
     least_patience: design.least_patience,
     most_patience: design.most_patience,
@@ -77,8 +77,8 @@ pub fn Draft.setup(self) -> Setup? {
     })
   }
 
-  for at, share in @shares { shares[at] = try Share.of(try share) }
-  if @shares_problem() is not none or @most_patience_problem() is not none { return none }
+  for at, share in @region_shares { shares[at] = try Share.of(try share) }
+  if @region_shares_problem() is not none or @most_patience_problem() is not none { return none }
   design = Design {
     listed,
     shares,
@@ -94,7 +94,7 @@ pub fn Draft.setup(self) -> Setup? {
 
 // The percentage of players who will choose each mode first. This is none if a field that it
 // depends on is wrong.
-pub fn Draft.mode_shares(self) -> List<Int>? {
+pub fn Draft.mode_percents(self) -> List<Int>? {
   var modes = List<(Headcount, Popularity)>()
   for mode in @modes {
     modes.push((try Headcount.of(try mode.team_size), try Popularity.of(try mode.popularity)))
@@ -132,8 +132,12 @@ pub fn popularity_problem(popularity: Int?) -> Text? {
 
 pub fn share_problem(share: Int?) -> Text? { range_problem("A share", share, 0, 100) }
 
-pub fn Draft.shares_problem(self) -> Text? {
-  if @shares.all(share => share == 0) { "At least one share has to be above 0." } else { none }
+pub fn Draft.region_shares_problem(self) -> Text? {
+  if @region_shares.all(share => share == 0) {
+    "At least one share has to be above 0."
+  } else {
+    none
+  }
 }
 
 pub fn Draft.least_patience_problem(self) -> Text? {

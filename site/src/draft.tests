@@ -18,14 +18,14 @@ fn widening_problems(typed: WideningDraft, loosest: Widening) -> List<Text?> {
 }
 
 fn has_a_problem(typed: Draft) -> Bool {
-  var problems = typed.shares.map(share_problem)
+  var problems = typed.region_shares.map(share_problem)
   for mode in typed.modes {
     problems.push(typed.name_problem(mode))
     problems.append([team_size_problem(mode.team_size), popularity_problem(mode.popularity)])
   }
 
   problems.append([
-    typed.shares_problem(), typed.least_patience_problem(), typed.most_patience_problem(),
+    typed.region_shares_problem(), typed.least_patience_problem(), typed.most_patience_problem(),
   ])
   problems.append(
     widening_problems(typed.skill, loosest_skill) + widening_problems(typed.ping, loosest_ping)
@@ -76,7 +76,7 @@ test "a number is taken just when it's in range, and otherwise something says wh
       (1, 100, 1)
     }
     2 => {
-      typed.shares[5] = number
+      typed.region_shares[5] = number
       (0, 100, 1)
     }
     3 => {

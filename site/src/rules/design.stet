@@ -17,7 +17,7 @@ pub data ModeDesign { name: ModeName, team_size: Headcount, popularity: Populari
 pub data Design {
   // In the order that they were entered.
   listed: List<ModeDesign>,
-  // Each region's players, relative to the others'.
+  // Each region's players, relative to the others'. In the code a share is always a region's.
   shares: [Share; region_count],
   // In seconds.
   least_patience: Patience,

@@ -17,9 +17,9 @@ legend .muted { font-size: 0.9rem; font-weight: 400 }
 .named { display: flex; align-items: center; gap: 0.5rem; font-weight: 400 }
 .add { justify-self: start }
 
-/* A share's row is kept while it's gone, so that the fields don't jump as a number is retyped. */
+/* A percentage's row is kept while it's gone, so that the fields don't jump as a number is retyped. */
 .mode-line:not(.headings) { grid-template-rows: auto minmax(1.4rem, auto); row-gap: 0.1rem }
-.share { grid-column: 1 / -1; line-height: 1.4rem; color: var(--moonlight) }
+.percent { grid-column: 1 / -1; line-height: 1.4rem; color: var(--moonlight) }
 
 /* What's wrong goes under its whole line, where it has room. */
 .problem { grid-column: 1 / -1; order: 1 }

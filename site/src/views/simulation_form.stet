@@ -87,7 +87,7 @@ view AudienceFields(edit typed: Draft) {
 }
 
 view ModeFields(edit typed: Draft) {
-  live shares = @typed.mode_shares()
+  live percents = @typed.mode_percents()
 
   fn add() {
     @typed.add_mode()
@@ -141,8 +141,8 @@ view ModeFields(edit typed: Draft) {
         >
           <Icon name={icons.trash}/>
         </button>
-        if @shares is some(percents) {
-          <span class="share">"About {percents[at]}% of players"</span>
+        if @percents is some(percents) {
+          <span class="percent">"About {percents[at]}% of players"</span>
         }
       </div>
     }
@@ -171,8 +171,8 @@ view RegionFields(edit typed: Draft) {
         // allow(old-index): the regions never move.
         <Number
           label="{region.label} share"
-          value={edit @typed.shares[Int(region)]}
-          problem={share_problem(@typed.shares[Int(region)])}
+          value={edit @typed.region_shares[Int(region)]}
+          problem={share_problem(@typed.region_shares[Int(region)])}
           problem_id="share-{region.name}"
         />
         <label class="named">
@@ -186,7 +186,7 @@ view RegionFields(edit typed: Draft) {
         </label>
       </div>
     }
-    <Problem id="shares" text={@typed.shares_problem()}/>
+    <Problem id="shares" text={@typed.region_shares_problem()}/>
   </fieldset>
 }
 
