@@ -2,6 +2,7 @@
 // field is blank, or holds anything but a whole number.
 import unicode
 
+import ./bounds { Bounds, bounds_of }
 import ./rules/design { Design, ModeDesign, ModeName, Patience, Popularity, Share, longest_name }
 import ./rules/party { Headcount }
 import ./rules/policy { Amount, Widening, is_on_slider, loosest_ping, loosest_skill, slider_step }
@@ -124,13 +125,15 @@ pub fn Draft.name_problem(self, mode: ModeDraft) -> Text? {
   none
 }
 
-pub fn team_size_problem(size: Int?) -> Text? { range_problem("A team size", size, 1, 6) }
-
-pub fn popularity_problem(popularity: Int?) -> Text? {
-  range_problem("A popularity", popularity, 1, 100)
+pub fn team_size_problem(size: Int?) -> Text? {
+  range_problem("A team size", size, bounds_of<Headcount>)
 }
 
-pub fn share_problem(share: Int?) -> Text? { range_problem("A share", share, 0, 100) }
+pub fn popularity_problem(popularity: Int?) -> Text? {
+  range_problem("A popularity", popularity, bounds_of<Popularity>)
+}
+
+pub fn share_problem(share: Int?) -> Text? { range_problem("A share", share, bounds_of<Share>) }
 
 pub fn Draft.region_shares_problem(self) -> Text? {
   if @region_shares.all(share => share == 0) {
@@ -141,11 +144,14 @@ pub fn Draft.region_shares_problem(self) -> Text? {
 }
 
 pub fn Draft.least_patience_problem(self) -> Text? {
-  range_problem("The least patience", @least_patience, 30, 600)
+  range_problem("The least patience", @least_patience, bounds_of<Patience>)
 }
 
 pub fn Draft.most_patience_problem(self) -> Text? {
-  if range_problem("The most patience", @most_patience, 30, 600) is some(problem) { return problem }
+  if range_problem("The most patience", @most_patience, bounds_of<Patience>) is some(problem) {
+    return problem
+  }
+
   if @least_patience_problem() is none and try @most_patience < try @least_patience {
     return "The most patience can't be less than the least."
   }
@@ -158,7 +164,7 @@ pub fn limit_problem(label: Str, amount: Int?, highest: Int) -> Text? {
   "“{label}” is a number from 0 to {highest}, in steps of {slider_step}."
 }
 
-fn range_problem(what: Str, value: Int?, lowest: Int, highest: Int) -> Text? {
-  if value is some(number) and lowest <= number <= highest { return none }
-  "{what} is a whole number from {lowest} to {highest}."
+fn range_problem(what: Str, value: Int?, bounds: Bounds) -> Text? {
+  if value is some(number) and bounds.has(number) { return none }
+  "{what} is a whole number from {bounds.span()}."
 }

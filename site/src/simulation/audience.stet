@@ -7,9 +7,9 @@ import ../rules/world { Mode, Region, Seconds, day, hour, region_count }
 
 pub const launch_time = 18 * hour
 
-pub type DailyPlayers = Int where 0 <= it <= 100_000, "Give a number from 0 to 100,000."
-pub type Percent = Int where 0 <= it <= 100, "Give a number from 0 to 100."
-pub type Seed = Int where 0 <= it <= 999_999, "Give a number from 0 to 999,999."
+pub type DailyPlayers = Int where 0 <= it <= 100_000
+pub type Percent = Int where 0 <= it <= 100
+pub type Seed = Int where 0 <= it <= 999_999
 
 pub data Audience {
   // How many times a day someone joins the queue, at launch.

@@ -3,7 +3,7 @@ import ../rules/party { Party, Player, Skill }
 import ../rules/world { Mode, Region, Seconds, largest_team }
 import ./audience { pings_from }
 
-pub type LocalPing = Int where 1 <= it <= 500, "Give a number from 1 to 500."
+pub type LocalPing = Int where 1 <= it <= 500
 
 // Reads one skill for each member, as in "1500, 1620".
 pub fn parse_skills(text: Str) -> List<Skill>? {

@@ -1,6 +1,8 @@
 // The dialog for sending in a party of one's own.
 import widgets/dialog
 
+import ../bounds { bounds_of }
+import ../rules/party { top_skill }
 import ../rules/world { Region }
 import ../session
 import ../simulation/test_party { LocalPing, has_thousands_comma, parse_skills }
@@ -16,7 +18,7 @@ pub view PartyForm(on.close) {
   live skills_hint = if has_thousands_comma(@skills) {
     "Write 1500, not 1,500."
   } else {
-    "A number from 0 to 3000 for each member, up to six."
+    "A number from 0 to {top_skill} for each member, up to six."
   }
 
   fn send() {
@@ -56,7 +58,7 @@ pub view PartyForm(on.close) {
       </label>
       <Field
         label="Ping to their own server, ms"
-        hint="From 1 to 500."
+        hint="From {bounds_of<LocalPing>.span()}."
         is_wrong={@local_ping is none}
       >
         <input inputmode="numeric" value={edit @local_ping}/>

@@ -19,7 +19,7 @@ test "a party can't be sent until its skills and its ping make sense" {
 
   tab.type("Skills", "1, 2, 3")
   tab.type("Ping to their own server, ms", "0")
-  expect tab.is_disabled("Join the queue")
+  expect tab.is_disabled("Join the queue") and tab.texts(css("small.danger")) == ["From 1 to 500."]
   tab.type("Ping to their own server, ms", "40")
   tab.click("Join the queue")
   expect figure(tab, "Waiting now") == "3"

@@ -2,12 +2,16 @@
 import icons { Icon }
 import widgets/dialog
 
+import ../bounds { bounds_of }
 import ../draft {
   Draft, WideningDraft, limit_problem, popularity_problem, share_problem, team_size_problem,
 }
+import ../rules/design { Patience, Popularity, Share }
+import ../rules/party { Headcount }
 import ../rules/policy { Widening, loosest_ping, loosest_skill, slider_step }
 import ../rules/world { Region, most_modes }
 import ../session
+import ../simulation/audience { DailyPlayers, Percent, Seed }
 import ../simulation/setup { sample_setup }
 import ./party_form { Field }
 
@@ -56,28 +60,28 @@ view AudienceFields(edit typed: Draft) {
     <div class="pairs">
       <Field
         label="Players a day at launch"
-        hint="From 0 to 100000. With 0, only your test parties join."
+        hint="From {bounds_of<DailyPlayers>.span()}. With 0, only your test parties join."
         is_wrong={@typed.daily_players is none}
       >
         <input inputmode="numeric" autofocus value={edit @typed.daily_players}/>
       </Field>
       <Field
         label="Audience lost each day, %"
-        hint="From 0 to 100."
+        hint="From {bounds_of<Percent>.span()}."
         is_wrong={@typed.daily_loss is none}
       >
         <input inputmode="numeric" value={edit @typed.daily_loss}/>
       </Field>
       <Field
         label="Parties with friends, %"
-        hint="From 0 to 100. The rest join alone."
+        hint="From {bounds_of<Percent>.span()}. The rest join alone."
         is_wrong={@typed.with_friends is none}
       >
         <input inputmode="numeric" value={edit @typed.with_friends}/>
       </Field>
       <Field
         label="Seed"
-        hint="From 0 to 999999. The same seed brings the same people."
+        hint="From {bounds_of<Seed>.span()}. The same seed brings the same people."
         is_wrong={@typed.seed is none}
       >
         <input inputmode="numeric" value={edit @typed.seed}/>
@@ -102,7 +106,7 @@ view ModeFields(edit typed: Draft) {
   <fieldset>
     <legend>"Modes"</legend>
     <small class="muted">
-      "Up to six, with teams of 1 to 6. Popularity is from 1 to 100, and is relative. Each party picks by popularity, among the modes whose teams it fits. Under each mode is the share who will choose it first."
+      "Up to six, with teams of {bounds_of<Headcount>.span()}. Popularity is from {bounds_of<Popularity>.span()}, and is relative. Each party picks by popularity, among the modes whose teams it fits. Under each mode is the share who will choose it first."
     </small>
     <div class="line mode-line headings" aria-hidden="true">
       <span>"Name"</span><span>"Team size"</span><span>"Popularity"</span>
@@ -161,7 +165,9 @@ view ModeFields(edit typed: Draft) {
 view RegionFields(edit typed: Draft) {
   <fieldset aria-describedby="shares">
     <legend>"Regions"</legend>
-    <small class="muted">"Each share of the players is from 0 to 100, and is relative too."</small>
+    <small class="muted">
+      "Each share of the players is from {bounds_of<Share>.span()}, and is relative too."
+    </small>
     <div class="line region-line headings" aria-hidden="true">
       <span>"Region"</span><span>"Share"</span><span>"Server at launch"</span>
     </div>
@@ -193,7 +199,9 @@ view RegionFields(edit typed: Draft) {
 view PatienceFields(edit typed: Draft) {
   <fieldset>
     <legend>"Patience" <span class="muted">", in seconds"</span></legend>
-    <small class="muted">"How long people wait before they give up, from 30 to 600."</small>
+    <small class="muted">
+      "How long people wait before they give up, from {bounds_of<Patience>.span()}."
+    </small>
     <div class="line thirds headings" aria-hidden="true">
       <span>"Least"</span><span>"Most"</span>
     </div>

@@ -50,6 +50,17 @@ test "a wrong field says what's wrong, and disables Start over until the sample 
   expect tab.value("Players a day at launch") == "60000"
 }
 
+test "the hints give the game's bounds" {
+  tab = open_empty_form()
+  for words in [
+    "with teams of 1 to 6. Popularity is from 1 to 100,",
+    "Each share of the players is from 0 to 100,",
+    "before they give up, from 30 to 600.",
+  ] {
+    expect tab.has_text(css("dialog"), words)
+  }
+}
+
 test "an audience's number that's too large turns just its own hint red" {
   set_time_limit(120s)
   tab = open_empty_form()
