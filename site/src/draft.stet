@@ -15,11 +15,19 @@ pub data ModeDraft { key id: Int, name: Text, team_size: Int?, popularity: Int? 
 
 pub data WideningDraft { start: Int?, per_minute: Int?, most: Int? }
 
-pub data Draft {
+// These alone have bounded types, so they're none when out of range too, and need no other check.
+// Giving every field one kind of type would change what the form does. A field that's tied to a
+// bounded type drops a number that's out of range when a click changes the form, as "Add a mode"
+// does. One that's tied to an Int keeps it, beside the sentence that says what's wrong.
+pub data AudienceDraft {
   daily_players: DailyPlayers?,
   daily_loss: Percent?,
   with_friends: Percent?,
   seed: Seed?,
+}
+
+pub data Draft {
+  audience: AudienceDraft,
   modes: List<ModeDraft>,
   region_shares: List<Int?>,
   open: [Bool; region_count],
@@ -32,10 +40,7 @@ pub data Draft {
 pub fn Draft.new(setup: Setup) -> Draft {
   Setup { audience, design } = setup
   Draft {
-    daily_players: audience.daily_players,
-    daily_loss: audience.daily_loss,
-    with_friends: audience.with_friends,
-    seed: audience.seed,
+    audience: AudienceDraft(audience),
     modes: List.filled_by(design.listed.size, id => ModeDraft(id, design.listed[id])),
     region_shares: design.shares.map(share => some(Int(share))),
     open: design.open,
@@ -44,6 +49,11 @@ pub fn Draft.new(setup: Setup) -> Draft {
     skill: WideningDraft(design.skill),
     ping: WideningDraft(design.ping),
   }
+}
+
+fn AudienceDraft.new(audience: Audience) -> AudienceDraft {
+  Audience { daily_players, daily_loss, with_friends, seed } = audience
+  AudienceDraft { daily_players, daily_loss, with_friends, seed }
 }
 
 fn ModeDraft.new(id: Int, mode: ModeDesign) -> ModeDraft {
@@ -61,13 +71,7 @@ pub fn Draft.add_mode(edit self) {
 
 // This is none if any field is wrong.
 pub fn Draft.setup(self) -> Setup? {
-  audience = Audience {
-    daily_players: try @daily_players,
-    daily_loss: try @daily_loss,
-    with_friends: try @with_friends,
-    seed: try @seed,
-  }
-
+  audience = try @audience.audience()
   var listed = List<ModeDesign>(), shares: [Share; region_count] = [0; region_count]
   for mode in @modes {
     if @name_problem(mode) is not none { return none }
@@ -101,7 +105,16 @@ pub fn Draft.mode_percents(self) -> List<Int>? {
     modes.push((try Headcount.of(try mode.team_size), try Popularity.of(try mode.popularity)))
   }
 
-  percents_choosing(modes, try @with_friends)
+  percents_choosing(modes, try @audience.with_friends)
+}
+
+fn AudienceDraft.audience(self) -> Audience? {
+  Audience {
+    daily_players: try @daily_players,
+    daily_loss: try @daily_loss,
+    with_friends: try @with_friends,
+    seed: try @seed,
+  }
 }
 
 fn WideningDraft.widening(self, loosest: Widening) -> Widening? {

@@ -7,6 +7,7 @@ import ../rules/world { Region }
 import ../session
 import ../simulation/test_party { LocalPing, has_thousands_comma, parse_skills }
 import ../words
+import ./form_fields { HintedField }
 
 pub view PartyForm(on.close) {
   var skills = "1500, 1620"
@@ -39,9 +40,9 @@ pub view PartyForm(on.close) {
       <p class="muted">
         "They join the queue now, and will wait for up to {words.duration(session.design.most_patience)}."
       </p>
-      <Field label="Skills" hint={@skills_hint} is_wrong={@parsed_skills is none}>
+      <HintedField label="Skills" hint={@skills_hint} is_wrong={@parsed_skills is none}>
         <input value={edit @skills}/>
-      </Field>
+      </HintedField>
       <label>
         "Home"
         <select value={edit @home}>
@@ -56,13 +57,13 @@ pub view PartyForm(on.close) {
           }
         </select>
       </label>
-      <Field
+      <HintedField
         label="Ping to their own server, ms"
         hint="From {bounds_of<LocalPing>.span()}."
         is_wrong={@local_ping is none}
       >
         <input inputmode="numeric" value={edit @local_ping}/>
-      </Field>
+      </HintedField>
       <footer>
         <button type="button" on.click={on.close()}>"Cancel"</button>
         <button class="primary" disabled={@parsed_skills is none or @local_ping is none}>
@@ -71,13 +72,4 @@ pub view PartyForm(on.close) {
       </footer>
     </form>
   </dialog.Dialog>
-}
-
-pub view Field(label: Str, hint: Str, is_wrong: Bool, children: view()) {
-  <div>
-    <label>{label} children()</label>
-    <small class={if is_wrong { "danger" } else { "muted" }}>
-      {hint}
-    </small>
-  </div>
 }

@@ -5,6 +5,7 @@ import ../rules/world { Mode, Region }
 import ../session
 import ../words
 import ./caution { Caution }
+import ./form_fields { LowStopWarning }
 
 live in_force: Policy = session.lobby.policy
 
@@ -75,9 +76,7 @@ view WideningSliders(
       most={range.most}
       on.slide={on.widen(Widening { ..widening, most: value })}
     />
-    if widening.most < widening.start {
-      <small class="warning">"It stops below its start, so it stays at {widening.most}."</small>
-    }
+    <LowStopWarning start={widening.start} most={widening.most}/>
   </fieldset>
 }
 

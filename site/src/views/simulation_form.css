@@ -10,7 +10,7 @@ legend .muted { font-size: 0.9rem; font-weight: 400 }
 .pairs { display: grid; grid-template-columns: repeat(auto-fit, minmax(14rem, 1fr)); gap: 0.75rem }
 
 .line { display: grid; align-items: center; gap: 0.25rem 0.4rem }
-.line > input { width: 100%; min-width: 0 }
+.line > :global(input) { width: 100%; min-width: 0 }
 .headings { align-items: end; margin-bottom: -0.15rem; font-size: 0.85rem; font-weight: 500 }
 .mode-line { grid-template-columns: minmax(0, 1fr) minmax(3rem, 16%) minmax(4.5rem, 16%) 2.75rem }
 .region-line, .thirds { grid-template-columns: repeat(3, minmax(0, 1fr)) }
@@ -20,9 +20,6 @@ legend .muted { font-size: 0.9rem; font-weight: 400 }
 /* A percentage's row is kept while it's gone, so that the fields don't jump as a number is retyped. */
 .mode-line:not(.headings) { grid-template-rows: auto minmax(1.4rem, auto); row-gap: 0.1rem }
 .percent { grid-column: 1 / -1; line-height: 1.4rem; color: var(--moonlight) }
-
-/* What's wrong goes under its whole line, where it has room. */
-.problem { grid-column: 1 / -1; order: 1 }
 
 /* The buttons stay in sight while the form scrolls. */
 footer {

@@ -4,7 +4,8 @@ import widgets/dialog
 
 import ../bounds { bounds_of }
 import ../draft {
-  Draft, WideningDraft, limit_problem, popularity_problem, share_problem, team_size_problem,
+  AudienceDraft, Draft, WideningDraft, limit_problem, popularity_problem, share_problem,
+  team_size_problem,
 }
 import ../rules/design { Patience, Popularity, Share }
 import ../rules/party { Headcount }
@@ -13,7 +14,7 @@ import ../rules/world { Region, most_modes }
 import ../session
 import ../simulation/audience { DailyPlayers, Percent, Seed }
 import ../simulation/setup { sample_setup }
-import ./party_form { Field }
+import ./form_fields { HintedField, LowStopWarning, NumberInLine, Problem }
 
 pub view SimulationForm(on.close) {
   var typed = Draft(session.current.setup())
@@ -37,7 +38,7 @@ pub view SimulationForm(on.close) {
       <p class="muted">
         "This goes back to launch night and the launch settings, and clears the history."
       </p>
-      <AudienceFields typed={edit @typed}/>
+      <AudienceFields typed={edit @typed.audience}/>
       <ModeFields typed={edit @typed}/>
       <RegionFields typed={edit @typed}/>
       <PatienceFields typed={edit @typed}/>
@@ -54,38 +55,38 @@ pub view SimulationForm(on.close) {
   </dialog.AlertDialog>
 }
 
-view AudienceFields(edit typed: Draft) {
+view AudienceFields(edit typed: AudienceDraft) {
   <fieldset>
     <legend>"The audience"</legend>
     <div class="pairs">
-      <Field
+      <HintedField
         label="Players a day at launch"
         hint="From {bounds_of<DailyPlayers>.span()}. With 0, only your test parties join."
         is_wrong={@typed.daily_players is none}
       >
         <input inputmode="numeric" autofocus value={edit @typed.daily_players}/>
-      </Field>
-      <Field
+      </HintedField>
+      <HintedField
         label="Audience lost each day, %"
         hint="From {bounds_of<Percent>.span()}."
         is_wrong={@typed.daily_loss is none}
       >
         <input inputmode="numeric" value={edit @typed.daily_loss}/>
-      </Field>
-      <Field
+      </HintedField>
+      <HintedField
         label="Parties with friends, %"
         hint="From {bounds_of<Percent>.span()}. The rest join alone."
         is_wrong={@typed.with_friends is none}
       >
         <input inputmode="numeric" value={edit @typed.with_friends}/>
-      </Field>
-      <Field
+      </HintedField>
+      <HintedField
         label="Seed"
         hint="From {bounds_of<Seed>.span()}. The same seed brings the same people."
         is_wrong={@typed.seed is none}
       >
         <input inputmode="numeric" value={edit @typed.seed}/>
-      </Field>
+      </HintedField>
     </div>
   </fieldset>
 }
@@ -124,13 +125,13 @@ view ModeFields(edit typed: Draft) {
           value={edit @typed.modes[at].name}
         />
         <Problem id="name-{mode.id}" text={name_problem}/>
-        <Number
+        <NumberInLine
           label="Mode {at + 1} team size"
           value={edit @typed.modes[at].team_size}
           problem={team_size_problem(mode.team_size)}
           problem_id="team-size-{mode.id}"
         />
-        <Number
+        <NumberInLine
           label="Mode {at + 1} popularity"
           value={edit @typed.modes[at].popularity}
           problem={popularity_problem(mode.popularity)}
@@ -175,7 +176,7 @@ view RegionFields(edit typed: Draft) {
       <div class="line region-line">
         <span class="named"><span class="dot home-{region.name}"></span>{region.label}</span>
         // allow(old-index): the regions never move.
-        <Number
+        <NumberInLine
           label="{region.label} share"
           value={edit @typed.region_shares[Int(region)]}
           problem={share_problem(@typed.region_shares[Int(region)])}
@@ -206,13 +207,13 @@ view PatienceFields(edit typed: Draft) {
       <span>"Least"</span><span>"Most"</span>
     </div>
     <div class="line thirds">
-      <Number
+      <NumberInLine
         label="Least patience"
         value={edit @typed.least_patience}
         problem={@typed.least_patience_problem()}
         problem_id="least-patience"
       />
-      <Number
+      <NumberInLine
         label="Most patience"
         value={edit @typed.most_patience}
         problem={@typed.most_patience_problem()}
@@ -232,42 +233,27 @@ view LimitFields(title: Literal, unit: Str, edit typed: WideningDraft, loosest: 
       <span>"Starts at"</span><span>"Each minute"</span><span>"Stops at"</span>
     </div>
     <div class="line thirds">
-      <Number
+      <NumberInLine
         label="Launch {title} limit starts at"
         value={edit @typed.start}
         problem={limit_problem("Starts at", @typed.start, loosest.start)}
         problem_id="{title}-start"
       />
-      <Number
+      <NumberInLine
         label="Launch {title} limit each minute"
         value={edit @typed.per_minute}
         problem={limit_problem("Each minute", @typed.per_minute, loosest.per_minute)}
         problem_id="{title}-per-minute"
       />
-      <Number
+      <NumberInLine
         label="Launch {title} limit stops at"
         value={edit @typed.most}
         problem={limit_problem("Stops at", @typed.most, loosest.most)}
         problem_id="{title}-most"
       />
     </div>
-    if (@typed.start, @typed.most) is (some(start), some(most)) and most < start {
-      <small class="warning">"It stops below its start, so it stays at {most}."</small>
+    if (@typed.start, @typed.most) is (some(start), some(most)) {
+      <LowStopWarning start={start} most={most}/>
     }
   </fieldset>
-}
-
-view Number(label: Str, edit value: Int?, problem: Text?, problem_id: HtmlName) {
-  <input
-    inputmode="numeric"
-    aria-label={label}
-    aria-invalid={problem is not none}
-    aria-describedby={problem_id}
-    value={edit @value}
-  />
-  <Problem id={problem_id} text={problem}/>
-}
-
-view Problem(id: HtmlName, text: Text?) {
-  if text is some(sentence) { <small class="problem danger" id={id}>{sentence}</small> }
 }

@@ -50,6 +50,13 @@ test "a wrong field says what's wrong, and disables Start over until the sample 
   expect tab.value("Players a day at launch") == "60000"
 }
 
+test "a game's number that's out of range stays in its field when a mode is added" {
+  tab = open_empty_form()
+  tab.type("Mode 1 popularity", "101")
+  tab.click("Add a mode")
+  expect tab.value("Mode 1 popularity") == "101"
+}
+
 test "the hints give the game's bounds" {
   tab = open_empty_form()
   for words in [
