@@ -1,7 +1,8 @@
 // The console's answers, in sentences.
 import ./rules/design { Design }
 import ./rules/diagnosis { Diagnosis, Prospect }
-import ./rules/forecast { Outlook, cramped_host, players_stranded }
+import ./rules/forecast { Outlook }
+import ./rules/harm { cramped_host, players_stranded }
 import ./rules/lobby { Lobby }
 import ./rules/matcher { wait_at_last_round }
 import ./rules/party { Party }

@@ -3,8 +3,8 @@ import ./design { Design, sample_design }
 import ./lobby { Lobby }
 import ./matcher { play_round }
 import ./party { Party }
-import ./policy { Change, Policy, Widening, is_changed_by, loosest_ping, loosest_skill }
-import ./world { Mode, Region, Seconds }
+import ./policy { Change, Policy, Widening, loosest_ping, loosest_skill }
+import ./world { Region, Seconds }
 
 pub type Outlook = matched(after: Seconds) | gives_up(after: Seconds)
 
@@ -60,38 +60,6 @@ spec fn is_better(remedy: Remedy, other: Remedy, party: Party) -> Bool {
 
   (remedy.change, other.change) is (:open(server), :open(rival))
     and party.worst_ping(server) < party.worst_ping(rival)
-}
-
-// How many waiting players fit one of their queues now, and would fit none after the change.
-pub fn players_stranded(lobby: Lobby, change: Change) -> Int {
-  // It holds of the settings that the lobby really has afterwards, and `has_room_for` is just what
-  // decides whether a party is told that it's too large.
-  claim every real: Policy {
-    if is_changed_by(change, lobby.policy, real) {
-      result
-        == lobby.waiting.values()
-          .sum(party => if lobby.policy.has_room_for(party) and not real.has_room_for(party) {
-            party.members.size
-          } else {
-            0
-          })
-    }
-  }
-
-  after = lobby.policy.with_change(change)
-  lobby.waiting.values()
-    .sum(party => if lobby.policy.has_room_for(party) and not after.has_room_for(party) {
-      party.size()
-    } else {
-      0
-    })
-}
-
-// The queue that a change moves a mode into, if its teams are smaller than that mode's own.
-pub fn cramped_host(current: Policy, change: Change) -> Mode? {
-  after = current.with_change(change)
-  moved = current.design.modes().filter(mode => after.queue_for(mode) != current.queue_for(mode))
-  moved.first_where(mode => after.shrinks(mode)).map(mode => after.queue_for(mode))
 }
 
 fn is_merge(remedy: Remedy) -> Bool { remedy.change is :merge(_, _) }
