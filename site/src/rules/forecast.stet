@@ -22,6 +22,12 @@ pub fn outlook(take lobby: Lobby, id: Int) -> Outlook {
 
 pub data Remedy { change: Change, matched_after: Seconds }
 
+pub data Forecast { outlook: Outlook, remedies: List<Remedy> }
+
+pub fn foresee(lobby: Lobby, party: Party) -> Forecast {
+  Forecast { outlook: outlook(lobby, party.id), remedies: remedies(lobby, party) }
+}
+
 // The changes that would each get this party a match sooner, with the soonest first.
 pub fn remedies(lobby: Lobby, party: Party) -> List<Remedy> {
   claim every later in 0..result.size {

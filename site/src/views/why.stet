@@ -1,22 +1,17 @@
 // The answer to "Why is this player still waiting?"
 import icons { Icon }
-import worker
 
 import ../explanations
 import ../rules/diagnosis { Diagnosis, Prospect }
-import ../rules/forecast { Outlook, Remedy, outlook, remedies }
-import ../rules/lobby { Lobby, match_length }
+import ../rules/lobby { match_length }
 import ../rules/party { Party }
 import ../session
 import ../simulation/simulation { Fate, Followed }
 import ../words
-import ./caution { Caution }
 import ./match_card { MatchCard }
+import ./remedies { Remedies }
 
 const most_listed = 8
-
-// With more parties waiting than this, a forecast can take long enough to hold the page up.
-const short_queue = 80
 
 pub view Why() {
   <section class="panel fill why" id="why" tabindex="-1" aria-label="Why they're waiting">
@@ -133,15 +128,7 @@ view StillWaiting(party: Party, diagnosis: Diagnosis) {
     <p>{explanations.detail(diagnosis, party, @policy, @waited)}</p>
   </div>
   if diagnosis is :short(best) { <Funnel best={best}/> }
-
-  // A forecast plays the matcher forward a dozen times or more, so it waits for the clock to stop.
-  if session.is_moving {
-    <p class="muted">"Pause to see what would help."</p>
-  } else if session.lobby.waiting.size > short_queue {
-    <SlowForecast party={party}/>
-  } else {
-    <Forecast expected={outlook(session.lobby, party.id)} found={remedies(session.lobby, party)}/>
-  }
+  <Remedies party={party}/>
 }
 
 view Funnel(best: Prospect) {
@@ -165,49 +152,4 @@ view Seats(label: Str, count: Int, needed: Int) {
     </span>
     <span class="count">"{count}"</span>
   </p>
-}
-
-fn foresee(lobby: Lobby, party: Party) -> (Outlook, List<Remedy>) {
-  (outlook(lobby, party.id), remedies(lobby, party))
-}
-
-// It's worked out on another core, or here if the worker's script can't be loaded.
-view SlowForecast(party: Party) {
-  var answer: (Outlook, List<Remedy>)? = none
-
-  task work_it_out {
-    restart on session.lobby, party
-
-    @answer = none
-    (lobby, asked) = (session.lobby, party)
-    @answer = await worker.run(() => foresee(lobby, asked)) else foresee(lobby, asked)
-  }
-
-  if @answer is some((expected, found)) {
-    <Forecast expected={expected} found={found}/>
-  } else {
-    <p class="muted">"Working out what would help…"</p>
-  }
-}
-
-view Forecast(expected: Outlook, found: List<Remedy>) {
-  <div class="forecast">
-    <h3>"If nobody else joins"</h3>
-    <p class="outlook">
-      {explanations.outlook_sentence(expected)}
-      if found.is_empty() and expected is :gives_up(_) {
-        " No merge, opened server or doubled limit would be enough by itself."
-      }
-    </p>
-    for i, remedy in found key i {
-      // Another remedy takes this one's place at once, and a double click mustn't apply that too.
-      <button class="remedy" on.click={if event.click_count <= 1 { session.change(remedy.change) }}>
-        <span>{explanations.change_title(remedy.change, session.design)}</span>
-        <small>"match in {words.duration(remedy.matched_after)}"</small>
-        for warning in explanations.warnings(remedy.change, session.lobby) {
-          <Caution text={warning}/>
-        }
-      </button>
-    }
-  </div>
 }

@@ -220,31 +220,6 @@ test "the best chance is on the server that lacks the fewest players, all over t
   expect listed_reasons(tab)[3] == "Too few share a server: 3 of 6 for Arena"
 }
 
-test "in a long queue the forecast comes a moment later, and follows each change" {
-  set_time_limit(120s)
-  tab = open_tab("/")
-  tab.click("Pause")
-  for region in ["US West", "US East", "Brazil", "Europe", "Asia", "Australia"] {
-    tab.click("{region} server")
-  }
-
-  step(tab, 120)
-  expect tab.count(css(".party")) > short_queue
-  for _ in 0..2 { send_party(tab, "2990, 2990") }
-  expect tab.is_visible("Working out what would help…")
-  wait(1s)
-  expect tab.texts(css(".outlook")) == ["They give up in 5:00."]
-  expect tab.texts(css(".remedy > *"))[..4]
-    == ["Open US East", "match in 0:05", "Open US West", "match in 0:25"]
-  tab.click(css(".remedy:first-of-type"))
-  expect tab.count(css(".outlook")) == 0
-  wait(1s)
-  expect tab.texts(css(".outlook")) == ["They get a match in 0:05."]
-  step(tab, 5)
-  wait(1s)
-  expect verdict(tab)[0] == "Matched after 0:05"
-}
-
 test "a duel takes two players who came alone" {
   set_time_limit(120s)
   tab = open_four_modes()
