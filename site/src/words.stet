@@ -31,7 +31,7 @@ pub fn mode_title(mode: Mode, design: Design) -> Text {
 
 // Text that runs from right to left draws the numbers beside it into its own order, unless it's
 // between Unicode's isolating marks. They do what <bdi> does, but work in a list's choices too.
-pub fn isolated(name: Str) -> Text {
+fn isolated(name: Str) -> Text {
   if not name.chars.any(can_reorder) { return name }
 
   // The name's own isolating marks, or the end of a paragraph, would undo these.

@@ -4,37 +4,58 @@ import extra/data_table
 
 import ../chart
 import ../measure { Measure }
-import ../rules/world { Region, hour }
+import ../rules/world { Mode, Region, hour }
 import ../session
-import ../simulation/ledger { Group }
+import ../simulation/ledger { Group, Tally }
 import ../words
 import ./figures { Versus }
 
-// The fields that the table sorts by have the names of the Measures.
 data Row {
+  // The table sorts its rows by this, and tells them apart by it.
   name: Text,
+  // The name as it's drawn.
+  title: Text,
   joined: Int,
-  gave_up: Int?,
-  wait: Int?,
-  ping: Int?,
-  spread: Int?,
-  launch: List<Int?>,
+  real: Measures,
+  launch: Measures?,
 }
 
 Row is fields.Fields
 
+// One run's value of each Measure. The table can sort only by a record's field, so each has one,
+// under its own name.
+data Measures { gave_up: Int?, wait: Int?, ping: Int?, spread: Int? }
+
+Measures is fields.Fields
+
+fn Measures.new(tally: Tally) -> Measures {
+  Measures {
+    gave_up: Measure.gave_up.of(tally),
+    wait: Measure.wait.of(tally),
+    ping: Measure.ping.of(tally),
+    spread: Measure.spread.of(tally),
+  }
+}
+
+table Measures.get(self, measure: Measure) -> Int? {
+  _ | :gave_up => @gave_up
+  _ | :wait    => @wait
+  _ | :ping    => @ping
+  _ | :spread  => @spread
+}
+
+fn field_of(measure: Measure) -> Text { "real.{measure.name}" }
+
 fn row_for(name: Str, first_hour: Int, end_hour: Int, group: Group = :everyone) -> Row {
-  tally = session.current.real_run.ledger.between(first_hour, end_hour, group: group)
-  other =
+  real = session.current.real_run.ledger.between(first_hour, end_hour, group: group)
+  launch =
     session.current.launch_run.map(run => run.ledger.between(first_hour, end_hour, group: group))
   Row {
     name,
-    joined: tally.joined,
-    gave_up: tally.percent_gave_up(),
-    wait: tally.average_wait(),
-    ping: tally.average_ping(),
-    spread: tally.average_spread(),
-    launch: if other is some(theirs) { Measure.all.map(measure => measure.of(theirs)) } else { [] },
+    title: name,
+    joined: real.joined,
+    real: Measures(real),
+    launch: launch.map(tally => Measures(tally)),
   }
 }
 
@@ -78,9 +99,14 @@ pub view Regions() {
   <Report label="Region" rows={@rows}/>
 }
 
+// The row's name is the mode's as it was typed, since `mode_name` can write two names alike.
+fn mode_row(mode: Mode) -> Row {
+  row = past_day_row(session.design.name_of(mode), :choosing(mode))
+  Row { ..row, title: words.mode_name(mode, session.design) }
+}
+
 pub view Modes() {
-  live rows =
-    session.design.modes().map(mode => past_day_row(session.design.name_of(mode), :choosing(mode)))
+  live rows = session.design.modes().map(mode => mode_row(mode))
 
   <p class="muted">
     "By the mode that each party chose first, whatever they played, over this hour and the 23 before it."
@@ -92,23 +118,23 @@ view Report(label: Str, rows: List<Row>) {
   live columns = [
     data_table.column("name", label),
     data_table.column("joined", "Players", numeric: true),
-  ] + Measure.all.map(measure => data_table.column(measure.name, measure.label, numeric: true))
+  ] + Measure.all.map(measure => data_table.column(field_of(measure), measure.label, numeric: true))
   live table = data_table.table(rows, row => row.name, @columns)
 
   <data_table.Table table={@table} label="Totals by {label}">
     view cell(row, field) {
-      if Measure.from_name(field) is some(measure) {
-        real = [row.gave_up, row.wait, row.ping, row.spread][Int(measure)]
+      if Measure.all.first_where(choice => field_of(choice) == field) is some(measure) {
+        real = row.real.get(measure)
         <span>
           "{measure.written(real)}"
-          if row.launch.get(Int(measure)) is some(launch) {
-            " " <Versus measure={measure} real={real} launch={launch}/>
+          if row.launch is some(launch) {
+            " " <Versus measure={measure} real={real} launch={launch.get(measure)}/>
           }
         </span>
       } else if field == "joined" {
         "{row.joined.with_commas()}"
       } else {
-        "{words.isolated(row.name)}"
+        "{row.title}"
       }
     }
   </data_table.Table>

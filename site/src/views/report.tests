@@ -1,7 +1,7 @@
 import test_tabs { BrowserTab, css, open_tab }
 
 import ./readings { expect_the_sample_figures }
-import ./steps { open_empty_console, send_party, skip, step }
+import ./steps { enter_modes, open_empty_console, open_empty_form, send_party, skip, step }
 
 with test_tabs
 
@@ -117,4 +117,15 @@ test "a measure sorts by its number, and the regions with no players come last" 
     == ["Asia: 100 ms", "US East: 40 ms", "Europe: 9 ms", "US West: –", "Brazil: –", "Australia: –"]
   expect rows_sorted_by(tab, "Skill spread")
     == ["US East: 0", "Asia: 20", "Europe: 100", "US West: –", "Brazil: –", "Australia: –"]
+}
+
+test "two modes whose names are drawn alike each have their own row" {
+  set_time_limit(120s)
+  tab = open_empty_form()
+  enter_modes(tab, [("קרב", 1), ("קר\u{2069}ב", 2)])
+  tab.click("Start over")
+  send_party(tab, "1500, 1500", mode: "second")
+  tab.click("Modes")
+  expect tab.texts(css("tbody td:first-child")) == List.filled(2, "\u{2068}קרב\u{2069}")
+  expect tab.texts(css("tbody td:nth-child(2)")) == ["0", "2"]
 }
