@@ -190,7 +190,8 @@ pub fn Lobby.start(edit self, plan: Plan) -> Int? {
   number
 }
 
-// This stands alone, so that the matcher's claim can allow its overflow and no other panic here.
+// This stands alone, so that the claim on `form_matches` can allow its overflow. Listing
+// `Lobby.start` there instead would allow every panic that's written in it.
 fn number_after(number: Int) -> Int { number + 1 }
 
 fn entries_for(picks: [Pick], waiting: Map<Int, Party>) -> List<Entry>? {

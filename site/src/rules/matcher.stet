@@ -83,6 +83,8 @@ spec fn has_only_matched(before: Lobby, after: Lobby, matches: [Match]) -> Bool 
 // Serves the longest wait first, and goes on until no fair match is left among those waiting.
 pub fn form_matches(edit lobby: Lobby) -> List<Match> {
   // So the lobby never refuses a plan. These four panic only if a time, a count or a sum overflows.
+  // `stet prove` says that the list doesn't need them, but without them it can't prove the claim,
+  // and it finds a wait so long that it overflows.
   claim never panics except [Party.waited, Widening.after, lobby.number_after, prelude.Slice.sum]
   claim terminates
   claim has_only_matched(old lobby, lobby, result)

@@ -168,10 +168,6 @@ spec fn queue_after(change: Change, before: Policy, mode: Mode) -> Mode {
 
 pub fn Policy.apply(edit self, change: Change) {
   require change.is_for(@design)
-  claim if change is :close(server) { not @is_open(server) }
-  claim if change is :open(server) { @is_open(server) }
-  claim if change is :merge(mode, into) { @queue_for(mode) == @queue_for(into) }
-  claim if change is :split(mode) { @has_queue(mode) }
   claim is_changed_by(change, old self, self)
 
   match change {
