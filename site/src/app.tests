@@ -1,10 +1,52 @@
 import test_tabs { css, open_tab, wait }
 
 import ./simulation/audience { Audience }
-import ./views/readings { clock }
-import ./views/steps { enter_modes, link_to, open_empty_form, send_party }
+import ./views/readings { clock, figure, note_under, verdict }
+import ./views/steps { enter_modes, link_to, open_empty_form, send_party, skip }
 
 with test_tabs
+
+test "README.md's example runs as it's shown" {
+  set_time_limit(120s)
+  tab = open_tab("/")
+  wait(2s)
+  tab.click("New simulation")
+  tab.click("Start over")
+  expect clock(tab) == ["Day 1", "23:00", ":00"] and tab.is_visible("Play")
+  expect figure(tab, "Waiting now") == "74"
+
+  tab.click(css(".longest strong", text: "VelvetOtter9 +1"))
+  expect tab.is_visible("4:30, with patience for 4:41")
+  expect verdict(tab)[0] == "Too few are close in skill"
+  expect tab.texts(css(".funnel h3, .seats span:not(.pips)")) == [
+    "Their best chance needs 8 players",
+    "Could play Payload",
+    "24",
+    "…can reach US West",
+    "12",
+    "…close in skill",
+    "3",
+  ]
+  expect tab.texts(css(".outlook, .remedy > *")) == [
+    "They give up in 0:15.",
+    "Merge Payload into Arena",
+    "match in 0:05",
+    "Parties of 4 or more won't fit.",
+    "Strands 4 waiting players.",
+  ]
+
+  tab.click(css(".remedy"))
+  expect verdict(tab)[0] == "A match is ready"
+  tab.click("5 seconds")
+  expect verdict(tab) == ["Matched after 4:35", "Arena 3v3 on the US West server, at 23:00."]
+
+  skip(tab, "1 hour")
+  expect figure(tab, "Average wait") == "1:01" and note_under(tab, "Average wait") == "▼ vs 1:15"
+  expect figure(tab, "Gave up") == "16%" and note_under(tab, "Gave up") == "▲ vs 11%"
+  tab.click("Modes")
+  expect tab.texts(css("tbody td:is(:first-child, :nth-child(3))"))[2..6]
+    == ["Arena", "3% vs 3%", "Payload", "11% ▲ vs 9%"]
+}
 
 test "the clock runs at the chosen speed, pauses and steps" {
   tab = open_tab("/")
